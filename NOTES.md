@@ -1,0 +1,20 @@
+# Notes
+
+## Open questions
+- **Must fingerprints stand up to someone who chooses the entries?** The spec allows a miss through
+  a hash collision, and names no attacker. Entry hashes are added up, which is what frees a
+  fingerprint from the tree's shape. A chance collision is out of reach, but someone who can put
+  very many chosen entries in a map can make two sums agree, and so hide those entries. Stopping
+  that takes a secret that both devices share, and a fingerprint would then depend on more than its
+  entries, so there is none.
+- **What are keys and values?** The spec doesn't say. They're bytes, ordered byte by byte, so that
+  two devices can't disagree about their order or about when two values are equal.
+
+## Rules that must always hold
+1. The map gives back what I last put under a key, and keeps its keys in order.
+2. Two ranges with the same entries have the same fingerprint, however each map was built.
+3. A fingerprint, a lookup or a change takes logarithmic time, whatever order the keys came in.
+4. Every difference that I'm told of is real.
+5. I'm told of every difference, unless two hashes collide.
+6. No message is larger than my limit, however long my keys are.
+7. An exchange between two maps that don't change always finishes, on both sides.
