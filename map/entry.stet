@@ -15,10 +15,15 @@ pub fn Hash.plus(self, other: Hash) -> Hash {
   Hash { a: @a +% other.a, b: @b +% other.b, c: @c +% other.c, d: @d +% other.d }
 }
 
-pub type Entry { pub readonly key: List<u8>, pub readonly value: List<u8>, pub readonly hash: Hash }
+// A key and its value.
+pub type Entry {
+  pub readonly key: List<u8>,
+  pub readonly value: List<u8>,
+  internal readonly hash: Hash,
+}
   claim @hash == hash_entry(@key, @value)
 
-pub fn Entry.new(take key: List<u8>, take value: List<u8>) -> Entry {
+internal fn Entry.new(take key: List<u8>, take value: List<u8>) -> Entry {
   claim result.key == old key and result.value == old value
 
   hash = hash_entry(key, value)
@@ -47,6 +52,13 @@ pub fn fingerprint(count: Size, sum: Hash) -> Fingerprint {
   var short = [u8(0); 16]
   short.copy_from(digest[..16])
   short
+}
+
+// The keys are in order, and none is there twice.
+pub spec fn is_ascending(entries: [Entry]) -> Bool {
+  every j in 0..entries.size {
+    every i in 0..j { entries[i].key < entries[j].key }
+  }
 }
 
 // The sum of the entries' hashes.

@@ -4,7 +4,7 @@
 // Edits go by position, and keeping the keys in order is the caller's job. The tree is balanced by
 // weight, since the counts are there anyway.
 
-import ./entry { Entry, Hash, total, total_of_joined, zero }
+import ./entry { Entry, Hash, is_ascending, total, total_of_joined, zero }
 
 pub type Tree = Box<Node>?
 
@@ -89,6 +89,20 @@ pub fn entry_at(tree: Tree, at: Int) -> read Entry {
   if at < middle { return entry_at(node.left, at) }
   if at > middle { return entry_at(node.right, at - middle - 1) }
   node.entry
+}
+
+// Returns how many keys are less than `key`.
+pub fn rank(tree: Tree, key: [u8]) -> Size {
+  proved require is_sound(tree) and is_ascending(row(tree))
+  claim result <= count(tree)
+  claim every at, entry in row(tree) { (at < result) == (entry.key < key) }
+
+  node = tree else return 0
+  if node.entry.key < key {
+    count(node.left) + 1 + rank(node.right, key)
+  } else {
+    rank(node.left, key)
+  }
 }
 
 // Returns the sum of the hashes of the entries before position `end`.
