@@ -15,6 +15,10 @@ pub fn Hash.plus(self, other: Hash) -> Hash {
   Hash { a: @a +% other.a, b: @b +% other.b, c: @c +% other.c, d: @d +% other.d }
 }
 
+pub fn Hash.minus(self, other: Hash) -> Hash {
+  Hash { a: @a -% other.a, b: @b -% other.b, c: @c -% other.c, d: @d -% other.d }
+}
+
 // A key and its value.
 pub type Entry {
   pub readonly key: List<u8>,

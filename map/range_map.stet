@@ -1,6 +1,7 @@
 // The ordered map.
 
-import ./entry { Entry, is_ascending }
+import ./entry { Entry, Fingerprint, fingerprint, is_ascending, total, total_of_joined }
+import ./key_range { KeyRange }
 import ./tree { Tree }
 
 // A map from bytes to bytes, with its keys in byte order.
@@ -9,6 +10,11 @@ pub type RangeMap { root: Tree }
 
 // All the entries, in the order of their keys.
 pub spec fn RangeMap.contents(self) -> [Entry] { tree.row(@root) }
+
+// The entries whose keys are in a range.
+pub spec fn RangeMap.contents_in(self, range: KeyRange) -> [Entry] {
+  @contents().filter(entry => range.has(entry.key))
+}
 
 // Whether the map has this value under this key.
 pub spec fn RangeMap.holds(self, key: [u8], value: [u8]) -> Bool {
@@ -89,6 +95,54 @@ pub fn RangeMap.remove(edit self, key: [u8]) -> ignorable List<u8>? {
   at = @rank(key)
   if @entry_if_at(at, key) is none { return none }
   tree.remove(edit @root, at).value
+}
+
+// Returns how many keys are in a range.
+pub fn RangeMap.count(self, range: KeyRange) -> Size {
+  claim result == @contents_in(range).size
+
+  (start, end) = @positions(range)
+  end - start
+}
+
+// Returns a fingerprint of the entries in a range, which depends on nothing else.
+pub fn RangeMap.fingerprint(self, range: KeyRange) -> Fingerprint {
+  claim result == fingerprint(@contents_in(range).size, total(@contents_in(range)))
+
+  (start, end) = @positions(range)
+  proof total_of_joined(@contents()[..start], @contents()[start..end])
+  fingerprint(end - start, tree.sum_before(@root, end).minus(tree.sum_before(@root, start)))
+}
+
+// Returns an iterator over the entries in a range, in the order of their keys.
+pub fn RangeMap.entries(self, range: KeyRange) -> tree.Entries {
+  from self
+  claim result.remaining() == @contents_in(range)
+
+  (start, end) = @positions(range)
+  tree.entries(@root, start, end)
+}
+
+// Returns where a range's entries start and end.
+fn RangeMap.positions(self, range: KeyRange) -> (Size, Size) {
+  claim result.0 <= result.1 <= @contents().size
+  claim @contents()[result.0..result.1] == @contents_in(range)
+
+  start = @rank(range.start)
+  end = if range.end is some(key) { max(start, @rank(key)) } else { @size() }
+  proof filter_is_slice(@contents(), range, start, end)
+  (start, end)
+}
+
+proof fn filter_is_slice(entries: [Entry], range: KeyRange, start: Int, end: Int) {
+  require 0 <= start <= end <= entries.size
+  require every at, entry in entries { range.has(entry.key) == (start <= at < end) }
+  claim entries.filter(entry => range.has(entry.key)) == entries[start..end]
+
+  last = entries.size - 1
+  if last >= 0 {
+    filter_is_slice(entries[..last], range, min(start, last), min(end, last))
+  }
 }
 
 // Returns the entry at a position, if there is one and it has this key.

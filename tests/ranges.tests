@@ -1,0 +1,56 @@
+import random
+import rangemap { KeyRange, RangeMap }
+import ./helpers { Word, map_of, model_of, spell }
+
+test "a range is like a map of just its entries" (
+  pairs: List<(Word, Word)>,
+  start: Word,
+  end: Word?,
+) {
+  var model = model_of(pairs)
+  map = map_of(model)
+  range = KeyRange { start: spell(start), end: end.map(word => spell(word)) }
+  model.retain((key, _) => key >= spell(start))
+  if end is some(word) { model.retain((key, _) => key < spell(word)) }
+
+  expect map.count(range) == model.size
+  expect map.fingerprint(range) == map_of(model).fingerprint(KeyRange.all())
+  expect map.entries(range).map(entry => copy entry.key) == model.keys().sorted()
+  expect map.entries(range).all(entry => model.get(entry.key) == entry.value)
+}
+
+test "a map's history doesn't show in its fingerprints" (seed: u64, start: u8, end: u8) {
+  var in_order = RangeMap.new(), churned = RangeMap.new(), rng = random.new(seed)
+  for key in 0..256 by 2 { in_order.put([u8(key)], "final") }
+
+  var keys = List.filled_by(256, key => u8(key))
+  rng.shuffle(edit keys)
+  for key in keys { churned.put([key], "draft") }
+  rng.shuffle(edit keys)
+  for key in keys {
+    if key % 2 == 0 { churned.put([key], "final") } else { churned.remove([key]) }
+  }
+
+  range = KeyRange.between([min(start, end)], [max(start, end)])
+  expect churned.fingerprint(range) == in_order.fingerprint(range)
+  expect churned.fingerprint(KeyRange.all()) == in_order.fingerprint(KeyRange.all())
+}
+
+type Change = add | overwrite | remove
+
+test "a change shows in exactly the ranges that have its key" {
+  var before = RangeMap.new()
+  for key in ["a", "c", "e", "g"] { before.put(key, "old") }
+
+  var after = copy before
+  change = each(Change.all)
+  key = if change == :add { "d" } else { "c" }
+  if change == :remove { after.remove(key) } else { after.put(key, "new") }
+
+  for start in "abcdefgh".bytes {
+    for end in "abcdefgh".bytes {
+      range = KeyRange.between([start], [end])
+      expect (after.fingerprint(range) != before.fingerprint(range)) == (start <= key[0] < end)
+    }
+  }
+}
