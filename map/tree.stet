@@ -98,11 +98,18 @@ pub fn rank(tree: Tree, key: [u8]) -> Size {
   claim every at, entry in row(tree) { (at < result) == (entry.key < key) }
 
   node = tree else return 0
+  prefetch_key(node.left)
+  prefetch_key(node.right)
   if node.entry.key < key {
     count(node.left) + 1 + rank(node.right, key)
   } else {
     rank(node.left, key)
   }
+}
+
+// A search of a large tree mostly waits for memory, so it fetches the next key a step ahead.
+inline fn prefetch_key(tree: Tree) {
+  if tree is some(node) { node.entry.key.prefetch(0) }
 }
 
 // Returns the sum of the hashes of the entries before position `end`.
