@@ -34,6 +34,9 @@ internal fn Entry.new(take key: List<u8>, take value: List<u8>) -> Entry {
   Entry { key, value, hash }
 }
 
+// Returns the fingerprint of a range that has only this entry.
+pub fn Entry.fingerprint(self) -> Fingerprint { fingerprint(1, @hash) }
+
 // The key's size goes first, or ("ab", "c") would hash like ("a", "bc").
 fn hash_entry(key: [u8], value: [u8]) -> Hash {
   var hasher = sha256.Sha256.new()

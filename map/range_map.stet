@@ -123,8 +123,8 @@ pub fn RangeMap.entries(self, range: KeyRange) -> tree.Entries {
   tree.entries(@root, start, end)
 }
 
-// Returns where a range's entries start and end.
-fn RangeMap.positions(self, range: KeyRange) -> (Size, Size) {
+// Returns the position of a range's first entry, and the position after its last.
+pub fn RangeMap.positions(self, range: KeyRange) -> (Size, Size) {
   claim result.0 <= result.1 <= @contents().size
   claim @contents()[result.0..result.1] == @contents_in(range)
 
