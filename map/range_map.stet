@@ -126,6 +126,7 @@ pub fn RangeMap.entries(self, range: KeyRange) -> tree.Entries {
 // Returns the position of a range's first entry, and the position after its last.
 pub fn RangeMap.positions(self, range: KeyRange) -> (Size, Size) {
   claim result.0 <= result.1 <= @contents().size
+  claim every at, entry in @contents() { range.has(entry.key) == (result.0 <= at < result.1) }
   claim @contents()[result.0..result.1] == @contents_in(range)
 
   start = @rank(range.start)
@@ -134,7 +135,7 @@ pub fn RangeMap.positions(self, range: KeyRange) -> (Size, Size) {
   (start, end)
 }
 
-proof fn filter_is_slice(entries: [Entry], range: KeyRange, start: Int, end: Int) {
+pub proof fn filter_is_slice(entries: [Entry], range: KeyRange, start: Int, end: Int) {
   require 0 <= start <= end <= entries.size
   require every at, entry in entries { range.has(entry.key) == (start <= at < end) }
   claim entries.filter(entry => range.has(entry.key)) == entries[start..end]

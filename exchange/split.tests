@@ -1,0 +1,31 @@
+test "a separator is as short as it can be" {
+  expect separator("apple", "banana") == "b".bytes
+  expect separator("apple", "apricot") == "apr".bytes
+  expect separator("app", "apple") == "appl".bytes
+  expect separator("", "apple") == "a".bytes
+}
+
+test "a split shares out the entries, and has each part's fingerprint" {
+  var map = RangeMap.new()
+  for key in 0..200 { map.put([u8(key), 7], "") }
+
+  size = each(16, 17, 33, 47, 48, 150)
+  range = KeyRange.between([10], [u8(10 + size)])
+  split = Split.of(map, range)
+  var covered = 0
+  for number, fingerprint in split.fingerprints {
+    part = part_of(range, split.cuts, number)
+    expect fingerprint == map.fingerprint(part)
+    expect size / 16 <= map.count(part) <= size.ceil_div(16)
+    covered += map.count(part)
+  }
+
+  expect covered == size
+}
+
+test "cuts have to be in order and inside the range" {
+  range = KeyRange.between("b", "f")
+  expect divides(["c".bytes, "d".bytes], range)
+  expect not divides(["d".bytes, "c".bytes], range) and not divides(["c".bytes, "c".bytes], range)
+  expect not divides(["a".bytes], range) and not divides(["f".bytes], range)
+}
