@@ -13,6 +13,11 @@ pub data Differences {
 
 pub fn Differences.size(self) -> Int { @only_here.size + @only_there.size + @different.size }
 
+// Returns the same differences as the other side sees them.
+pub fn Differences.mirrored(take self) -> Differences {
+  Differences { only_here: @only_there, only_there: @only_here, different: @different }
+}
+
 pub spec fn Differences.are_real(self, here: RangeMap, there: RangeMap) -> Bool {
   (every key in @only_here { not here.lacks(key) and there.lacks(key) })
     and (every key in @only_there { here.lacks(key) and not there.lacks(key) })
