@@ -1,14 +1,24 @@
-// An ordered map that gives a fingerprint for any range of keys in logarithmic time.
+// An ordered map that gives a fingerprint for any range of keys in logarithmic time, and an
+// exchange by which two copies of one find their differences in a few messages.
 
 pub module
 
+import ./exchange/differences
+import ./exchange/exchange
+import ./exchange/link
+import ./exchange/refusal
 import ./map/entry
-import ./map/tree
 import ./map/key_range
 import ./map/range_map
+import ./map/tree
 
 pub type RangeMap = range_map.RangeMap
 pub type Entry = entry.Entry
 pub type Entries = tree.Entries
 pub type KeyRange = key_range.KeyRange
 pub type Fingerprint = entry.Fingerprint
+
+pub type Exchange = exchange.Exchange
+pub type MessageLimit = link.MessageLimit
+pub type Differences = differences.Differences
+pub type Refusal = refusal.Refusal

@@ -18,6 +18,18 @@ pub fn Differences.mirrored(take self) -> Differences {
   Differences { only_here: @only_there, only_there: @only_here, different: @different }
 }
 
+internal fn Differences.append(edit self, take more: Differences) {
+  @only_here.append(more.only_here)
+  @only_there.append(more.only_there)
+  @different.append(more.different)
+}
+
+internal fn Differences.sort(edit self) {
+  @only_here.sort()
+  @only_there.sort()
+  @different.sort()
+}
+
 pub spec fn Differences.are_real(self, here: RangeMap, there: RangeMap) -> Bool {
   (every key in @only_here { not here.lacks(key) and there.lacks(key) })
     and (every key in @only_there { here.lacks(key) and not there.lacks(key) })

@@ -53,7 +53,7 @@ pub fn Link.send(edit self) -> List<u8> {
 
 // Returns the records that a message completes.
 pub fn Link.receive(edit self, message: [u8]) -> List<List<u8>> fails Refusal {
-  claim if fails :damaged { identical(self, old self) }
+  claim succeeds or fails :invalid or identical(self, old self)
 
   sent = checksum_in(message) else fail :damaged
   piece = message[..message.size - checksum_size]

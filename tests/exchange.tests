@@ -1,0 +1,71 @@
+import ./helpers { Model, Word, check_exchange, drifted, model_of }
+
+const no_limit = Int.max_value()
+
+type Pairs = List<(Word, Word)>
+type Limit = Int where 9 <= it <= 2000
+type Count = Int where 0 <= it <= 1200
+
+test "maps with odd keys" (common: Pairs, first: Pairs, second: Pairs, limits: (Limit, Limit)) {
+  _ = check_exchange(model_of(common + first), model_of(common + second), limits.0, limits.1)
+}
+
+test "maps that have drifted apart" (
+  seed: u64,
+  size: Count,
+  changes: Count,
+  limits: (Limit, Limit),
+) {
+  (original, changed) = drifted(seed, size, changes)
+  _ = check_exchange(original, changed, limits.0, limits.1)
+}
+
+test "maps whose sizes are where listing gives way to splitting" {
+  first = drifted(1, each(0, 1, 32, 33, 512, 513), 0).0
+  second = drifted(1, each(0, 1, 32, 33, 512, 513), 0).0
+  limit = each(20, no_limit)
+  _ = check_exchange(first, second, limit, limit)
+}
+
+test "maps with no key in common" {
+  var first = Model(), second = Model()
+  are_interleaved = each(true, false)
+  for number in 0..1500 {
+    key = number.zero_pad(4)
+    is_first = if are_interleaved { number % 2 == 0 } else { number < 750 }
+    if is_first { first[key.bytes] = [] } else { second[key.bytes] = [] }
+  }
+
+  _ = check_exchange(first, second, 300, 300)
+}
+
+test "keys that are far longer than a message, and each start with the one before" {
+  var first = Model()
+  for size in 0..70 { first[List.filled(1000 + size, u8(0))] = [] }
+
+  var second = copy first
+  second[List.filled(1040, u8(0))] = [1]
+  second[List.filled(20_000, u8(255))] = []
+  _ = check_exchange(first, second, 9, 64)
+}
+
+test "values are never sent" {
+  var first = Model(), second = Model()
+  first["film".bytes] = List.filled(100_000, u8(1))
+  second["film".bytes] = List.filled(100_000, u8(2))
+  expect check_exchange(first, second, no_limit, no_limit).sum() < 100
+}
+
+test "equal maps agree in one round trip" {
+  (original, same) = drifted(1, 5000, 0)
+  sizes = check_exchange(original, same, 1200, 1200)
+  expect sizes.size == 2 and sizes.sum() < 500
+}
+
+test "one difference among 20,000 entries takes five messages and under 2 KB" {
+  original = drifted(1, 20_000, 0).0
+  var changed = copy original
+  changed["7778".bytes] = "new".bytes
+  sizes = check_exchange(original, changed, 1200, 1200)
+  expect sizes.size == 5 and sizes.sum() < 2000
+}
