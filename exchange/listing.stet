@@ -2,7 +2,7 @@
 
 import /map/entry as hashing { Entry, Fingerprint }
 import /map/key_range { KeyRange }
-import /map/range_map { RangeMap }
+import /map/range_map { RangeMap, members_of_range }
 import ./differences { Differences, values_differ }
 
 part proofs/listing

@@ -113,8 +113,11 @@ fn cut_before(map: RangeMap, position: Int) -> List<u8> {
 
 // Returns the shortest start of `high` that's greater than `low`, so a long key isn't sent whole.
 fn separator(low: [u8], high: [u8]) -> List<u8> {
-  proved require low < high
+  require low < high
   claim low < result <= high
 
-  copy high[..low.common_prefix(high).size + 1]
+  common = low.common_prefix(high).size
+  proof less_past(low, high, common)
+  proof less_past(high, high[..common + 1], common + 1)
+  copy high[..common + 1]
 }

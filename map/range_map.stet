@@ -159,3 +159,10 @@ pub spec fn differ_only_at(one: RangeMap, other: RangeMap, key: [u8]) -> Bool {
   (every entry in one.contents() { entry.key == key or other.contents().has(entry) })
     and every entry in other.contents() { entry.key == key or one.contents().has(entry) }
 }
+
+pub proof fn members_of_range(map: RangeMap, range: KeyRange) {
+  claim every entry in map.contents_in(range) { range.has(entry.key) and map.contents().has(entry) }
+  claim every entry in map.contents() {
+    if range.has(entry.key) { map.contents_in(range).has(entry) }
+  }
+}

@@ -93,10 +93,3 @@ proof fn keys_are_unique(map: RangeMap, entry: Entry) {
     if other.key == entry.key { other == entry }
   }
 }
-
-proof fn members_of_range(map: RangeMap, range: KeyRange) {
-  claim every entry in map.contents_in(range) { range.has(entry.key) and map.contents().has(entry) }
-  claim every entry in map.contents() {
-    if range.has(entry.key) { map.contents_in(range).has(entry) }
-  }
-}
