@@ -1,6 +1,9 @@
 // A faulty peer, whose messages have the right checksums.
 
 import codec
+import /map/key_range { KeyRange }
+import ./listing { Listing }
+import ./split as splits { Split }
 
 fn counting_map(size: Int) -> RangeMap {
   var map = RangeMap.new()
@@ -44,12 +47,17 @@ test "a real answer with a byte changed is refused or answered" (size: u8, at: u
 
 test "no answers make a side report something false about its own map" (
   size: u8,
-  answers: List<Answer>,
+  listings: List<Listing>,
+  findings: List<Differences>,
+  split_sizes: [u8; 3],
 ) {
   map = counting_map(size)
   (started, opening) = Exchange.start(map, 1 << 20)
   var exchange = started, peer = Link.new(1 << 20), in_flight = some(opening)
-  var unused = copy answers
+  var unused = listings.map(listing => Answer.listing(listing))
+    + findings.map(found => Answer.findings(found))
+    + split_sizes.map(extra => Answer.split(Split.of(counting_map(16 + extra / 2), KeyRange.all())))
+
   while in_flight is some(message) and exchange.differences() is none {
     _ = peer.receive(message)
     for asked in exchange.open {

@@ -104,20 +104,16 @@ spec fn is_cut_at(map: RangeMap, cut: [u8], position: Int) -> Bool {
   every at, entry in map.contents() { (at < position) == (entry.key < cut) }
 }
 
+// Returns the shortest cut that falls just before an entry, so that a long key isn't sent whole.
 fn cut_before(map: RangeMap, position: Int) -> List<u8> {
   proved require 0 < position < map.contents().size
   claim is_cut_at(map, result, position)
 
-  separator(map.entry_at(position - 1).key, map.entry_at(position).key)
-}
-
-// Returns the shortest start of `high` that's greater than `low`, so a long key isn't sent whole.
-fn separator(low: [u8], high: [u8]) -> List<u8> {
-  require low < high
-  claim low < result <= high
-
+  low = map.entry_at(position - 1).key
+  high = map.entry_at(position).key
   common = low.common_prefix(high).size
   proof less_past(low, high, common)
   proof less_past(high, high[..common + 1], common + 1)
+  prove low < high[..common + 1] <= high
   copy high[..common + 1]
 }

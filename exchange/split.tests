@@ -1,8 +1,8 @@
-test "a separator is as short as it can be" {
-  expect separator("apple", "banana") == "b".bytes
-  expect separator("apple", "apricot") == "apr".bytes
-  expect separator("app", "apple") == "appl".bytes
-  expect separator("", "apple") == "a".bytes
+test "a cut is as short as it can be" {
+  var map = RangeMap.new()
+  for key in ["", "app", "apple", "apricot", "banana"] { map.put(key, "") }
+  cuts = List.filled_by(map.size() - 1, at => cut_before(map, at + 1).utf8_lossy())
+  expect cuts == ["a", "appl", "apr", "b"]
 }
 
 test "a split shares out the entries, and has each part's fingerprint" {

@@ -282,6 +282,7 @@ fn rotate_right(edit node: Box<Node>) {
 }
 
 fn recount(edit node: Box<Node>) {
-  node.count = count(node.left) + 1 + count(node.right)
+  node.count =
+    Size.of(count(node.left) + 1 + count(node.right)) else panic("the nodes fit in memory")
   node.sum = sum(node.left).plus(node.entry.hash).plus(sum(node.right))
 }
