@@ -18,3 +18,12 @@
 5. I'm told of every difference, unless two hashes collide.
 6. No message is larger than my limit, however long my keys are.
 7. An exchange between two maps that don't change always finishes, on both sides.
+
+## Other rules
+- Each list of differences is in key order, and no key is reported twice.
+- A key that changes during an exchange may be reported as it was at any time during it, or not at all.
+- A range whose end isn't after its start is empty. All empty ranges have the same fingerprint.
+- A side's limit covers what it sends. It accepts larger messages from the other side.
+- Messages carry no exchange id, so the caller keeps exchanges apart. One from another exchange is
+  refused as `:damaged`, unless the two exchanges have been the same up to that message.
+- A message from another version of the format is refused as `:damaged`.

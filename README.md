@@ -1,3 +1,112 @@
 # rangemap
-An ordered map that gives a fingerprint for any range of keys in logarithmic time, so that two copies
-can find their differences in a few messages.
+An ordered map that gives a fingerprint for any range of keys in logarithmic time. Two devices with
+nearly the same map can use that to find the keys that are missing or different, in a few small
+messages. Finding one among a million takes 6 messages and 2.8 KB. You carry the messages, and decide
+what to do about the keys. The package does no input or output.
+
+Add it to a program with `stet add DIR local/rangemap`, where DIR is this folder. demo/main.stet is a
+whole program to start from: `stet build demo/main.stet -o tmp/demo && tmp/demo`.
+
+## The map
+Keys and values are bytes of any length, and text can be passed for either. Keys are in byte order,
+so write a number in a key as big-endian.
+
+```stet
+import local/rangemap { KeyRange, RangeMap }
+
+test "a fingerprint depends only on the entries in its range" {
+  var shop = RangeMap.new(), basket = RangeMap.new()
+  shop.put("pear", "green")
+  shop.put("apple", "red")
+  basket.put("apple", "red")
+
+  expect shop.get("pear") == "green".bytes
+  expect shop.fingerprint(KeyRange.between("a", "b")) == basket.fingerprint(KeyRange.all())
+}
+```
+
+| Call | What it does |
+|-|-|
+| `put(key, value)`, `remove(key)` | Change an entry, and return the value that it had |
+| `get(key)`, `has(key)`, `size()` | Read the map |
+| `fingerprint(range)`, `count(range)` | Return 16 bytes that stand for a range's entries, or their number |
+| `entries(range)` | Iterates over a range in order. Each entry has a `key` and a `value` |
+| `rank(key)`, `positions(range)`, `entry_at(position)` | Go from keys to positions, and back |
+
+A range is `KeyRange.all()`, `at_least(start)`, `less_than(end)` or `between(start, end)`, and doesn't
+include its end.
+
+## An exchange
+One side starts and the other joins, each with the most bytes that it may put in a message. They then
+take turns: pass each message to `receive`, and send back what that returns, until it returns none.
+
+```stet
+import local/rangemap { Exchange, RangeMap }
+
+test "two devices find their differences" {
+  var phone = RangeMap.new(), laptop = RangeMap.new()
+  phone.put("apple", "red")
+  laptop.put("apple", "green")
+  laptop.put("pear", "green")
+
+  (started, opening) = Exchange.start(phone, 1200)
+  var on_phone = started, on_laptop = Exchange.join(1200), to_laptop = opening
+  while on_laptop.receive(laptop, to_laptop) is some(to_phone) {
+    to_laptop = on_phone.receive(phone, to_phone) else break
+  }
+
+  found = try on_phone.differences()
+  expect found.only_here.is_empty()
+  expect found.only_there == ["pear".bytes] and found.different == ["apple".bytes]
+}
+```
+
+- **Finishing.** `differences()` is none until that side has finished. Send any reply first, and stop
+  listening once it has a value. Both sides get all the keys, and values are never sent.
+- **The limit** can be anything from 9 bytes up, however long the keys are. A smaller one just takes
+  more messages.
+- **An unreliable carrier.** `receive` fails with `:damaged` or `:repeated` and changes nothing, so you
+  can carry on. Send your last message again if you get a repeat, or no reply.
+- **A faulty peer.** A message that breaks the protocol fails with `:invalid`, and the exchange has no
+  result. Once it has finished or failed like that, new messages fail with `:ended`.
+- **Trust.** Messages aren't encrypted or signed. A peer learns keys and can test guesses at values, and
+  it can lie about its own map, or claim one without end. So limit the total that you accept from a
+  stranger. Fingerprints are made from sums of SHA-256 hashes: a chance collision has odds of about
+  2^-128 for each comparison, but someone who can put very many chosen entries in a map could make one.
+
+## Cost
+A range that doesn't match is split in 16, until it has at most 32 entries and is listed. These figures
+are for a million entries with 14-byte keys and 20-byte values, which take about 200 MB. The times are
+for both sides together (test/large.stet).
+
+| Values that differ | Bytes | Messages of 1,200 bytes | Messages of 64 KiB | Time |
+|-:|-:|-:|-:|-:|
+| 0 | 548 | 2 | 2 | 0.1 ms |
+| 1 | 2,800 | 6 | 6 | 0.2 ms |
+| 1,000 | 1.3 MB | 1,160 | 24 | 85 ms |
+| All | 51 MB | 55,122 | 1,006 | 1.2 s |
+
+At that size a `put`, `get`, `remove` or `fingerprint` at a random key takes about 2 µs, and with 10,000
+entries about 0.4 µs (bench/main.stet).
+
+## What's proved
+- The map keeps its keys in order. `get` returns what was last put under a key, and `put` and `remove`
+  leave the other keys alone. `count` and `entries` give exactly a range's entries.
+- Two ranges with the same entries have the same fingerprint, however their maps were built (proved.stet).
+- The tree's height is at most 2.41 log2(size + 1).
+- No message is over its sender's limit.
+- For any two unchanging maps, following the rules for confirming, splitting and listing comes to an end.
+  Every difference that they find is real, and they miss none unless fingerprints collide
+  (exchange/laws.stet). That's proved with each answer handed straight to the other side.
+- A refused message changes nothing unless it's `:invalid`, which leaves no partial result.
+- No message can cause an index out of range or an overflow.
+
+## What's only tested
+- That `Exchange` gets those same results, and finishes, when the answers are queued, encoded, cut into
+  messages and checked on arrival. It's compared with a plain search of both maps, under many limits.
+- That damaged, repeated and invalid messages are noticed, and honest ones accepted.
+- That maps may change during an exchange: the keys that weren't touched are still reported exactly.
+- The hashes themselves, against values that were worked out separately.
+- Running time and the number of messages.
+
+That a limit is at least 9, and that a position for `entry_at` is in the map, are checked at run time.
