@@ -29,13 +29,13 @@ fn settle(question: Question, here: RangeMap, there: RangeMap) -> Differences {
   decreases work_left(question, here, there)
 
   (findings, raised) = step(question, here, there)
-  var found = copy findings
+  var found = findings
   for at, next in raised {
+    // All that's been found is real, and nothing is missing from the ranges settled so far.
     invariant found.are_real(here, there)
-    invariant if raised.size == 0 { found == findings }
-    invariant if never_collide(here, there) {
-      every i in 0..at { found.cover(raised[i].range, here, there) }
-    }
+      and if never_collide(here, there) {
+        every i in 0..at { found.cover(raised[i].range, here, there) }
+      }
 
     // allow(deep-input): each split leaves a side about a sixteenth of its entries.
     found = joined(found, settle(next, there, here), here, there)
@@ -75,14 +75,8 @@ fn step(question: Question, here: RangeMap, there: RangeMap) -> (Differences, Li
         equal_ranges_hide_nothing(question.range, here, there)
       }
     }
-    :listing(_) => {
-      prove raised[0].range == question.range
-    }
+    :listing(_) => {}
     :split(split) => {
-      prove every number, next in raised {
-        next.range == part_of(question.range, split.cuts, number)
-      }
-
       proof parts_span(question.range, split.cuts, raised)
       prove every next in raised {
         there.contents_in(next.range).size <= there.contents_in(question.range).size
@@ -154,7 +148,6 @@ proof fn parts_span(range: KeyRange, cuts: [List<u8>], raised: [Question]) {
     }
   } by {
     parts_tile_the_range(range, cuts, key)
-    prove raised[cuts.find_where(cut => key < cut) else cuts.size].range.has(key)
   }
 }
 
@@ -195,8 +188,5 @@ proof fn covering_parts_covers_all(
       and every entry in there.contents() {
         if question.range.has(entry.key) { there.contents_in(question.range).has(entry) }
       }
-  } by {
-    members_of_range(here, question.range)
-    members_of_range(there, question.range)
   }
 }

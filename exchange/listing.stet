@@ -36,15 +36,10 @@ pub fn list(map: RangeMap, range: KeyRange) -> Listing {
   (start, end) = map.positions(range)
   var listing = List<Listed>()
   for at in start..end {
-    invariant listing.size == at - start
-    invariant every i, listed in listing { stands_for(listed, map.contents()[start + i]) }
-
     entry = map.entry_at(at)
     listing.push(Listed { key: entry.key, fingerprint: entry.fingerprint() })
   }
 
-  prove every i, entry in map.contents_in(range) { stands_for(listing[i], entry) }
-  prove every i, listed in listing { stands_for(listed, map.contents_in(range)[i]) }
   listing
 }
 
@@ -62,10 +57,8 @@ pub fn compare(here: RangeMap, range: KeyRange, listing: Listing) -> Differences
   var found = Differences {}
   for at in start..end {
     invariant is_sorted_out(mine[..at - start], listing, found.only_here, found.different)
-    invariant found.only_there.size == 0
 
     entry = here.entry_at(at)
-    prove mine[..at + 1 - start] == mine[..at - start] + [entry]
     match listing.first_where(listed => listed.key == entry.key) {
       none => found.only_here.push(entry.key)
       some(listed) => if listed.fingerprint != entry.fingerprint() {

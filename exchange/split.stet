@@ -78,7 +78,6 @@ fn even_cuts(map: RangeMap, range: KeyRange) -> List<List<u8>> {
   } by {
     at = part_start(start, end, j + 1)
     prove map.contents()[at - 1].key < cuts[j] <= map.contents()[at].key
-    prove range.has(map.contents()[at - 1].key) and range.has(map.contents()[at].key)
   }
 
   prove every number in 0..part_count {
