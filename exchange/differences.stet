@@ -1,8 +1,8 @@
 // What an exchange finds.
 
-import /map/entry { Entry }
-import /map/key_range { KeyRange }
-import /map/range_map { RangeMap }
+import ../map/entry { Entry }
+import ../map/key_range { KeyRange }
+import ../map/range_map { RangeMap }
 
 // The keys on which two maps disagree, as one side sees them. Each list is in order.
 pub data Differences {

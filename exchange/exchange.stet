@@ -1,7 +1,7 @@
 // One side of an exchange, which finds where two maps differ. The caller carries its messages.
 
 import bytes
-import /map/range_map { RangeMap }
+import ../map/range_map { RangeMap }
 import ./differences { Differences }
 import ./link { Link, MessageLimit }
 import ./question as questions { Answer, Question }

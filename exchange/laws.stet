@@ -3,9 +3,9 @@
 // `settle` plays both sides with the real rules, but it hands each answer over directly. That
 // Exchange gets the same result through its queue and its messages is only tested.
 
-import /map/entry as hashing { Entry }
-import /map/key_range { KeyRange }
-import /map/range_map { RangeMap, members_of_range }
+import ../map/entry as hashing { Entry }
+import ../map/key_range { KeyRange }
+import ../map/range_map { RangeMap, members_of_range }
 import ./differences { Differences }
 import ./listing as listings { lists, max_listed }
 import ./question as questions { Question }

@@ -1,8 +1,8 @@
 // Listing a small range's entries outright, and comparing such a list with a map.
 
-import /map/entry as hashing { Entry, Fingerprint }
-import /map/key_range { KeyRange }
-import /map/range_map { RangeMap, members_of_range }
+import ../map/entry as hashing { Entry, Fingerprint }
+import ../map/key_range { KeyRange }
+import ../map/range_map { RangeMap, members_of_range }
 import ./differences { Differences, values_differ }
 
 part proofs/listing

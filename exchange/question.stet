@@ -2,9 +2,9 @@
 // describes the range raises new questions, which the first side answers in its turn.
 
 import bytes { Bytes }
-import /map/entry as hashing { Fingerprint }
-import /map/key_range { KeyRange }
-import /map/range_map { RangeMap }
+import ../map/entry as hashing { Fingerprint }
+import ../map/key_range { KeyRange }
+import ../map/range_map { RangeMap }
 import ./differences { Differences }
 import ./listing as listings { Listing, compare, list, lists, max_listed }
 import ./split as splits { Split, divides, part_count, part_of }

@@ -1,8 +1,8 @@
 // Splitting a large range into parts, each with its fingerprint.
 
-import /map/entry as hashing { Fingerprint }
-import /map/key_range { KeyRange }
-import /map/range_map { RangeMap }
+import ../map/entry as hashing { Fingerprint }
+import ../map/key_range { KeyRange }
+import ../map/range_map { RangeMap }
 
 // More parts would save messages, and fewer would save bytes.
 pub const part_count = 16
