@@ -99,7 +99,7 @@ entries about 0.4 µs (bench/main.stet).
   Every difference that they find is real, and they miss none unless fingerprints collide
   (exchange/laws.stet). That's proved with each answer handed straight to the other side.
 - A refused message changes nothing unless it's `:invalid`, which leaves no partial result.
-- No message can cause an index out of range or an overflow.
+- No message can cause an index out of range or an overflow in this package's own code.
 
 ## What's only tested
 - That `Exchange` gets those same results, and finishes, when the answers are queued, encoded, cut into
@@ -109,4 +109,6 @@ entries about 0.4 µs (bench/main.stet).
 - The hashes themselves, against values that were worked out separately.
 - Running time and the number of messages.
 
-That a limit is at least 9, and that a position for `entry_at` is in the map, are checked at run time.
+## What's checked at run time
+A limit under 9 panics, and so does a position for `entry_at` that's outside the map. The tree also
+checks a few of its own assumptions and the depth of the stack. The proofs cover the calls that return.
