@@ -1,0 +1,79 @@
+// Entries, their hashes, and the fingerprint of a set of them.
+
+import sha256
+
+// Stands for a set of entries. Equal sets have equal fingerprints, on every device.
+pub type Fingerprint = [u8; 16]
+
+// The hash of one entry, or the sum of several. Each word wraps on its own. Addition doesn't care
+// how its terms are grouped, which is why a tree's shape never shows in a fingerprint.
+pub data Hash { a: u64, b: u64, c: u64, d: u64 }
+
+pub const zero = Hash { a: 0, b: 0, c: 0, d: 0 }
+
+pub fn Hash.plus(self, other: Hash) -> Hash {
+  Hash { a: @a +% other.a, b: @b +% other.b, c: @c +% other.c, d: @d +% other.d }
+}
+
+pub fn Hash.minus(self, other: Hash) -> Hash {
+  Hash { a: @a -% other.a, b: @b -% other.b, c: @c -% other.c, d: @d -% other.d }
+}
+
+// A key and its value.
+pub type Entry {
+  pub readonly key: List<u8>,
+  pub readonly value: List<u8>,
+  internal readonly hash: Hash,
+}
+  claim @hash == hash_entry(@key, @value)
+
+internal fn Entry.new(take key: List<u8>, take value: List<u8>) -> Entry {
+  claim result.key == old key and result.value == old value
+
+  hash = hash_entry(key, value)
+  Entry { key, value, hash }
+}
+
+// Returns the fingerprint of a range that has only this entry.
+pub fn Entry.fingerprint(self) -> Fingerprint { fingerprint(1, @hash) }
+
+// The key's size goes first, or ("ab", "c") would hash like ("a", "bc").
+fn hash_entry(key: [u8], value: [u8]) -> Hash {
+  var hasher = sha256.Sha256.new()
+  hasher.add(u64(key.size).le_bytes())
+  hasher.add(key)
+  digest = hasher.digest_with(value)
+  Hash {
+    a: digest.load_le64(0),
+    b: digest.load_le64(8),
+    c: digest.load_le64(16),
+    d: digest.load_le64(24),
+  }
+}
+
+// Returns the fingerprint of `count` entries whose hashes add up to `sum`.
+pub fn fingerprint(count: Size, sum: Hash) -> Fingerprint {
+  var block = [u8(0); 40]
+  for at, word in [u64(count), sum.a, sum.b, sum.c, sum.d] { block.store_le64(8 * at, word) }
+  digest = sha256.sha256(block)
+  var short = [u8(0); 16]
+  short.copy_from(digest[..16])
+  short
+}
+
+// The keys are in order, and none is there twice.
+pub spec fn is_ascending(entries: [Entry]) -> Bool {
+  every j in 0..entries.size {
+    every i in 0..j { entries[i].key < entries[j].key }
+  }
+}
+
+// The sum of the entries' hashes.
+pub spec fn total(entries: [Entry]) -> Hash {
+  last = entries.last() else return zero
+  total(entries[..entries.size - 1]).plus(last.hash)
+}
+
+pub proof fn total_of_joined(front: [Entry], back: [Entry]) {
+  claim total(front + back) == total(front).plus(total(back))
+}

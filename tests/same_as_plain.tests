@@ -1,0 +1,146 @@
+// The package has to give the plain version's answers, and send the same bytes, so that it can
+// talk to a device that runs an earlier release.
+
+import random
+import rangemap { Exchange, KeyRange, MessageLimit, RangeMap }
+import ../plain/plain
+
+type Twins { map: RangeMap = RangeMap.new(), plain: plain.RangeMap = plain.RangeMap.new() }
+
+fn Twins.put(edit self, key: [u8], value: [u8]) {
+  expect @map.put(key, value) == @plain.put(key, value)
+}
+
+fn Twins.remove(edit self, key: [u8]) { expect @map.remove(key) == @plain.remove(key) }
+
+type Style = paths | few_letters | any_bytes | long_prefix | long_tail
+
+fn any_key(style: Style, edit rng: random.Rng) -> List<u8> {
+  match style {
+    :paths => concat([
+      "/home/alice/",
+      "folder/".repeat(rng.below(4)),
+      "{rng.below(9)}/IMG_{rng.below(300)}.jpg",
+    ])
+    :few_letters => letters(rng.below(9), edit rng)
+    :any_bytes => rng.bytes(rng.below(40))
+    :long_prefix => List.filled(rng.between(251, 257), u8('m')) + letters(rng.below(7), edit rng)
+    :long_tail => letters(rng.below(6), edit rng) + List.filled(rng.below(300), u8('m'))
+  }
+}
+
+fn letters(count: Int, edit rng: random.Rng) -> List<u8> {
+  List.filled_by(count, _ => [u8(0), 'm', 255][rng.below(3)])
+}
+
+fn Twins.change(edit self, count: Int, style: Style, edit rng: random.Rng) {
+  for _ in 0..count {
+    key = any_key(style, edit rng)
+    if rng.below(4) == 0 { @remove(key) } else { @put(key, rng.bytes(rng.below(3))) }
+  }
+}
+
+fn Twins.check_reads(self, style: Style, edit rng: random.Rng) {
+  expect @map.size() == @plain.size()
+  for _ in 0..30 {
+    key = any_key(style, edit rng)
+    expect @map.get(key) == @plain.get(key) and @map.has(key) == @plain.has(key)
+    expect @map.rank(key) == @plain.rank(key)
+
+    range = KeyRange {
+      start: key,
+      end: if rng.below(5) > 0 { any_key(style, edit rng) } else { none },
+    }
+
+    expect @map.positions(range) == @plain.positions(range)
+    expect @map.fingerprint(range) == @plain.fingerprint(range)
+  }
+
+  range = KeyRange.at_least(any_key(style, edit rng))
+  var at = @plain.rank(range.start)
+  for entry in @map.entries(range) {
+    expected = @plain.entry_at(at)
+    expect entry.key == expected.key and entry.value == expected.value
+    expect @map.entry_at(at).fingerprint() == expected.fingerprint()
+    at += 1
+  }
+
+  expect at == @plain.size()
+}
+
+type Count = Int where 0 <= it <= 1500
+type Limit = Int where 9 <= it <= 3000
+
+test "a map gives the plain one's answers" (seed: u64, style: Style, changes: Count) {
+  var twins = Twins {}, rng = random.new(seed)
+  twins.change(changes, style, edit rng)
+  twins.check_reads(style, edit rng)
+}
+
+test "a large map gives the plain one's answers as it grows and is emptied" {
+  set_time_limit(120s)
+  style = each(Style.all)
+  var twins = Twins {}, rng = random.new(1)
+  for _ in 0..3 {
+    twins.change(4000, style, edit rng)
+    twins.check_reads(style, edit rng)
+  }
+
+  while twins.map.size() > 0 {
+    first = rng.below(twins.map.size())
+    for at in reverse first..min(first + rng.below(100) + 1, twins.map.size()) {
+      twins.remove(copy twins.plain.entry_at(at).key)
+    }
+
+    if rng.below(20) == 0 { twins.check_reads(style, edit rng) }
+  }
+}
+
+fn check_messages(first: Twins, second: Twins, limits: (MessageLimit, MessageLimit)) {
+  (starter, opening) = Exchange.start(first.map, limits.0)
+  (plain_starter, plain_opening) = plain.Exchange.start(first.plain, limits.0)
+  expect opening == plain_opening
+
+  var sides = [starter, Exchange.join(limits.1)], in_flight = some(opening), turn = 1
+  var plain_sides = [plain_starter, plain.Exchange.join(limits.1)]
+  while in_flight is some(message) {
+    read_from = if turn == 0 { first } else { second }
+    expected = plain_sides[turn].receive(read_from.plain, message)
+    in_flight = sides[turn].receive(read_from.map, message)
+    expect in_flight == expected
+    expect sides[turn].differences()
+        .map(found => [found.only_here, found.only_there, found.different])
+      == plain_sides[turn].differences()
+        .map(found => [found.only_here, found.only_there, found.different])
+    turn = 1 - turn
+  }
+}
+
+test "an exchange sends the plain one's messages" (
+  seed: u64,
+  style: Style,
+  changes: (Count, Count),
+  limits: (Limit, Limit),
+) {
+  var first = Twins {}, rng = random.new(seed)
+  first.change(changes.0, style, edit rng)
+  var second = copy first
+  second.change(changes.1 / 4, style, edit rng)
+  if seed % 2 == 0 {
+    check_messages(first, second, limits)
+  } else {
+    check_messages(second, first, limits)
+  }
+}
+
+test "an exchange between large maps sends the plain one's messages" {
+  set_time_limit(120s)
+  style = each(Style.all)
+  var first = Twins {}, rng = random.new(2)
+  first.change(12_000, style, edit rng)
+  var second = copy first
+  second.change(150, style, edit rng)
+  check_messages(first, second, (1200, 65_536))
+  check_messages(Twins {}, second, (65_536, 1200))
+  check_messages(first, Twins {}, (65_536, 1200))
+}
