@@ -44,6 +44,7 @@ fn Paths.add_folder(edit self, folder: Str, count: Size, edit rng: random.Rng) {
   for name in names {
     path = folder + name
     if name.ends_with("/") {
+      // allow(may-not-terminate): only a folder with a short path has folders in it.
       @add_folder(path, count, edit rng)
     } else if path.size <= max_size and @size() < count {
       @bytes.extend(path)

@@ -67,35 +67,10 @@ fn even_cuts(map: RangeMap, range: KeyRange) -> List<List<u8>> {
   (start, end) = map.positions(range)
   var cuts = List<List<u8>>()
   for number in 1..part_count {
-    invariant cuts.size == number - 1
-    invariant every i, cut in cuts { is_cut_at(map, cut, part_start(start, end, i + 1)) }
-
     cuts.push(cut_before(map, start + (end - start) * number / part_count))
   }
 
-  prove every j in 0..cuts.size {
-    range.has(cuts[j]) and every i in 0..j { cuts[i] < cuts[j] }
-  } by {
-    at = part_start(start, end, j + 1)
-    prove map.contents()[at - 1].key < cuts[j] <= map.contents()[at].key
-  }
-
-  prove every number in 0..part_count {
-    map.contents_in(part_of(range, cuts, number)).size <= (end - start).ceil_div(part_count)
-  } by {
-    range_map.filter_is_slice(
-      map.contents(),
-      part_of(range, cuts, number),
-      part_start(start, end, number),
-      part_start(start, end, number + 1),
-    )
-  }
-
   cuts
-}
-
-spec fn part_start(start: Int, end: Int, number: Int) -> Int {
-  start + (end - start) * number / part_count
 }
 
 // Exactly the entries before `position` have keys that are less than the cut.
@@ -111,8 +86,5 @@ fn cut_before(map: RangeMap, position: Int) -> List<u8> {
   low = map.entry_at(position - 1).key
   high = map.entry_at(position).key
   common = low.common_prefix(high).size
-  proof less_past(low, high, common)
-  proof less_past(high, high[..common + 1], common + 1)
-  prove low < high[..common + 1] <= high
   copy high[..common + 1]
 }

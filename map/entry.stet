@@ -19,26 +19,26 @@ pub fn Hash.minus(self, other: Hash) -> Hash {
   Hash { a: @a -% other.a, b: @b -% other.b, c: @c -% other.c, d: @d -% other.d }
 }
 
-// A key and its value.
-pub type Entry {
-  pub readonly key: List<u8>,
-  pub readonly value: List<u8>,
-  internal readonly hash: Hash,
-}
-  claim @hash == hash_entry(@key, @value)
+// A key and its value. Callers borrow these and copy them, so each has to own its bytes.
+pub type Entry { pub readonly key: List<u8>, pub readonly value: List<u8> }
 
 internal fn Entry.new(take key: List<u8>, take value: List<u8>) -> Entry {
   claim result.key == old key and result.value == old value
 
-  hash = hash_entry(key, value)
-  Entry { key, value, hash }
+  Entry { key, value }
 }
 
+internal fn Entry.replace_value(edit self, take value: List<u8>) -> List<u8> {
+  replace(edit @value, value)
+}
+
+internal fn Entry.into_value(take self) -> List<u8> { @value }
+
 // Returns the fingerprint of a range that has only this entry.
-pub fn Entry.fingerprint(self) -> Fingerprint { fingerprint(1, @hash) }
+pub fn Entry.fingerprint(self) -> Fingerprint { fingerprint(1, hash_entry(@key, @value)) }
 
 // The key's size goes first, or ("ab", "c") would hash like ("a", "bc").
-fn hash_entry(key: [u8], value: [u8]) -> Hash {
+internal fn hash_entry(key: [u8], value: [u8]) -> Hash {
   var hasher = sha256.Sha256.new()
   hasher.add(u64(key.size).le_bytes())
   hasher.add(key)
@@ -71,9 +71,5 @@ pub spec fn is_ascending(entries: [Entry]) -> Bool {
 // The sum of the entries' hashes.
 pub spec fn total(entries: [Entry]) -> Hash {
   last = entries.last() else return zero
-  total(entries[..entries.size - 1]).plus(last.hash)
-}
-
-pub proof fn total_of_joined(front: [Entry], back: [Entry]) {
-  claim total(front + back) == total(front).plus(total(back))
+  total(entries[..entries.size - 1]).plus(hash_entry(last.key, last.value))
 }

@@ -1,6 +1,6 @@
 import codec
 
-fn hash_of(key: Str, value: Str) -> Hash { Entry.new(key.bytes, value.bytes).hash }
+fn hash_of(key: Str, value: Str) -> Hash { hash_entry(key, value) }
 
 // Devices that run different versions have to agree, so these must never change. They were worked
 // out apart from this code, with Python's hashlib.

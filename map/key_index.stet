@@ -30,6 +30,24 @@ type IndexedSize = Int where 0 <= it <= max_indexed
 pub type KeyIndex { bytes: List<u8>, pub readonly count: Slot }
   where bytes.size >= suffixes + stride
 
+// It's the index of these keys.
+pub spec fn KeyIndex.stands_for(self, keys: [List<u8>]) -> Bool {
+  @count == keys.size
+    and @offset(0) == suffixes
+    and @offset(@count) + stride == @bytes.size
+    and every slot in 0..@count {
+      @stores(slot, if slot == 0 { [] } else { keys[slot - 1] }, keys[slot])
+    }
+}
+
+spec fn KeyIndex.stores(self, slot: Slot, previous: [u8], key: [u8]) -> Bool {
+  kept = key.first_items(max_indexed)
+  shared = kept.common_prefix(previous).size
+  @shared(slot) == shared
+    and @bytes.slice(@offset(slot), @offset(slot + 1)) == kept[shared..]
+    and (shared == max_indexed or @bytes[first_bytes + slot] == (kept.get(shared) else 0))
+}
+
 // As much of a key as an index keeps.
 pub type ShortKey {
   padded: [u8; max_indexed + stride] = [0; max_indexed + stride],
@@ -51,8 +69,9 @@ pub inline fn ShortKey.new(key: [u8] = []) -> ShortKey {
 
 pub inline fn ShortKey.bytes(self) -> [u8] { @padded[..@size] }
 
-// Returns whether the key may go on past these bytes.
-pub inline fn ShortKey.may_be_cut(self) -> Bool { @size == max_indexed }
+pub inline fn ShortKey.count_shared(self, other: ShortKey) -> IndexedSize {
+  count_common(@padded, other.padded, min(@size, other.size))
+}
 
 // Where a key is in an index, or would go.
 pub data Place {

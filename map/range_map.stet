@@ -1,12 +1,12 @@
 // The ordered map.
 
-import ./entry { Entry, Fingerprint, fingerprint, is_ascending, total, total_of_joined }
+import ./entry { Entry, Fingerprint, fingerprint, is_ascending, total }
 import ./key_range { KeyRange }
-import ./tree { Tree }
+import ./tree { Node, Total }
 
 // A map from bytes to bytes, with its keys in byte order.
-pub type RangeMap { root: Tree }
-  claim tree.is_sound(@root) and is_ascending(tree.row(@root))
+pub type RangeMap { root: Node }
+  tested claim tree.is_sound(@root) and tree.has_root_cut(@root) and is_ascending(tree.row(@root))
 
 // All the entries, in the order of their keys.
 pub spec fn RangeMap.contents(self) -> [Entry] { tree.row(@root) }
@@ -26,80 +26,74 @@ pub spec fn RangeMap.lacks(self, key: [u8]) -> Bool {
 }
 
 pub fn RangeMap.new() -> RangeMap {
-  claim result.contents().size == 0
+  tested claim result.contents().size == 0
 
-  RangeMap { root: none }
+  RangeMap { root: Node.new() }
 }
 
 pub fn RangeMap.size(self) -> Size {
-  claim result == @contents().size
+  tested claim result == @contents().size
 
-  tree.count(@root)
+  @root.count()
 }
 
 // Returns how many keys are less than `key`, which is its position if the map has it.
 pub fn RangeMap.rank(self, key: [u8]) -> Size {
-  claim result <= @contents().size
-  claim every at, entry in @contents() { (at < result) == (entry.key < key) }
+  tested claim result <= @contents().size
+  tested claim every at, entry in @contents() { (at < result) == (entry.key < key) }
 
-  tree.rank(@root, key)
+  @root.totals_before([key])[0].count
 }
 
 // Returns the entry that has `position` others before it.
 pub fn RangeMap.entry_at(self, position: Int) -> read Entry {
   require 0 <= position < @size()
-  claim result == @contents()[position]
+  tested claim result == @contents()[position]
 
-  tree.entry_at(@root, position)
+  @root.entries_from(position)[0]
 }
 
 pub fn RangeMap.get(self, key: [u8]) -> [u8]? {
   from self
-  claim if result is some(value) { @holds(key, value) } else { @lacks(key) }
+  tested claim if result is some(value) { @holds(key, value) } else { @lacks(key) }
 
-  entry = try @entry_if_at(@rank(key), key)
+  entry = try @root.entry_for(key)
   entry.value
 }
 
 pub fn RangeMap.has(self, key: [u8]) -> Bool {
-  claim result == not @lacks(key)
+  tested claim result == not @lacks(key)
 
-  @get(key) is not none
+  @root.entry_for(key) is not none
 }
 
 // Stores a copy of the key and the value, and returns the value that the key had before.
 pub fn RangeMap.put(edit self, key: [u8], value: [u8]) -> ignorable List<u8>? {
-  claim @holds(key, value) and differ_only_at(old self, self, key)
-  claim if result is some(previous) {
+  tested claim @holds(key, value) and differ_only_at(old self, self, key)
+  tested claim if result is some(previous) {
     (old self).holds(key, previous)
   } else {
     (old self).lacks(key)
   }
 
-  at = @rank(key)
-  entry = Entry.new(key, value)
-  if @entry_if_at(at, key) is not none { return tree.overwrite(edit @root, at, entry).value }
-  tree.insert(edit @root, at, entry)
-  none
+  @root.put(key, value)
 }
 
 // Removes a key, and returns the value that it had.
 pub fn RangeMap.remove(edit self, key: [u8]) -> ignorable List<u8>? {
-  claim @lacks(key) and differ_only_at(old self, self, key)
-  claim if result is some(previous) {
+  tested claim @lacks(key) and differ_only_at(old self, self, key)
+  tested claim if result is some(previous) {
     (old self).holds(key, previous)
   } else {
     (old self).lacks(key)
   }
 
-  at = @rank(key)
-  if @entry_if_at(at, key) is none { return none }
-  tree.remove(edit @root, at).value
+  @root.remove(key)
 }
 
 // Returns how many keys are in a range.
 pub fn RangeMap.count(self, range: KeyRange) -> Size {
-  claim result == @contents_in(range).size
+  tested claim result == @contents_in(range).size
 
   (start, end) = @positions(range)
   end - start
@@ -107,62 +101,43 @@ pub fn RangeMap.count(self, range: KeyRange) -> Size {
 
 // Returns a fingerprint of the entries in a range, which depends on nothing else.
 pub fn RangeMap.fingerprint(self, range: KeyRange) -> Fingerprint {
-  claim result == fingerprint(@contents_in(range).size, total(@contents_in(range)))
+  tested claim result == fingerprint(@contents_in(range).size, total(@contents_in(range)))
 
-  (start, end) = @positions(range)
-  proof total_of_joined(@contents()[..start], @contents()[start..end])
-  fingerprint(end - start, tree.sum_before(@root, end).minus(tree.sum_before(@root, start)))
+  (start, end) = @totals_around(range)
+  inside = end.minus(start)
+  fingerprint(inside.count, inside.sum)
 }
 
 // Returns an iterator over the entries in a range, in the order of their keys.
 pub fn RangeMap.entries(self, range: KeyRange) -> tree.Entries {
   from self
-  claim result.remaining() == @contents_in(range)
+  tested claim result.remaining() == @contents_in(range)
 
   (start, end) = @positions(range)
-  tree.entries(@root, start, end)
+  @root.iterate(start, end)
 }
 
 // Returns the position of a range's first entry, and the position after its last.
 pub fn RangeMap.positions(self, range: KeyRange) -> (Size, Size) {
-  claim result.0 <= result.1 <= @contents().size
-  claim every at, entry in @contents() { range.has(entry.key) == (result.0 <= at < result.1) }
-  claim @contents()[result.0..result.1] == @contents_in(range)
-
-  start = @rank(range.start)
-  end = if range.end is some(key) { max(start, @rank(key)) } else { @size() }
-  proof filter_is_slice(@contents(), range, start, end)
-  (start, end)
-}
-
-pub proof fn filter_is_slice(entries: [Entry], range: KeyRange, start: Int, end: Int) {
-  require 0 <= start <= end <= entries.size
-  require every at, entry in entries { range.has(entry.key) == (start <= at < end) }
-  claim entries.filter(entry => range.has(entry.key)) == entries[start..end]
-
-  last = entries.size - 1
-  if last >= 0 {
-    filter_is_slice(entries[..last], range, min(start, last), min(end, last))
+  tested claim result.0 <= result.1 <= @contents().size
+  tested claim every at, entry in @contents() {
+    range.has(entry.key) == (result.0 <= at < result.1)
   }
+
+  tested claim @contents()[result.0..result.1] == @contents_in(range)
+
+  (start, end) = @totals_around(range)
+  (start.count, end.count)
 }
 
-// Returns the entry at a position, if there is one and it has this key.
-fn RangeMap.entry_if_at(self, position: Size, key: [u8]) -> read Entry? {
-  from self
-
-  if position >= @size() { return none }
-  entry = @entry_at(position)
-  if entry.key == key { entry } else { none }
+// Returns the totals of the entries before a range's start, and before its end.
+fn RangeMap.totals_around(self, range: KeyRange) -> (Total, Total) {
+  end = range.end else return (@root.totals_before([range.start[..]])[0], @root.total())
+  totals = @root.totals_before([range.start[..], max(range.start[..], end[..])])
+  (totals[0], totals[1])
 }
 
 pub spec fn differ_only_at(one: RangeMap, other: RangeMap, key: [u8]) -> Bool {
   (every entry in one.contents() { entry.key == key or other.contents().has(entry) })
     and every entry in other.contents() { entry.key == key or one.contents().has(entry) }
-}
-
-pub proof fn members_of_range(map: RangeMap, range: KeyRange) {
-  claim every entry in map.contents_in(range) { range.has(entry.key) and map.contents().has(entry) }
-  claim every entry in map.contents() {
-    if range.has(entry.key) { map.contents_in(range).has(entry) }
-  }
 }

@@ -1,60 +1,47 @@
-fn numbered(number: Int) -> Entry { Entry.new("{number}".bytes, []) }
+type Spot = front | middle | back
 
-fn depth(tree: Tree) -> Int {
-  node = tree else return 0
-  1 + max(depth(node.left), depth(node.right))
+// Each number's key is before, between or after those of all the smaller numbers.
+fn key_for(spot: Spot, number: Int) -> [u8; 4] {
+  rank = match spot {
+    :front => 100_000 - number
+    :middle => if number % 2 == 0 { number } else { 100_000 - number }
+    :back => number
+  }
+
+  u32(rank).be_bytes()
 }
 
-// A step's number picks a position.
-type Step = insert(u8) | overwrite(u8) | remove(u8)
+spec fn has_levels(root: Node, levels: Int) -> Bool {
+  is_sound(root) and has_root_cut(root) and height(root) == levels
+}
 
-test "a tree behaves like a list" (start: u8, steps: List<Step>) {
-  var tree: Tree = none, model = List.filled_by(start / 8, numbered)
-  for at, entry in model { insert(edit tree, at, entry) }
+test "a tree stays sound and shallow when every edit is in the same place" {
+  set_max_claim_steps(50_000_000)
+  set_time_limit(120s)
+  spot = each(Spot.all)
+  var root = Node.new()
+  for number in 0..5000 { _ = root.put(key_for(spot, number), "") }
+  claim has_levels(root, 3)
 
-  for number, step in steps {
-    entry = numbered(100 + number)
-    match step {
-      :insert(pick) => {
-        at = pick % (model.size + 1)
-        insert(edit tree, at, entry)
-        model.insert(at, entry)
-      }
-      :overwrite(pick) => if not model.is_empty() {
-        at = pick % model.size
-        expect overwrite(edit tree, at, entry) == replace(edit model[at], entry)
-      }
-      :remove(pick) => if not model.is_empty() {
-        at = pick % model.size
-        expect remove(edit tree, at) == model.remove(at)
-      }
+  for number in reverse 0..5000 {
+    expect root.remove(key_for(spot, number)) is not none
+    if number == 4000 {
+      claim has_levels(root, 3)
+    }
+
+    if number == 300 {
+      claim has_levels(root, 2)
+    }
+
+    if number == 20 {
+      claim has_levels(root, 1)
     }
   }
-
-  expect count(tree) == model.size
-  var running = zero
-  for at, entry in model {
-    running = running.plus(entry.hash)
-    expect entry_at(tree, at) == entry and sum_before(tree, at + 1) == running
-  }
 }
 
-type Place = front | middle | back
-
-test "a tree stays shallow when every edit is in the same place" {
-  place = each(Place.all)
-  var tree: Tree = none
-  for size in 0..4095 { insert(edit tree, position(place, size), numbered(size)) }
-  expect depth(tree) <= 28
-
-  while count(tree) > 63 { _ = remove(edit tree, position(place, count(tree) - 1)) }
-  expect depth(tree) <= 14
-}
-
-fn position(place: Place, last: Int) -> Int {
-  match place {
-    :front => 0
-    :middle => last / 2
-    :back => last
-  }
+test "keys that come in order leave their leaves three quarters full" {
+  var root = Node.new()
+  for number in 0..500 { _ = root.put(key_for(:back, number), "") }
+  leaves = root.below().nodes
+  expect leaves[..leaves.size - 1].all(leaf => leaf.count() == max_keys - min_items)
 }

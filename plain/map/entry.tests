@@ -1,0 +1,22 @@
+import codec
+
+fn hash_of(key: Str, value: Str) -> Hash { Entry.new(key.bytes, value.bytes).hash }
+
+// Devices that run different versions have to agree, so these must never change. They were worked
+// out apart from this code, with Python's hashlib.
+test "fingerprints are the known ones" {
+  apple = hash_of("apple", "red")
+  both = apple.plus(hash_of("pear", "green"))
+  expect codec.hex(fingerprint(0, zero)) == "2c34ce1df23b838c5abf2a7f6437cca3"
+  expect codec.hex(fingerprint(1, apple)) == "f223f5bd31b39c430d452cf799f34f83"
+  expect codec.hex(fingerprint(2, both)) == "f072fb62df24265e98e9057c6b4b5799"
+}
+
+test "a hash tells where the key ends and the value starts" {
+  expect hash_of("ab", "c") != hash_of("a", "bc")
+  expect hash_of("", "a") != hash_of("a", "")
+}
+
+test "a sum changes when two keys trade values" {
+  expect hash_of("a", "1").plus(hash_of("b", "2")) != hash_of("a", "2").plus(hash_of("b", "1"))
+}
