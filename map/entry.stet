@@ -35,7 +35,9 @@ internal fn Entry.replace_value(edit self, take value: List<u8>) -> List<u8> {
 internal fn Entry.into_value(take self) -> List<u8> { @value }
 
 // Returns the fingerprint of a range that has only this entry.
-pub fn Entry.fingerprint(self) -> Fingerprint { fingerprint(1, hash_entry(@key, @value)) }
+pub fn Entry.fingerprint(self) -> Fingerprint {
+  Total { count: 1, sum: hash_entry(@key, @value) }.fingerprint()
+}
 
 // The key's size goes first, or ("ab", "c") would hash like ("a", "bc").
 internal fn hash_entry(key: [u8], value: [u8]) -> Hash {
@@ -51,10 +53,19 @@ internal fn hash_entry(key: [u8], value: [u8]) -> Hash {
   }
 }
 
-// Returns the fingerprint of `count` entries whose hashes add up to `sum`.
-pub fn fingerprint(count: Size, sum: Hash) -> Fingerprint {
+// The number of some entries, and the sum of their hashes.
+pub data Total { count: Size = 0, sum: Hash = zero }
+
+pub inline fn Total.minus(self, part: Total) -> Total {
+  Total { count: @count - part.count, sum: @sum.minus(part.sum) }
+}
+
+// What's hashed for a fingerprint.
+pub inline fn Total.words(self) -> [u64; 5] { [u64(@count), @sum.a, @sum.b, @sum.c, @sum.d] }
+
+pub fn Total.fingerprint(self) -> Fingerprint {
   var block = [u8(0); 40]
-  for at, word in [u64(count), sum.a, sum.b, sum.c, sum.d] { block.store_le64(8 * at, word) }
+  for at, word in @words() { block.store_le64(8 * at, word) }
   digest = sha256.sha256(block)
   var short = [u8(0); 16]
   short.copy_from(digest[..16])
@@ -69,7 +80,7 @@ pub spec fn is_ascending(entries: [Entry]) -> Bool {
 }
 
 // The sum of the entries' hashes.
-pub spec fn total(entries: [Entry]) -> Hash {
+pub spec fn sum_of(entries: [Entry]) -> Hash {
   last = entries.last() else return zero
-  total(entries[..entries.size - 1]).plus(hash_entry(last.key, last.value))
+  sum_of(entries[..entries.size - 1]).plus(hash_entry(last.key, last.value))
 }

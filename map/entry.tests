@@ -7,9 +7,12 @@ fn hash_of(key: Str, value: Str) -> Hash { hash_entry(key, value) }
 test "fingerprints are the known ones" {
   apple = hash_of("apple", "red")
   both = apple.plus(hash_of("pear", "green"))
-  expect codec.hex(fingerprint(0, zero)) == "2c34ce1df23b838c5abf2a7f6437cca3"
-  expect codec.hex(fingerprint(1, apple)) == "f223f5bd31b39c430d452cf799f34f83"
-  expect codec.hex(fingerprint(2, both)) == "f072fb62df24265e98e9057c6b4b5799"
+  expect codec.hex(Total { count: 0, sum: zero }.fingerprint())
+    == "2c34ce1df23b838c5abf2a7f6437cca3"
+  expect codec.hex(Total { count: 1, sum: apple }.fingerprint())
+    == "f223f5bd31b39c430d452cf799f34f83"
+  expect codec.hex(Total { count: 2, sum: both }.fingerprint())
+    == "f072fb62df24265e98e9057c6b4b5799"
 }
 
 test "a hash tells where the key ends and the value starts" {

@@ -1,8 +1,8 @@
 // The ordered map.
 
-import ./entry { Entry, Fingerprint, fingerprint, is_ascending, total }
+import ./entry { Entry, Fingerprint, Total, is_ascending, sum_of }
 import ./key_range { KeyRange }
-import ./tree { Node, Total }
+import ./tree { Node }
 
 // A map from bytes to bytes, with its keys in byte order.
 pub type RangeMap { root: Node }
@@ -101,11 +101,11 @@ pub fn RangeMap.count(self, range: KeyRange) -> Size {
 
 // Returns a fingerprint of the entries in a range, which depends on nothing else.
 pub fn RangeMap.fingerprint(self, range: KeyRange) -> Fingerprint {
-  tested claim result == fingerprint(@contents_in(range).size, total(@contents_in(range)))
+  tested claim result
+    == Total { count: @contents_in(range).size, sum: sum_of(@contents_in(range)) }.fingerprint()
 
   (start, end) = @totals_around(range)
-  inside = end.minus(start)
-  fingerprint(inside.count, inside.sum)
+  end.minus(start).fingerprint()
 }
 
 // Returns an iterator over the entries in a range, in the order of their keys.

@@ -4,7 +4,7 @@
 // A large tree mostly waits for memory. So a search reads only the nodes' indexes, and no entry,
 // and a node is fetched whole before it's searched.
 
-import ./entry { Entry, Hash, hash_entry, zero }
+import ./entry { Entry, Hash, Total, hash_entry, zero }
 import ./key_index { KeyIndex, Place, ShortKey, Slot, max_keys }
 
 // A node is split as soon as it has `max_keys` items. All but the root have at least this many.
@@ -137,13 +137,6 @@ pub simd fn Node.entry_for(self, key: [u8]) -> read Entry? {
   prefetch_all(node.entries, 8)
   (slot, is_match) = node.settle(node.index.search(short), key)
   if is_match { node.entries[slot] } else { none }
-}
-
-// The number of entries before some point, and the sum of their hashes.
-pub data Total { count: Size = 0, sum: Hash = zero }
-
-pub inline fn Total.minus(self, earlier: Total) -> Total {
-  Total { count: @count - earlier.count, sum: @sum.minus(earlier.sum) }
 }
 
 pub fn Node.total(self) -> Total { Total { count: @count(), sum: @sum_before(@sums.size) } }
