@@ -1,20 +1,22 @@
 // One side of an exchange, which finds where two maps differ. The caller carries its messages.
 
-import bytes
-import ../map/range_map { RangeMap }
+import cursor
+import ../map/range_map { RangeMap, root_of }
+import ../map/tree { Node }
+import ./answer as answers { part_count }
 import ./differences { Differences }
 import ./link { Link, MessageLimit }
-import ./question as questions { Answer, Question }
+import ./question as questions { Asked }
 import ./refusal { Refusal }
+import ./side { Side }
+import ./wire { Heard }
 
 // One side calls `start`, and the other `join`. They then take turns: each passes the message that
 // it gets to `receive`, and sends back what that returns, until there's nothing to send.
 pub type Exchange {
   link: Link,
-
-  // What the other side has yet to answer, in the order that it will.
-  open: Deque<Question> = Deque(),
-  found: Differences = Differences {},
+  side: Side,
+  partial: List<u8> = [],  // The start of a record whose end hasn't arrived.
   stage: Stage = :running,
 }
 
@@ -24,9 +26,9 @@ type Stage = running | finished | broken
 pub fn Exchange.start(map: RangeMap, limit: MessageLimit) -> (Exchange, List<u8>) {
   claim result.0.limit() == limit and result.1.size <= limit
 
-  var exchange = Exchange { link: Link.new(limit) }
-  exchange.answer(map, Question.opening())
-  message = exchange.link.send()
+  var exchange = Exchange { link: Link.new(limit), side: Side {} }
+  exchange.side.answer_opening(root_of(map))
+  message = exchange.link.send(edit exchange.side.outbox)
   (exchange, message)
 }
 
@@ -34,7 +36,7 @@ pub fn Exchange.start(map: RangeMap, limit: MessageLimit) -> (Exchange, List<u8>
 pub fn Exchange.join(limit: MessageLimit) -> Exchange {
   claim result.limit() == limit
 
-  Exchange { link: Link.new(limit), open: Deque.of([Question.opening()]) }
+  Exchange { link: Link.new(limit), side: Side { open: Deque.of([Asked.opening()]) } }
 }
 
 // Returns the most bytes that this side puts in a message. The other side's limit may differ.
@@ -54,14 +56,15 @@ pub fn Exchange.receive(edit self, map: RangeMap, message: [u8]) -> List<u8>? fa
   if @link.is_repeat(message) { fail :repeated }
   if @stage != :running { fail :ended }
 
-  @hear(map, message) catch refusal {
-    if refusal == :invalid { @stage = :broken }
-    fail refusal
+  piece = @link.receive(message) else fail :damaged
+  hear(edit @side, root_of(map), edit @partial, piece) catch _ {
+    @stage = :broken
+    fail :invalid
   }
 
-  reply: List<u8>? = if @is_idle() { none } else { @link.send() }
+  reply: List<u8>? = if @is_idle() { none } else { @link.send(edit @side.outbox) }
   if @is_idle() {
-    @found.sort()
+    @side.found.sort()
     @stage = :finished
   }
 
@@ -70,29 +73,53 @@ pub fn Exchange.receive(edit self, map: RangeMap, message: [u8]) -> List<u8>? fa
 
 // Returns the keys that are missing or different, or none until this side has finished.
 pub fn Exchange.differences(self) -> read Differences? {
-  if @stage == :finished { @found } else { none }
+  if @stage == :finished { @side.found } else { none }
 }
 
 // Returns whether this side has nothing to say, and nothing to wait for.
-fn Exchange.is_idle(self) -> Bool { @open.is_empty() and @link.backlog() == 0 }
+fn Exchange.is_idle(self) -> Bool { @side.open.is_empty() and @side.outbox.is_empty() }
 
-// Reads the answers that a message completes, and answers the questions that they raise.
-fn Exchange.hear(edit self, map: RangeMap, message: [u8]) fails Refusal {
-  claim succeeds or fails :invalid or identical(self, old self)
+// Reads the answers that a piece completes, and answers the questions that they raise.
+fn hear(edit side: Side, root: Node, edit partial: List<u8>, piece: [u8]) fails Refusal {
+  // An empty message asks for more. If there's no more, two sides could trade those forever.
+  if piece.is_empty() and side.outbox.is_empty() { fail :invalid }
 
-  for record in @link.receive(message) {
-    asked = @open.pop_front() else fail :invalid
-    answer = bytes.try_decode<Answer>(record) else fail :invalid
-    if not asked.accepts(answer) { fail :invalid }
+  partial.extend(piece)
+  var input = cursor.new(partial)
+  while not input.is_at_end() {
+    record = input.length_prefixed() catch error {
+      if error.kind == :truncated { break }
+      fail :invalid
+    }
 
-    for question in asked.follow_ups(answer) { @answer(map, question) }
-    if take answer is :findings(theirs) { @found.append(theirs.mirrored()) }
+    hear_record(edit side, root, record)
+  }
+
+  used = input.position()
+  partial.remove_range(0, used)
+}
+
+inline fn hear_record(edit side: Side, root: Node, record: [u8]) fails Refusal {
+  // Most answers just confirm a part of a split.
+  edit asked = side.open.first() else fail :invalid
+  if asked.is_split and asked.answered < part_count - 1 and record == wire.same {
+    asked.answered += 1
+  } else if wire.read(record) is some(answer) {
+    hear_answer(edit side, root, answer)
+  } else {
+    respelled = wire.respell(record) else fail :invalid
+    hear_answer(edit side, root, wire.read(respelled) else fail :invalid)
   }
 }
 
-fn Exchange.answer(edit self, map: RangeMap, question: Question) {
-  answer = question.answer(map)
-  @link.queue(bytes.encode(answer))
-  for raised in take question.follow_ups(answer) { @open.push_back(raised) }
-  if take answer is :findings(mine) { @found.append(mine) }
+fn hear_answer(edit side: Side, root: Node, take answer: Heard) fails Refusal {
+  var asked = side.open.pop_front() else fail :invalid
+  question = asked.question()
+  if not question.accepts(answer) { fail :invalid }
+  side.follow_up(root, question.range, answer)
+
+  if asked.is_split and asked.answered < part_count - 1 {
+    asked.answered += 1
+    side.open.push_front(asked)
+  }
 }

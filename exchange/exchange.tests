@@ -1,9 +1,10 @@
 // A faulty peer, whose messages have the right checksums.
 
+import bytes
 import codec
-import ../map/key_range { KeyRange }
-import ./listing { Listing }
-import ./split as splits { Split }
+import sha256
+import ./answer { Answer, Listing }
+import ./outbox { Outbox }
 
 fn counting_map(size: Int) -> RangeMap {
   var map = RangeMap.new()
@@ -11,16 +12,26 @@ fn counting_map(size: Int) -> RangeMap {
   map
 }
 
+fn opening_record(size: Int) -> List<u8> {
+  (exchange, _) = Exchange.start(counting_map(size), 100)
+  exchange.side.open[0].record
+}
+
 fn first_message(records: [List<u8>]) -> List<u8> {
-  var peer = Link.new(1 << 20)
-  for record in records { peer.queue(record) }
-  peer.send()
+  var peer = Link.new(1 << 20), outbox = Outbox.new()
+  for record in records { outbox.queue(record) }
+  peer.send(edit outbox)
+}
+
+fn first_message_of(piece: [u8]) -> List<u8> {
+  concat([piece, sha256.sha256(concat([u64(1).le_bytes(), piece]))[..8]])
 }
 
 test "an invalid message ends the exchange, with no result" {
   listing = bytes.encode(Answer.listing([]))
   message = each(
-    first_message([]),
+    first_message([]),                            // It asks for more, and there is no more.
+    first_message_of(List.filled(11, u8(0xff))),  // A record's size has to be a number.
     first_message(["not an answer".bytes]),
     first_message([bytes.encode(Answer.same)]),
     first_message([listing, listing]),
@@ -34,7 +45,7 @@ test "an invalid message ends the exchange, with no result" {
 }
 
 test "a real answer with a byte changed is refused or answered" (size: u8, at: u16, byte: u8) {
-  var record = bytes.encode(Question.opening().answer(counting_map(size / 4)))
+  var record = opening_record(size / 4)
   record[at % record.size] = byte
   var exchange = Exchange.join(100)
   reply = exchange.receive(counting_map(200), first_message([record])) catch refusal {
@@ -43,6 +54,33 @@ test "a real answer with a byte changed is refused or answered" (size: u8, at: u
   }
 
   expect reply is some(sent) and sent.size <= 100
+}
+
+test "an answer may be spelled in any way that the format allows" {
+  map = counting_map(1)
+  (started, opening) = Exchange.start(map, 100)
+  var exchange = started, peer = Link.new(100), outbox = Outbox.new()
+  _ = peer.receive(opening)
+  outbox.queue([0xc1, 0x24, 0x4b, 0x80])  // Findings, with their three empty lists left out.
+  expect exchange.receive(map, peer.send(edit outbox)) is none
+  expect exchange.differences() == Differences {}
+}
+
+// Returns one answer for each open question of a description.
+fn answers_to(take asked: Asked, edit unused: List<List<u8>>) -> List<List<u8>> {
+  var records = List<List<u8>>()
+  for answered in asked.answered..(if asked.is_split { part_count } else { 1 }) {
+    asked.answered = answered
+    fitting = unused.find_where(
+      record => wire.read(record) is some(heard) and asked.question().accepts(heard)
+    )
+
+    // Most generated answers would end the exchange, so a harmless one takes their place.
+    harmless: Answer = if asked.is_split { :same } else { :findings(Differences {}) }
+    records.push(if fitting is some(at) { unused.remove(at) } else { bytes.encode(harmless) })
+  }
+
+  records
 }
 
 test "no answers make a side report something false about its own map" (
@@ -54,25 +92,18 @@ test "no answers make a side report something false about its own map" (
   map = counting_map(size)
   (started, opening) = Exchange.start(map, 1 << 20)
   var exchange = started, peer = Link.new(1 << 20), in_flight = some(opening)
-  var unused = listings.map(listing => Answer.listing(listing))
-    + findings.map(found => Answer.findings(found))
-    + split_sizes.map(extra => Answer.split(Split.of(counting_map(16 + extra / 2), KeyRange.all())))
+  var unused = listings.map(listing => bytes.encode(Answer.listing(listing)))
+    + findings.map(found => bytes.encode(Answer.findings(found)))
+    + split_sizes.map(extra => opening_record(33 + extra / 2))
 
   while in_flight is some(message) and exchange.differences() is none {
     _ = peer.receive(message)
-    for asked in exchange.open {
-      // Most generated answers would end the exchange, so a harmless one takes their place.
-      harmless: Answer = if asked.description is :listing(_) {
-        :findings(Differences {})
-      } else {
-        :same
-      }
-
-      fitting = unused.find_where(answer => asked.accepts(answer))
-      peer.queue(bytes.encode(if fitting is some(at) { unused.remove(at) } else { harmless }))
+    var outbox = Outbox.new()
+    for asked in exchange.side.open {
+      for record in answers_to(asked, edit unused) { outbox.queue(record) }
     }
 
-    in_flight = exchange.receive(map, peer.send())
+    in_flight = exchange.receive(map, peer.send(edit outbox))
   }
 
   found = try exchange.differences()

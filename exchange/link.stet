@@ -1,12 +1,10 @@
-// Carries records of any size in messages of a limited size.
+// Checks that messages arrive intact and in turn.
 //
-// Each side sends a stream of records, and a message has the next piece of that stream. So no key
-// is too long for any limit. The two sides take turns, and each message ends with a checksum that
-// also covers all the messages before it, so that one which is damaged or out of turn is noticed.
+// The two sides take turns, and each message ends with a checksum that also covers all the messages
+// before it, so that one which is damaged or out of turn is noticed.
 
-import cursor
 import sha256
-import ./refusal { Refusal }
+import ./outbox { Outbox }
 
 const checksum_size = 8
 
@@ -18,75 +16,37 @@ pub type MessageLimit = Int where it > checksum_size
 
 pub type Link {
   pub readonly limit: MessageLimit,
-  unsent: Deque<u8> = Deque(),
-  partial: List<u8> = [],        // The start of a record whose end hasn't arrived.
   latest: u64 = format_version,  // The checksum of the latest message, in either direction.
   last_received: u64? = none,
 }
 
 pub fn Link.new(limit: MessageLimit) -> Link { Link { limit } }
 
-pub fn Link.backlog(self) -> Size { @unsent.size }
+// Returns the next message, which has as much of the outbox as fits.
+pub fn Link.send(edit self, edit outbox: Outbox) -> List<u8> {
+  claim result.size <= @limit
 
-pub fn Link.queue(edit self, record: [u8]) {
-  var framed = List<u8>()
-  cursor.put_length_prefixed(edit framed, record)
-  for byte in framed { @unsent.push_back(byte) }
-}
-
-// Returns the next message, which has as much of the backlog as fits.
-pub fn Link.send(edit self) -> List<u8> {
-  claim result.size == min(@limit, (old self).backlog() + checksum_size)
-  claim result[..result.size - checksum_size] + @unsent.items() == (old @unsent).items()
-
-  var message = List<u8>()
-  while message.size < @limit - checksum_size and @unsent.pop_front() is some(byte) {
-    invariant message + @unsent.items() == (old @unsent).items()
-
-    message.push(byte)
-  }
-
+  var message = outbox.take_piece(@limit - checksum_size, checksum_size)
   @latest = checksum(@latest, message)
   message.put_le64(@latest)
   message
 }
 
-// Returns the records that a message completes.
-pub fn Link.receive(edit self, message: [u8]) -> List<List<u8>> fails Refusal {
-  claim succeeds or fails :invalid or identical(self, old self)
+// Returns a message's piece of the other side's stream, or none if it's damaged or out of turn.
+pub fn Link.receive(edit self, message: [u8]) -> [u8]? {
+  from message
+  claim if result is none { identical(self, old self) }
 
-  sent = checksum_in(message) else fail :damaged
+  sent = try checksum_in(message)
   piece = message[..message.size - checksum_size]
-  if sent != checksum(@latest, piece) { fail :damaged }
-
-  // An empty message asks for more. If there's no more, two sides could trade those forever.
-  if piece.is_empty() and @unsent.is_empty() { fail :invalid }
-
+  if sent != checksum(@latest, piece) { return none }
   @latest = sent
   @last_received = sent
-  @partial.extend(piece)
-  take_records(edit @partial)
+  piece
 }
 
 pub fn Link.is_repeat(self, message: [u8]) -> Bool {
   @last_received is some(last) and checksum_in(message) == last
-}
-
-// Removes the whole records from the start of a stream.
-fn take_records(edit stream: List<u8>) -> List<List<u8>> fails Refusal {
-  var records = List<List<u8>>(), input = cursor.new(stream)
-  while not input.is_at_end() {
-    record = input.length_prefixed() catch error {
-      if error.kind == :truncated { break }
-      fail :invalid
-    }
-
-    records.push(record)
-  }
-
-  used = input.position()
-  stream.remove_range(0, used)
-  records
 }
 
 fn checksum_in(message: [u8]) -> u64? { message.le64(message.size - checksum_size) }

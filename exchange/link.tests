@@ -1,52 +1,53 @@
+import cursor
+
+fn message_with(edit sender: Link, record: [u8]) -> List<u8> {
+  var outbox = Outbox.new()
+  outbox.queue(record)
+  sender.send(edit outbox)
+}
+
 test "records arrive whole and in order, under any limit" (records: List<List<u8>>, room: u8) {
   limit = 9 + Int(room)
-  var sender = Link.new(limit), receiver = Link.new(9), arrived = List<List<u8>>()
-  for record in records { sender.queue(record) }
-
-  while sender.backlog() > 0 {
-    message = sender.send()
-    expect message.size <= limit
-    arrived.append(receiver.receive(message))
-    if sender.backlog() > 0 { expect sender.receive(receiver.send()).is_empty() }
+  var sender = Link.new(limit), receiver = Link.new(9), outbox = Outbox.new()
+  var expected = List<u8>(), arrived = List<u8>()
+  for record in records {
+    outbox.queue(record)
+    cursor.put_length_prefixed(edit expected, record)
   }
 
-  expect arrived == records
+  while not outbox.is_empty() {
+    message = sender.send(edit outbox)
+    expect message.size <= limit
+    arrived.extend(try receiver.receive(message))
+
+    var nothing = Outbox.new()
+    expect sender.receive(receiver.send(edit nothing)) == "".bytes
+  }
+
+  expect arrived == expected
 }
 
 test "a message with any bit flipped or its end cut off is refused, and the real one still works" {
   var sender = Link.new(100), receiver = Link.new(100)
-  sender.queue("hello")
-  message = sender.send()
+  message = message_with(edit sender, "hello")
   for at in 0..message.size {
-    expect receiver.receive(message[..at]) fails :damaged
+    expect receiver.receive(message[..at]) is none
     for bit in 0..8 {
       var flipped = copy message
       flipped[at] ^= 1 << bit
-      expect receiver.receive(flipped) fails :damaged
+      expect receiver.receive(flipped) is none
     }
   }
 
-  expect receiver.receive(message) == ["hello".bytes]
+  expect receiver.receive(message) == "\x05hello".bytes
 }
 
 test "a message is only accepted in its turn" {
   var sender = Link.new(100), receiver = Link.new(100)
-  sender.queue("hello")
-  message = sender.send()
-  expect sender.receive(message) fails :damaged
+  message = message_with(edit sender, "hello")
+  expect sender.receive(message) is none
   expect not receiver.is_repeat(message)
   _ = receiver.receive(message)
   expect receiver.is_repeat(message)
-  expect receiver.receive(message) fails :damaged
-}
-
-test "asking for more is invalid when there is no more" {
-  var sender = Link.new(100), receiver = Link.new(100)
-  expect receiver.receive(sender.send()) fails :invalid
-}
-
-test "a record's size has to be a number" {
-  var sender = Link { limit: 100, unsent: Deque.of(List.filled(11, u8(0xff))) }
-  var receiver = Link.new(100)
-  expect receiver.receive(sender.send()) fails :invalid
+  expect receiver.receive(message) is none
 }

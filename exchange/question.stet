@@ -1,84 +1,84 @@
-// The rules of an exchange. One side asks about a range and the other answers. An answer that
-// describes the range raises new questions, which the first side answers in its turn.
+// The questions that this side has asked, and which answers to them make sense.
 
-import bytes { Bytes }
-import ../map/entry as hashing { Fingerprint }
 import ../map/key_range { KeyRange }
-import ../map/range_map { RangeMap }
+import ./answer { part_count }
 import ./differences { Differences }
-import ./listing as listings { Listing, compare, list, lists, max_listed }
-import ./split as splits { Split, divides, part_count, part_of }
+import ./wire { Heard, HeardEntry, HeardSplit }
+
+// A KeyRange that borrows its ends.
+pub data Span { start: [u8] = [], end: [u8]? = none }
+
+pub fn Span.of(range: KeyRange) -> Span { Span { start: range.start, end: range.end } }
+
+pub fn Span.owned(self) -> KeyRange { KeyRange { start: @start, end: @end } }
+
+// Returns one of the parts that a split makes of this range.
+pub fn Span.part(self, split: HeardSplit, number: Int) -> Span {
+  require 0 <= number < part_count
+
+  Span {
+    start: if number == 0 { @start } else { split.cuts[number - 1] },
+    end: if number == part_count - 1 { @end } else { split.cuts[number] },
+  }
+}
 
 // "This is what I have in the range. What do you have?"
-pub data Question { range: KeyRange, description: Description }
+pub data Question { range: Span, description: Description }
 
-pub type Description = nothing | fingerprint(Fingerprint) | listing(Listing)
+pub type Description = nothing | fingerprint | listing(List<HeardEntry>)
 
-// Only answers are sent. They name no range, since both sides work out the same questions.
-pub type Answer =
-  | same
-  | split(Split)
-  | listing(Listing)
-  | findings(Differences)  // These are as the side that answers sees them.
-
-pub Answer is Bytes
+// A description that this side has sent, as it was sent. A listing asks one question, and a split
+// asks one about each part, of which the first `answered` are done with.
+pub data Asked { range: KeyRange, record: List<u8>, is_split: Bool, answered: Size = 0 }
 
 // Every exchange begins as if this had been asked of the side that starts it.
-pub fn Question.opening() -> Question { Question { range: KeyRange.all(), description: :nothing } }
+pub fn Asked.opening() -> Asked { Asked { range: KeyRange.all(), record: [], is_split: false } }
 
-pub fn Question.answer(self, map: RangeMap) -> Answer {
-  match @description {
-    :listing(theirs) => :findings(compare(map, @range, theirs))
-    :fingerprint(theirs) if theirs == map.fingerprint(@range) => :same
-    :fingerprint(_) | :nothing => describe(map, @range)
-  }
-}
-
-fn describe(map: RangeMap, range: KeyRange) -> Answer {
-  if map.count(range) <= max_listed {
-    :listing(list(map, range))
-  } else {
-    :split(Split.of(map, range))
-  }
-}
-
-// Returns the questions that an answer to this one raises.
-pub fn Question.follow_ups(self, answer: Answer) -> List<Question> {
-  match answer {
-    :same | :findings(_) => []
-    :listing(listing) => [Question { range: @range, description: :listing(listing) }]
-    :split(split) => List.filled_by(part_count, number => Question {
-      range: part_of(@range, split.cuts, number),
-      description: :fingerprint(split.fingerprints[number]),
-    })
+// Returns the first question that's still open.
+pub fn Asked.question(self) -> Question {
+  range = Span.of(@range)
+  match take wire.read(@record) {
+    some(:split(split)) => Question {
+      range: range.part(split, @answered),
+      description: :fingerprint,
+    }
+    some(:listing(listing)) => Question { range, description: :listing(listing) }
+    else => Question { range, description: :nothing }
   }
 }
 
 // Returns whether an answer makes sense. A faulty peer could otherwise have a key reported twice,
 // have this side told something false about its own map, or keep a range from ever narrowing.
-pub fn Question.accepts(self, answer: Answer) -> Bool {
+pub fn Question.accepts(self, answer: Heard) -> Bool {
   if @description is :listing(listing) {
-    return answer is :findings(found) and fit(found, @range, listing.map(listed => listed.key))
+    return answer is :findings(found) and fit(found, @range, listing)
   }
 
   match answer {
-    :same => @description is :fingerprint(_)
-    :split(split) => divides(split.cuts, @range)
-    :listing(listing) => ascend_within(listing.map(listed => listed.key), @range)
+    :same => @description is :fingerprint
+    :split(split) => ascend_within(split.cuts.size, at => split.cuts[at], @range)
+    :listing(listing) => ascend_within(listing.size, at => listing[at].key, @range)
     :findings(_) => false
   }
 }
 
 // Returns whether the other side could have found these by comparing its map with a listing.
-fn fit(found: Differences, range: KeyRange, listed: [List<u8>]) -> Bool {
-  ascend_within(found.only_here, range)
-    and ascend_within(found.only_there, range)
-    and ascend_within(found.different, range)
-    and found.only_here.all(key => not listed.has(key))
-    and found.only_there.all(key => listed.has(key))
-    and found.different.all(key => listed.has(key) and not found.only_there.has(key))
+fn fit(found: Differences, range: Span, listing: [HeardEntry]) -> Bool {
+  ascend_within(found.only_here.size, at => found.only_here[at][..], range)
+    and ascend_within(found.only_there.size, at => found.only_there[at][..], range)
+    and ascend_within(found.different.size, at => found.different[at][..], range)
+    and found.only_here.all(key => not has_key(listing, key))
+    and found.only_there.all(key => has_key(listing, key))
+    and found.different.all(key => has_key(listing, key) and not found.only_there.has(key))
 }
 
-fn ascend_within(keys: [List<u8>], range: KeyRange) -> Bool {
-  keys.all(key => range.has(key)) and every at in 1..keys.size { keys[at - 1] < keys[at] }
+fn has_key(listing: [HeardEntry], key: [u8]) -> Bool { listing.any(listed => listed.key == key) }
+
+inline fn ascend_within(count: Size, key_at: fn(Int) -> [u8], range: Span) -> Bool {
+  if count == 0 { return true }
+  for at in 1..count {
+    if key_at(at - 1) >= key_at(at) { return false }
+  }
+
+  range.start <= key_at(0) and if range.end is some(end) { key_at(count - 1) < end } else { true }
 }

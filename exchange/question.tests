@@ -1,58 +1,69 @@
-import ./listing { Listed }
+import bytes
+import ./answer as answers { Answer, Listed, Split }
 
-// Returns a map whose keys are the bytes from 0 up to `size`.
-fn counting_map(size: Int) -> RangeMap {
-  var map = RangeMap.new()
-  for key in 0..size { map.put([u8(key)], "") }
-  map
+fn accepts(question: Question, answer: Answer) -> Bool {
+  question.accepts(wire.read(bytes.encode(answer)) else panic("it's spelled in the usual way"))
 }
 
-fn fingerprinted(map: RangeMap, range: KeyRange = KeyRange.all()) -> Question {
-  Question { range, description: :fingerprint(map.fingerprint(range)) }
+fn listing_of(keys: [u8]) -> Answer {
+  :listing(keys.map(key => Listed { key: [key], fingerprint: [0; 16] }))
 }
 
-test "a range is confirmed if it matches, listed if it's small, and otherwise split" {
-  question = fingerprinted(counting_map(100))
-  expect question.answer(counting_map(100)) is :same
-  expect question.answer(counting_map(0)) is :listing([])
-  expect question.answer(counting_map(32)) is :listing(_)
-  expect question.answer(counting_map(33)) is :split(_)
+fn split_at(cuts: [u8]) -> Answer {
+  :split(Split {
+    cuts: cuts.map(cut => List.filled(1, cut)),
+    fingerprints: List.filled(16, [0; 16]),
+  })
 }
 
-test "a listing is answered with findings, which raise nothing more" {
-  opening = Question.opening()
-  [question] = opening.follow_ups(opening.answer(counting_map(2))) else panic("one question")
-  answer = question.answer(counting_map(3))
-  expect answer == :findings(Differences { only_here: [[2]] })
-  expect question.accepts(answer) and question.follow_ups(answer).is_empty()
+fn counting_from(first: Int) -> List<u8> { List.filled_by(15, at => u8(first + at)) }
+
+fn asked_by(answer: Answer, range: KeyRange) -> Asked {
+  Asked { range, record: bytes.encode(answer), is_split: answer is :split(_) }
+}
+
+test "a split asks about each of its parts in turn" {
+  var asked = asked_by(split_at(counting_from(10)), KeyRange.at_least([5]))
+  expect asked.question().range.owned() == KeyRange.between([5], [10])
+  asked.answered = 1
+  expect asked.question().range.owned() == KeyRange.between([10], [11])
+  asked.answered = 15
+  expect asked.question().range.owned() == KeyRange.at_least([24])
 }
 
 test "an answer has to be of the right kind" {
-  listed = Question { range: KeyRange.all(), description: :listing([]) }
-  expect not Question.opening().accepts(:same)
-  expect not fingerprinted(counting_map(1)).accepts(:findings(Differences {}))
-  expect not listed.accepts(:same) and not listed.accepts(:listing([]))
-  expect not listed.accepts(describe(counting_map(100), KeyRange.all()))
+  listed = asked_by(listing_of([]), KeyRange.all())
+  split = asked_by(split_at(counting_from(1)), KeyRange.all())
+  expect not accepts(Asked.opening().question(), :same) and accepts(split.question(), :same)
+  expect not accepts(split.question(), :findings(Differences {}))
+  expect not accepts(listed.question(), each(:same, listing_of([]), split_at(counting_from(1))))
 }
 
 test "a description has to be in order, and stay in its range" {
-  question = fingerprinted(counting_map(1), KeyRange.less_than([20]))
-  expect question.accepts(describe(counting_map(20), KeyRange.all()))
-  expect not question.accepts(describe(counting_map(21), KeyRange.all()))
-  expect not question.accepts(describe(counting_map(100), KeyRange.all()))
+  range = KeyRange.between([5], [20])
+  question = Question { range: Span.of(range), description: :fingerprint }
+  expect accepts(question, listing_of([5, 19])) and accepts(question, split_at(counting_from(5)))
 
-  listed = Listed { key: [1], fingerprint: [0; 16] }
-  expect not question.accepts(:listing([listed, listed]))
+  var repeated = counting_from(5)
+  repeated[7] = repeated[6]
+  impossible = each(
+    listing_of([4]),
+    listing_of([5, 20]),
+    listing_of([6, 6]),
+    listing_of([7, 6]),
+    split_at(counting_from(4)),
+    split_at(counting_from(6)),
+    split_at(counting_from(5).reversed()),
+    split_at(repeated),
+  )
+
+  expect not accepts(question, impossible)
 }
 
 test "findings have to agree with what was listed" {
-  range = KeyRange.less_than([9])
-  question = Question { range, description: :listing(list(counting_map(2), range)) }
-  expect question.accepts(:findings(Differences {
-    only_here: [[5]],
-    only_there: [[0]],
-    different: [[1]],
-  }))
+  asked = asked_by(listing_of([0, 1]), KeyRange.less_than([9]))
+  possible = Differences { only_here: [[5]], only_there: [[0]], different: [[1]] }
+  expect accepts(asked.question(), :findings(possible))
 
   impossible = each(
     Differences { only_here: [[1]] },
@@ -65,5 +76,5 @@ test "findings have to agree with what was listed" {
     Differences { only_there: [[0]], different: [[0]] },
   )
 
-  expect not question.accepts(:findings(impossible))
+  expect not accepts(asked.question(), :findings(impossible))
 }

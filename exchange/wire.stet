@@ -3,10 +3,8 @@
 
 import bytes
 import ../map/entry { Fingerprint }
+import ./answer { Answer, max_listed, part_count }
 import ./differences { Differences }
-import ./listing { max_listed }
-import ./question { Answer }
-import ./split { part_count }
 
 // How each answer starts. These spell the names of its case and its fields.
 pub const same: [u8; 3] = [0xc0, 0x37, 0x87]

@@ -1,5 +1,4 @@
-import ./listing { Listed }
-import ./split as splits { Split }
+import ./answer as answers { Listed, Split }
 
 fn written(answer: Answer) -> List<u8> {
   var out = List<u8>()

@@ -104,7 +104,7 @@ pub fn RangeMap.fingerprint(self, range: KeyRange) -> Fingerprint {
   tested claim result
     == Total { count: @contents_in(range).size, sum: sum_of(@contents_in(range)) }.fingerprint()
 
-  (start, end) = @totals_around(range)
+  (start, end) = @root.totals_around(range.start, range.end)
   end.minus(start).fingerprint()
 }
 
@@ -126,16 +126,12 @@ pub fn RangeMap.positions(self, range: KeyRange) -> (Size, Size) {
 
   tested claim @contents()[result.0..result.1] == @contents_in(range)
 
-  (start, end) = @totals_around(range)
+  (start, end) = @root.totals_around(range.start, range.end)
   (start.count, end.count)
 }
 
-// Returns the totals of the entries before a range's start, and before its end.
-fn RangeMap.totals_around(self, range: KeyRange) -> (Total, Total) {
-  end = range.end else return (@root.totals_before([range.start[..]])[0], @root.total())
-  totals = @root.totals_before([range.start[..], max(range.start[..], end[..])])
-  (totals[0], totals[1])
-}
+// Lets an exchange read the tree. It isn't a method, since callers of the package get those.
+pub fn root_of(map: RangeMap) -> read Node { map.root }
 
 pub spec fn differ_only_at(one: RangeMap, other: RangeMap, key: [u8]) -> Bool {
   (every entry in one.contents() { entry.key == key or other.contents().has(entry) })

@@ -191,11 +191,112 @@ pub simd fn Node.totals_before<n>(self, keys: [[u8]; n]) -> [Total; n] {
   }
 }
 
+// Returns the totals of the entries before a range's start, and before its end.
+pub fn Node.totals_around(self, start: [u8], end: [u8]?) -> (Total, Total) {
+  key = end else return (@totals_before([start])[0], @total())
+  totals = @totals_before([start, max(start, key)])
+  (totals[0], totals[1])
+}
+
+// Returns the leaf that has the entry at a position, and that entry's slot.
+inline fn Node.leaf_at(self, position: Size) -> (read Node, Int) {
+  var node: read Node = self, slot = position
+  while node.children is some(children) {
+    child = children.counts.partition_point(count => count <= slot)
+    slot -= children.count_before(child)
+    node = children.nodes[child]
+  }
+
+  (node, slot)
+}
+
 // Returns the entries from a position to the end of its leaf.
-pub fn Node.entries_from(self, position: Int) -> [Box<Entry>] {
-  children = @children else return @entries[position..]
-  slot = children.counts.partition_point(count => count <= position)
-  children.nodes[slot].entries_from(position - children.count_before(slot))
+pub fn Node.entries_from(self, position: Size) -> [Box<Entry>] {
+  (leaf, slot) = @leaf_at(position)
+  leaf.entries[slot..]
+}
+
+// Calls `visit` with the key and the hash of each entry between two positions.
+pub simd fn Node.each_entry(self, start: Size, end: Size, visit: fn([u8], Hash)) {
+  var position = start, key = ShortKey.new()
+  while position < end {
+    (leaf, first) = @leaf_at(position)
+    last = min(leaf.index.count, first + end - position)
+    leaf.index.prefetch()
+    prefetch_all(leaf.sums[first..last], 2)
+    for slot in 0..first { leaf.index.decode_next(slot, edit key) }
+    for slot in first..last {
+      leaf.index.decode_next(slot, edit key)
+      whole = if key.size < key_index.max_indexed { key.bytes() } else { leaf.key_in(slot) }
+      visit(whole, leaf.sums[slot].minus(leaf.sum_before(slot)))
+    }
+
+    position += last - first
+  }
+}
+
+// Where an entry is, and the total of those before it.
+pub type Spot { leaf: read Node, slot: Int, pub readonly before: Total }
+
+// Finds the entries at some positions, which are in order, a level at a time.
+pub simd fn Node.spots_at<n>(self, positions: [Int; n]) -> [Spot; n] {
+  var spots = [Spot { leaf: self, slot: 0, before: Total {} }; n]
+  for at in 0..n { spots[at].slot = positions[at] }
+  while spots[0].leaf.children is not none {
+    var slot = 0, child_end = 0
+    for at in 0..n {
+      edit spot = spots[at]
+      parent = spot.leaf
+      children = parent.below()
+      if positions[at] >= child_end {
+        slot = children.counts.partition_point(count => count <= spot.slot)
+        child_end = positions[at] - spot.slot + children.counts[slot]
+        children.nodes.prefetch(slot)
+      }
+
+      spot.slot -= children.count_before(slot)
+      spot.before.sum = spot.before.sum.plus(parent.sum_before(slot))
+      spot.leaf = children.nodes[slot]
+    }
+  }
+
+  for spot in spots { spot.leaf.sums.prefetch(spot.slot - 1) }
+  for at in 0..n {
+    if at == 0 or spots[at].slot < positions[at] - positions[at - 1] {
+      spots[at].leaf.index.prefetch()
+    }
+  }
+
+  for at in 0..n {
+    edit spot = spots[at]
+    spot.before = Total {
+      count: positions[at],
+      sum: spot.before.sum.plus(spot.leaf.sum_before(spot.slot)),
+    }
+  }
+
+  spots
+}
+
+// Calls `visit` with the shortest cut that falls just before each spot, none of which is the first.
+pub simd fn Node.each_cut(self, spots: [Spot], visit: fn([u8])) {
+  // `key` is the one that's just before position `decoded`.
+  var key = ShortKey.new(), decoded = 0
+  for spot in spots {
+    position = spot.before.count
+    shared = spot.leaf.index.shared(spot.slot)
+    if spot.slot == 0 or shared == key_index.max_indexed {
+      visit(shortest_cut(@entries_from(position - 1)[0].key, spot.leaf.key_in(spot.slot)))
+      continue
+    }
+
+    for slot in max(spot.slot - (position - decoded), 0)..spot.slot + 1 {
+      spot.leaf.index.decode_next(slot, edit key)
+    }
+
+    decoded = position + 1
+    visit(key.bytes()[..shared + 1])
+  }
 }
 
 // An iterator over some of a map's entries. `ready` has those from `position` to its leaf's end.
@@ -378,7 +479,7 @@ simd fn Node.adopt_after(edit self, slot: Int, take node: Node) {
 }
 
 // Returns the shortest start of `high` that's greater than `low`.
-pub fn shortest_cut(low: [u8], high: [u8]) -> [u8] {
+fn shortest_cut(low: [u8], high: [u8]) -> [u8] {
   from high
 
   high[..high.common_prefix(low).size + 1]

@@ -1,8 +1,8 @@
-type Spot = front | middle | back
+type End = front | middle | back
 
 // Each number's key is before, between or after those of all the smaller numbers.
-fn key_for(spot: Spot, number: Int) -> [u8; 4] {
-  rank = match spot {
+fn key_for(end: End, number: Int) -> [u8; 4] {
+  rank = match end {
     :front => 100_000 - number
     :middle => if number % 2 == 0 { number } else { 100_000 - number }
     :back => number
@@ -18,13 +18,13 @@ spec fn has_levels(root: Node, levels: Int) -> Bool {
 test "a tree stays sound and shallow when every edit is in the same place" {
   set_max_claim_steps(50_000_000)
   set_time_limit(120s)
-  spot = each(Spot.all)
+  end = each(End.all)
   var root = Node.new()
-  for number in 0..5000 { _ = root.put(key_for(spot, number), "") }
+  for number in 0..5000 { _ = root.put(key_for(end, number), "") }
   claim has_levels(root, 3)
 
   for number in reverse 0..5000 {
-    expect root.remove(key_for(spot, number)) is not none
+    expect root.remove(key_for(end, number)) is not none
     if number == 4000 {
       claim has_levels(root, 3)
     }

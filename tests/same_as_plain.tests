@@ -3,6 +3,7 @@
 
 import random
 import rangemap { Exchange, KeyRange, MessageLimit, RangeMap }
+import sha256
 import ../plain/plain
 
 type Twins { map: RangeMap = RangeMap.new(), plain: plain.RangeMap = plain.RangeMap.new() }
@@ -143,4 +144,44 @@ test "an exchange between large maps sends the plain one's messages" {
   check_messages(first, second, (1200, 65_536))
   check_messages(Twins {}, second, (65_536, 1200))
   check_messages(first, Twins {}, (65_536, 1200))
+}
+
+// Changes a byte of a message that follows `previous`, and gives it the right checksum again.
+fn tampered(message: [u8], previous: [u8], edit rng: random.Rng) -> List<u8> {
+  var piece = copy message[..message.size - 8]
+  if not piece.is_empty() {
+    piece[rng.below(piece.size)] +%= [u8(1), 255, 32, 128][rng.below(4)]
+  }
+
+  concat([piece, sha256.sha256(concat([previous.last_items(8), piece]))[..8]])
+}
+
+test "a faulty message gets the plain one's reply or refusal" (seed: u64, style: Style, size: u8) {
+  var twins = [Twins {}, Twins {}], rng = random.new(seed)
+  twins[0].change(size, style, edit rng)
+  if seed % 4 > 0 { twins[1] = twins[0] }
+  twins[1].change(10, style, edit rng)
+
+  (starter, opening) = Exchange.start(twins[0].map, 4000)
+  var sides = [starter, Exchange.join(4000)], in_flight = some(opening), turn = 1
+  var plain_sides = [plain.Exchange.start(twins[0].plain, 4000).0, plain.Exchange.join(4000)]
+  var previous = copy u64(1).le_bytes()[..]
+  while in_flight is some(message) {
+    for _ in 0..5 {
+      faulty = tampered(message, previous, edit rng)
+      var side = copy sides[turn], plain_side = copy plain_sides[turn]
+      expected = plain_side.receive(twins[turn].plain, faulty) catch refusal {
+        expect refusal == :invalid
+        expect side.receive(twins[turn].map, faulty) fails :invalid
+        continue
+      }
+
+      expect side.receive(twins[turn].map, faulty) == expected
+    }
+
+    _ = plain_sides[turn].receive(twins[turn].plain, message)
+    previous = message
+    in_flight = sides[turn].receive(twins[turn].map, previous)
+    turn = 1 - turn
+  }
 }
