@@ -1,8 +1,11 @@
 // One side of an exchange, which finds where two maps differ. The caller carries its messages.
 
+// Messages come from outside, so no index or sum may be left to fail at run time.
+must only panic explicitly
+
 import cursor
-import ../map/range_map { RangeMap, root_of }
-import ../map/tree { Node }
+import ../map/range_map { RangeMap, tree_of }
+import ../map/tree as trees { Tree }
 import ./answer as answers { part_count }
 import ./differences { Differences }
 import ./link { Link, MessageLimit }
@@ -27,7 +30,7 @@ pub fn Exchange.start(map: RangeMap, limit: MessageLimit) -> (Exchange, List<u8>
   claim result.0.limit() == limit and result.1.size <= limit
 
   var exchange = Exchange { link: Link.new(limit), side: Side {} }
-  exchange.side.answer_opening(root_of(map))
+  exchange.side.answer_opening(tree_of(map))
   message = exchange.link.send(edit exchange.side.outbox)
   (exchange, message)
 }
@@ -57,7 +60,7 @@ pub fn Exchange.receive(edit self, map: RangeMap, message: [u8]) -> List<u8>? fa
   if @stage != :running { fail :ended }
 
   piece = @link.receive(message) else fail :damaged
-  hear(edit @side, root_of(map), edit @partial, piece) catch _ {
+  hear(edit @side, tree_of(map), edit @partial, piece) catch _ {
     @stage = :broken
     fail :invalid
   }
@@ -80,7 +83,7 @@ pub fn Exchange.differences(self) -> read Differences? {
 fn Exchange.is_idle(self) -> Bool { @side.open.is_empty() and @side.outbox.is_empty() }
 
 // Reads the answers that a piece completes, and answers the questions that they raise.
-fn hear(edit side: Side, root: Node, edit partial: List<u8>, piece: [u8]) fails Refusal {
+fn hear(edit side: Side, tree: Tree, edit partial: List<u8>, piece: [u8]) fails Refusal {
   // An empty message asks for more. If there's no more, two sides could trade those forever.
   if piece.is_empty() and side.outbox.is_empty() { fail :invalid }
 
@@ -92,31 +95,31 @@ fn hear(edit side: Side, root: Node, edit partial: List<u8>, piece: [u8]) fails 
       fail :invalid
     }
 
-    hear_record(edit side, root, record)
+    hear_record(edit side, tree, record)
   }
 
   used = input.position()
   partial.remove_range(0, used)
 }
 
-inline fn hear_record(edit side: Side, root: Node, record: [u8]) fails Refusal {
+inline fn hear_record(edit side: Side, tree: Tree, record: [u8]) fails Refusal {
   // Most answers just confirm a part of a split.
   edit asked = side.open.first() else fail :invalid
   if asked.is_split and asked.answered < part_count - 1 and record == wire.same {
     asked.answered += 1
   } else if wire.read(record) is some(answer) {
-    hear_answer(edit side, root, answer)
+    hear_answer(edit side, tree, answer)
   } else {
     respelled = wire.respell(record) else fail :invalid
-    hear_answer(edit side, root, wire.read(respelled) else fail :invalid)
+    hear_answer(edit side, tree, wire.read(respelled) else fail :invalid)
   }
 }
 
-fn hear_answer(edit side: Side, root: Node, take answer: Heard) fails Refusal {
+fn hear_answer(edit side: Side, tree: Tree, take answer: Heard) fails Refusal {
   var asked = side.open.pop_front() else fail :invalid
   question = asked.question()
   if not question.accepts(answer) { fail :invalid }
-  side.follow_up(root, question.range, answer)
+  side.follow_up(tree, question.range, answer)
 
   if asked.is_split and asked.answered < part_count - 1 {
     asked.answered += 1

@@ -3,6 +3,9 @@
 // The two sides take turns, and each message ends with a checksum that also covers all the messages
 // before it, so that one which is damaged or out of turn is noticed.
 
+// Messages come from outside, so no index or sum may be left to fail at run time.
+must only panic explicitly
+
 import sha256
 import ./outbox { Outbox }
 

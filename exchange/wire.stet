@@ -1,6 +1,9 @@
 // Writes answers in the bytes that `bytes.encode` gives an Answer, and reads them without copying.
 // `stet doc BYTES.binary` describes the format.
 
+// Messages come from outside, so no index or sum may be left to fail at run time.
+must only panic explicitly
+
 import bytes
 import ../map/entry { Fingerprint }
 import ./answer { Answer, max_listed, part_count }

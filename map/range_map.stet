@@ -2,14 +2,14 @@
 
 import ./entry { Entry, Fingerprint, Total, is_ascending, sum_of }
 import ./key_range { KeyRange }
-import ./tree { Node }
+import ./tree as trees { Entries, Tree }
 
 // A map from bytes to bytes, with its keys in byte order.
-pub type RangeMap { root: Node }
-  tested claim tree.is_sound(@root) and tree.has_root_cut(@root) and is_ascending(tree.row(@root))
+pub type RangeMap { tree: Tree }
+  tested claim @tree.is_sound() and is_ascending(@tree.row())
 
 // All the entries, in the order of their keys.
-pub spec fn RangeMap.contents(self) -> [Entry] { tree.row(@root) }
+pub spec fn RangeMap.contents(self) -> [Entry] { @tree.row() }
 
 // The entries whose keys are in a range.
 pub spec fn RangeMap.contents_in(self, range: KeyRange) -> [Entry] {
@@ -28,13 +28,13 @@ pub spec fn RangeMap.lacks(self, key: [u8]) -> Bool {
 pub fn RangeMap.new() -> RangeMap {
   tested claim result.contents().size == 0
 
-  RangeMap { root: Node.new() }
+  RangeMap { tree: Tree.new() }
 }
 
 pub fn RangeMap.size(self) -> Size {
   tested claim result == @contents().size
 
-  @root.count()
+  @tree.count()
 }
 
 // Returns how many keys are less than `key`, which is its position if the map has it.
@@ -42,7 +42,7 @@ pub fn RangeMap.rank(self, key: [u8]) -> Size {
   tested claim result <= @contents().size
   tested claim every at, entry in @contents() { (at < result) == (entry.key < key) }
 
-  @root.totals_before([key])[0].count
+  @tree.totals_before([key])[0].count
 }
 
 // Returns the entry that has `position` others before it.
@@ -50,21 +50,21 @@ pub fn RangeMap.entry_at(self, position: Int) -> read Entry {
   require 0 <= position < @size()
   tested claim result == @contents()[position]
 
-  @root.entries_from(position)[0]
+  @tree.entry_at(position)
 }
 
 pub fn RangeMap.get(self, key: [u8]) -> [u8]? {
   from self
   tested claim if result is some(value) { @holds(key, value) } else { @lacks(key) }
 
-  entry = try @root.entry_for(key)
+  entry = try @tree.entry_for(key)
   entry.value
 }
 
 pub fn RangeMap.has(self, key: [u8]) -> Bool {
   tested claim result == not @lacks(key)
 
-  @root.entry_for(key) is not none
+  @tree.entry_for(key) is not none
 }
 
 // Stores a copy of the key and the value, and returns the value that the key had before.
@@ -76,7 +76,7 @@ pub fn RangeMap.put(edit self, key: [u8], value: [u8]) -> ignorable List<u8>? {
     (old self).lacks(key)
   }
 
-  @root.put(key, value)
+  @tree.put(key, value)
 }
 
 // Removes a key, and returns the value that it had.
@@ -88,7 +88,7 @@ pub fn RangeMap.remove(edit self, key: [u8]) -> ignorable List<u8>? {
     (old self).lacks(key)
   }
 
-  @root.remove(key)
+  @tree.remove(key)
 }
 
 // Returns how many keys are in a range.
@@ -104,17 +104,17 @@ pub fn RangeMap.fingerprint(self, range: KeyRange) -> Fingerprint {
   tested claim result
     == Total { count: @contents_in(range).size, sum: sum_of(@contents_in(range)) }.fingerprint()
 
-  (start, end) = @root.totals_around(range.start, range.end)
+  (start, end) = @tree.totals_around(range.start, range.end)
   end.minus(start).fingerprint()
 }
 
 // Returns an iterator over the entries in a range, in the order of their keys.
-pub fn RangeMap.entries(self, range: KeyRange) -> tree.Entries {
+pub fn RangeMap.entries(self, range: KeyRange) -> Entries {
   from self
   tested claim result.remaining() == @contents_in(range)
 
   (start, end) = @positions(range)
-  @root.iterate(start, end)
+  @tree.iterate(start, end)
 }
 
 // Returns the position of a range's first entry, and the position after its last.
@@ -126,12 +126,12 @@ pub fn RangeMap.positions(self, range: KeyRange) -> (Size, Size) {
 
   tested claim @contents()[result.0..result.1] == @contents_in(range)
 
-  (start, end) = @root.totals_around(range.start, range.end)
+  (start, end) = @tree.totals_around(range.start, range.end)
   (start.count, end.count)
 }
 
 // Lets an exchange read the tree. It isn't a method, since callers of the package get those.
-pub fn root_of(map: RangeMap) -> read Node { map.root }
+pub fn tree_of(map: RangeMap) -> read Tree { map.tree }
 
 pub spec fn differ_only_at(one: RangeMap, other: RangeMap, key: [u8]) -> Bool {
   (every entry in one.contents() { entry.key == key or other.contents().has(entry) })

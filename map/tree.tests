@@ -11,37 +11,56 @@ fn key_for(end: End, number: Int) -> [u8; 4] {
   u32(rank).be_bytes()
 }
 
-spec fn has_levels(root: Node, levels: Int) -> Bool {
-  is_sound(root) and has_root_cut(root) and height(root) == levels
+spec fn has_levels(tree: Tree, levels: Int) -> Bool {
+  tree.is_sound() and height(tree.root) == levels
 }
 
 test "a tree stays sound and shallow when every edit is in the same place" {
   set_max_claim_steps(50_000_000)
   set_time_limit(120s)
   end = each(End.all)
-  var root = Node.new()
-  for number in 0..5000 { _ = root.put(key_for(end, number), "") }
-  claim has_levels(root, 3)
+  var tree = Tree.new()
+  for number in 0..5000 { _ = tree.put(key_for(end, number), "") }
+  claim has_levels(tree, 3)
 
   for number in reverse 0..5000 {
-    expect root.remove(key_for(end, number)) is not none
+    expect tree.remove(key_for(end, number)) is not none
     if number == 4000 {
-      claim has_levels(root, 3)
+      claim has_levels(tree, 3)
     }
 
     if number == 300 {
-      claim has_levels(root, 2)
+      claim has_levels(tree, 2)
     }
 
     if number == 20 {
-      claim has_levels(root, 1)
+      claim has_levels(tree, 1)
     }
   }
 }
 
 test "keys that come in order leave their leaves three quarters full" {
-  var root = Node.new()
-  for number in 0..500 { _ = root.put(key_for(:back, number), "") }
-  leaves = root.below().nodes
+  var tree = Tree.new()
+  for number in 0..500 { _ = tree.put(key_for(:back, number), "") }
+  leaves = tree.root.below().nodes
   expect leaves[..leaves.size - 1].all(leaf => leaf.count() == max_keys - min_items)
+}
+
+// A key that starts like this multiplies the rest of its bytes by zero, on the way to its tag.
+fn colliding_key(number: Int) -> List<u8> {
+  concat([u64(0xa076_1d64_78bd_642f).le_bytes(), u64(number).le_bytes()])
+}
+
+test "keys whose tags all collide are still found" {
+  expect finder.tag_of(colliding_key(1)) == finder.tag_of(colliding_key(2))
+  var tree = Tree.new()
+  for number in 0..200 { _ = tree.put(colliding_key(number), [u8(number)]) }
+  for number in 0..200 by 2 { expect tree.remove(colliding_key(number)) == [u8(number)] }
+  expect not tree.store.finds_all()
+  for number in 0..200 {
+    value = tree.entry_for(colliding_key(number))?.value[0]
+    expect value == if number % 2 == 1 { u8(number) } else { none }
+  }
+
+  claim tree.is_sound()
 }
