@@ -41,10 +41,20 @@ pub fn Entry.fingerprint(self) -> Fingerprint {
 
 // The key's size goes first, or ("ab", "c") would hash like ("a", "bc").
 internal fn hash_entry(key: [u8], value: [u8]) -> Hash {
-  var hasher = sha256.Sha256.new()
-  hasher.add(u64(key.size).le_bytes())
-  hasher.add(key)
-  digest = hasher.digest_with(value)
+  var joined = [u8(0); 256]
+  size = 8 + key.size + value.size
+  digest = if size <= joined.size {
+    joined.store_le64(0, u64(key.size))
+    joined[8..8 + key.size].copy_from(key)
+    joined[8 + key.size..size].copy_from(value)
+    sha256.sha256(joined[..size])
+  } else {
+    var hasher = sha256.Sha256.new()
+    hasher.add(u64(key.size).le_bytes())
+    hasher.add(key)
+    hasher.digest_with(value)
+  }
+
   Hash {
     a: digest.load_le64(0),
     b: digest.load_le64(8),

@@ -8,8 +8,9 @@ import ./pile { Pile }
 
 const bucket_size = 8
 
-// The table grows until it has no more than this many ids for each two buckets.
-const max_load = 11
+// The table has a bucket for this many ids, and a few to spare, since a small one fills unevenly.
+const ids_per_bucket = 5
+const spare_buckets = 8
 
 // A hash of a key. A slot whose tag is 0 is empty.
 pub type Tag = u32
@@ -58,8 +59,9 @@ inline fn mix(state: u64, one: u64, other: u64) -> u64 {
   (x *% y) ^ x.mul_high(y)
 }
 
-// A tag has two forms, which lead to its two buckets.
-inline fn other_form(tag: Tag) -> Tag { tag.rotate_left(16) }
+// A tag has two forms, which lead to its two buckets. The factors are inverses, so a second call
+// undoes the first. Without them, the two buckets' numbers would have bits in common, and crowd.
+inline fn other_form(tag: Tag) -> Tag { (tag *% 0x9e37_79b1).rotate_left(16) *% 0x0e8b_2f51 }
 
 // Returns the bit of a tag that the next bucket will be split by.
 inline fn Finder.split_bit(self) -> Int { 1 << (max(@buckets.size, 1).bit_width() - 1) }
@@ -106,7 +108,7 @@ pub inline fn Finder.find(self, tag: Tag, is_wanted: fn(Size) -> Bool) -> Size? 
 
 pub inline fn Finder.add(edit self, tag: Tag, id: Size) {
   @count += 1
-  if 2 * @count > max_load * @buckets.size { @split_next() }
+  if @count > ids_per_bucket * (@buckets.size - spare_buckets) { @split_next() }
 
   forms = [tag, other_form(tag)]
   rooms = [@room_for(forms[0]), @room_for(forms[1])]

@@ -64,3 +64,7 @@ test "a tag depends on every byte of a key, and on its size" {
     expect tag_of(changed) != tag_of(key)
   }
 }
+
+test "each form of a tag gives the other" (tag: Tag) {
+  expect other_form(other_form(tag)) == tag and (other_form(tag) == 0) == (tag == 0)
+}

@@ -19,10 +19,10 @@ const stride = 32
 // Where the parts of an index start. For each key, there's the number of bytes that it shares, the
 // first byte of its suffix, and a 16-bit offset of its suffix. One more offset ends the last
 // suffix.
-const shares = 0
-const first_bytes = lanes
-const offsets = 2 * lanes
-const suffixes = 4 * lanes
+const shares = 2
+const first_bytes = shares + lanes
+const offsets = first_bytes + lanes
+const suffixes = offsets + 2 * lanes
 
 pub type Slot = Int where 0 <= it <= max_keys
 type IndexedSize = Int where 0 <= it <= max_indexed
@@ -45,7 +45,7 @@ spec fn KeyIndex.stores(self, slot: Slot, previous: [u8], key: [u8]) -> Bool {
   shared = kept.common_prefix(previous).size
   @shared(slot) == shared
     and @bytes.slice(@offset(slot), @offset(slot + 1)) == kept[shared..]
-    and (shared == max_indexed or @bytes[first_bytes + slot] == (kept.get(shared) else 0))
+    and (shared == kept.size or @bytes[first_bytes + slot] == kept[shared])
 }
 
 // As much of a key as an index keeps.
@@ -57,7 +57,6 @@ pub type ShortKey {
 pub inline fn ShortKey.set(edit self, key: [u8]) {
   size = min(key.size, max_indexed)
   @padded[..size].copy_from(key[..size])
-  @padded[size] = 0
   @size = size
 }
 
@@ -79,6 +78,12 @@ pub data Place {
   is_match: Bool = false,          // Whether the key in that slot is equal.
   shared_before: IndexedSize = 0,  // How many bytes it shares with the key before that slot.
   shared_after: IndexedSize = 0,   // The same for the key in that slot, if that's more.
+}
+
+// Returns the place after the last of `count` keys, for a key that shares some bytes with that one.
+pub fn Place.at_end(count: Slot, shared: Size) -> Place {
+  indexed = min(shared, max_indexed)
+  Place { slot: count, shared_before: indexed, shared_after: indexed }
 }
 
 pub fn KeyIndex.new() -> KeyIndex {
@@ -103,18 +108,13 @@ pub inline fn KeyIndex.search(self, key: ShortKey) -> Place { @search_from(key, 
 pub inline fn KeyIndex.search_from(self, key: ShortKey, first: Slot, known: IndexedSize) -> Place {
   var slot = first, matched = known
   loop {
-    // A key that shares more than `matched` with the one before is less, like that one, and a key
-    // that shares fewer is greater. For the others, the next byte nearly always decides.
-    shared = u8(matched)
-    byte = key.padded[matched]
-    sharing_fewer = masks.bitmask_x64(k => @bytes[shares + k] < shared)
-    sharing_as_many = masks.bitmask_x64(k => @bytes[shares + k] == shared)
-    byte_not_less = masks.bitmask_x64(k => @bytes[first_bytes + k] >= byte)
-    byte_equal = masks.bitmask_x64(k => @bytes[first_bytes + k] == byte)
-    end = u64(1) << @count
-    slot += masks.first_set_bit((sharing_fewer | (sharing_as_many & byte_not_less) | end) >> slot)
-    if ((sharing_as_many & byte_equal & (end - 1)) >> slot) & 1 == 0 {
-      return Place { slot, shared_before: matched, shared_after: matched }
+    // The first key is stored whole, so it's simply compared.
+    if slot > 0 or @count == 0 {
+      (next, may_match) = @skip_less(slot, matched, key.padded[matched])
+      slot = next
+      if not may_match {
+        return Place { slot, shared_before: matched, shared_after: matched }
+      }
     }
 
     start = Int(@offset(slot))
@@ -134,6 +134,21 @@ pub inline fn KeyIndex.search_from(self, key: ShortKey, first: Slot, known: Inde
     matched += common
     slot += 1
   }
+}
+
+// Skips the keys that are plainly less than one which shares `matched` bytes with the key before
+// `slot`, and then has `byte`. Returns the slot after those, and false if it's plainly greater.
+inline fn KeyIndex.skip_less(self, slot: Slot, matched: IndexedSize, byte: u8) -> (Slot, Bool) {
+  // A key that shares more than `matched` with the one before is less, like that one, and a key
+  // that shares fewer is greater. For the others, the first byte of the suffix may decide.
+  sharing_fewer = masks.bitmask_x64(k => @bytes[shares + k] < u8(matched))
+  sharing_as_many = masks.bitmask_x64(k => @bytes[shares + k] == u8(matched))
+  byte_not_less = masks.bitmask_x64(k => @bytes[first_bytes + k] >= byte)
+  byte_equal = masks.bitmask_x64(k => @bytes[first_bytes + k] == byte)
+  end = u64(1) << @count
+  stops = (sharing_fewer | (sharing_as_many & byte_not_less) | end) & (~u64(0) <<% slot)
+  next = masks.first_set_bit(stops)
+  (next, ((sharing_as_many & byte_equal & (end - 1)) >> next) & 1 == 1)
 }
 
 // Returns how many of the first `limit` bytes are the same in two padded buffers.
@@ -176,15 +191,10 @@ pub inline fn KeyIndex.insert(edit self, place: Place, key: ShortKey) {
   @bytes.copy_items(start, start + added.size, old_size - start)
   @bytes[start..start + added.size].copy_from(added)
 
-  later = @count - slot
-  @bytes.copy_items(shares + slot, shares + slot + 1, later)
-  @bytes.copy_items(first_bytes + slot, first_bytes + slot + 1, later)
-  @bytes.copy_items(offsets + 2 * slot, offsets + 2 * slot + 2, 2 * later + 2)
+  @open_slot(slot, added.size)
   @count += 1
-  @move_offsets_after(slot, added.size)
   @describe(slot, place.shared_before, @offset(slot))
   @describe(slot + 1, @shared(slot + 1) + taken_over, start + added.size)
-  if key.size == 0 { @bytes[first_bytes] = 0 }  // A search reads the empty key's first byte as 0.
 }
 
 pub inline fn KeyIndex.remove(edit self, slot: Slot) {
@@ -195,12 +205,8 @@ pub inline fn KeyIndex.remove(edit self, slot: Slot) {
   end = Int(@offset(slot + 1))
   @bytes.remove_range(start, end)
 
-  later = @count - slot - 1
-  @bytes.copy_items(shares + slot + 1, shares + slot, later)
-  @bytes.copy_items(first_bytes + slot + 1, first_bytes + slot, later)
-  @bytes.copy_items(offsets + 2 * slot + 4, offsets + 2 * slot + 2, 2 * later)
+  @close_slot(slot, end - start)
   @count -= 1
-  @move_offsets_after(slot, start - end)
   @describe(slot, min(shared, next_shared), @offset(slot))
 }
 
@@ -241,9 +247,40 @@ inline fn KeyIndex.describe(edit self, slot: Slot, shared: Int, offset: Int) {
   @bytes.store_le16(offsets + 2 * slot, u16(offset))
 }
 
-inline fn KeyIndex.move_offsets_after(edit self, slot: Slot, distance: Int) {
-  for later in slot + 1..@count + 1 {
-    @bytes.store_le16(offsets + 2 * later, u16(@offset(later) + distance))
+// Moves what's known of each key from `slot` on up by one, and its suffix `distance` further on.
+// All the lanes are worked on, which takes no branch. Those past the last key hold nothing of use.
+inline fn KeyIndex.open_slot(edit self, slot: Slot, distance: IndexedSize) {
+  for start in [shares, first_bytes] {
+    var row = [u8(0); lanes], moved = [u8(0); lanes]
+    for k in 0..lanes { row[k] = @bytes[start + k] }
+    for k in 0..lanes { moved[k] = @bytes[start + k - 1] }
+    for k in 0..lanes {
+      row[k] = if u8(k) > u8(slot) { moved[k] } else { row[k] }
+    }
+
+    for k in 0..lanes { @bytes[start + k] = row[k] }
+  }
+
+  var row = [u16(0); lanes], moved = [u16(0); lanes]
+  for k in 0..lanes { row[k] = @bytes.load_le16(offsets + 2 * k) }
+  for k in 0..lanes {
+    moved[k] = @bytes.load_le16(offsets + 2 * k - 2) +% u16(distance)
+  }
+
+  for k in 0..lanes {
+    row[k] = if u16(k) > u16(slot) { moved[k] } else { row[k] }
+  }
+
+  for k in 0..lanes { @bytes.store_le16(offsets + 2 * k, row[k]) }
+}
+
+// Undoes `open_slot`.
+inline fn KeyIndex.close_slot(edit self, slot: Slot, distance: Int) {
+  later = @count - slot - 1
+  @bytes.copy_items(shares + slot + 1, shares + slot, later)
+  @bytes.copy_items(first_bytes + slot + 1, first_bytes + slot, later)
+  for at in slot + 1..@count {
+    @bytes.store_le16(offsets + 2 * at, u16(@offset(at + 1) - distance))
   }
 }
 

@@ -17,7 +17,11 @@ const min_items = max_keys / 4
 // A node's lists grow by this many items at a time. Doubling would leave a third of them unused.
 const growth = 7
 
-pub type Tree { root: Node = Node {}, store: Store = Store.new() }
+pub type Tree {
+  root: Node = Node {},
+  store: Store = Store.new(),
+  appended: Id? = none,  // The last entry, if adding it was the latest change.
+}
 
 // A node's items are the ids of entries if it's a leaf, and otherwise children.
 type Node {
@@ -33,6 +37,7 @@ type Children {
   nodes: List<Node>,
   cuts: List<List<u8>>,
   counts: List<Size>,  // The number of entries in each child, and in all those before it.
+  are_leaves: Bool,
 }
 
 // The entries, from left to right.
@@ -46,6 +51,7 @@ spec fn ids_in(node: Node) -> [Id] {
 pub spec fn Tree.is_sound(self) -> Bool {
   @store.has_only(ids_in(@root))
     and is_sound(@root, @store)
+    and (@appended is none or @appended == ids_in(@root).last())
     and (@root.children is none or @root.key_in(0, @store).is_empty())
 }
 
@@ -67,6 +73,7 @@ spec fn is_sound(node: Node, store: Store) -> Bool {
     and every slot, child in children.nodes {
       is_sound(child, store)
         and child.index.count >= min_items
+        and children.are_leaves == (child.children is none)
         and height(child) == height(children.nodes[0])
         and node.hash_in(slot) == child.total().sum
         and children.counts[slot] == children.count_before(slot) + child.count()

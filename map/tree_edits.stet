@@ -7,62 +7,102 @@ type Change {
   key: [u8],
   short: ShortKey,
   tag: Tag,
+
+  // If the key is known to go after all the others, how many bytes it shares with the last.
+  past_end: Size? = none,
   added: Hash = zero,          // What it adds to the sums.
   previous: List<u8>? = none,  // The value that the key had.
-  is_at_end: Bool = false,     // Whether the key went after all the others in the node.
+  appended: Id? = none,        // The new entry, if it went after all the others in the node.
 }
 
 // Stores an entry, and returns the value that its key had.
 pub simd fn Tree.put(edit self, key: [u8], value: [u8]) -> List<u8>? {
   var change = Change { key, tag: @store.prepare(key), short: ShortKey.new(key) }
-  @root.put(value, edit change, edit @store)
+
+  // Keys that come in order need no search.
+  if @appended is some(id) {
+    last = @store.at(id).key
+    shared = key.common_prefix(last).size
+    if key[shared..] > last[shared..] { change.past_end = shared }
+  }
+
+  if @root.children is none {
+    @root.put_here(value, hash_entry(key, value), edit change, edit @store)
+  } else {
+    @root.put_below(value, edit change, edit @store)
+  }
+
+  @appended = change.appended
   if @root.index.count == max_keys {
     @root.add_level()
-    @root.split_child(0, change.is_at_end, @store)
+    @root.split_child(0, change.appended is not none, @store)
   }
 
   change.previous
 }
 
-simd fn Node.put(edit self, value: [u8], edit change: Change, edit store: Store) {
-  @index.prefetch()
-  if @children is none { return @put_here(value, edit change, edit store) }
-  slot = @route(@index.search(change.short), change.key, store)
+// Each wait for memory is given something to overlap with: the hash here, and copying the entry's
+// bytes in `put_here`.
+simd fn Node.put_below(edit self, value: [u8], edit change: Change, edit store: Store) {
+  slot = if change.past_end is none { @fetch_and_route(change, store) } else { @index.count - 1 }
   edit children = @below()
-  children.nodes[slot].put(value, edit change, edit store)
+  if children.are_leaves {
+    children.nodes.prefetch(slot)
+    prefetch_all(children.counts[slot..], 8)
+    prefetch_all(@sums[slot..], 2)
+    hash = hash_entry(change.key, value)
+    children.nodes[slot].put_here(value, hash, edit change, edit store)
+  } else {
+    children.nodes[slot].put_below(value, edit change, edit store)
+  }
+
   add_to_each(edit @sums[slot..], change.added)
   if change.previous is not none { return }
 
   for edit count in children.counts[slot..] { count += 1 }
-  change.is_at_end = change.is_at_end and slot == children.nodes.size - 1
-  if children.nodes[slot].index.count == max_keys { @split_child(slot, change.is_at_end, store) }
+  is_at_end = change.appended is not none
+  if slot < children.nodes.size - 1 { change.appended = none }
+  if children.nodes[slot].index.count == max_keys { @split_child(slot, is_at_end, store) }
 }
 
-inline fn Node.put_here(edit self, value: [u8], edit change: Change, edit store: Store) {
-  // The hash is worked out while the leaf is on its way.
-  prefetch_all(@ids, 8)
-  prefetch_all(@sums, 2)
-  hash = hash_entry(change.key, value)
+inline fn Node.fetch_and_route(self, change: Change, store: Store) -> Int {
+  @index.prefetch()
+  @below().nodes.prefetch(0)
+  @route(@index.search(change.short), change.key, store)
+}
 
-  place = @index.search(change.short)
-  (slot, is_match) = @settle(place, change.key, store)
-  if is_match {
-    change.added = hash.minus(@hash_in(slot))
-    change.previous = store.replace_value(@ids[slot], value)
+simd fn Node.put_here(edit self, value: [u8], hash: Hash, edit change: Change, edit store: Store) {
+  if change.past_end is none { @index.prefetch() }
+  entry = Entry.new(change.key, value)
+  place = if change.past_end is some(shared) {
+    Place.at_end(@index.count, shared)
   } else {
-    change.added = hash
-    change.is_at_end = slot == @ids.size
-    @index.insert(place, change.short)
-    insert(edit @sums, slot, @sum_before(slot))
-    insert(edit @ids, slot, store.add(change.tag, Entry.new(change.key, value)))
+    @index.search(change.short)
   }
 
-  add_to_each(edit @sums[slot..], change.added)
+  (slot, is_match) = @settle(place, change.key, store)
+  prefetch_all(@ids[slot..], 8)
+  prefetch_all(@sums[max(slot - 1, 0)..], 2)
+  if is_match {
+    change.previous = store.replace_value(@ids[slot], entry.into_value())
+    change.added = hash.minus(@hash_in(slot))
+    return add_to_each(edit @sums[slot..], change.added)
+  }
+
+  id = store.add(change.tag, entry)
+  change.added = hash
+  change.appended = if slot == @ids.size { id } else { none }
+  @index.insert(place, change.short)
+  insert(edit @ids, slot, id)
+  insert(edit @sums, @sums.size, zero)
+  for at in reverse slot + 1..@sums.size { @sums[at] = @sums[at - 1].plus(hash) }
+  @sums[slot] = @sum_before(slot).plus(hash)
 }
 
 // Removes a key, and returns the value that it had.
 pub simd fn Tree.remove(edit self, key: [u8]) -> List<u8>? {
   var change = Change { key, tag: @store.prepare(key), short: ShortKey.new(key) }
+  @appended = none
   @root.remove(edit change, edit @store)
   if @root.children is not none and @root.index.count == 1 { @root = @root.below().nodes.remove(0) }
   change.previous
@@ -106,10 +146,11 @@ inline fn insert<T>(edit items: List<T>, slot: Int, take item: T) {
 // Makes the root the only child of a new one.
 fn Node.add_level(edit self) {
   total = @total()
+  are_leaves = @children is none
   child = replace(edit self, Node {})
   @index.insert(Place {}, ShortKey.new())
   @sums.push(total.sum)
-  @children = Box.of(Children { nodes: [child], cuts: [[]], counts: [total.count] })
+  @children = Box.of(Children { nodes: [child], cuts: [[]], counts: [total.count], are_leaves })
 }
 
 // If keys are being added in order, no more will go in the first part, so that's left fuller.
@@ -173,7 +214,12 @@ fn Node.split_off(edit self, slot: Slot) -> Node {
     var counts = split_list(edit children.counts, slot)
     for edit count in counts { count -= children.count_before(slot) }
     nodes = split_list(edit children.nodes, slot)
-    rest.children = Box.of(Children { nodes, cuts: split_list(edit children.cuts, slot), counts })
+    rest.children = Box.of(Children {
+      nodes,
+      cuts: split_list(edit children.cuts, slot),
+      counts,
+      are_leaves: children.are_leaves,
+    })
   } else {
     rest.ids = split_list(edit @ids, slot)
   }
