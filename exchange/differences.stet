@@ -19,9 +19,14 @@ pub fn Differences.mirrored(take self) -> Differences {
 }
 
 internal fn Differences.append(edit self, take more: Differences) {
-  @only_here.append(more.only_here)
-  @only_there.append(more.only_there)
-  @different.append(more.different)
+  append_keys(edit @only_here, more.only_here)
+  append_keys(edit @only_there, more.only_there)
+  append_keys(edit @different, more.different)
+}
+
+// A new device gets all its keys in one list, which needn't be moved.
+fn append_keys(edit keys: List<List<u8>>, take more: List<List<u8>>) {
+  if keys.is_empty() { keys = more } else { keys.append(more) }
 }
 
 internal fn Differences.sort(edit self) {

@@ -11,6 +11,7 @@ import ./differences { Differences }
 import ./link { Link, MessageLimit }
 import ./question as questions { Asked }
 import ./refusal { Refusal }
+import ./rules { Told }
 import ./side { Side }
 import ./wire { Heard }
 
@@ -30,7 +31,7 @@ pub fn Exchange.start(map: RangeMap, limit: MessageLimit) -> (Exchange, List<u8>
   claim result.0.limit() == limit and result.1.size <= limit
 
   var exchange = Exchange { link: Link.new(limit), side: Side {} }
-  exchange.side.answer_opening(tree_of(map))
+  exchange.side.ask(rules.describe_all(tree_of(map)))
   message = exchange.link.send(edit exchange.side.outbox)
   (exchange, message)
 }
@@ -65,6 +66,7 @@ pub fn Exchange.receive(edit self, map: RangeMap, message: [u8]) -> List<u8>? fa
     fail :invalid
   }
 
+  while @side.outbox.size() < @link.room() and @side.write_more(tree_of(map)) {}
   reply: List<u8>? = if @is_idle() { none } else { @link.send(edit @side.outbox) }
   if @is_idle() {
     @side.found.sort()
@@ -80,12 +82,12 @@ pub fn Exchange.differences(self) -> read Differences? {
 }
 
 // Returns whether this side has nothing to say, and nothing to wait for.
-fn Exchange.is_idle(self) -> Bool { @side.open.is_empty() and @side.outbox.is_empty() }
+fn Exchange.is_idle(self) -> Bool { @side.open.is_empty() and @side.has_nothing_to_say() }
 
-// Reads the answers that a piece completes, and answers the questions that they raise.
+// Reads the answers that a piece completes.
 fn hear(edit side: Side, tree: Tree, edit partial: List<u8>, piece: [u8]) fails Refusal {
   // An empty message asks for more. If there's no more, two sides could trade those forever.
-  if piece.is_empty() and side.outbox.is_empty() { fail :invalid }
+  if piece.is_empty() and side.has_nothing_to_say() { fail :invalid }
 
   partial.extend(piece)
   var input = cursor.new(partial)
@@ -103,23 +105,30 @@ fn hear(edit side: Side, tree: Tree, edit partial: List<u8>, piece: [u8]) fails 
 }
 
 inline fn hear_record(edit side: Side, tree: Tree, record: [u8]) fails Refusal {
+  // A peer can answer a question early, before it has been sent.
+  while side.open.is_empty() and side.write_more(tree) {}
+
   // Most answers just confirm a part of a split.
   edit asked = side.open.first() else fail :invalid
   if asked.is_split and asked.answered < part_count - 1 and record == wire.same {
     asked.answered += 1
   } else if wire.read(record) is some(answer) {
-    hear_answer(edit side, tree, answer)
+    hear_answer(edit side, record, answer)
   } else {
     respelled = wire.respell(record) else fail :invalid
-    hear_answer(edit side, tree, wire.read(respelled) else fail :invalid)
+    hear_answer(edit side, respelled, wire.read(respelled) else fail :invalid)
   }
 }
 
-fn hear_answer(edit side: Side, tree: Tree, take answer: Heard) fails Refusal {
+fn hear_answer(edit side: Side, record: [u8], take answer: Heard) fails Refusal {
   var asked = side.open.pop_front() else fail :invalid
   question = asked.question()
   if not question.accepts(answer) { fail :invalid }
-  side.follow_up(tree, question.range, answer)
+  match take answer {
+    :same => {}
+    :split(_) | :listing(_) => side.told.push_back(Told { range: question.range.owned(), record })
+    :findings(theirs) => side.found.append(theirs.mirrored())
+  }
 
   if asked.is_split and asked.answered < part_count - 1 {
     asked.answered += 1

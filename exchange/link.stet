@@ -25,11 +25,14 @@ pub type Link {
 
 pub fn Link.new(limit: MessageLimit) -> Link { Link { limit } }
 
+// Returns how many bytes of the stream fit in a message.
+pub fn Link.room(self) -> Int { @limit - checksum_size }
+
 // Returns the next message, which has as much of the outbox as fits.
 pub fn Link.send(edit self, edit outbox: Outbox) -> List<u8> {
   claim result.size <= @limit
 
-  var message = outbox.take_piece(@limit - checksum_size, checksum_size)
+  var message = outbox.take_piece(@room(), checksum_size)
   @latest = checksum(@latest, message)
   message.put_le64(@latest)
   message

@@ -15,7 +15,7 @@ test "records arrive whole and in order, under any limit" (records: List<List<u8
     cursor.put_length_prefixed(edit expected, record)
   }
 
-  while not outbox.is_empty() {
+  while outbox.size() > 0 {
     message = sender.send(edit outbox)
     expect message.size <= limit
     arrived.extend(try receiver.receive(message))

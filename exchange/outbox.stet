@@ -7,12 +7,21 @@ pub type Outbox { stream: List<u8> = [], sent: Size = 0 } where sent <= stream.s
 
 pub fn Outbox.new() -> Outbox { Outbox {} }
 
-pub fn Outbox.is_empty(self) -> Bool { @sent == @stream.size }
+pub fn Outbox.size(self) -> Size { @stream.size - @sent }
 
 pub inline fn Outbox.queue(edit self, record: [u8]) {
-  leb128.put(edit @stream, u64(record.size))
-  @stream.extend(record)
+  @begin_record(record.size)
+  @extend(record)
 }
+
+pub inline fn Outbox.queue_copies(edit self, record: [u8], count: Int) {
+  for _ in 0..count { @queue(record) }
+}
+
+// The record's bytes have to follow, by `extend`.
+pub inline fn Outbox.begin_record(edit self, size: Size) { leb128.put(edit @stream, u64(size)) }
+
+pub inline fn Outbox.extend(edit self, bytes: [u8]) { @stream.extend(bytes) }
 
 // Removes as much of the stream as fits in `room`, and returns it with `spare` bytes of capacity.
 pub fn Outbox.take_piece(edit self, room: Int, spare: Size) -> List<u8> {

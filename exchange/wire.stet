@@ -43,7 +43,7 @@ pub inline fn put_key(edit out: List<u8>, key: [u8]) {
 }
 
 // Returns how many bytes `put_key` adds.
-pub inline fn key_size(key: [u8]) -> Int { head_size(key.size) + key.size }
+inline fn key_size(key: [u8]) -> Int { head_size(key.size) + key.size }
 
 pub inline fn put_fingerprint(edit out: List<u8>, fingerprint: Fingerprint) {
   put_head(edit out, :string, fingerprint.size)
@@ -78,6 +78,21 @@ pub fn end_findings(edit out: List<u8>, only_there: [List<u8>], different: [List
     put_head(edit out, :list, keys.size)
     for key in keys { put_key(edit out, key) }
   }
+}
+
+// Returns the size of the whole record.
+pub fn findings_size(found: Differences) -> Size {
+  size = findings_start.size
+    + keys_size(found.only_here)
+    + keys_size(found.only_there)
+    + keys_size(found.different)
+  Size.of(size) else panic("the keys fit in memory")
+}
+
+fn keys_size(keys: [List<u8>]) -> i128 {
+  var size: i128 = head_size(keys.size)
+  for key in keys { size += key_size(key) }
+  size
 }
 
 // An answer whose descriptions borrow the record that it was read from.

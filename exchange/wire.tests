@@ -45,6 +45,7 @@ fn as_fingerprint(spelled: [u8]) -> Fingerprint { copy spelled }
 fn check_round_trip(answer: Answer) {
   record = bytes.encode(answer)
   expect written(answer) == record
+  if answer is :findings(found) { expect findings_size(found) == record.size }
   expect read(record).map(heard => owned(heard)) == answer
 }
 
