@@ -3,26 +3,19 @@
 // Messages come from outside, so no index or sum may be left to fail at run time.
 must only panic explicitly
 
-import cursor
 import ../map/range_map { RangeMap, tree_of }
 import ../map/tree as trees { Tree }
-import ./answer as answers { part_count }
 import ./differences { Differences }
+import ./inbox { Inbox }
 import ./link { Link, MessageLimit }
 import ./question as questions { Asked }
 import ./refusal { Refusal }
-import ./rules { Told }
+import ./rules
 import ./side { Side }
-import ./wire { Heard }
 
 // One side calls `start`, and the other `join`. They then take turns: each passes the message that
 // it gets to `receive`, and sends back what that returns, until there's nothing to send.
-pub type Exchange {
-  link: Link,
-  side: Side,
-  partial: List<u8> = [],  // The start of a record whose end hasn't arrived.
-  stage: Stage = :running,
-}
+pub type Exchange { link: Link, side: Side, inbox: Inbox = Inbox.new(), stage: Stage = :running }
 
 type Stage = running | finished | broken
 
@@ -61,7 +54,7 @@ pub fn Exchange.receive(edit self, map: RangeMap, message: [u8]) -> List<u8>? fa
   if @stage != :running { fail :ended }
 
   piece = @link.receive(message) else fail :damaged
-  hear(edit @side, tree_of(map), edit @partial, piece) catch _ {
+  @hear(tree_of(map), piece) catch _ {
     @stage = :broken
     fail :invalid
   }
@@ -84,54 +77,11 @@ pub fn Exchange.differences(self) -> read Differences? {
 // Returns whether this side has nothing to say, and nothing to wait for.
 fn Exchange.is_idle(self) -> Bool { @side.open.is_empty() and @side.has_nothing_to_say() }
 
-// Reads the answers that a piece completes.
-fn hear(edit side: Side, tree: Tree, edit partial: List<u8>, piece: [u8]) fails Refusal {
+// Takes in the answers that a piece completes.
+fn Exchange.hear(edit self, tree: Tree, piece: [u8]) fails Refusal {
   // An empty message asks for more. If there's no more, two sides could trade those forever.
-  if piece.is_empty() and side.has_nothing_to_say() { fail :invalid }
+  if piece.is_empty() and @side.has_nothing_to_say() { fail :invalid }
 
-  partial.extend(piece)
-  var input = cursor.new(partial)
-  while not input.is_at_end() {
-    record = input.length_prefixed() catch error {
-      if error.kind == :truncated { break }
-      fail :invalid
-    }
-
-    hear_record(edit side, tree, record)
-  }
-
-  used = input.position()
-  partial.remove_range(0, used)
-}
-
-inline fn hear_record(edit side: Side, tree: Tree, record: [u8]) fails Refusal {
-  // A peer can answer a question early, before it has been sent.
-  while side.open.is_empty() and side.write_more(tree) {}
-
-  // Most answers just confirm a part of a split.
-  edit asked = side.open.first() else fail :invalid
-  if asked.is_split and asked.answered < part_count - 1 and record == wire.same {
-    asked.answered += 1
-  } else if wire.read(record) is some(answer) {
-    hear_answer(edit side, record, answer)
-  } else {
-    respelled = wire.respell(record) else fail :invalid
-    hear_answer(edit side, respelled, wire.read(respelled) else fail :invalid)
-  }
-}
-
-fn hear_answer(edit side: Side, record: [u8], take answer: Heard) fails Refusal {
-  var asked = side.open.pop_front() else fail :invalid
-  question = asked.question()
-  if not question.accepts(answer) { fail :invalid }
-  match take answer {
-    :same => {}
-    :split(_) | :listing(_) => side.told.push_back(Told { range: question.range.owned(), record })
-    :findings(theirs) => side.found.append(theirs.mirrored())
-  }
-
-  if asked.is_split and asked.answered < part_count - 1 {
-    asked.answered += 1
-    side.open.push_front(asked)
-  }
+  edit side = @side
+  @inbox.receive(piece, (take answer, record) => side.hear(tree, answer, record))
 }

@@ -3,8 +3,9 @@
 import bytes
 import codec
 import sha256
-import ./answer { Answer, Listing }
+import ./answer { Answer, Listing, part_count }
 import ./outbox { Outbox }
+import ./wire
 
 fn counting_map(size: Int) -> RangeMap {
   var map = RangeMap.new()

@@ -8,8 +8,9 @@ import ./answer { part_count }
 import ./differences { Differences }
 import ./outbox { Outbox }
 import ./question { Asked }
+import ./refusal { Refusal }
 import ./rules { Reply, Told }
-import ./wire
+import ./wire { Heard }
 
 // The most replies to work out at once, and the most keys to write at once.
 const batch_size = 256
@@ -27,6 +28,26 @@ pub data Side {
 
 pub fn Side.has_nothing_to_say(self) -> Bool {
   @told.is_empty() and @replies.is_empty() and @outbox.size() == 0
+}
+
+// Takes the answer to the first open question.
+pub inline fn Side.hear(edit self, tree: Tree, take answer: Heard, record: [u8]) fails Refusal {
+  // A peer can answer a question early, before it has been sent.
+  while @open.is_empty() and @write_more(tree) {}
+  edit asked = @open.first() else fail :invalid
+
+  // Most answers confirm a part of a split, and there's no need to work out which.
+  if not (answer is :same and asked.is_split) {
+    question = asked.question()
+    if not question.accepts(answer) { fail :invalid }
+    match take answer {
+      :findings(theirs) => @found.append(theirs.mirrored())
+      else => @told.push_back(Told { range: question.range.owned(), record })
+    }
+  }
+
+  asked.answered += 1
+  if not asked.is_split or asked.answered == part_count { @open.pop_front() }
 }
 
 pub fn Side.ask(edit self, take asked: Asked) {

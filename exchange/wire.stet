@@ -126,6 +126,27 @@ pub fn read(record: [u8]) -> Heard? {
 // The format lets a writer spell an answer in other ways, such as by leaving out an empty list.
 pub fn respell(record: [u8]) -> List<u8>? { bytes.encode(try bytes.try_decode<Answer>(record)) }
 
+// If an unfinished record is findings, moves the keys that it has so far of its first list to
+// `keys`. Returns how it would have started without them, and how many bytes that replaces.
+pub fn shed_keys(unfinished: [u8], edit keys: List<List<u8>>) -> (List<u8>, Size)? {
+  claim if result is some((_, used)) { used <= unfinished.size }
+
+  var input = Reader { rest: unfinished }
+  if not input.skip(findings_start) { return none }
+  var left = try input.head(:list), unused = input.rest.size
+  count = left
+  while left > 0 and input.key() is some(key) {
+    keys.push(key)
+    left -= 1
+    unused = input.rest.size
+  }
+
+  if left == count { return none }
+  var start = List<u8>()
+  begin_findings(edit start, left)
+  (start, unfinished.size - unused)
+}
+
 type Reader { rest: [u8] }
 
 inline fn Reader.skip(edit self, expected: [u8]) -> Bool {
