@@ -47,12 +47,13 @@ fn main() {
     load.copy_across(found, edit laptop, edit phone)
   }
 
+  last = load.exchange(RangeMap.new(), phone, 65_536, :new_device)
+  if last.differences()?.only_there.size != phone.size() { panic("the new device missed keys") }
+
+  // This comes last, so that both maps are still in memory during that exchange.
   if laptop.fingerprint(KeyRange.all()) != phone.fingerprint(KeyRange.all()) {
     panic("the copies are out of step")
   }
-
-  last = load.exchange(RangeMap.new(), phone, 65_536, :new_device)
-  if last.differences()?.only_there.size != phone.size() { panic("the new device missed keys") }
 
   Console.print("{phone.size()} entries, digest {load.digest.hex(16)}")
   var total = 0s
