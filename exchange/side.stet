@@ -3,6 +3,7 @@
 // A reply is only worked out and written when a message has room for it. So the replies to many
 // descriptions are worked out together, and a long list of keys is never held twice.
 
+import parallel
 import ../map/tree as trees { Tree }
 import ./answer { part_count }
 import ./differences { Differences }
@@ -14,6 +15,9 @@ import ./wire { Heard }
 
 // The most replies to work out at once, and the most keys to write at once.
 const batch_size = 256
+
+// Fewer replies than this are done sooner than other threads could start on them.
+const min_parallel = 8
 
 pub data Side {
   told: Deque<Told> = Deque(),      // These have no reply yet.
@@ -70,7 +74,13 @@ pub fn Side.write_more(edit self, tree: Tree) -> Bool {
 fn Side.work_out_replies(edit self, tree: Tree) {
   var batch = List<Told>()
   while batch.size < batch_size and @told.pop_front() is some(told) { batch.push(told) }
-  @replies = Deque.of(batch.map(told => rules.reply_to(told, tree)))
+  replies = if batch.size < min_parallel {
+    batch.map(told => rules.reply_to(told, tree))
+  } else {
+    parallel.map(batch, told => rules.reply_to(told, tree))
+  }
+
+  @replies = Deque.of(replies)
 }
 
 fn Side.write_parts(edit self, take described: List<(Int, Asked)>) {
