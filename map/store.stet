@@ -41,6 +41,11 @@ pub inline fn Store.prepare(self, key: [u8]) -> Tag {
   tag
 }
 
+// Starts to fetch the entry that a tag probably stands for, if there is one.
+pub inline fn Store.prefetch(self, tag: Tag) {
+  if @finder.find(tag, _ => true) is some(id) { @entries.prefetch(id) }
+}
+
 pub inline fn Store.add(edit self, tag: Tag, take entry: Entry) -> Id {
   id = @free_ids.pop() else @entries.size
   if id < @entries.size { @entries.at(id) = entry } else { @entries.push(entry) }

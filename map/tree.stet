@@ -12,7 +12,10 @@ import ./store as stores { Id, Store }
 part tree_edits, tree_ranges
 
 // A node is split as soon as it has `max_keys` items. All but the root have at least this many.
-const min_items = max_keys / 4
+const min_items = 7
+
+// A node is joined with a neighbor if a removal leaves it with fewer items than this.
+const join_below = 16
 
 // A node's lists grow by this many items at a time. Doubling would leave a third of them unused.
 const growth = 7
@@ -147,6 +150,12 @@ fn Node.break_tie(self, first: Slot, key: [u8], store: Store) -> (Slot, Bool) {
 inline fn Node.route(self, place: Place, key: [u8], store: Store) -> Int {
   (slot, is_match) = @settle(place, key, store)
   slot - 1 + Int(is_match)
+}
+
+// Starts to fetch what a search of this node will read.
+inline fn Node.prefetch(self) {
+  @index.prefetch()
+  if @children is some(children) { children.nodes.prefetch(-1) }
 }
 
 inline fn prefetch_all<T: Any>(items: [T], per_line: Int) {

@@ -39,7 +39,7 @@ test "a tree stays sound and shallow when every edit is in the same place" {
   }
 }
 
-test "keys that come in order leave their leaves three quarters full" {
+test "keys that come in order leave their leaves nearly full" {
   var tree = Tree.new()
   for number in 0..500 { _ = tree.put(key_for(:back, number), "") }
   leaves = tree.root.below().nodes

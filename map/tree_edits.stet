@@ -72,7 +72,11 @@ inline fn Node.fetch_and_route(self, change: Change, store: Store) -> Int {
 }
 
 simd fn Node.put_here(edit self, value: [u8], hash: Hash, edit change: Change, edit store: Store) {
-  if change.past_end is none { @index.prefetch() }
+  if change.past_end is none {
+    @index.prefetch()
+    store.prefetch(change.tag)
+  }
+
   entry = Entry.new(change.key, value)
   place = if change.past_end is some(shared) {
     Place.at_end(@index.count, shared)
@@ -109,27 +113,29 @@ pub simd fn Tree.remove(edit self, key: [u8]) -> List<u8>? {
 }
 
 simd fn Node.remove(edit self, edit change: Change, edit store: Store) {
-  @index.prefetch()
   if @children is none { return @remove_here(edit change, edit store) }
-  slot = @route(@index.search(change.short), change.key, store)
+  slot = @fetch_and_route(change, store)
+  prefetch_all(@sums[slot..], 2)
   edit children = @below()
   children.nodes[slot].remove(edit change, edit store)
   if change.previous is none { return }
 
   add_to_each(edit @sums[slot..], change.added)
   for edit count in children.counts[slot..] { count -= 1 }
-  if children.nodes[slot].index.count < min_items { @join_children(max(slot - 1, 0), store) }
+  if children.nodes[slot].index.count < join_below { @join_children(max(slot - 1, 0), store) }
 }
 
 inline fn Node.remove_here(edit self, edit change: Change, edit store: Store) {
+  @index.prefetch()
+  store.prefetch(change.tag)
   prefetch_all(@ids, 8)
-  prefetch_all(@sums, 2)
   (slot, is_match) = @settle(@index.search(change.short), change.key, store)
   if not is_match { return }
 
-  change.added = zero.minus(@hash_in(slot))
+  prefetch_all(@sums[max(slot - 1, 0)..], 2)
   change.previous = store.remove(change.tag, @ids.remove(slot))
   @index.remove(slot)
+  change.added = zero.minus(@hash_in(slot))
   @sums.remove(slot)
   add_to_each(edit @sums[slot..], change.added)
 }

@@ -22,6 +22,7 @@ pub simd fn Tree.totals_before<n>(self, keys: [[u8]; n]) -> [Total; n] {
       slots[at] = if node.children is some(children) {
         slot = node.route(place, keys[at], @store)
         children.nodes.prefetch(slot)
+        children.counts.prefetch(slot - 1)
         slot
       } else {
         node.settle(place, keys[at], @store).0
@@ -41,13 +42,14 @@ pub simd fn Tree.totals_before<n>(self, keys: [[u8]; n]) -> [Total; n] {
     }
 
     for at in 0..n {
-      parent = parents[at]
-      children = parent.below()
-      nodes[at] = children.nodes[slots[at]]
+      nodes[at] = parents[at].below().nodes[slots[at]]
       is_with_last[at] = is_with_last[at] and slots[at] == slots[at - 1]
-      if not is_with_last[at] { nodes[at].index.prefetch() }
-      totals[at].count += children.count_before(slots[at])
-      totals[at].sum = totals[at].sum.plus(parent.sum_before(slots[at]))
+      if not is_with_last[at] { nodes[at].prefetch() }
+    }
+
+    for at in 0..n {
+      totals[at].count += parents[at].below().count_before(slots[at])
+      totals[at].sum = totals[at].sum.plus(parents[at].sum_before(slots[at]))
     }
   }
 }
