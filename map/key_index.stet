@@ -92,8 +92,9 @@ pub fn KeyIndex.new() -> KeyIndex {
   KeyIndex { bytes, count: 0 }
 }
 
+// A search reads only a few suffixes, so if they're long, fetching them all would cost more.
 pub inline fn KeyIndex.prefetch(self) {
-  for at in 0..@bytes.size by 64 { @bytes.prefetch(at) }
+  for at in 0..min(@bytes.size, 2048) by 64 { @bytes.prefetch(at) }
 }
 
 // Returns how many bytes the key in a slot shares with the one before.

@@ -137,13 +137,22 @@ inline fn Node.settle(self, place: Place, key: [u8], store: Store) -> (Slot, Boo
 
 // Searches the whole keys, for one that's too long for the index to tell from its neighbors.
 fn Node.break_tie(self, first: Slot, key: [u8], store: Store) -> (Slot, Bool) {
-  var low = first, high = @index.count
+  // Every key between two others shares at least as much with this one as both of those do.
+  var low = first, high = @index.count, shared_low = 0, shared_high = 0
   while low < high {
     middle = (low + high) / 2
-    if @key_in(middle, store) < key { low = middle + 1 } else { high = middle }
+    other = @key_in(middle, store)
+    known = min(shared_low, shared_high)
+    shared = known + key[known..].common_prefix(other[known..]).size
+    if shared == key.size and shared == other.size { return (middle, true) }
+    if other[shared..] < key[shared..] {
+      (low, shared_low) = (middle + 1, shared)
+    } else {
+      (high, shared_high) = (middle, shared)
+    }
   }
 
-  (low, low < @index.count and @key_in(low, store) == key)
+  (low, false)
 }
 
 // Returns the slot of the child that a key belongs in.
