@@ -10,6 +10,8 @@ import ./differences { Differences }
 // More parts would save messages, and fewer would save bytes.
 pub const part_count = 16
 
+pub type PartNumber = Int where 0 <= it < part_count
+
 // A range with more entries than this is split instead.
 pub const max_listed = 32
 

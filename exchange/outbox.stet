@@ -1,6 +1,9 @@
 // The records that a side has yet to send. They make one stream, each after its size, and a message
 // has the next piece of that stream. So no key is too long for any limit.
 
+// Messages come from outside, so no index or sum may be left to fail at run time.
+must only panic explicitly
+
 import leb128
 
 pub type Outbox { stream: List<u8> = [], sent: Size = 0 } where sent <= stream.size

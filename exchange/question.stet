@@ -1,7 +1,10 @@
 // The questions that this side has asked, and which answers to them make sense.
 
+// Messages come from outside, so no index or sum may be left to fail at run time.
+must only panic explicitly
+
 import ../map/key_range { KeyRange }
-import ./answer { part_count }
+import ./answer { PartNumber, part_count }
 import ./differences { Differences }
 import ./wire { Heard, HeardEntry, HeardSplit }
 
@@ -13,9 +16,7 @@ pub fn Span.of(range: KeyRange) -> Span { Span { start: range.start, end: range.
 pub fn Span.owned(self) -> KeyRange { KeyRange { start: @start, end: @end } }
 
 // Returns one of the parts that a split makes of this range.
-pub fn Span.part(self, split: HeardSplit, number: Int) -> Span {
-  require 0 <= number < part_count
-
+pub fn Span.part(self, split: HeardSplit, number: PartNumber) -> Span {
   Span {
     start: if number == 0 { @start } else { split.cuts[number - 1] },
     end: if number == part_count - 1 { @end } else { split.cuts[number] },
@@ -29,7 +30,7 @@ pub type Description = nothing | fingerprint | listing(List<HeardEntry>)
 
 // A description that this side has sent, as it was sent. A listing asks one question, and a split
 // asks one about each part, of which the first `answered` are done with.
-pub data Asked { range: KeyRange, record: List<u8>, is_split: Bool, answered: Size = 0 }
+pub data Asked { range: KeyRange, record: List<u8>, is_split: Bool, answered: PartNumber = 0 }
 
 // Every exchange begins as if this had been asked of the side that starts it.
 pub fn Asked.opening() -> Asked { Asked { range: KeyRange.all(), record: [], is_split: false } }

@@ -5,7 +5,7 @@ import ../map/entry { Fingerprint, Total }
 import ../map/fingerprints { fingerprint_each }
 import ../map/key_range { KeyRange }
 import ../map/tree as trees { Tree }
-import ./answer { max_listed, part_count }
+import ./answer { PartNumber, max_listed, part_count }
 import ./differences { Differences }
 import ./question { Asked, Span }
 import ./wire { HeardEntry, HeardSplit }
@@ -15,7 +15,7 @@ pub data Told { range: KeyRange, record: List<u8> }
 
 // The answers to the questions that one description raises. For a split, it describes the parts
 // that don't match, each after its number.
-pub type Reply = parts(List<(Int, Asked)>) | findings(Differences)
+pub type Reply = parts(List<(PartNumber, Asked)>) | findings(Differences)
 
 pub fn describe_all(tree: Tree) -> Asked { describe(tree, Span {}, Total {}, tree.total()) }
 
@@ -27,14 +27,14 @@ pub fn reply_to(told: Told, tree: Tree) -> Reply {
   }
 }
 
-fn describe_mismatches(tree: Tree, range: Span, split: HeardSplit) -> List<(Int, Asked)> {
+fn describe_mismatches(tree: Tree, range: Span, split: HeardSplit) -> List<(PartNumber, Asked)> {
   var bounds = [range.start; part_count + 1]
   for number, cut in split.cuts { bounds[number + 1] = cut }
   bounds[part_count] = range.end else bounds[part_count - 1]
   var totals = tree.totals_before(bounds)
   if range.end is none { totals[part_count] = tree.total() }
 
-  var described = List<(Int, Asked)>()
+  var described = List<(PartNumber, Asked)>()
   for number, mine in fingerprints_between(totals) {
     if mine[..] == split.fingerprints[number] { continue }
     described.push(

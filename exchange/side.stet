@@ -3,9 +3,12 @@
 // A reply is only worked out and written when a message has room for it. So the replies to many
 // descriptions are worked out together, and a long list of keys is never held twice.
 
+// Messages come from outside, so no index or sum may be left to fail at run time.
+must only panic explicitly
+
 import parallel
 import ../map/tree as trees { Tree }
-import ./answer { part_count }
+import ./answer { PartNumber, part_count }
 import ./differences { Differences }
 import ./outbox { Outbox }
 import ./question { Asked }
@@ -50,8 +53,11 @@ pub inline fn Side.hear(edit self, tree: Tree, take answer: Heard, record: [u8])
     }
   }
 
-  asked.answered += 1
-  if not asked.is_split or asked.answered == part_count { @open.pop_front() }
+  if asked.is_split and asked.answered < part_count - 1 {
+    asked.answered += 1
+  } else {
+    @open.pop_front()
+  }
 }
 
 pub fn Side.ask(edit self, take asked: Asked) {
@@ -83,7 +89,7 @@ fn Side.work_out_replies(edit self, tree: Tree) {
   @replies = Deque.of(replies)
 }
 
-fn Side.write_parts(edit self, take described: List<(Int, Asked)>) {
+fn Side.write_parts(edit self, take described: List<(PartNumber, Asked)>) {
   var next = 0
   for (number, asked) in take described {
     @outbox.queue_copies(wire.same, number - next)
@@ -102,10 +108,9 @@ fn Side.write_findings(edit self, take found: Differences) {
     wire.begin_findings(edit piece, found.only_here.size)
   }
 
-  for key in found.only_here[@keys_written..].first_items(batch_size) {
-    wire.put_key(edit piece, key)
-    @keys_written += 1
-  }
+  end = min(@keys_written + batch_size, found.only_here.size)
+  for at in @keys_written..end { wire.put_key(edit piece, found.only_here[at]) }
+  @keys_written = end
 
   if @keys_written < found.only_here.size {
     @replies.push_front(:findings(found))

@@ -26,7 +26,7 @@ pub spec fn RangeMap.lacks(self, key: [u8]) -> Bool {
 }
 
 pub fn RangeMap.new() -> RangeMap {
-  tested claim result.contents().size == 0
+  claim result.contents().size == 0
 
   RangeMap { tree: Tree.new() }
 }

@@ -167,6 +167,12 @@ pub simd fn Tree.each_cut(self, spots: [Spot], visit: fn([u8])) {
 // An iterator over some of a map's entries. `ready` has the ids from `position` to its leaf's end.
 pub type Entries { tree: read Tree, ready: [Id], position: Size, end: Size }
 
+spec fn Entries.is_sound(self) -> Bool {
+  @tree.is_sound()
+    and @position <= @end <= @tree.count()
+    and ids_in(@tree.root)[@position..].starts_with(@ready)
+}
+
 pub spec fn Entries.remaining(self) -> [Entry] { @tree.row()[@position..@end] }
 
 pub fn Tree.iterate(self, start: Size, end: Size) -> Entries {
@@ -175,6 +181,12 @@ pub fn Tree.iterate(self, start: Size, end: Size) -> Entries {
 
 pub Entries is Iterator {
   fn next(edit self) -> read Entry? {
+    tested claim if (old self).is_sound() {
+      @is_sound()
+        and (old self).remaining()
+          == if result is some(entry) { [entry] + @remaining() } else { [] }
+    }
+
     if @position >= @end { return none }
     ready = if @ready.is_empty() { @tree.ids_from(@position) } else { @ready }
     @ready = ready[1..]

@@ -19,7 +19,11 @@ fn main() {
   }
 
   everything = Differences { only_here: List.filled_by(size, key_for) }
-  for limit in [20, 65_536] { check(original, RangeMap.new(), limit, everything) }
+  missing = everything.mirrored()
+  for limit in [20, 65_536] {
+    check(original, RangeMap.new(), limit, everything)
+    check(RangeMap.new(), original, limit, missing)
+  }
 }
 
 fn check(first: RangeMap, second: RangeMap, limit: MessageLimit, expected: Differences) {
