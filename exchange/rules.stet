@@ -82,6 +82,7 @@ fn split_of(tree: Tree, start: Total, end: Total) -> List<u8> {
   record
 }
 
+// A record starts with this much room, so that it seldom has to grow.
 const usual_record_size = 1300
 
 fn listing_of(tree: Tree, start: Size, end: Size) -> List<u8> {

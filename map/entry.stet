@@ -41,6 +41,7 @@ pub fn Entry.fingerprint(self) -> Fingerprint {
 
 // The key's size goes first, or ("ab", "c") would hash like ("a", "bc").
 internal fn hash_entry(key: [u8], value: [u8]) -> Hash {
+  // A short entry is quicker to hash in one piece.
   var joined = [u8(0); 256]
   size = 8 + key.size + value.size
   digest = if size <= joined.size {

@@ -18,7 +18,7 @@ const stride = 32
 
 // Where the parts of an index start. For each key, there's the number of bytes that it shares, the
 // first byte of its suffix, and a 16-bit offset of its suffix. One more offset ends the last
-// suffix.
+// suffix. The first two bytes are spare, since `open_slot` reads just before each part.
 const shares = 2
 const first_bytes = shares + lanes
 const offsets = first_bytes + lanes

@@ -61,7 +61,5 @@ pub fn Store.replace_value(edit self, id: Id, take value: List<u8>) -> List<u8> 
 pub fn Store.remove(edit self, tag: Tag, id: Id) -> List<u8> {
   @finder.remove(tag, id)
   @free_ids.push(id)
-  value = replace(edit @entries.at(id), Entry.new([], [])).into_value()
-  if @free_ids.size == @entries.size { self = Store {} }
-  value
+  replace(edit @entries.at(id), Entry.new([], [])).into_value()
 }

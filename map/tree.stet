@@ -2,7 +2,7 @@
 // the total of everything before a key takes one read at each level.
 //
 // A large tree mostly waits for memory. So a search reads only the nodes' indexes, and no entry,
-// and a node is fetched whole before it's searched.
+// and an index is fetched whole before it's searched. A plain lookup goes straight to the store.
 
 import ./entry { Entry, Hash, Total, hash_entry, zero }
 import ./finder { Tag }
@@ -164,7 +164,9 @@ inline fn Node.route(self, place: Place, key: [u8], store: Store) -> Int {
 // Starts to fetch what a search of this node will read.
 inline fn Node.prefetch(self) {
   @index.prefetch()
-  if @children is some(children) { children.nodes.prefetch(-1) }
+
+  // A Box can't be prefetched, but this has to read it to find the list.
+  if @children is some(children) { children.nodes.prefetch(0) }
 }
 
 inline fn prefetch_all<T: Any>(items: [T], per_line: Int) {

@@ -66,8 +66,7 @@ simd fn Node.put_below(edit self, value: [u8], edit change: Change, edit store: 
 }
 
 inline fn Node.fetch_and_route(self, change: Change, store: Store) -> Int {
-  @index.prefetch()
-  @below().nodes.prefetch(0)
+  @prefetch()
   @route(@index.search(change.short), change.key, store)
 }
 
