@@ -9,6 +9,10 @@
   entries, so there is none.
 - **What are keys and values?** The spec doesn't say. They're bytes, ordered byte by byte, so that
   two devices can't disagree about their order or about when two values are equal.
+- **May `Entry` change, to save memory?** Callers can both borrow an entry from its map and keep a
+  copy of one, so the map has to hold a list for each key and each value. Packing them into shared
+  buffers would take about half the memory, by an estimate, but one kind of caller would stop
+  compiling (tests/callers.tests). So `Entry` is as it was.
 
 ## Rules that must always hold
 1. The map gives back what I last put under a key, and keeps its keys in order.
@@ -22,6 +26,8 @@
 ## Other rules
 - Each list of differences is in key order, and no key is reported twice.
 - A key that changes during an exchange may be reported as it was at any time during it, or not at all.
+- A reply may be worked out in a later call of `receive` than the one that brought its question, from
+  the map that's passed then.
 - A range whose end isn't after its start is empty. All empty ranges have the same fingerprint.
 - A side's limit covers what it sends. It accepts larger messages from the other side.
 - Messages carry no exchange id, so the caller keeps exchanges apart. One from another exchange is

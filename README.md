@@ -76,39 +76,51 @@ test "two devices find their differences" {
 
 ## Cost
 A range that doesn't match is split in 16, until it has at most 32 entries and is listed. These figures
-are for a million entries with 14-byte keys and 20-byte values, which take about 200 MB. The times are
-for both sides together (test/large.stet).
+are for a million entries with 14-byte keys and 20-byte values, which take about 160 MB. The times are
+for both sides together, on four cores (test/large.stet).
 
 | Values that differ | Bytes | Messages of 1,200 bytes | Messages of 64 KiB | Time |
 |-:|-:|-:|-:|-:|
 | 0 | 548 | 2 | 2 | 0.1 ms |
 | 1 | 2,800 | 6 | 6 | 0.2 ms |
-| 1,000 | 1.3 MB | 1,160 | 24 | 85 ms |
-| All | 51 MB | 55,122 | 1,006 | 1.2 s |
+| 1,000 | 1.3 MB | 1,160 | 24 | 8 to 15 ms |
+| All | 51 MB | 55,122 | 1,006 | 0.2 to 0.4 s |
 
-At that size a `put`, `get`, `remove` or `fingerprint` at a random key takes about 2 µs, and with 10,000
-entries about 0.4 µs (bench/main.stet).
+At that size a `get` at a random key takes about 0.1 µs, and a `put`, `remove` or `fingerprint` about
+1 µs. With 10,000 entries they take 0.02 µs and about 0.5 µs (bench/main.stet). bench/sync.stet times
+two devices that keep a file index in step, and bench/odd.stet times tiny maps and unusual keys.
+
+- **Cores.** When `receive` has many ranges to answer, it works on all the cores that are idle. Its
+  results are the same on one.
+- **Memory.** A removed entry leaves about 70 bytes with its map, which the next new entry uses.
 
 ## What's proved
+- No message is over its sender's limit.
+- A refused message changes nothing unless it's `:invalid`, which leaves no partial result.
+- No message can cause an index out of range or an overflow in the code that checks, reads and queues
+  it. That leaves out working out the reply from the map (exchange/rules.stet and map/).
+
+## What's proved only of the plain version
+plain/ has a slow version of the package, which callers don't get. That the package gives the same
+answers and sends the same bytes is only tested (tests/same_as_plain.tests).
 - The map keeps its keys in order. `get` returns what was last put under a key, and `put` and `remove`
   leave the other keys alone. `count` and `entries` give exactly a range's entries.
-- Two ranges with the same entries have the same fingerprint, however their maps were built (proved.stet).
-- The tree's height is at most 2.41 log2(size + 1).
-- No message is over its sender's limit.
+- Two ranges with the same entries have the same fingerprint, however their maps were built
+  (plain/proved.stet).
 - For any two unchanging maps, following the rules for confirming, splitting and listing comes to an end.
   Every difference that they find is real, and they miss none unless fingerprints collide
-  (exchange/laws.stet). That's proved with each answer handed straight to the other side.
-- A refused message changes nothing unless it's `:invalid`, which leaves no partial result.
-- No message can cause an index out of range or an overflow in this package's own code.
+  (plain/exchange/laws.stet). That's proved with each answer handed straight to the other side.
 
 ## What's only tested
-- That `Exchange` gets those same results, and finishes, when the answers are queued, encoded, cut into
-  messages and checked on arrival. It's compared with a plain search of both maps, under many limits.
+- Each of those rules, for the package itself. Its map states its rules as tested claims, and `Exchange`
+  is also compared with a plain search of both maps, under many limits.
+- That the tree stays balanced, and that keys which collide in the table for lookups are still found.
 - That damaged, repeated and invalid messages are noticed, and honest ones accepted.
 - That maps may change during an exchange: the keys that weren't touched are still reported exactly.
 - The hashes themselves, against values that were worked out separately.
-- Running time and the number of messages.
+- The number of messages. Running time is only measured.
 
 ## What's checked at run time
-A limit under 9 panics, and so does a position for `entry_at` that's outside the map. The tree also
-checks a few of its own assumptions and the depth of the stack. The proofs cover the calls that return.
+A limit under 9 panics, and so does a position for `entry_at` that's outside the map. Indexes and sums
+in the map and in working out a reply are checked where they aren't proved, along with a few assumptions
+and the depth of the stack. The proofs cover the calls that return.
