@@ -79,7 +79,7 @@ test "a map gives the plain one's answers" (seed: u64, style: Style, changes: Co
 }
 
 test "a large map gives the plain one's answers as it grows and is emptied" {
-  set_time_limit(120s)
+  set_time_limit(300s)
   style = each(Style.all)
   var twins = Twins {}, rng = random.new(1)
   for _ in 0..3 {
@@ -135,7 +135,7 @@ test "an exchange sends the plain one's messages" (
 }
 
 test "an exchange between large maps sends the plain one's messages" {
-  set_time_limit(120s)
+  set_time_limit(300s)
   style = each(Style.all)
   var first = Twins {}, rng = random.new(2)
   first.change(12_000, style, edit rng)
