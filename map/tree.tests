@@ -39,6 +39,52 @@ test "a tree stays sound and shallow when every edit is in the same place" {
   }
 }
 
+fn levels_in(node: Node) -> Int {
+  if node.children is some(children) { 1 + levels_in(children.nodes[0]) } else { 1 }
+}
+
+// Checks the sizes and the totals of every node, and returns the total of its entries.
+fn checked_total(node: Node, store: Store) -> Total {
+  var total = Total {}
+  for slot in 0..node.index.count {
+    part = if node.children is some(children) {
+      child = children.nodes[slot]
+      expect min_items <= child.index.count < max_keys and levels_in(child) == levels_in(node) - 1
+      expect children.cuts[slot] <= child.key_in(0, store)
+      expect children.count_before(slot) == total.count
+      checked_total(child, store)
+    } else {
+      entry = store.at(node.ids[slot])
+      Total { count: 1, sum: hash_entry(entry.key, entry.value) }
+    }
+
+    total = Total { count: total.count + part.count, sum: total.sum.plus(part.sum) }
+    expect node.sums[slot] == total.sum
+  }
+
+  expect node.total() == total
+  total
+}
+
+test "a tree of four levels stays balanced as it's emptied" {
+  set_time_limit(120s)
+  size = 70_000
+  var tree = Tree.new()
+  for number in 0..size { _ = tree.put(key_for(:front, number), "") }
+  expect levels_in(tree.root) == 4
+
+  // These go from the back, from the front and all over.
+  stride = each(1, size - 1, 7919)
+  for removed in 0..size {
+    expect tree.remove(key_for(:front, removed * stride % size)) is not none
+    if removed % 17_000 == 16_999 {
+      expect checked_total(tree.root, tree.store).count == size - removed - 1
+    }
+  }
+
+  expect levels_in(tree.root) == 1 and tree.total() == Total {}
+}
+
 test "keys that come in order leave their leaves nearly full" {
   var tree = Tree.new()
   for number in 0..500 { _ = tree.put(key_for(:back, number), "") }

@@ -1,14 +1,17 @@
 // Runs exchanges between maps of a million entries, checks what they find, and prints their cost.
+// It then empties such a map, which joins nodes at each of its tree's four levels.
 
-import rangemap { Differences, Exchange, MessageLimit, RangeMap }
+import random
+import rangemap { Differences, Exchange, KeyRange, MessageLimit, RangeMap }
 
 const size = 1_000_000
+const value = "a value of 20 bytes."
 
 fn key_for(number: Int) -> List<u8> { "file/{number.zero_pad(9)}".into_bytes() }
 
 fn main() {
   var original = RangeMap.new()
-  for number in 0..size { original.put(key_for(number), "a value of 20 bytes.") }
+  for number in 0..size { original.put(key_for(number), value) }
 
   for changes in [0, 1, 1000, size] {
     different = List.filled_by(changes, number => key_for(number * (size / changes)))
@@ -23,6 +26,41 @@ fn main() {
   for limit in [20, 65_536] {
     check(original, RangeMap.new(), limit, everything)
     check(RangeMap.new(), original, limit, missing)
+  }
+
+  var numbers = List.filled_by(size, number => number), rng = random.new(1)
+  check_removals(original, numbers)
+  check_removals(original, numbers.reversed())
+  rng.shuffle(edit numbers)
+  check_removals(original, numbers)
+}
+
+// Removes every key, and now and then compares the map with one that only ever had what's left.
+fn check_removals(original: RangeMap, numbers: [Int]) {
+  var map = copy original, removed = 0
+  for left in [size * 9 / 10, size / 3, size / 20, size / 500, 0] {
+    for number in numbers[removed..size - left] {
+      if map.remove(key_for(number)) is none { panic("a key was lost") }
+    }
+
+    removed = size - left
+    var fresh = RangeMap.new(), at = 0
+    for number in numbers[removed..].sorted() { fresh.put(key_for(number), value) }
+    for entry in fresh.entries(KeyRange.all()) {
+      if map.get(entry.key) != entry.value or map.entry_at(at).key != entry.key {
+        panic("an entry was lost or moved")
+      }
+
+      before = KeyRange.less_than(entry.key)
+      if at % 5 == 0 and map.fingerprint(before) != fresh.fingerprint(before) {
+        panic("a removal shows in a fingerprint")
+      }
+
+      at += 1
+    }
+
+    gone = Differences { only_there: numbers[..removed].sorted().map(key_for) }
+    check(map, original, 65_536, gone)
   }
 }
 
