@@ -28,9 +28,20 @@ pub fn Link.new(limit: MessageLimit) -> Link { Link { limit } }
 // Returns how many bytes of the stream fit in a message.
 pub fn Link.room(self) -> Int { @limit - checksum_size }
 
+// The part of the stream that a message carries.
+pub spec fn piece_of(message: [u8]) -> [u8] { message[..max(message.size - checksum_size, 0)] }
+
+spec fn is_next(previous: u64, message: [u8]) -> Bool {
+  checksum_in(message) == checksum(previous, piece_of(message))
+}
+
 // Returns the next message, which has as much of the outbox as fits.
 pub fn Link.send(edit self, edit outbox: Outbox) -> List<u8> {
-  claim result.size <= @limit
+  claim result.size == min(@limit, (old outbox).waiting().size + checksum_size)
+  claim piece_of(result) + outbox.waiting() == (old outbox).waiting()
+
+  // The other side accepts it, if the two have seen the same messages so far.
+  claim is_next(old @latest, result) and checksum_in(result) == @latest
 
   var message = outbox.take_piece(@room(), checksum_size)
   @latest = checksum(@latest, message)
@@ -41,7 +52,12 @@ pub fn Link.send(edit self, edit outbox: Outbox) -> List<u8> {
 // Returns a message's piece of the other side's stream, or none if it's damaged or out of turn.
 pub fn Link.receive(edit self, message: [u8]) -> [u8]? {
   from message
-  claim if result is none { identical(self, old self) }
+  claim (result is not none) == is_next(old @latest, message)
+  claim if result is some(piece) {
+    piece == piece_of(message) and checksum_in(message) == @latest
+  } else {
+    identical(self, old self)
+  }
 
   sent = try checksum_in(message)
   piece = message[..message.size - checksum_size]

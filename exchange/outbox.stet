@@ -10,6 +10,9 @@ pub type Outbox { stream: List<u8> = [], sent: Size = 0 } where sent <= stream.s
 
 pub fn Outbox.new() -> Outbox { Outbox {} }
 
+// The part of the stream that hasn't been sent.
+pub spec fn Outbox.waiting(self) -> [u8] { @stream[@sent..] }
+
 pub fn Outbox.size(self) -> Size { @stream.size - @sent }
 
 pub inline fn Outbox.queue(edit self, record: [u8]) {
@@ -29,7 +32,8 @@ pub inline fn Outbox.extend(edit self, bytes: [u8]) { @stream.extend(bytes) }
 // Removes as much of the stream as fits in `room`, and returns it with `spare` bytes of capacity.
 pub fn Outbox.take_piece(edit self, room: Int, spare: Size) -> List<u8> {
   require room > 0
-  claim result.size <= room
+  claim result.size == min(room, (old self).waiting().size)
+  claim result + @waiting() == (old self).waiting()
 
   size = min(room, @stream.size - @sent)
   var piece = List<u8>()
