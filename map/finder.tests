@@ -52,7 +52,10 @@ test "an id is found unless it's counted as left out" (steps: List<Step>) {
   }
 
   expect finder.left_out == model.count(((tag, id)) => not finds(finder, tag, id))
-  claim finder.stands_for(model)
+  seated =
+    List.filled_by(finder.buckets.size, at => finder.buckets.at(at).tags.count(tag => tag != 0))
+  expect finder.count == model.size
+  expect seated.sum() == finder.count - finder.left_out
 }
 
 test "a tag depends on every byte of a key, and on its size" {

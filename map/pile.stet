@@ -4,36 +4,53 @@
 const chunk_size = 1024
 
 pub type Pile<T: Owned> { chunks: List<List<T>> = [], pub readonly size: Size = 0 }
+  claim @chunks.size == (@size + chunk_size - 1) / chunk_size
+  claim every at, chunk in @chunks { chunk.size == min(chunk_size, @size - at * chunk_size) }
 
-pub fn Pile.new() -> Pile<T> { Pile {} }
+pub fn Pile.new() -> Pile<T> {
+  claim result.size == 0
 
-pub spec fn Pile.is_sound(self) -> Bool {
-  @chunks.size == @size.ceil_div(chunk_size)
-    and every at, chunk in @chunks { chunk.size == min(chunk_size, @size - at * chunk_size) }
+  Pile {}
 }
 
 pub fn Pile.at(self, position: Size) -> edit T {
+  require position < @size
+
   @chunks[position / chunk_size][position % chunk_size]
 }
 
 pub inline fn Pile.prefetch(self, position: Size) {
+  require position < @size
+
   @chunks[position / chunk_size].prefetch(position % chunk_size)
 }
 
 pub inline fn Pile.push(edit self, take item: T) {
-  if @size % chunk_size == 0 { @add_chunk() }
+  claim @size == old @size + 1 and identical(@at(old @size), item)
+  claim every position in 0..old @size { identical(@at(position), (old self).at(position)) }
+
+  if @size % chunk_size == 0 { add_chunk(edit @chunks) }
   @chunks[@size / chunk_size].push(item)
   @size += 1
 }
 
 // The first chunk starts small, since many piles stay that way.
-fn Pile.add_chunk(edit self) {
+fn add_chunk<T: Owned>(edit chunks: List<List<T>>) {
   var chunk = List<T>()
-  if @size > 0 { chunk.reserve_exact(chunk_size) }
-  @chunks.push(chunk)
+  if not chunks.is_empty() { chunk.reserve_exact(chunk_size) }
+  chunks.push(chunk)
 }
 
 pub inline fn Pile.pop(edit self) -> T? {
+  claim @size == max(old @size - 1, 0)
+  claim if result is some(item) {
+    old @size > 0 and identical(item, (old self).at(@size))
+  } else {
+    old @size == 0
+  }
+
+  claim every position in 0..@size { identical(@at(position), (old self).at(position)) }
+
   edit chunk = try @chunks.last()
   item = chunk.pop()
   if chunk.is_empty() { _ = @chunks.pop() }

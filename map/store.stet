@@ -11,31 +11,67 @@ pub type Store {
   free_ids: Pile<Id> = Pile.new(),  // Their entries are empty, and are used again first.
   finder: Finder = Finder.new(),
 }
+  claim @finder.is_sound()
+  claim every id: Int {
+    if @finder.tags.get(id) is some(tag) {
+      0 <= id < @entries.size and tag == tag_of(@entries.at(id).key)
+    }
+  }
+  claim every at in 0..@free_ids.size {
+    @free_ids.at(at) < @entries.size
+      and not @finder.tags.has(@free_ids.at(at))
+      and every earlier in 0..at { @free_ids.at(earlier) != @free_ids.at(at) }
+  }
 
-// It has the entries of just these ids.
-pub spec fn Store.has_only(self, ids: [Id]) -> Bool {
-  @entries.is_sound()
-    and @free_ids.is_sound()
-    and (ids + range_list(0, @free_ids.size).map(at => @free_ids.at(at))).sorted()
-      == range_list(0, @entries.size)
-    and @finder.stands_for(ids.map(id => (tag_of(@at(id).key), id)))
+// The entry that's stored under an id.
+pub spec fn Store.get(self, id: Id) -> Entry? {
+  opaque
+
+  if @finder.tags.has(id) { copy @entries.at(id) } else { none }
 }
 
-pub fn Store.new() -> Store { Store {} }
+// It's as it was, but for what's under one id.
+pub spec fn Store.has_changed(self, before: Store, id: Id, entry: Entry?) -> Bool {
+  every other: Id {
+    @get(other) == if other == id { entry } else { before.get(other) }
+  }
+}
 
-pub inline fn Store.at(self, id: Id) -> read Entry { @entries.at(id) }
+pub fn Store.new() -> Store {
+  claim every id: Id { result.get(id) is none }
+
+  Store {}
+}
+
+pub inline fn Store.at(self, id: Id) -> read Entry {
+  proved require @get(id) is not none
+  claim @get(id) == result
+
+  @entries.at(id)
+}
 
 // Returns a key's entry. It can miss one, unless `finds_all` is true.
 pub simd fn Store.find(self, key: [u8]) -> read Entry? {
   from self
+  claim if result is some(entry) {
+    entry.key == key and any id: Id { @get(id) == entry }
+  }
 
-  @at(try @finder.find(tag_of(key), id => @at(id).key == key))
+  claim if result is none and @finds_all() {
+    every id: Id {
+      if @get(id) is some(entry) { entry.key != key }
+    }
+  }
+
+  @at(try @finder.find(tag_of(key), id => @entries.at(id).key == key))
 }
 
 pub fn Store.finds_all(self) -> Bool { @finder.is_complete() }
 
 // Returns the tag that adding or removing a key takes, and starts to fetch what that will need.
 pub inline fn Store.prepare(self, key: [u8]) -> Tag {
+  claim result == tag_of(key)
+
   tag = tag_of(key)
   @finder.prefetch(tag)
   tag
@@ -43,10 +79,15 @@ pub inline fn Store.prepare(self, key: [u8]) -> Tag {
 
 // Starts to fetch the entry that a tag probably stands for, if there is one.
 pub inline fn Store.prefetch(self, tag: Tag) {
+  proved require tag != 0
+
   if @finder.find(tag, _ => true) is some(id) { @entries.prefetch(id) }
 }
 
 pub inline fn Store.add(edit self, tag: Tag, take entry: Entry) -> Id {
+  proved require tag == tag_of(entry.key)
+  claim (old self).get(result) is none and @has_changed(old self, result, entry)
+
   id = @free_ids.pop() else @entries.size
   if id < @entries.size { @entries.at(id) = entry } else { @entries.push(entry) }
   @finder.add(tag, id)
@@ -54,11 +95,23 @@ pub inline fn Store.add(edit self, tag: Tag, take entry: Entry) -> Id {
 }
 
 pub fn Store.replace_value(edit self, id: Id, take value: List<u8>) -> List<u8> {
+  proved require @get(id) is not none
+  claim (old self).get(id) is some(before)
+    and @get(id) is some(after)
+    and result == before.value
+    and after.key == before.key
+    and after.value == value
+    and @has_changed(old self, id, after)
+
   @entries.at(id).replace_value(value)
 }
 
 // Removes an entry, and returns its value.
 pub fn Store.remove(edit self, tag: Tag, id: Id) -> List<u8> {
+  proved require @get(id) is some(entry) and tag == tag_of(entry.key)
+  claim (old self).get(id) is some(entry) and result == entry.value
+  claim @has_changed(old self, id, none)
+
   @finder.remove(tag, id)
   @free_ids.push(id)
   replace(edit @entries.at(id), Entry.new([], [])).into_value()

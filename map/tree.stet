@@ -52,8 +52,7 @@ spec fn ids_in(node: Node) -> [Id] {
 }
 
 pub spec fn Tree.is_sound(self) -> Bool {
-  @store.has_only(ids_in(@root))
-    and is_sound(@root, @store)
+  is_sound(@root, @store)
     and (@appended is none or @appended == ids_in(@root).last())
     and (@root.children is none or @root.key_in(0, @store).is_empty())
 }
@@ -62,17 +61,14 @@ pub spec fn Tree.is_sound(self) -> Bool {
 spec fn is_sound(node: Node, store: Store) -> Bool {
   size = node.index.count
   if size >= max_keys or node.sums.size != size { return false }
-  children = node.children
-    else return node.index.stands_for(node.ids.map(id => copy store.at(id).key))
-      and every slot, id in node.ids {
-        node.hash_in(slot) == hash_entry(store.at(id).key, store.at(id).value)
-      }
+  children = node.children else return every slot, id in node.ids {
+    node.hash_in(slot) == hash_entry(store.at(id).key, store.at(id).value)
+  }
 
   size >= 2
     and node.ids.is_empty()
     and children.nodes.size == size
     and children.counts.size == size
-    and node.index.stands_for(children.cuts)
     and every slot, child in children.nodes {
       is_sound(child, store)
         and child.index.count >= min_items
