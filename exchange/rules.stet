@@ -78,7 +78,7 @@ fn split_of(tree: Tree, start: Total, end: Total) -> List<u8> {
   var record = List<u8>()
   record.reserve(usual_record_size)
   wire.begin_split(edit record, fingerprints_between(totals))
-  tree.each_cut(spots, cut => wire.put_key(edit record, cut))
+  tree.each_cut(spots, (_, cut) => wire.put_key(edit record, cut))
   record
 }
 
@@ -90,7 +90,7 @@ fn listing_of(tree: Tree, start: Size, end: Size) -> List<u8> {
   var record = List<u8>(), totals = [Total {}; max_listed], ends = [0; max_listed], count = 0
   record.reserve(usual_record_size)
   wire.begin_listing(edit record, end - start)
-  tree.each_entry(start, end, (key, hash) => {
+  tree.each_entry(start, end, (_, key, hash) => {
     wire.put_key(edit record, key)
     wire.put_fingerprint(edit record, [0; 16])
     totals[count] = Total { count: 1, sum: hash }
@@ -112,7 +112,7 @@ fn compare(tree: Tree, range: Span, listing: [HeardEntry]) -> Differences {
 
   // For each key that both sides have, this side's entry and where the listing has it.
   var totals = [Total {}; max_listed], listed_at = [0; max_listed], count = 0
-  tree.each_entry(start.count, end.count, (key, hash) => {
+  tree.each_entry(start.count, end.count, (_, key, hash) => {
     while next < listing.size {
       listed = listing[next].key
       if listed == key {

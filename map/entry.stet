@@ -41,6 +41,9 @@ pub fn Entry.fingerprint(self) -> Fingerprint {
 
 // The key's size goes first, or ("ab", "c") would hash like ("a", "bc").
 internal fn hash_entry(key: [u8], value: [u8]) -> Hash {
+  claim never panics
+  claim terminates
+
   // A short entry is quicker to hash in one piece.
   var joined = [u8(0); 256]
   size = 8 + key.size + value.size
@@ -88,6 +91,20 @@ pub spec fn is_ascending(entries: [Entry]) -> Bool {
   every j in 0..entries.size {
     every i in 0..j { entries[i].key < entries[j].key }
   }
+}
+
+// The key has this value among the entries, or for none, isn't among them.
+pub spec fn has_value(entries: [Entry], key: [u8], value: [u8]?) -> Bool {
+  if value is some(bytes) {
+    any entry in entries { entry.key == key and entry.value == bytes }
+  } else {
+    every entry in entries { entry.key != key }
+  }
+}
+
+pub spec fn agree_but_for(one: [Entry], other: [Entry], key: [u8]) -> Bool {
+  (every entry in one { entry.key == key or other.has(entry) })
+    and every entry in other { entry.key == key or one.has(entry) }
 }
 
 // The sum of the entries' hashes.

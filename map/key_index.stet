@@ -288,6 +288,20 @@ pub inline fn KeyIndex.decode_next(self, slot: Slot, edit key: ShortKey) {
   key.size = shared + size
 }
 
+// Turns the key before slot `first` into the key before slot `end`.
+pub inline fn KeyIndex.decode_between(self, first: Slot, end: Slot, edit key: ShortKey) {
+  proved require @is_sound()
+    and first <= end <= @count
+    and (first == 0 or key.bytes() == @keys[first - 1])
+  claim end == 0 or key.bytes() == @keys[end - 1]
+
+  for slot in first..end {
+    invariant slot == 0 or key.bytes() == @keys[slot - 1]
+
+    @decode_next(slot, edit key)
+  }
+}
+
 // Adds a key at the place that a search found for it.
 pub inline fn KeyIndex.insert(edit self, place: Place, key: ShortKey) {
   proved require @is_sound() and @count < max_keys and @has_room_at(place, key.bytes())
@@ -378,12 +392,7 @@ pub simd fn KeyIndex.append_from(edit self, other: KeyIndex, first: Slot) {
   claim @is_sound() and @keys == old @keys + other.keys[first..]
 
   var key = ShortKey.new()
-  for slot in 0..first + 1 {
-    invariant slot == 0 or key.bytes() == other.keys[slot - 1]
-
-    other.decode_next(slot, edit key)
-  }
-
+  other.decode_between(0, first + 1, edit key)
   proof offsets_ascend(other)
   proof offsets_ascend(self)
   start = Int(other.offset(first + 1))

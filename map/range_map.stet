@@ -6,10 +6,13 @@ import ./tree as trees { Entries, Tree }
 
 // A map from bytes to bytes, with its keys in byte order.
 pub type RangeMap { tree: Tree }
-  tested claim @tree.is_sound() and is_ascending(@tree.row())
 
 // All the entries, in the order of their keys.
-pub spec fn RangeMap.contents(self) -> [Entry] { @tree.row() }
+pub spec fn RangeMap.contents(self) -> [Entry] {
+  claim is_ascending(result) by { trees.row_is_ascending(@tree) }
+
+  @tree.row()
+}
 
 // The entries whose keys are in a range.
 pub spec fn RangeMap.contents_in(self, range: KeyRange) -> [Entry] {
@@ -32,45 +35,47 @@ pub fn RangeMap.new() -> RangeMap {
 }
 
 pub fn RangeMap.size(self) -> Size {
-  tested claim result == @contents().size
+  claim result == @contents().size
 
   @tree.count()
 }
 
 // Returns how many keys are less than `key`, which is its position if the map has it.
 pub fn RangeMap.rank(self, key: [u8]) -> Size {
-  tested claim result <= @contents().size
-  tested claim every at, entry in @contents() { (at < result) == (entry.key < key) }
+  claim result <= @contents().size
+  claim every at, entry in @contents() { (at < result) == (entry.key < key) }
 
-  @tree.totals_before([key])[0].count
+  position = @tree.totals_before([key])[0].count
+  proof trees.rank_divides_row(@tree, key, position)
+  position
 }
 
 // Returns the entry that has `position` others before it.
 pub fn RangeMap.entry_at(self, position: Int) -> read Entry {
   require 0 <= position < @size()
-  tested claim result == @contents()[position]
+  claim result == @contents()[position]
 
   @tree.entry_at(position)
 }
 
 pub fn RangeMap.get(self, key: [u8]) -> [u8]? {
   from self
-  tested claim if result is some(value) { @holds(key, value) } else { @lacks(key) }
+  claim if result is some(value) { @holds(key, value) } else { @lacks(key) }
 
   entry = try @tree.entry_for(key)
   entry.value
 }
 
 pub fn RangeMap.has(self, key: [u8]) -> Bool {
-  tested claim result == not @lacks(key)
+  claim result == not @lacks(key)
 
   @tree.entry_for(key) is not none
 }
 
 // Stores a copy of the key and the value, and returns the value that the key had before.
 pub fn RangeMap.put(edit self, key: [u8], value: [u8]) -> ignorable List<u8>? {
-  tested claim @holds(key, value) and differ_only_at(old self, self, key)
-  tested claim if result is some(previous) {
+  claim @holds(key, value) and differ_only_at(old self, self, key)
+  claim if result is some(previous) {
     (old self).holds(key, previous)
   } else {
     (old self).lacks(key)
@@ -81,8 +86,8 @@ pub fn RangeMap.put(edit self, key: [u8], value: [u8]) -> ignorable List<u8>? {
 
 // Removes a key, and returns the value that it had.
 pub fn RangeMap.remove(edit self, key: [u8]) -> ignorable List<u8>? {
-  tested claim @lacks(key) and differ_only_at(old self, self, key)
-  tested claim if result is some(previous) {
+  claim @lacks(key) and differ_only_at(old self, self, key)
+  claim if result is some(previous) {
     (old self).holds(key, previous)
   } else {
     (old self).lacks(key)
@@ -93,7 +98,7 @@ pub fn RangeMap.remove(edit self, key: [u8]) -> ignorable List<u8>? {
 
 // Returns how many keys are in a range.
 pub fn RangeMap.count(self, range: KeyRange) -> Size {
-  tested claim result == @contents_in(range).size
+  claim result == @contents_in(range).size
 
   (start, end) = @positions(range)
   end - start
@@ -101,17 +106,19 @@ pub fn RangeMap.count(self, range: KeyRange) -> Size {
 
 // Returns a fingerprint of the entries in a range, which depends on nothing else.
 pub fn RangeMap.fingerprint(self, range: KeyRange) -> Fingerprint {
-  tested claim result
+  claim result
     == Total { count: @contents_in(range).size, sum: sum_of(@contents_in(range)) }.fingerprint()
 
   (start, end) = @tree.totals_around(range.start, range.end)
+  proof filter_is_slice(@contents(), range, start.count, end.count)
+  proof trees.total_between(@tree, start, end)
   end.minus(start).fingerprint()
 }
 
 // Returns an iterator over the entries in a range, in the order of their keys.
 pub fn RangeMap.entries(self, range: KeyRange) -> Entries {
   from self
-  tested claim result.remaining() == @contents_in(range)
+  claim result.remaining() == @contents_in(range)
 
   (start, end) = @positions(range)
   @tree.iterate(start, end)
@@ -119,14 +126,13 @@ pub fn RangeMap.entries(self, range: KeyRange) -> Entries {
 
 // Returns the position of a range's first entry, and the position after its last.
 pub fn RangeMap.positions(self, range: KeyRange) -> (Size, Size) {
-  tested claim result.0 <= result.1 <= @contents().size
-  tested claim every at, entry in @contents() {
-    range.has(entry.key) == (result.0 <= at < result.1)
-  }
+  claim result.0 <= result.1 <= @contents().size
+  claim every at, entry in @contents() { range.has(entry.key) == (result.0 <= at < result.1) }
 
-  tested claim @contents()[result.0..result.1] == @contents_in(range)
+  claim @contents()[result.0..result.1] == @contents_in(range)
 
   (start, end) = @tree.totals_around(range.start, range.end)
+  proof filter_is_slice(@contents(), range, start.count, end.count)
   (start.count, end.count)
 }
 
@@ -136,4 +142,15 @@ pub fn tree_of(map: RangeMap) -> read Tree { map.tree }
 pub spec fn differ_only_at(one: RangeMap, other: RangeMap, key: [u8]) -> Bool {
   (every entry in one.contents() { entry.key == key or other.contents().has(entry) })
     and every entry in other.contents() { entry.key == key or one.contents().has(entry) }
+}
+
+pub proof fn filter_is_slice(entries: [Entry], range: KeyRange, start: Int, end: Int) {
+  require 0 <= start <= end <= entries.size
+  require every at, entry in entries { range.has(entry.key) == (start <= at < end) }
+  claim entries.filter(entry => range.has(entry.key)) == entries[start..end]
+
+  last = entries.size - 1
+  if last >= 0 {
+    filter_is_slice(entries[..last], range, min(start, last), min(end, last))
+  }
 }

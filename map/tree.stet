@@ -4,12 +4,14 @@
 // A large tree mostly waits for memory. So a search reads only the nodes' indexes, and no entry,
 // and an index is fetched whole before it's searched. A plain lookup goes straight to the store.
 
-import ./entry { Entry, Hash, Total, hash_entry, zero }
-import ./finder { Tag }
-import ./key_index { KeyIndex, Place, ShortKey, Slot, max_keys }
+import ./entry {
+  Entry, Hash, Total, agree_but_for, has_value, hash_entry, is_ascending, sum_of, zero,
+}
+import ./finder { Tag, tag_of }
+import ./key_index { KeyIndex, Place, ShortKey, Slot, indexed, max_indexed, max_keys, precedes }
 import ./store as stores { Id, Store }
 
-part tree_edits, tree_ranges
+part tree_edits, tree_ranges, proofs/tree, proofs/tree_edits, proofs/tree_ranges, proofs/tree_sizes
 
 // A node is split as soon as it has `max_keys` items. All but the root have at least this many.
 const min_items = 7
@@ -25,6 +27,9 @@ pub type Tree {
   store: Store = Store.new(),
   appended: Id? = none,  // The last entry, if adding it was the latest change.
 }
+  claim is_root(@root)
+  claim has_all(@store, @root.row) and has_no_others(@store, @root.row)
+  claim @appended is none or @appended == @root.row.last()?.id
 
 // A node's items are the ids of entries if it's a leaf, and otherwise children.
 type Node {
@@ -32,6 +37,8 @@ type Node {
   sums: List<Hash> = [],  // The sum of the hashes in each item, and in all the items before it.
   ids: List<Id> = [],
   children: Box<Children>? = none,
+  row: ProofOnly<List<Item>> = proof_only([]),  // The entries below it, from left to right.
+  level: ProofOnly<Size> = proof_only(0),       // How far it is above the leaves.
 }
 
 // No key in a child is less than its cut, and every key in the children before it is. A node's own
@@ -44,102 +51,141 @@ type Children {
 }
 
 // The entries, from left to right.
-pub spec fn Tree.row(self) -> [Entry] { ids_in(@root).map(id => copy @store.at(id)) }
+pub spec fn Tree.row(self) -> [Entry] {
+  claim result.size == @root.row.size
+  claim every at in 0..result.size { result[at] == @root.row[at].entry }
 
-spec fn ids_in(node: Node) -> [Id] {
-  children = node.children else return node.ids
-  children.nodes.flat_map(child => ids_in(child))
+  @root.row.map(item => copy item.entry)
 }
 
-pub spec fn Tree.is_sound(self) -> Bool {
-  is_sound(@root, @store)
-    and (@appended is none or @appended == ids_in(@root).last())
-    and (@root.children is none or @root.key_in(0, @store).is_empty())
+// The count and the sum of the entries before a position.
+pub spec fn Tree.is_total_before(self, total: Total, position: Int) -> Bool {
+  total.count == position <= @root.row.size and total.sum == sum_to(@root.row, position)
 }
 
-// Every node is of the right size, and has the right index, totals and cuts.
-spec fn is_sound(node: Node, store: Store) -> Bool {
-  size = node.index.count
-  if size >= max_keys or node.sums.size != size { return false }
-  children = node.children else return every slot, id in node.ids {
-    node.hash_in(slot) == hash_entry(store.at(id).key, store.at(id).value)
-  }
+// No path from the root to a leaf has more nodes than this.
+pub spec fn Tree.has_at_most(self, levels: Int) -> Bool { has_at_most(@root, levels) }
 
-  size >= 2
-    and node.ids.is_empty()
-    and children.nodes.size == size
-    and children.counts.size == size
-    and every slot, child in children.nodes {
-      is_sound(child, store)
-        and child.index.count >= min_items
-        and children.are_leaves == (child.children is none)
-        and height(child) == height(children.nodes[0])
-        and node.hash_in(slot) == child.total().sum
-        and children.counts[slot] == children.count_before(slot) + child.count()
-        and is_between(child, store, children.cuts[slot], children.cuts.get(slot + 1))
+spec fn has_at_most(node: Node, levels: Int) -> Bool {
+  levels > 0
+    and if node.children is some(children) {
+      every child in children.nodes { has_at_most(child, levels - 1) }
     }
 }
 
-spec fn is_between(node: Node, store: Store, cut: [u8], next_cut: [u8]?) -> Bool {
-  first = node.key_in(0, store)
-  (if node.children is none { cut <= first } else { cut == first })
-    and if next_cut is some(end) { ids_in(node).all(id => store.at(id).key < end) }
+pub fn Tree.new() -> Tree {
+  claim result.row().size == 0
+
+  Tree {}
 }
 
-spec fn height(node: Node) -> Int {
-  if node.children?.nodes.first() is some(child) { 1 + height(child) } else { 1 }
+pub fn Tree.count(self) -> Size {
+  claim result == @row().size
+
+  @root.count()
 }
 
-pub fn Tree.new() -> Tree { Tree {} }
+pub fn Tree.total(self) -> Total {
+  claim @is_total_before(result, @row().size)
 
-pub fn Tree.count(self) -> Size { @root.count() }
-
-pub fn Tree.total(self) -> Total { @root.total() }
+  @root.total()
+}
 
 fn Node.below(self) -> edit Children {
   @children else panic("all the leaves are at the same depth")
 }
 
-fn Node.total(self) -> Total { Total { count: @count(), sum: @sum_before(@sums.size) } }
+fn Node.total(self) -> Total {
+  proved require @has_outline()
+  claim result.count == @row.size and result.sum == sum_to(@row, @row.size)
+
+  Total { count: @count(), sum: @sum_before(@sums.size) }
+}
 
 fn Node.count(self) -> Size {
+  proved require @has_outline()
+  claim result == @row.size
+
   children = @children else return @ids.size
   children.count_before(children.counts.size)
 }
 
 inline fn Children.count_before(self, slot: Int) -> Size {
+  proved require 0 <= slot <= @counts.size
+
   if slot == 0 { 0 } else { @counts[slot - 1] }
 }
 
 inline fn Node.sum_before(self, slot: Int) -> Hash {
+  proved require 0 <= slot <= @sums.size
+
   if slot == 0 { zero } else { @sums[slot - 1] }
 }
 
-inline fn Node.hash_in(self, slot: Int) -> Hash { @sums[slot].minus(@sum_before(slot)) }
+// Returns the hash of a leaf's entry.
+inline fn Node.hash_in(self, slot: Int) -> Hash {
+  proved require @has_right_sums() and @children is none and 0 <= slot < min(@sums.size, @row.size)
+  claim result == hash_of(@row[slot].entry)
+
+  proof sum_of_one_more(@row, slot)
+  @sums[slot].minus(@sum_before(slot))
+}
 
 // Returns an entry's key, or a child's cut.
 fn Node.key_in(self, slot: Int, store: Store) -> [u8] {
+  proved require @has_outline() and has_all(store, @row) and 0 <= slot < @index.count
+  claim result == @key_of(slot)
+
   if @children is some(children) { children.cuts[slot] } else { store.at(@ids[slot]).key }
 }
 
 // Returns how many of a node's keys are less than this one, and whether the next is equal.
 inline fn Node.settle(self, place: Place, key: [u8], store: Store) -> (Slot, Bool) {
-  if key.size >= key_index.max_indexed and place.is_match {
-    return @break_tie(place.slot, key, store)
-  }
+  proved require @has_outline() and has_all(store, @row)
+  proved require @index.is_place_of(place, indexed(key))
+    or (not place.is_match and @is_slot_of(key, place.slot, false))
+  claim @is_slot_of(key, result.0, result.1)
+
+  proof if @index.is_place_of(place, indexed(key)) { index_finds_slot(self, place, key) }
+  if key.size >= max_indexed and place.is_match { return @break_tie(place.slot, key, store) }
 
   (place.slot, place.is_match)
 }
 
 // Searches the whole keys, for one that's too long for the index to tell from its neighbors.
 fn Node.break_tie(self, first: Slot, key: [u8], store: Store) -> (Slot, Bool) {
+  proved require @has_outline() and has_all(store, @row)
+  proved require first <= @index.count and every slot in 0..first { @key_of(slot) < key }
+  claim @is_slot_of(key, result.0, result.1)
+
   // Every key between two others shares at least as much with this one as both of those do.
+  proof keys_ascend(self)
   var low = first, high = @index.count, shared_low = 0, shared_high = 0
   while low < high {
+    invariant low <= high <= @index.count
+    invariant every slot in 0..low { @key_of(slot) < key }
+    invariant every slot in high..@index.count { key < @key_of(slot) }
+    invariant shared_low == 0 or (low > 0 and precedes(@key_of(low - 1), key, shared_low))
+    invariant shared_high == 0
+      or (high < @index.count and precedes(key, @key_of(high), shared_high))
+    invariant 0 <= shared_low <= key.size and 0 <= shared_high <= key.size
+
     middle = (low + high) / 2
     other = @key_in(middle, store)
     known = min(shared_low, shared_high)
+    prove known <= other.size and other[..known] == key[..known] by {
+      if known > 0 {
+        key_index.precedes_in_order(@key_of(low - 1), key, shared_low)
+        key_index.precedes_in_order(key, @key_of(high), shared_high)
+        between_shares_start(@key_of(low - 1), other, @key_of(high), known)
+      }
+    }
+
     shared = known + key[known..].common_prefix(other[known..]).size
+    prove other[..shared] == key[..shared]
+    proof less_past(other, key, shared)
+    proof key_index.one_precedes(other, key, shared)
+    proof key_index.one_precedes(key, other, shared)
     if shared == key.size and shared == other.size { return (middle, true) }
     if other[shared..] < key[shared..] {
       (low, shared_low) = (middle + 1, shared)
@@ -153,7 +199,12 @@ fn Node.break_tie(self, first: Slot, key: [u8], store: Store) -> (Slot, Bool) {
 
 // Returns the slot of the child that a key belongs in.
 inline fn Node.route(self, place: Place, key: [u8], store: Store) -> Int {
+  proved require @has_outline() and has_all(store, @row) and @children is not none
+  proved require @reaches(key) and @index.is_place_of(place, indexed(key))
+  claim @routes_to(key, result)
+
   (slot, is_match) = @settle(place, key, store)
+  proof keys_ascend(self)
   slot - 1 + Int(is_match)
 }
 
@@ -171,27 +222,54 @@ inline fn prefetch_all<T: Any>(items: [T], per_line: Int) {
 
 pub inline fn Tree.entry_for(self, key: [u8]) -> read Entry? {
   from self
+  claim @is_entry_for(key, result)
 
   if @store.find(key) is some(entry) { return entry }
   if @store.finds_all() { none } else { @search_for(key) }
 }
 
+pub spec fn Tree.is_entry_for(self, key: [u8], found: Entry?) -> Bool {
+  if found is some(entry) {
+    entry.key == key and @row().has(entry)
+  } else {
+    every entry in @row() { entry.key != key }
+  }
+}
+
 simd fn Tree.search_for(self, key: [u8]) -> read Entry? {
   from self
+  claim @is_entry_for(key, result)
 
   short = ShortKey.new(key)
   var node: read Node = @root
+  spec var start = 0
+  proof root_is_inside(self)
   while node.children is some(children) {
-    node = children.nodes[node.route(node.index.search(short), key, @store)]
+    invariant @has_node(node, start) and @leads_to(key, node, start)
+    decreases node.height()
+
+    proof node_is_usable(self, node, start)
+    child = node.route(node.index.search(short), key, @store)
+    proof child_is_inside(self, node, start, child)
+    proof key_leads_to_child(self, node, start, child, key)
+    spec start += node.start_of(child)
+    node = children.nodes[child]
   }
 
+  proof node_is_usable(self, node, start)
   (slot, is_match) = node.settle(node.index.search(short), key, @store)
+  proof leaf_gives_rank(self, node, start, key, slot, is_match)
   if is_match { @store.at(node.ids[slot]) } else { none }
 }
 
 // Returns the shortest start of `high` that's greater than `low`.
 fn shortest_cut(low: [u8], high: [u8]) -> [u8] {
   from high
+  proved require low < high
+  claim low < result <= high
 
-  high[..high.common_prefix(low).size + 1]
+  shared = high.common_prefix(low).size
+  proof key_index.one_precedes(low, high, shared)
+  proof start_is_between(low, high, shared)
+  high[..shared + 1]
 }

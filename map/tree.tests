@@ -11,31 +11,24 @@ fn key_for(end: End, number: Int) -> [u8; 4] {
   u32(rank).be_bytes()
 }
 
-spec fn has_levels(tree: Tree, levels: Int) -> Bool {
-  tree.is_sound() and height(tree.root) == levels
+fn has_levels(tree: Tree, levels: Int) -> Bool {
+  checked_total(tree.root, tree.store).count == tree.count() and levels_in(tree.root) == levels
 }
 
 test "a tree stays sound and shallow when every edit is in the same place" {
-  set_max_claim_steps(50_000_000)
   set_time_limit(120s)
   end = each(End.all)
   var tree = Tree.new()
   for number in 0..5000 { _ = tree.put(key_for(end, number), "") }
-  claim has_levels(tree, 3)
+  expect has_levels(tree, 3)
 
   for number in reverse 0..5000 {
     expect tree.remove(key_for(end, number)) is not none
-    if number == 4000 {
-      claim has_levels(tree, 3)
-    }
+    if number == 4000 { expect has_levels(tree, 3) }
 
-    if number == 300 {
-      claim has_levels(tree, 2)
-    }
+    if number == 300 { expect has_levels(tree, 2) }
 
-    if number == 20 {
-      claim has_levels(tree, 1)
-    }
+    if number == 20 { expect has_levels(tree, 1) }
   }
 }
 
@@ -108,5 +101,5 @@ test "keys whose tags all collide are still found" {
     expect value == if number % 2 == 1 { u8(number) } else { none }
   }
 
-  claim tree.is_sound()
+  expect has_levels(tree, 2)
 }

@@ -226,6 +226,15 @@ pub proof fn ties_go_anywhere(index: KeyIndex, place: Place, key: [u8], at: Int)
   prove every slot in min(at, place.slot)..max(at, place.slot) { index.keys[slot] == key }
 }
 
+pub proof fn later_key_is_past(index: KeyIndex, key: [u8], place: Place, later: [u8], shared: Int) {
+  require index.is_past(key, place.slot, place.shared_before) and precedes(key, later, shared)
+  claim index.is_past(later, place.slot, min(place.shared_before, shared))
+
+  precedes_by_least(index.key_before(place.slot), key, later, place.shared_before, shared)
+  precedes_in_order(key, later, shared)
+  unfold precedes(key, later, shared)
+}
+
 proof fn skipped_keys_are_less(index: KeyIndex, key: [u8], first: Slot, next: Slot, matched: Int) {
   require index.is_sound() and index.is_past(key, first, matched) and first <= next <= index.count
   require first > 0 or index.count == 0
