@@ -51,7 +51,7 @@ pub inline fn Inbox.receive(edit self, piece: [u8], hear: fn(take Heard, [u8]) f
 fn Inbox.shed_keys(edit self) {
   var body = 0
   size = Size.of(leb128.read(@partial, edit body) else return) else return
-  (start, used) = wire.shed_keys(@partial[body..], edit @early_keys) else return
+  (start, used) = wire.shed_keys(@partial[body..], edit @early_keys, proof_only(:same)) else return
 
   var replacement = List<u8>()
   leb128.put(

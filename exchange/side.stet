@@ -49,7 +49,8 @@ pub inline fn Side.hear(edit self, tree: Tree, take answer: Heard, record: [u8])
     if not question.accepts(answer) { fail :invalid }
     match take answer {
       :findings(theirs) => @found.append(theirs.mirrored())
-      else => @told.push_back(Told { range: question.range.owned(), record })
+      else =>
+        @told.push_back(Told { range: question.range.owned(), record, said: proof_only(:same) })
     }
   }
 
@@ -69,7 +70,7 @@ pub fn Side.ask(edit self, take asked: Asked) {
 pub fn Side.write_more(edit self, tree: Tree) -> Bool {
   if @replies.is_empty() { @work_out_replies(tree) }
   reply = @replies.pop_front() else return false
-  match take reply {
+  match take reply.answers {
     :parts(described) => @write_parts(described)
     :findings(found) => @write_findings(found)
   }
@@ -113,7 +114,7 @@ fn Side.write_findings(edit self, take found: Differences) {
   @keys_written = end
 
   if @keys_written < found.only_here.size {
-    @replies.push_front(:findings(found))
+    @replies.push_front(Reply { answers: :findings(found), notes: proof_only([]) })
   } else {
     wire.end_findings(edit piece, found.only_there, found.different)
     @found.append(found)

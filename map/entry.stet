@@ -78,6 +78,9 @@ pub inline fn Total.minus(self, part: Total) -> Total {
 pub inline fn Total.words(self) -> [u64; 5] { [u64(@count), @sum.a, @sum.b, @sum.c, @sum.d] }
 
 pub fn Total.fingerprint(self) -> Fingerprint {
+  claim never panics
+  claim terminates
+
   var block = [u8(0); 40]
   for at, word in @words() { block.store_le64(8 * at, word) }
   digest = sha256.sha256(block)

@@ -31,7 +31,19 @@ const round_constants: [u32; 64] = [
 // The same word of each lane's block or digest.
 type Row = [u32; lanes]
 
+// This is only tested, so a claim that needs it has it as a condition.
+pub spec fn batches_are_right() -> Bool {
+  opaque
+
+  every totals: List<Total> {
+    if fingerprint_each(totals) returns fingerprints {
+      every at in 0..totals.size { fingerprints[at] == totals[at].fingerprint() }
+    }
+  }
+}
+
 pub fn fingerprint_each(totals: [Total]) -> List<Fingerprint> {
+  claim result.size == totals.size
   tested claim result == totals.map(total => total.fingerprint())
 
   var fingerprints = List<Fingerprint>()
@@ -48,6 +60,8 @@ pub fn fingerprint_each(totals: [Total]) -> List<Fingerprint> {
 }
 
 fn add_batch(edit fingerprints: List<Fingerprint>, batch: [Total]) {
+  claim fingerprints.size == old fingerprints.size + min(batch.size, lanes)
+
   var blocks = [[u32(0); lanes]; 10], digests = [[u32(0); lanes]; 4]
   for lane, total in batch.first_items(lanes) {
     for at, word in total.words() {

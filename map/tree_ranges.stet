@@ -231,7 +231,7 @@ pub fn Tree.entry_at(self, position: Size) -> read Entry {
 }
 
 // Calls `visit` with the key and the hash of each entry between two positions.
-pub simd fn Tree.each_entry(self, start: Size, end: Size, visit: fn(Size, [u8], Hash)) {
+pub simd fn Tree.each_entry(self, start: Size, end: Size, visit: fn(Int, [u8], Hash)) {
   proved require start <= end <= @row().size
 
   var position = start, key = ShortKey.new()
