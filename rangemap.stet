@@ -3,6 +3,9 @@
 
 pub module
 
+// Messages come from outside, so no index or sum may be left to fail at run time.
+must only panic explicitly
+
 import ./exchange/differences
 import ./exchange/exchange
 import ./exchange/link

@@ -1,7 +1,5 @@
 // What an exchange finds.
 
-import ../map/entry { Entry }
-import ../map/key_range { KeyRange }
 import ../map/range_map { RangeMap }
 
 // The keys on which two maps disagree, as one side sees them. Each list is in order.
@@ -11,14 +9,44 @@ pub data Differences {
   different: List<List<u8>> = [],   // Both have the key, with different values.
 }
 
+internal spec type Way = only_here | only_there | different
+
+internal spec fn Way.mirrored(self) -> Way {
+  match self {
+    :only_here => :only_there
+    :only_there => :only_here
+    :different => :different
+  }
+}
+
+internal spec fn Differences.has(self, way: Way, key: [u8]) -> Bool {
+  opaque
+
+  match way {
+    :only_here => @only_here.has(key)
+    :only_there => @only_there.has(key)
+    :different => @different.has(key)
+  }
+}
+
 pub fn Differences.size(self) -> Int { @only_here.size + @only_there.size + @different.size }
 
 // Returns the same differences as the other side sees them.
 pub fn Differences.mirrored(take self) -> Differences {
+  claim every way: Way {
+    every key: List<u8> { result.has(way, key) == @has(way.mirrored(), key) }
+  }
+
   Differences { only_here: @only_there, only_there: @only_here, different: @different }
 }
 
 internal fn Differences.append(edit self, take more: Differences) {
+  claim every way: Way {
+    every key: List<u8> {
+      @has(way, key) == ((old self).has(way, key) or more.has(way, key))
+    }
+  }
+
   append_keys(edit @only_here, more.only_here)
   append_keys(edit @only_there, more.only_there)
   append_keys(edit @different, more.different)
@@ -30,6 +58,10 @@ fn append_keys(edit keys: List<List<u8>>, take more: List<List<u8>>) {
 }
 
 internal fn Differences.sort(edit self) {
+  claim every way: Way {
+    every key: List<u8> { @has(way, key) == (old self).has(way, key) }
+  }
+
   @only_here.sort()
   @only_there.sort()
   @different.sort()
@@ -49,21 +81,15 @@ pub spec fn values_differ(here: RangeMap, there: RangeMap, key: [u8]) -> Bool {
   }
 }
 
-// They include each key of the range that one side lacks, or whose entries' fingerprints differ.
-pub spec fn Differences.cover(self, range: KeyRange, here: RangeMap, there: RangeMap) -> Bool {
-  has_all_lacked(@only_here, here.contents_in(range), there)
-    and has_all_lacked(@only_there, there.contents_in(range), here)
-    and every mine in here.contents_in(range) {
-      every theirs in there.contents_in(range) {
-        mine.key != theirs.key
-          or mine.fingerprint() == theirs.fingerprint()
-          or @different.has(mine.key)
-      }
+// They include each key that one side lacks, or whose values differ.
+pub spec fn Differences.are_complete(self, here: RangeMap, there: RangeMap) -> Bool {
+  (every entry in here.contents() {
+    if there.lacks(entry.key) { @only_here.has(entry.key) }
+  })
+    and (every entry in there.contents() {
+      if here.lacks(entry.key) { @only_there.has(entry.key) }
+    })
+    and every entry in here.contents() {
+      if values_differ(here, there, entry.key) { @different.has(entry.key) }
     }
-}
-
-spec fn has_all_lacked(keys: [List<u8>], entries: [Entry], map: RangeMap) -> Bool {
-  every entry in entries {
-    if map.lacks(entry.key) { keys.has(entry.key) }
-  }
 }

@@ -1,39 +1,47 @@
 // One side of an exchange, which finds where two maps differ. The caller carries its messages.
 
-// Messages come from outside, so no index or sum may be left to fail at run time.
-must only panic explicitly
-
+import ../map/entry { Entry }
 import ../map/range_map { RangeMap, tree_of }
 import ../map/tree as trees { Tree }
 import ./differences { Differences }
-import ./inbox { Inbox }
-import ./link { Link, MessageLimit }
-import ./question as questions { Asked }
+import ./inbox as inboxes { Coming, Inbox }
+import ./link as links { Link, MessageLimit, piece_of }
 import ./refusal { Refusal }
-import ./rules
-import ./side { Side }
+import ./said as meaning { queries_of }
+import ./side as sides { Side }
+import ./wire { Heard, spells }
 
 // One side calls `start`, and the other `join`. They then take turns: each passes the message that
 // it gets to `receive`, and sends back what that returns, until there's nothing to send.
-pub type Exchange { link: Link, side: Side, inbox: Inbox = Inbox.new(), stage: Stage = :running }
+pub type Exchange {
+  internal readonly link: Link,
+  internal readonly side: Side,
+  internal readonly inbox: Inbox = Inbox.new(),
+  internal readonly stage: Stage = :running,
 
-type Stage = running | finished | broken
+  // Only laws.stet sets this, to say what the other side has in store.
+  internal coming: ProofOnly<Coming> = proof_only(Coming {}),
+}
+  claim @side.is_sound()
+
+internal type Stage = running | finished | broken
 
 // Begins an exchange, and returns it with the first message to send.
 pub fn Exchange.start(map: RangeMap, limit: MessageLimit) -> (Exchange, List<u8>) {
   claim result.0.limit() == limit and result.1.size <= limit
+  claim result.0.has_started(map.contents(), result.1)
 
-  var exchange = Exchange { link: Link.new(limit), side: Side {} }
-  exchange.side.ask(rules.describe_all(tree_of(map)))
-  message = exchange.link.send(edit exchange.side.outbox)
-  (exchange, message)
+  var link = Link.new(limit), side = Side.start(tree_of(map))
+  message = send(edit link, edit side)
+  (Exchange { link, side }, message)
 }
 
 // Returns the side that waits for the first message.
 pub fn Exchange.join(limit: MessageLimit) -> Exchange {
   claim result.limit() == limit
+  claim result.has_joined()
 
-  Exchange { link: Link.new(limit), side: Side { open: Deque.of([Asked.opening()]) } }
+  Exchange { link: Link.new(limit), side: Side.join() }
 }
 
 // Returns the most bytes that this side puts in a message. The other side's limit may differ.
@@ -50,20 +58,34 @@ pub fn Exchange.receive(edit self, map: RangeMap, message: [u8]) -> List<u8>? fa
   // Only an invalid message does any harm, and it never leaves a partial result.
   claim if fails :invalid { @differences() is none } else if fails { identical(self, old self) }
 
-  if @link.is_repeat(message) { fail :repeated }
-  if @stage != :running { fail :ended }
+  // The next message from a peer that keeps to the rules is accepted. laws.stet builds on these.
+  claim if (old self).expects(message) { succeeds and @has_taken(old self) }
+  claim if (old self).expects(message) and succeeds {
+    @has_replied(old self, map.contents(), message, result)
+  }
 
-  piece = @link.receive(message) else fail :damaged
+  if @stage != :running {
+    fail if @link.is_repeat(message) { :repeated } else { :ended }
+  }
+
+  piece = @link.receive(message)
+    else fail if @link.is_repeat(message) { :repeated } else { :damaged }
   @hear(tree_of(map), piece) catch _ {
     @stage = :broken
     fail :invalid
   }
 
-  while @side.outbox.size() < @link.room() and @side.write_more(tree_of(map)) {}
-  reply: List<u8>? = if @is_idle() { none } else { @link.send(edit @side.outbox) }
+  spec heard = @side
+  fill(edit @side, tree_of(map), @link.room())
+  spec filled = @side
+  reply: List<u8>? = if @is_idle() { none } else { send(edit @link, edit @side) }
   if @is_idle() {
-    @side.found.sort()
+    @side.sort_findings()
     @stage = :finished
+  }
+
+  prove if (old self).expects(message) and (old @side).is_truthful(map.contents()) {
+    heard.is_truthful(map.contents()) and filled.is_truthful(map.contents())
   }
 
   reply
@@ -75,13 +97,132 @@ pub fn Exchange.differences(self) -> read Differences? {
 }
 
 // Returns whether this side has nothing to say, and nothing to wait for.
-fn Exchange.is_idle(self) -> Bool { @side.open.is_empty() and @side.has_nothing_to_say() }
+internal fn Exchange.is_idle(self) -> Bool { @side.open.is_empty() and @side.has_nothing_to_say() }
 
 // Takes in the answers that a piece completes.
 fn Exchange.hear(edit self, tree: Tree, piece: [u8]) fails Refusal {
+  spec is_expected = (old self).expects_piece(piece)
+  claim if is_expected { succeeds and @has_taken(old self) }
+  claim if is_expected {
+    @side.has_heard(old @side, @side.heard[old @side.heard.size..])
+  }
+
   // An empty message asks for more. If there's no more, two sides could trade those forever.
   if piece.is_empty() and @side.has_nothing_to_say() { fail :invalid }
 
-  edit side = @side
-  @inbox.receive(piece, (take answer, record) => side.hear(tree, answer, record))
+  spec before = @side
+  spec notes = @coming.notes
+  coming = copy @coming
+  var inbox = replace(edit @inbox, Inbox.new())
+  inbox.receive(piece, coming, (count, take answer, record) => {
+    invariant if is_expected {
+      0 <= count <= notes.size and @side.has_heard(before, notes[..count])
+    }
+
+    proof if is_expected { sides.next_is_open(before, @side, notes, count) }
+    @hear_answer(tree, answer, record)
+    prove if is_expected {
+      notes[..count + 1] == notes[..count] + [notes[count]]
+        and queries_of(notes[..count + 1])
+          == queries_of(notes[..count]) + queries_of([notes[count]])
+    }
+  })
+
+  @inbox = inbox
+}
+
+// A closure's proof only knows the types of what it captures, and this type says that its side is
+// sound.
+inline fn Exchange.hear_answer(edit self, tree: Tree, take answer: Heard, record: [u8])
+    fails Refusal {
+  proved require answer is :findings(_) or spells(record, answer.said())
+
+  @side.hear(tree, answer, record)
+}
+
+// Writes until there's enough for a message, or nothing more.
+fn fill(edit side: Side, tree: Tree, room: Int) {
+  proved require side.is_sound()
+  claim side.is_sound() and side.has_gone_on(old side, tree.row())
+  claim side.outbox.size() >= room or side.has_nothing_to_write()
+
+  while side.outbox.size() < room and side.write_more(tree) {
+    invariant side.is_sound() and side.has_gone_on(old side, tree.row())
+    decreases max(room - side.outbox.size(), 0)
+  }
+}
+
+fn send(edit link: Link, edit side: Side) -> List<u8> {
+  proved require side.is_sound()
+  claim side.is_sound() and side.outbox.gone == old side.outbox.gone + piece_of(result)
+  claim result.size <= link.limit and (old link).is_next(result) and link.is_after(result)
+  claim (piece_of(result).size == 0) == ((old side).outbox.size() == 0)
+  claim side.outbox.size() <= (old side).outbox.size()
+
+  message = link.send(edit side.outbox)
+  prove side.outbox.gone + side.unsent() == (old side).outbox.gone + (old side).unsent()
+  message
+}
+
+internal spec fn Exchange.has_started(self, row: [Entry], message: [u8]) -> Bool {
+  @is_new()
+    and @side.is_starter
+    and @side.is_truthful(row)
+    and @side.outbox.gone == piece_of(message)
+    and piece_of(message).size > 0
+    and links.is_first(message)
+    and @link.is_after(message)
+    and not @side.open.is_empty()
+}
+
+internal spec fn Exchange.has_joined(self) -> Bool {
+  @is_new()
+    and not @side.is_starter
+    and @side.said.size == 0
+    and @side.has_nothing_to_say()
+    and @link.is_new()
+}
+
+spec fn Exchange.is_new(self) -> Bool {
+  @stage == :running and @side.heard.size == 0 and identical(@inbox, Inbox.new())
+}
+
+// The message is the next, and what it carries is the start of what's coming.
+internal spec fn Exchange.expects(self, message: [u8]) -> Bool {
+  @stage == :running and @link.is_next(message) and @expects_piece(piece_of(message))
+}
+
+spec fn Exchange.expects_piece(self, piece: [u8]) -> Bool {
+  @inbox.awaits(piece, @coming)
+    and @side.may_hear(@coming.notes)
+    and (piece.size > 0 or not @side.has_nothing_to_say())
+}
+
+// It has heard each answer that has arrived whole, in order.
+internal spec fn Exchange.has_taken(self, before: Exchange) -> Bool {
+  count = @side.heard.size - before.side.heard.size
+  0 <= count <= before.coming.notes.size
+    and @side.heard == before.side.heard + before.coming.notes[..count]
+    and @inbox.is_waiting_for(before.coming.after(count))
+}
+
+internal spec fn Exchange.has_replied(
+  self,
+  before: Exchange,
+  row: [Entry],
+  message: [u8],
+  reply: [u8]?,
+) -> Bool {
+  before.side.said.is_prefix_of(@side.said)
+    and @side.is_starter == before.side.is_starter
+    and (not before.side.is_truthful(row) or @side.is_truthful(row))
+    and @stage == (if @is_idle() { :finished } else { :running })
+    and if reply is some(sent) {
+      @side.outbox.gone == before.side.outbox.gone + piece_of(sent)
+        and links.follows(sent, message)
+        and @link.is_after(sent)
+        and (piece_of(sent).size > 0 or (@side.has_nothing_to_say() and not @is_idle()))
+    } else {
+      @side.outbox.gone == before.side.outbox.gone and @is_idle()
+    }
 }

@@ -5,6 +5,7 @@ import codec
 import sha256
 import ./answer { Answer, Listing, part_count }
 import ./outbox { Outbox }
+import ./question { Asked }
 import ./wire
 
 fn counting_map(size: Int) -> RangeMap {

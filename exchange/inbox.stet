@@ -1,12 +1,14 @@
 // Puts the other side's records together from the pieces of its stream.
 
-// Messages come from outside, so no index or sum may be left to fail at run time.
-must only panic explicitly
-
-import cursor
+import cursor { Cursor }
 import leb128
 import ./refusal { Refusal }
-import ./wire { Heard }
+import ./said as meaning { Note, Said }
+import ./wire {
+  Heard, are_sendable, first_list, framed, spelling, spells, stream_of, streams_join, without_first,
+}
+
+part proofs/inbox
 
 // Once this much of a record has arrived, it's worth reading the keys that it has so far.
 const min_shed = 4096
@@ -20,49 +22,142 @@ pub type Inbox {
 
 pub fn Inbox.new() -> Inbox { Inbox {} }
 
-// Calls `hear` with each answer that a piece completes, and with a record that spells it, unless
-// it's findings.
-pub inline fn Inbox.receive(edit self, piece: [u8], hear: fn(take Heard, [u8]) fails Refusal)
-    fails Refusal {
+// Calls `hear` with each answer that a piece completes, after the number of those before it, and
+// with a record that spells it, unless it's findings. `coming` is only there for proofs.
+pub inline fn Inbox.receive(
+  edit self,
+  piece: [u8],
+  coming: ProofOnly<Coming>,
+  hear: fn(Int, take Heard, [u8]) fails Refusal,
+) fails Refusal {
+  spec is_expected = @awaits(piece, coming)
   @partial.extend(piece)
-  var input = cursor.new(@partial)
-  while not input.is_at_end() {
-    record = input.length_prefixed() catch error {
-      if error.kind == :truncated { break }
-      fail :invalid
+  var input = cursor.new(@partial), count = 0
+  loop {
+    invariant 0 <= count <= @partial.size - input.rest.size
+      and input.rest == @partial[@partial.size - input.rest.size..]
+    invariant if is_expected { is_stream(input.rest, @early_keys, coming.after(count)) }
+    invariant if is_expected { count <= coming.notes.size }
+    decreases input.rest.size
+
+    spec early_keys = @early_keys
+    expected: ProofOnly<Said> = proof_only(coming.after(count).next(@early_keys))
+    record =
+      next_record(edit input, proof_only(@early_keys), proof_only(coming.after(count))) else break
+    prove if is_expected {
+      count < coming.notes.size
+        and coming.after(count).after(1) == coming.after(count + 1)
+        and coming.after(count).notes[0] == coming.notes[count]
     }
 
+    proof wire.starts_tell_kind(expected, record)
     if record == wire.same {
-      hear(:same, record)
-    } else if take wire.read(record) is some(answer) {
-      hear(restored(answer, edit @early_keys), record)
+      prove spells(record, :same)
+      prove if is_expected { coming.notes[count].said is :same and early_keys.size == 0 }
+      hear(count, :same, record)
+    } else if take wire.read(record, expected) is some(answer) {
+      whole = restored(answer, edit @early_keys, proof_only(coming.after(count)))
+      prove if is_expected {
+        whole.said() == coming.notes[count].said and @early_keys.size == 0
+      }
+
+      hear(count, whole, record)
     } else {
+      prove not is_expected
       respelled = wire.respell(record) else fail :invalid
-      hear(restored(wire.read(respelled) else fail :invalid, edit @early_keys), respelled)
+      answer = wire.read(respelled) else fail :invalid
+      hear(count, restored(answer, edit @early_keys, coming), respelled)
     }
+
+    count += 1
   }
 
-  used = input.position()
-  @partial.remove_range(0, used)
-  if @partial.size >= min_shed { @shed_keys() }
+  @keep_last(input.rest.size, proof_only(coming.after(count)))
+}
+
+// Returns the next record, or none if it hasn't all arrived.
+inline fn next_record(
+  edit input: Cursor,
+  early_keys: ProofOnly<List<List<u8>>>,
+  coming: ProofOnly<Coming>,
+) -> [u8]? fails Refusal {
+  from input
+  claim input.rest.size <= old input.rest.size
+    and input.rest == (old input.rest)[old input.rest.size - input.rest.size..]
+  claim if succeeds { (result is none) == (input.rest.size == old input.rest.size) }
+  claim if is_stream(old input.rest, early_keys, coming) {
+    succeeds
+      and if result is some(record) {
+        coming.can_restore(early_keys)
+          and spells(record, coming.next(early_keys))
+          and is_stream(input.rest, [], coming.after(1))
+      } else {
+        is_unfinished(input.rest, early_keys, coming)
+      }
+  }
+
+  proof if is_stream(input.rest, early_keys, coming) {
+    stream_starts_with_record(input.rest, early_keys, coming)
+  }
+
+  proof unfold Cursor.length_prefixed
+  if input.is_at_end() { return none }
+  input.length_prefixed() catch error {
+    if error.kind == :truncated { return none }
+    fail :invalid
+  }
+}
+
+// Forgets the records that have been read, which leaves `size` bytes.
+fn Inbox.keep_last(edit self, size: Size, coming: ProofOnly<Coming>) {
+  spec rest = (old @partial)[old @partial.size - size..]
+  require size <= @partial.size
+  claim if is_stream(rest, old @early_keys, coming)
+      and is_unfinished(rest, old @early_keys, coming) {
+    @is_waiting_for(coming)
+  }
+
+  @partial.remove_range(0, @partial.size - size)
+  if @partial.size >= min_shed { @shed_keys(coming) }
 }
 
 // Leaves `partial` as it would be if its record had never had the keys that it has so far.
-fn Inbox.shed_keys(edit self) {
+fn Inbox.shed_keys(edit self, coming: ProofOnly<Coming>) {
+  spec is_expected = (old self).is_waiting_for(coming) and old @partial.size > 0
+  claim if is_expected { @is_waiting_for(coming) }
+
+  spec before = self
+  proof if is_expected { stream_starts_with_record(@partial, @early_keys, coming) }
   var body = 0
   size = Size.of(leb128.read(@partial, edit body) else return) else return
-  (start, used) = wire.shed_keys(@partial[body..], edit @early_keys, proof_only(:same)) else return
+  expected: ProofOnly<Said> = proof_only(coming.next(@early_keys))
+  prove if is_expected {
+    size == spelling(expected).size
+      and @partial[body..].is_prefix_of(spelling(expected))
+      and body == leb128.encoding(size).size
+  }
+
+  (start, used) = wire.shed_keys(@partial[body..], edit @early_keys, expected) else return
 
   var replacement = List<u8>()
-  leb128.put(
-    edit replacement,
-    u64.of(size - used + start.size) else panic("the record is unfinished"),
-  )
+  new_size = Size.of(size - used + start.size) else panic("the record is unfinished")
+  leb128.put(edit replacement, u64(new_size))
+  spec new_start = start
   replacement.append(start)
   @partial.replace_range(0, body + used, replacement)
+  proof if is_expected { shedding_keeps_stream(before, self, coming, new_start, used) }
 }
 
-fn restored(take answer: Heard, edit early_keys: List<List<u8>>) -> Heard {
+fn restored(
+  take answer: Heard,
+  edit early_keys: List<List<u8>>,
+  coming: ProofOnly<Coming>,
+) -> Heard {
+  claim if answer is :findings(_) { result is :findings(_) } else { result.said() == answer.said() }
+  claim if coming.can_restore(old early_keys) and answer.said() == coming.next(old early_keys) {
+    result.said() == coming.notes[0].said and early_keys.size == 0
+  }
+
   if not early_keys.is_empty() and edit answer is :findings(found) {
     later = replace(edit found.only_here, early_keys.take())
     found.only_here.append(later)

@@ -3,9 +3,6 @@
 // The two sides take turns, and each message ends with a checksum that also covers all the messages
 // before it, so that one which is damaged or out of turn is noticed.
 
-// Messages come from outside, so no index or sum may be left to fail at run time.
-must only panic explicitly
-
 import sha256
 import ./outbox { Outbox }
 
@@ -31,17 +28,30 @@ pub fn Link.room(self) -> Int { @limit - checksum_size }
 // The part of the stream that a message carries.
 pub spec fn piece_of(message: [u8]) -> [u8] { message[..max(message.size - checksum_size, 0)] }
 
-spec fn is_next(previous: u64, message: [u8]) -> Bool {
-  checksum_in(message) == checksum(previous, piece_of(message))
+pub spec fn Link.is_next(self, message: [u8]) -> Bool {
+  checksum_in(message) == checksum(@latest, piece_of(message))
+}
+
+pub spec fn Link.is_after(self, message: [u8]) -> Bool { checksum_in(message) == @latest }
+
+pub spec fn Link.is_new(self) -> Bool { @latest == format_version }
+
+pub spec fn is_first(message: [u8]) -> Bool {
+  checksum_in(message) == checksum(format_version, piece_of(message))
+}
+
+pub spec fn follows(reply: [u8], message: [u8]) -> Bool {
+  checksum_in(message) is some(latest) and checksum_in(reply) == checksum(latest, piece_of(reply))
 }
 
 // Returns the next message, which has as much of the outbox as fits.
 pub fn Link.send(edit self, edit outbox: Outbox) -> List<u8> {
   claim result.size == min(@limit, (old outbox).waiting().size + checksum_size)
   claim piece_of(result) + outbox.waiting() == (old outbox).waiting()
+  claim outbox.gone == old outbox.gone + piece_of(result)
 
   // The other side accepts it, if the two have seen the same messages so far.
-  claim is_next(old @latest, result) and checksum_in(result) == @latest
+  claim (old self).is_next(result) and @is_after(result)
 
   var message = outbox.take_piece(@room(), checksum_size)
   @latest = checksum(@latest, message)
@@ -52,9 +62,9 @@ pub fn Link.send(edit self, edit outbox: Outbox) -> List<u8> {
 // Returns a message's piece of the other side's stream, or none if it's damaged or out of turn.
 pub fn Link.receive(edit self, message: [u8]) -> [u8]? {
   from message
-  claim (result is not none) == is_next(old @latest, message)
+  claim (result is not none) == (old self).is_next(message)
   claim if result is some(piece) {
-    piece == piece_of(message) and checksum_in(message) == @latest
+    piece == piece_of(message) and @is_after(message)
   } else {
     identical(self, old self)
   }
@@ -74,6 +84,9 @@ pub fn Link.is_repeat(self, message: [u8]) -> Bool {
 fn checksum_in(message: [u8]) -> u64? { message.le64(message.size - checksum_size) }
 
 fn checksum(previous: u64, piece: [u8]) -> u64 {
+  claim never panics
+  claim terminates
+
   var hasher = sha256.Sha256.new()
   hasher.add(previous.le_bytes())
   hasher.digest_with(piece).load_le64(0)

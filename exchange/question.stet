@@ -1,8 +1,5 @@
 // The questions that this side has asked, and which answers to them make sense.
 
-// Messages come from outside, so no index or sum may be left to fail at run time.
-must only panic explicitly
-
 import ../map/key_range { KeyRange }
 import ./answer { PartNumber, part_count }
 import ./differences { Differences }

@@ -91,7 +91,7 @@ pub fn reply_to(told: Told, tree: Tree) -> Reply {
       prove notes[0].makes_sense()
       Reply { answers: :findings(found), notes }
     }
-    else => panic("a description is a split or a listing")
+    else => never
   }
 }
 
@@ -298,8 +298,10 @@ fn listing_of(tree: Tree, start: Size, end: Size) -> (List<u8>, ProofOnly<Said>)
     proof total_of_one(mine[position - start])
     wire.put_key(edit record, key)
     wire.put_fingerprint(edit record, [0; 16])
-    totals[position - start] = Total { count: 1, sum: hash }
-    ends[position - start] = record.size
+    at = position - start
+    if not 0 <= at < max_listed { panic("only a small range is listed") }
+    totals[at] = Total { count: 1, sum: hash }
+    ends[at] = record.size
   })
 
   fingerprints = fingerprints_of(totals[..end - start])
@@ -376,35 +378,39 @@ inline fn Merge.meet(
   _at: Int,
 ) {
   spec theirs = mentions_in(listing)
-  proved require can_merge(mine, theirs) and @has_met(mine, _at, theirs)
-  proved require 0 <= _at < mine.size and key == mine[_at].key and hash == hash_of(mine[_at])
-  claim @has_met(mine, _at + 1, theirs)
+  spec is_next = can_merge(mine, theirs)
+    and (old self).has_met(mine, _at, theirs)
+    and is_entry(mine, _at, key, hash)
+  claim if is_next { @has_met(mine, _at + 1, theirs) }
 
   while @next < listing.size {
-    invariant @has_met(mine, _at, theirs)
+    invariant if is_next { @has_met(mine, _at, theirs) }
 
     spec before = self
     listed = listing[@next].key
     if listed == key {
-      proof unfold @has_met(mine, _at, theirs)
+      if @count >= max_listed { panic("each listed key is met at most once") }
       @totals[@count] = Total { count: 1, sum: hash }
       @listed_at[@count] = @next
-      @count += 1
       @next += 1
-      proof total_of_one(mine[_at])
-      proof shared_key_is_met(before, self, mine, _at, theirs)
+      @count += 1
+      proof if is_next {
+        total_of_one(mine[_at])
+        shared_key_is_met(before, self, mine, _at, theirs)
+      }
+
       return
     }
 
     if listed > key { break }
     @found.only_there.push(listed)
     @next += 1
-    proof their_key_is_passed(before, self, mine, _at, theirs)
+    proof if is_next { their_key_is_passed(before, self, mine, _at, theirs) }
   }
 
   spec before = self
   @found.only_here.push(key)
-  proof own_key_is_met(before, self, mine, _at, theirs)
+  proof if is_next { own_key_is_met(before, self, mine, _at, theirs) }
 }
 
 inline fn Merge.pass_rest(edit self, listing: [HeardEntry], mine: ProofOnly<List<Entry>>) {

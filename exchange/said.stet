@@ -4,7 +4,7 @@ import ../map/entry { Entry, Total, sum_of }
 import ../map/fingerprints { batches_are_right }
 import ../map/key_range { KeyRange }
 import ./answer as answers { max_listed, part_count }
-import ./differences { Differences }
+import ./differences { Differences, Way }
 
 // A KeyRange, with no limit on the size of its ends.
 pub spec data Bounds { start: List<u8> = [], end: List<u8>? = none }
@@ -118,6 +118,28 @@ pub spec fn queries_of(notes: [Note]) -> [Query] {
   claim result.size == notes.size and every at in 0..notes.size { result[at] == notes[at].query }
 
   notes.map(note => note.query)
+}
+
+pub spec fn raised_by(notes: [Note]) -> [Query] {
+  opaque
+
+  claim if notes.size == 0 { result.size == 0 }
+
+  notes.flat_map(note => raised(note.query.range, note.said))
+}
+
+pub proof fn raised_join(front: [Note], back: [Note]) {
+  claim raised_by(front + back) == raised_by(front) + raised_by(back)
+  claim if back.size == 1 { raised_by(back) == raised(back[0].query.range, back[0].said) }
+
+  flat_map_join(front, back, note => raised(note.query.range, note.said))
+}
+
+// One of the answers has this key among its findings.
+internal spec fn reports(notes: [Note], way: Way, key: [u8]) -> Bool {
+  opaque
+
+  any note in notes { note.said is :findings(found) and found.has(way, key) }
 }
 
 // The answer is one that the side that asked has to accept.

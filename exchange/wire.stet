@@ -1,14 +1,12 @@
 // Writes answers in the bytes that `bytes.encode` gives an Answer, and reads them without copying.
 // `stet doc BYTES.binary` describes the format.
 
-// Messages come from outside, so no index or sum may be left to fail at run time.
-must only panic explicitly
-
 import bytes
+import leb128
 import ../map/entry { Fingerprint }
 import ./answer { Answer, max_listed, part_count }
 import ./differences { Differences }
-import ./said as meaning { Mention, Parts, Said }
+import ./said as meaning { Mention, Note, Parts, Said }
 
 part proofs/wire
 

@@ -71,6 +71,8 @@ internal fn hash_entry(key: [u8], value: [u8]) -> Hash {
 pub data Total { count: Size = 0, sum: Hash = zero }
 
 pub inline fn Total.minus(self, part: Total) -> Total {
+  require part.count <= @count
+
   Total { count: @count - part.count, sum: @sum.minus(part.sum) }
 }
 

@@ -285,6 +285,7 @@ pub fn Finder.remove(edit self, tag: Tag, id: Size) {
   @tags = proof_only(@tags.without(id))
   @count -= 1
   if @clear(tag, id) or @clear(other_form(tag), id) { return }
+  prove @missing.has(id)
   @left_out -= 1
   @missing = proof_only(@missing.without(id))
 }
@@ -300,16 +301,22 @@ inline fn Finder.clear(edit self, form: Tag, id: Size) -> Bool {
   }
 
   home = @home(form)
-  for slot in 0..bucket_size {
-    invariant identical(self, old self)
-    invariant every k in 0..slot { @tag_at(home, k) != form or @id_at(home, k) != id }
+  slot = @buckets.at(home).slot_of(form, id) else return false
+  @buckets.at(home).tags[slot] = 0
+  @seats = proof_only(@seats.without(id))
+  true
+}
 
-    if @buckets.at(home).tags[slot] == form and @buckets.at(home).ids[slot] == id {
-      @buckets.at(home).tags[slot] = 0
-      @seats = proof_only(@seats.without(id))
-      return true
-    }
+inline fn Bucket.slot_of(self, form: Tag, id: Size) -> Int? {
+  claim if result is some(slot) {
+    0 <= slot < bucket_size and @tags[slot] == form and @ids[slot] == id
+  } else {
+    every slot in 0..bucket_size { @tags[slot] != form or @ids[slot] != id }
   }
 
-  false
+  for slot in 0..bucket_size {
+    if @tags[slot] == form and @ids[slot] == id { return slot }
+  }
+
+  none
 }

@@ -16,7 +16,8 @@ pub fn Pile.new() -> Pile<T> {
 pub fn Pile.at(self, position: Size) -> edit T {
   require position < @size
 
-  @chunks[position / chunk_size][position % chunk_size]
+  edit chunk = @chunks.get(position / chunk_size) else panic("a pile has all its chunks")
+  chunk.get(position % chunk_size) else panic("only the last chunk has room")
 }
 
 pub inline fn Pile.prefetch(self, position: Size) {

@@ -63,7 +63,7 @@ pub simd fn Store.find(self, key: [u8]) -> read Entry? {
     }
   }
 
-  @at(try @finder.find(tag_of(key), id => @entries.at(id).key == key))
+  @at(try @finder.find(tag_of(key), id => id < @entries.size and @entries.at(id).key == key))
 }
 
 pub fn Store.finds_all(self) -> Bool { @finder.is_complete() }

@@ -92,7 +92,9 @@ pub fn Tree.total(self) -> Total {
 }
 
 fn Node.below(self) -> edit Children {
-  @children else panic("all the leaves are at the same depth")
+  require @children is not none
+
+  @children else never
 }
 
 fn Node.total(self) -> Total {

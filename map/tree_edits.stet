@@ -279,7 +279,9 @@ inline fn add_to_each(edit sums: [Hash], added: Hash) {
 inline fn add_to_counts(edit counts: [Size], added: Int) {
   claim every at in 0..counts.size { counts[at] == (old counts)[at] + added }
 
-  for edit count in counts { count += added }
+  for edit count in counts {
+    count = Size.of(count + added) else panic("a count fits in a Size")
+  }
 }
 
 inline fn insert<T>(edit items: List<T>, slot: Int, take item: T) {

@@ -203,6 +203,10 @@ spec fn can_merge(mine: [Entry], theirs: [Mention]) -> Bool {
   is_ascending(mine) and theirs.size <= max_listed and are_ascending(keys_of(theirs))
 }
 
+spec fn is_entry(entries: [Entry], at: Int, key: [u8], hash: Hash) -> Bool {
+  0 <= at < entries.size and key == entries[at].key and hash == hash_of(entries[at])
+}
+
 spec fn are_ascending(keys: [List<u8>]) -> Bool {
   every j in 0..keys.size {
     every i in 0..j { keys[i] < keys[j] }

@@ -5,6 +5,29 @@ part of wire
 // The record is this answer, as this package writes it.
 pub spec fn spells(record: [u8], said: Said) -> Bool { is_valid(said) and record == spelling(said) }
 
+// A record as it is in a stream, after its size.
+pub spec fn framed(record: [u8]) -> [u8] { leb128.encoding(record.size) + record }
+
+pub spec fn stream_of(notes: [Note]) -> [u8] {
+  opaque
+
+  claim if notes.size == 0 { result.size == 0 }
+
+  notes.flat_map(note => framed(spelling(note.said)))
+}
+
+pub proof fn streams_join(front: [Note], back: [Note]) {
+  claim stream_of(front + back) == stream_of(front) + stream_of(back)
+  claim if front.size == 1 { stream_of(front) == framed(spelling(front[0].said)) }
+  claim if back.size == 1 { stream_of(back) == framed(spelling(back[0].said)) }
+
+  flat_map_join(front, back, note => framed(spelling(note.said)))
+}
+
+pub spec fn are_sendable(notes: [Note]) -> Bool {
+  every note in notes { is_valid(note.said) and spelling(note.said).size <= 1 << 56 }
+}
+
 pub spec fn is_valid(said: Said) -> Bool {
   match said {
     :split(parts) => parts.cuts.size == part_count - 1

@@ -298,7 +298,7 @@ proof fn root_is_inside(tree: Tree) {
 proof fn node_is_usable(tree: Tree, node: Node, start: Int) {
   require tree.has_node(node, start)
   claim node.has_outline() and has_all(tree.store, node.row)
-  claim 0 <= start <= tree.root.row.size - node.row.size
+  claim 0 <= start <= tree.root.row.size - node.row.size and tree.root.row.size <= 1 << 56
   claim every at in 0..node.row.size { node.row[at] == tree.root.row[start + at] }
   claim every key: List<u8> {
     if tree.leads_to(key, node, start) { node.reaches(key) }

@@ -88,7 +88,7 @@ proof fn way_goes_on(tree: Tree, key: [u8], node: Node, before: Total, slot: Int
 
   spec start = before.count + node.start_of(slot)
   claim node.children is some(children) and slot < min(node.sums.size, children.counts.size)
-  claim 0 <= start <= tree.root.row.size and child.level == node.level - 1
+  claim 0 <= start <= tree.root.row.size <= 1 << 56 and child.level == node.level - 1
   claim tree.has_node(child, start) and tree.leads_to(key, child, start)
   claim sum_to(tree.root.row, start)
     == before.sum.plus(if slot == 0 { zero } else { node.sums[slot - 1] })

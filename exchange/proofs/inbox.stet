@@ -1,0 +1,192 @@
+// Why an Inbox gives back the answers that were sent, however their stream was cut.
+
+part of inbox
+
+// What a proof expects of the other side: the answers that it has begun to write and that haven't
+// been heard, and the bytes of those that it hasn't sent.
+pub spec data Coming { notes: List<Note> = [], later: List<u8> = [] }
+
+pub spec fn Coming.after(self, count: Int) -> Coming {
+  Coming { ..self, notes: @notes[min(max(count, 0), @notes.size)..] }
+}
+
+// The next answer, without the keys that have been taken out of it.
+spec fn Coming.next(self, early_keys: [List<u8>]) -> Said {
+  if @notes.size == 0 { :same } else { without_first(@notes[0].said, early_keys.size) }
+}
+
+spec fn Coming.can_restore(self, early_keys: [List<u8>]) -> Bool {
+  @notes.size > 0 and early_keys.is_prefix_of(first_list(@notes[0].said))
+}
+
+// These bytes, and those that come later, spell the answers that are coming.
+spec fn is_stream(bytes: [u8], early_keys: [List<u8>], coming: Coming) -> Bool {
+  opaque
+
+  if coming.notes.size == 0 {
+    return bytes.size == 0 and coming.later.size == 0 and early_keys.size == 0
+  }
+
+  record = spelling(coming.next(early_keys))
+  are_sendable(coming.notes)
+    and coming.can_restore(early_keys)
+    and record.size <= 1 << 56
+    and bytes + coming.later == framed(record) + stream_of(coming.notes[1..])
+}
+
+spec fn is_unfinished(bytes: [u8], early_keys: [List<u8>], coming: Coming) -> Bool {
+  opaque
+
+  coming.notes.size == 0 or bytes.size < framed(spelling(coming.next(early_keys))).size
+}
+
+// With this piece, it has all of the stream but the bytes that come later.
+pub spec fn Inbox.awaits(self, piece: [u8], coming: Coming) -> Bool {
+  is_stream(@partial + piece, @early_keys, coming)
+}
+
+// It has all but the bytes that come later, and has passed on every answer that's whole.
+pub spec fn Inbox.is_waiting_for(self, coming: Coming) -> Bool {
+  is_stream(@partial, @early_keys, coming) and is_unfinished(@partial, @early_keys, coming)
+}
+
+proof fn plain_stream(bytes: [u8], coming: Coming) {
+  require are_sendable(coming.notes) and bytes + coming.later == stream_of(coming.notes)
+  claim is_stream(bytes, [], coming)
+
+  if coming.notes.size > 0 {
+    streams_join(coming.notes[..1], coming.notes[1..])
+    prove coming.notes[..1] + coming.notes[1..] == coming.notes
+    prove coming.next([]) == coming.notes[0].said
+  }
+}
+
+// A number that's cut short has no byte that ends it.
+proof fn unfinished_size(bytes: [u8], size: Int) {
+  require size >= 0
+    and bytes.is_prefix_of(leb128.encoding(size))
+    and bytes.size < leb128.encoding(size).size
+  claim every byte in bytes { byte >= 128 }
+  decreases size
+
+  if bytes.size > 0 { unfinished_size(bytes[1..], size / 128) }
+}
+
+proof fn no_end_is_found(bytes: [u8], at: Int) {
+  require every byte in bytes { byte >= 128 }
+  claim leb128.end(bytes, at) == 0
+  decreases max(10 - at, 0)
+
+  if 0 <= at < 10 { no_end_is_found(bytes, at + 1) }
+}
+
+proof fn stream_starts_with_record(bytes: [u8], early_keys: [List<u8>], coming: Coming) {
+  require is_stream(bytes, early_keys, coming)
+
+  spec record = spelling(coming.next(early_keys))
+  spec body = leb128.encoding(record.size).size
+  claim is_unfinished(bytes, early_keys, coming) == (bytes.size < body + record.size)
+  claim bytes.size == 0
+    or (coming.can_restore(early_keys) and wire.is_valid(coming.next(early_keys)))
+  claim if bytes.size < body {
+    leb128.end(bytes, 0) == 0 and bytes.size < 10
+  } else {
+    leb128.end(bytes, 0) == body and leb128.first(bytes) == record.size
+  }
+
+  claim if body <= bytes.size < body + record.size { bytes[body..].is_prefix_of(record) }
+  claim if bytes.size >= body + record.size {
+    bytes[body..body + record.size] == record
+      and is_stream(bytes[body + record.size..], [], coming.after(1))
+  }
+
+  unfold is_stream(bytes, early_keys, coming)
+  if coming.notes.size > 0 {
+    whole = bytes + coming.later
+    leb128.reads_back(leb128.encoding(record.size), u64(record.size))
+    prove whole[..body] == leb128.encoding(record.size)
+      and whole[body..body + record.size] == record
+    if bytes.size < body {
+      unfinished_size(bytes, record.size)
+      no_end_is_found(bytes, 0)
+    } else {
+      leb128.reads_back(bytes, u64(record.size))
+    }
+
+    if bytes.size >= body + record.size {
+      prove bytes[body + record.size..] + coming.later == whole[body + record.size..]
+      plain_stream(bytes[body + record.size..], coming.after(1))
+    }
+  }
+}
+
+proof fn shedding_keeps_stream(
+  before: Inbox,
+  after: Inbox,
+  coming: Coming,
+  start: [u8],
+  used: Int,
+) {
+  spec expected = coming.next(before.early_keys)
+  spec record = spelling(expected)
+  spec body = leb128.encoding(record.size).size
+  spec count = after.early_keys.size - before.early_keys.size
+  spec size = record.size - used + start.size
+
+  require before.is_waiting_for(coming)
+    and 0 <= used <= before.partial.size - body
+    and 0 <= size <= 1 << 56
+  require 0 < count <= first_list(expected).size
+    and after.early_keys == before.early_keys + first_list(expected)[..count]
+  require used <= record.size and spelling(without_first(expected, count)) == start + record[used..]
+  require after.partial == leb128.encoding(size) + start + before.partial[body + used..]
+
+  claim after.is_waiting_for(coming)
+
+  unfold is_stream(before.partial, before.early_keys, coming)
+  unfold is_unfinished(before.partial, before.early_keys, coming)
+  prove coming.can_restore(after.early_keys)
+  prove coming.next(after.early_keys) == without_first(expected, count)
+  prove before.partial[body + used..] + coming.later
+    == (before.partial + coming.later)[body + used..]
+  prove before.partial[body + used..] + coming.later
+    == record[used..] + stream_of(coming.notes[1..])
+}
+
+pub proof fn new_inbox_waits() { claim Inbox.new().is_waiting_for(Coming {}) }
+
+// The other side has begun more answers, and has then sent a piece.
+pub proof fn more_is_coming(
+  inbox: Inbox,
+  before: Coming,
+  more: [Note],
+  piece: [u8],
+  after: Coming,
+) {
+  require inbox.is_waiting_for(before) and are_sendable(more)
+  require after.notes == before.notes + more
+    and piece + after.later == before.later + stream_of(more)
+  claim inbox.awaits(piece, after) and if piece.size == 0 { inbox.is_waiting_for(after) }
+
+  unfold is_stream(inbox.partial, inbox.early_keys, before)
+  unfold is_unfinished(inbox.partial, inbox.early_keys, before)
+  if before.notes.size == 0 {
+    plain_stream(inbox.partial + piece, after)
+  } else {
+    streams_join(before.notes[1..], more)
+    prove after.notes[1..] == before.notes[1..] + more
+      and after.next(inbox.early_keys) == before.next(inbox.early_keys)
+    prove inbox.partial + piece + after.later == (inbox.partial + before.later) + stream_of(more)
+  }
+
+  prove if piece.size == 0 { inbox.partial + piece == inbox.partial }
+}
+
+// Answers are only still to come if bytes are.
+pub proof fn waits_for_bytes(inbox: Inbox, coming: Coming) {
+  require inbox.is_waiting_for(coming)
+  claim (coming.notes.size == 0) == (coming.later.size == 0)
+
+  unfold is_stream(inbox.partial, inbox.early_keys, coming)
+  unfold is_unfinished(inbox.partial, inbox.early_keys, coming)
+}

@@ -1,0 +1,231 @@
+// Why two sides stay in step as they take turns, and why they stop together.
+
+part of laws
+
+spec fn coming_to(listener: Exchange, speaker: Exchange) -> Coming {
+  Coming { notes: speaker.side.said, later: speaker.side.unsent() }.after(listener.side.heard.size)
+}
+
+spec fn has_all_sent(listener: Exchange, speaker: Exchange) -> Bool {
+  listener.inbox.is_waiting_for(coming_to(listener, speaker))
+}
+
+// Each has heard the start of what the other has said.
+spec fn are_talking(one: Side, other: Side) -> Bool {
+  one.is_starter != other.is_starter
+    and one.heard.is_prefix_of(other.said)
+    and other.heard.is_prefix_of(one.said)
+}
+
+// A message is on its way from one side to the other, and nothing else is.
+spec fn are_in_step(
+  sender: Exchange,
+  theirs: [Entry],
+  receiver: Exchange,
+  row: [Entry],
+  message: [u8],
+) -> Bool {
+  are_talking(sender.side, receiver.side)
+    and sender.side.is_truthful(theirs)
+    and receiver.side.is_truthful(row)
+    and sender.stage == (if sender.is_idle() { :finished } else { :running })
+    and receiver.stage == :running
+    and sender.link.is_after(message)
+    and receiver.link.is_next(message)
+    and has_all_sent(sender, receiver)
+    and receiver.inbox.awaits(piece_of(message), coming_to(receiver, sender))
+    and (piece_of(message).size > 0
+      or (sender.side.has_nothing_to_say()
+        and not sender.is_idle()
+        and has_all_sent(receiver, sender)))
+}
+
+spec fn have_finished(one: Exchange, row: [Entry], other: Exchange, theirs: [Entry]) -> Bool {
+  one.stage == :finished
+    and other.stage == :finished
+    and have_said_all(one.side, row, other.side)
+    and have_said_all(other.side, theirs, one.side)
+}
+
+spec fn have_said_all(one: Side, row: [Entry], other: Side) -> Bool {
+  one.is_starter != other.is_starter
+    and one.heard == other.said
+    and one.has_nothing_to_say()
+    and one.is_truthful(row)
+}
+
+// Each turn begins an answer, sends some bytes, or asks for more after taking some.
+spec fn has_got_further(
+  sender: Exchange,
+  before: Exchange,
+  message: [u8],
+  after: Exchange,
+  reply: [u8],
+) -> Bool {
+  after.side.said.size > before.side.said.size
+    or (after.side.said.size == before.side.said.size
+      and (bytes_left(sender, after) < bytes_left(sender, before)
+        or (bytes_left(sender, after) == bytes_left(sender, before)
+          and pieces_in(reply) < pieces_in(message))))
+}
+
+spec fn answers_left(one: Exchange, first: RangeMap, other: Exchange, second: RangeMap) -> Int {
+  max_answers(Query {}, first.contents(), second.contents())
+    - one.side.said.size
+    - other.side.said.size
+}
+
+spec fn bytes_left(one: Exchange, other: Exchange) -> Int {
+  one.side.unsent().size + other.side.unsent().size
+}
+
+spec fn pieces_in(message: [u8]) -> Int { min(piece_of(message).size, 1) }
+
+// A side is asked the questions that the other asks, in order.
+proof fn questions_arrive(listener: Side, speaker: Side) {
+  require listener.is_starter != speaker.is_starter and listener.heard.is_prefix_of(speaker.said)
+  claim listener.posed().is_prefix_of(speaker.asked())
+  claim if listener.heard == speaker.said { listener.posed() == speaker.asked() }
+
+  prove speaker.said == listener.heard + speaker.said[listener.heard.size..]
+
+  raised_join(listener.heard, speaker.said[listener.heard.size..])
+}
+
+proof fn quiet_side_is_heard(listener: Exchange, speaker: Exchange) {
+  require are_talking(listener.side, speaker.side) and has_all_sent(listener, speaker)
+  require speaker.side.has_nothing_to_say()
+  claim listener.side.heard == speaker.side.said
+  claim if speaker.side.heard == listener.side.said { listener.side.open.is_empty() }
+
+  sides.nothing_to_say_owes_nothing(speaker.side)
+  sides.nothing_open_asks_nothing(listener.side)
+  inboxes.waits_for_bytes(listener.inbox, coming_to(listener, speaker))
+  questions_arrive(speaker.side, listener.side)
+}
+
+proof fn answered_side_has_heard_all(listener: Exchange, speaker: Exchange) {
+  require are_talking(listener.side, speaker.side) and listener.side.open.is_empty()
+  claim listener.side.heard == speaker.side.said
+  claim if has_all_sent(listener, speaker) { speaker.side.has_nothing_to_say() }
+
+  sides.nothing_to_say_owes_nothing(speaker.side)
+  sides.nothing_open_asks_nothing(listener.side)
+  questions_arrive(speaker.side, listener.side)
+  if has_all_sent(listener, speaker) {
+    inboxes.waits_for_bytes(listener.inbox, coming_to(listener, speaker))
+  }
+}
+
+proof fn opening_is_in_step(
+  starter: Exchange,
+  row: [Entry],
+  joiner: Exchange,
+  theirs: [Entry],
+  message: [u8],
+) {
+  require starter.has_started(row, message) and joiner.has_joined()
+  claim are_in_step(starter, row, joiner, theirs, message)
+
+  inboxes.new_inbox_waits()
+  sides.nothing_to_say_owes_nothing(joiner.side)
+  prove coming_to(starter, joiner) == Coming {}
+  inboxes.more_is_coming(
+    joiner.inbox,
+    Coming {},
+    starter.side.said,
+    piece_of(message),
+    coming_to(joiner, starter),
+  )
+}
+
+proof fn message_is_expected(
+  sender: Exchange,
+  theirs: [Entry],
+  receiver: Exchange,
+  row: [Entry],
+  message: [u8],
+) {
+  require are_in_step(sender, theirs, receiver, row, message)
+    and receiver.coming == coming_to(receiver, sender)
+  claim receiver.expects(message)
+
+  heard = receiver.side.heard.size
+  questions_arrive(sender.side, receiver.side)
+  prove every at in heard..sender.side.said.size {
+    sender.side.said[at].query == receiver.side.open_queries().get(at - heard)
+      and sender.side.said[at].makes_sense()
+  } by {
+    prove sender.side.said[at].query == sender.side.posed()[at] == receiver.side.asked()[at]
+    prove sender.side.said[at].is_true_of(theirs)
+  }
+
+  prove receiver.side.may_hear(receiver.coming.notes) by {
+    prove sender.side.said.size <= sender.side.posed().size <= receiver.side.asked().size
+  }
+
+  if piece_of(message).size == 0 and receiver.side.has_nothing_to_say() {
+    quiet_side_is_heard(receiver, sender)
+    quiet_side_is_heard(sender, receiver)
+  }
+}
+
+proof fn turn_keeps_step(
+  sender: Exchange,
+  theirs: [Entry],
+  before: Exchange,
+  row: [Entry],
+  message: [u8],
+  after: Exchange,
+  reply: [u8]?,
+) {
+  require are_in_step(sender, theirs, before, row, message)
+    and before.coming == coming_to(before, sender)
+  require after.has_taken(before) and after.has_replied(before, row, message, reply)
+  claim if reply is some(sent) {
+    are_in_step(after, row, sender, theirs, sent)
+      and has_got_further(sender, before, message, after, sent)
+  } else {
+    have_finished(after, row, sender, theirs)
+  }
+
+  more = after.side.said[before.side.said.size..]
+  piece = if reply is some(sent) { piece_of(sent) } else { [] }
+  prove after.side.said == before.side.said + more
+  prove after.side.heard == sender.side.said[..after.side.heard.size]
+  prove are_talking(after.side, sender.side)
+  prove coming_to(after, sender)
+    == before.coming.after(after.side.heard.size - before.side.heard.size)
+  prove has_all_sent(after, sender)
+
+  streams_join(before.side.said, more)
+  prove after.side.outbox.gone == before.side.outbox.gone + piece
+  prove piece + after.side.unsent() == stream_of(after.side.said)[before.side.outbox.gone.size..]
+  prove piece + after.side.unsent() == before.side.unsent() + stream_of(more)
+  inboxes.more_is_coming(
+    sender.inbox,
+    coming_to(sender, before),
+    more,
+    piece,
+    coming_to(sender, after),
+  )
+
+  // If either side is idle and nothing is on its way, then so is the other.
+  if sender.is_idle() {
+    answered_side_has_heard_all(sender, before)
+    answered_side_has_heard_all(sender, after)
+    sides.nothing_to_say_owes_nothing(before.side)
+    prove piece.size == 0
+    quiet_side_is_heard(after, sender)
+    prove reply is none
+  }
+
+  if reply is none {
+    answered_side_has_heard_all(after, sender)
+    quiet_side_is_heard(sender, after)
+    prove sender.is_idle()
+  } else if piece.size == 0 and piece_of(message).size == 0 {
+    quiet_side_is_heard(after, sender)
+    quiet_side_is_heard(sender, after)
+  }
+}
