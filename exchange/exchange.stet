@@ -9,7 +9,7 @@ import ./link as links { Link, MessageLimit, piece_of }
 import ./refusal { Refusal }
 import ./said as meaning { queries_of }
 import ./side as sides { Side }
-import ./wire { Heard, spells }
+import ./wire { Heard, findings_size, spells }
 
 // One side calls `start`, and the other `join`. They then take turns: each passes the message that
 // it gets to `receive`, and sends back what that returns, until there's nothing to send.
@@ -57,6 +57,10 @@ pub fn Exchange.receive(edit self, map: RangeMap, message: [u8]) -> List<u8>? fa
 
   // Only an invalid message does any harm, and it never leaves a partial result.
   claim if fails :invalid { @differences() is none } else if fails { identical(self, old self) }
+
+  // No message makes it panic or hang, though a reply of 2^56 bytes would panic.
+  claim terminates
+  claim never panics except [findings_size]
 
   // The next message from a peer that keeps to the rules is accepted. laws.stet builds on these.
   claim if (old self).expects(message) { succeeds and @has_taken(old self) }

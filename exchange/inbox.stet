@@ -130,6 +130,7 @@ fn Inbox.shed_keys(edit self, coming: ProofOnly<Coming>) {
   proof if is_expected { stream_starts_with_record(@partial, @early_keys, coming) }
   var body = 0
   size = Size.of(leb128.read(@partial, edit body) else return) else return
+  if size <= @partial.size - body { return }  // It's finished.
   expected: ProofOnly<Said> = proof_only(coming.next(@early_keys))
   prove if is_expected {
     size == spelling(expected).size
@@ -140,8 +141,7 @@ fn Inbox.shed_keys(edit self, coming: ProofOnly<Coming>) {
   (start, used) = wire.shed_keys(@partial[body..], edit @early_keys, expected) else return
 
   var replacement = List<u8>()
-  new_size = Size.of(size - used + start.size) else panic("the record is unfinished")
-  leb128.put(edit replacement, u64(new_size))
+  leb128.put(edit replacement, u64(size - used + start.size))
   spec new_start = start
   replacement.append(start)
   @partial.replace_range(0, body + used, replacement)

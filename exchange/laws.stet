@@ -17,7 +17,7 @@ import ./said as meaning {
   queries_of, raised, raised_by, raised_join, reports, stands_for,
 }
 import ./side as sides { Side, opening_if }
-import ./wire { stream_of, streams_join }
+import ./wire { findings_size, stream_of, streams_join }
 
 part proofs/turns, proofs/talk
 
@@ -30,6 +30,7 @@ pub fn play(
 ) -> (Differences?, Differences?) fails Refusal {
   // It comes to an end on both sides, and no message is refused.
   claim terminates
+  claim never panics except [findings_size]
   claim succeeds and result.0 is not none and result.1 is not none
 
   // Every difference is real, and only a collision can hide one.
@@ -74,6 +75,7 @@ fn deliver(
 ) -> List<u8>? fails Refusal {
   proved require are_in_step(_sender, _theirs.contents(), receiver, map.contents(), message)
   claim terminates
+  claim never panics except [findings_size]
   claim succeeds
     and if result is some(reply) {
       are_in_step(receiver, map.contents(), _sender, _theirs.contents(), reply)

@@ -224,7 +224,12 @@ pub fn shed_keys(
   edit keys: List<List<u8>>,
   expected: ProofOnly<Said>,
 ) -> (List<u8>, Size)? {
-  claim if result is some((_, used)) { used <= unfinished.size } else { keys == old keys }
+  claim if result is some((start, used)) {
+    start.size <= used <= unfinished.size
+  } else {
+    keys == old keys
+  }
+
   claim if result is some((start, used)) and unfinished.is_prefix_of(spelling(expected)) {
     count = keys.size - old keys.size
     0 < count <= first_list(expected).size
@@ -244,6 +249,7 @@ pub fn shed_keys(
     invariant 0 <= left <= count and keys.size == old keys.size + count - left
     invariant unused == input.rest.size <= unfinished.size
       and input.rest == unfinished[unfinished.size - unused..]
+    invariant unfinished.size - unused >= findings_head(count).size
     invariant if left == count { keys == old keys }
     invariant if is_expected {
       keys == old keys + all[..count - left]

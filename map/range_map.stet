@@ -42,6 +42,8 @@ pub fn RangeMap.size(self) -> Size {
 
 // Returns how many keys are less than `key`, which is its position if the map has it.
 pub fn RangeMap.rank(self, key: [u8]) -> Size {
+  claim terminates
+  claim never panics
   claim result <= @contents().size
   claim every at, entry in @contents() { (at < result) == (entry.key < key) }
 
@@ -60,6 +62,8 @@ pub fn RangeMap.entry_at(self, position: Int) -> read Entry {
 
 pub fn RangeMap.get(self, key: [u8]) -> [u8]? {
   from self
+  claim terminates
+  claim never panics
   claim if result is some(value) { @holds(key, value) } else { @lacks(key) }
 
   entry = try @tree.entry_for(key)
@@ -67,6 +71,8 @@ pub fn RangeMap.get(self, key: [u8]) -> [u8]? {
 }
 
 pub fn RangeMap.has(self, key: [u8]) -> Bool {
+  claim terminates
+  claim never panics
   claim result == not @lacks(key)
 
   @tree.entry_for(key) is not none
@@ -74,6 +80,7 @@ pub fn RangeMap.has(self, key: [u8]) -> Bool {
 
 // Stores a copy of the key and the value, and returns the value that the key had before.
 pub fn RangeMap.put(edit self, key: [u8], value: [u8]) -> ignorable List<u8>? {
+  claim terminates
   claim @holds(key, value) and differ_only_at(old self, self, key)
   claim if result is some(previous) {
     (old self).holds(key, previous)
@@ -86,6 +93,7 @@ pub fn RangeMap.put(edit self, key: [u8], value: [u8]) -> ignorable List<u8>? {
 
 // Removes a key, and returns the value that it had.
 pub fn RangeMap.remove(edit self, key: [u8]) -> ignorable List<u8>? {
+  claim terminates
   claim @lacks(key) and differ_only_at(old self, self, key)
   claim if result is some(previous) {
     (old self).holds(key, previous)
@@ -106,6 +114,8 @@ pub fn RangeMap.count(self, range: KeyRange) -> Size {
 
 // Returns a fingerprint of the entries in a range, which depends on nothing else.
 pub fn RangeMap.fingerprint(self, range: KeyRange) -> Fingerprint {
+  claim terminates
+  claim never panics
   claim result
     == Total { count: @contents_in(range).size, sum: sum_of(@contents_in(range)) }.fingerprint()
 
