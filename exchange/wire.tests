@@ -53,6 +53,11 @@ test "an answer has the bytes that the library gives it" (answer: Answer) {
   check_round_trip(answer)
 }
 
+// No generated Answer is a split, since its lists have to be of just the right sizes.
+test "so has a split" (cuts: [List<u8>; 15], fingerprints: [Fingerprint; 16]) {
+  check_round_trip(:split(Split { cuts: cuts[..], fingerprints: fingerprints[..] }))
+}
+
 test "a size is written in as few bytes as it takes" {
   size = each(0, 1, 23, 24, 32, 255, 256, 65_535, 65_536)
   key = List.filled(size, u8(7))
