@@ -29,6 +29,8 @@ internal type Stage = running | finished | broken
 // Begins an exchange, and returns it with the first message to send.
 pub fn Exchange.start(map: RangeMap, limit: MessageLimit) -> (Exchange, List<u8>) {
   claim result.0.limit() == limit and result.1.size <= limit
+  claim result.1.size == limit or result.0.side.has_nothing_to_say()
+  claim never panics
   claim result.0.has_started(map.contents(), result.1)
 
   var link = Link.new(limit), side = Side.start(tree_of(map))
@@ -53,6 +55,11 @@ pub fn Exchange.receive(edit self, map: RangeMap, message: [u8]) -> List<u8>? fa
   claim @limit() == (old self).limit()
   claim if succeeds {
     if result is some(reply) { reply.size <= @limit() } else { @differences() is not none }
+  }
+
+  // A reply is only short of the limit if there's nothing more to say.
+  claim if succeeds and result is some(reply) {
+    reply.size == @limit() or @side.has_nothing_to_say()
   }
 
   // Only an invalid message does any harm, and it never leaves a partial result.
@@ -161,7 +168,8 @@ fn send(edit link: Link, edit side: Side) -> List<u8> {
   claim side.is_sound() and side.outbox.gone == old side.outbox.gone + piece_of(result)
   claim result.size <= link.limit and (old link).is_next(result) and link.is_after(result)
   claim (piece_of(result).size == 0) == ((old side).outbox.size() == 0)
-  claim side.outbox.size() <= (old side).outbox.size()
+  claim side.outbox.size() == max((old side).outbox.size() - link.room(), 0)
+  claim result.size == link.limit or (old side).outbox.size() < link.room()
 
   message = link.send(edit side.outbox)
   prove side.outbox.gone + side.unsent() == (old side).outbox.gone + (old side).unsent()

@@ -47,7 +47,7 @@ pub data Side {
 pub fn Side.start(tree: Tree) -> Side {
   claim result.is_sound() and result.is_truthful(tree.row()) and result.is_starter
   claim result.heard.size == 0 and result.outbox.gone.size == 0 and result.outbox.size() > 0
-  claim not result.open.is_empty()
+  claim not result.open.is_empty() and result.has_nothing_to_write()
 
   asked = rules.describe_all(tree)
   var side = Side {

@@ -35,6 +35,7 @@ pub fn RangeMap.new() -> RangeMap {
 }
 
 pub fn RangeMap.size(self) -> Size {
+  claim never panics
   claim result == @contents().size
 
   @tree.count()
@@ -55,6 +56,7 @@ pub fn RangeMap.rank(self, key: [u8]) -> Size {
 // Returns the entry that has `position` others before it.
 pub fn RangeMap.entry_at(self, position: Int) -> read Entry {
   require 0 <= position < @size()
+  claim never panics
   claim result == @contents()[position]
 
   @tree.entry_at(position)
@@ -106,6 +108,7 @@ pub fn RangeMap.remove(edit self, key: [u8]) -> ignorable List<u8>? {
 
 // Returns how many keys are in a range.
 pub fn RangeMap.count(self, range: KeyRange) -> Size {
+  claim never panics
   claim result == @contents_in(range).size
 
   (start, end) = @positions(range)
@@ -128,6 +131,7 @@ pub fn RangeMap.fingerprint(self, range: KeyRange) -> Fingerprint {
 // Returns an iterator over the entries in a range, in the order of their keys.
 pub fn RangeMap.entries(self, range: KeyRange) -> Entries {
   from self
+  claim never panics
   claim result.remaining() == @contents_in(range)
 
   (start, end) = @positions(range)
@@ -136,6 +140,7 @@ pub fn RangeMap.entries(self, range: KeyRange) -> Entries {
 
 // Returns the position of a range's first entry, and the position after its last.
 pub fn RangeMap.positions(self, range: KeyRange) -> (Size, Size) {
+  claim never panics
   claim result.0 <= result.1 <= @contents().size
   claim every at, entry in @contents() { range.has(entry.key) == (result.0 <= at < result.1) }
 

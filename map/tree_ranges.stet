@@ -415,6 +415,7 @@ pub fn Tree.iterate(self, start: Size, end: Size) -> Entries {
 
 pub Entries is Iterator {
   fn next(edit self) -> read Entry? {
+    claim never panics
     claim (old self).remaining() == if result is some(entry) { [entry] + @remaining() } else { [] }
 
     if @position >= @end { return none }
