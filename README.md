@@ -95,32 +95,49 @@ two devices that keep a file index in step, and bench/odd.stet times tiny maps a
 - **Memory.** A removed entry leaves about 70 bytes with its map, which the next new entry uses.
 
 ## What's proved
-- No message is over its sender's limit.
-- A refused message changes nothing unless it's `:invalid`, which leaves no partial result.
-- No message can cause an index out of range or an overflow in the code that checks, reads and queues
-  it. That leaves out working out the reply from the map (exchange/rules.stet and map/).
+These are proved of the code that callers get, for keys and values of any size.
 
-## What's proved only of the plain version
-plain/ has a slow version of the package, which callers don't get. That the package gives the same
-answers and sends the same bytes is only tested (tests/same_as_plain.tests).
-- The map keeps its keys in order. `get` returns what was last put under a key, and `put` and `remove`
-  leave the other keys alone. `count` and `entries` give exactly a range's entries.
-- Two ranges with the same entries have the same fingerprint, however their maps were built
-  (plain/proved.stet).
-- For any two unchanging maps, following the rules for confirming, splitting and listing comes to an end.
-  Every difference that they find is real, and they miss none unless fingerprints collide
-  (plain/exchange/laws.stet). That's proved with each answer handed straight to the other side.
+**The map** (map/range_map.stet, proved.stet)
+- It keeps its keys in order. `get` returns what was last put under a key, and `put` and `remove` leave
+  the other keys alone. `count`, `entries`, `positions`, `rank` and `entry_at` give exactly what's there.
+- Two ranges with the same entries have the same fingerprint, however their maps were built.
+- Its tree has at most 1 + log₇(n / 2) levels for n ≥ 2 entries, whatever order the keys came and went
+  in. The time that a call takes is only tested.
+- Reading it never panics, given a position that's in it. A lookup, a fingerprint or a change comes to
+  an end.
+
+**Any message, from any peer** (exchange/exchange.stet, exchange/link.stet)
+- No message is over its sender's limit. Each is the front of what's waiting to be sent, and is only
+  short of the limit if there's nothing more to say.
+- A refused message changes nothing unless it's `:invalid`, which leaves no partial result.
+- No message makes `receive` hang, or panic, short of a reply of 2^56 bytes.
+
+**A whole exchange** (exchange/laws.stet), between two maps that don't change, with any two limits, when
+each message arrives once and intact
+- It finishes on both sides, and no message is refused.
+- Every difference that either side reports is real.
+- Each side reports every difference, unless the maps have different entries with the same fingerprint in
+  some range, or under some key.
+
+The last two assume that hashing sixteen fingerprints at once (map/fingerprints.stet) gives what hashing
+them in turn does, which is only tested. All the proofs assume that memory doesn't run out.
 
 ## What's only tested
-- Each of those rules, for the package itself. Its map states its rules as tested claims, and `Exchange`
-  is also compared with a plain search of both maps, under many limits.
-- That the tree stays balanced, and that keys which collide in the table for lookups are still found.
-- That damaged, repeated and invalid messages are noticed, and honest ones accepted.
+- That no call takes linear time, for 400,000 keys in five orders (test/call_times.sh). That would miss a
+  call that was only somewhat slower than logarithmic.
+- The hashes themselves, against values that were worked out separately. The proofs would hold of a poor
+  hash, which collided often.
+- That damaged, repeated and invalid messages are noticed, and that an exchange carries on after the
+  first two.
 - That maps may change during an exchange: the keys that weren't touched are still reported exactly.
-- The hashes themselves, against values that were worked out separately.
-- The number of messages. Running time is only measured.
+- That each list of differences is in order, with no key twice.
+- The number of messages, and that their bytes are the format of exchange/answer.stet.
+- That the package gives the same answers and sends the same bytes as plain/, a slow version with proofs
+  of its own, which callers don't get (tests/same_as_plain.tests).
+- That it works once it's added to a program (test/added.sh), and with a million entries
+  (test/large.stet).
 
 ## What's checked at run time
-A limit under 9 panics, and so does a position for `entry_at` that's outside the map. Indexes and sums
-in the map and in working out a reply are checked where they aren't proved, along with a few assumptions
-and the depth of the stack. The proofs cover the calls that return.
+A limit under 9 panics, and so does a position for `entry_at` that's outside the map. `put` and `remove`
+check the depth of the stack, that their counts don't overflow, and that an entry's chunk of memory is
+there. Every other index and sum is proved to be in range.
