@@ -27,9 +27,6 @@ spec fn is_included(a: RangeMap, in_a: KeyRange, b: RangeMap, in_b: KeyRange) ->
 // So the collisions that an exchange's laws allow for are those of the map's own fingerprints.
 pub proof fn exchange_has_same_fingerprints(map: RangeMap, range: KeyRange) {
   claim map.fingerprint(range)[..] == fingerprint_of(bounds_of(range).entries_of(map.contents()))
-
-  unfold bounds_of(range).entries_of(map.contents())
-  unfold fingerprint_of(map.contents_in(range))
 }
 
 // A map of a million entries has at most 7 levels, whatever order its keys came and went in.

@@ -86,17 +86,11 @@ pub fn Exchange.receive(edit self, map: RangeMap, message: [u8]) -> List<u8>? fa
     fail :invalid
   }
 
-  spec heard = @side
   fill(edit @side, tree_of(map), @link.room())
-  spec filled = @side
   reply: List<u8>? = if @is_idle() { none } else { send(edit @link, edit @side) }
   if @is_idle() {
     @side.sort_findings()
     @stage = :finished
-  }
-
-  prove if (old self).expects(message) and (old @side).is_truthful(map.contents()) {
-    heard.is_truthful(map.contents()) and filled.is_truthful(map.contents())
   }
 
   reply
@@ -132,11 +126,6 @@ fn Exchange.hear(edit self, tree: Tree, piece: [u8]) fails Refusal {
 
     proof if is_expected { sides.next_is_open(before, @side, notes, count) }
     @hear_answer(tree, answer, record)
-    prove if is_expected {
-      notes[..count + 1] == notes[..count] + [notes[count]]
-        and queries_of(notes[..count + 1])
-          == queries_of(notes[..count]) + queries_of([notes[count]])
-    }
   })
 
   @inbox = inbox
@@ -158,7 +147,6 @@ fn fill(edit side: Side, tree: Tree, room: Int) {
   claim side.outbox.size() >= room or side.has_nothing_to_write()
 
   while side.outbox.size() < room and side.write_more(tree) {
-    invariant side.is_sound() and side.has_gone_on(old side, tree.row())
     decreases max(room - side.outbox.size(), 0)
   }
 }
@@ -171,9 +159,7 @@ fn send(edit link: Link, edit side: Side) -> List<u8> {
   claim side.outbox.size() == max((old side).outbox.size() - link.room(), 0)
   claim result.size == link.limit or (old side).outbox.size() < link.room()
 
-  message = link.send(edit side.outbox)
-  prove side.outbox.gone + side.unsent() == (old side).outbox.gone + (old side).unsent()
-  message
+  link.send(edit side.outbox)
 }
 
 internal spec fn Exchange.has_started(self, row: [Entry], message: [u8]) -> Bool {

@@ -37,10 +37,8 @@ pub inline fn Inbox.receive(
     invariant 0 <= count <= @partial.size - input.rest.size
       and input.rest == @partial[@partial.size - input.rest.size..]
     invariant if is_expected { is_stream(input.rest, @early_keys, coming.after(count)) }
-    invariant if is_expected { count <= coming.notes.size }
     decreases input.rest.size
 
-    spec early_keys = @early_keys
     expected: ProofOnly<Said> = proof_only(coming.after(count).next(@early_keys))
     record =
       next_record(edit input, proof_only(@early_keys), proof_only(coming.after(count))) else break
@@ -52,18 +50,12 @@ pub inline fn Inbox.receive(
 
     proof wire.starts_tell_kind(expected, record)
     if record == wire.same {
-      prove spells(record, :same)
-      prove if is_expected { coming.notes[count].said is :same and early_keys.size == 0 }
       hear(count, :same, record)
     } else if take wire.read(record, expected) is some(answer) {
       whole = restored(answer, edit @early_keys, proof_only(coming.after(count)))
-      prove if is_expected {
-        whole.said() == coming.notes[count].said and @early_keys.size == 0
-      }
 
       hear(count, whole, record)
     } else {
-      prove not is_expected
       respelled = wire.respell(record) else fail :invalid
       answer = wire.read(respelled) else fail :invalid
       hear(count, restored(answer, edit @early_keys, coming), respelled)
@@ -132,11 +124,6 @@ fn Inbox.shed_keys(edit self, coming: ProofOnly<Coming>) {
   size = Size.of(leb128.read(@partial, edit body) else return) else return
   if size <= @partial.size - body { return }  // It's finished.
   expected: ProofOnly<Said> = proof_only(coming.next(@early_keys))
-  prove if is_expected {
-    size == spelling(expected).size
-      and @partial[body..].is_prefix_of(spelling(expected))
-      and body == leb128.encoding(size).size
-  }
 
   (start, used) = wire.shed_keys(@partial[body..], edit @early_keys, expected) else return
 

@@ -46,6 +46,7 @@ pub fn play(
   var starter = started, joiner = Exchange.join(second_limit), message = opening
   proof opening_is_in_step(starter, first.contents(), joiner, second.contents(), message)
   loop {
+    // Each side has heard a start of what the other has said, and all of that is true of its map.
     invariant are_in_step(starter, first.contents(), joiner, second.contents(), message)
     decreases (
       answers_left(starter, first, joiner, second),
@@ -56,7 +57,6 @@ pub fn play(
     proof answers_run_out(starter.side, first.contents(), joiner.side, second.contents())
     reply = deliver(message, starter, first, edit joiner, second) else break
     message = deliver(reply, joiner, second, edit starter, first) else break
-    proof answers_run_out(starter.side, first.contents(), joiner.side, second.contents())
   }
 
   prove have_finished(starter, first.contents(), joiner, second.contents())
@@ -86,7 +86,6 @@ fn deliver(
 
   receiver.coming = proof_only(coming_to(receiver, _sender))
   spec before = receiver
-  prove are_in_step(_sender, _theirs.contents(), before, map.contents(), message)
   proof message_is_expected(_sender, _theirs.contents(), before, map.contents(), message)
   reply = receiver.receive(map, message)
   proof turn_keeps_step(

@@ -81,14 +81,12 @@ pub fn reply_to(told: Told, tree: Tree) -> Reply {
     and queries_of(result.notes) == told.queries()
     and result.is_true_of(tree.row())
 
-  proof unfold told.is_sound()
   match wire.read(told.record, told.said) {
     some(:split(split)) => describe_mismatches(tree, Span.of(told.range), split)
     some(:listing(listing)) => {
       found = compare(tree, Span.of(told.range), listing)
       notes: ProofOnly<List<Note>> =
         proof_only([Note { query: told.queries()[0], said: :findings(found) }])
-      prove notes[0].makes_sense()
       Reply { answers: :findings(found), notes }
     }
     else => never
@@ -105,24 +103,16 @@ fn describe_mismatches(tree: Tree, range: Span, split: HeardSplit) -> Reply {
   spec var notes: [Note] = []
   for number, mine in fingerprints_between(tree, totals) {
     invariant notes.size == number and are_described(described, notes)
-    invariant every at in 0..number {
-      notes[at].query == queries[at] and notes[at].is_true_of(tree.row())
-    }
 
     proof framed_entries(tree, totals[number], totals[number + 1], queries[number].range)
     if mine[..] == split.fingerprints[number] {
       spec notes = notes + [Note { query: queries[number], said: :same }]
-      prove notes[number].makes_sense()
-      prove notes[number].is_true_of(tree.row())
       continue
     }
 
     asked = describe(tree, range.part(split, number), totals[number], totals[number + 1])
     spec notes = notes + [Note { query: queries[number], said: asked.said }]
-    prove notes[number].makes_sense()
-    prove notes[number].is_true_of(tree.row())
     described.push((number, asked))
-    prove described[described.size - 1].0 == number
   }
 
   Reply { answers: :parts(described), notes: proof_only(notes) }
@@ -144,7 +134,6 @@ inline fn totals_at_cuts(tree: Tree, range: Span, split: HeardSplit) -> [Total; 
   }
 
   bounds[part_count] = range.end else bounds[part_count - 1]
-  prove every at in 1..part_count { bounds[at] == split.cuts[at - 1] }
   var totals = tree.totals_before(bounds)
   if range.end is none { totals[part_count] = tree.total() }
   prove every number in 0..part_count {
@@ -421,9 +410,7 @@ inline fn Merge.pass_rest(edit self, listing: [HeardEntry], mine: ProofOnly<List
   while @next < listing.size {
     invariant @has_met(mine, mine.size, theirs)
 
-    spec before = self
     @found.only_there.push(listing[@next].key)
     @next += 1
-    proof their_key_is_passed(before, self, mine, mine.size, theirs)
   }
 }

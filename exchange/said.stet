@@ -131,8 +131,6 @@ pub spec fn raised_by(notes: [Note]) -> [Query] {
 pub proof fn raised_join(front: [Note], back: [Note]) {
   claim raised_by(front + back) == raised_by(front) + raised_by(back)
   claim if back.size == 1 { raised_by(back) == raised(back[0].query.range, back[0].said) }
-
-  flat_map_join(front, back, note => raised(note.query.range, note.said))
 }
 
 // One of the answers has this key among its findings.

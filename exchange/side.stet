@@ -65,9 +65,7 @@ pub fn Side.join() -> Side {
   claim result.is_sound() and not result.is_starter and result.has_nothing_to_say()
   claim result.heard.size == 0 and result.said.size == 0 and result.outbox.gone.size == 0
 
-  side = Side { is_starter: proof_only(false), open: Deque.of([Asked.opening()]) }
-  proof asked_join([], side.open.items())
-  side
+  Side { is_starter: proof_only(false), open: Deque.of([Asked.opening()]) }
 }
 
 pub fn Side.has_nothing_to_say(self) -> Bool { @has_nothing_to_write() and @outbox.size() == 0 }
@@ -120,18 +118,15 @@ inline fn Side.take_answer(edit self, take answer: Heard, record: [u8]) fails Re
   if not (answer is :same and asked.is_split) {
     question = asked.question()
     if not question.accepts(answer) { fail :invalid }
-    prove note.makes_sense()
     match take answer {
       :findings(theirs) => @found.append(theirs.mirrored())
       else => {
         told = Told { range: question.range.owned(), record, said: proof_only(note.said) }
-        prove told.is_sound()
         @told.push_back(told)
       }
     }
   }
 
-  prove note.makes_sense()
   if asked.is_split and asked.answered < part_count - 1 {
     asked.answered += 1
   } else {
@@ -187,7 +182,6 @@ fn Side.work_out_replies(edit self, tree: Tree) {
     batch.push(told)
   }
 
-  prove every told in batch { told.is_sound() }
   replies = replies_to(batch, tree)
   @replies = Deque.of(replies)
   proof replies_are_worked_out(before, self, batch)
@@ -252,14 +246,12 @@ fn Side.write_parts(
     proof confirmations_add_copies(notes, next, number)
     proof one_more_is_asked(notes, number, @open.items(), asked)
     @outbox.queue_copies(wire.same, number - next)
-    prove @has_written(old self, notes[..number])
     @ask(asked)
     next = number + 1
   }
 
   proof confirmations_add_copies(notes, next, part_count)
   @outbox.queue_copies(wire.same, part_count - next)
-  prove notes[..part_count] == notes
   proof stream_is_not_empty(notes)
 }
 
@@ -269,7 +261,6 @@ fn Side.write_keys(edit self) {
   claim @is_sound() and @outbox.gone == old @outbox.gone and @outbox.size() > (old @outbox).size()
   claim @keys_left() < (old self).keys_left()
 
-  spec before = self
   found = @unfinished.take() else never
   var piece = List<u8>()
   piece.reserve(128)
@@ -286,10 +277,7 @@ fn Side.write_keys(edit self) {
     @found.append(found)
   }
 
-  prove piece + @unwritten() == before.unwritten() and piece.size > 0
   @outbox.extend(piece)
-  prove @outbox.gone + @unsent() == before.outbox.gone + before.unsent()
-  prove @has_right_findings()
 }
 
 pub fn Side.sort_findings(edit self) {
@@ -297,5 +285,4 @@ pub fn Side.sort_findings(edit self) {
   claim @is_sound()
 
   @found.sort()
-  prove @has_right_findings()
 }

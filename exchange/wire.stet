@@ -33,13 +33,7 @@ inline fn put_head(edit out: List<u8>, kind: Kind, size: Size) {
   if size < min_long_size { return out.push(kind.first_byte + u8(size)) }
   width = head_size(size) - 1
   out.push(kind.first_byte + u8(min_long_size - 1 + width))
-  proof width_is_right(size)
-  spec start = out
-  for at in 0..width {
-    invariant out == start + digits_of(size)[..at]
-
-    out.push(u8.wrap(size >> (8 * at)))
-  }
+  for at in 0..width { out.push(u8.wrap(size >> (8 * at))) }
 }
 
 inline fn head_size(size: Size) -> Int {
@@ -74,7 +68,6 @@ pub fn begin_split(edit out: List<u8>, fingerprints: [Fingerprint]) {
   for at, fingerprint in fingerprints {
     invariant out == old out + split_start + strings_of(fingerprints[..at])
 
-    proof one_more_string(fingerprints, at)
     put_fingerprint(edit out, fingerprint)
   }
 
@@ -116,12 +109,7 @@ inline fn put_list(edit out: List<u8>, keys: [List<u8>]) {
 pub inline fn put_keys(edit out: List<u8>, keys: [List<u8>]) {
   claim out == old out + strings_of(keys)
 
-  for at, key in keys {
-    invariant out == old out + strings_of(keys[..at])
-
-    proof one_more_string(keys, at)
-    put_key(edit out, key)
-  }
+  for key in keys { put_key(edit out, key) }
 }
 
 // Returns the size of the whole record.
@@ -143,7 +131,6 @@ fn keys_size(keys: [List<u8>]) -> i128 {
     invariant size == head_size(keys.size) + strings_of(keys[..at]).size
       and 0 <= size <= (at + 1) << 60
 
-    proof one_more_string(keys, at)
     size += key_size(key)
   }
 
@@ -246,11 +233,8 @@ pub fn shed_keys(
   count = left
   proof if is_expected { findings_start_tells_count(expected, count) }
   while left > 0 and input.key() is some(key) {
-    invariant 0 <= left <= count and keys.size == old keys.size + count - left
     invariant unused == input.rest.size <= unfinished.size
       and input.rest == unfinished[unfinished.size - unused..]
-    invariant unfinished.size - unused >= findings_head(count).size
-    invariant if left == count { keys == old keys }
     invariant if is_expected {
       keys == old keys + all[..count - left]
         and unfinished.size - unused
@@ -296,14 +280,12 @@ inline fn Reader.head(edit self, kind: Kind) -> Size? {
   claim result == size_in(old @rest, kind)
   claim if result is some(size) { old @rest == head_of(kind, size) + @rest }
 
-  proof size_has_head(@rest, kind)
   small = Int(try @rest.first()) - kind.first_byte
   if not 0 <= small < 32 { return none }
   @rest = @rest[1..]
   if small < min_long_size { return small }
 
   digits = try @next_bytes(small - (min_long_size - 1))
-  prove digits == (old @rest)[1..1 + digits.size]
   size = try Size.of(if digits.size == 1 { digits[0] } else { digits.load_le64_padded() })
   if head_size(size) == 1 + digits.size { size } else { none }
 }
@@ -348,11 +330,8 @@ fn Reader.split(edit self, expected: ProofOnly<Parts>) -> HeardSplit? {
     spec done = split.fingerprints[..number]
     split.fingerprints[number] = try @fingerprint()
     prove split.fingerprints[..number] == done
-    proof one_more_string(split.fingerprints, number)
   }
 
-  prove split.fingerprints[..part_count] == split.fingerprints
-  prove if is_expected { list_of(expected.cuts).is_prefix_of(@rest) }
   proof if is_expected { list_is_read(expected.cuts, @rest) }
   if @head(:list) != part_count - 1 { return none }
   spec cuts = @rest
@@ -364,10 +343,8 @@ fn Reader.split(edit self, expected: ProofOnly<Parts>) -> HeardSplit? {
     spec done = split.cuts[..number]
     split.cuts[number] = try @key()
     prove split.cuts[..number] == done
-    proof one_more_string(split.cuts, number)
   }
 
-  prove split.cuts[..part_count - 1] == split.cuts
   split
 }
 
@@ -389,10 +366,8 @@ fn Reader.listing(edit self, expected: ProofOnly<List<Mention>>) -> List<HeardEn
   listing.reserve(count)
   spec mentions = @rest
   prove old @rest == count_of(count) + mentions
-  prove if is_expected { mentions_of(expected).is_prefix_of(mentions) }
   for at in 0..count {
     invariant listing.size == at and mentions == mentions_of(mentions_in(listing)) + @rest
-    invariant every listed in listing { listed.fingerprint.size == 16 }
     invariant if is_expected { mentions_in(listing) == expected[..at] }
 
     proof if is_expected { next_mention_is_read(expected, at, mentions, @rest) }
@@ -400,7 +375,6 @@ fn Reader.listing(edit self, expected: ProofOnly<List<Mention>>) -> List<HeardEn
     listing.push(HeardEntry { key: try @key(), fingerprint: try @fingerprint() })
     prove mentions_in(listing)[..at] == done
       and mentions_in(listing)[..at + 1] == mentions_in(listing)
-    proof one_more_mention(mentions_in(listing), at)
   }
 
   listing
@@ -411,15 +385,9 @@ inline fn Reader.findings(edit self, expected: ProofOnly<Differences>) -> Differ
   claim if result is some(found) { old @rest == lists_of(found) + @rest }
   claim if is_expected { result == expected }
 
-  prove if is_expected { list_of(expected.only_here).is_prefix_of(@rest) }
   only_here = try @keys(proof_only(expected.only_here))
-  prove if is_expected {
-    (list_of(expected.only_there) + list_of(expected.different)).is_prefix_of(@rest)
-  }
 
-  prove if is_expected { list_of(expected.only_there).is_prefix_of(@rest) }
   only_there = try @keys(proof_only(expected.only_there))
-  prove if is_expected { list_of(expected.different).is_prefix_of(@rest) }
   Differences { only_here, only_there, different: try @keys(proof_only(expected.different)) }
 }
 
@@ -437,10 +405,7 @@ fn Reader.keys(edit self, expected: ProofOnly<List<List<u8>>>) -> List<List<u8>>
     invariant if is_expected { keys == expected[..at] }
 
     proof if is_expected { next_string_is_read(expected, at, strings, @rest) }
-    spec done = keys
     keys.push(try @key())
-    prove keys[..at] == done and keys[..at + 1] == keys
-    proof one_more_string(keys, at)
   }
 
   keys

@@ -157,7 +157,6 @@ pub inline fn Finder.find(self, tag: Tag, is_wanted: fn(Size) -> Bool) -> Size? 
     slots &= slots - 1
   }
 
-  prove every k in 0..16 { not has_bit(slots, k) }
   proof none_is_missing(self)
   none
 }

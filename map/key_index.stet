@@ -108,7 +108,6 @@ pub inline fn ShortKey.count_shared(self, other: ShortKey) -> IndexedSize {
 
   shared = count_common(@padded, other.padded, min(@size, other.size))
   proof one_precedes(@bytes(), other.bytes(), shared)
-  proof one_precedes(other.bytes(), @bytes(), shared)
   shared
 }
 
@@ -180,17 +179,10 @@ pub inline fn KeyIndex.search_from(self, key: ShortKey, first: Slot, known: Inde
     left = key.size - matched
     common = count_common(@bytes[start..], key.padded[matched..], min(size, left))
     spec other = @keys[slot]
-    prove every i in matched..other.size { other[i] == @bytes[start + i - matched] }
-    prove every i in 0..matched { other[i] == key.bytes()[i] } by {
-      unfold precedes(@key_before(slot), other, matched)
-      unfold precedes(@key_before(slot), key.bytes(), matched)
-    }
+    prove every i in 0..matched { other[i] == key.bytes()[i] }
 
-    prove other[..matched + common] == key.bytes()[..matched + common]
     if (common == left)
         | ((common < size) & (@bytes[start + common] > key.padded[matched + common])) {
-      prove precedes(key.bytes(), other, matched + common)
-      prove (common == size) == (other == key.bytes())
       return Place {
         slot,
         is_match: common == size,
@@ -199,7 +191,6 @@ pub inline fn KeyIndex.search_from(self, key: ShortKey, first: Slot, known: Inde
       }
     }
 
-    prove precedes(other, key.bytes(), matched + common)
     matched += common
     slot += 1
   }
@@ -225,12 +216,8 @@ inline fn KeyIndex.skip_less(self, slot: Slot, matched: IndexedSize, byte: u8) -
   stops = (sharing_fewer | (sharing_as_many & byte_not_less) | end) & (~u64(0) <<% slot)
   next = masks.first_set_bit(stops)
   proof bits_of_stops(sharing_fewer, sharing_as_many, byte_not_less, @count, slot)
-  prove every k in 0..64 {
-    has_bit(stops, k) == (k >= slot and (k == @count or not @is_skipped(k, matched, byte)))
-  }
 
   prove has_bit(stops, @count) and next <= @count
-  proof bit_of_match(sharing_as_many, byte_equal, @count, next)
   (next, ((sharing_as_many & byte_equal & (end - 1)) >> next) & 1 == 1)
 }
 
@@ -242,18 +229,12 @@ inline fn count_common(one: [u8], other: [u8], limit: Int) -> Int {
 
   var at = 0
   loop {
-    invariant 0 <= at <= limit and every i in 0..at { one[i] == other[i] }
     decreases limit - at
 
     block = one[at..at + stride]
     other_block = other[at..at + stride]
     equal = masks.bitmask_x32(k => block[k] == other_block[k])
     same = (~equal).trailing_zeros()
-    proof first_clear_bit(equal)
-    prove every k in 0..same { block[k] == other_block[k] }
-    prove every i in at..at + same { one[i] == other[i] } by {
-      prove block[i - at] == other_block[i - at]
-    }
 
     at += same
     if (same < stride) | (at >= limit) { return min(at, limit) }
@@ -265,16 +246,11 @@ pub inline fn KeyIndex.decode_next(self, slot: Slot, edit key: ShortKey) {
   proved require @is_sound() and slot < @count and (slot == 0 or key.bytes() == @keys[slot - 1])
   claim key.bytes() == @keys[slot]
 
-  proof slot_is_stored(self, slot)
   spec whole = @keys[slot]
   shared = Int(@shared(slot))
   start = Int(@offset(slot))
   size = @offset(slot + 1) - start
-  prove every i in 0..shared { key.padded[i] == whole[i] } by {
-    unfold precedes(@key_before(slot), whole, shared)
-  }
 
-  prove every i in shared..whole.size { whole[i] == @bytes[start + i - shared] }
   var at = 0
   loop {
     invariant 0 <= at <= size and every i in 0..shared + at { key.padded[i] == whole[i] }
@@ -295,11 +271,7 @@ pub inline fn KeyIndex.decode_between(self, first: Slot, end: Slot, edit key: Sh
     and (first == 0 or key.bytes() == @keys[first - 1])
   claim end == 0 or key.bytes() == @keys[end - 1]
 
-  for slot in first..end {
-    invariant slot == 0 or key.bytes() == @keys[slot - 1]
-
-    @decode_next(slot, edit key)
-  }
+  for slot in first..end { @decode_next(slot, edit key) }
 }
 
 // Adds a key at the place that a search found for it.
@@ -347,8 +319,6 @@ pub inline fn KeyIndex.remove(edit self, slot: Slot) {
 
   spec before = self
   proof offsets_ascend(self)
-  proof slot_is_stored(self, slot)
-  proof if slot + 1 < @count { slot_is_stored(self, slot + 1) }
 
   // The next key takes over the bytes that it shares with this one's suffix.
   shared = Int(@shared(slot))
@@ -356,7 +326,6 @@ pub inline fn KeyIndex.remove(edit self, slot: Slot) {
   start = @offset(slot) + max(next_shared - shared, 0)
   end = Int(@offset(slot + 1))
   @bytes.remove_range(start, end)
-  prove @has_table_of(before, 0, lanes)
 
   @close_slot(slot, end - start)
   @count -= 1
@@ -371,7 +340,6 @@ pub fn KeyIndex.split_off(edit self, slot: Slot) -> KeyIndex {
   claim @is_sound() and @keys == (old @keys)[..slot]
   claim result.is_sound() and result.keys == (old @keys)[slot..]
 
-  spec before = self
   proof offsets_ascend(self)
   var rest = KeyIndex.new()
   rest.append_from(self, slot)
@@ -379,8 +347,6 @@ pub fn KeyIndex.split_off(edit self, slot: Slot) -> KeyIndex {
   @bytes.shrink_to_fit()
   @count = slot
   @keys = proof_only(@keys[..slot])
-  prove @has_table_of(before, 0, lanes)
-  proof front_is_kept(before, self, slot)
   rest
 }
 
@@ -393,7 +359,6 @@ pub simd fn KeyIndex.append_from(edit self, other: KeyIndex, first: Slot) {
 
   var key = ShortKey.new()
   other.decode_between(0, first + 1, edit key)
-  proof offsets_ascend(other)
   proof offsets_ascend(self)
   start = Int(other.offset(first + 1))
   end = Int(other.offset(other.count))
@@ -401,7 +366,6 @@ pub simd fn KeyIndex.append_from(edit self, other: KeyIndex, first: Slot) {
   place = @search(key)
   proof ties_go_anywhere(self, place, key.bytes(), @count)
   @insert(place, key)
-  prove @keys == old @keys + [other.keys[first]]
   @append_as_stored(other, first + 1)
 }
 
@@ -421,7 +385,6 @@ inline fn KeyIndex.append_as_stored(edit self, other: KeyIndex, first: Slot) {
   @bytes.truncate(@offset(@count))
   @bytes.extend(other.bytes[start..end + stride])
   spec joined = @bytes
-  prove @has_table_of(before, 0, lanes)
   for slot in first..other.count {
     invariant @count == before.count + slot - first and @bytes.size == joined.size
     invariant @bytes[suffixes..] == joined[suffixes..] and @has_table_of(before, 0, before.count)
@@ -497,7 +460,6 @@ inline fn KeyIndex.open_offsets(edit self, slot: Slot, distance: IndexedSize) {
   }
 
   for k in 0..lanes {
-    invariant @has_suffixes_of(old self) and every i in 0..offsets { @bytes[i] == (old @bytes)[i] }
     invariant every done in 0..k { @offset(done) == row[done] }
 
     @bytes.store_le16(offsets + 2 * k, row[k])
@@ -518,9 +480,7 @@ inline fn KeyIndex.close_slot(edit self, slot: Slot, distance: Int) {
   later = @count - slot - 1
   @bytes.copy_items(shares + slot + 1, shares + slot, later)
   @bytes.copy_items(first_bytes + slot + 1, first_bytes + slot, later)
-  spec moved = @bytes
   for at in slot + 1..@count {
-    invariant @has_suffixes_of(old self) and every i in 0..offsets { @bytes[i] == moved[i] }
     invariant every k in 0..lanes {
       @offset(k)
         == if slot < k < at { (old self).offset(k + 1) - distance } else { (old self).offset(k) }

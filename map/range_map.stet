@@ -48,9 +48,7 @@ pub fn RangeMap.rank(self, key: [u8]) -> Size {
   claim result <= @contents().size
   claim every at, entry in @contents() { (at < result) == (entry.key < key) }
 
-  position = @tree.totals_before([key])[0].count
-  proof trees.rank_divides_row(@tree, key, position)
-  position
+  @tree.totals_before([key])[0].count
 }
 
 // Returns the entry that has `position` others before it.

@@ -129,7 +129,6 @@ inline fn Node.hash_in(self, slot: Int) -> Hash {
   proved require @has_right_sums() and @children is none and 0 <= slot < min(@sums.size, @row.size)
   claim result == hash_of(@row[slot].entry)
 
-  proof sum_of_one_more(@row, slot)
   @sums[slot].minus(@sum_before(slot))
 }
 
@@ -165,29 +164,25 @@ fn Node.break_tie(self, first: Slot, key: [u8], store: Store) -> (Slot, Bool) {
   var low = first, high = @index.count, shared_low = 0, shared_high = 0
   while low < high {
     invariant low <= high <= @index.count
+
+    // The key belongs between `low` and `high`.
     invariant every slot in 0..low { @key_of(slot) < key }
     invariant every slot in high..@index.count { key < @key_of(slot) }
     invariant shared_low == 0 or (low > 0 and precedes(@key_of(low - 1), key, shared_low))
     invariant shared_high == 0
       or (high < @index.count and precedes(key, @key_of(high), shared_high))
-    invariant 0 <= shared_low <= key.size and 0 <= shared_high <= key.size
 
     middle = (low + high) / 2
     other = @key_in(middle, store)
     known = min(shared_low, shared_high)
     prove known <= other.size and other[..known] == key[..known] by {
       if known > 0 {
-        key_index.precedes_in_order(@key_of(low - 1), key, shared_low)
-        key_index.precedes_in_order(key, @key_of(high), shared_high)
         between_shares_start(@key_of(low - 1), other, @key_of(high), known)
       }
     }
 
     shared = known + key[known..].common_prefix(other[known..]).size
-    prove other[..shared] == key[..shared]
     proof less_past(other, key, shared)
-    proof key_index.one_precedes(other, key, shared)
-    proof key_index.one_precedes(key, other, shared)
     if shared == key.size and shared == other.size { return (middle, true) }
     if other[shared..] < key[shared..] {
       (low, shared_low) = (middle + 1, shared)
@@ -250,7 +245,6 @@ simd fn Tree.search_for(self, key: [u8]) -> read Entry? {
     invariant @has_node(node, start) and @leads_to(key, node, start)
     decreases node.height()
 
-    proof node_is_usable(self, node, start)
     child = node.route(node.index.search(short), key, @store)
     proof child_is_inside(self, node, start, child)
     proof key_leads_to_child(self, node, start, child, key)
@@ -258,7 +252,6 @@ simd fn Tree.search_for(self, key: [u8]) -> read Entry? {
     node = children.nodes[child]
   }
 
-  proof node_is_usable(self, node, start)
   (slot, is_match) = node.settle(node.index.search(short), key, @store)
   proof leaf_gives_rank(self, node, start, key, slot, is_match)
   if is_match { @store.at(node.ids[slot]) } else { none }
@@ -271,7 +264,6 @@ fn shortest_cut(low: [u8], high: [u8]) -> [u8] {
   claim low < result <= high
 
   shared = high.common_prefix(low).size
-  proof key_index.one_precedes(low, high, shared)
   proof start_is_between(low, high, shared)
   high[..shared + 1]
 }

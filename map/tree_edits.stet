@@ -29,8 +29,6 @@ pub simd fn Tree.put(edit self, key: [u8], value: [u8]) -> List<u8>? {
   if @appended is some(id) {
     last = @store.at(id).key
     shared = key.common_prefix(last).size
-    proof less_past(last, key, shared)
-    proof key_index.one_precedes(last, key, shared)
     prove if key[shared..] > last[shared..] { precedes(last, key, shared) and shared < key.size }
     if key[shared..] > last[shared..] { change.past_end = shared }
   }
@@ -105,7 +103,6 @@ inline fn Node.absorb(
 
   spec inner = change.splice
   spec changed = self
-  proof child_is_sound(before, slot)
   add_to_each(edit @sums[slot..], change.added)
   if count != 0 { add_to_counts(edit @below().counts[slot..], count) }
   change.splice = proof_only(inner.moved(before.start_of(slot)))
@@ -150,7 +147,6 @@ simd fn Node.put_here(edit self, value: [u8], hash: Hash, edit change: Change, e
     change.splice =
       proof_only(Splice { at: slot, taken: [@row[slot]], given: [Item { id: @ids[slot], entry }] })
     change.previous = store.replace_value(@ids[slot], entry.into_value())
-    prove store.get(@ids[slot]) == added
     change.added = hash.minus(@hash_in(slot))
     add_to_each(edit @sums[slot..], change.added)
     @row = proof_only(change.splice.applied_to(@row))
@@ -185,13 +181,7 @@ inline fn insert_sum(edit sums: List<Hash>, slot: Int, hash: Hash) {
   }
 
   insert(edit sums, sums.size, zero)
-  for at in reverse slot + 1..sums.size {
-    invariant sums.size == old sums.size + 1
-    invariant every k in 0..min(at, old sums.size) { sums[k] == (old sums)[k] }
-    invariant every k in at..sums.size { sums[k] == (old sums)[k - 1].plus(hash) }
-
-    sums[at] = sums[at - 1].plus(hash)
-  }
+  for at in reverse slot + 1..sums.size { sums[at] = sums[at - 1].plus(hash) }
 
   sums[slot] = (if slot == 0 { zero } else { sums[slot - 1] }).plus(hash)
 }
@@ -247,7 +237,6 @@ inline fn Node.remove_here(edit self, edit change: Change, edit store: Store) {
   if is_match { return @remove_slot(slot, edit change, edit store) }
   change.splice = proof_only(Splice { at: slot })
   proof slot_starts_splice(self, change.splice, change.key, is_match)
-  prove change.splice.applied_to(@row) == @row
 }
 
 inline fn Node.remove_slot(edit self, slot: Slot, edit change: Change, edit store: Store) {
@@ -315,7 +304,6 @@ fn Node.add_level(edit self) {
   @index.insert(Place {}, ShortKey.new())
   @sums.push(total.sum)
   @children = Box.of(Children { nodes: [child], cuts: [[]], counts: [total.count], are_leaves })
-  prove @has_outline()
 }
 
 // If keys are being added in order, no more will go in the first part, so that's left fuller.
@@ -324,12 +312,9 @@ fn Node.split_child(edit self, slot: Int, is_at_end: Bool, store: Store) {
   proved require @size_of_child(slot) == max_keys and @has_fit_children_but(slot, slot)
   claim @is_rearranged(old self) and @index.count == old @index.count + 1
 
-  spec before = self
-  proof child_is_sound(self, slot)
   edit children = @below()
   edit child = children.nodes[slot]
   rest = child.split_off(if is_at_end { max_keys - min_items } else { max_keys / 2 })
-  proof outline_ignores_children(before, self, slot)
   @adopt_after(slot, rest, store)
 }
 
@@ -342,14 +327,8 @@ fn Node.join_children(edit self, slot: Int, store: Store) {
   claim @is_rearranged(old self) and old @index.count - 1 <= @index.count <= old @index.count
 
   right = @give_up_after(slot)
-  spec before = self
   rest = @below().nodes[slot].share_with(right)
-  proof outline_ignores_children(before, self, slot)
-  if take rest is some(node) {
-    @adopt_after(slot, node, store)
-  } else {
-    proof last_child_is_in_place(self, slot)
-  }
+  if take rest is some(node) { @adopt_after(slot, node, store) }
 }
 
 // Removes the child after a slot, and leaves the totals of that slot including it.
@@ -409,7 +388,6 @@ simd fn Node.adopt_after(edit self, slot: Int, take node: Node, store: Store) {
 
   spec before = self
   spec adopted = node
-  proof halves_are_parts(self, slot, node, store)
   edit children = @below()
   left = children.nodes[slot]
   cut = copy if node.children is none {
@@ -440,7 +418,6 @@ fn Node.split_off(edit self, slot: Slot) -> Node {
 
   spec before = self
   spec middle = @start_of(slot)
-  prove @has_outline() and 0 < middle < @row.size
   var rest = Node {
     index: @index.split_off(slot),
     sums: split_list(edit @sums, slot),
@@ -464,14 +441,8 @@ fn Node.split_off(edit self, slot: Slot) -> Node {
     rest.ids = split_list(edit @ids, slot)
   }
 
-  prove is_piece_of(self, before, 0)
-  prove every k in 0..rest.sums.size {
-    before.sums[slot + k] == before.sums[slot - 1].plus(rest.sums[k])
-  }
-
   prove is_piece_of(rest, before, slot)
   proof piece_is_whole(self, before, 0)
-  proof piece_is_whole(rest, before, slot)
   proof last_key_is_less(before, slot)
   rest
 }
@@ -510,12 +481,6 @@ fn Node.append(edit self, take next: Node) {
     append(edit children.nodes, take more.nodes)
   }
 
-  prove is_piece_of(before, self, 0)
-  prove every k in 0..following.sums.size {
-    @sums[before.index.count + k] == total.sum.plus(following.sums[k])
-  }
-
-  prove is_piece_of(following, self, before.index.count)
   proof joined_is_whole(before, following, self)
 }
 

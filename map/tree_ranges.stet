@@ -22,7 +22,6 @@ pub simd fn Tree.totals_before<n>(self, keys: [[u8]; n]) -> [Total; n] {
       precedes(indexed(keys[done - 1]), indexed(keys[done]), shared[done])
     }
 
-    proof key_index.indexed_keeps_order(keys[at - 1], keys[at])
     shared[at] = shorts[at].count_shared(shorts[at - 1])
   }
 
@@ -50,7 +49,6 @@ pub simd fn Tree.totals_before<n>(self, keys: [[u8]; n]) -> [Total; n] {
       node = nodes[at]
       proof node_is_usable(self, node, totals[at].count)
       proof if at > 0 {
-        key_index.precedes_in_order(indexed(keys[at - 1]), indexed(keys[at]), shared[at])
         if is_with_last[at] {
           key_index.later_key_is_past(
             node.index,
@@ -64,17 +62,14 @@ pub simd fn Tree.totals_before<n>(self, keys: [[u8]; n]) -> [Total; n] {
 
       if not is_with_last[at] { place = Place {} }
       place = node.index.search_from(shorts[at], place.slot, min(place.shared_before, shared[at]))
-      proof key_index.place_is_rank(node.index, place, indexed(keys[at]))
       slots[at] = node.slot_for(place, keys[at], @store)
     }
 
-    spec before = totals
     parents = nodes
     proof node_is_usable(self, nodes[0], totals[0].count)
     if nodes[0].children is none {
       for at in 0..n {
         invariant every done in 0..at { @is_total_below(totals[done], keys[done]) }
-        invariant every later in at..n { totals[later] == before[later] }
 
         totals[at] = @total_in_leaf(nodes[at], totals[at], slots[at], keys[at])
       }
@@ -101,8 +96,6 @@ pub simd fn Tree.totals_before<n>(self, keys: [[u8]; n]) -> [Total; n] {
         @is_on_way(keys[done], nodes[done], totals[done])
           and nodes[done].level == parents[0].level - 1
       }
-
-      invariant every later in at..n { totals[later] == before[later] }
 
       proof way_goes_on(self, keys[at], parents[at], totals[at], slots[at], nodes[at])
       totals[at].count += parents[at].below().count_before(slots[at])
@@ -134,7 +127,6 @@ inline fn Tree.total_in_leaf(self, leaf: Node, before: Total, slot: Int, key: [u
   proved require @is_on_way(key, leaf, before) and leaf.level == 0 and leaf.goes_on_at(key, slot)
   claim @is_total_below(result, key)
 
-  proof node_is_usable(self, leaf, before.count)
   proof leaf_gives_rank(
     self,
     leaf,
@@ -180,7 +172,6 @@ pub fn Tree.totals_around(self, start: [u8], end: [u8]?) -> (Total, Total) {
 
   key = end else return (@totals_before([start])[0], @total())
   totals = @totals_before([start, max(start, key)])
-  proof ranks_ascend(self, start, totals[0].count, max(start, key), totals[1].count)
   (totals[0], totals[1])
 }
 
@@ -190,12 +181,10 @@ inline fn Tree.leaf_at(self, position: Size) -> (read Node, Int) {
   claim @is_at(position, result.0, result.1) and result.0.children is none
 
   var node: read Node = @root, slot = position
-  proof root_is_inside(self)
   while node.children is some(children) {
     invariant @is_at(position, node, slot)
     decreases node.height()
 
-    proof node_is_usable(self, node, position - slot)
     child = children.child_at(slot)
     proof child_is_inside(self, node, position - slot, child)
     slot -= children.count_before(child)
@@ -219,7 +208,6 @@ fn Tree.ids_from(self, position: Size) -> [Id] {
   claim result.size > 0 and @has_ids_at(position, result)
 
   (leaf, slot) = @leaf_at(position)
-  proof node_is_usable(self, leaf, position - slot)
   leaf.ids[slot..]
 }
 
@@ -230,7 +218,7 @@ pub fn Tree.entry_at(self, position: Size) -> read Entry {
   @store.at(@ids_from(position)[0])
 }
 
-// Calls `visit` with the key and the hash of each entry between two positions.
+// Calls `visit` with the position, the key and the hash of each entry between two positions.
 pub simd fn Tree.each_entry(self, start: Size, end: Size, visit: fn(Int, [u8], Hash)) {
   proved require start <= end <= @row().size
 
@@ -274,7 +262,6 @@ pub simd fn Tree.spots_at<n>(self, positions: [Int; n]) -> [Spot; n] {
   claim every at in 0..n { @is_spot_of(result[at], positions[at]) }
 
   var spots = [Spot { leaf: @root, slot: 0, before: Total {} }; n]
-  proof root_is_inside(self)
   for at in 0..n {
     invariant every k in 0..n {
       identical(spots[k].leaf, @root)
@@ -297,7 +284,6 @@ pub simd fn Tree.spots_at<n>(self, positions: [Int; n]) -> [Spot; n] {
     decreases spots[0].leaf.height()
 
     spec parents = spots
-    proof node_is_usable(self, spots[0].leaf, positions[0] - spots[0].slot)
     var slot = 0, child_end = 0
     for at in 0..n {
       invariant every k in at..n { identical(spots[k], parents[k]) }
@@ -344,11 +330,7 @@ pub simd fn Tree.spots_at<n>(self, positions: [Int; n]) -> [Spot; n] {
     }
   }
 
-  spec found = spots
   for at in 0..n {
-    invariant every k in at..n { identical(spots[k], found[k]) }
-    invariant every k in 0..at { @is_spot_of(spots[k], positions[k]) }
-
     edit spot = spots[at]
     proof node_is_usable(self, spot.leaf, positions[at] - spot.slot)
     proof sum_before_slot(self, spot.leaf, positions[at] - spot.slot, spot.slot)
@@ -361,7 +343,8 @@ pub simd fn Tree.spots_at<n>(self, positions: [Int; n]) -> [Spot; n] {
   spots
 }
 
-// Calls `visit` with the shortest cut that falls just before each spot, none of which is the first.
+// Calls `visit` with the number of each spot, and the shortest cut that falls just before it. No
+// spot is the first entry's.
 pub simd fn Tree.each_cut(self, spots: [Spot], visit: fn(Int, [u8])) {
   proved require every spot in spots {
     @is_spot_of(spot, spot.before.count) and spot.before.count > 0

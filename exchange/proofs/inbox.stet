@@ -53,12 +53,6 @@ pub spec fn Inbox.is_waiting_for(self, coming: Coming) -> Bool {
 proof fn plain_stream(bytes: [u8], coming: Coming) {
   require are_sendable(coming.notes) and bytes + coming.later == stream_of(coming.notes)
   claim is_stream(bytes, [], coming)
-
-  if coming.notes.size > 0 {
-    streams_join(coming.notes[..1], coming.notes[1..])
-    prove coming.notes[..1] + coming.notes[1..] == coming.notes
-    prove coming.next([]) == coming.notes[0].said
-  }
 }
 
 // A number that's cut short has no byte that ends it.
@@ -100,21 +94,14 @@ proof fn stream_starts_with_record(bytes: [u8], early_keys: [List<u8>], coming: 
       and is_stream(bytes[body + record.size..], [], coming.after(1))
   }
 
-  unfold is_stream(bytes, early_keys, coming)
   if coming.notes.size > 0 {
-    whole = bytes + coming.later
     leb128.reads_back(leb128.encoding(record.size), u64(record.size))
-    prove whole[..body] == leb128.encoding(record.size)
-      and whole[body..body + record.size] == record
     if bytes.size < body {
       unfinished_size(bytes, record.size)
       no_end_is_found(bytes, 0)
-    } else {
-      leb128.reads_back(bytes, u64(record.size))
     }
 
     if bytes.size >= body + record.size {
-      prove bytes[body + record.size..] + coming.later == whole[body + record.size..]
       plain_stream(bytes[body + record.size..], coming.after(1))
     }
   }
@@ -143,14 +130,8 @@ proof fn shedding_keeps_stream(
 
   claim after.is_waiting_for(coming)
 
-  unfold is_stream(before.partial, before.early_keys, coming)
-  unfold is_unfinished(before.partial, before.early_keys, coming)
   prove coming.can_restore(after.early_keys)
   prove coming.next(after.early_keys) == without_first(expected, count)
-  prove before.partial[body + used..] + coming.later
-    == (before.partial + coming.later)[body + used..]
-  prove before.partial[body + used..] + coming.later
-    == record[used..] + stream_of(coming.notes[1..])
 }
 
 pub proof fn new_inbox_waits() { claim Inbox.new().is_waiting_for(Coming {}) }
@@ -168,25 +149,15 @@ pub proof fn more_is_coming(
     and piece + after.later == before.later + stream_of(more)
   claim inbox.awaits(piece, after) and if piece.size == 0 { inbox.is_waiting_for(after) }
 
-  unfold is_stream(inbox.partial, inbox.early_keys, before)
-  unfold is_unfinished(inbox.partial, inbox.early_keys, before)
   if before.notes.size == 0 {
     plain_stream(inbox.partial + piece, after)
   } else {
     streams_join(before.notes[1..], more)
-    prove after.notes[1..] == before.notes[1..] + more
-      and after.next(inbox.early_keys) == before.next(inbox.early_keys)
-    prove inbox.partial + piece + after.later == (inbox.partial + before.later) + stream_of(more)
   }
-
-  prove if piece.size == 0 { inbox.partial + piece == inbox.partial }
 }
 
 // Answers are only still to come if bytes are.
 pub proof fn waits_for_bytes(inbox: Inbox, coming: Coming) {
   require inbox.is_waiting_for(coming)
   claim (coming.notes.size == 0) == (coming.later.size == 0)
-
-  unfold is_stream(inbox.partial, inbox.early_keys, coming)
-  unfold is_unfinished(inbox.partial, inbox.early_keys, coming)
 }

@@ -39,9 +39,7 @@ proof fn run_is_slice(row: [Entry], start: Int, end: Int, range: Bounds) {
 
   last = row.size - 1
   if last >= 0 {
-    prove is_run(row[..last], min(start, last), min(end, last), range)
     run_is_slice(row[..last], min(start, last), min(end, last), range)
-    prove range.has(row[last].key) == (start <= last < end)
   }
 }
 
@@ -54,7 +52,6 @@ proof fn framed_entries(tree: Tree, start: Total, end: Total, range: Bounds) {
 
   run_is_slice(tree.row(), start.count, end.count, range)
   trees.row_is_ascending(tree)
-  unfold is_run(tree.row(), start.count, end.count, range)
 }
 
 proof fn ranks_frame(tree: Tree, start: Total, end: Total, range: Bounds) {
@@ -66,12 +63,6 @@ proof fn ranks_frame(tree: Tree, start: Total, end: Total, range: Bounds) {
   }
 
   claim frames(tree, start, end, range)
-
-  trees.rank_divides_row(tree, range.start, start.count)
-  if range.end is some(key) {
-    trees.rank_divides_row(tree, key, end.count)
-    trees.ranks_ascend(tree, range.start, start.count, key, end.count)
-  }
 }
 
 // The position where one of a range's even parts starts.
@@ -88,13 +79,9 @@ proof fn parts_are_even(start: Int, end: Int) {
     start <= part_start(start, end, number) < part_start(start, end, number + 1) <= end
       and part_start(start, end, number + 1) - part_start(start, end, number)
         <= (end - start).ceil_div(part_count)
-  } by {
-    cases number
   }
 
-  claim every number in 1..part_count { start < part_start(start, end, number) < end } by {
-    cases number
-  }
+  claim every number in 1..part_count { start < part_start(start, end, number) < end }
 
   claim every j in 0..=part_count {
     every i in 0..j { part_start(start, end, i) < part_start(start, end, j) }
@@ -123,11 +110,8 @@ proof fn even_split_describes(tree: Tree, start: Total, end: Total, range: Bound
   row = tree.row()
   cuts = parts.cuts
   framed_entries(tree, start, end, range)
-  parts_are_even(start.count, end.count)
   prove every j in 0..cuts.size { range.has(cuts[j]) } by {
     position = part_start(start.count, end.count, j + 1)
-    trees.rank_divides_row(tree, cuts[j], position)
-    unfold is_run(row, start.count, end.count, range)
     prove range.start <= row[position - 1].key < cuts[j] <= row[position].key
       and range.has(row[position].key)
   }
@@ -154,10 +138,6 @@ proof fn even_split_describes(tree: Tree, start: Total, end: Total, range: Bound
   } by {
     first = part_start(start.count, end.count, number)
     last = part_start(start.count, end.count, number + 1)
-    if number > 0 { trees.rank_divides_row(tree, cuts[number - 1], first) }
-    if number < cuts.size { trees.rank_divides_row(tree, cuts[number], last) }
-    unfold is_run(row, start.count, end.count, range)
-    prove is_run(row, first, last, range.part(cuts, number))
     run_is_slice(row, first, last, range.part(cuts, number))
   }
 }
@@ -280,15 +260,6 @@ proof fn own_key_is_met(before: Merge, after: Merge, mine: [Entry], done: Int, t
     and after.totals == before.totals
     and after.listed_at == before.listed_at
   claim after.has_met(mine, done + 1, theirs)
-
-  unfold before.has_met(mine, done, theirs)
-  prove every j in 0..theirs.size {
-    every i in 0..j { theirs[i].key < theirs[j].key }
-  }
-
-  prove is_held(mine, mine[done].key) and not is_listed(theirs, mine[done].key)
-  prove has_own_keys(after.found.only_here, mine, done + 1, theirs)
-  prove after.has_shared_keys(mine, theirs)
 }
 
 proof fn their_key_is_passed(
@@ -310,15 +281,6 @@ proof fn their_key_is_passed(
     and after.totals == before.totals
     and after.listed_at == before.listed_at
   claim after.has_met(mine, done, theirs)
-
-  unfold before.has_met(mine, done, theirs)
-  prove every j in 0..theirs.size {
-    every i in 0..j { theirs[i].key < theirs[j].key }
-  }
-
-  prove is_listed(theirs, theirs[before.next].key) and not is_held(mine, theirs[before.next].key)
-  prove has_their_keys(after.found.only_there, mine, theirs, after.next)
-  prove after.has_shared_keys(mine, theirs)
 }
 
 proof fn shared_key_is_met(
@@ -343,15 +305,7 @@ proof fn shared_key_is_met(
 
   claim after.has_met(mine, done + 1, theirs)
 
-  unfold before.has_met(mine, done, theirs)
-  prove every j in 0..theirs.size {
-    every i in 0..j { theirs[i].key < theirs[j].key }
-  }
-
-  prove is_listed(theirs, mine[done].key) and is_held(mine, mine[done].key)
   prove is_total_for(after.totals[before.count], mine[done].key, mine)
-  prove has_own_keys(after.found.only_here, mine, done + 1, theirs)
-  prove has_their_keys(after.found.only_there, mine, theirs, after.next)
   prove after.has_shared_keys(mine, theirs)
 }
 
@@ -398,14 +352,9 @@ proof fn one_more_is_compared(
 
   claim merge.has_compared(after, fingerprints[..at + 1], theirs)
 
-  unfold merge.has_met(mine, mine.size, theirs)
-  unfold merge.has_compared(before, fingerprints[..at], theirs)
   prove every j in 0..theirs.size {
     every i in 0..j { theirs[i].key < theirs[j].key }
   }
-
-  prove every i in 0..at { theirs[merge.listed_at[i]].key < mention.key }
-  prove every key in before { key < mention.key }
 }
 
 proof fn merge_is_comparison(
@@ -432,20 +381,11 @@ proof fn merge_is_comparison(
   unfold merge.has_met(mine, mine.size, theirs)
   unfold merge.has_compared(found.different, fingerprints, theirs)
   prove every mention in theirs { range.has(mention.key) }
-  prove every key in found.different { is_held(mine, key) and is_listed(theirs, key) }
   prove every entry in mine {
     every at in 0..theirs.size {
       if entry.key == theirs[at].key and batches_are_right() {
         found.different.has(entry.key) == (theirs[at].fingerprint != fingerprint_of([entry]))
       }
     }
-  } by {
-    prove is_held(mine, theirs[at].key)
-    if range_list(0, merge.count).first_where(j => merge.listed_at[j] == at) is some(j) {
-      prove is_total_for(merge.totals[j], entry.key, mine)
-      prove is_total_of(merge.totals[j], [entry])
-    }
   }
-
-  prove is_comparison(found, mine, theirs)
 }

@@ -143,23 +143,17 @@ proof fn asked_join(front: [Asked], back: [Asked]) {
   claim asked_in(front + back) == asked_in(front) + asked_in(back)
   claim if front.size == 1 { asked_in(front) == front[0].queries() }
   claim if back.size == 1 { asked_in(back) == back[0].queries() }
-
-  flat_map_join(front, back, asked => asked.queries())
 }
 
 proof fn posed_join(front: [Told], back: [Told]) {
   claim posed_in(front + back) == posed_in(front) + posed_in(back)
   claim if front.size == 1 { posed_in(front) == front[0].queries() }
   claim if back.size == 1 { posed_in(back) == back[0].queries() }
-
-  flat_map_join(front, back, each => each.queries())
 }
 
 proof fn first_reply_answers(replies: [Reply]) {
   require replies.size > 0
   claim answered_in(replies) == queries_of(replies[0].notes) + answered_in(replies[1..])
-
-  flat_map_join(replies[..1], replies[1..], reply => queries_of(reply.notes))
 }
 
 proof fn first_asked_asks(open: [Asked]) {
@@ -167,10 +161,6 @@ proof fn first_asked_asks(open: [Asked]) {
   claim asked_in(open) == open[0].queries() + asked_in(open[1..])
   claim open[0].queries().size == if open[0].is_split { part_count - open[0].answered } else { 1 }
   claim if open[0].is_split { open[0].queries()[0].about is :fingerprint(_) }
-
-  asked_join(open[..1], open[1..])
-  prove identical(open[..1] + open[1..], open)
-  unfold open[0].is_sound()
 }
 
 proof fn first_open_is_asked(side: Side) {
@@ -197,16 +187,9 @@ pub proof fn nothing_to_say_owes_nothing(side: Side) {
   claim side.has_nothing_to_say() == (side.owed_queries().size == 0 and side.unsent().size == 0)
 
   told = side.told.items()
-  if told.size > 0 {
-    posed_join(told[..1], told[1..])
-    prove identical(told[..1] + told[1..], told)
-    prove told[0].is_sound() and told[0].queries().size > 0
-  }
+  if told.size > 0 { posed_join(told[..1], told[1..]) }
 
-  if side.replies.size > 0 {
-    first_reply_answers(side.replies.items())
-    prove side.replies.items()[0].is_sound() and side.replies.items()[0].notes.size > 0
-  }
+  if side.replies.size > 0 { first_reply_answers(side.replies.items()) }
 }
 
 proof fn first_is_answered(before: [Asked], after: [Asked]) {
@@ -221,8 +204,6 @@ proof fn first_is_answered(before: [Asked], after: [Asked]) {
 
   first_asked_asks(before)
   if before[0].is_split and before[0].answered < part_count - 1 {
-    unfold before[0].is_sound()
-    prove after[0].is_sound() and identical(after[1..], before[1..])
     first_asked_asks(after)
     prove after[0].queries() == before[0].queries()[1..]
   }
@@ -275,12 +256,6 @@ proof fn answer_is_taken(before: Side, after: Side, note: Note) {
   raised_join(before.heard, [note])
   reports_join(before.heard, [note])
   if after.told.items().last() is some(told) { posed_join(before.told.items(), [told]) }
-  prove after.owed_queries() == before.owed_queries() + raised(note.query.range, note.said)
-  prove queries_of(after.heard) == queries_of(before.heard) + [note.query]
-  prove before.open_queries() == [note.query] + after.open_queries()
-  prove after.asked() == queries_of(after.heard) + after.open_queries()
-  prove after.posed() == queries_of(after.said) + after.owed_queries()
-  prove after.has_right_findings()
 }
 
 proof fn replies_answer_batch(replies: [Reply], batch: [Told]) {
@@ -300,8 +275,6 @@ proof fn replies_are_worked_out(before: Side, after: Side, batch: [Told]) {
 
   replies_answer_batch(after.replies.items(), batch)
   posed_join(batch, after.told.items())
-  prove after.owed_queries() == before.owed_queries()
-  prove after.has_right_findings()
 }
 
 proof fn reply_is_begun(before: Side, after: Side, notes: [Note]) {
@@ -328,23 +301,14 @@ proof fn reply_is_begun(before: Side, after: Side, notes: [Note]) {
   first_reply_answers(before.replies.items())
   raised_join(before.said, notes)
   streams_join(before.said, notes)
-  reports_join(before.said, notes)
   prove queries_of(after.said) == queries_of(before.said) + queries_of(notes)
   prove after.asked() == queries_of(after.heard) + after.open_queries()
   prove after.posed() == queries_of(after.said) + after.owed_queries()
-  prove after.has_right_findings()
 }
 
 proof fn described_are_sendable(described: [(PartNumber, Asked)], notes: [Note]) {
   require are_described(described, notes)
   claim are_sendable(notes) and every note in notes { note.said is not :findings(_) }
-
-  prove every j in 0..described.size {
-    spells(described[j].1.record, notes[described[j].0].said)
-      and notes[described[j].0].said is not :findings(_)
-  }
-
-  unfold spelling(:same)
 }
 
 proof fn confirmations_add_copies(notes: [Note], first: Int, end: Int) {
@@ -356,10 +320,7 @@ proof fn confirmations_add_copies(notes: [Note], first: Int, end: Int) {
 
   if first < end {
     confirmations_add_copies(notes, first, end - 1)
-    prove notes[..end] == notes[..end - 1] + [notes[end - 1]]
-    streams_join(notes[..end - 1], [notes[end - 1]])
     raised_join(notes[..end - 1], [notes[end - 1]])
-    prove spelling(notes[end - 1].said) == wire.same
   }
 }
 
@@ -369,20 +330,13 @@ proof fn one_more_is_asked(notes: [Note], at: Int, open: [Asked], asked: Asked) 
   claim raised_by(notes[..at + 1]) == raised_by(notes[..at]) + asked.queries()
   claim asked_in(open + [asked]) == asked_in(open) + asked.queries()
 
-  prove notes[..at + 1] == notes[..at] + [notes[at]]
-
   streams_join(notes[..at], [notes[at]])
   raised_join(notes[..at], [notes[at]])
-  asked_join(open, [asked])
-  unfold asked.is_sound()
 }
 
 proof fn stream_is_not_empty(notes: [Note]) {
   require notes.size > 0
   claim stream_of(notes).size > 0
-
-  streams_join(notes[..1], notes[1..])
-  prove notes[..1] + notes[1..] == notes
 }
 
 proof fn starter_is_sound(side: Side, opening: Asked) {
@@ -399,9 +353,6 @@ proof fn starter_is_sound(side: Side, opening: Asked) {
   claim side.is_sound()
 
   one_more_is_asked(side.said, 0, [], opening)
-  prove side.said[..1] == side.said
-  unfold opening.is_sound()
-  prove side.has_right_findings()
 }
 
 proof fn keys_come_next(found: Differences, written: Int, end: Int) {
@@ -421,16 +372,7 @@ proof fn keys_come_next(found: Differences, written: Int, end: Int) {
 
   claim written == end or keys.size > 0
 
-  all = found.only_here
   wire.findings_divide(:findings(found), 0)
-  wire.strings_join(all[written..], end - written)
-  prove all[written..][..end - written] == all[written..end]
-    and all[written..][end - written..] == all[end..]
-  prove strings_of(all[..0]).size == 0 and strings_of(all[all.size..]).size == 0
-  if written < end {
-    wire.strings_join(all[written..end], 1)
-    wire.one_more_string(all[written..end], 0)
-  }
 }
 
 pub proof fn next_is_open(before: Side, side: Side, notes: [Note], count: Int) {
@@ -438,6 +380,4 @@ pub proof fn next_is_open(before: Side, side: Side, notes: [Note], count: Int) {
     and before.may_hear(notes)
     and side.has_heard(before, notes[..count])
   claim side.open_queries().first() == notes[count].query and notes[count].makes_sense()
-
-  prove side.open_queries() == before.open_queries()[count..]
 }

@@ -84,8 +84,6 @@ proof fn range_has_its_entries(range: Bounds, row: [Entry]) {
   claim every entry in row {
     if range.has(entry.key) { range.entries_of(row).has(entry) }
   }
-
-  unfold range.entries_of(row)
 }
 
 proof fn part_has_no_more(row: [Entry], inner: Bounds, outer: Bounds) {
@@ -94,9 +92,6 @@ proof fn part_has_no_more(row: [Entry], inner: Bounds, outer: Bounds) {
   }
 
   claim inner.entries_of(row).size <= outer.entries_of(row).size
-
-  unfold inner.entries_of(row)
-  unfold outer.entries_of(row)
 }
 
 // A true answer only raises true questions, each with less work left.
@@ -110,10 +105,6 @@ proof fn answer_raises_less(note: Note, here: [Entry], there: [Entry], number: I
 
   range = note.query.range
   unfold note.is_true_of(here)
-  unfold note.makes_sense()
-  unfold describes(range, note.said, here)
-  unfold work_left(note.query, here, there)
-  unfold work_left(all[number], here, there)
   if note.said is :split(parts) {
     part_has_no_more(there, range.part(parts.cuts, number), range)
   }
@@ -139,8 +130,6 @@ proof fn limits_add_up(front: [Query], back: [Query], one: [Entry], other: [Entr
 
 proof fn limits_are_mutual(queries: [Query], one: [Entry], other: [Entry]) {
   claim max_answers_to(queries, one, other) == max_answers_to(queries, other, one)
-
-  prove every query in queries { work_left(query, one, other) == work_left(query, other, one) }
 }
 
 proof fn answer_uses_one(note: Note, here: [Entry], there: [Entry]) {
@@ -158,10 +147,6 @@ proof fn answer_uses_one(note: Note, here: [Entry], there: [Entry]) {
   }
 
   prove max_answers_to(all, here, there) <= all.size * answers_for(work - 1)
-  if all.size > 0 {
-    answer_raises_less(note, here, there, 0)
-    unfold answers_for(work)
-  }
 }
 
 proof fn answers_use_one_each(notes: [Note], here: [Entry], there: [Entry]) {
@@ -170,16 +155,11 @@ proof fn answers_use_one_each(notes: [Note], here: [Entry], there: [Entry]) {
     <= max_answers_to(queries_of(notes), here, there)
   decreases notes.size
 
-  limits_add_up([], raised_by(notes), here, there)
-  limits_add_up([], queries_of(notes), here, there)
   if notes.last() is some(last) {
     front = notes[..notes.size - 1]
-    prove notes == front + [last] and queries_of(notes) == queries_of(front) + [last.query]
     answers_use_one_each(front, here, there)
     answer_uses_one(last, here, there)
     raised_join(front, [last])
-    limits_add_up(raised_by(front), raised_by([last]), here, there)
-    limits_add_up(queries_of(front), [last.query], here, there)
   }
 }
 
@@ -192,8 +172,6 @@ proof fn answers_stay_within_asked(side: Side, other: Side, one: [Entry], two: [
   questions_arrive(side, other)
   prove other.asked() == queries_of(side.said) + other.asked()[side.said.size..]
   limits_add_up(queries_of(side.said), other.asked()[side.said.size..], one, two)
-  limits_add_up(opening_if(side.is_starter), raised_by(other.said), one, two)
-  limits_add_up([], opening_if(side.is_starter), one, two)
 }
 
 proof fn answers_run_out(one: Side, here: [Entry], other: Side, there: [Entry]) {
@@ -216,14 +194,8 @@ proof fn raised_are_true(notes: [Note], row: [Entry]) {
 
   if notes.last() is some(last) {
     front = notes[..notes.size - 1]
-    prove notes == front + [last]
     raised_are_true(front, row)
     raised_join(front, [last])
-    prove every number in 0..raised_by([last]).size {
-      is_true_of(raised_by([last])[number], row)
-    } by {
-      answer_raises_less(last, row, row, number)
-    }
   }
 }
 
@@ -232,7 +204,6 @@ proof fn question_is_true(talk: Talk, at: Int) {
   claim is_true_of(talk.said[at].query, talk.there)
 
   raised_are_true(talk.heard, talk.there)
-  prove talk.said[at].query == queries_of(talk.said)[at]
 }
 
 // Findings have just the keys of their range on which the maps differ, unless a collision hides
@@ -248,27 +219,18 @@ proof fn findings_are_exact(note: Note, here: [Entry], there: [Entry], way: Way,
     found.has(way, key)
   }
 
-  unfold note.is_true_of(here)
-  unfold note.makes_sense()
   range = note.query.range
   mine = range.entries_of(here)
   theirs = range.entries_of(there)
   if note.said is :findings(found) and note.query.about is :listing(listing) {
     range_has_its_entries(range, here)
     range_has_its_entries(range, there)
-    unfold found.has(way, key)
     prove is_comparison(found, mine, listing) and lists(listing, theirs)
-    prove is_held(mine, key) == (range.has(key) and is_held(here, key))
     prove is_listed(listing, key) == is_held(theirs, key)
-    prove is_held(theirs, key) == (range.has(key) and is_held(there, key))
     if way is :different
         and mine.first_where(entry => entry.key == key) is some(own)
         and theirs.find_where(entry => entry.key == key) is some(at) {
-      prove here.has(own) and there.has(theirs[at])
-      prove listing[at].key == key and listing[at].fingerprint == fingerprint_of([theirs[at]])
       prove found.different.has(key) == (fingerprint_of([theirs[at]]) != fingerprint_of([own]))
-      prove differ(here, there, way, key) == (own != theirs[at])
-      unfold never_collide(here, there)
     }
   }
 }
@@ -277,7 +239,6 @@ proof fn reports_are_real(talk: Talk, way: Way, key: [u8]) {
   require batches_are_right() and talk.is_whole() and reports(talk.said, way, key)
   claim differ(talk.here, talk.there, way, key)
 
-  unfold reports(talk.said, way, key)
   if talk.said.find_where(note => note.said is :findings(found) and found.has(way, key))
       is some(at) {
     question_is_true(talk, at)
@@ -291,9 +252,6 @@ proof fn differences_are_mutual(here: [Entry], there: [Entry], way: Way, key: [u
 
 proof fn collisions_are_mutual(here: [Entry], there: [Entry]) {
   claim never_collide(here, there) == never_collide(there, here)
-
-  unfold never_collide(here, there)
-  unfold never_collide(there, here)
 }
 
 // The number of the question, among those that an answer raises, whose range has a key.
@@ -303,18 +261,6 @@ spec fn home_of(note: Note, key: [u8]) -> Int {
   } else {
     0
   }
-}
-
-proof fn description_passes_key_on(note: Note, here: [Entry], key: [u8]) {
-  require note.is_true_of(here)
-    and note.said is :split(_) | :listing(_)
-    and note.query.range.has(key)
-
-  spec all = raised(note.query.range, note.said)
-  claim 0 <= home_of(note, key) < all.size and all[home_of(note, key)].range.has(key)
-
-  unfold note.is_true_of(here)
-  unfold describes(note.query.range, note.said, here)
 }
 
 // The position of the answer to one of the questions that this side's answer raised.
@@ -334,10 +280,8 @@ proof fn question_is_answered(talk: Talk, at: Int, number: Int) {
   claim talk.answer_to(at, number) < talk.heard.size
     and talk.heard[talk.answer_to(at, number)].query == all[number]
 
-  prove talk.said == talk.said[..at] + [talk.said[at]] + talk.said[at + 1..]
   raised_join(talk.said[..at], [talk.said[at]])
   raised_join(talk.said[..at] + [talk.said[at]], talk.said[at + 1..])
-  prove queries_of(talk.heard)[talk.answer_to(at, number)] == all[number]
 }
 
 // A difference in the range of any question is reported.
@@ -354,21 +298,12 @@ proof fn difference_is_reported(talk: Talk, at: Int, way: Way, key: [u8]) {
   question_is_true(talk, at)
   if note.said is :findings(_) {
     findings_are_exact(note, talk.here, talk.there, way, key)
-    prove reports(talk.said, way, key)
   } else if note.said is :same {
-    unfold note.is_true_of(talk.here)
-    unfold never_collide(talk.here, talk.there)
-    prove range.entries_of(talk.here) == range.entries_of(talk.there)
     equal_ranges_hide_nothing(range, talk.here, talk.there, way, key)
   } else {
     number = home_of(note, key)
-    description_passes_key_on(note, talk.here, key)
     question_is_answered(talk, at, number)
     answer_raises_less(note, talk.here, talk.there, number)
-    next = talk.heard[talk.answer_to(at, number)].query
-    prove work_left(next, talk.there, talk.here) == work_left(next, talk.here, talk.there)
-    differences_are_mutual(talk.here, talk.there, way, key)
-    collisions_are_mutual(talk.here, talk.there)
     difference_is_reported(talk.mirrored(), talk.answer_to(at, number), way.mirrored(), key)
   }
 }
@@ -384,10 +319,7 @@ proof fn equal_ranges_hide_nothing(
   require is_ascending(here) and is_ascending(there)
   claim not differ(here, there, way, key)
 
-  range_has_its_entries(range, here)
-  range_has_its_entries(range, there)
   prove every entry in here { entry.key != key or there.has(entry) }
-  prove every entry in there { entry.key != key or here.has(entry) }
 }
 
 proof fn talk_is_exact(talk: Talk, way: Way, key: [u8]) {
@@ -426,9 +358,6 @@ proof fn findings_are_right(side: Side, here: RangeMap, other: Side, there: Rang
   claim never_collide(here.contents(), there.contents())
     == never_collide(there.contents(), here.contents())
 
-  collisions_are_mutual(here.contents(), there.contents())
-  sides.nothing_to_say_owes_nothing(side)
-  sides.nothing_to_say_owes_nothing(other)
   talk = Talk {
     said: side.said,
     heard: side.heard,
@@ -438,7 +367,6 @@ proof fn findings_are_right(side: Side, here: RangeMap, other: Side, there: Rang
   }
 
   found = side.found
-  prove talk.is_whole()
   if batches_are_right() {
     prove every way: Way {
       every key: List<u8> {
@@ -448,10 +376,7 @@ proof fn findings_are_right(side: Side, here: RangeMap, other: Side, there: Rang
       talk_is_exact(talk, way, key)
     }
 
-    prove every key in found.only_here { found.has(:only_here, key) }
-    prove every key in found.only_there { found.has(:only_there, key) }
     prove every key in found.different { found.has(:different, key) }
-    prove found.are_real(here, there)
     if never_collide(talk.here, talk.there) {
       prove every entry in talk.here {
         if there.lacks(entry.key) { found.has(:only_here, entry.key) }

@@ -86,10 +86,6 @@ proof fn questions_arrive(listener: Side, speaker: Side) {
   require listener.is_starter != speaker.is_starter and listener.heard.is_prefix_of(speaker.said)
   claim listener.posed().is_prefix_of(speaker.asked())
   claim if listener.heard == speaker.said { listener.posed() == speaker.asked() }
-
-  prove speaker.said == listener.heard + speaker.said[listener.heard.size..]
-
-  raised_join(listener.heard, speaker.said[listener.heard.size..])
 }
 
 proof fn quiet_side_is_heard(listener: Exchange, speaker: Exchange) {
@@ -98,10 +94,7 @@ proof fn quiet_side_is_heard(listener: Exchange, speaker: Exchange) {
   claim listener.side.heard == speaker.side.said
   claim if speaker.side.heard == listener.side.said { listener.side.open.is_empty() }
 
-  sides.nothing_to_say_owes_nothing(speaker.side)
   sides.nothing_open_asks_nothing(listener.side)
-  inboxes.waits_for_bytes(listener.inbox, coming_to(listener, speaker))
-  questions_arrive(speaker.side, listener.side)
 }
 
 proof fn answered_side_has_heard_all(listener: Exchange, speaker: Exchange) {
@@ -110,11 +103,7 @@ proof fn answered_side_has_heard_all(listener: Exchange, speaker: Exchange) {
   claim if has_all_sent(listener, speaker) { speaker.side.has_nothing_to_say() }
 
   sides.nothing_to_say_owes_nothing(speaker.side)
-  sides.nothing_open_asks_nothing(listener.side)
   questions_arrive(speaker.side, listener.side)
-  if has_all_sent(listener, speaker) {
-    inboxes.waits_for_bytes(listener.inbox, coming_to(listener, speaker))
-  }
 }
 
 proof fn opening_is_in_step(
@@ -127,9 +116,6 @@ proof fn opening_is_in_step(
   require starter.has_started(row, message) and joiner.has_joined()
   claim are_in_step(starter, row, joiner, theirs, message)
 
-  inboxes.new_inbox_waits()
-  sides.nothing_to_say_owes_nothing(joiner.side)
-  prove coming_to(starter, joiner) == Coming {}
   inboxes.more_is_coming(
     joiner.inbox,
     Coming {},
@@ -150,22 +136,9 @@ proof fn message_is_expected(
     and receiver.coming == coming_to(receiver, sender)
   claim receiver.expects(message)
 
-  heard = receiver.side.heard.size
   questions_arrive(sender.side, receiver.side)
-  prove every at in heard..sender.side.said.size {
-    sender.side.said[at].query == receiver.side.open_queries().get(at - heard)
-      and sender.side.said[at].makes_sense()
-  } by {
-    prove sender.side.said[at].query == sender.side.posed()[at] == receiver.side.asked()[at]
-    prove sender.side.said[at].is_true_of(theirs)
-  }
-
-  prove receiver.side.may_hear(receiver.coming.notes) by {
-    prove sender.side.said.size <= sender.side.posed().size <= receiver.side.asked().size
-  }
 
   if piece_of(message).size == 0 and receiver.side.has_nothing_to_say() {
-    quiet_side_is_heard(receiver, sender)
     quiet_side_is_heard(sender, receiver)
   }
 }
@@ -191,16 +164,10 @@ proof fn turn_keeps_step(
 
   more = after.side.said[before.side.said.size..]
   piece = if reply is some(sent) { piece_of(sent) } else { [] }
-  prove after.side.said == before.side.said + more
-  prove after.side.heard == sender.side.said[..after.side.heard.size]
-  prove are_talking(after.side, sender.side)
   prove coming_to(after, sender)
     == before.coming.after(after.side.heard.size - before.side.heard.size)
-  prove has_all_sent(after, sender)
 
   streams_join(before.side.said, more)
-  prove after.side.outbox.gone == before.side.outbox.gone + piece
-  prove piece + after.side.unsent() == stream_of(after.side.said)[before.side.outbox.gone.size..]
   prove piece + after.side.unsent() == before.side.unsent() + stream_of(more)
   inboxes.more_is_coming(
     sender.inbox,
@@ -221,9 +188,7 @@ proof fn turn_keeps_step(
   }
 
   if reply is none {
-    answered_side_has_heard_all(after, sender)
     quiet_side_is_heard(sender, after)
-    prove sender.is_idle()
   } else if piece.size == 0 and piece_of(message).size == 0 {
     quiet_side_is_heard(after, sender)
     quiet_side_is_heard(sender, after)

@@ -20,8 +20,6 @@ pub proof fn streams_join(front: [Note], back: [Note]) {
   claim stream_of(front + back) == stream_of(front) + stream_of(back)
   claim if front.size == 1 { stream_of(front) == framed(spelling(front[0].said)) }
   claim if back.size == 1 { stream_of(back) == framed(spelling(back[0].said)) }
-
-  flat_map_join(front, back, note => framed(spelling(note.said)))
 }
 
 pub spec fn are_sendable(notes: [Note]) -> Bool {
@@ -147,44 +145,16 @@ pub spec fn without_first(said: Said, count: Int) -> Said {
   :findings(Differences { ..found, only_here: found.only_here[count..] })
 }
 
-proof fn width_is_right(size: Size) {
-  require size >= min_long_size
-  claim head_size(size) >= 2 and size < 1 << (8 * (head_size(size) - 1))
-}
-
 proof fn digits_read_back(size: Size, width: Int) {
   require 1 <= width <= 8 and size < 1 << (8 * width)
-  claim little_endian(digits_of(size)[..width]) == size by { cases width }
-}
-
-proof fn digits_are_unique(digits: [u8]) {
-  require 1 <= digits.size <= 8 and 0 <= little_endian(digits) <= 1 << 56
-  claim digits_of(little_endian(digits))[..digits.size] == digits
-
-  size = little_endian(digits)
-  prove digits.load_le64_padded() == size
-  prove every at in 0..digits.size { u8.wrap(size >> (8 * at)) == digits[at] }
-}
-
-proof fn size_has_head(bytes: [u8], kind: Kind) {
-  claim if size_in(bytes, kind) is some(size) { head_of(kind, size).is_prefix_of(bytes) }
-
-  unfold size_in(bytes, kind)
-  if size_in(bytes, kind) is some(size) and bytes[0] - kind.first_byte >= min_long_size {
-    digits_are_unique(bytes[1..head_size(size)])
-  }
+  claim little_endian(digits_of(size)[..width]) == size
 }
 
 proof fn head_is_read(kind: Kind, size: Size, bytes: [u8]) {
   require head_of(kind, size).is_prefix_of(bytes)
   claim size_in(bytes, kind) == size
 
-  unfold head_of(kind, size)
-  if size >= min_long_size {
-    width_is_right(size)
-    digits_read_back(size, head_size(size) - 1)
-    prove bytes[1..head_size(size)] == digits_of(size)[..head_size(size) - 1]
-  }
+  if size >= min_long_size { digits_read_back(size, head_size(size) - 1) }
 }
 
 proof fn string_is_read(key: [u8], bytes: [u8]) {
@@ -207,15 +177,11 @@ proof fn count_is_read(count: Size, bytes: [u8]) {
   claim [Kind.list.first_byte].is_prefix_of(bytes) == (count == 0)
   claim count == 0
     or (size_in(bytes, :records) == count and listed_names.is_prefix_of(bytes[head_size(count)..]))
-
-  if count > 0 { head_is_read(:records, count, bytes) }
 }
 
 pub proof fn strings_join(keys: [List<u8>], at: Int) {
   require 0 <= at <= keys.size
   claim strings_of(keys) == strings_of(keys[..at]) + strings_of(keys[at..])
-
-  flat_map_join(keys[..at], keys[at..], key => string_of(key))
 }
 
 pub proof fn one_more_string(keys: [List<u8>], at: Int) {
@@ -238,8 +204,6 @@ proof fn next_string_is_read(keys: [List<u8>], at: Int, bytes: [u8], rest: [u8])
   require bytes == strings_of(keys[..at]) + rest
   claim string_in(rest) == keys[at]
 
-  strings_join(keys, at + 1)
-  one_more_string(keys, at)
   string_is_read(keys[at], rest)
 }
 
@@ -251,16 +215,10 @@ proof fn next_mention_is_read(listing: [Mention], at: Int, bytes: [u8], rest: [u
   claim string_in(rest) == listing[at].key and string_of(listing[at].key).size <= rest.size
   claim string_in(rest[string_of(listing[at].key).size..]) == listing[at].fingerprint
 
-  flat_map_join(
-    listing[..at + 1],
-    listing[at + 1..],
-    mention => string_of(mention.key) + string_of(mention.fingerprint),
-  )
   prove mentions_of(listing) == mentions_of(listing[..at + 1]) + mentions_of(listing[at + 1..])
+
   one_more_mention(listing, at)
-  prove (string_of(listing[at].key) + string_of(listing[at].fingerprint)).is_prefix_of(rest)
   string_is_read(listing[at].key, rest)
-  string_is_read(listing[at].fingerprint, rest[string_of(listing[at].key).size..])
 }
 
 pub proof fn starts_tell_kind(said: Said, record: [u8]) {
@@ -270,14 +228,6 @@ pub proof fn starts_tell_kind(said: Said, record: [u8]) {
       and listing_start.is_prefix_of(record) == (said is :listing(_))
       and findings_start.is_prefix_of(record) == (said is :findings(_))
       and (record == same) == (said is :same)
-  }
-
-  unfold spelling(said)
-  prove spelling(said)[1] == match said {
-    :same => same[1]
-    :split(_) => split_start[1]
-    :listing(_) => listing_start[1]
-    :findings(_) => findings_start[1]
   }
 }
 
@@ -301,8 +251,6 @@ proof fn findings_start_tells_count(said: Said, count: Size) {
   require findings_head(count).is_prefix_of(spelling(said))
   claim said is :findings(_) and count == first_list(said).size
 
-  starts_tell_kind(said, spelling(said))
-  findings_divide(said, 0)
   head_is_read(:list, count, spelling(said)[findings_start.size..])
   head_is_read(:list, first_list(said).size, spelling(said)[findings_start.size..])
 }
@@ -317,7 +265,6 @@ proof fn next_key_is_expected(said: Said, at: Int, key: [u8]) {
 
   claim key == all[at] and strings_of(all[..at + 1]) == strings_of(all[..at]) + string_of(key)
 
-  findings_divide(said, at + 1)
   one_more_string(all, at)
   string_is_read(key, spelling(said)[start..])
   string_is_read(all[at], spelling(said)[start..])
@@ -351,18 +298,4 @@ pub proof fn fingerprint_fills_in(
     and mentions_of(listing[..at + 1]).size == mentions_of(draft[..at + 1]).size
   claim record[..end - 16] + listing[at].fingerprint + record[end..]
     == front + mentions_of(listing[..at + 1]) + mentions_of(draft[at + 1..])
-
-  one_more_mention(draft, at)
-  one_more_mention(listing, at)
-  flat_map_join(
-    [draft[at]],
-    draft[at + 1..],
-    mention => string_of(mention.key) + string_of(mention.fingerprint),
-  )
-  prove draft[at..] == [draft[at]] + draft[at + 1..]
-  prove mentions_of(draft[at..])
-    == string_of(draft[at].key) + string_of(draft[at].fingerprint) + mentions_of(draft[at + 1..])
-  kept = front + mentions_of(listing[..at]) + string_of(draft[at].key) + head_of(:string, 16)
-  prove record == kept + draft[at].fingerprint + mentions_of(draft[at + 1..])
-    and kept.size == end - 16
 }

@@ -85,8 +85,6 @@ proof fn none_is_missing(finder: Finder) {
   require finder.is_sound()
   claim every id: Size {
     if finder.is_complete() and finder.tags.has(id) { finder.seats.has(id) }
-  } by {
-    prove not finder.missing.has(id)
   }
 }
 
@@ -95,14 +93,7 @@ proof fn forms_pair_up(tag: Tag) {
   claim (other_form(tag) == 0) == (tag == 0)
 
   turned = (tag *% 0x9e37_79b1).rotate_left(16)
-  factors_cancel(turned)
   prove turned.rotate_left(16) == tag *% 0x9e37_79b1 by { turns_back(tag *% 0x9e37_79b1) }
-  factors_cancel(tag)
-}
-
-proof fn factors_cancel(word: u32) {
-  claim (word *% 0x0e8b_2f51) *% 0x9e37_79b1 == word
-  claim (word *% 0x9e37_79b1) *% 0x0e8b_2f51 == word
 }
 
 proof fn turns_back(word: u32) { claim word.rotate_left(16).rotate_left(16) == word by bits }
@@ -118,10 +109,8 @@ proof fn lowest_bit_goes(slots: u32) {
 proof fn wider_mask(tag: Tag, width: Int) {
   require 0 <= width <= 57
   claim Int(tag) & ((2 << width) - 1)
-      == (Int(tag) & ((1 << width) - 1))
-        + if tag & u32.wrap(1 << width) != 0 { 1 << width } else { 0 } by {
-    cases width
-  }
+    == (Int(tag) & ((1 << width) - 1))
+      + if tag & u32.wrap(1 << width) != 0 { 1 << width } else { 0 }
 }
 
 proof fn only_split_tags_move(tag: Tag, size: Size) {
@@ -131,9 +120,7 @@ proof fn only_split_tags_move(tag: Tag, size: Size) {
   claim home_of(tag, size + 1) == if moves { size } else { home_of(tag, size) }
 
   width = size.bit_width() - 1
-  prove 1 << width <= size < 2 << width
   prove split_bit(size) == 1 << width
   prove split_bit(size + 1) == if size + 1 == 2 << width { 2 << width } else { 1 << width }
   wider_mask(tag, width)
-  wider_mask(tag, width + 1)
 }

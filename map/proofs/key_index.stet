@@ -82,8 +82,6 @@ pub proof fn precedes_in_order(low: [u8], high: [u8], shared: Int) {
   require precedes(low, high, shared)
   claim 0 <= shared <= min(low.size, high.size) and low[..shared] == high[..shared]
   claim low <= high and (low == high) == (shared == high.size)
-
-  less_past(low, high, shared)
 }
 
 pub proof fn precedes_by_least(low: [u8], middle: [u8], high: [u8], below: Int, above: Int) {
@@ -95,9 +93,6 @@ pub proof fn one_precedes(one: [u8], other: [u8], shared: Int) {
   require 0 <= shared <= min(one.size, other.size) and one[..shared] == other[..shared]
   require shared == min(one.size, other.size) or one[shared] != other[shared]
   claim (one <= other) == precedes(one, other, shared)
-
-  less_past(one, other, shared)
-  less_past(other, one, shared)
 }
 
 pub proof fn indexed_precedes(low: [u8], high: [u8], shared: Int) {
@@ -113,9 +108,7 @@ pub proof fn indexed_keeps_order(low: [u8], high: [u8]) {
   if low <= high {
     shared = range_list(0, min(low.size, high.size)).find_where(i => low[i] != high[i])
       else min(low.size, high.size)
-    one_precedes(low, high, shared)
     indexed_precedes(low, high, shared)
-    precedes_in_order(indexed(low), indexed(high), min(shared, max_indexed))
   }
 }
 
@@ -132,16 +125,11 @@ proof fn slot_is_stored(index: KeyIndex, slot: Slot) {
   claim index.bytes[start..end] == key[shared..]
   claim slot == 0 or shared < key.size or shared == max_indexed
   claim shared == key.size or index.first_byte(slot) == key[shared]
-
-  prove index.stores(slot)
-  precedes_in_order(index.key_before(slot), key, shared)
 }
 
 pub proof fn shares_with_last(index: KeyIndex, slot: Slot) {
   require index.is_sound() and slot < index.count
   claim precedes(index.key_before(slot), index.keys[slot], index.shared(slot))
-
-  slot_is_stored(index, slot)
 }
 
 proof fn two_slots_ascend(index: KeyIndex, low: Slot, high: Slot) {
@@ -152,11 +140,7 @@ proof fn two_slots_ascend(index: KeyIndex, low: Slot, high: Slot) {
 
   if low < high {
     two_slots_ascend(index, low, high - 1)
-    slot_is_stored(index, high - 1)
-    if high < index.count {
-      slot_is_stored(index, high)
-      precedes_in_order(index.keys[high - 1], index.keys[high], index.shared(high))
-    }
+    if high < index.count { slot_is_stored(index, high) }
   }
 }
 
@@ -173,8 +157,6 @@ proof fn offsets_ascend(index: KeyIndex) {
 
   claim every high in 0..=index.count {
     every low in 0..=high { index.offset(low) <= index.offset(high) }
-  } by {
-    two_slots_ascend(index, low, high)
   }
 }
 
@@ -205,7 +187,6 @@ pub proof fn place_is_rank(index: KeyIndex, place: Place, key: [u8]) {
   claim place.is_match == (place.slot < index.count and index.keys[place.slot] == key)
 
   room_is_in_order(index, place, key)
-  precedes_in_order(index.key_before(place.slot), key, place.shared_before)
 }
 
 // Among keys that tie, it makes no difference where another is added.
@@ -220,19 +201,12 @@ pub proof fn ties_go_anywhere(index: KeyIndex, place: Place, key: [u8], at: Int)
   claim index.keys[..place.slot] + [key] + index.keys[place.slot..]
     == index.keys[..at] + [key] + index.keys[at..]
 
-  prove index.has_room_at(place, key)
-
   room_is_in_order(index, place, key)
-  prove every slot in min(at, place.slot)..max(at, place.slot) { index.keys[slot] == key }
 }
 
 pub proof fn later_key_is_past(index: KeyIndex, key: [u8], place: Place, later: [u8], shared: Int) {
   require index.is_past(key, place.slot, place.shared_before) and precedes(key, later, shared)
   claim index.is_past(later, place.slot, min(place.shared_before, shared))
-
-  precedes_by_least(index.key_before(place.slot), key, later, place.shared_before, shared)
-  precedes_in_order(key, later, shared)
-  unfold precedes(key, later, shared)
 }
 
 proof fn skipped_keys_are_less(index: KeyIndex, key: [u8], first: Slot, next: Slot, matched: Int) {
@@ -247,12 +221,6 @@ proof fn skipped_keys_are_less(index: KeyIndex, key: [u8], first: Slot, next: Sl
   if first < next {
     last = next - 1
     skipped_keys_are_less(index, key, first, last, matched)
-    slot_is_stored(index, last)
-    prove index.is_skipped(last, matched, key[matched])
-    unfold precedes(index.key_before(last), key, matched)
-    unfold precedes(index.key_before(last), index.keys[last], index.shared(last))
-    prove matched == index.keys[last].size or index.keys[last][matched] < key[matched]
-    prove index.keys[last][..matched] == key[..matched]
   }
 }
 
@@ -263,17 +231,6 @@ proof fn stops_at_greater(index: KeyIndex, key: [u8], slot: Slot, matched: Index
       and (index.shared(slot) < matched
         or (index.shared(slot) == matched and index.first_byte(slot) > key[matched])))
   claim index.is_place_of(Place { slot, shared_before: matched, shared_after: matched }, key)
-
-  if slot < index.count {
-    slot_is_stored(index, slot)
-    unfold precedes(index.key_before(slot), key, matched)
-    unfold precedes(index.key_before(slot), index.keys[slot], index.shared(slot))
-    shared = Int(index.shared(slot))
-    prove every i in 0..matched { key[i] == index.key_before(slot)[i] }
-    prove shared < index.key_before(slot).size or shared == matched
-    prove key[..shared] == index.keys[slot][..shared]
-    prove precedes(key, index.keys[slot], shared)
-  }
 }
 
 proof fn bits_of_stops(fewer: u64, as_many: u64, not_less: u64, count: Slot, slot: Slot) {
@@ -284,16 +241,6 @@ proof fn bits_of_stops(fewer: u64, as_many: u64, not_less: u64, count: Slot, slo
   } by bits
 }
 
-proof fn bit_of_match(as_many: u64, equal: u64, count: Slot, slot: Slot) {
-  claim (((as_many & equal & ((u64(1) << count) - 1)) >> slot) & 1 == 1)
-    == (slot < count and has_bit(as_many, slot) and has_bit(equal, slot)) by bits
-}
-
-proof fn first_clear_bit(mask: u32) {
-  spec first = (~mask).trailing_zeros()
-  claim first <= 32 and every k in 0..32 { k > first or has_bit(mask, k) == (k < first) } by bits
-}
-
 proof fn taken_over_fits(index: KeyIndex, place: Place, key: [u8]) {
   require index.is_sound() and index.has_room_at(place, key)
 
@@ -301,12 +248,6 @@ proof fn taken_over_fits(index: KeyIndex, place: Place, key: [u8]) {
   claim place.shared_before <= place.shared_after <= key.size
   claim index.shared(place.slot) + taken_over <= max_indexed
   claim index.offset(place.slot) + taken_over <= index.offset(min(place.slot + 1, index.count))
-
-  precedes_in_order(index.key_before(place.slot), key, place.shared_before)
-  if place.slot < index.count {
-    slot_is_stored(index, place.slot)
-    precedes_in_order(key, index.keys[place.slot], index.shared(place.slot) + taken_over)
-  }
 }
 
 // A key is still stored if its suffix and its row of the table have moved together.
@@ -328,10 +269,6 @@ proof fn move_keeps_key(before: KeyIndex, from: Slot, after: KeyIndex, to: Slot)
     or after.first_byte(to) == before.first_byte(from)
     or after.first_byte(to) == after.bytes[after.offset(to)]
   claim after.stores(to)
-
-  slot_is_stored(before, from)
-  prove after.bytes[after.offset(to)..after.offset(to + 1)]
-    == before.bytes[before.offset(from)..before.offset(from + 1)]
 }
 
 proof fn front_is_kept(before: KeyIndex, after: KeyIndex, count: Slot) {
@@ -346,10 +283,6 @@ proof fn front_is_kept(before: KeyIndex, after: KeyIndex, count: Slot) {
   claim every slot in 0..count { after.stores(slot) }
 
   offsets_ascend(before)
-  prove every slot in 0..count { after.stores(slot) } by {
-    prove after.offset(slot + 1) == before.offset(slot + 1) <= before.offset(count)
-    move_keeps_key(before, slot, after, slot)
-  }
 }
 
 proof fn insertion_is_sound(before: KeyIndex, after: KeyIndex, place: Place, key: [u8]) {
@@ -392,33 +325,17 @@ proof fn insertion_is_sound(before: KeyIndex, after: KeyIndex, place: Place, key
   claim after.is_sound()
 
   offsets_ascend(before)
-  taken_over_fits(before, place, key)
-  precedes_in_order(before.key_before(slot), key, place.shared_before)
   front_is_kept(before, after, slot)
   if slot < before.count {
-    next = before.keys[slot]
-    shared = before.shared(slot) + taken_over
     slot_is_stored(before, slot)
-    precedes_in_order(key, next, shared)
-    prove every i in Int(before.shared(slot))..next.size {
-      next[i] == before.bytes[before.offset(slot) + i - before.shared(slot)]
-    }
 
-    prove after.offset(slot + 2) == before.offset(slot + 1) + added
-    prove after.bytes[start + added..after.offset(slot + 2)] == next[shared..]
     prove after.stores(slot + 1)
-    prove after.bytes[before.offset(slot)..start + added] == key[place.shared_before..]
   }
 
-  prove after.bytes[before.offset(slot)..start + added] == key[place.shared_before..]
   prove after.stores(slot)
   prove every k in slot + 2..after.count { after.stores(k) } by {
-    prove start <= before.offset(k - 1) <= before.offset(k)
-      and after.offset(k + 1) == before.offset(k) + added
     move_keeps_key(before, k - 1, after, k)
   }
-
-  unfold after.spells_keys()
 }
 
 proof fn removal_is_sound(before: KeyIndex, after: KeyIndex, slot: Slot, start: Int) {
@@ -450,30 +367,14 @@ proof fn removal_is_sound(before: KeyIndex, after: KeyIndex, slot: Slot, start: 
   if slot < after.count {
     key = before.keys[slot]
     next = before.keys[slot + 1]
-    slot_is_stored(before, slot)
     slot_is_stored(before, slot + 1)
     precedes_in_order(key, next, next_shared)
     precedes_by_least(before.key_before(slot), key, next, before.shared(slot), next_shared)
-    prove every i in Int(before.shared(slot))..next_shared {
-      next[i] == key[i] == before.bytes[before.offset(slot) + i - before.shared(slot)]
-    }
-
-    prove every i in next_shared..next.size {
-      next[i] == before.bytes[before.offset(slot + 1) + i - next_shared]
-    }
-
-    prove after.offset(slot + 1) == before.offset(slot + 2) - removed
-    prove after.bytes[after.offset(slot)..after.offset(slot + 1)] == next[after.shared(slot)..]
-    prove after.stores(slot)
   }
 
   prove every k in slot + 1..after.count { after.stores(k) } by {
-    prove before.offset(slot + 1) <= before.offset(k + 1) <= before.offset(k + 2)
-      and after.offset(k + 1) == before.offset(k + 2) - removed
     move_keeps_key(before, k + 1, after, k)
   }
-
-  unfold after.spells_keys()
 }
 
 proof fn appending_is_sound(before: KeyIndex, other: KeyIndex, after: KeyIndex, first: Slot) {
@@ -496,18 +397,9 @@ proof fn appending_is_sound(before: KeyIndex, other: KeyIndex, after: KeyIndex, 
 
   claim after.is_sound()
 
-  offsets_ascend(before)
   offsets_ascend(other)
-  prove every k in before.count..=after.count {
-    after.offset(k) == other.offset(k + later) + moved_by
-  }
 
-  front_is_kept(before, after, before.count)
   prove every k in before.count..after.count { after.stores(k) } by {
-    prove other.offset(first) <= other.offset(k + later) <= other.offset(k + later + 1)
-      and after.offset(k + 1) == other.offset(k + later + 1) + moved_by
     move_keeps_key(other, k + later, after, k)
   }
-
-  unfold after.spells_keys()
 }

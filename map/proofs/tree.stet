@@ -184,8 +184,6 @@ proof fn sum_of_one_more(row: [Item], at: Int) {
   require 0 <= at < row.size
   claim sum_to(row, at + 1) == sum_to(row, at).plus(hash_of(row[at].entry))
   claim sum_to(row, at + 1).minus(sum_to(row, at)) == hash_of(row[at].entry)
-
-  unfold sum_to(row, at + 1)
 }
 
 proof fn sums_regroup(one: Hash, two: Hash, three: Hash) {
@@ -200,9 +198,6 @@ proof fn sum_of_part(whole: [Item], start: Int, part: [Item], end: Int) {
   if end > 0 {
     sum_of_part(whole, start, part, end - 1)
     prove start + end <= whole.size and start >= 0 and whole[start + end - 1] == part[end - 1]
-    sum_of_one_more(whole, start + end - 1)
-    sum_of_one_more(part, end - 1)
-    sums_regroup(sum_to(whole, start), sum_to(part, end - 1), hash_of(part[end - 1].entry))
   }
 }
 
@@ -216,13 +211,6 @@ proof fn keys_ascend(node: Node) {
   require node.has_outline()
   claim every j in 0..node.index.count {
     every i in 0..j { node.key_of(i) < node.key_of(j) }
-  } by {
-    if node.children is not none {
-      prove 0 <= node.start_of(i) < node.start_of(j) < node.start_of(node.index.count)
-      unfold is_rank(node.row, node.key_of(i), node.start_of(i))
-      unfold is_rank(node.row, node.key_of(j), node.start_of(j))
-      prove node.key_of(i) <= node.row[node.start_of(i)].entry.key < node.key_of(j)
-    }
   }
 }
 
@@ -234,15 +222,11 @@ proof fn index_finds_slot(node: Node, place: Place, key: [u8]) {
     or node.is_slot_of(key, place.slot, place.is_match)
 
   key_index.place_is_rank(node.index, place, indexed(key))
-  keys_ascend(node)
   prove every slot in 0..place.slot { node.key_of(slot) < key } by {
     key_index.indexed_keeps_order(key, node.key_of(slot))
   }
 
-  if place.slot < node.index.count {
-    key_index.indexed_keeps_order(node.key_of(place.slot), key)
-    prove (key.size >= max_indexed and place.is_match) or key <= node.key_of(place.slot)
-  }
+  if place.slot < node.index.count { key_index.indexed_keeps_order(node.key_of(place.slot), key) }
 }
 
 proof fn between_shares_start(low: [u8], middle: [u8], high: [u8], size: Int) {
@@ -255,21 +239,12 @@ proof fn between_shares_start(low: [u8], middle: [u8], high: [u8], size: Int) {
   if size > 0 {
     between_shares_start(low, middle, high, size - 1)
     less_past(low, middle, size - 1)
-    less_past(middle, low, size - 1)
-    less_past(high, middle, size - 1)
-    prove low[size - 1] == high[size - 1]
-    prove size <= middle.size and middle[size - 1] == low[size - 1]
   }
 }
 
 proof fn start_is_between(low: [u8], high: [u8], shared: Int) {
   require precedes(low, high, shared) and (shared < high.size or low != high)
   claim 0 <= shared < high.size and low < high[..shared + 1] <= high
-
-  key_index.precedes_in_order(low, high, shared)
-  unfold precedes(low, high, shared)
-  less_past(low, high[..shared + 1], shared)
-  less_past(high, high[..shared + 1], shared + 1)
 }
 
 proof fn child_is_sound(node: Node, slot: Int) {
@@ -284,10 +259,6 @@ proof fn child_is_sound(node: Node, slot: Int) {
 proof fn key_is_within_child(node: Node, slot: Int, key: [u8]) {
   require node.has_outline() and node.children is not none and node.routes_to(key, slot)
   claim is_within(node.row, key, node.start_of(slot), node.start_of(slot + 1))
-
-  prove is_rank(node.row, node.key_of(slot), node.start_of(slot))
-  prove slot + 1 == node.index.count
-    or is_rank(node.row, node.key_of(slot + 1), node.start_of(slot + 1))
 }
 
 proof fn root_is_inside(tree: Tree) {
@@ -303,9 +274,6 @@ proof fn node_is_usable(tree: Tree, node: Node, start: Int) {
   claim every key: List<u8> {
     if tree.leads_to(key, node, start) { node.reaches(key) }
   }
-
-  unfold tree.has_node(node, start)
-  part_is_inside(tree.root.row, start, node.row)
 }
 
 proof fn sum_before_slot(tree: Tree, node: Node, start: Int, slot: Int) {
@@ -313,8 +281,8 @@ proof fn sum_before_slot(tree: Tree, node: Node, start: Int, slot: Int) {
   claim sum_to(tree.root.row, start + node.start_of(slot))
     == sum_to(tree.root.row, start).plus(if slot == 0 { zero } else { node.sums[slot - 1] })
 
-  unfold tree.has_node(node, start)
   prove node.has_outline()
+
   sum_of_part(tree.root.row, start, node.row, node.start_of(slot))
 }
 
@@ -326,14 +294,6 @@ proof fn child_is_inside(tree: Tree, node: Node, start: Int, slot: Int) {
     and children.nodes[slot].level == node.level - 1
     and children.nodes[slot].row.size == node.start_of(slot + 1) - node.start_of(slot)
   claim 0 <= node.start_of(slot) < node.start_of(slot + 1) <= node.row.size
-
-  unfold tree.has_node(node, start)
-  child_is_sound(node, slot)
-  if node.children is some(children) {
-    part_is_inside(tree.root.row, start, node.row)
-    part_is_inside(node.row, node.start_of(slot), children.nodes[slot].row)
-    prove is_part(tree.root.row, start + node.start_of(slot), children.nodes[slot].row)
-  }
 }
 
 proof fn key_leads_to_child(tree: Tree, node: Node, start: Int, slot: Int, key: [u8]) {
@@ -344,11 +304,7 @@ proof fn key_leads_to_child(tree: Tree, node: Node, start: Int, slot: Int, key: 
     and tree.leads_to(key, children.nodes[slot], start + node.start_of(slot))
 
   unfold tree.has_node(node, start)
-  child_is_sound(node, slot)
   key_is_within_child(node, slot, key)
-  part_is_inside(tree.root.row, start, node.row)
-  prove every at in start..start + node.row.size { tree.root.row[at] == node.row[at - start] }
-  prove is_within(tree.root.row, key, start + node.start_of(slot), start + node.start_of(slot + 1))
 }
 
 proof fn leaf_gives_rank(tree: Tree, node: Node, start: Int, key: [u8], slot: Int, is_match: Bool) {
@@ -358,12 +314,9 @@ proof fn leaf_gives_rank(tree: Tree, node: Node, start: Int, key: [u8], slot: In
   claim is_match or every at in 0..tree.root.row.size { tree.root.row[at].entry.key != key }
 
   node_is_usable(tree, node, start)
-  keys_ascend(node)
   prove every at in start..start + node.row.size {
     tree.root.row[at].entry.key == node.key_of(at - start)
   }
-
-  prove is_within(tree.root.row, key, start, start + node.row.size)
 }
 
 pub proof fn row_is_ascending(tree: Tree) {
@@ -390,7 +343,6 @@ proof fn sum_between(row: [Item], entries: [Entry], start: Int, end: Int) {
   if start < end {
     sum_between(row, entries, start, end - 1)
     sum_of_one_more(row, end - 1)
-    prove entries[start..end][..end - 1 - start] == entries[start..end - 1]
     prove sum_of(entries[start..end])
       == sum_of(entries[start..end - 1]).plus(hash_of(entries[end - 1]))
     sums_regroup(sum_to(row, start), sum_of(entries[start..end - 1]), hash_of(entries[end - 1]))
@@ -406,10 +358,8 @@ proof fn levels_need_entries(node: Node, slots: Int) {
 
   if node.children is some(children) {
     slot = max(slots - 1, 0)
-    child_is_sound(node, slot)
     child = children.nodes[slot]
     levels_need_entries(child, child.index.count)
-    prove child.row.size >= min_items * min_items.power(child.level) == min_items.power(node.level)
     if slots > 0 { levels_need_entries(node, slots - 1) }
   }
 }
@@ -423,7 +373,6 @@ proof fn level_is_height(node: Node, levels: Int) {
     prove every slot in 0..children.nodes.size {
       has_at_most(children.nodes[slot], levels - 1)
     } by {
-      child_is_sound(node, slot)
       level_is_height(children.nodes[slot], levels - 1)
     }
   }

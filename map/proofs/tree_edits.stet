@@ -146,16 +146,11 @@ proof fn splice_moves_items(splice: Splice, key: [u8], before: [Item], after: [I
   claim every at in splice.at + splice.given.size..after.size {
     after[at] == before[at - splice.growth()] and key < after[at].entry.key
   }
-
-  unfold splice.gives(before, after)
-  unfold is_within(before, key, splice.at, splice.at + splice.taken.size)
 }
 
 proof fn splice_keeps_order(splice: Splice, key: [u8], before: [Item], after: [Item]) {
   require splice.turns(key, before, after) and ascends(before)
   claim ascends(after)
-
-  splice_moves_items(splice, key, before, after)
 }
 
 proof fn splice_keeps_sum(splice: Splice, key: [u8], before: [Item], after: [Item], end: Int) {
@@ -168,15 +163,9 @@ proof fn splice_keeps_sum(splice: Splice, key: [u8], before: [Item], after: [Ite
   decreases end
 
   splice_moves_items(splice, key, before, after)
-  if end > 0 {
-    splice_keeps_sum(splice, key, before, after, end - 1)
-    sum_of_one_more(before, end - 1)
-    if end <= splice.at { sum_of_one_more(after, end - 1) }
-  }
+  if end > 0 { splice_keeps_sum(splice, key, before, after, end - 1) }
 
   if end == splice.at + splice.taken.size {
-    prove sum_to(after, splice.at) == sum_to(before, splice.at)
-    if splice.given.size > 0 { sum_of_one_more(after, splice.at) }
     sums_trade(sum_to(before, splice.at), hash_of_any(splice.taken), hash_of_any(splice.given))
   }
 
@@ -194,22 +183,6 @@ proof fn sums_commute(one: Hash, two: Hash, three: Hash) {
   claim one.plus(two).plus(three) == one.plus(three).plus(two)
 }
 
-proof fn splice_keeps_rank(
-  splice: Splice,
-  key: [u8],
-  before: [Item],
-  after: [Item],
-  cut: [u8],
-  position: Int,
-) {
-  require splice.turns(key, before, after) and is_rank(before, cut, position)
-  require if cut <= key { position <= splice.at } else { position >= splice.at + splice.taken.size }
-  claim is_rank(after, cut, if cut <= key { position } else { position + splice.growth() })
-
-  splice_moves_items(splice, key, before, after)
-  unfold is_rank(before, cut, position)
-}
-
 proof fn splice_keeps_part(
   splice: Splice,
   key: [u8],
@@ -221,9 +194,6 @@ proof fn splice_keeps_part(
   require splice.turns(key, before, after) and is_part(before, start, part)
   claim if start + part.size <= splice.at { is_part(after, start, part) }
   claim if start >= splice.at + splice.taken.size { is_part(after, start + splice.growth(), part) }
-
-  splice_moves_items(splice, key, before, after)
-  part_is_inside(before, start, part)
 }
 
 // A change to the part of a row that has its key is a change to the whole row.
@@ -240,12 +210,6 @@ proof fn splice_reaches_whole(
 
   spec changed = splice.moved(start).applied_to(whole)
   claim splice.moved(start).turns(key, whole, changed) and is_part(changed, start, after)
-
-  splice_moves_items(splice, key, before, after)
-  part_is_inside(whole, start, before)
-  prove every at in start..start + before.size { whole[at] == before[at - start] }
-  prove is_within(whole, key, start + splice.at, start + splice.at + splice.taken.size)
-  prove changed[start..start + after.size] == after
 }
 
 proof fn store_follows_splice(
@@ -272,8 +236,6 @@ proof fn store_has_no_others(
 ) {
   require splice.turns(key, before, after) and splice.moves(was, now) and has_no_others(was, before)
   claim has_no_others(now, after)
-
-  splice_moves_items(splice, key, before, after)
 }
 
 proof fn splice_changes_one_key(
@@ -294,15 +256,8 @@ proof fn splice_changes_one_key(
   claim agree_but_for(before.row(), after.row(), key)
 
   splice_moves_items(splice, key, before.root.row, after.root.row)
-  prove splice.taken.size == 0 or before.row()[splice.at] == splice.taken[0].entry
-  prove splice.given.size == 0 or after.row()[splice.at] == splice.given[0].entry
-  prove every at in 0..splice.at { after.row()[at] == before.row()[at] }
   prove every at in splice.at + splice.taken.size..before.row().size {
     after.row()[at + splice.growth()] == before.row()[at]
-  }
-
-  prove every at in splice.at + splice.given.size..after.row().size {
-    after.row()[at] == before.row()[at - splice.growth()]
   }
 }
 
@@ -310,11 +265,7 @@ proof fn last_child_is_route(node: Node, key: [u8], shared: Int) {
   require node.has_outline() and node.children is not none and is_past_end(node.row, key, shared)
   claim node.routes_to(key, node.index.count - 1)
 
-  last = node.index.count - 1
   key_index.precedes_in_order(node.row[node.row.size - 1].entry.key, key, shared)
-  prove node.start_of(last) < node.row.size
-    and is_rank(node.row, node.key_of(last), node.start_of(last))
-  prove node.key_of(last) <= node.row[node.row.size - 1].entry.key
 }
 
 proof fn child_can_take(node: Node, slot: Int, change: Change, store: Store) {
@@ -333,11 +284,9 @@ proof fn child_can_take(node: Node, slot: Int, change: Change, store: Store) {
 
   child_is_sound(node, slot)
   if node.children is some(children) {
-    part_is_inside(node.row, node.start_of(slot), children.nodes[slot].row)
     if change.past_end is some(shared) {
       last_child_is_route(node, change.key, shared)
       keys_ascend(node)
-      prove slot == node.index.count - 1
     }
   }
 }
@@ -389,18 +338,8 @@ proof fn change_is_absorbed(
       now.nodes[slot].row,
     )
     whole_has_entries(now.nodes[slot])
-    prove before.has_outline()
     prove every k in 0..=size {
       after.start_of(k) == before.start_of(k) + if k <= slot { 0 } else { inner.growth() }
-    }
-
-    prove every k in 0..=size {
-      0 <= before.start_of(k) <= before.row.size
-        and if k <= slot {
-          before.start_of(k) <= outer.at
-        } else {
-          before.start_of(k) >= outer.at + outer.taken.size
-        }
     }
 
     prove every k in 0..size {
@@ -411,15 +350,10 @@ proof fn change_is_absorbed(
       splice_keeps_sum(outer, key, before.row, after.row, before.start_of(k + 1))
     }
 
-    prove every k in 0..size { is_rank(after.row, after.key_of(k), after.start_of(k)) } by {
-      splice_keeps_rank(outer, key, before.row, after.row, before.key_of(k), before.start_of(k))
-    }
+    prove every k in 0..size { is_rank(after.row, after.key_of(k), after.start_of(k)) }
 
-    prove after.has_right_cuts()
-    splice_keeps_order(outer, key, before.row, after.row)
     prove after.has_outline()
     prove every k in 0..size { is_sound(now.nodes[k]) and after.may_have(k, now.nodes[k]) } by {
-      child_is_sound(before, k)
       splice_keeps_part(outer, key, before.row, after.row, before.start_of(k), was.nodes[k].row)
     }
   }
@@ -432,9 +366,7 @@ proof fn end_is_place(node: Node, key: [u8], shared: Int, place: Place) {
   claim node.is_slot_of(key, place.slot, false) and node.index.has_room_at(place, indexed(key))
 
   last = node.key_of(node.index.count - 1)
-  keys_ascend(node)
   key_index.precedes_in_order(last, key, shared)
-  key_index.indexed_precedes(last, key, shared)
 }
 
 proof fn index_has_room(node: Node, place: Place, key: [u8], slot: Int) {
@@ -451,7 +383,6 @@ proof fn index_has_room(node: Node, place: Place, key: [u8], slot: Int) {
     (if k < slot { keys[k] <= indexed(key) } else { indexed(key) <= keys[k] })
       and (key.size >= max_indexed or keys[k] != indexed(key))
   } by {
-    prove node.key_of(k) != key
     key_index.indexed_keeps_order(node.key_of(k), key)
     key_index.indexed_keeps_order(key, node.key_of(k))
   }
@@ -471,10 +402,6 @@ spec fn Splice.suits_leaf(self, leaf: Node, key: [u8], is_match: Bool) -> Bool {
 proof fn slot_starts_splice(leaf: Node, splice: Splice, key: [u8], is_match: Bool) {
   require splice.suits_leaf(leaf, key, is_match)
   claim splice.turns(key, leaf.row, splice.applied_to(leaf.row))
-
-  keys_ascend(leaf)
-  prove every at in 0..leaf.row.size { leaf.row[at].entry.key == leaf.key_of(at) }
-  prove is_within(leaf.row, key, splice.at, splice.at + splice.taken.size)
 }
 
 proof fn leaf_follows_splice(before: Node, after: Node, splice: Splice, key: [u8], is_match: Bool) {
@@ -505,8 +432,6 @@ proof fn leaf_follows_splice(before: Node, after: Node, splice: Splice, key: [u8
 
   claim is_sound(after) and splice.turns(key, before.row, after.row)
 
-  slot_starts_splice(before, splice, key, is_match)
-  splice_moves_items(splice, key, before.row, after.row)
   splice_keeps_order(splice, key, before.row, after.row)
   prove every k in 0..size { after.sums[k] == sum_to(after.row, k + 1) } by {
     splice_keeps_sum(
@@ -517,7 +442,4 @@ proof fn leaf_follows_splice(before: Node, after: Node, splice: Splice, key: [u8
       if k < splice.at { k + 1 } else { k + 1 - splice.growth() },
     )
   }
-
-  prove after.has_right_index()
-  prove after.has_outline()
 }

@@ -73,12 +73,8 @@ proof fn index_gives_cut(leaf: Node, slot: Slot) {
 
   low = leaf.key_of(slot - 1)
   high = leaf.key_of(slot)
-  keys_ascend(leaf)
   key_index.shares_with_last(leaf.index, slot)
-  unfold precedes(indexed(low), indexed(high), shared)
-  prove precedes(low, high, shared)
   start_is_between(low, high, shared)
-  prove indexed(high)[..shared + 1] == high[..shared + 1]
 }
 
 proof fn way_goes_on(tree: Tree, key: [u8], node: Node, before: Total, slot: Int, child: Node) {
@@ -108,8 +104,4 @@ pub proof fn rank_divides_row(tree: Tree, key: [u8], position: Int) {
 pub proof fn ranks_ascend(tree: Tree, low: [u8], first: Int, high: [u8], last: Int) {
   require tree.is_rank(low, first) and tree.is_rank(high, last) and low <= high
   claim first <= last
-
-  rank_divides_row(tree, low, first)
-  rank_divides_row(tree, high, last)
-  if last < first { prove high <= tree.row()[last].key < low }
 }

@@ -116,17 +116,11 @@ spec fn is_piece_of(piece: Node, node: Node, first: Int) -> Bool {
 proof fn whole_has_entries(node: Node) {
   require is_whole(node)
   claim node.has_outline() and node.row.size > 0 and node.key_of(0) <= node.row[0].entry.key
-
-  prove node.has_outline()
-  prove node.children is none
-    or (node.start_of(0) < node.start_of(node.index.count) and is_rank(node.row, node.key_of(0), 0))
 }
 
 proof fn whole_row_is_part(node: Node) {
   require is_whole(node)
   claim node.row.size > 0 and is_part(node.row, 0, node.row) and is_rank(node.row, [], 0)
-
-  whole_has_entries(node)
 }
 
 proof fn only_child_is_root(node: Node) {
@@ -138,35 +132,6 @@ proof fn only_child_is_root(node: Node) {
     and children.nodes.size == 1
     and is_root(children.nodes[0])
     and children.nodes[0].row == node.row
-
-  child_is_sound(node, 0)
-  if node.children is some(children) { part_is_inside(node.row, 0, children.nodes[0].row) }
-}
-
-proof fn outline_ignores_children(before: Node, after: Node, slot: Int) {
-  require after.differs_in_child(before, slot)
-  require before.is_sound_but(slot)
-    or (is_sound(before) and before.has_fit_children_but(slot, slot))
-  claim after.is_sound_but(slot) and after.has_same_place_as(before)
-  claim after.start_of(slot) == before.start_of(slot) and after.key_of(slot) == before.key_of(slot)
-  claim after.start_of(slot + 1) == before.start_of(slot + 1) <= before.row.size <= 1 << 56
-
-  prove before.has_outline()
-  prove every k in 0..=before.index.count {
-    after.start_of(k) == before.start_of(k) and after.key_of(k) == before.key_of(k)
-  }
-
-  prove after.has_outline()
-}
-
-proof fn last_child_is_in_place(node: Node, slot: Int) {
-  require node.is_sound_but(slot) and node.is_filled_by(slot, [])
-  require node.children is some(children)
-    and is_whole(children.nodes[slot])
-    and is_fit(children.nodes[slot])
-  claim is_sound(node) and node.has_fit_children()
-
-  if node.children is some(children) { prove node.may_have(slot, children.nodes[slot]) }
 }
 
 proof fn parts_join(whole: [Item], start: Int, left: [Item], right: [Item]) {
@@ -178,10 +143,6 @@ proof fn last_key_is_less(node: Node, slot: Int) {
   require node.has_outline() and 0 < slot < node.index.count
   claim 0 < node.start_of(slot) < node.row.size
     and node.row[node.start_of(slot) - 1].entry.key < node.key_of(slot)
-
-  prove node.children is none
-    or (node.start_of(0) < node.start_of(slot) < node.start_of(node.index.count)
-      and is_rank(node.row, node.key_of(slot), node.start_of(slot)))
 }
 
 // It's the same as another, but with one more slot, just after `slot`.
@@ -228,46 +189,15 @@ proof fn child_is_given_up(before: Node, after: Node, slot: Int, right: Node) {
       after.key_of(k) == before.key_of(if k <= slot { k } else { k + 1 })
     }
 
-    prove after.has_right_sums()
     prove after.has_right_cuts()
     prove after.has_right_index()
-    prove after.has_outline()
     prove every k in 0..size {
       k == slot or (is_sound(now.nodes[k]) and after.may_have(k, now.nodes[k]))
-    } by {
-      child_is_sound(before, if k <= slot { k } else { k + 1 })
     }
-
-    prove after.is_sound_but(slot)
 
     child_is_sound(before, slot)
     child_is_sound(before, slot + 1)
     parts_join(before.row, before.start_of(slot), left.row, right.row)
-    prove after.is_filled_by(slot, right.row)
-    part_is_inside(before.row, before.start_of(slot), left.row)
-    part_is_inside(before.row, before.start_of(slot + 1), right.row)
-    last_key_is_less(before, slot + 1)
-    prove is_rank(before.row, before.key_of(slot + 1), before.start_of(slot + 1))
-    prove left.has_outline() and right.has_outline()
-    prove before.key_of(slot + 1) <= right.key_of(0)
-    prove are_neighbors(left, right)
-  }
-}
-
-proof fn halves_are_parts(node: Node, slot: Int, next: Node, store: Store) {
-  require node.is_ready_for(slot, next) and has_all(store, node.row)
-  claim next.has_outline() and has_all(store, next.row) and next.key_of(0) <= next.row[0].entry.key
-  claim node.children is some(children)
-    and children.nodes[slot].has_outline()
-    and has_all(store, children.nodes[slot].row)
-
-  whole_has_entries(next)
-  if node.children is some(children) {
-    left = children.nodes[slot]
-    whole_has_entries(left)
-    parts_join(node.row, node.start_of(slot), left.row, next.row)
-    part_is_inside(node.row, node.start_of(slot), left.row)
-    part_is_inside(node.row, node.start_of(slot) + left.row.size, next.row)
   }
 }
 
@@ -281,19 +211,10 @@ proof fn cut_falls_between(node: Node, slot: Int, next: Node, cut: [u8]) {
   if node.children is some(children) {
     left = children.nodes[slot]
     middle = node.start_of(slot) + left.row.size
-    parts_join(node.row, node.start_of(slot), left.row, next.row)
-    part_is_inside(node.row, node.start_of(slot), left.row)
-    part_is_inside(node.row, middle, next.row)
     prove node.row[middle - 1].entry.key < cut <= node.row[middle].entry.key
     prove is_rank(node.row, cut, middle) by { unfold ascends(node.row) }
     keys_ascend(node)
-    prove node.key_of(slot) < cut by {
-      unfold is_rank(node.row, node.key_of(slot), node.start_of(slot))
-    }
-
-    prove if slot + 1 < node.index.count { cut < node.key_of(slot + 1) } by {
-      unfold is_rank(node.row, node.key_of(slot + 1), node.start_of(slot + 1))
-    }
+    prove node.key_of(slot) < cut
   }
 }
 
@@ -331,14 +252,9 @@ proof fn child_is_adopted(before: Node, after: Node, slot: Int, next: Node, cut:
           and identical(now.nodes[k], was.nodes[if k <= slot { k } else { k - 1 }]))
     }
 
-    prove every k in 0..size {
-      k == slot or after.sums[k] == before.sums[if k < slot { k } else { k - 1 }]
-    }
-
     prove after.has_right_sums()
     prove after.has_right_cuts()
     prove after.has_right_index()
-    prove after.has_outline()
     prove every k in 0..size {
       is_sound(now.nodes[k]) and after.may_have(k, now.nodes[k]) and is_fit(now.nodes[k])
     }
@@ -353,14 +269,6 @@ proof fn piece_lines_up(piece: Node, node: Node, first: Int) {
   }
 
   claim every k in 0..piece.index.count { piece.key_of(k) == node.key_of(first + k) }
-}
-
-proof fn part_of_part(whole: [Item], start: Int, part: [Item], offset: Int, inner: [Item]) {
-  require is_part(whole, start, part) and 0 <= offset <= part.size - inner.size
-  claim is_part(part, offset, inner) == is_part(whole, start + offset, inner)
-
-  part_is_inside(whole, start, part)
-  prove part[offset..offset + inner.size] == whole[start + offset..start + offset + inner.size]
 }
 
 proof fn sums_cancel(front: Hash, one: Hash, other: Hash) {
@@ -379,19 +287,14 @@ proof fn piece_is_whole(piece: Node, node: Node, first: Int) {
   prove node.has_outline()
   piece_lines_up(piece, node, first)
   part_is_inside(node.row, start, piece.row)
-  prove every k in 0..=size { 0 <= piece.start_of(k) <= piece.row.size }
-  prove ascends(piece.row)
   prove every k in 0..size { piece.sums[k] == sum_to(piece.row, piece.start_of(k + 1)) } by {
     sum_of_part(node.row, start, piece.row, piece.start_of(k + 1))
     sums_cancel(sum_to(node.row, start), sum_to(piece.row, piece.start_of(k + 1)), piece.sums[k])
-    prove node.sums[first + k] == sum_to(node.row, node.start_of(first + k + 1))
   }
 
   prove piece.has_right_index()
   if piece.children is some(children) {
-    prove every k in 0..size { is_rank(piece.row, piece.key_of(k), piece.start_of(k)) } by {
-      prove is_rank(node.row, node.key_of(first + k), node.start_of(first + k))
-    }
+    prove every k in 0..size { is_rank(piece.row, piece.key_of(k), piece.start_of(k)) }
 
     prove piece.has_right_cuts()
     prove every k in 0..size {
@@ -400,12 +303,8 @@ proof fn piece_is_whole(piece: Node, node: Node, first: Int) {
         and is_fit(children.nodes[k])
     } by {
       child_is_sound(node, first + k)
-      prove piece.start_of(k + 1) + start == node.start_of(first + k + 1)
-      part_of_part(node.row, start, piece.row, piece.start_of(k), children.nodes[k].row)
     }
   }
-
-  prove piece.has_outline()
 }
 
 proof fn neighbors_ascend(left: Node, right: Node) {
@@ -419,15 +318,7 @@ proof fn neighbors_ascend(left: Node, right: Node) {
 
   whole_has_entries(left)
   whole_has_entries(right)
-  unfold ascends(left.row)
-  unfold ascends(right.row)
-  prove every at in 0..left.row.size { left.row[at].entry.key < right.key_of(0) }
-  prove every at in 0..right.row.size { right.key_of(0) <= right.row[at].entry.key }
-  prove every k in 0..left.index.count { left.key_of(k) < right.key_of(0) } by {
-    prove left.children is none
-      or (left.start_of(k) < left.row.size and is_rank(left.row, left.key_of(k), left.start_of(k)))
-    prove left.key_of(k) <= left.row[left.row.size - 1].entry.key
-  }
+  prove every k in 0..left.index.count { left.key_of(k) < right.key_of(0) }
 
   prove every k in 0..left.index.count {
     left.index.keys[k] <= right.index.keys[0]
@@ -465,18 +356,12 @@ proof fn piece_fills_slots(piece: Node, node: Node, first: Int) {
   start = node.start_of(first)
   prove piece.has_outline()
   piece_lines_up(piece, node, first)
-  prove every k in first..=end {
-    node.start_of(k) == start + piece.start_of(k - first)
-      and 0 <= piece.start_of(k - first) <= piece.row.size
-  }
 
   prove every k in first..end {
     node.sums[k] == sum_to(node.row, node.start_of(k + 1))
       and node.index.keys[k] == indexed(node.key_of(k))
   } by {
     sum_of_part(node.row, start, piece.row, piece.start_of(k - first + 1))
-    prove piece.sums[k - first] == sum_to(piece.row, piece.start_of(k - first + 1))
-      and piece.key_of(k - first) == node.key_of(k)
   }
 
   if node.children is some(children) {
@@ -486,13 +371,6 @@ proof fn piece_fills_slots(piece: Node, node: Node, first: Int) {
         and is_fit(children.nodes[k])
     } by {
       child_is_sound(piece, k - first)
-      prove piece.key_of(k - first) == node.key_of(k)
-        and is_child(piece, k - first, children.nodes[k])
-      part_of_part(node.row, start, piece.row, piece.start_of(k - first), children.nodes[k].row)
-    }
-  } else {
-    prove every k in first..end {
-      node.ids[k] == piece.ids[k - first] and node.row[k] == piece.row[k - first]
     }
   }
 }
@@ -510,9 +388,7 @@ proof fn joined_is_whole(left: Node, right: Node, joined: Node) {
   claim is_whole(joined) and joined.starts_like(left)
 
   neighbors_ascend(left, right)
-  keys_ascend(right)
   piece_lines_up(left, joined, 0)
-  piece_lines_up(right, joined, middle)
   piece_fills_slots(left, joined, 0)
   piece_fills_slots(right, joined, middle)
   if joined.children is not none {
@@ -528,9 +404,5 @@ proof fn joined_is_whole(left: Node, right: Node, joined: Node) {
       prove joined.key_of(k) == right.key_of(k - middle) >= right.key_of(0)
       prove joined.start_of(k) == left.row.size + right.start_of(k - middle)
     }
-
-    prove joined.has_right_cuts()
   }
-
-  prove joined.has_outline()
 }
