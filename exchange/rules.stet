@@ -19,12 +19,16 @@ import ./wire {
 part proofs/rules
 
 // A description that the other side has sent, as it was sent, which has been found to make sense.
-pub data Told { range: KeyRange, record: List<u8>, said: ProofOnly<Said> }
+// That's a claim of the type, since a program that adds this package can't prove a `proved require`
+// inside the closure of a `map`.
+pub type Told { range: KeyRange, record: List<u8>, said: ProofOnly<Said> }
+  claim spells(@record, @said) and is_description(bounds_of(@range), @said)
 
-pub spec fn Told.is_sound(self) -> Bool {
-  opaque
+pub inline fn Told.new(take range: KeyRange, record: [u8], said: ProofOnly<Said>) -> Told {
+  proved require spells(record, said) and is_description(bounds_of(range), said)
+  claim result.queries() == raised(bounds_of(old range), said)
 
-  spells(@record, @said) and is_description(bounds_of(@range), @said)
+  Told { range, record, said }
 }
 
 pub spec fn Told.queries(self) -> [Query] { raised(bounds_of(@range), @said) }
@@ -76,7 +80,6 @@ pub fn describe_all(tree: Tree) -> Asked {
 }
 
 pub fn reply_to(told: Told, tree: Tree) -> Reply {
-  proved require told.is_sound()
   claim result.is_sound()
     and queries_of(result.notes) == told.queries()
     and result.is_true_of(tree.row())

@@ -121,8 +121,7 @@ inline fn Side.take_answer(edit self, take answer: Heard, record: [u8]) fails Re
     match take answer {
       :findings(theirs) => @found.append(theirs.mirrored())
       else => {
-        told = Told { range: question.range.owned(), record, said: proof_only(note.said) }
-        @told.push_back(told)
+        @told.push_back(Told.new(question.range.owned(), record, proof_only(note.said)))
       }
     }
   }
@@ -188,7 +187,6 @@ fn Side.work_out_replies(edit self, tree: Tree) {
 }
 
 inline fn replies_to(batch: [Told], tree: Tree) -> List<Reply> {
-  proved require every told in batch { told.is_sound() }
   claim are_replies_to(result, batch) and every reply in result { reply.is_true_of(tree.row()) }
 
   if batch.size < min_parallel {

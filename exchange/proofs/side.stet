@@ -5,7 +5,6 @@ part of side
 // No question, answer, byte or key is lost, repeated or moved on its way through the queues.
 pub spec fn Side.is_sound(self) -> Bool {
   are_sound(@open.items())
-    and (every told in @told.items() { told.is_sound() })
     and (every reply in @replies.items() { reply.is_sound() })
     and @asked() == queries_of(@heard) + @open_queries()
     and @posed() == queries_of(@said) + @owed_queries()
@@ -239,7 +238,6 @@ proof fn answer_is_taken(before: Side, after: Side, note: Note) {
   } else {
     after.told.items().last() is some(told)
       and identical(after.told.items(), before.told.items() + [told])
-      and told.is_sound()
       and told.queries() == raised(note.query.range, note.said)
   }
 
