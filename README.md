@@ -5,7 +5,9 @@ messages. Finding one among a million takes 6 messages and 2.8 KB. You carry the
 what to do about the keys. The package does no input or output.
 
 Add it to a program with `stet add DIR local/rangemap`, where DIR is this folder. demo/main.stet is a
-whole program to start from: `stet build demo/main.stet -o tmp/demo && tmp/demo`.
+whole program to start from: `stet build demo/main.stet -o tmp/demo && tmp/demo`. The first
+time on a machine, adding it and releasing your program take about a minute, since they check some of its
+proofs.
 
 ## The map
 Keys and values are bytes of any length, and text can be passed for either. Keys are in byte order,
@@ -134,8 +136,8 @@ them in turn does, which is only tested. All the proofs assume that memory doesn
 - The number of messages, and that their bytes are the format of exchange/answer.stet.
 - That the package gives the same answers and sends the same bytes as plain/, a slow version with proofs
   of its own, which callers don't get (tests/same_as_plain.tests).
-- That it works once it's added to a program (test/added.sh), and with a million entries
-  (test/large.stet).
+- That it works with a million entries (test/large.stet), and once it's added to a program (test/added.sh).
+  slow/released.sh releases such programs. The gate doesn't run it, so run it after changing a proof.
 
 ## What's checked at run time
 A limit under 9 panics, and so does a position for `entry_at` that's outside the map. `put` and `remove`

@@ -3,15 +3,18 @@
 # show then, such as an import from the root, which becomes the root of that program.
 set -eu
 
-package=$PWD
-program=$(mktemp -d)
-trap 'rm -rf "$program"' EXIT
+work=$(mktemp -d)
+trap 'rm -rf "$work"' EXIT
 
-cd "$program"
-mkdir src
-cp "$package/package.stet" .
-sed 's|^import rangemap|import local/rangemap|' "$package/demo/main.stet" > src/main.stet
-stet add "$package" local/rangemap
+# With its `must` line, adding the package takes a minute of proofs. slow/released.sh keeps the line.
+mkdir "$work/package" "$work/program" "$work/program/src"
+cp -R ./*.stet exchange map plain tests "$work/package"
+sed '/^must /d' rangemap.stet > "$work/package/rangemap.stet"
+cp package.stet "$work/program"
+sed 's|^import rangemap|import local/rangemap|' demo/main.stet > "$work/program/src/main.stet"
+
+cd "$work/program"
+stet add ../package local/rangemap
 stet run src/main.stet > printed.txt
 
 tail -n 4 printed.txt > found.txt
