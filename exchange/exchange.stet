@@ -65,6 +65,10 @@ pub fn Exchange.receive(edit self, map: RangeMap, message: [u8]) -> List<u8>? fa
   // Only an invalid message does any harm, and it never leaves a partial result.
   claim if fails :invalid { @differences() is none } else if fails { identical(self, old self) }
 
+  // Once it has taken a message without replying, it never asks for anything to be sent again.
+  claim if fails :invalid or (succeeds and result is none) { @has_ended() }
+  claim if (old self).has_ended() { fails :ended }
+
   // No message makes it panic or hang, though a reply of 2^56 bytes would panic.
   claim terminates
   claim never panics except [findings_size]
@@ -184,6 +188,8 @@ internal spec fn Exchange.has_joined(self) -> Bool {
 spec fn Exchange.is_new(self) -> Bool {
   @stage == :running and @side.heard.size == 0 and identical(@inbox, Inbox.new())
 }
+
+spec fn Exchange.has_ended(self) -> Bool { @stage != :running and @link.has_received_latest() }
 
 // The message is the next, and what it carries is the start of what's coming.
 internal spec fn Exchange.expects(self, message: [u8]) -> Bool {

@@ -36,6 +36,9 @@ pub spec fn Link.is_after(self, message: [u8]) -> Bool { checksum_in(message) ==
 
 pub spec fn Link.is_new(self) -> Bool { @latest == format_version }
 
+// The latest message was the other side's.
+pub spec fn Link.has_received_latest(self) -> Bool { @last_received == @latest }
+
 pub spec fn is_first(message: [u8]) -> Bool {
   checksum_in(message) == checksum(format_version, piece_of(message))
 }
@@ -64,7 +67,7 @@ pub fn Link.receive(edit self, message: [u8]) -> [u8]? {
   from message
   claim (result is not none) == (old self).is_next(message)
   claim if result is some(piece) {
-    piece == piece_of(message) and @is_after(message)
+    piece == piece_of(message) and @is_after(message) and @has_received_latest()
   } else {
     identical(self, old self)
   }
