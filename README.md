@@ -70,7 +70,7 @@ test "two devices find their differences" {
 - **An unreliable carrier.** `receive` fails with `:damaged` or `:repeated` and changes nothing, so you
   can carry on. Send your last message again if you get a repeat, or no reply.
 - **A faulty peer.** A message that breaks the protocol fails with `:invalid`, and the exchange has no
-  result. Once it has finished or failed like that, new messages fail with `:ended`.
+  result. Once it has failed like that, or `receive` has returned none, every message fails with `:ended`.
 - **Trust.** Messages aren't encrypted or signed. A peer learns keys and can test guesses at values, and
   it can lie about its own map, or claim one without end. So limit the total that you accept from a
   stranger. Fingerprints are made from sums of SHA-256 hashes: a chance collision has odds of about

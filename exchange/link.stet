@@ -80,8 +80,9 @@ pub fn Link.receive(edit self, message: [u8]) -> [u8]? {
   piece
 }
 
+// Returns whether it's the message that this side's latest one replied to.
 pub fn Link.is_repeat(self, message: [u8]) -> Bool {
-  @last_received is some(last) and checksum_in(message) == last
+  @last_received is some(last) and last != @latest and checksum_in(message) == last
 }
 
 fn checksum_in(message: [u8]) -> u64? { message.le64(message.size - checksum_size) }

@@ -48,6 +48,8 @@ test "a message is only accepted in its turn" {
   expect sender.receive(message) is none
   expect not receiver.is_repeat(message)
   _ = receiver.receive(message)
+  expect not receiver.is_repeat(message) and receiver.receive(message) is none
+  _ = message_with(edit receiver, "reply")
   expect receiver.is_repeat(message)
   expect receiver.receive(message) is none
 }

@@ -1,7 +1,7 @@
 // Why a message was refused.
 
 pub type Refusal =
-  | repeated  // It's the last one that was accepted, again. Nothing has changed.
+  | repeated  // It's the one that this side last replied to, again. Nothing has changed.
   | damaged   // It was altered on the way, or it isn't the next one. Nothing has changed.
   | invalid   // It arrived intact, but breaks the protocol. The exchange can't go on.
   | ended     // The exchange had already finished, or met an invalid message.

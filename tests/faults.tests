@@ -22,9 +22,13 @@ test "repeated, stale, echoed and damaged messages don't disturb an exchange" (s
       expect sides[turn].receive(maps[turn], sent[rng.below(sent.size - 1)]) fails _
     }
 
-    reply = sides[turn].receive(maps[turn], message)
+    sent.push(sides[turn].receive(maps[turn], message) else break)
     expect sides[turn].receive(maps[turn], message) fails :repeated
-    sent.push(reply else break)
+  }
+
+  receiver = sent.size % 2
+  for message in sent {
+    expect sides[receiver].receive(maps[receiver], message) fails :ended
   }
 
   expect sides[0].differences() == plain_differences(first, second)

@@ -59,17 +59,19 @@ pub fn Link.receive(edit self, message: [u8]) -> List<List<u8>> fails Refusal {
   piece = message[..message.size - checksum_size]
   if sent != checksum(@latest, piece) { fail :damaged }
 
+  @latest = sent
+  @last_received = sent
+
   // An empty message asks for more. If there's no more, two sides could trade those forever.
   if piece.is_empty() and @unsent.is_empty() { fail :invalid }
 
-  @latest = sent
-  @last_received = sent
   @partial.extend(piece)
   take_records(edit @partial)
 }
 
+// Returns whether it's the message that this side's latest one replied to.
 pub fn Link.is_repeat(self, message: [u8]) -> Bool {
-  @last_received is some(last) and checksum_in(message) == last
+  @last_received is some(last) and last != @latest and checksum_in(message) == last
 }
 
 // Removes the whole records from the start of a stream.

@@ -36,6 +36,8 @@ test "a message is only accepted in its turn" {
   expect sender.receive(message) fails :damaged
   expect not receiver.is_repeat(message)
   _ = receiver.receive(message)
+  expect not receiver.is_repeat(message)
+  _ = receiver.send()
   expect receiver.is_repeat(message)
   expect receiver.receive(message) fails :damaged
 }
