@@ -112,3 +112,17 @@ test "a side that had the last message never asks its caller to send again" {
   expect joiner.receive(map, opening) fails :repeated
   expect starter.receive(map, last) fails :ended
 }
+
+type Faults = List<Fate> where it.size <= 40
+
+test "an exchange finishes and falls silent, whatever a carrier does to some messages" (
+  changes: u8,
+  start: u8,
+  faults: Faults,
+) {
+  check_carrier(changes % 30, List.filled(start % 24, Fate.delivered) + faults)
+}
+
+test "any one message can meet any fate" {
+  check_carrier(each(0, 1, 20), List.filled(each(0..20), Fate.delivered) + [each(Fate.all)])
+}
