@@ -63,14 +63,18 @@ test "two devices find their differences" {
 }
 ```
 
-- **Finishing.** `differences()` is none until that side has finished. Send any reply first, and stop
-  listening once it has a value. Both sides get all the keys, and values are never sent.
+- **Finishing.** `differences()` is none until that side has finished. Always send a reply, even if you
+  have the differences by then. Both sides get all the keys, and values are never sent.
 - **The limit** can be anything from 9 bytes up, however long the keys are. A smaller one just takes
   more messages.
 - **An unreliable carrier.** `receive` fails with `:damaged` or `:repeated` and changes nothing, so you
-  can carry on. Send your last message again if you get a repeat, or no reply.
+  can carry on. `Device` in tests/carrier.tests shows how:
+  - Until you have the differences, ignore both, and send your last message again if no reply comes in
+    time. Answering repeats as well would double every later message.
+  - After that, your last message may still be lost. So keep listening for as long as the other side
+    would keep trying, and send that message again if you get `:repeated`.
 - **A faulty peer.** A message that breaks the protocol fails with `:invalid`, and the exchange has no
-  result. Once it has failed like that, or `receive` has returned none, every message fails with `:ended`.
+  result. After that, or once `receive` has returned none, every message fails with `:ended`.
 - **Trust.** Messages aren't encrypted or signed. A peer learns keys and can test guesses at values, and
   it can lie about its own map, or claim one without end. So limit the total that you accept from a
   stranger. Fingerprints are made from sums of SHA-256 hashes: a chance collision has odds of about

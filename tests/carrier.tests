@@ -8,9 +8,8 @@ import ./helpers { check_exchange, drifted, map_of, plain_differences }
 type Device { map: RangeMap, exchange: Exchange, last_sent: List<u8>? = none }
 
 fn Device.on_message(edit self, message: [u8]) -> List<u8>? {
-  if @has_finished() { return none }
   reply = @exchange.receive(@map, message) catch refusal {
-    return if refusal == :repeated { @last_sent } else { none }
+    return if refusal == :repeated and @has_finished() { @last_sent } else { none }
   }
 
   @last_sent = try reply
