@@ -1,4 +1,5 @@
 import codec
+import random
 
 fn hash_of(key: Str, value: Str) -> Hash { hash_entry(key, value) }
 
@@ -22,4 +23,14 @@ test "a hash tells where the key ends and the value starts" {
 
 test "a sum changes when two keys trade values" {
   expect hash_of("a", "1").plus(hash_of("b", "2")) != hash_of("a", "2").plus(hash_of("b", "1"))
+}
+
+// The proofs would hold of a hash that left some bytes out, and so hid a change to them.
+test "a hash is of the whole key and the whole value, however long they are" {
+  var rng = random.new(1)
+  key = rng.bytes(each(0, 1, 247, 248, 249, 70_000))
+  value = rng.bytes(each(0, 1, 247, 248, 249, 70_000))
+  digest = sha256.sha256(concat([u64(key.size).le_bytes(), key, value]))
+  hash = hash_entry(key, value)
+  expect [hash.a, hash.b, hash.c, hash.d] == [0, 8, 16, 24].map(at => digest.load_le64(at))
 }
