@@ -10,11 +10,23 @@ pub fn KeyRange.all() -> KeyRange {
   KeyRange { start: [], end: none }
 }
 
-pub fn KeyRange.at_least(start: [u8]) -> KeyRange { KeyRange { start, end: none } }
+pub fn KeyRange.at_least(start: [u8]) -> KeyRange {
+  claim every key: List<u8> { result.has(key) == (start <= key) }
 
-pub fn KeyRange.less_than(end: [u8]) -> KeyRange { KeyRange { start: [], end } }
+  KeyRange { start, end: none }
+}
 
-pub fn KeyRange.between(start: [u8], end: [u8]) -> KeyRange { KeyRange { start, end } }
+pub fn KeyRange.less_than(end: [u8]) -> KeyRange {
+  claim every key: List<u8> { result.has(key) == (key < end) }
+
+  KeyRange { start: [], end }
+}
+
+pub fn KeyRange.between(start: [u8], end: [u8]) -> KeyRange {
+  claim every key: List<u8> { result.has(key) == (start <= key < end) }
+
+  KeyRange { start, end }
+}
 
 pub fn KeyRange.has(self, key: [u8]) -> Bool {
   if @end is some(end) { @start <= key < end } else { @start <= key }
