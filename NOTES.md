@@ -3,10 +3,16 @@
 ## Open questions
 - **Must fingerprints stand up to someone who chooses the entries?** The spec allows a miss through
   a hash collision, and names no attacker. Entry hashes are added up, which is what frees a
-  fingerprint from the tree's shape. A chance collision is out of reach, but someone who can put
-  very many chosen entries in a map can make two sums agree, and so hide those entries. Stopping
-  that takes a secret that both devices share, and a fingerprint would then depend on more than its
-  entries, so there is none.
+  fingerprint from the tree's shape. A chance collision is out of reach, but Wagner's generalized
+  birthday search makes two sums agree in about 40 s. It finds 512 ordinary entries for each map,
+  and an exchange then reports none of the 1,024. Today they don't stand up to that. A secret that
+  both devices share would stop it, but a fingerprint would then depend on more than its entries. So
+  would a much wider sum (LtHash) or a sum of curve points, at a large cost in memory or time. Any of
+  these changes every fingerprint, and the format's version.
+- **Should messages say which exchange they belong to?** They don't, so the caller has to. A device
+  whose map hasn't changed opens each exchange with the same bytes. It then accepts a late "all the
+  same" from an earlier one, and reports no differences though the other map has changed. `start`
+  could take an id from its caller and send it first, which would change the format.
 - **What are keys and values?** The spec doesn't say. They're bytes, ordered byte by byte, so that
   two devices can't disagree about their order or about when two values are equal.
 - **May `Entry` change, to save memory?** Callers can both borrow an entry from its map and keep a
@@ -30,6 +36,8 @@
   the map that's passed then.
 - A range whose end isn't after its start is empty. All empty ranges have the same fingerprint.
 - A side's limit covers what it sends. It accepts larger messages from the other side.
-- Messages carry no exchange id, so the caller keeps exchanges apart. One from another exchange is
-  refused as `:damaged`, unless the two exchanges have been the same up to that message.
+- A message from another exchange is refused as `:damaged`, unless the two exchanges have been the
+  same up to that message.
+- A side finishes once it has every answer and has nothing to say. If a faulty peer's message also
+  has the start of one more answer, that's ignored, and a whole one is `:invalid`.
 - A message from another version of the format is refused as `:damaged`.

@@ -73,12 +73,18 @@ test "two devices find their differences" {
     time. Answering repeats as well would double every later message.
   - After that, your last message may still be lost. So keep listening for as long as the other side
     would keep trying, and send that message again if you get `:repeated`.
+- **Several exchanges.** Messages don't say which exchange they belong to. If one can arrive after the
+  next exchange has begun, send an id of your own with each, and drop those with an old id. Otherwise a
+  late reply can be accepted, and you get the earlier exchange's result.
 - **A faulty peer.** A message that breaks the protocol fails with `:invalid`, and the exchange has no
   result. After that, or once `receive` has returned none, every message fails with `:ended`.
 - **Trust.** Messages aren't encrypted or signed. A peer learns keys and can test guesses at values, and
   it can lie about its own map, or claim one without end. So limit the total that you accept from a
-  stranger. Fingerprints are made from sums of SHA-256 hashes: a chance collision has odds of about
-  2^-128 for each comparison, but someone who can put very many chosen entries in a map could make one.
+  stranger.
+- **Collisions.** Fingerprints are made from sums of SHA-256 hashes. A chance collision has odds of about
+  2^-128 for each comparison, but a deliberate one is cheap. In under a minute, someone can find 512
+  entries for each of two maps that no exchange will report. So don't rely on a fingerprint or an
+  exchange where someone hostile can choose entries.
 
 ## Cost
 A range that doesn't match is split in 16, until it has at most 32 entries and is listed. These figures
@@ -116,6 +122,7 @@ These are proved of the code that callers get, for keys and values of any size.
 - No message is over its sender's limit. Each is the front of what's waiting to be sent, and is only
   short of the limit if there's nothing more to say.
 - A refused message changes nothing unless it's `:invalid`, which leaves no partial result.
+- Once `receive` has returned none or failed with `:invalid`, every message fails with `:ended`.
 - No message makes `receive` hang, or panic, short of a reply of 2^56 bytes.
 
 **A whole exchange** (exchange/laws.stet), between two maps that don't change, with any two limits, when
@@ -132,9 +139,10 @@ them in turn does, which is only tested. All the proofs assume that memory doesn
 - That no call takes linear time, for 400,000 keys in five orders (test/call_times.sh). That would miss a
   call that was only somewhat slower than logarithmic.
 - The hashes themselves, against values that were worked out separately. The proofs would hold of a poor
-  hash, which collided often.
-- That damaged, repeated and invalid messages are noticed, and that an exchange carries on after the
-  first two.
+  hash, and don't say how hard it is to make a collision.
+- That damaged, repeated and invalid messages are noticed.
+- That callers who follow the advice above finish, though messages are lost, late, doubled or damaged
+  (tests/carrier.tests).
 - That maps may change during an exchange: the keys that weren't touched are still reported exactly.
 - That each list of differences is in order, with no key twice.
 - The number of messages, and that their bytes are the format of exchange/answer.stet.
