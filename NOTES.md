@@ -5,10 +5,10 @@
   a hash collision, and names no attacker. Entry hashes are added up, which is what frees a
   fingerprint from the tree's shape. A chance collision is out of reach, but Wagner's generalized
   birthday search makes two sums agree in about 40 s. It finds 512 ordinary entries for each map,
-  and an exchange then reports none of the 1,024. Today they don't stand up to that. A secret that
-  both devices share would stop it, but a fingerprint would then depend on more than its entries. So
-  would a much wider sum (LtHash) or a sum of curve points, at a large cost in memory or time. Any of
-  these changes every fingerprint, and the format's version.
+  and an exchange misses all 1,024 unless a split falls among them. Nothing stops that today. A secret
+  that both devices share would, but a fingerprint would then depend on more than its entries. A much
+  wider sum (LtHash) or a sum of curve points needs no secret, but costs much more memory or time. Any
+  of these changes every fingerprint, and the format's version.
 - **Should messages say which exchange they belong to?** They don't, so the caller has to. A device
   whose map hasn't changed opens each exchange with the same bytes. It then accepts a late "all the
   same" from an earlier one, and reports no differences though the other map has changed. `start`

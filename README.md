@@ -83,7 +83,7 @@ test "two devices find their differences" {
   stranger.
 - **Collisions.** Fingerprints are made from sums of SHA-256 hashes. A chance collision has odds of about
   2^-128 for each comparison, but a deliberate one is cheap. In under a minute, someone can find 512
-  entries for each of two maps that no exchange will report. So don't rely on a fingerprint or an
+  entries for each of two maps that give the same fingerprint. So don't rely on a fingerprint or an
   exchange where someone hostile can choose entries.
 
 ## Cost
