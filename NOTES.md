@@ -1,24 +1,10 @@
 # Notes
 
 ## Open questions
-- **Must fingerprints stand up to someone who chooses the entries?** The spec allows a miss through
-  a hash collision, and names no attacker. Entry hashes are added up, which is what frees a
-  fingerprint from the tree's shape. A chance collision is out of reach, but Wagner's generalized
-  birthday search makes two sums agree in about 40 s. It finds 512 ordinary entries for each map,
-  and an exchange misses all 1,024 unless a split falls among them. Nothing stops that today. A secret
-  that both devices share would, but a fingerprint would then depend on more than its entries. A much
-  wider sum (LtHash) or a sum of curve points needs no secret, but costs much more memory or time. Any
-  of these changes every fingerprint, and the format's version.
 - **Should messages say which exchange they belong to?** They don't, so the caller has to. A device
   whose map hasn't changed opens each exchange with the same bytes. It then accepts a late "all the
   same" from an earlier one, and reports no differences though the other map has changed. `start`
   could take an id from its caller and send it first, which would change the format.
-- **What are keys and values?** The spec doesn't say. They're bytes, ordered byte by byte, so that
-  two devices can't disagree about their order or about when two values are equal.
-- **May `Entry` change, to save memory?** Callers can both borrow an entry from its map and keep a
-  copy of one, so the map has to hold a list for each key and each value. Packing them into shared
-  buffers would take about half the memory, by an estimate, but one kind of caller would stop
-  compiling (tests/callers.tests). So `Entry` is as it was.
 
 ## Rules that must always hold
 1. The map gives back what I last put under a key, and keeps its keys in order.
@@ -30,6 +16,8 @@
 7. An exchange between two maps that don't change always finishes, on both sides.
 
 ## Other rules
+- A fingerprint depends on its entries alone, with no secret. It needn't resist someone hostile.
+- A caller can both borrow an `Entry` from its map and keep a copy of one.
 - Each list of differences is in key order, and no key is reported twice.
 - A key that changes during an exchange may be reported as it was at any time during it, or not at all.
 - A reply may be worked out in a later call of `receive` than the one that brought its question, from
