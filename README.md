@@ -45,14 +45,16 @@ take turns: pass each message to `receive`, and send back what that returns, unt
 ```stet
 import local/rangemap { Exchange, RangeMap }
 
+fn new_id() -> u64 { Random.bytes(8).load_le64(0) }
+
 test "two devices find their differences" {
   var phone = RangeMap.new(), laptop = RangeMap.new()
   phone.put("apple", "red")
   laptop.put("apple", "green")
   laptop.put("pear", "green")
 
-  (started, opening) = Exchange.start(phone, 1200)
-  var on_phone = started, on_laptop = Exchange.join(1200), to_laptop = opening
+  (started, opening) = Exchange.start(phone, 1200, new_id())
+  var on_phone = started, on_laptop = Exchange.join(1200, new_id()), to_laptop = opening
   while on_laptop.receive(laptop, to_laptop) is some(to_phone) {
     to_laptop = on_phone.receive(phone, to_phone) else break
   }

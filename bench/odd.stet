@@ -43,8 +43,8 @@ fn time_keys(name: Str, keys: [List<u8>]) {
 
 // Returns the number of differences.
 fn exchange(first: RangeMap, second: RangeMap) -> Int {
-  (started, opening) = Exchange.start(first, 1200)
-  var starter = started, joiner = Exchange.join(1200), message = opening
+  (started, opening) = Exchange.start(first, 1200, id: 1)
+  var starter = started, joiner = Exchange.join(1200, id: 1), message = opening
   while joiner.receive(second, message) is some(reply) {
     message = starter.receive(first, reply) else break
   }

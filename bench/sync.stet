@@ -112,8 +112,8 @@ fn Load.exchange(
   phase: Phase,
 ) -> Exchange {
   start = Clock.monotonic()
-  (started, opening) = Exchange.start(first, limit)
-  var starter = started, joiner = Exchange.join(limit), message = opening
+  (started, opening) = Exchange.start(first, limit, id: 1)
+  var starter = started, joiner = Exchange.join(limit, id: 1), message = opening
   while joiner.receive(second, message) is some(reply) {
     @note(reply.load_le64(reply.size - 8))  // A message's checksum covers all those before it.
     message = starter.receive(first, reply) else break

@@ -14,8 +14,8 @@ fn main() {
   laptop.put("photo/031415", "cropped")
 
   // On real devices, each message would cross the network here.
-  (started, opening) = Exchange.start(phone, message_limit)
-  var on_phone = started, on_laptop = Exchange.join(message_limit)
+  (started, opening) = Exchange.start(phone, message_limit, new_id())
+  var on_phone = started, on_laptop = Exchange.join(message_limit, new_id())
   var to_laptop = opening, sizes = List<Int>()
   loop {
     sizes.push(to_laptop.size)
@@ -38,6 +38,9 @@ fn main() {
   are_equal = phone.fingerprint(KeyRange.all()) == laptop.fingerprint(KeyRange.all())
   Console.print("equal after copying those: {are_equal}")
 }
+
+// Each exchange needs an id that its device hasn't used before. A stored counter would do too.
+fn new_id() -> u64 { Random.bytes(8).load_le64(0) }
 
 fn print_keys(label: Str, keys: [List<u8>]) {
   Console.print("{label}: {keys.map(key => key.utf8_lossy()).join(", ")}")

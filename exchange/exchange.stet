@@ -27,7 +27,7 @@ pub type Exchange {
 internal type Stage = running | finished | broken
 
 // Begins an exchange, and returns it with the first message to send.
-pub fn Exchange.start(map: RangeMap, limit: MessageLimit) -> (Exchange, List<u8>) {
+pub fn Exchange.start(map: RangeMap, limit: MessageLimit, id: u64) -> (Exchange, List<u8>) {
   claim result.0.limit() == limit and result.1.size <= limit
   claim result.1.size == limit or result.0.side.has_nothing_to_say()
   claim never panics
@@ -39,7 +39,7 @@ pub fn Exchange.start(map: RangeMap, limit: MessageLimit) -> (Exchange, List<u8>
 }
 
 // Returns the side that waits for the first message.
-pub fn Exchange.join(limit: MessageLimit) -> Exchange {
+pub fn Exchange.join(limit: MessageLimit, id: u64) -> Exchange {
   claim result.limit() == limit
   claim result.has_joined()
 

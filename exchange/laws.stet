@@ -27,6 +27,8 @@ pub fn play(
   second: RangeMap,
   first_limit: MessageLimit,
   second_limit: MessageLimit,
+  first_id: u64,
+  second_id: u64,
 ) -> (Differences?, Differences?) fails Refusal {
   // It comes to an end on both sides, and no message is refused.
   claim terminates
@@ -42,8 +44,8 @@ pub fn play(
       }
   }
 
-  (started, opening) = Exchange.start(first, first_limit)
-  var starter = started, joiner = Exchange.join(second_limit), message = opening
+  (started, opening) = Exchange.start(first, first_limit, first_id)
+  var starter = started, joiner = Exchange.join(second_limit, second_id), message = opening
   proof opening_is_in_step(starter, first.contents(), joiner, second.contents(), message)
   loop {
     // Each side has heard a start of what the other has said, and all of that is true of its map.

@@ -66,8 +66,11 @@ fn check_removals(original: RangeMap, numbers: [Int]) {
 
 fn check(first: RangeMap, second: RangeMap, limit: MessageLimit, expected: Differences) {
   start = Clock.monotonic()
-  (started, opening) = Exchange.start(first, limit)
-  var starter = started, joiner = Exchange.join(limit), message = opening, sizes = List<Int>()
+  (started, opening) = Exchange.start(first, limit, id: 1)
+  var starter = started
+  var joiner = Exchange.join(limit, id: 1)
+  var message = opening
+  var sizes = List<Int>()
   loop {
     sizes.push(message.size)
     reply = joiner.receive(second, message) else break

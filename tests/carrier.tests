@@ -57,10 +57,10 @@ fn check_carrier(changes: Int, fates: [Fate]) {
   max_sent = check_exchange(first, second, limit, limit).size
     + max_cost_of_fault * fates.count(fate => fate != :delivered)
 
-  (starter, opening) = Exchange.start(map_of(first), limit)
+  (starter, opening) = Exchange.start(map_of(first), limit, id: 1)
   var devices = [
     Device { map: map_of(first), exchange: starter, last_sent: opening },
-    Device { map: map_of(second), exchange: Exchange.join(limit) },
+    Device { map: map_of(second), exchange: Exchange.join(limit, id: 1) },
   ]
 
   var carrier = Carrier { fates }
@@ -91,7 +91,7 @@ test "a message that arrives twice doesn't double the rest of the exchange" {
 
 test "a side that has met an invalid message never asks its caller to send again" {
   map = map_of(drifted(1, 300, 0).0)
-  (started, opening) = Exchange.start(map, 1200)
+  (started, opening) = Exchange.start(map, 1200, id: 1)
   piece: List<u8> = [1, 0]
   invalid = concat([piece, sha256.sha256(concat([opening.last_items(8), piece]))[..8]])
 
@@ -102,8 +102,8 @@ test "a side that has met an invalid message never asks its caller to send again
 
 test "a side that had the last message never asks its caller to send again" {
   map = map_of(drifted(1, 300, 0).0)
-  (started, opening) = Exchange.start(map, 1200)
-  var starter = started, joiner = Exchange.join(1200)
+  (started, opening) = Exchange.start(map, 1200, id: 1)
+  var starter = started, joiner = Exchange.join(1200, id: 1)
   last = try joiner.receive(map, opening)
   expect starter.receive(map, last) is none
 

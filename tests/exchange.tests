@@ -6,8 +6,14 @@ type Pairs = List<(Word, Word)>
 type Limit = Int where 9 <= it <= 2000
 type Count = Int where 0 <= it <= 1200
 
-test "maps with odd keys" (common: Pairs, first: Pairs, second: Pairs, limits: (Limit, Limit)) {
-  _ = check_exchange(model_of(common + first), model_of(common + second), limits.0, limits.1)
+test "maps with odd keys" (
+  common: Pairs,
+  first: Pairs,
+  second: Pairs,
+  limits: (Limit, Limit),
+  ids: (u64, u64),
+) {
+  _ = check_exchange(model_of(common + first), model_of(common + second), limits.0, limits.1, ids)
 }
 
 test "maps that have drifted apart" (

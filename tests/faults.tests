@@ -7,8 +7,8 @@ import ./helpers { drifted, map_of, plain_differences }
 test "repeated, stale, echoed and damaged messages don't disturb an exchange" (seed: u64) {
   (first, second) = drifted(seed, 300, 20)
   maps = [map_of(first), map_of(second)]
-  (starter, opening) = Exchange.start(maps[0], 200)
-  var sides = [starter, Exchange.join(200)]
+  (starter, opening) = Exchange.start(maps[0], 200, id: 1)
+  var sides = [starter, Exchange.join(200, id: 1)]
   var sent: List<List<u8>> = [opening]
   var rng = random.new(seed)
   loop {
@@ -41,8 +41,8 @@ test "if the maps change meanwhile, the keys that were left alone are reported e
 ) {
   (first, second) = drifted(seed, 700, 30)
   var maps = [map_of(first), map_of(second)], touched = Set<List<u8>>(), rng = random.new(~seed)
-  (starter, opening) = Exchange.start(maps[0], 300)
-  var sides = [starter, Exchange.join(300)], in_flight = some(opening), turn = 1
+  (starter, opening) = Exchange.start(maps[0], 300, id: 1)
+  var sides = [starter, Exchange.join(300, id: 1)], in_flight = some(opening), turn = 1
   while in_flight is some(message) {
     for _ in 0..5 {
       key = copy "{rng.below(1500)}".bytes

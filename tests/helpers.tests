@@ -58,10 +58,13 @@ pub fn check_exchange(
   second: Model,
   first_limit: MessageLimit,
   second_limit: MessageLimit,
+  ids: (u64, u64) = (1, 1),
 ) -> List<Int> {
   maps = [map_of(first), map_of(second)]
-  (starter, opening) = Exchange.start(maps[0], first_limit)
-  var sides = [starter, Exchange.join(second_limit)], in_flight = some(opening), sizes = List<Int>()
+  (starter, opening) = Exchange.start(maps[0], first_limit, ids.0)
+  var sides = [starter, Exchange.join(second_limit, ids.1)]
+  var in_flight = some(opening)
+  var sizes = List<Int>()
   while in_flight is some(message) {
     sender = sizes.size % 2
     expect message.size <= if sender == 0 { first_limit } else { second_limit }

@@ -97,13 +97,18 @@ test "a large map gives the plain one's answers as it grows and is emptied" {
   }
 }
 
-fn check_messages(first: Twins, second: Twins, limits: (MessageLimit, MessageLimit)) {
-  (starter, opening) = Exchange.start(first.map, limits.0)
-  (plain_starter, plain_opening) = plain.Exchange.start(first.plain, limits.0)
+fn check_messages(
+  first: Twins,
+  second: Twins,
+  limits: (MessageLimit, MessageLimit),
+  ids: (u64, u64) = (1, 1),
+) {
+  (starter, opening) = Exchange.start(first.map, limits.0, ids.0)
+  (plain_starter, plain_opening) = plain.Exchange.start(first.plain, limits.0, ids.0)
   expect opening == plain_opening
 
-  var sides = [starter, Exchange.join(limits.1)], in_flight = some(opening), turn = 1
-  var plain_sides = [plain_starter, plain.Exchange.join(limits.1)]
+  var sides = [starter, Exchange.join(limits.1, ids.1)], in_flight = some(opening), turn = 1
+  var plain_sides = [plain_starter, plain.Exchange.join(limits.1, ids.1)]
   while in_flight is some(message) {
     read_from = if turn == 0 { first } else { second }
     expected = plain_sides[turn].receive(read_from.plain, message)
@@ -122,15 +127,16 @@ test "an exchange sends the plain one's messages" (
   style: Style,
   changes: (Count, Count),
   limits: (Limit, Limit),
+  ids: (u64, u64),
 ) {
   var first = Twins {}, rng = random.new(seed)
   first.change(changes.0, style, edit rng)
   var second = copy first
   second.change(changes.1 / 4, style, edit rng)
   if seed % 2 == 0 {
-    check_messages(first, second, limits)
+    check_messages(first, second, limits, ids)
   } else {
-    check_messages(second, first, limits)
+    check_messages(second, first, limits, ids)
   }
 }
 
@@ -162,9 +168,12 @@ test "a faulty message gets the plain one's reply or refusal" (seed: u64, style:
   if seed % 4 > 0 { twins[1] = twins[0] }
   twins[1].change(10, style, edit rng)
 
-  (starter, opening) = Exchange.start(twins[0].map, 4000)
-  var sides = [starter, Exchange.join(4000)], in_flight = some(opening), turn = 1
-  var plain_sides = [plain.Exchange.start(twins[0].plain, 4000).0, plain.Exchange.join(4000)]
+  (starter, opening) = Exchange.start(twins[0].map, 4000, id: 1)
+  var sides = [starter, Exchange.join(4000, id: 1)], in_flight = some(opening), turn = 1
+  var plain_sides = [
+    plain.Exchange.start(twins[0].plain, 4000, id: 1).0,
+    plain.Exchange.join(4000, id: 1),
+  ]
   var previous = copy u64(1).le_bytes()[..]
   while in_flight is some(message) {
     for _ in 0..5 {

@@ -21,7 +21,7 @@ pub type Exchange {
 type Stage = running | finished | broken
 
 // Begins an exchange, and returns it with the first message to send.
-pub fn Exchange.start(map: RangeMap, limit: MessageLimit) -> (Exchange, List<u8>) {
+pub fn Exchange.start(map: RangeMap, limit: MessageLimit, id: u64) -> (Exchange, List<u8>) {
   claim result.0.limit() == limit and result.1.size <= limit
 
   var exchange = Exchange { link: Link.new(limit) }
@@ -31,7 +31,7 @@ pub fn Exchange.start(map: RangeMap, limit: MessageLimit) -> (Exchange, List<u8>
 }
 
 // Returns the side that waits for the first message.
-pub fn Exchange.join(limit: MessageLimit) -> Exchange {
+pub fn Exchange.join(limit: MessageLimit, id: u64) -> Exchange {
   claim result.limit() == limit
 
   Exchange { link: Link.new(limit), open: Deque.of([Question.opening()]) }

@@ -27,7 +27,7 @@ test "an invalid message ends the exchange, with no result" {
   )
 
   map = counting_map(3)
-  var exchange = Exchange.join(100)
+  var exchange = Exchange.join(100, id: 1)
   expect exchange.receive(map, message) fails :invalid
   expect exchange.receive(map, first_message([listing])) fails :ended
   expect exchange.differences() is none
@@ -36,7 +36,7 @@ test "an invalid message ends the exchange, with no result" {
 test "a real answer with a byte changed is refused or answered" (size: u8, at: u16, byte: u8) {
   var record = bytes.encode(Question.opening().answer(counting_map(size / 4)))
   record[at % record.size] = byte
-  var exchange = Exchange.join(100)
+  var exchange = Exchange.join(100, id: 1)
   reply = exchange.receive(counting_map(200), first_message([record])) catch refusal {
     expect refusal == :invalid
     return
@@ -52,7 +52,7 @@ test "no answers make a side report something false about its own map" (
   split_sizes: [u8; 3],
 ) {
   map = counting_map(size)
-  (started, opening) = Exchange.start(map, 1 << 20)
+  (started, opening) = Exchange.start(map, 1 << 20, id: 1)
   var exchange = started, peer = Link.new(1 << 20), in_flight = some(opening)
   var unused = listings.map(listing => Answer.listing(listing))
     + findings.map(found => Answer.findings(found))
@@ -84,7 +84,7 @@ test "no answers make a side report something false about its own map" (
 // The names of Answer's cases and fields are part of the format. If this fails, a device with an
 // earlier version won't understand this one, so undo the change or raise link's `format_version`.
 test "the format hasn't changed" {
-  (_, opening) = Exchange.start(counting_map(1), 100)
+  (_, opening) = Exchange.start(counting_map(1), 100, id: 1)
   expect codec.hex(opening)
     == "1cc158bda10279a0f7fe410050959e650e64907e007044f5514ffed8bdb851112c4bc93529"
 }
