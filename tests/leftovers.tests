@@ -1,0 +1,94 @@
+// Messages that are left over from an earlier exchange.
+
+import rangemap { Differences, Exchange, MessageLimit, RangeMap }
+
+type Message = List<u8>
+
+fn holding(key: Str, value: Str) -> RangeMap {
+  var map = RangeMap.new()
+  map.put(key, value)
+  map
+}
+
+// The side that starts is at 0, and the one that joins is at 1.
+type Pair { maps: [RangeMap; 2], sides: [Exchange; 2], opening: Message }
+
+fn Pair.new(
+  take maps: [RangeMap; 2],
+  ids: [u64; 2],
+  limits: [MessageLimit; 2] = [1200, 1200],
+) -> Pair {
+  (starter, opening) = Exchange.start(maps[0], limits[0], ids[0])
+  Pair { maps, sides: [starter, Exchange.join(limits[1], ids[1])], opening }
+}
+
+// Runs the exchange undisturbed, and returns the messages that each side received.
+fn Pair.finish(edit self) -> [List<Message>; 2] {
+  var received = [List<Message>(), List<Message>()], in_flight = some(@opening), turn = 1
+  while in_flight is some(message) {
+    received[turn].push(message)
+    in_flight = @sides[turn].receive(@maps[turn], message)
+    turn = 1 - turn
+  }
+
+  expect @sides.all(side => side.differences() is not none)
+  received
+}
+
+fn received_in(take pair: Pair) -> [List<Message>; 2] { pair.finish() }
+
+// Gives a side each message in turn, whether or not it accepts them.
+fn Pair.replay(edit self, side: Int, messages: [Message]) {
+  for message in messages {
+    _ = @sides[side].receive(@maps[side], message) catch _ { continue }
+  }
+}
+
+fn Pair.has_no_result(self) -> Bool { @sides.all(side => side.differences() is none) }
+
+fn Pair.both_found(self, found: Differences) -> Bool {
+  @sides.all(side => side.differences() == found)
+}
+
+test "a starter refuses an old reply, and then finds what has changed since" {
+  (red, green) = (holding("apple", "red"), holding("apple", "green"))
+  earlier = received_in(Pair([red, red], ids: [1, 1]))
+
+  var pair = Pair([red, green], ids: [2, 2])
+  expect pair.sides[0].receive(red, earlier[0][0]) fails :damaged
+  expect pair.has_no_result()
+  _ = pair.finish()
+  expect pair.both_found(Differences { different: ["apple".bytes] })
+}
+
+test "a joiner doesn't finish on an old opening" {
+  (red, green) = (holding("apple", "red"), holding("apple", "green"))
+  earlier = received_in(Pair([red, red], ids: [1, 1]))
+
+  var pair = Pair([green, red], ids: [2, 2])
+  pair.replay(1, earlier[1])
+  expect pair.has_no_result()
+}
+
+test "old messages don't bring back a difference that has been mended" {
+  (red, green) = (holding("apple", "red"), holding("apple", "green"))
+  earlier = received_in(Pair([red, green], ids: [1, 1]))
+
+  var second = Pair([red, red], ids: [2, 2])
+  for side in 0..2 { second.replay(side, earlier[side]) }
+  expect second.has_no_result()
+
+  var third = Pair([red, red], ids: [3, 3])
+  _ = third.finish()
+  expect third.both_found(Differences {})
+}
+
+test "old messages give no result at the least limit, though the ids differ in just one byte" {
+  empty = RangeMap.new()
+  earlier = received_in(Pair([empty, empty], ids: [1, 1], limits: [9, 9]))
+
+  id: u64 = each(2, 257, (1 << 56) + 1)
+  var pair = Pair([empty, holding("pear", "green")], ids: [id, id], limits: [9, 9])
+  for side in 0..2 { pair.replay(side, earlier[side]) }
+  expect pair.has_no_result()
+}
