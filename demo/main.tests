@@ -6,7 +6,7 @@ test "the demo finds the three photos" {
   code = with Console = edit stdout, Log = FakeLog.new() { main() }
   expect code == 0
   expect stdout.out.utf8_lossy() == """
-    9 messages, 6139 bytes
+    9 messages, 6155 bytes
     only on the phone: photo/100000
     only on the laptop: photo/000042
     different: photo/031415

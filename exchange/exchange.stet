@@ -5,7 +5,7 @@ import ../map/range_map { RangeMap, tree_of }
 import ../map/tree as trees { Tree }
 import ./differences { Differences }
 import ./inbox as inboxes { Coming, Inbox }
-import ./link as links { Link, MessageLimit, piece_of }
+import ./link as links { IdProgress, Link, MessageLimit, body_of }
 import ./refusal { Refusal }
 import ./said as meaning { queries_of }
 import ./side as sides { Side }
@@ -26,24 +26,25 @@ pub type Exchange {
 
 internal type Stage = running | finished | broken
 
-// Begins an exchange, and returns it with the first message to send.
+// Begins an exchange, and returns it with the first message to send. `id` can be any number that
+// this device hasn't given to `start` or `join` before. It keeps old messages from giving a result.
 pub fn Exchange.start(map: RangeMap, limit: MessageLimit, id: u64) -> (Exchange, List<u8>) {
   claim result.0.limit() == limit and result.1.size <= limit
-  claim result.1.size == limit or result.0.side.has_nothing_to_say()
+  claim result.1.size == limit or result.0.has_nothing_to_say()
   claim never panics
   claim result.0.has_started(map.contents(), result.1)
 
-  var link = Link.new(limit), side = Side.start(tree_of(map))
+  var link = Link.new(limit, id), side = Side.start(tree_of(map))
   message = send(edit link, edit side)
   (Exchange { link, side }, message)
 }
 
-// Returns the side that waits for the first message.
+// Returns the side that waits for the first message. It needs an `id` of its own, as `start` does.
 pub fn Exchange.join(limit: MessageLimit, id: u64) -> Exchange {
   claim result.limit() == limit
   claim result.has_joined()
 
-  Exchange { link: Link.new(limit), side: Side.join() }
+  Exchange { link: Link.new(limit, id), side: Side.join() }
 }
 
 // Returns the most bytes that this side puts in a message. The other side's limit may differ.
@@ -58,9 +59,7 @@ pub fn Exchange.receive(edit self, map: RangeMap, message: [u8]) -> List<u8>? fa
   }
 
   // A reply is only short of the limit if there's nothing more to say.
-  claim if succeeds and result is some(reply) {
-    reply.size == @limit() or @side.has_nothing_to_say()
-  }
+  claim if succeeds and result is some(reply) { reply.size == @limit() or @has_nothing_to_say() }
 
   // Only an invalid message does any harm, and it never leaves a partial result.
   claim if fails :invalid { @differences() is none } else if fails { identical(self, old self) }
@@ -85,7 +84,7 @@ pub fn Exchange.receive(edit self, map: RangeMap, message: [u8]) -> List<u8>? fa
 
   piece = @link.receive(message)
     else fail if @link.is_repeat(message) { :repeated } else { :damaged }
-  @hear(tree_of(map), piece) catch _ {
+  @hear(tree_of(map), message, piece) catch _ {
     @stage = :broken
     fail :invalid
   }
@@ -105,19 +104,24 @@ pub fn Exchange.differences(self) -> read Differences? {
   if @stage == :finished { @side.found } else { none }
 }
 
-// Returns whether this side has nothing to say, and nothing to wait for.
-internal fn Exchange.is_idle(self) -> Bool { @side.open.is_empty() and @side.has_nothing_to_say() }
+internal fn Exchange.has_nothing_to_say(self) -> Bool {
+  @link.has_sent_id() and @side.has_nothing_to_say()
+}
 
-// Takes in the answers that a piece completes.
-fn Exchange.hear(edit self, tree: Tree, piece: [u8]) fails Refusal {
-  spec is_expected = (old self).expects_piece(piece)
+// Returns whether this side has nothing to say, and nothing to wait for.
+internal fn Exchange.is_idle(self) -> Bool {
+  @side.open.is_empty() and @side.has_nothing_to_say() and @link.are_ids_answered()
+}
+
+// Takes in the answers that a message's piece completes.
+fn Exchange.hear(edit self, tree: Tree, message: [u8], piece: [u8]) fails Refusal {
+  spec is_expected = (old self).expects_piece(piece) and not (old self).is_pointless(message)
   claim if is_expected { succeeds and @has_taken(old self) }
   claim if is_expected {
     @side.has_heard(old @side, @side.heard[old @side.heard.size..])
   }
 
-  // An empty message asks for more. If there's no more, two sides could trade those forever.
-  if piece.is_empty() and @side.has_nothing_to_say() { fail :invalid }
+  if @is_pointless(message) { fail :invalid }
 
   spec before = @side
   spec notes = @coming.notes
@@ -133,6 +137,12 @@ fn Exchange.hear(edit self, tree: Tree, piece: [u8]) fails Refusal {
   })
 
   @inbox = inbox
+}
+
+// An empty message asks for more, or ends the exchange by answering this side's id. Two sides could
+// trade any others forever.
+fn Exchange.is_pointless(self, message: [u8]) -> Bool {
+  links.is_empty(message) and @has_nothing_to_say() and not @is_idle()
 }
 
 // A closure's proof only knows the types of what it captures, and this type says that its side is
@@ -157,11 +167,12 @@ fn fill(edit side: Side, tree: Tree, room: Int) {
 
 fn send(edit link: Link, edit side: Side) -> List<u8> {
   proved require side.is_sound()
-  claim side.is_sound() and side.outbox.gone == old side.outbox.gone + piece_of(result)
+  claim side.is_sound()
+    and side.outbox.gone == old side.outbox.gone + (old link.own_id).piece_of(result)
   claim result.size <= link.limit and (old link).is_next(result) and link.is_after(result)
-  claim (piece_of(result).size == 0) == ((old side).outbox.size() == 0)
-  claim side.outbox.size() == max((old side).outbox.size() - link.room(), 0)
-  claim result.size == link.limit or (old side).outbox.size() < link.room()
+  claim links.is_empty(result) == ((old link).has_sent_id() and (old side).outbox.size() == 0)
+  claim side.outbox.size() == max((old side).outbox.size() - (old link).room(), 0)
+  claim result.size == link.limit or (old side).outbox.size() < (old link).room()
 
   link.send(edit side.outbox)
 }
@@ -170,8 +181,10 @@ internal spec fn Exchange.has_started(self, row: [Entry], message: [u8]) -> Bool
   @is_new()
     and @side.is_starter
     and @side.is_truthful(row)
-    and @side.outbox.gone == piece_of(message)
-    and piece_of(message).size > 0
+    and @side.outbox.gone == (IdProgress {}).piece_of(message)
+    and @link.own_id == (IdProgress {}).after(message)
+    and @link.their_id == IdProgress {}
+    and not links.is_empty(message)
     and links.is_first(message)
     and @link.is_after(message)
     and not @side.open.is_empty()
@@ -193,13 +206,16 @@ spec fn Exchange.has_ended(self) -> Bool { @stage != :running and @link.has_rece
 
 // The message is the next, and what it carries is the start of what's coming.
 internal spec fn Exchange.expects(self, message: [u8]) -> Bool {
-  @stage == :running and @link.is_next(message) and @expects_piece(piece_of(message))
+  @stage == :running
+    and @link.is_next(message)
+    and @expects_piece(@link.their_id.piece_of(message))
+    and if links.is_empty(message) and @has_nothing_to_say() {
+      @side.open.is_empty() and @link.their_id.is_answered
+    }
 }
 
 spec fn Exchange.expects_piece(self, piece: [u8]) -> Bool {
-  @inbox.awaits(piece, @coming)
-    and @side.may_hear(@coming.notes)
-    and (piece.size > 0 or not @side.has_nothing_to_say())
+  @inbox.awaits(piece, @coming) and @side.may_hear(@coming.notes)
 }
 
 // It has heard each answer that has arrived whole, in order.
@@ -217,16 +233,25 @@ internal spec fn Exchange.has_replied(
   message: [u8],
   reply: [u8]?,
 ) -> Bool {
+  own_id = before.link.own_id.after_reply()
+  their_id = before.link.their_id.after(message)
   before.side.said.is_prefix_of(@side.said)
     and @side.is_starter == before.side.is_starter
     and (not before.side.is_truthful(row) or @side.is_truthful(row))
     and @stage == (if @is_idle() { :finished } else { :running })
     and if reply is some(sent) {
-      @side.outbox.gone == before.side.outbox.gone + piece_of(sent)
+      @side.outbox.gone == before.side.outbox.gone + own_id.piece_of(sent)
+        and @link.own_id == own_id.after(sent)
+        and @link.their_id == their_id.after_reply()
         and links.follows(sent, message)
         and @link.is_after(sent)
-        and (piece_of(sent).size > 0 or (@side.has_nothing_to_say() and not @is_idle()))
+        and if links.is_empty(sent) {
+          @has_nothing_to_say() and not (@is_idle() and their_id.is_answered)
+        }
     } else {
-      @side.outbox.gone == before.side.outbox.gone and @is_idle()
+      @side.outbox.gone == before.side.outbox.gone
+        and @is_idle()
+        and @link.own_id == own_id
+        and @link.their_id == their_id
     }
 }

@@ -20,19 +20,19 @@ fn opening_record(size: Int) -> List<u8> {
 }
 
 fn first_message(records: [List<u8>]) -> List<u8> {
-  var peer = Link.new(1 << 20), outbox = Outbox.new()
+  var peer = Link.new(1 << 20, id: 1), outbox = Outbox.new()
   for record in records { outbox.queue(record) }
   peer.send(edit outbox)
 }
 
 fn first_message_of(piece: [u8]) -> List<u8> {
-  concat([piece, sha256.sha256(concat([u64(1).le_bytes(), piece]))[..8]])
+  body = concat([u64(1).le_bytes(), piece])
+  concat([body, sha256.sha256(concat([u64(2).le_bytes(), body]))[..8]])
 }
 
 test "an invalid message ends the exchange, with no result" {
   listing = bytes.encode(Answer.listing([]))
   message = each(
-    first_message([]),                            // It asks for more, and there is no more.
     first_message_of(List.filled(11, u8(0xff))),  // A record's size has to be a number.
     first_message(["not an answer".bytes]),
     first_message([bytes.encode(Answer.same)]),
@@ -43,6 +43,19 @@ test "an invalid message ends the exchange, with no result" {
   var exchange = Exchange.join(100, id: 1)
   expect exchange.receive(map, message) fails :invalid
   expect exchange.receive(map, first_message([listing])) fails :ended
+  expect exchange.differences() is none
+}
+
+test "asking for more is invalid when there is no more" {
+  map = counting_map(3)
+  var exchange = Exchange.join(100, id: 1), nothing = Outbox.new()
+  var peer = Link.new(each(9, 100), id: 1)
+  while not peer.has_sent_id() {
+    _ = peer.receive(try exchange.receive(map, peer.send(edit nothing)))
+  }
+
+  expect exchange.receive(map, peer.send(edit nothing)) fails :invalid
+  expect exchange.receive(map, first_message([bytes.encode(Answer.listing([]))])) fails :ended
   expect exchange.differences() is none
 }
 
@@ -61,10 +74,10 @@ test "a real answer with a byte changed is refused or answered" (size: u8, at: u
 test "an answer may be spelled in any way that the format allows" {
   map = counting_map(1)
   (started, opening) = Exchange.start(map, 100, id: 1)
-  var exchange = started, peer = Link.new(100), outbox = Outbox.new()
+  var exchange = started, peer = Link.new(100, id: 1), outbox = Outbox.new()
   _ = peer.receive(opening)
   outbox.queue([0xc1, 0x24, 0x4b, 0x80])  // Findings, with their three empty lists left out.
-  expect exchange.receive(map, peer.send(edit outbox)) is none
+  expect links.is_empty(try exchange.receive(map, peer.send(edit outbox)))
   expect exchange.differences() == Differences {}
 }
 
@@ -93,7 +106,7 @@ test "no answers make a side report something false about its own map" (
 ) {
   map = counting_map(size)
   (started, opening) = Exchange.start(map, 1 << 20, id: 1)
-  var exchange = started, peer = Link.new(1 << 20), in_flight = some(opening)
+  var exchange = started, peer = Link.new(1 << 20, id: 1), in_flight = some(opening)
   var unused = listings.map(listing => bytes.encode(Answer.listing(listing)))
     + findings.map(found => bytes.encode(Answer.findings(found)))
     + split_sizes.map(extra => opening_record(33 + extra / 2))
@@ -119,5 +132,5 @@ test "no answers make a side report something false about its own map" (
 test "the format hasn't changed" {
   (_, opening) = Exchange.start(counting_map(1), 100, id: 1)
   expect codec.hex(opening)
-    == "1cc158bda10279a0f7fe410050959e650e64907e007044f5514ffed8bdb851112c4bc93529"
+    == "01000000000000001cc158bda10279a0f7fe410050959e650e64907e007044f5514ffed8bd8ff7c5351d7a7b13"
 }

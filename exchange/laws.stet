@@ -10,7 +10,7 @@ import ./answer as answers { part_count }
 import ./differences { Differences, Way }
 import ./exchange as exchanges { Exchange }
 import ./inbox as inboxes { Coming }
-import ./link as links { MessageLimit, piece_of }
+import ./link as links { Link, MessageLimit, body_of }
 import ./refusal { Refusal }
 import ./said as meaning {
   Bounds, Mention, Note, Query, describes, fingerprint_of, is_comparison, is_held, is_listed, lists,

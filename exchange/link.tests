@@ -8,14 +8,14 @@ fn message_with(edit sender: Link, record: [u8]) -> List<u8> {
 
 test "records arrive whole and in order, under any limit" (records: List<List<u8>>, room: u8) {
   limit = 9 + Int(room)
-  var sender = Link.new(limit), receiver = Link.new(9), outbox = Outbox.new()
+  var sender = Link.new(limit, id: 1), receiver = Link.new(9, id: 1), outbox = Outbox.new()
   var expected = List<u8>(), arrived = List<u8>()
   for record in records {
     outbox.queue(record)
     cursor.put_length_prefixed(edit expected, record)
   }
 
-  while outbox.size() > 0 {
+  while outbox.size() > 0 or not sender.has_sent_id() {
     message = sender.send(edit outbox)
     expect message.size <= limit
     arrived.extend(try receiver.receive(message))
@@ -28,7 +28,7 @@ test "records arrive whole and in order, under any limit" (records: List<List<u8
 }
 
 test "a message with any bit flipped or its end cut off is refused, and the real one still works" {
-  var sender = Link.new(100), receiver = Link.new(100)
+  var sender = Link.new(100, id: 1), receiver = Link.new(100, id: 1)
   message = message_with(edit sender, "hello")
   for at in 0..message.size {
     expect receiver.receive(message[..at]) is none
@@ -43,7 +43,7 @@ test "a message with any bit flipped or its end cut off is refused, and the real
 }
 
 test "a message is only accepted in its turn" {
-  var sender = Link.new(100), receiver = Link.new(100)
+  var sender = Link.new(100, id: 1), receiver = Link.new(100, id: 1)
   message = message_with(edit sender, "hello")
   expect sender.receive(message) is none
   expect not receiver.is_repeat(message)

@@ -56,18 +56,22 @@ pub inline fn Outbox.extend(edit self, bytes: [u8]) {
   @stream.extend(bytes)
 }
 
-// Removes as much of the stream as fits in `room`, and returns it with `spare` bytes of capacity.
-pub fn Outbox.take_piece(edit self, room: Int, spare: Size) -> List<u8> {
-  require room > 0
-  claim result.size == min(room, (old self).waiting().size)
-  claim result + @waiting() == (old self).waiting() and @gone == old @gone + result
+// Removes as much of the stream as fits in `room`, and returns it after `front`, with `spare` bytes
+// of capacity.
+pub fn Outbox.take_piece(edit self, front: [u8], room: Int, spare: Size) -> List<u8> {
+  spec piece = (old self).waiting().first_items(room)
+
+  require room >= 0
+  claim result == front + piece
+  claim piece + @waiting() == (old self).waiting() and @gone == old @gone + piece
 
   size = min(room, @stream.size - @sent)
-  var piece = List<u8>()
-  piece.reserve_exact(size + spare)
-  piece.extend(@stream[@sent..@sent + size])
+  var bytes = List<u8>()
+  bytes.reserve_exact(front.size + size + spare)
+  bytes.extend(front)
+  bytes.extend(@stream[@sent..@sent + size])
   @sent += size
-  @gone = proof_only(@gone + piece)
+  @gone = proof_only(@gone + bytes[front.size..])
 
   // Waiting until most of the stream has gone keeps this from moving the same bytes many times.
   if @sent >= 3 * (@stream.size - @sent) {
@@ -75,5 +79,5 @@ pub fn Outbox.take_piece(edit self, room: Int, spare: Size) -> List<u8> {
     @stream.remove_range(0, sent)
   }
 
-  piece
+  bytes
 }

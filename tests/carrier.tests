@@ -82,7 +82,9 @@ fn check_carrier(changes: Int, fates: [Fate]) {
 }
 
 test "an exchange finishes on both sides if its last message is lost" {
-  check_carrier(0, [:delivered, :delivered, :delivered, :lost])  // Equal maps agree in four.
+  (first, second) = drifted(1, 200, 0)
+  expect check_exchange(first, second, limit, limit).size == 4
+  check_carrier(0, [:delivered, :delivered, :delivered, :lost])
 }
 
 test "a message that arrives twice doesn't double the rest of the exchange" {
@@ -92,7 +94,7 @@ test "a message that arrives twice doesn't double the rest of the exchange" {
 test "a side that has met an invalid message never asks its caller to send again" {
   map = map_of(drifted(1, 300, 0).0)
   (started, opening) = Exchange.start(map, 1200, id: 1)
-  piece: List<u8> = [1, 0]
+  piece = concat([u64(1).le_bytes(), [1, 0]])
   invalid = concat([piece, sha256.sha256(concat([opening.last_items(8), piece]))[..8]])
 
   var side = started
@@ -104,12 +106,13 @@ test "a side that had the last message never asks its caller to send again" {
   map = map_of(drifted(1, 300, 0).0)
   (started, opening) = Exchange.start(map, 1200, id: 1)
   var starter = started, joiner = Exchange.join(1200, id: 1)
-  last = try joiner.receive(map, opening)
-  expect starter.receive(map, last) is none
+  reply = try joiner.receive(map, opening)
+  last = try starter.receive(map, reply)
+  expect joiner.receive(map, last) is none
 
   // If each of these were `:repeated`, the two would send them back and forth forever.
-  expect joiner.receive(map, opening) fails :repeated
-  expect starter.receive(map, last) fails :ended
+  expect starter.receive(map, reply) fails :repeated
+  expect joiner.receive(map, last) fails :ended
 }
 
 type Faults = List<Fate> where it.size <= 40

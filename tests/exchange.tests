@@ -62,10 +62,10 @@ test "values are never sent" {
   expect check_exchange(first, second, no_limit, no_limit).sum() < 100
 }
 
-test "equal maps agree in one round trip" {
+test "equal maps agree in three messages" {
   (original, same) = drifted(1, 5000, 0)
   sizes = check_exchange(original, same, 1200, 1200)
-  expect sizes.size == 2 and sizes.sum() < 500
+  expect sizes.size == 3 and sizes.sum() < 500
 }
 
 test "one difference among 20,000 entries takes five messages and under 2 KB" {
@@ -74,4 +74,22 @@ test "one difference among 20,000 entries takes five messages and under 2 KB" {
   changed["7778".bytes] = "new".bytes
   sizes = check_exchange(original, changed, 1200, 1200)
   expect sizes.size == 5 and sizes.sum() < 2000
+}
+
+fn thousand_files() -> Model {
+  var files = Model()
+  for number in 0..1000 { files["file/{number.zero_pad(6)}".bytes] = "v1".bytes }
+  files
+}
+
+test "ids may be equal, and may be the least or the greatest number" {
+  ids: (u64, u64) = each((0, 0), (u64.max_value(), 7))
+  expect check_exchange(thousand_files(), thousand_files(), 1200, 1200, ids).size <= 3
+}
+
+test "one side may send its id a byte at a time, and the other all at once" {
+  var changed = thousand_files()
+  changed["file/000500".bytes] = "v2".bytes
+  limits = each((9, 65_536), (65_536, 9))
+  _ = check_exchange(thousand_files(), changed, limits.0, limits.1)
 }

@@ -1,5 +1,6 @@
 // Messages that are left over from an earlier exchange.
 
+import codec
 import rangemap { Differences, Exchange, MessageLimit, RangeMap }
 import ./helpers { drifted, map_of }
 
@@ -92,6 +93,18 @@ test "old messages give no result at the least limit, though the ids differ in j
   var pair = Pair([empty, holding("pear", "green")], ids: (id, id), limits: (9, 9))
   for side in 0..2 { pair.replay(side, earlier[side]) }
   expect pair.has_no_result()
+}
+
+test "an opening in the first version of the format is refused, and does no harm" {
+  red = holding("apple", "red")
+  opening = try codec.from_hex(
+    "20c158bda10279a0f7fe456170706c6550f223f5bd31b39c430d452cf799f34f8390fab4a6a5c64c6a"
+  )
+
+  var pair = Pair([red, red], ids: (1, 1))
+  expect pair.sides[1].receive(red, opening) fails :damaged
+  _ = pair.finish()
+  expect pair.both_found(Differences {})
 }
 
 // Maps that are empty, that are listed and that are split.

@@ -174,7 +174,7 @@ test "a faulty message gets the plain one's reply or refusal" (seed: u64, style:
     plain.Exchange.start(twins[0].plain, 4000, id: 1).0,
     plain.Exchange.join(4000, id: 1),
   ]
-  var previous = copy u64(1).le_bytes()[..]
+  var previous = copy u64(2).le_bytes()[..]
   while in_flight is some(message) {
     for _ in 0..5 {
       faulty = tampered(message, previous, edit rng)

@@ -32,12 +32,23 @@ spec fn are_in_step(
     and receiver.stage == :running
     and sender.link.is_after(message)
     and receiver.link.is_next(message)
+    and agree_on_ids(sender.link, receiver.link, message)
     and has_all_sent(sender, receiver)
-    and receiver.inbox.awaits(piece_of(message), coming_to(receiver, sender))
-    and (piece_of(message).size > 0
-      or (sender.side.has_nothing_to_say()
-        and not sender.is_idle()
-        and has_all_sent(receiver, sender)))
+    and receiver.inbox.awaits(piece_for(receiver, message), coming_to(receiver, sender))
+    and if links.is_empty(message) {
+      sender.has_nothing_to_say() and has_all_sent(receiver, sender)
+    }
+}
+
+// They agree on how far each id has got, once the receiver has the message.
+spec fn agree_on_ids(sender: Link, receiver: Link, message: [u8]) -> Bool {
+  sender.own_id == receiver.their_id.after(message)
+    and sender.their_id == receiver.own_id.after_reply()
+    and receiver.their_id.is_answered == (receiver.their_id.bytes_left == 0)
+}
+
+spec fn piece_for(receiver: Exchange, message: [u8]) -> [u8] {
+  receiver.link.their_id.piece_of(message)
 }
 
 spec fn have_finished(one: Exchange, row: [Entry], other: Exchange, theirs: [Entry]) -> Bool {
@@ -76,10 +87,13 @@ spec fn answers_left(one: Exchange, first: RangeMap, other: Exchange, second: Ra
 }
 
 spec fn bytes_left(one: Exchange, other: Exchange) -> Int {
-  one.side.unsent().size + other.side.unsent().size
+  one.link.own_id.bytes_left
+    + one.side.unsent().size
+    + other.link.own_id.bytes_left
+    + other.side.unsent().size
 }
 
-spec fn pieces_in(message: [u8]) -> Int { min(piece_of(message).size, 1) }
+spec fn pieces_in(message: [u8]) -> Int { min(body_of(message).size, 1) }
 
 // A side is asked the questions that the other asks, in order.
 proof fn questions_arrive(listener: Side, speaker: Side) {
@@ -120,7 +134,7 @@ proof fn opening_is_in_step(
     joiner.inbox,
     Coming {},
     starter.side.said,
-    piece_of(message),
+    piece_for(joiner, message),
     coming_to(joiner, starter),
   )
 }
@@ -138,8 +152,9 @@ proof fn message_is_expected(
 
   questions_arrive(sender.side, receiver.side)
 
-  if piece_of(message).size == 0 and receiver.side.has_nothing_to_say() {
+  if links.is_empty(message) and receiver.has_nothing_to_say() {
     quiet_side_is_heard(sender, receiver)
+    quiet_side_is_heard(receiver, sender)
   }
 }
 
@@ -163,7 +178,7 @@ proof fn turn_keeps_step(
   }
 
   more = after.side.said[before.side.said.size..]
-  piece = if reply is some(sent) { piece_of(sent) } else { [] }
+  piece = if reply is some(sent) { piece_for(sender, sent) } else { [] }
   prove coming_to(after, sender)
     == before.coming.after(after.side.heard.size - before.side.heard.size)
 
@@ -189,7 +204,7 @@ proof fn turn_keeps_step(
 
   if reply is none {
     quiet_side_is_heard(sender, after)
-  } else if piece.size == 0 and piece_of(message).size == 0 {
+  } else if reply is some(sent) and links.is_empty(sent) and links.is_empty(message) {
     quiet_side_is_heard(after, sender)
     quiet_side_is_heard(sender, after)
   }

@@ -3,7 +3,7 @@
 import bytes
 import ../map/range_map { RangeMap }
 import ./differences { Differences }
-import ./link { Link, MessageLimit }
+import ./link as links { Link, MessageLimit }
 import ./question as questions { Answer, Question }
 import ../../exchange/refusal { Refusal }
 
@@ -24,7 +24,7 @@ type Stage = running | finished | broken
 pub fn Exchange.start(map: RangeMap, limit: MessageLimit, id: u64) -> (Exchange, List<u8>) {
   claim result.0.limit() == limit and result.1.size <= limit
 
-  var exchange = Exchange { link: Link.new(limit) }
+  var exchange = Exchange { link: Link.new(limit, id) }
   exchange.answer(map, Question.opening())
   message = exchange.link.send()
   (exchange, message)
@@ -34,7 +34,7 @@ pub fn Exchange.start(map: RangeMap, limit: MessageLimit, id: u64) -> (Exchange,
 pub fn Exchange.join(limit: MessageLimit, id: u64) -> Exchange {
   claim result.limit() == limit
 
-  Exchange { link: Link.new(limit), open: Deque.of([Question.opening()]) }
+  Exchange { link: Link.new(limit, id), open: Deque.of([Question.opening()]) }
 }
 
 // Returns the most bytes that this side puts in a message. The other side's limit may differ.
@@ -74,13 +74,20 @@ pub fn Exchange.differences(self) -> read Differences? {
 }
 
 // Returns whether this side has nothing to say, and nothing to wait for.
-fn Exchange.is_idle(self) -> Bool { @open.is_empty() and @link.backlog() == 0 }
+fn Exchange.is_idle(self) -> Bool {
+  @open.is_empty() and @link.backlog() == 0 and @link.are_ids_answered()
+}
 
 // Reads the answers that a message completes, and answers the questions that they raise.
 fn Exchange.hear(edit self, map: RangeMap, message: [u8]) fails Refusal {
   claim succeeds or fails :invalid or identical(self, old self)
 
-  for record in @link.receive(message) {
+  records = @link.receive(message)
+
+  // An empty message asks for more, or is the last. Two sides could trade any others forever.
+  if links.is_empty(message) and @link.backlog() == 0 and not @is_idle() { fail :invalid }
+
+  for record in records {
     asked = @open.pop_front() else fail :invalid
     answer = bytes.try_decode<Answer>(record) else fail :invalid
     if not asked.accepts(answer) { fail :invalid }

@@ -12,7 +12,7 @@ fn counting_map(size: Int) -> RangeMap {
 }
 
 fn first_message(records: [List<u8>]) -> List<u8> {
-  var peer = Link.new(1 << 20)
+  var peer = Link.new(1 << 20, id: 1)
   for record in records { peer.queue(record) }
   peer.send()
 }
@@ -20,7 +20,6 @@ fn first_message(records: [List<u8>]) -> List<u8> {
 test "an invalid message ends the exchange, with no result" {
   listing = bytes.encode(Answer.listing([]))
   message = each(
-    first_message([]),
     first_message(["not an answer".bytes]),
     first_message([bytes.encode(Answer.same)]),
     first_message([listing, listing]),
@@ -30,6 +29,15 @@ test "an invalid message ends the exchange, with no result" {
   var exchange = Exchange.join(100, id: 1)
   expect exchange.receive(map, message) fails :invalid
   expect exchange.receive(map, first_message([listing])) fails :ended
+  expect exchange.differences() is none
+}
+
+test "asking for more is invalid when there is no more" {
+  map = counting_map(3)
+  var exchange = Exchange.join(100, id: 1), peer = Link.new(100, id: 1)
+  _ = peer.receive(try exchange.receive(map, peer.send()))
+  expect exchange.receive(map, peer.send()) fails :invalid
+  expect exchange.receive(map, first_message([bytes.encode(Answer.listing([]))])) fails :ended
   expect exchange.differences() is none
 }
 
@@ -53,7 +61,7 @@ test "no answers make a side report something false about its own map" (
 ) {
   map = counting_map(size)
   (started, opening) = Exchange.start(map, 1 << 20, id: 1)
-  var exchange = started, peer = Link.new(1 << 20), in_flight = some(opening)
+  var exchange = started, peer = Link.new(1 << 20, id: 1), in_flight = some(opening)
   var unused = listings.map(listing => Answer.listing(listing))
     + findings.map(found => Answer.findings(found))
     + split_sizes.map(extra => Answer.split(Split.of(counting_map(16 + extra / 2), KeyRange.all())))
@@ -86,5 +94,5 @@ test "no answers make a side report something false about its own map" (
 test "the format hasn't changed" {
   (_, opening) = Exchange.start(counting_map(1), 100, id: 1)
   expect codec.hex(opening)
-    == "1cc158bda10279a0f7fe410050959e650e64907e007044f5514ffed8bdb851112c4bc93529"
+    == "01000000000000001cc158bda10279a0f7fe410050959e650e64907e007044f5514ffed8bd8ff7c5351d7a7b13"
 }

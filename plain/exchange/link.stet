@@ -3,28 +3,43 @@
 // Each side sends a stream of records, and a message has the next piece of that stream. So no key
 // is too long for any limit. The two sides take turns, and each message ends with a checksum that
 // also covers all the messages before it, so that one which is damaged or out of turn is noticed.
+//
+// A stream starts with its side's id. Only a message that follows all of that is sure to be new.
 
 import cursor
 import sha256
 import ../../exchange/refusal { Refusal }
 
 const checksum_size = 8
+const id_size = 8
 
 // The chain of checksums starts from this, so two versions of the format refuse each other.
-const format_version: u64 = 1
+const format_version: u64 = 2
 
 // The most bytes that a message may have. It needs room for the checksum, and one byte more.
 pub type MessageLimit = Int where it > checksum_size
 
 pub type Link {
   pub readonly limit: MessageLimit,
-  unsent: Deque<u8> = Deque(),
+  unsent: Deque<u8>,
   partial: List<u8> = [],        // The start of a record whose end hasn't arrived.
   latest: u64 = format_version,  // The checksum of the latest message, in either direction.
   last_received: u64? = none,
+
+  // How much of each stream has been carried, and how much of that a later message has answered.
+  bytes_sent: Int = 0,
+  bytes_received: Int = 0,
+  sent_and_answered: Int = 0,
+  received_and_answered: Int = 0,
 }
 
-pub fn Link.new(limit: MessageLimit) -> Link { Link { limit } }
+pub fn Link.new(limit: MessageLimit, id: u64) -> Link {
+  Link { limit, unsent: Deque.of(copy id.le_bytes()[..]) }
+}
+
+pub fn Link.are_ids_answered(self) -> Bool {
+  @sent_and_answered >= id_size and @received_and_answered >= id_size
+}
 
 pub fn Link.backlog(self) -> Size { @unsent.size }
 
@@ -46,6 +61,8 @@ pub fn Link.send(edit self) -> List<u8> {
     message.push(byte)
   }
 
+  @bytes_sent += message.size
+  @received_and_answered = @bytes_received
   @latest = checksum(@latest, message)
   message.put_le64(@latest)
   message
@@ -61,13 +78,16 @@ pub fn Link.receive(edit self, message: [u8]) -> List<List<u8>> fails Refusal {
 
   @latest = sent
   @last_received = sent
+  @sent_and_answered = @bytes_sent
+  for byte in piece {
+    if @bytes_received >= id_size { @partial.push(byte) }
+    @bytes_received += 1
+  }
 
-  // An empty message asks for more. If there's no more, two sides could trade those forever.
-  if piece.is_empty() and @unsent.is_empty() { fail :invalid }
-
-  @partial.extend(piece)
   take_records(edit @partial)
 }
+
+pub fn is_empty(message: [u8]) -> Bool { message.size == checksum_size }
 
 // Returns whether it's the message that this side's latest one replied to.
 pub fn Link.is_repeat(self, message: [u8]) -> Bool {

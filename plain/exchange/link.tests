@@ -1,6 +1,6 @@
 test "records arrive whole and in order, under any limit" (records: List<List<u8>>, room: u8) {
   limit = 9 + Int(room)
-  var sender = Link.new(limit), receiver = Link.new(9), arrived = List<List<u8>>()
+  var sender = Link.new(limit, id: 1), receiver = Link.new(9, id: 1), arrived = List<List<u8>>()
   for record in records { sender.queue(record) }
 
   while sender.backlog() > 0 {
@@ -14,7 +14,7 @@ test "records arrive whole and in order, under any limit" (records: List<List<u8
 }
 
 test "a message with any bit flipped or its end cut off is refused, and the real one still works" {
-  var sender = Link.new(100), receiver = Link.new(100)
+  var sender = Link.new(100, id: 1), receiver = Link.new(100, id: 1)
   sender.queue("hello")
   message = sender.send()
   for at in 0..message.size {
@@ -30,7 +30,7 @@ test "a message with any bit flipped or its end cut off is refused, and the real
 }
 
 test "a message is only accepted in its turn" {
-  var sender = Link.new(100), receiver = Link.new(100)
+  var sender = Link.new(100, id: 1), receiver = Link.new(100, id: 1)
   sender.queue("hello")
   message = sender.send()
   expect sender.receive(message) fails :damaged
@@ -42,13 +42,8 @@ test "a message is only accepted in its turn" {
   expect receiver.receive(message) fails :damaged
 }
 
-test "asking for more is invalid when there is no more" {
-  var sender = Link.new(100), receiver = Link.new(100)
-  expect receiver.receive(sender.send()) fails :invalid
-}
-
 test "a record's size has to be a number" {
-  var sender = Link { limit: 100, unsent: Deque.of(List.filled(11, u8(0xff))) }
-  var receiver = Link.new(100)
+  var sender = Link { limit: 100, unsent: Deque.of(List.filled(id_size + 11, u8(0xff))) }
+  var receiver = Link.new(100, id: 1)
   expect receiver.receive(sender.send()) fails :invalid
 }
