@@ -32,6 +32,8 @@ pub fn Exchange.start(map: RangeMap, limit: MessageLimit, id: u64) -> (Exchange,
   claim result.0.limit() == limit and result.1.size <= limit
   claim result.1.size == limit or result.0.has_nothing_to_say()
   claim never panics
+  claim result.0.differences() is none and result.0.link.id == id.le_bytes()
+  claim result.0.link.sent == body_of(result.1)
   claim result.0.has_started(map.contents(), result.1)
 
   var link = Link.new(limit, id), side = Side.start(tree_of(map))
@@ -42,6 +44,8 @@ pub fn Exchange.start(map: RangeMap, limit: MessageLimit, id: u64) -> (Exchange,
 // Returns the side that waits for the first message. It needs an `id` of its own, as `start` does.
 pub fn Exchange.join(limit: MessageLimit, id: u64) -> Exchange {
   claim result.limit() == limit
+  claim result.differences() is none and result.link.id == id.le_bytes()
+  claim result.link.sent.size == 0
   claim result.has_joined()
 
   Exchange { link: Link.new(limit, id), side: Side.join() }
@@ -67,6 +71,18 @@ pub fn Exchange.receive(edit self, map: RangeMap, message: [u8]) -> List<u8>? fa
   // Once it has taken a message without replying, it never asks for anything to be sent again.
   claim if fails :invalid or (succeeds and result is none) { @has_ended() }
   claim if (old self).has_ended() { fails :ended }
+
+  // It has no result until a message answers one that it sent with or after the end of its id.
+  claim if (old self).differences() is none and @differences() is not none {
+    @link.id[..].is_prefix_of(old @link.sent) and (old @link).is_next(message)
+  }
+
+  claim @link.id == old @link.id
+  claim if succeeds and result is some(reply) {
+    @link.sent == old @link.sent + body_of(reply) and @link.is_after(reply)
+  } else {
+    @link.sent == old @link.sent
+  }
 
   // No message makes it panic or hang, though a reply of 2^56 bytes would panic.
   claim terminates
@@ -110,7 +126,7 @@ internal fn Exchange.has_nothing_to_say(self) -> Bool {
 
 // Returns whether this side has nothing to say, and nothing to wait for.
 internal fn Exchange.is_idle(self) -> Bool {
-  @side.open.is_empty() and @side.has_nothing_to_say() and @link.are_ids_answered()
+  @side.open.is_empty() and @has_nothing_to_say() and @link.are_ids_answered()
 }
 
 // Takes in the answers that a message's piece completes.

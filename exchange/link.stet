@@ -26,12 +26,16 @@ pub data IdProgress { bytes_left: IdBytes = id_size, is_answered: Bool = false }
 
 pub type Link {
   pub readonly limit: MessageLimit,
-  id: [u8; id_size],
+  pub readonly id: [u8; id_size],
   pub readonly own_id: IdProgress = IdProgress {},
   pub readonly their_id: IdProgress = IdProgress {},
   latest: u64 = format_version,  // The checksum of the latest message, in either direction.
   last_received: u64? = none,
+
+  // All that its messages have held, apart from their checksums.
+  pub readonly sent: ProofOnly<List<u8>> = proof_only([]),
 }
+  claim @sent.first_items(id_size) == @id[..id_size - @own_id.bytes_left]
 
 pub fn Link.new(limit: MessageLimit, id: u64) -> Link { Link { limit, id: id.le_bytes() } }
 
@@ -92,6 +96,7 @@ pub fn Link.send(edit self, edit outbox: Outbox) -> List<u8> {
   claim piece + outbox.waiting() == (old outbox).waiting()
   claim outbox.gone == old outbox.gone + piece
   claim @own_id == (old @own_id).after(result) and @their_id == (old @their_id).after_reply()
+  claim @id == old @id and @sent == old @sent + body_of(result)
 
   // The other side accepts it, if the two have seen the same messages so far.
   claim (old self).is_next(result) and @is_after(result)
@@ -100,6 +105,7 @@ pub fn Link.send(edit self, edit outbox: Outbox) -> List<u8> {
   var message = outbox.take_piece(id_part, @room(), checksum_size)
   @own_id.bytes_left -= id_part.size
   @their_id.is_answered = @their_id.bytes_left == 0
+  @sent = proof_only(@sent + message)
   @latest = checksum(@latest, message)
   message.put_le64(@latest)
   message
