@@ -39,8 +39,9 @@ A range is `KeyRange.all()`, `at_least(start)`, `less_than(end)` or `between(sta
 include its end.
 
 ## An exchange
-One side starts and the other joins, each with the most bytes that it may put in a message. They then
-take turns: pass each message to `receive`, and send back what that returns, until it returns none.
+One side starts and the other joins, each with the most bytes that it may put in a message, and an id.
+They then take turns: pass each message to `receive`, and send back what that returns, until it returns
+none.
 
 ```stet
 import local/rangemap { Exchange, RangeMap }
@@ -69,15 +70,29 @@ test "two devices find their differences" {
   have the differences by then. Both sides get all the keys, and values are never sent.
 - **The limit** can be anything from 9 bytes up, however long the keys are. A smaller one just takes
   more messages.
+- **The id** is any 64-bit number that this device hasn't given to `start` or `join` before, such as a
+  random number or a stored counter. The two devices needn't know each other's, and they may be equal.
+  With a fresh id, messages that are left over from an earlier exchange never give you a result.
+  - **A reused id loses that protection:** you can get the earlier exchange's result, with no warning.
+    So save a counter before you use it, and don't let a restart or a restored backup set it back.
+  - If a device can get messages that were meant for another, as on a broadcast channel, its id has to be
+    new to all of them. Use random ones there.
 - **An unreliable carrier.** `receive` fails with `:damaged` or `:repeated` and changes nothing, so you
   can carry on. `Device` in tests/carrier.tests shows how:
   - Until you have the differences, ignore both, and send your last message again if no reply comes in
     time. Answering repeats as well would double every later message.
   - After that, your last message may still be lost. So keep listening for as long as the other side
     would keep trying, and send that message again if you get `:repeated`.
-- **Several exchanges.** Messages don't say which exchange they belong to. If one can arrive after the
-  next exchange has begun, send an id of your own with each, and drop those with an old id. Otherwise a
-  late reply can be accepted, and you get the earlier exchange's result.
+- **A stall.** A starter whose limit is 64 or more refuses a left-over message as `:damaged`, and carries
+  on. But a joiner can't tell an old opening from a new one, so it may accept one, and then refuse the real
+  messages. So may either side at a smaller limit. To get out, each device counts its timeouts since it last
+  accepted a message, and both allow the same number of tries. `Device` shows this too:
+  - A starter that runs out of tries before it has finished drops its exchange, calls `start` with a new
+    id, and sends the new opening.
+  - A joiner that runs out drops its exchange, and calls `join` with a new id. It does so even if it has
+    finished, keeping its result, since the starter may have to try again.
+  - Allow enough tries for your carrier. If they all fail, a joiner may give up an exchange that the
+    starter finishes, and then has no result until the next one.
 - **A faulty peer.** A message that breaks the protocol fails with `:invalid`, and the exchange has no
   result. After that, or once `receive` has returned none, every message fails with `:ended`.
 - **Trust.** Messages aren't encrypted or signed. A peer learns keys and can test guesses at values, and

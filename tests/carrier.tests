@@ -1,24 +1,59 @@
 // Exchanges over a carrier that mishandles messages, between callers who do what README.md says.
 
-import rangemap { Exchange, RangeMap }
+import rangemap { Differences, Exchange, MessageLimit, RangeMap }
 import sha256
-import ./helpers { check_exchange, drifted, map_of, plain_differences }
+import ./helpers { Model, check_exchange, drifted, map_of, plain_differences }
 
 // Does what README.md tells a caller to. Each method returns what to send.
-type Device { map: RangeMap, exchange: Exchange, last_sent: List<u8>? = none }
+type Device {
+  map: RangeMap,
+  exchange: Exchange,
+  id: u64,
+  habits: Habits,
+  is_starter: Bool,
+  last_sent: List<u8>? = none,
+  timeouts: Int = 0,  // These are counted from the last message that it accepted.
+  found: Differences? = none,
+}
+
+// Each of a device's ids is `id_step` more than the one before.
+data Habits { limit: MessageLimit, max_resends: Int, id_step: u64 = 1 }
+
+// A starter's `last_sent` is then its opening.
+fn Device.new(take map: RangeMap, habits: Habits, is_starter: Bool, last_id: u64 = 0) -> Device {
+  id = last_id + habits.id_step
+  if is_starter {
+    (exchange, opening) = Exchange.start(map, habits.limit, id)
+    Device { map, exchange, id, habits, is_starter, last_sent: opening }
+  } else {
+    Device { map, exchange: Exchange.join(habits.limit, id), id, habits, is_starter }
+  }
+}
 
 fn Device.on_message(edit self, message: [u8]) -> List<u8>? {
   reply = @exchange.receive(@map, message) catch refusal {
     return if refusal == :repeated and @has_finished() { @last_sent } else { none }
   }
 
+  @timeouts = 0
+  if @exchange.differences() is some(found) { @found = found }
   @last_sent = try reply
   @last_sent
 }
 
-fn Device.on_timeout(self) -> List<u8>? {
-  if @has_finished() { none } else { @last_sent }
+fn Device.on_timeout(edit self) -> List<u8>? {
+  if @last_sent is none or (@is_starter and @has_finished()) { return none }
+
+  // A joiner that has finished joins again too, in case the starter has given up.
+  @timeouts += 1
+  if @timeouts > @habits.max_resends {
+    self = Device { ..Device(@map, @habits, @is_starter, last_id: @id), found: @found }
+  }
+
+  if @is_waiting() { @last_sent } else { none }
 }
+
+fn Device.is_waiting(self) -> Bool { @last_sent is not none and not @has_finished() }
 
 fn Device.has_finished(self) -> Bool { @exchange.differences() is not none }
 
@@ -31,12 +66,14 @@ type Carrier {
   sent: Size = 0,
   on_the_way: Deque<(Int, List<u8>)> = Deque(),
   held_up: List<(Int, List<u8>)> = [],
+  copies: List<(Int, List<u8>)> = [],  // It keeps one of every message.
 }
 
 fn Carrier.send(edit self, receiver: Int, take reply: List<u8>?) {
   var message = reply else return
   fate = @fates.get(@sent) else :delivered
   @sent += 1
+  @copies.push((receiver, message))
   if fate == :damaged { message[0] ^= 1 }
   if fate == :doubled { @on_the_way.push_back((receiver, message)) }
   match fate {
@@ -44,6 +81,11 @@ fn Carrier.send(edit self, receiver: Int, take reply: List<u8>?) {
     :late => @held_up.push((receiver, message))
     :delivered | :doubled | :damaged => @on_the_way.push_back((receiver, message))
   }
+}
+
+fn Carrier.time_out(edit self, edit devices: [Device; 2]) {
+  for held in @held_up.take() { @on_the_way.push_back(held) }
+  for sender in 0..2 { @send(1 - sender, devices[sender].on_timeout()) }
 }
 
 const limit = 300
@@ -57,14 +99,14 @@ fn check_carrier(changes: Int, fates: [Fate]) {
   max_sent = check_exchange(first, second, limit, limit).size
     + max_cost_of_fault * fates.count(fate => fate != :delivered)
 
-  (starter, opening) = Exchange.start(map_of(first), limit, id: 1)
+  habits = Habits { limit, max_resends: fates.size }
   var devices = [
-    Device { map: map_of(first), exchange: starter, last_sent: opening },
-    Device { map: map_of(second), exchange: Exchange.join(limit, id: 1) },
+    Device(map_of(first), habits, is_starter: true),
+    Device(map_of(second), habits, is_starter: false),
   ]
 
   var carrier = Carrier { fates }
-  carrier.send(1, opening)
+  carrier.send(1, devices[0].last_sent)
   loop {
     expect carrier.sent <= max_sent
     if carrier.on_the_way.pop_front() is some((receiver, message)) {
@@ -72,8 +114,7 @@ fn check_carrier(changes: Int, fates: [Fate]) {
     } else if carrier.held_up.is_empty() and devices.all(device => device.has_finished()) {
       break
     } else {
-      for held in carrier.held_up.take() { carrier.on_the_way.push_back(held) }
-      for sender, device in devices { carrier.send(1 - sender, device.on_timeout()) }
+      carrier.time_out(edit devices)
     }
   }
 
@@ -127,4 +168,145 @@ test "an exchange finishes and falls silent, whatever a carrier does to some mes
 
 test "any one message can meet any fate" {
   check_carrier(each(0, 1, 20), List.filled(each(0..20), Fate.delivered) + [each(Fate.all)])
+}
+
+const max_resends = 3
+
+// Before the carrier's delivery number `at`, an earlier exchange's first `count` messages arrive
+// again.
+data Replay { at: Size, exchange: Size, count: Size }
+
+// Two devices that hold one exchange after another.
+type Series {
+  habits: [Habits; 2],
+  last_ids: [u64; 2] = [0, 0],
+  earlier: List<List<(Int, List<u8>)>> = [],  // The messages of each exchange so far.
+  held_up: List<(Int, List<u8>)> = [],
+}
+
+fn Series.new(limits: (MessageLimit, MessageLimit), id_step: u64 = 1) -> Series {
+  Series {
+    habits: [
+      Habits { limit: limits.0, max_resends, id_step },
+      Habits { limit: limits.1, max_resends, id_step },
+    ],
+  }
+}
+
+// Runs the next exchange, checks both results, and returns how often the devices timed out.
+fn Series.check_next(
+  edit self,
+  models: [Model; 2],
+  starter: Int = 0,
+  replays: [Replay] = [],
+  fates: [Fate] = [],
+) -> Int {
+  expected = [plain_differences(models[0], models[1]), plain_differences(models[1], models[0])]
+  var devices = [
+    Device(map_of(models[0]), @habits[0], starter == 0, @last_ids[0]),
+    Device(map_of(models[1]), @habits[1], starter == 1, @last_ids[1]),
+  ]
+
+  // At worst, each mishap makes both devices give up once.
+  faults = fates.count(fate => fate != :delivered)
+  max_timeouts = (faults + replays.size + @held_up.size) * (max_resends + 1)
+
+  var carrier = Carrier { fates, on_the_way: Deque.of(@held_up.take()) }
+  var deliveries = 0, timeouts = 0
+  carrier.send(1 - starter, devices[starter].last_sent)
+  loop {
+    if carrier.on_the_way.pop_front() is some(next) {
+      for (receiver, message) in @replayed(replays, deliveries) + [next] {
+        carrier.send(1 - receiver, devices[receiver].on_message(message))
+        expect devices[receiver].found is none or devices[receiver].found == expected[receiver]
+      }
+
+      deliveries += 1
+    } else if devices[starter].has_finished() and not devices[1 - starter].is_waiting() {
+      break
+    } else {
+      timeouts += 1
+      expect timeouts <= max_timeouts
+      carrier.time_out(edit devices)
+    }
+  }
+
+  // If every one of its tries fails, a joiner may give up an exchange that the starter finishes.
+  expect devices[1 - starter].found is not none or faults > max_resends
+
+  @last_ids = [devices[0].id, devices[1].id]
+  @earlier.push(carrier.copies)
+  @held_up = carrier.held_up
+  timeouts
+}
+
+fn Series.replayed(self, replays: [Replay], at: Int) -> List<(Int, List<u8>)> {
+  if @earlier.is_empty() { return [] }
+  replays
+    .filter(replay => replay.at == at)
+    .flat_map(replay => copy @earlier[replay.exchange % @earlier.size].first_items(replay.count))
+}
+
+fn apple(color: Str) -> Model { Map.of_pairs([(copy "apple".bytes, copy color.bytes)]) }
+
+const all_of_the_first = Replay { at: 0, exchange: 0, count: 1000 }
+
+test "a joiner that has accepted an old opening gets out of its stall" {
+  var series = Series((1200, 1200))
+  expect series.check_next([apple("red"), apple("red")]) == 0
+  expect series.check_next([apple("green"), apple("red")], replays: [all_of_the_first])
+    == max_resends + 1
+}
+
+test "both sides get out of a stall at the least limit" {
+  var series = Series((9, 9), id_step: 1 << 56)
+  expect series.check_next([apple("red"), apple("red")]) == 0
+  replay = Replay { ..all_of_the_first, at: each(0..16), count: each(1, 2, 14, 15, 1000) }
+  _ = series.check_next([apple("red"), apple("green")], replays: [replay])
+}
+
+test "a starter that gives up on a joiner that has finished gets a result from its next try" {
+  var series = Series((limit, limit))
+
+  // The joiner sends the last of four messages, and every copy of it is lost.
+  var fates: List<Fate> = [:delivered, :delivered, :delivered]
+  for _ in 0..max_resends { fates.append([:lost, :delivered]) }
+  (first, second) = drifted(1, 200, 0)
+  expect series.check_next([first, second], fates: fates + [:lost]) == max_resends + 1
+}
+
+table Limit | bytes: MessageLimit {
+  least     | 9
+  small     | 13
+  roomy     | 64
+  usual     | 1200
+}
+
+type Early = Int where 0 <= it <= 20
+
+data Round {
+  has_changes: Bool,
+  is_swapped: Bool,
+  replays: [(Early, u8, u8); 3],
+  start: Early,
+  faults: Faults,
+}
+
+type Rounds = List<Round> where 2 <= it.size <= 4
+
+test "exchanges in a row are right, though each one's messages arrive during the later ones" (
+  rounds: Rounds,
+  limits: (Limit, Limit),
+  is_large: Bool,
+  id_byte: u8,
+) {
+  max_faults = each(max_resends, 40)  // With the lower, both sides have to get every result.
+  var series = Series((limits.0.bytes, limits.1.bytes), id_step: 1 << (8 * (id_byte % 8)))
+  for number, round in rounds {
+    (first, second) =
+      drifted(u64(number), if is_large { 40 } else { 1 }, if round.has_changes { 3 } else { 0 })
+    replays = round.replays.map(((at, exchange, count)) => Replay { at, exchange, count })
+    fates = List.filled(round.start, Fate.delivered) + round.faults.first_items(max_faults)
+    _ = series.check_next([first, second], Int(round.is_swapped), replays, fates)
+  }
 }
