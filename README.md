@@ -110,8 +110,8 @@ for both sides together, on four cores (test/large.stet).
 
 | Values that differ | Bytes | Messages of 1,200 bytes | Messages of 64 KiB | Time |
 |-:|-:|-:|-:|-:|
-| 0 | 548 | 2 | 2 | 0.1 ms |
-| 1 | 2,800 | 6 | 6 | 0.2 ms |
+| 0 | 572 | 3 | 3 | 0.1 ms |
+| 1 | 2,816 | 6 | 6 | 0.2 ms |
 | 1,000 | 1.3 MB | 1,160 | 24 | 8 to 15 ms |
 | All | 51 MB | 55,122 | 1,006 | 0.2 to 0.4 s |
 
@@ -138,12 +138,15 @@ These are proved of the code that callers get, for keys and values of any size.
 **Any message, from any peer** (exchange/exchange.stet, exchange/link.stet)
 - No message is over its sender's limit. Each is the front of what's waiting to be sent, and is only
   short of the limit if there's nothing more to say.
+- The first 8 bytes that a side sends, apart from checksums, are its id. It has no differences until it
+  accepts a message that's checksummed as the reply to one that it sent with or after the last of those.
+  That a left-over message fails that checksum is only tested.
 - A refused message changes nothing unless it's `:invalid`, which leaves no partial result.
 - Once `receive` has returned none or failed with `:invalid`, every message fails with `:ended`.
 - No message makes `receive` hang, or panic, short of a reply of 2^56 bytes.
 
-**A whole exchange** (exchange/laws.stet), between two maps that don't change, with any two limits, when
-each message arrives once and intact
+**A whole exchange** (exchange/laws.stet), between two maps that don't change, with any two limits and any
+two ids, when each message arrives once and intact
 - It finishes on both sides, and no message is refused.
 - Every difference that either side reports is real.
 - Each side reports every difference, unless the maps have different entries with the same fingerprint in
@@ -158,11 +161,14 @@ them in turn does, which is only tested. All the proofs assume that memory doesn
 - The hashes themselves, against values that were worked out separately. The proofs would hold of a poor
   hash, and don't say how hard it is to make a collision.
 - That damaged, repeated and invalid messages are noticed.
-- That callers who follow the advice above finish, though messages are lost, late, doubled or damaged
-  (tests/carrier.tests).
+- That left-over messages give a side with a fresh id no result, and that a starter refuses them
+  (tests/leftovers.tests). A checksum has 64 bits, so one could pass by chance, with odds of 2^-64.
+- That callers who follow the advice above finish with the right differences, though messages are lost,
+  late, doubled, damaged or left over from earlier exchanges (tests/carrier.tests).
 - That maps may change during an exchange: the keys that weren't touched are still reported exactly.
 - That each list of differences is in order, with no key twice.
-- The number of messages, and that their bytes are the format of exchange/answer.stet.
+- The number of messages, and that their bytes are the format of exchange/answer.stet and
+  exchange/link.stet. This is its second version, which refuses the first as `:damaged`.
 - That the package gives the same answers and sends the same bytes as plain/, a slow version with proofs
   of its own, which callers don't get (tests/same_as_plain.tests).
 - That it works with a million entries (test/large.stet), and once it's added to a program (test/added.sh).

@@ -2,7 +2,7 @@
 
 pub type Refusal =
   | repeated  // It's the one that this side last replied to, again. Nothing has changed.
-  | damaged   // It was altered on the way, or it isn't the next one. Nothing has changed.
+  | damaged   // It was altered on the way, or isn't this exchange's next one. Nothing has changed.
   | invalid   // It arrived intact, but breaks the protocol. The exchange can't go on.
   | ended     // The exchange had already finished, or met an invalid message.
 

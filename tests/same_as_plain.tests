@@ -1,5 +1,5 @@
 // The package has to give the plain version's answers, and send the same bytes, so that it can
-// talk to a device that runs an earlier release.
+// talk to a device that runs an earlier release with the same version of the format.
 
 import random
 import rangemap { Exchange, KeyRange, MessageLimit, RangeMap }
