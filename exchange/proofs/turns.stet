@@ -154,7 +154,6 @@ proof fn message_is_expected(
 
   if links.is_empty(message) and receiver.has_nothing_to_say() {
     quiet_side_is_heard(sender, receiver)
-    quiet_side_is_heard(receiver, sender)
   }
 }
 
@@ -205,7 +204,6 @@ proof fn turn_keeps_step(
   if reply is none {
     quiet_side_is_heard(sender, after)
   } else if reply is some(sent) and links.is_empty(sent) and links.is_empty(message) {
-    quiet_side_is_heard(after, sender)
     quiet_side_is_heard(sender, after)
   }
 }
