@@ -1,10 +1,7 @@
 # Notes
 
 ## Open questions
-- **Can a device get a message that was meant for another, or its own back?** I assumed not, since an
-  id only has to be new to its own device. Two devices with the same map, limit and id send the same
-  bytes, so no format could tell a reply to one from a reply to the other. README.md says to use random
-  ids on such a carrier.
+None.
 
 ## Rules that must always hold
 1. The map gives back what I last put under a key, and keeps its keys in order.
@@ -12,11 +9,17 @@
 3. A fingerprint, a lookup or a change takes logarithmic time, whatever order the keys came in.
 4. Every difference that I'm told of is real.
 5. I'm told of every difference, unless two hashes collide.
-6. No message is larger than my limit, however long my keys are.
+6. No message is larger than my limit, however long my keys and values are.
 7. An undisturbed exchange between two maps that don't change always finishes, on both sides, whatever
    the ids.
 8. If I use a fresh id, no message from an earlier exchange can make me miss a difference or report a
-   false one. I never get my differences from messages that were all made before I began.
+   false one. I never get a result, from an exchange or a sync, from messages that were all made before I
+   began. Where my device can get messages meant for another, a fresh id is one that's new to all of them.
+9. After an undisturbed sync between two maps that don't change, both sides have finished. Once both apply
+   their changes, each map is exactly what its role says, unless two hashes collide.
+10. A sync never gives me a value that the other map didn't hold, whole, under that key.
+11. Whatever its peer sends, a follower sends no values, a leader gets no changes, and a merge never
+    removes a key or lowers its value.
 
 ## Other rules
 - A fingerprint depends on its entries alone, with no secret. It needn't resist someone hostile.
@@ -29,8 +32,18 @@
 - A side's limit covers what it sends. It accepts larger messages from the other side.
 - Until a side has finished, a message from another exchange is refused as `:damaged`, unless the two
   exchanges have been the same up to that message. After that it's `:ended`.
-- A side finishes once it has every answer, has nothing to say, and each side has replied to the other's
+- A side of an exchange finishes once it has every answer, has nothing to say, and each side has replied to the other's
   whole id. So equal maps agree in three messages, if the limits allow. If a faulty peer's message also
   has the start of one more answer, that's ignored, and a whole one is `:invalid`.
 - An empty message is `:invalid`, unless its receiver has more to say or finishes on it.
 - A message from another version of the format is refused as `:damaged`.
+- A sync refuses messages as an exchange does. It's an exchange and then the values, so with no differences
+  it takes the same number of messages and bytes.
+- A joiner that hasn't ended refuses another pairing's opening as `:mismatched`, even after it has accepted
+  the right one. A starter refuses any opening as `:damaged`.
+- In a merge, both sides send their value for a key whose values differ.
+- A value is read from the map, whole, when its turn comes to be sent. If the key has gone by then, a
+  follower removes it, and a merge leaves it alone.
+- Whether a change is needless is judged by the map that's passed to the call in which its side finishes.
+- A follower's change is applied even if the caller has changed that key since.
+- Any byte after a peer's last value is `:invalid`, as is a value from a follower.
