@@ -10,6 +10,7 @@ import ./exchange/differences
 import ./exchange/exchange
 import ./exchange/link
 import ./exchange/refusal
+import ./exchange/sync/changes
 import ./map/entry
 import ./map/key_range
 import ./map/range_map
@@ -25,3 +26,6 @@ pub type Exchange = exchange.Exchange
 pub type MessageLimit = link.MessageLimit
 pub type Differences = differences.Differences
 pub type Refusal = refusal.Refusal
+
+pub type Change = changes.Change
+pub type Changes = changes.Changes
