@@ -5,7 +5,7 @@ import ../map/range_map { RangeMap, tree_of }
 import ../map/tree as trees { Tree }
 import ./differences { Differences }
 import ./inbox as inboxes { Coming, Inbox }
-import ./link as links { IdProgress, Link, MessageLimit, body_of }
+import ./link as links { IdProgress, Link, MessageLimit, Topic, body_of }
 import ./refusal { Refusal }
 import ./said as meaning { queries_of }
 import ./side as sides { Side }
@@ -34,9 +34,26 @@ pub fn Exchange.start(map: RangeMap, limit: MessageLimit, id: u64) -> (Exchange,
   claim never panics
   claim result.0.differences() is none and result.0.link.id == id.le_bytes()
   claim result.0.link.sent == body_of(result.1)
-  claim result.0.has_started(map.contents(), result.1)
+  claim result.0.has_started(map.contents(), result.1, :exchange)
 
-  var link = Link.new(limit, id), side = Side.start(tree_of(map))
+  start_on(:exchange, map, limit, id)
+}
+
+// A sync begins as an exchange with a topic of its own.
+internal fn start_on(
+  topic: Topic,
+  map: RangeMap,
+  limit: MessageLimit,
+  id: u64,
+) -> (Exchange, List<u8>) {
+  claim result.0.limit() == limit and result.1.size <= limit
+  claim result.1.size == limit or result.0.has_nothing_to_say()
+  claim never panics
+  claim result.0.differences() is none and result.0.link.id == id.le_bytes()
+  claim result.0.link.sent == body_of(result.1)
+  claim result.0.has_started(map.contents(), result.1, topic)
+
+  var link = Link.new(limit, id, topic), side = Side.start(tree_of(map))
   message = send(edit link, edit side)
   (Exchange { link, side }, message)
 }
@@ -46,9 +63,15 @@ pub fn Exchange.join(limit: MessageLimit, id: u64) -> Exchange {
   claim result.limit() == limit
   claim result.differences() is none and result.link.id == id.le_bytes()
   claim result.link.sent.size == 0
-  claim result.has_joined()
+  claim result.has_joined(:exchange)
 
-  Exchange { link: Link.new(limit, id), side: Side.join() }
+  join_on(:exchange, limit, id)
+}
+
+internal fn join_on(topic: Topic, limit: MessageLimit, id: u64) -> Exchange {
+  claim result.has_joined(topic)
+
+  Exchange { link: Link.new(limit, id, topic), side: Side.join() }
 }
 
 // Returns the most bytes that this side puts in a message. The other side's limit may differ.
@@ -193,7 +216,7 @@ fn send(edit link: Link, edit side: Side) -> List<u8> {
   link.send(edit side.outbox)
 }
 
-internal spec fn Exchange.has_started(self, row: [Entry], message: [u8]) -> Bool {
+internal spec fn Exchange.has_started(self, row: [Entry], message: [u8], topic: Topic) -> Bool {
   @is_new()
     and @side.is_starter
     and @side.is_truthful(row)
@@ -201,17 +224,17 @@ internal spec fn Exchange.has_started(self, row: [Entry], message: [u8]) -> Bool
     and @link.own_id == (IdProgress {}).after(message)
     and @link.their_id == IdProgress {}
     and not links.is_empty(message)
-    and links.is_first(message)
+    and links.is_first(message, topic)
     and @link.is_after(message)
     and not @side.open.is_empty()
 }
 
-internal spec fn Exchange.has_joined(self) -> Bool {
+internal spec fn Exchange.has_joined(self, topic: Topic) -> Bool {
   @is_new()
     and not @side.is_starter
     and @side.said.size == 0
     and @side.has_nothing_to_say()
-    and @link.is_new()
+    and @link.is_new(topic)
 }
 
 spec fn Exchange.is_new(self) -> Bool {

@@ -10,7 +10,7 @@ import ./answer as answers { part_count }
 import ./differences { Differences, Way }
 import ./exchange as exchanges { Exchange }
 import ./inbox as inboxes { Coming }
-import ./link as links { Link, MessageLimit, body_of }
+import ./link as links { Link, MessageLimit, Topic, body_of }
 import ./refusal { Refusal }
 import ./said as meaning {
   Bounds, Mention, Note, Query, describes, fingerprint_of, is_comparison, is_held, is_listed, lists,
@@ -46,7 +46,7 @@ pub fn play(
 
   (started, opening) = Exchange.start(first, first_limit, first_id)
   var starter = started, joiner = Exchange.join(second_limit, second_id), message = opening
-  proof opening_is_in_step(starter, first.contents(), joiner, second.contents(), message)
+  proof opening_is_in_step(starter, first.contents(), joiner, second.contents(), message, :exchange)
   loop {
     // Each side has heard a start of what the other has said, and all of that is true of its map.
     invariant are_in_step(starter, first.contents(), joiner, second.contents(), message)

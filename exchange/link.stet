@@ -13,8 +13,19 @@ import ./outbox { Outbox }
 const checksum_size = 8
 const id_size = 8
 
-// The chain of checksums starts from this, so two versions of the format refuse each other.
+// The chain of checksums starts from the version and the topic, so two links that differ in either
+// refuse each other's first message, however short it is.
 const format_version: u64 = 2
+
+// What a link is for. A sync's topic is the role of the side that starts it.
+pub table Topic | number: u8 {
+  exchange      | 0
+  lead          | 1
+  follow        | 2
+  merge         | 3
+}
+
+fn Topic.seed(self) -> u64 { format_version | (u64(@number) << 32) }
 
 // The most bytes that a message may have. It needs room for the checksum, and one byte more.
 pub type MessageLimit = Int where it > checksum_size
@@ -29,7 +40,7 @@ pub type Link {
   pub readonly id: [u8; id_size],
   pub readonly own_id: IdProgress = IdProgress {},
   pub readonly their_id: IdProgress = IdProgress {},
-  latest: u64 = format_version,  // The checksum of the latest message, in either direction.
+  latest: u64,  // The checksum of the latest message, in either direction.
   last_received: u64? = none,
 
   // All that its messages have held, apart from their checksums.
@@ -37,7 +48,9 @@ pub type Link {
 }
   claim @sent.first_items(id_size) == @id[..id_size - @own_id.bytes_left]
 
-pub fn Link.new(limit: MessageLimit, id: u64) -> Link { Link { limit, id: id.le_bytes() } }
+pub fn Link.new(limit: MessageLimit, id: u64, topic: Topic = :exchange) -> Link {
+  Link { limit, id: id.le_bytes(), latest: topic.seed() }
+}
 
 // Returns how many bytes of the stream fit in the next message.
 pub fn Link.room(self) -> Int { max(@limit - checksum_size - @own_id.bytes_left, 0) }
@@ -72,15 +85,15 @@ pub spec fn Link.is_next(self, message: [u8]) -> Bool {
 
 pub spec fn Link.is_after(self, message: [u8]) -> Bool { checksum_in(message) == @latest }
 
-pub spec fn Link.is_new(self) -> Bool {
-  @latest == format_version and @own_id == IdProgress {} and @their_id == IdProgress {}
+pub spec fn Link.is_new(self, topic: Topic) -> Bool {
+  @latest == topic.seed() and @own_id == IdProgress {} and @their_id == IdProgress {}
 }
 
 // The latest message was the other side's.
 pub spec fn Link.has_received_latest(self) -> Bool { @last_received == @latest }
 
-pub spec fn is_first(message: [u8]) -> Bool {
-  checksum_in(message) == checksum(format_version, body_of(message))
+pub spec fn is_first(message: [u8], topic: Topic) -> Bool {
+  checksum_in(message) == checksum(topic.seed(), body_of(message))
 }
 
 pub spec fn follows(reply: [u8], message: [u8]) -> Bool {

@@ -53,3 +53,10 @@ test "a message is only accepted in its turn" {
   expect receiver.is_repeat(message)
   expect receiver.receive(message) is none
 }
+
+test "a first message is only accepted by a link with the same topic, under any limit" {
+  (sent, expected) = (each(Topic.all), each(Topic.all))
+  var sender = Link.new(each(9, 100), id: 1, topic: sent)
+  var receiver = Link.new(100, id: 1, topic: expected)
+  expect (receiver.receive(message_with(edit sender, "hello")) is not none) == (sent == expected)
+}

@@ -126,8 +126,9 @@ proof fn opening_is_in_step(
   joiner: Exchange,
   theirs: [Entry],
   message: [u8],
+  topic: Topic,
 ) {
-  require starter.has_started(row, message) and joiner.has_joined()
+  require starter.has_started(row, message, topic) and joiner.has_joined(topic)
   claim are_in_step(starter, row, joiner, theirs, message)
 
   inboxes.more_is_coming(
