@@ -1,5 +1,5 @@
-// An ordered map that gives a fingerprint for any range of keys in logarithmic time, and an
-// exchange by which two copies of one find their differences in a few messages.
+// An ordered map that gives a fingerprint for any range of keys in logarithmic time, an exchange
+// by which two copies of one find their differences in a few messages, and a sync that mends them.
 
 pub module
 
@@ -11,6 +11,8 @@ import ./exchange/exchange
 import ./exchange/link
 import ./exchange/refusal
 import ./exchange/sync/changes
+import ./exchange/sync/role
+import ./exchange/sync/sync
 import ./map/entry
 import ./map/key_range
 import ./map/range_map
@@ -27,5 +29,7 @@ pub type MessageLimit = link.MessageLimit
 pub type Differences = differences.Differences
 pub type Refusal = refusal.Refusal
 
+pub type Sync = sync.Sync
+pub type Role = role.Role
 pub type Change = changes.Change
 pub type Changes = changes.Changes

@@ -1,0 +1,86 @@
+// Undisturbed syncs between maps that don't change.
+
+import rangemap { Role }
+import ./helpers { Model, Word, drifted, model_of }
+import ./sync_helpers { Pair, check_sync, laptop, model_with, phone, put, removal }
+
+test "two that merge both get every key, with the greater value" {
+  on_phone = each(0, 1)
+  models = if on_phone == 0 { [phone(), laptop()] } else { [laptop(), phone()] }
+  var pair = Pair(models, :merge)
+  pair.finish()
+  expect pair.changes(on_phone) == [put("kiwi", "ab"), put("pear", "green")]
+  expect pair.changes(1 - on_phone) == [put("apple", "red"), put("fig", "")]
+  expect pair.models() == models
+
+  pair.apply()
+  merged =
+    model_with([("apple", "red"), ("fig", ""), ("kiwi", "ab"), ("pear", "green"), ("plum", "blue")])
+  expect pair.models() == [merged, merged]
+
+  var second = Pair(pair.models(), :merge, ids: (2, 2))
+  second.finish()
+  expect second.changes(0).is_empty() and second.changes(1).is_empty()
+}
+
+// The phone is on the side that's given.
+fn followed_by_phone(leader: Model, side: Int) -> Pair {
+  var pair = if side == 0 {
+    Pair([phone(), leader], :follow)
+  } else {
+    Pair([leader, phone()], :lead)
+  }
+
+  pair.finish()
+  pair
+}
+
+test "a follower gets the leader's entries and loses its own, and the leader gets nothing" {
+  on_phone = each(0, 1)
+  pair = followed_by_phone(laptop(), on_phone)
+  expect pair.changes(on_phone)
+    == [put("apple", "green"), removal("fig"), put("kiwi", "ab"), put("pear", "green")]
+  expect pair.changes(1 - on_phone).is_empty()
+
+  expect followed_by_phone(Model(), on_phone).changes(on_phone)
+    == [removal("apple"), removal("fig"), removal("kiwi"), removal("plum")]
+}
+
+test "a merge's change is skipped if the map has a greater value by the time it's applied" {
+  var pair = Pair([phone(), laptop()], :merge)
+  pair.finish()
+  pair.maps[0].put("kiwi", "b")
+  pair.maps[0].put("pear", "brown")
+  pair.apply()
+  expect pair.maps[0].get("kiwi") == "b".bytes and pair.maps[0].get("pear") == "green".bytes
+
+  var second = Pair(pair.models(), :merge, ids: (2, 2))
+  second.finish()
+  expect second.changes(0).is_empty() and second.changes(1) == [put("kiwi", "b")]
+}
+
+type Pairs = List<(Word, Word)>
+type Limit = Int where 9 <= it <= 2000
+type Count = Int where 0 <= it <= 600
+
+test "a sync of maps with odd keys and values" (
+  common: Pairs,
+  first: Pairs,
+  second: Pairs,
+  role: Role,
+  limits: (Limit, Limit),
+  ids: (u64, u64),
+) {
+  _ = check_sync([model_of(common + first), model_of(common + second)], role, limits, ids)
+}
+
+test "a sync of maps that have drifted apart" (
+  seed: u64,
+  size: Count,
+  changes: Count,
+  role: Role,
+  limits: (Limit, Limit),
+) {
+  (original, changed) = drifted(seed, size, changes)
+  _ = check_sync([original, changed], role, limits)
+}
