@@ -1,7 +1,7 @@
 // Undisturbed syncs between maps that don't change.
 
 import rangemap { Role }
-import ./helpers { Model, Word, drifted, model_of }
+import ./helpers { Model, Word, check_exchange, drifted, model_of }
 import ./sync_helpers { Pair, check_sync, laptop, model_with, phone, put, removal }
 
 test "two that merge both get every key, with the greater value" {
@@ -83,4 +83,58 @@ test "a sync of maps that have drifted apart" (
 ) {
   (original, changed) = drifted(seed, size, changes)
   _ = check_sync([original, changed], role, limits)
+}
+
+test "a key and a value that are far longer than a message" {
+  (key, value) = (List.filled(5000, u8('k')), List.filled_by(100_000, at => u8(at % 251)))
+  var pair = Pair([Map.of_pairs([(key, value)]), Model()], :lead, limits: (9, 9))
+  pair.finish()
+  expect pair.sent.all(message => message.size <= 9)
+  expect pair.changes(0).is_empty() and pair.changes(1) == [put(key, value)]
+}
+
+test "the values may end anywhere in a message, and the two limits may be far apart" {
+  role = each(Role.all)
+  for limit in 9..50 {
+    for other in [9, limit, Int.max_value()] {
+      _ = check_sync([phone(), laptop()], role, (limit, other))
+      _ = check_sync([phone(), laptop()], role, (other, limit))
+    }
+  }
+}
+
+fn files(count: Int, value_size: Int) -> Model {
+  var model = Model()
+  for number in 0..count {
+    model["file/{number.zero_pad(6)}".bytes] = List.filled(value_size, u8(number % 251))
+  }
+
+  model
+}
+
+test "a value that the maps share isn't sent" {
+  original = files(1000, 10_000)
+  var changed = copy original
+  changed["file/000500".bytes] = List.filled(10_000, u8(255))
+  role = each(Role.all)
+  expect check_sync([original, changed], role).sum() < if role == :merge { 24_000 } else { 14_000 }
+}
+
+test "small entries share a message" {
+  set_time_limit(120s)
+  leader = files(100_000, 20)
+  sizes = if each(true, false) {
+    check_sync([leader, Model()], :lead, (65_536, 65_536))
+  } else {
+    check_sync([Model(), leader], :follow, (65_536, 65_536))
+  }
+
+  expect sizes.size <= 300
+}
+
+test "a sync of equal maps costs what their exchange does" {
+  same = files(each(0, 1, 100), 20)
+  limit = each(9, 1200)
+  expect check_sync([same, same], each(Role.all), (limit, limit))
+    == check_exchange(same, same, limit, limit)
 }
