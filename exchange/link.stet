@@ -156,6 +156,14 @@ pub fn Link.is_repeat(self, message: [u8]) -> Bool {
   @last_received is some(last) and last != @latest and checksum_in(message) == last
 }
 
+// Returns whether it's the first message of a link with this topic.
+pub fn opens(message: [u8], topic: Topic) -> Bool {
+  claim result == is_first(message, topic)
+
+  sent = checksum_in(message) else return false
+  sent == checksum(topic.seed(), message[..message.size - checksum_size])
+}
+
 fn checksum_in(message: [u8]) -> u64? { message.le64(message.size - checksum_size) }
 
 fn checksum(previous: u64, body: [u8]) -> u64 {

@@ -5,6 +5,8 @@ pub type Refusal =
   | damaged   // It was altered on the way, or isn't this exchange's next one. Nothing has changed.
   | invalid   // It arrived intact, but breaks the protocol. The exchange can't go on.
   | ended     // The exchange had already finished, or met an invalid message.
+  // It opens a sync in a role that doesn't pair with this side's. Nothing has changed.
+  | mismatched
 
 Refusal is Shown {
   fn text(self) -> LogLine {
@@ -13,6 +15,7 @@ Refusal is Shown {
       :damaged => "the message is damaged, or isn't the next one in this exchange"
       :invalid => "the message breaks the protocol"
       :ended => "the exchange has ended"
+      :mismatched => "the other side's role doesn't pair with this side's"
     }
   }
 }

@@ -13,6 +13,7 @@ import ./transfer as transfers { Transfer }
 // It's driven as an Exchange is, and never alters the map. Once it has finished, apply its changes.
 pub type Sync {
   role: Role,
+  is_joiner: Bool,
   exchange: Exchange,
   transfer: Transfer? = none,  // This begins as the exchange finishes.
 }
@@ -21,12 +22,12 @@ pub type Sync {
 // `Exchange.start`.
 pub fn Sync.start(map: RangeMap, role: Role, limit: MessageLimit, id: u64) -> (Sync, List<u8>) {
   (exchange, opening) = exchanges.start_on(topic_for(role), map, limit, id)
-  (Sync { role, exchange }, opening)
+  (Sync { role, is_joiner: false, exchange }, opening)
 }
 
 // Returns the side that waits for the first message. It needs an `id` of its own, as `start` does.
 pub fn Sync.join(role: Role, limit: MessageLimit, id: u64) -> Sync {
-  Sync { role, exchange: exchanges.join_on(topic_for(role.partner), limit, id) }
+  Sync { role, is_joiner: true, exchange: exchanges.join_on(topic_for(role.partner), limit, id) }
 }
 
 // Returns the most bytes that this side puts in a message. The other side's limit may differ.
@@ -35,6 +36,13 @@ pub fn Sync.limit(self) -> MessageLimit { @exchange.limit() }
 // Takes the other side's message, and returns the reply, or none if both sides have finished.
 // Always send a reply, even if this side has its changes by then.
 pub fn Sync.receive(edit self, map: RangeMap, message: [u8]) -> List<u8>? fails Refusal {
+  @pass_on(map, message) catch refusal {
+    fail if refusal == :damaged and @is_mismatched(message) { :mismatched } else { refusal }
+  }
+}
+
+// Gives a message to the half that's under way.
+fn Sync.pass_on(edit self, map: RangeMap, message: [u8]) -> List<u8>? fails Refusal {
   if edit @transfer is some(transfer) { return transfer.receive(map, message) }
 
   var reply = @exchange.receive(map, message)
@@ -55,6 +63,13 @@ pub fn Sync.differences(self) -> read Differences? {
 // Returns what has to be done to this side's map, or none until this side has finished.
 pub fn Sync.changes(self) -> read Changes? {
   if @transfer is some(transfer) { transfer.changes() } else { none }
+}
+
+fn Sync.is_mismatched(self, message: [u8]) -> Bool {
+  @is_joiner
+    and Role.all.any(
+      starter => starter != @role.partner and links.opens(message, topic_for(starter))
+    )
 }
 
 table topic_for(starter: Role) -> Topic {
