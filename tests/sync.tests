@@ -1,7 +1,8 @@
 // Undisturbed syncs between maps that don't change.
 
-import rangemap { Role }
-import ./helpers { Model, Word, check_exchange, drifted, model_of }
+import bytes
+import rangemap { Changes, Role }
+import ./helpers { Model, Word, check_exchange, drifted, map_of, model_of }
 import ./sync_helpers { Pair, check_sync, laptop, model_with, phone, put, removal }
 
 test "two that merge both get every key, with the greater value" {
@@ -57,6 +58,17 @@ test "a merge's change is skipped if the map has a greater value by the time it'
   var second = Pair(pair.models(), :merge, ids: (2, 2))
   second.finish()
   expect second.changes(0).is_empty() and second.changes(1) == [put("kiwi", "b")]
+}
+
+test "changes can be saved, and applied once their sync has gone" {
+  var pair = Pair([phone(), laptop()], :merge)
+  pair.finish()
+  saved = bytes.encode(try pair.sides[0].changes())
+
+  var map = map_of(phone())
+  map.put("kiwi", "b")
+  (try bytes.try_decode<Changes>(saved)).apply_to(edit map)
+  expect map.get("kiwi") == "b".bytes and map.get("pear") == "green".bytes
 }
 
 type Pairs = List<(Word, Word)>

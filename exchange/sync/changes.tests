@@ -44,3 +44,9 @@ test "saved changes read back the same, with an empty value still not a removal"
   changes = changes_to_fruit(is_merge: each(true, false))
   expect bytes.try_decode<Changes>(bytes.encode(changes)) == changes
 }
+
+test "saved changes that are out of order aren't read back" {
+  var saved = bytes.encode(Changes { is_merge: false, list: [removal("apple"), removal("fig")] })
+  saved[try saved.find_bytes("apple")] = 'z'
+  expect bytes.try_decode<Changes>(saved) is none
+}

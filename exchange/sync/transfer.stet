@@ -8,9 +8,9 @@ import ../differences { Differences }
 import ../link as links { Link }
 import ../outbox { Outbox }
 import ../refusal { Refusal }
-import ./changes as results { Change, Changes, replaces }
+import ./changes as results { Changes, changes_for }
 import ./role { Role }
-import ./values as streams { Arrivals, Value, put_value }
+import ./values as streams { Arrivals, put_value }
 
 pub type Transfer {
   role: Role,
@@ -62,7 +62,7 @@ pub fn Transfer.take_turn(edit self, map: RangeMap) -> List<u8>? {
 
 pub fn Transfer.finish_if_idle(edit self, map: RangeMap) {
   if @is_idle() {
-    @stage = :finished(changes_for(@role, map, @keys, @arrivals.take_values()))
+    @stage = :finished(changes_for(@role == :merge, map, @keys, @arrivals.take_values()))
   }
 }
 
@@ -99,15 +99,4 @@ fn Transfer.has_nothing_to_say(self) -> Bool {
 // Returns whether this side has nothing to say, and nothing to wait for.
 fn Transfer.is_idle(self) -> Bool {
   @has_nothing_to_say() and @arrivals.values.size == @values_to_get()
-}
-
-// `theirs` has what the other map had under each key, or for a leader, nothing.
-fn changes_for(role: Role, map: RangeMap, keys: [List<u8>], take theirs: List<Value>) -> Changes {
-  is_merge = role == :merge
-  var list = List<Change>()
-  for at, value in take theirs {
-    if replaces(value, map.get(keys[at]), is_merge) { list.push(Change { key: keys[at], value }) }
-  }
-
-  Changes { is_merge, list }
 }
