@@ -1,4 +1,4 @@
-import rangemap { Change, KeyRange, MessageLimit, RangeMap, Role, Sync }
+import rangemap { Change, KeyRange, MessageLimit, RangeMap, Refusal, Role, Sync }
 import ./helpers { Model, map_of, plain_differences }
 
 pub type Message = List<u8>
@@ -96,6 +96,12 @@ pub fn Pair.step(edit self) {
 
 pub fn Pair.finish(edit self) {
   while not @is_over { @step() }
+}
+
+// Gives a side a message that it has to refuse.
+pub fn Pair.refusal_of(edit self, side: Int, message: [u8]) -> Refusal {
+  _ = @sides[side].receive(@maps[side], message) catch refusal { return refusal }
+  panic("the message was accepted")
 }
 
 pub fn Pair.has_no_result(self, side: Int) -> Bool {

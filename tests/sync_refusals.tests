@@ -1,4 +1,4 @@
-// Messages that belong to another pairing, to a plain exchange, or to an earlier sync.
+// Messages that belong to another pairing of roles, or to a plain exchange.
 
 import rangemap { Exchange, Refusal, Role, Sync }
 import ./sync_helpers { Pair, laptop, phone }
@@ -45,10 +45,4 @@ test "a sync and a plain exchange refuse each other's messages, though their ids
     in_flight = sides[turn].receive(pair.maps[turn], message)
     pair.step()
   }
-}
-
-// Gives a side a message that it has to refuse.
-fn Pair.refusal_of(edit self, side: Int, message: [u8]) -> Refusal {
-  _ = @sides[side].receive(@maps[side], message) catch refusal { return refusal }
-  panic("the message was accepted")
 }
