@@ -1,42 +1,90 @@
-// Exchanges over a carrier that mishandles messages, between callers who do what README.md says.
+// Exchanges and syncs over a carrier that mishandles messages, between callers who do what
+// README.md says.
 
-import rangemap { Differences, Exchange, MessageLimit, RangeMap }
+import rangemap { Change, Differences, Exchange, MessageLimit, RangeMap, Role, Sync }
 import sha256
 import ./helpers { Model, check_exchange, drifted, map_of, plain_differences }
+import ./sync_helpers { check_sync, partner_of, plain_changes }
+
+// A caller drives either in the same way.
+type Session = exchange(Exchange) | sync(Sync)
+
+data Outcome { differences: Differences, changes: List<Change> = [] }
+
+fn Session.start(map: RangeMap, habits: Habits, id: u64) -> (Session, List<u8>) {
+  if habits.role is some(role) {
+    (sync, opening) = Sync.start(map, role, habits.limit, id)
+    (:sync(sync), opening)
+  } else {
+    (exchange, opening) = Exchange.start(map, habits.limit, id)
+    (:exchange(exchange), opening)
+  }
+}
+
+fn Session.join(habits: Habits, id: u64) -> Session {
+  role = habits.role else return :exchange(Exchange.join(habits.limit, id))
+  :sync(Sync.join(role, habits.limit, id))
+}
+
+fn Session.receive(edit self, map: RangeMap, message: [u8]) -> List<u8>? {
+  match edit self {
+    :exchange(exchange) => exchange.receive(map, message)
+    :sync(sync) => sync.receive(map, message)
+  }
+}
+
+fn Session.outcome(self) -> Outcome? {
+  match self {
+    :exchange(exchange) => Outcome { differences: try exchange.differences() }
+    :sync(sync) => Outcome {
+      differences: try sync.differences(),
+      changes: try sync.changes()?.list,
+    }
+  }
+}
+
+fn expected_outcome(habits: Habits, here: Model, there: Model) -> Outcome {
+  Outcome {
+    differences: plain_differences(here, there),
+    changes: habits.role.map(role => plain_changes(role, here, there)) else [],
+  }
+}
 
 // Does what README.md tells a caller to. Each method returns what to send.
 type Device {
   map: RangeMap,
-  exchange: Exchange,
+  session: Session,
   id: u64,
   habits: Habits,
   is_starter: Bool,
   last_sent: List<u8>? = none,
   timeouts: Int = 0,  // These are counted from the last message that it accepted.
-  found: Differences? = none,
+  found: Outcome? = none,
 }
 
-// Each of a device's ids is `id_step` more than the one before.
-data Habits { limit: MessageLimit, max_resends: Int, id_step: u64 = 1 }
+// Each of a device's ids is `id_step` more than the one before. With a role, it syncs.
+data Habits { limit: MessageLimit, max_resends: Int, id_step: u64 = 1, role: Role? = none }
+
+fn Habits.of_partner(self) -> Habits { Habits { ..self, role: @role.map(partner_of) } }
 
 // A starter's `last_sent` is then its opening.
 fn Device.new(take map: RangeMap, habits: Habits, is_starter: Bool, last_id: u64 = 0) -> Device {
   id = last_id + habits.id_step
   if is_starter {
-    (exchange, opening) = Exchange.start(map, habits.limit, id)
-    Device { map, exchange, id, habits, is_starter, last_sent: opening }
+    (session, opening) = Session.start(map, habits, id)
+    Device { map, session, id, habits, is_starter, last_sent: opening }
   } else {
-    Device { map, exchange: Exchange.join(habits.limit, id), id, habits, is_starter }
+    Device { map, session: Session.join(habits, id), id, habits, is_starter }
   }
 }
 
 fn Device.on_message(edit self, message: [u8]) -> List<u8>? {
-  reply = @exchange.receive(@map, message) catch refusal {
+  reply = @session.receive(@map, message) catch refusal {
     return if refusal == :repeated and @has_finished() { @last_sent } else { none }
   }
 
   @timeouts = 0
-  if @exchange.differences() is some(found) { @found = found }
+  if @session.outcome() is some(found) { @found = found }
   @last_sent = try reply
   @last_sent
 }
@@ -55,7 +103,7 @@ fn Device.on_timeout(edit self) -> List<u8>? {
 
 fn Device.is_waiting(self) -> Bool { @last_sent is not none and not @has_finished() }
 
-fn Device.has_finished(self) -> Bool { @exchange.differences() is not none }
+fn Device.has_finished(self) -> Bool { @session.outcome() is not none }
 
 // A late message arrives after both devices have timed out.
 type Fate = delivered | lost | doubled | damaged | late
@@ -93,16 +141,21 @@ const limit = 300
 // A fault can make both devices send again, and one that has finished answer a repeat.
 const max_cost_of_fault = 3
 
-// Both devices have to find the differences and fall silent, with few extra messages.
-fn check_carrier(changes: Int, fates: [Fate]) {
+// Both devices have to get their results and fall silent, with few extra messages.
+fn check_carrier(changes: Int, fates: [Fate], role: Role? = none) {
   (first, second) = drifted(1, 200, changes)
-  max_sent = check_exchange(first, second, limit, limit).size
-    + max_cost_of_fault * fates.count(fate => fate != :delivered)
+  undisturbed = if role is some(starter) {
+    check_sync([first, second], starter, (limit, limit))
+  } else {
+    check_exchange(first, second, limit, limit)
+  }
 
-  habits = Habits { limit, max_resends: fates.size }
+  max_sent = undisturbed.size + max_cost_of_fault * fates.count(fate => fate != :delivered)
+
+  habits = Habits { limit, max_resends: fates.size, role }
   var devices = [
     Device(map_of(first), habits, is_starter: true),
-    Device(map_of(second), habits, is_starter: false),
+    Device(map_of(second), habits.of_partner(), is_starter: false),
   ]
 
   var carrier = Carrier { fates }
@@ -118,8 +171,8 @@ fn check_carrier(changes: Int, fates: [Fate]) {
     }
   }
 
-  expect devices[0].exchange.differences() == plain_differences(first, second)
-  expect devices[1].exchange.differences() == plain_differences(second, first)
+  expect devices[0].session.outcome() == expected_outcome(habits, first, second)
+  expect devices[1].session.outcome() == expected_outcome(habits.of_partner(), second, first)
 }
 
 test "an exchange finishes on both sides if its last message is lost" {
@@ -170,6 +223,25 @@ test "any one message can meet any fate" {
   check_carrier(each(0, 1, 20), List.filled(each(0..20), Fate.delivered) + [each(Fate.all)])
 }
 
+test "a sync finishes and falls silent, whatever a carrier does to some messages" (
+  role: Role,
+  changes: u8,
+  start: u8,
+  faults: Faults,
+) {
+  check_carrier(changes % 30, List.filled(start % 24, Fate.delivered) + faults, role)
+}
+
+test "any one message of a sync can meet any fate" {
+  role = each(Role.all)
+  (first, second) = drifted(1, 200, 80)
+  for at in 0..check_sync([first, second], role, (limit, limit)).size {
+    for fate in Fate.all {
+      check_carrier(80, List.filled(at, Fate.delivered) + [fate], role)
+    }
+  }
+}
+
 const max_resends = 3
 
 // Before the carrier's delivery number `at`, an earlier exchange's first `count` messages arrive
@@ -184,13 +256,13 @@ type Series {
   held_up: List<(Int, List<u8>)> = [],
 }
 
-fn Series.new(limits: (MessageLimit, MessageLimit), id_step: u64 = 1) -> Series {
-  Series {
-    habits: [
-      Habits { limit: limits.0, max_resends, id_step },
-      Habits { limit: limits.1, max_resends, id_step },
-    ],
-  }
+fn Series.new(
+  limits: (MessageLimit, MessageLimit),
+  id_step: u64 = 1,
+  role: Role? = none,
+) -> Series {
+  habits = Habits { limit: limits.0, max_resends, id_step, role }
+  Series { habits: [habits, Habits { ..habits.of_partner(), limit: limits.1 }] }
 }
 
 // Runs the next exchange, checks both results, and returns how often the devices timed out.
@@ -201,7 +273,10 @@ fn Series.check_next(
   replays: [Replay] = [],
   fates: [Fate] = [],
 ) -> Int {
-  expected = [plain_differences(models[0], models[1]), plain_differences(models[1], models[0])]
+  expected = [
+    expected_outcome(@habits[0], models[0], models[1]),
+    expected_outcome(@habits[1], models[1], models[0]),
+  ]
   var devices = [
     Device(map_of(models[0]), @habits[0], starter == 0, @last_ids[0]),
     Device(map_of(models[1]), @habits[1], starter == 1, @last_ids[1]),
@@ -252,7 +327,7 @@ fn apple(color: Str) -> Model { Map.of_pairs([(copy "apple".bytes, copy color.by
 const all_of_the_first = Replay { at: 0, exchange: 0, count: 1000 }
 
 test "a joiner that has accepted an old opening gets out of its stall" {
-  var series = Series((1200, 1200))
+  var series = Series((1200, 1200), role: each(none, some(Role.follow), some(Role.merge)))
   expect series.check_next([apple("red"), apple("red")]) == 0
   expect series.check_next([apple("green"), apple("red")], replays: [all_of_the_first])
     == max_resends + 1
@@ -300,8 +375,23 @@ test "exchanges in a row are right, though each one's messages arrive during the
   is_large: Bool,
   id_byte: u8,
 ) {
+  check_rounds(rounds, limits, is_large, id_byte, role: none)
+}
+
+test "syncs in a row are right, though each one's messages arrive during the later ones" (
+  rounds: Rounds,
+  limits: (Limit, Limit),
+  is_large: Bool,
+  id_byte: u8,
+  role: Role,
+) {
+  check_rounds(rounds, limits, is_large, id_byte, role)
+}
+
+fn check_rounds(rounds: Rounds, limits: (Limit, Limit), is_large: Bool, id_byte: u8, role: Role?) {
   max_faults = each(max_resends, 40)  // With the lower, both sides have to get every result.
-  var series = Series((limits.0.bytes, limits.1.bytes), id_step: 1 << (8 * (id_byte % 8)))
+  var series =
+    Series((limits.0.bytes, limits.1.bytes), id_step: 1 << (8 * (id_byte % 8)), role: role)
   for number, round in rounds {
     (first, second) =
       drifted(u64(number), if is_large { 40 } else { 1 }, if round.has_changes { 3 } else { 0 })
