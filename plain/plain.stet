@@ -2,7 +2,10 @@
 // it. Don't share code between the two, or one slip would change both.
 
 import ./exchange/exchange
+import ./exchange/sync
 import ./map/range_map
 
 pub type RangeMap = range_map.RangeMap
 pub type Exchange = exchange.Exchange
+pub type Sync = sync.Sync
+pub type Role = sync.Role

@@ -2,9 +2,10 @@
 // talk to a device that runs an earlier release with the same version of the format.
 
 import random
-import rangemap { Exchange, KeyRange, MessageLimit, RangeMap }
+import rangemap { Exchange, KeyRange, MessageLimit, RangeMap, Role, Sync }
 import sha256
 import ../plain/plain
+import ./sync_helpers { partner_of }
 
 type Twins { map: RangeMap = RangeMap.new(), plain: plain.RangeMap = plain.RangeMap.new() }
 
@@ -191,6 +192,41 @@ test "a faulty message gets the plain one's reply or refusal" (seed: u64, style:
     _ = plain_sides[turn].receive(twins[turn].plain, message)
     previous = message
     in_flight = sides[turn].receive(twins[turn].map, previous)
+    turn = 1 - turn
+  }
+}
+
+fn plain_role(role: Role) -> plain.Role {
+  plain.Role.from_name(role.name) else panic("the two versions have the same roles")
+}
+
+test "a sync sends the plain one's messages, and gives its changes" (
+  seed: u64,
+  style: Style,
+  role: Role,
+  changes: (u8, u8),
+  limits: (Limit, Limit),
+) {
+  var twins = [Twins {}, Twins {}], rng = random.new(seed)
+  twins[0].change(changes.0, style, edit rng)
+  twins[1] = twins[0]
+  twins[rng.below(2)].change(changes.1 / 4, style, edit rng)
+
+  (starter, opening) = Sync.start(twins[0].map, role, limits.0, id: 1)
+  (plain_starter, plain_opening) =
+    plain.Sync.start(twins[0].plain, plain_role(role), limits.0, id: 1)
+  expect opening == plain_opening
+
+  var sides = [starter, Sync.join(partner_of(role), limits.1, id: 2)]
+  var plain_sides = [plain_starter, plain.Sync.join(plain_role(partner_of(role)), limits.1, id: 2)]
+  var in_flight = some(opening), turn = 1
+  while in_flight is some(message) {
+    expected = plain_sides[turn].receive(twins[turn].plain, message)
+    in_flight = sides[turn].receive(twins[turn].map, message)
+    expect in_flight == expected
+    expect sides[turn].changes()
+        .map(found => found.list.map(change => (copy change.key, copy change.value)))
+      == plain_sides[turn].changes
     turn = 1 - turn
   }
 }

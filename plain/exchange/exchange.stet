@@ -10,7 +10,7 @@ import ../../exchange/refusal { Refusal }
 // One side calls `start`, and the other `join`. They then take turns: each passes the message that
 // it gets to `receive`, and sends back what that returns, until there's nothing to send.
 pub type Exchange {
-  link: Link,
+  pub readonly link: Link,
 
   // What the other side has yet to answer, in the order that it will.
   open: Deque<Question> = Deque(),
@@ -21,20 +21,25 @@ pub type Exchange {
 type Stage = running | finished | broken
 
 // Begins an exchange, and returns it with the first message to send.
-pub fn Exchange.start(map: RangeMap, limit: MessageLimit, id: u64) -> (Exchange, List<u8>) {
+pub fn Exchange.start(
+  map: RangeMap,
+  limit: MessageLimit,
+  id: u64,
+  topic: u8 = 0,
+) -> (Exchange, List<u8>) {
   claim result.0.limit() == limit and result.1.size <= limit
 
-  var exchange = Exchange { link: Link.new(limit, id) }
+  var exchange = Exchange { link: Link.new(limit, id, topic) }
   exchange.answer(map, Question.opening())
   message = exchange.link.send()
   (exchange, message)
 }
 
 // Returns the side that waits for the first message.
-pub fn Exchange.join(limit: MessageLimit, id: u64) -> Exchange {
+pub fn Exchange.join(limit: MessageLimit, id: u64, topic: u8 = 0) -> Exchange {
   claim result.limit() == limit
 
-  Exchange { link: Link.new(limit, id), open: Deque.of([Question.opening()]) }
+  Exchange { link: Link.new(limit, id, topic), open: Deque.of([Question.opening()]) }
 }
 
 // Returns the most bytes that this side puts in a message. The other side's limit may differ.

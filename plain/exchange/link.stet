@@ -13,7 +13,8 @@ import ../../exchange/refusal { Refusal }
 const checksum_size = 8
 const id_size = 8
 
-// The chain of checksums starts from this, so two versions of the format refuse each other.
+// The chain of checksums starts from this and a topic, so two versions of the format refuse each
+// other, and so do two topics.
 const format_version: u64 = 2
 
 // The most bytes that a message may have. It needs room for the checksum, and one byte more.
@@ -22,8 +23,8 @@ pub type MessageLimit = Int where it > checksum_size
 pub type Link {
   pub readonly limit: MessageLimit,
   unsent: Deque<u8>,
-  partial: List<u8> = [],        // The start of a record whose end hasn't arrived.
-  latest: u64 = format_version,  // The checksum of the latest message, in either direction.
+  partial: List<u8> = [],  // The start of a record whose end hasn't arrived.
+  latest: u64,             // The checksum of the latest message, in either direction.
   last_received: u64? = none,
 
   // How much of each stream has been carried, and how much of that a later message has answered.
@@ -33,8 +34,9 @@ pub type Link {
   received_and_answered: Int = 0,
 }
 
-pub fn Link.new(limit: MessageLimit, id: u64) -> Link {
-  Link { limit, unsent: Deque.of(copy id.le_bytes()[..]) }
+pub fn Link.new(limit: MessageLimit, id: u64, topic: u8 = 0) -> Link {
+  latest = format_version + u64(topic) * 0x1_0000_0000
+  Link { limit, unsent: Deque.of(copy id.le_bytes()[..]), latest }
 }
 
 pub fn Link.are_ids_answered(self) -> Bool {

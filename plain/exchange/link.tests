@@ -43,7 +43,11 @@ test "a message is only accepted in its turn" {
 }
 
 test "a record's size has to be a number" {
-  var sender = Link { limit: 100, unsent: Deque.of(List.filled(id_size + 11, u8(0xff))) }
+  var sender = Link {
+    ..Link.new(100, id: 1),
+    unsent: Deque.of(List.filled(id_size + 11, u8(0xff))),
+  }
+
   var receiver = Link.new(100, id: 1)
   expect receiver.receive(sender.send()) fails :invalid
 }
