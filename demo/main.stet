@@ -1,6 +1,7 @@
-// A phone and a laptop each have an index of 100,000 photos, and find where the two disagree.
+// A phone and a laptop each have an index of 100,000 photos, and the phone's is made to match the
+// laptop's. Each device only ever reads its own map.
 
-import rangemap { Exchange, KeyRange, RangeMap }
+import rangemap { KeyRange, RangeMap, Sync }
 
 const message_limit = 1200
 
@@ -14,8 +15,8 @@ fn main() {
   laptop.put("photo/031415", "cropped")
 
   // On real devices, each message would cross the network here.
-  (started, opening) = Exchange.start(phone, message_limit, new_id())
-  var on_phone = started, on_laptop = Exchange.join(message_limit, new_id())
+  (started, opening) = Sync.start(phone, :follow, message_limit, new_id())
+  var on_phone = started, on_laptop = Sync.join(:lead, message_limit, new_id())
   var to_laptop = opening, sizes = List<Int>()
   loop {
     sizes.push(to_laptop.size)
@@ -25,23 +26,20 @@ fn main() {
   }
 
   Console.print("{sizes.size} messages, {sizes.sum()} bytes")
-  found = on_phone.differences() else panic("with no reply to send, both sides have finished")
-  print_keys("only on the phone", found.only_here)
-  print_keys("only on the laptop", found.only_there)
-  print_keys("different", found.different)
-
-  // What to do about them is up to the app. This one makes the phone match the laptop.
-  for key in found.only_here + found.only_there + found.different {
-    if laptop.get(key) is some(value) { phone.put(key, value) } else { phone.remove(key) }
+  changes = on_phone.changes() else panic("with no reply to send, both sides have finished")
+  for change in changes.list {
+    key = change.key.utf8_lossy()
+    if change.value is some(value) {
+      Console.print("put {key}: {value.utf8_lossy()}")
+    } else {
+      Console.print("remove {key}")
+    }
   }
 
+  changes.apply_to(edit phone)
   are_equal = phone.fingerprint(KeyRange.all()) == laptop.fingerprint(KeyRange.all())
-  Console.print("equal after copying those: {are_equal}")
+  Console.print("equal after those changes: {are_equal}")
 }
 
-// Each exchange needs an id that its device hasn't used before. A stored counter would do too.
+// Each sync needs an id that its device hasn't used before. A stored counter would do too.
 fn new_id() -> u64 { Random.bytes(8).load_le64(0) }
-
-fn print_keys(label: Str, keys: [List<u8>]) {
-  Console.print("{label}: {keys.map(key => key.utf8_lossy()).join(", ")}")
-}

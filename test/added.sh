@@ -19,8 +19,8 @@ stet run src/main.stet > printed.txt
 
 tail -n 4 printed.txt > found.txt
 diff - found.txt <<END
-only on the phone: photo/100000
-only on the laptop: photo/000042
-different: photo/031415
-equal after copying those: true
+put photo/000042: original
+put photo/031415: cropped
+remove photo/100000
+equal after those changes: true
 END
