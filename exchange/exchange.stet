@@ -100,6 +100,9 @@ pub fn Exchange.receive(edit self, map: RangeMap, message: [u8]) -> List<u8>? fa
     @link.id[..].is_prefix_of(old @link.sent) and (old @link).is_next(message)
   }
 
+  claim if succeeds and @differences() is not none { @is_idle() }
+  claim never fails :mismatched
+
   claim @link.id == old @link.id
   claim if succeeds and result is some(reply) {
     @link.sent == old @link.sent + body_of(reply) and @link.is_after(reply)
@@ -241,7 +244,9 @@ spec fn Exchange.is_new(self) -> Bool {
   @stage == :running and @side.heard.size == 0 and identical(@inbox, Inbox.new())
 }
 
-spec fn Exchange.has_ended(self) -> Bool { @stage != :running and @link.has_received_latest() }
+internal spec fn Exchange.has_ended(self) -> Bool {
+  @stage != :running and @link.has_received_latest()
+}
 
 // The message is the next, and what it carries is the start of what's coming.
 internal spec fn Exchange.expects(self, message: [u8]) -> Bool {
@@ -290,6 +295,7 @@ internal spec fn Exchange.has_replied(
     } else {
       @side.outbox.gone == before.side.outbox.gone
         and @is_idle()
+        and @link.is_after(message)
         and @link.own_id == own_id
         and @link.their_id == their_id
     }

@@ -56,7 +56,7 @@ proof fn plain_stream(bytes: [u8], coming: Coming) {
 }
 
 // A number that's cut short has no byte that ends it.
-proof fn unfinished_size(bytes: [u8], size: Int) {
+internal proof fn unfinished_size(bytes: [u8], size: Int) {
   require size >= 0
     and bytes.is_prefix_of(leb128.encoding(size))
     and bytes.size < leb128.encoding(size).size
@@ -66,7 +66,7 @@ proof fn unfinished_size(bytes: [u8], size: Int) {
   if bytes.size > 0 { unfinished_size(bytes[1..], size / 128) }
 }
 
-proof fn no_end_is_found(bytes: [u8], at: Int) {
+internal proof fn no_end_is_found(bytes: [u8], at: Int) {
   require every byte in bytes { byte >= 128 }
   claim leb128.end(bytes, at) == 0
   decreases max(10 - at, 0)

@@ -1,7 +1,9 @@
 // What a sync says has to be done to a map.
 
 import bytes { Bytes }
-import ../../map/range_map { RangeMap }
+import ../../map/range_map { RangeMap, differ_only_at }
+
+part proofs/changes
 
 // A key and its new value, which is none for a removal.
 pub data Change { key: List<u8>, value: List<u8>? }
@@ -19,9 +21,16 @@ pub fn changes_for(
   keys: [List<u8>],
   take theirs: List<List<u8>?>,
 ) -> Changes {
+  proved require ascend(keys) and theirs.size <= keys.size
+  claim result.is_merge == is_merge and are_drawn_from(result.list, is_merge, map, keys, old theirs)
+
   var list = List<Change>()
   for at, value in take theirs {
-    if replaces(value, map.get(keys[at]), is_merge) { list.push(Change { key: keys[at], value }) }
+    invariant are_drawn_from(list, is_merge, map, keys, (old theirs)[..at]) and are_in_order(list)
+
+    mine = map.get(keys[at])
+    proof value_is_known(map, keys[at], mine)
+    if replaces(value, mine, is_merge) { list.push(Change { key: keys[at], value }) }
   }
 
   Changes { is_merge, list }
@@ -29,14 +38,35 @@ pub fn changes_for(
 
 // Makes the changes, except a merge's that the map has overtaken. A second call does nothing.
 pub fn Changes.apply_to(self, edit map: RangeMap) {
-  for change in @list {
-    if not replaces(change.value, map.get(change.key), @is_merge) { continue }
+  claim terminates
+  claim are_made(@list, @is_merge, old map, map)
+
+  // A merge never removes a key or lowers its value.
+  claim if @is_merge {
+    every key: List<u8> {
+      if value_in(old map, key) is some(held) { value_in(map, key) is some(now) and now >= held }
+    }
+  }
+
+  proof neighbors_give_order(@list)
+  for at, change in @list {
+    invariant are_made(@list[..at], @is_merge, old map, map)
+
+    mine = map.get(change.key)
+    proof value_is_known(map, change.key, mine)
+    if not replaces(change.value, mine, @is_merge) { continue }
+    spec before = map
     if change.value is some(value) { map.put(change.key, value) } else { map.remove(change.key) }
+    proof value_is_known(map, change.key, change.value)
+    proof others_are_kept(before, map, change.key)
   }
 }
 
 // Returns whether what the other map has under a key should take the place of what this one has.
 fn replaces(theirs: [u8]?, mine: [u8]?, is_merge: Bool) -> Bool {
+  claim settled(is_merge, mine, theirs) == if result { theirs } else { mine }
+  claim if result { theirs != mine }
+
   if not is_merge { return theirs != mine }
   offered = theirs else return false
   held = mine else return true

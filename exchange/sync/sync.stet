@@ -4,29 +4,51 @@
 import ../../map/range_map { RangeMap }
 import ../differences { Differences }
 import ../exchange as exchanges { Exchange }
-import ../link as links { MessageLimit, Topic }
+import ../link as links { MessageLimit, Topic, body_of }
 import ../refusal { Refusal }
-import ./changes as results { Changes }
+import ../wire { findings_size }
+import ./changes as results { Changes, are_needed }
 import ./role as roles { Role }
-import ./transfer as transfers { Transfer }
+import ./transfer as transfers { Transfer, suit }
+import ./values { Coming }
+
+part proofs/sync
 
 // It's driven as an Exchange is, and never alters the map. Once it has finished, apply its changes.
 pub type Sync {
-  role: Role,
+  internal readonly role: Role,
   is_joiner: Bool,
-  exchange: Exchange,
-  transfer: Transfer? = none,  // This begins as the exchange finishes.
+  internal readonly exchange: Exchange,
+  internal readonly transfer: Transfer? = none,  // This begins as the exchange finishes.
+
+  // Only laws.stet sets this, to say what the other side has in store.
+  internal coming: ProofOnly<Coming> = proof_only(Coming {}),
 }
+  claim (@transfer is none) == (@exchange.differences() is none)
+  claim if @transfer is some(transfer) {
+    transfer.role == @role and transfer.link.limit == @exchange.limit()
+  }
 
 // Begins a sync, and returns it with the first message to send. `id` has to be as new as for
 // `Exchange.start`.
 pub fn Sync.start(map: RangeMap, role: Role, limit: MessageLimit, id: u64) -> (Sync, List<u8>) {
+  claim result.0.role == role and result.0.limit() == limit and result.1.size <= limit
+  claim never panics
+  claim result.0.transfer is none and result.0.exchange.link.id == id.le_bytes()
+  claim result.0.exchange.link.sent == body_of(result.1)
+  claim result.0.exchange.has_started(map.contents(), result.1, topic_for(role))
+
   (exchange, opening) = exchanges.start_on(topic_for(role), map, limit, id)
   (Sync { role, is_joiner: false, exchange }, opening)
 }
 
 // Returns the side that waits for the first message. It needs an `id` of its own, as `start` does.
 pub fn Sync.join(role: Role, limit: MessageLimit, id: u64) -> Sync {
+  claim result.role == role and result.limit() == limit
+  claim result.transfer is none and result.exchange.link.id == id.le_bytes()
+  claim result.exchange.link.sent.size == 0
+  claim result.exchange.has_joined(topic_for(role.partner))
+
   Sync { role, is_joiner: true, exchange: exchanges.join_on(topic_for(role.partner), limit, id) }
 }
 
@@ -36,43 +58,96 @@ pub fn Sync.limit(self) -> MessageLimit { @exchange.limit() }
 // Takes the other side's message, and returns the reply, or none if both sides have finished.
 // Always send a reply, even if this side has its changes by then.
 pub fn Sync.receive(edit self, map: RangeMap, message: [u8]) -> List<u8>? fails Refusal {
-  @pass_on(map, message) catch refusal {
-    fail if refusal == :damaged and @is_mismatched(message) { :mismatched } else { refusal }
+  claim @role == old @role and @limit() == (old self).limit()
+  claim if succeeds {
+    if result is some(reply) { reply.size <= @limit() } else { @changes() is not none }
   }
-}
 
-// Gives a message to the half that's under way.
-fn Sync.pass_on(edit self, map: RangeMap, message: [u8]) -> List<u8>? fails Refusal {
-  if edit @transfer is some(transfer) { return transfer.receive(map, message) }
+  // Only an invalid message does any harm, and it never leaves a partial result.
+  claim if fails :invalid { @changes() is none } else if fails { identical(self, old self) }
 
-  var reply = @exchange.receive(map, message)
+  // Once it has taken a message without replying, it never asks for anything to be sent again.
+  claim if fails :invalid or (succeeds and result is none) { @has_ended() }
+  claim if (old self).has_ended() { fails :ended }
+
+  // It has no transfer, and so no result, until a message answers its whole id.
+  claim if old @transfer is none and @transfer is not none {
+    @exchange.link.id[..].is_prefix_of(old @exchange.link.sent)
+      and (old @exchange.link).is_next(message)
+  }
+
+  claim @exchange.link.id == old @exchange.link.id
+  claim if succeeds {
+    @has_noted(old self, result)
+  } else {
+    @exchange.link.sent == old @exchange.link.sent
+  }
+
+  // A follower sends nothing but its exchange's messages, and empty ones.
+  claim if @role == :follow and succeeds and result is some(reply) {
+    links.is_empty(reply) or @exchange.link.sent == old @exchange.link.sent + body_of(reply)
+  }
+
+  // Each change would alter the map as it is when this side finishes.
+  claim if succeeds and @changes() is some(changes) {
+    are_needed(changes.list, @role == :merge, map)
+  }
+
+  // No message makes it panic or hang, though a reply of 2^56 bytes would panic.
+  claim terminates
+  claim never panics except [findings_size]
+
+  // The next message from a peer that keeps to the rules is accepted. laws.stet builds on this.
+  claim if (old self).expects(message) {
+    succeeds and @has_answered(old self, map, message, result)
+  }
+
+  if edit @transfer is some(transfer) {
+    return transfer.receive(map, message, @coming) catch refusal {
+      fail @explained(refusal, message)
+    }
+  }
+
+  reply = @exchange.receive(map, message) catch refusal { fail @explained(refusal, message) }
   found = @exchange.differences() else return reply
+  if reply is not none {
+    @transfer = Transfer.join(map, @role, @exchange.link, found)
+    return reply
+  }
 
-  // The side that gets the exchange's last message has the first turn of the transfer.
-  var transfer = Transfer.new(@role, @exchange.link, found)
-  if reply is none { reply = transfer.take_turn(map) } else { transfer.finish_if_idle(map) }
+  (transfer, first) = Transfer.start(map, @role, @exchange.link, found)
   @transfer = transfer
-  reply
+  first
 }
 
 // Returns the keys that were missing or different, or none until this side has finished.
 pub fn Sync.differences(self) -> read Differences? {
+  claim (result is none) == (@changes() is none)
+
   if @changes() is none { none } else { @exchange.differences() }
 }
 
 // Returns what has to be done to this side's map, or none until this side has finished.
 pub fn Sync.changes(self) -> read Changes? {
+  claim if result is some(changes) { @transfer is not none and suit(changes, @role) }
+
   if @transfer is some(transfer) { transfer.changes() } else { none }
 }
 
-fn Sync.is_mismatched(self, message: [u8]) -> Bool {
-  @is_joiner
-    and Role.all.any(
-      starter => starter != @role.partner and links.opens(message, topic_for(starter))
-    )
+// To either half, the opening of another pairing just looks damaged.
+inline fn Sync.explained(self, refusal: Refusal, message: [u8]) -> Refusal {
+  if refusal == :damaged and @is_joiner and opens_another(message, @role.partner) {
+    :mismatched
+  } else {
+    refusal
+  }
 }
 
-table topic_for(starter: Role) -> Topic {
+fn opens_another(message: [u8], expected: Role) -> Bool {
+  Role.all.any(starter => starter != expected and links.opens(message, topic_for(starter)))
+}
+
+internal table topic_for(starter: Role) -> Topic {
   :lead   => :lead
   :follow => :follow
   :merge  => :merge

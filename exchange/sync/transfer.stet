@@ -5,46 +5,89 @@
 
 import ../../map/range_map { RangeMap }
 import ../differences { Differences }
-import ../link as links { Link }
+import ../link as links { Link, body_of }
 import ../outbox { Outbox }
 import ../refusal { Refusal }
-import ./changes as results { Changes, changes_for }
+import ./changes as results { Changes, are_drawn_from, are_needed, ascend, changes_for, value_in }
 import ./role { Role }
-import ./values as streams { Arrivals, put_value }
+import ./values as streams { Arrivals, Coming, are_sendable, put_value, stream_of }
+
+part proofs/transfer
 
 pub type Transfer {
-  role: Role,
-  link: Link,
-  keys: List<List<u8>>,
+  pub readonly role: Role,
+  pub readonly link: Link,
+  pub readonly keys: List<List<u8>>,
   values_written: Size = 0,
   outbox: Outbox = Outbox.new(),
   arrivals: Arrivals = Arrivals.new(),
   stage: Stage = :running,
 }
+  claim @is_sound()
 
 type Stage = running | finished(Changes) | broken
 
-pub fn Transfer.new(role: Role, take link: Link, found: Differences) -> Transfer {
-  Transfer { role, link, keys: keys_in(found) }
+// Begins the side that got the exchange's last message, and returns its reply to that. There's none
+// if no key differs.
+pub fn Transfer.start(
+  map: RangeMap,
+  role: Role,
+  link: Link,
+  found: Differences,
+) -> (Transfer, List<u8>?) {
+  proved require link.has_sent_id()
+  claim result.0.has_begun(map, role, link, found) and result.0.has_started(map, link, result.1)
+  claim result.0.may_give(map, result.1)
+
+  var transfer = Transfer { role, link, keys: keys_in(found) }
+  reply = transfer.take_turn(map)
+  (transfer, reply)
+}
+
+// Begins the side that sent the exchange's last message.
+pub fn Transfer.join(map: RangeMap, role: Role, link: Link, found: Differences) -> Transfer {
+  proved require link.has_sent_id()
+  claim result.has_begun(map, role, link, found) and result.has_joined(map, link)
+  claim result.has_only_needed_changes(map)
+
+  var transfer = Transfer { role, link, keys: keys_in(found) }
+  transfer.finish_if_idle(map)
+  transfer
 }
 
 // Both sides have the same differences, so they get the same list.
 fn keys_in(found: Differences) -> List<List<u8>> {
+  claim are_keys_of(result, found)
+
   var keys = found.only_here + found.only_there + found.different
   keys.sort()
   keys.dedup()
   keys
 }
 
-// Does for this half what `Exchange.receive` does for the first.
-pub fn Transfer.receive(edit self, map: RangeMap, message: [u8]) -> List<u8>? fails Refusal {
+// Does for this half what `Exchange.receive` does for the first. `coming` is only there for proofs.
+pub fn Transfer.receive(
+  edit self,
+  map: RangeMap,
+  message: [u8],
+  coming: ProofOnly<Coming>,
+) -> List<u8>? fails Refusal {
+  claim @role == old @role and @keys == old @keys and @link.limit == old @link.limit
+  claim if succeeds { @may_give(map, result) }
+  claim if fails :invalid { @changes() is none } else if fails { identical(self, old self) }
+  claim if fails :invalid or (succeeds and result is none) { @has_ended() }
+  claim if (old self).has_ended() { fails :ended }
+  claim if (old self).expects(message, coming) {
+    succeeds and @is_waiting_for(map, coming) and @has_replied(old self, map, message, result)
+  }
+
   if @stage is not :running {
     fail if @link.is_repeat(message) { :repeated } else { :ended }
   }
 
   piece = @link.receive(message)
     else fail if @link.is_repeat(message) { :repeated } else { :damaged }
-  @hear(piece) catch _ {
+  @hear(piece, coming) catch _ {
     @stage = :broken
     fail :invalid
   }
@@ -52,35 +95,49 @@ pub fn Transfer.receive(edit self, map: RangeMap, message: [u8]) -> List<u8>? fa
   @take_turn(map)
 }
 
+pub fn Transfer.changes(self) -> read Changes? {
+  if @stage is :finished(changes) { changes } else { none }
+}
+
+inline fn Transfer.hear(edit self, piece: [u8], coming: ProofOnly<Coming>) fails Refusal {
+  // An empty message asks for more. Two sides could trade any others forever.
+  if piece.is_empty() and @has_nothing_to_say() { fail :invalid }
+  @arrivals.receive(piece, @values_to_get(), coming)
+}
+
 // Returns the next message, or none if both sides have finished.
-pub fn Transfer.take_turn(edit self, map: RangeMap) -> List<u8>? {
+fn Transfer.take_turn(edit self, map: RangeMap) -> List<u8>? {
+  proved require @stage is :running
+  claim @role == old @role and @keys == old @keys and @link.limit == old @link.limit
+  claim @may_give(map, result) and @has_spoken(old self, map, result)
+  claim @has_kept(old @arrivals, map)
+
   @fill(map)
   reply: List<u8>? = if @is_idle() { none } else { @link.send(edit @outbox) }
   @finish_if_idle(map)
   reply
 }
 
-pub fn Transfer.finish_if_idle(edit self, map: RangeMap) {
-  if @is_idle() {
-    @stage = :finished(changes_for(@role == :merge, map, @keys, @arrivals.take_values()))
+// A value is only read when a message has room for its start, so the map is never copied whole.
+fn Transfer.fill(edit self, map: RangeMap) {
+  claim @unsent(map) == (old self).unsent(map)
+  claim @outbox.size() >= @link.room() or @values_written == @values_to_send()
+
+  while @outbox.size() < @link.room() and @values_written < @values_to_send() {
+    invariant @is_sound() and @unsent(map) == (old self).unsent(map)
+    decreases @keys.size - @values_written
+
+    value = map.get(@keys[@values_written])
+    proof results.value_is_known(map, @keys[@values_written], value)
+    proof streams.stream_starts_with_first(@values_in(map)[@values_written..])
+    put_value(edit @outbox, value)
+    @values_written += 1
   }
 }
 
-pub fn Transfer.changes(self) -> read Changes? {
-  if @stage is :finished(changes) { changes } else { none }
-}
-
-fn Transfer.hear(edit self, piece: [u8]) fails Refusal {
-  // An empty message asks for more. Two sides could trade any others forever.
-  if piece.is_empty() and @has_nothing_to_say() { fail :invalid }
-  @arrivals.receive(piece, @values_to_get())
-}
-
-// A value is only read when a message has room for its start, so the map is never copied whole.
-fn Transfer.fill(edit self, map: RangeMap) {
-  while @outbox.size() < @link.room() and @values_written < @values_to_send() {
-    put_value(edit @outbox, map.get(@keys[@values_written]))
-    @values_written += 1
+inline fn Transfer.finish_if_idle(edit self, map: RangeMap) {
+  if @is_idle() {
+    @stage = :finished(changes_for(@role == :merge, map, @keys, @arrivals.take_values()))
   }
 }
 

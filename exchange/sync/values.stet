@@ -2,9 +2,14 @@
 // key, and is otherwise a 1 and then the value. They name no key, since both sides have the same
 // list of those.
 
-import cursor
+import cursor { Cursor }
+import leb128
+import ../inbox as inboxes
 import ../outbox { Outbox }
 import ../refusal { Refusal }
+import ../wire { framed }
+
+part proofs/values
 
 // What a map has under a key.
 pub type Value = List<u8>?
@@ -13,6 +18,8 @@ const is_present: u8 = 1
 
 // The outbox gets a copy of the whole value, so a later change to the map can't tear it.
 pub fn put_value(edit outbox: Outbox, value: [u8]?) {
+  claim outbox.has_added(old outbox, framed(record_of(value)))
+
   bytes = value else return outbox.begin_record(0)
   outbox.begin_record(1 + bytes.size)
   outbox.extend([is_present])
@@ -27,26 +34,47 @@ pub type Arrivals {
 
 pub fn Arrivals.new() -> Arrivals { Arrivals {} }
 
-// Fails if the stream isn't made of values, or goes on after `count` of them.
-pub fn Arrivals.receive(edit self, piece: [u8], count: Size) fails Refusal {
+// Fails if the stream isn't made of values, or goes on after `count` of them. `coming` is only
+// there for proofs.
+pub fn Arrivals.receive(
+  edit self,
+  piece: [u8],
+  count: Size,
+  coming: ProofOnly<Coming> = no_expectation(),
+) fails Refusal {
+  spec is_expected = (old self).awaits(piece, coming) and count == coming.values.size
+  claim @values.size <= max(count, old @values.size)
+  claim if is_expected { succeeds and @is_waiting_for(coming) }
+
   @partial.extend(piece)
   var input = cursor.new(@partial)
-  while not input.is_at_end() {
+  loop {
+    invariant input.rest.size <= @partial.size
+      and input.rest == @partial[@partial.size - input.rest.size..]
+    invariant @values.size <= max(count, old @values.size)
+    invariant if is_expected { is_stream(@values, input.rest, coming) }
+    decreases input.rest.size
+
+    if input.is_at_end() { break }
     if @values.size >= count { fail :invalid }
+    proof if is_expected { stream_starts_with_record(@values, input.rest, coming) }
+    proof unfold Cursor.length_prefixed
     record = input.length_prefixed() catch error {
       if error.kind == :truncated { break }
       fail :invalid
     }
 
-    @values.push(value_in(record))
+    @values.push(read_value(record))
   }
 
   @partial.remove_range(0, @partial.size - input.rest.size)
 }
 
+fn no_expectation() -> ProofOnly<Coming> { proof_only(Coming {}) }
+
 pub fn Arrivals.take_values(edit self) -> List<Value> { @values.take() }
 
-fn value_in(record: [u8]) -> Value fails Refusal {
+fn read_value(record: [u8]) -> Value fails Refusal {
   if record.is_empty() { return none }
   if record[0] != is_present { fail :invalid }
   record[1..]

@@ -1,0 +1,77 @@
+// What a Sync does with a message, in terms of its two halves.
+
+part of sync
+
+spec fn Sync.has_ended(self) -> Bool {
+  if @transfer is some(transfer) { transfer.has_ended() } else { @exchange.has_ended() }
+}
+
+// Until its transfer begins, its exchange's link has a note of all that it has sent.
+spec fn Sync.has_noted(self, before: Sync, reply: [u8]?) -> Bool {
+  @transfer is not none
+    or (reply is some(sent)
+      and @exchange.link.sent == before.exchange.link.sent + body_of(sent)
+      and @exchange.link.is_after(sent))
+}
+
+internal spec fn Sync.expects(self, message: [u8]) -> Bool {
+  if @transfer is some(transfer) {
+    transfer.expects(message, @coming)
+  } else {
+    @exchange.expects(message)
+  }
+}
+
+internal spec fn Sync.has_answered(
+  self,
+  before: Sync,
+  map: RangeMap,
+  message: [u8],
+  reply: [u8]?,
+) -> Bool {
+  if before.transfer is some(earlier) {
+    identical(@exchange, before.exchange)
+      and @transfer is some(transfer)
+      and transfer.keys == earlier.keys
+      and transfer.is_waiting_for(map, before.coming)
+      and transfer.has_replied(earlier, map, message, reply)
+  } else {
+    @exchange.has_taken(before.exchange)
+      and (@has_gone_on(before, map, message, reply) or @has_started(before, map, message, reply))
+  }
+}
+
+// The reply is its exchange's.
+internal spec fn Sync.has_gone_on(
+  self,
+  before: Sync,
+  map: RangeMap,
+  message: [u8],
+  reply: [u8]?,
+) -> Bool {
+  reply is not none
+    and @exchange.has_replied(before.exchange, map.contents(), message, reply)
+    and @is_comparing(map)
+}
+
+// Its exchange had no reply, so this one is its transfer's.
+internal spec fn Sync.has_started(
+  self,
+  before: Sync,
+  map: RangeMap,
+  message: [u8],
+  reply: [u8]?,
+) -> Bool {
+  @exchange.has_replied(before.exchange, map.contents(), message, none)
+    and @transfer is some(transfer)
+    and transfer.has_begun(map, @role, @exchange.link, @exchange.side.found)
+    and transfer.has_started(map, @exchange.link, reply)
+}
+
+// If it has a transfer, that's yet to hear anything or have a turn.
+internal spec fn Sync.is_comparing(self, map: RangeMap) -> Bool {
+  if @transfer is some(transfer) {
+    transfer.has_begun(map, @role, @exchange.link, @exchange.side.found)
+      and transfer.has_joined(map, @exchange.link)
+  }
+}

@@ -1,0 +1,160 @@
+// What a Transfer has sent and taken in, at each turn.
+
+part of transfer
+
+spec fn Transfer.is_sound(self) -> Bool {
+  ascend(@keys)
+    and @link.has_sent_id()
+    and @values_written <= @values_to_send()
+    and @arrivals.values.size <= @values_to_get()
+    and (@role != :follow or @outbox.size() == 0)
+    and if @stage is :finished(changes) { suit(changes, @role) }
+}
+
+// A leader gets no changes, and a side that merges gets no removals.
+pub spec fn suit(changes: Changes, role: Role) -> Bool {
+  changes.is_merge == (role == :merge)
+    and (role != :lead or changes.list.size == 0)
+    and (role != :merge or every change in changes.list { change.value is not none })
+}
+
+pub spec fn are_keys_of(keys: [List<u8>], found: Differences) -> Bool {
+  opaque
+
+  claim if result { ascend(keys) }
+
+  ascend(keys) and every key: List<u8> {
+    keys.has(key)
+      == (found.only_here.has(key) or found.only_there.has(key) or found.different.has(key))
+  }
+}
+
+// What a turn may come to, whatever the other side has sent.
+pub spec fn Transfer.may_give(self, map: RangeMap, reply: [u8]?) -> Bool {
+  @has_only_needed_changes(map)
+    and if reply is some(sent) {
+      sent.size <= @link.limit and (@role != :follow or links.is_empty(sent))
+    } else {
+      @changes() is not none
+    }
+}
+
+pub spec fn Transfer.has_only_needed_changes(self, map: RangeMap) -> Bool {
+  if @stage is :finished(changes) { are_needed(changes.list, changes.is_merge, map) }
+}
+
+pub spec fn Transfer.has_ended(self) -> Bool {
+  @stage is not :running and @link.has_received_latest()
+}
+
+// All the values that it sends, if its map doesn't change.
+pub spec fn Transfer.values_in(self, map: RangeMap) -> [List<u8>?] {
+  if @role.sends_values { values_under(@keys, map) } else { [] }
+}
+
+pub spec fn values_under(keys: [List<u8>], map: RangeMap) -> [List<u8>?] {
+  opaque
+
+  claim result.size == keys.size
+    and every at in 0..keys.size { result[at] == value_in(map, keys[at]) }
+
+  keys.map(key => value_in(map, key))
+}
+
+// The rest of its stream.
+pub spec fn Transfer.unsent(self, map: RangeMap) -> [u8] {
+  values = @values_in(map)
+  @outbox.waiting() + stream_of(values[min(@values_written, values.size)..])
+}
+
+// What the other side should expect of it.
+pub spec fn Transfer.coming(self, map: RangeMap) -> Coming {
+  Coming { values: @values_in(map), later: @unsent(map) }
+}
+
+// The message is the next, and what it carries is the start of what's coming.
+pub spec fn Transfer.expects(self, message: [u8], coming: Coming) -> Bool {
+  @stage is :running
+    and @link.is_next(message)
+    and @link.their_id.bytes_left == 0
+    and coming.values.size == @values_to_get()
+    and @arrivals.awaits(body_of(message), coming)
+    and not (links.is_empty(message) and @has_nothing_to_say())
+}
+
+// It has all that has been sent, and has finished if there's no more in either direction.
+pub spec fn Transfer.is_waiting_for(self, map: RangeMap, coming: Coming) -> Bool {
+  is_over = coming.later.size == 0 and @unsent(map).size == 0
+  match @stage {
+    :running => not is_over and @arrivals.is_waiting_for(coming)
+    :finished(changes) =>
+      is_over and are_drawn_from(changes.list, changes.is_merge, map, @keys, coming.values)
+    :broken => false
+  }
+}
+
+// It still has these values, or if it has finished, has drawn its changes from them.
+spec fn Transfer.has_kept(self, arrivals: Arrivals, map: RangeMap) -> Bool {
+  if @has_nothing_to_say() and arrivals.values.size == @values_to_get() {
+    @stage is :finished(changes)
+      and are_drawn_from(changes.list, changes.is_merge, map, @keys, arrivals.values)
+  } else {
+    @stage is :running and identical(@arrivals, arrivals)
+  }
+}
+
+// It has sent the front of a stream, and only sends an empty message if there's no more of that.
+pub spec fn Transfer.has_sent(self, stream: [u8], map: RangeMap, reply: [u8]?) -> Bool {
+  if reply is some(sent) {
+    body_of(sent) + @unsent(map) == stream
+      and @link.is_after(sent)
+      and links.is_empty(sent) == (stream.size == 0)
+  } else {
+    stream.size == 0 and @changes() is not none
+  }
+}
+
+spec fn Transfer.has_spoken(self, before: Transfer, map: RangeMap, reply: [u8]?) -> Bool {
+  @has_sent(before.unsent(map), map, reply)
+    and (reply is none) == before.is_idle()
+    and @link.their_id.bytes_left == before.link.their_id.bytes_left
+    and if reply is some(sent) { before.link.is_next(sent) } else { identical(@link, before.link) }
+}
+
+pub spec fn Transfer.has_replied(
+  self,
+  before: Transfer,
+  map: RangeMap,
+  message: [u8],
+  reply: [u8]?,
+) -> Bool {
+  @has_sent(before.unsent(map), map, reply)
+    and @link.their_id.bytes_left == 0
+    and if reply is some(sent) {
+      links.follows(sent, message) and not (links.is_empty(sent) and @changes() is not none)
+    }
+}
+
+pub spec fn Transfer.has_begun(
+  self,
+  map: RangeMap,
+  role: Role,
+  link: Link,
+  found: Differences,
+) -> Bool {
+  @role == role
+    and are_keys_of(@keys, found)
+    and @link.limit == link.limit
+    and @link.their_id.bytes_left == link.their_id.bytes_left
+    and @has_kept(Arrivals.new(), map)
+}
+
+pub spec fn Transfer.has_started(self, map: RangeMap, link: Link, reply: [u8]?) -> Bool {
+  @has_sent(stream_of(@values_in(map)), map, reply)
+    and (reply is none) == (@keys.size == 0)
+    and if reply is some(sent) { link.is_next(sent) } else { identical(@link, link) }
+}
+
+pub spec fn Transfer.has_joined(self, map: RangeMap, link: Link) -> Bool {
+  identical(@link, link) and @unsent(map) == stream_of(@values_in(map))
+}

@@ -1,0 +1,77 @@
+// Why Arrivals gives back the values that were sent, however their stream was cut.
+
+part of values
+
+pub spec fn record_of(value: [u8]?) -> [u8] {
+  if value is some(bytes) { [is_present] + bytes } else { [] }
+}
+
+pub spec fn stream_of(values: [List<u8>?]) -> [u8] {
+  opaque
+
+  claim (result.size == 0) == (values.size == 0)
+
+  if values.size == 0 { [] } else { framed(record_of(values[0])) + stream_of(values[1..]) }
+}
+
+pub proof fn stream_starts_with_first(values: [List<u8>?]) {
+  require values.size > 0
+  claim stream_of(values) == framed(record_of(values[0])) + stream_of(values[1..])
+
+  unfold stream_of(values)
+}
+
+// What a proof expects of the other side: all the values that it sends, and the bytes of them that
+// it hasn't sent yet.
+pub spec data Coming { values: List<List<u8>?> = [], later: List<u8> = [] }
+
+pub spec fn are_sendable(values: [List<u8>?]) -> Bool {
+  every value in values { record_of(value).size <= 1 << 56 }
+}
+
+// These values have arrived, and these bytes and those that come later spell the others.
+spec fn is_stream(values: [List<u8>?], bytes: [u8], coming: Coming) -> Bool {
+  are_sendable(coming.values)
+    and values.is_prefix_of(coming.values)
+    and bytes + coming.later == stream_of(coming.values[values.size..])
+}
+
+// With this piece, it has all of the stream but the bytes that come later.
+pub spec fn Arrivals.awaits(self, piece: [u8], coming: Coming) -> Bool {
+  is_stream(@values, @partial + piece, coming)
+}
+
+// It has all but the bytes that come later, and if there are none, it has every value.
+pub spec fn Arrivals.is_waiting_for(self, coming: Coming) -> Bool {
+  @awaits([], coming) and (coming.later.size == 0) == (@values.size == coming.values.size)
+}
+
+pub spec fn Arrivals.is_new(self) -> Bool { @values.size == 0 and @partial.size == 0 }
+
+proof fn stream_starts_with_record(values: [List<u8>?], bytes: [u8], coming: Coming) {
+  require is_stream(values, bytes, coming) and values.size < coming.values.size
+
+  spec record = record_of(coming.values[values.size])
+  spec body = leb128.encoding(record.size).size
+  claim if bytes.size < body {
+    leb128.end(bytes, 0) == 0 and bytes.size < 10
+  } else {
+    leb128.end(bytes, 0) == body and leb128.first(bytes) == record.size
+  }
+
+  claim if bytes.size >= body + record.size {
+    bytes[body..body + record.size] == record
+      and is_stream(values + [coming.values[values.size]], bytes[body + record.size..], coming)
+  } else {
+    coming.later.size > 0
+  }
+
+  stream_starts_with_first(coming.values[values.size..])
+  leb128.reads_back(leb128.encoding(record.size), u64(record.size))
+  if bytes.size < body {
+    inboxes.unfinished_size(bytes, record.size)
+    inboxes.no_end_is_found(bytes, 0)
+  } else {
+    leb128.reads_back(bytes, u64(record.size))
+  }
+}
