@@ -174,7 +174,7 @@ proof fn answers_stay_within_asked(side: Side, other: Side, one: [Entry], two: [
   limits_add_up(queries_of(side.said), other.asked()[side.said.size..], one, two)
 }
 
-proof fn answers_run_out(one: Side, here: [Entry], other: Side, there: [Entry]) {
+internal proof fn answers_run_out(one: Side, here: [Entry], other: Side, there: [Entry]) {
   require one.is_sound() and other.is_sound() and are_talking(one, other)
   require one.is_truthful(here) and other.is_truthful(there)
   claim one.said.size + other.said.size <= max_answers(Query {}, here, there)
@@ -347,7 +347,7 @@ proof fn talk_is_exact(talk: Talk, way: Way, key: [u8]) {
   }
 }
 
-proof fn findings_are_right(side: Side, here: RangeMap, other: Side, there: RangeMap) {
+internal proof fn findings_are_right(side: Side, here: RangeMap, other: Side, there: RangeMap) {
   require side.is_sound() and have_said_all(side, here.contents(), other)
   require other.is_sound() and have_said_all(other, there.contents(), side)
   claim if batches_are_right() { side.found.are_real(here, there) }

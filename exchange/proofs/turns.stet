@@ -2,7 +2,7 @@
 
 part of laws
 
-spec fn coming_to(listener: Exchange, speaker: Exchange) -> Coming {
+internal spec fn coming_to(listener: Exchange, speaker: Exchange) -> Coming {
   Coming { notes: speaker.side.said, later: speaker.side.unsent() }.after(listener.side.heard.size)
 }
 
@@ -18,7 +18,7 @@ spec fn are_talking(one: Side, other: Side) -> Bool {
 }
 
 // A message is on its way from one side to the other, and nothing else is.
-spec fn are_in_step(
+internal spec fn are_in_step(
   sender: Exchange,
   theirs: [Entry],
   receiver: Exchange,
@@ -51,7 +51,12 @@ spec fn piece_for(receiver: Exchange, message: [u8]) -> [u8] {
   receiver.link.their_id.piece_of(message)
 }
 
-spec fn have_finished(one: Exchange, row: [Entry], other: Exchange, theirs: [Entry]) -> Bool {
+internal spec fn have_finished(
+  one: Exchange,
+  row: [Entry],
+  other: Exchange,
+  theirs: [Entry],
+) -> Bool {
   one.stage == :finished
     and other.stage == :finished
     and have_said_all(one.side, row, other.side)
@@ -80,20 +85,25 @@ spec fn has_got_further(
           and pieces_in(reply) < pieces_in(message))))
 }
 
-spec fn answers_left(one: Exchange, first: RangeMap, other: Exchange, second: RangeMap) -> Int {
+internal spec fn answers_left(
+  one: Exchange,
+  first: RangeMap,
+  other: Exchange,
+  second: RangeMap,
+) -> Int {
   max_answers(Query {}, first.contents(), second.contents())
     - one.side.said.size
     - other.side.said.size
 }
 
-spec fn bytes_left(one: Exchange, other: Exchange) -> Int {
+internal spec fn bytes_left(one: Exchange, other: Exchange) -> Int {
   one.link.own_id.bytes_left
     + one.side.unsent().size
     + other.link.own_id.bytes_left
     + other.side.unsent().size
 }
 
-spec fn pieces_in(message: [u8]) -> Int { min(body_of(message).size, 1) }
+internal spec fn pieces_in(message: [u8]) -> Int { min(body_of(message).size, 1) }
 
 // A side is asked the questions that the other asks, in order.
 proof fn questions_arrive(listener: Side, speaker: Side) {
@@ -120,7 +130,7 @@ proof fn answered_side_has_heard_all(listener: Exchange, speaker: Exchange) {
   questions_arrive(speaker.side, listener.side)
 }
 
-proof fn opening_is_in_step(
+internal proof fn opening_is_in_step(
   starter: Exchange,
   row: [Entry],
   joiner: Exchange,
@@ -140,7 +150,7 @@ proof fn opening_is_in_step(
   )
 }
 
-proof fn message_is_expected(
+internal proof fn message_is_expected(
   sender: Exchange,
   theirs: [Entry],
   receiver: Exchange,
@@ -158,7 +168,7 @@ proof fn message_is_expected(
   }
 }
 
-proof fn turn_keeps_step(
+internal proof fn turn_keeps_step(
   sender: Exchange,
   theirs: [Entry],
   before: Exchange,

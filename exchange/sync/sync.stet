@@ -4,6 +4,7 @@
 import ../../map/range_map { RangeMap }
 import ../differences { Differences }
 import ../exchange as exchanges { Exchange }
+import ../inbox as inboxes
 import ../link as links { MessageLimit, Topic, body_of }
 import ../refusal { Refusal }
 import ../wire { findings_size }
@@ -21,8 +22,8 @@ pub type Sync {
   internal readonly exchange: Exchange,
   internal readonly transfer: Transfer? = none,  // This begins as the exchange finishes.
 
-  // Only laws.stet sets this, to say what the other side has in store.
-  internal coming: ProofOnly<Coming> = proof_only(Coming {}),
+  // What a proof expects of the other side's transfer.
+  internal readonly coming: ProofOnly<Coming> = proof_only(Coming {}),
 }
   claim (@transfer is none) == (@exchange.differences() is none)
   claim if @transfer is some(transfer) {

@@ -75,3 +75,13 @@ internal spec fn Sync.is_comparing(self, map: RangeMap) -> Bool {
       and transfer.has_joined(map, @exchange.link)
   }
 }
+
+// Only laws.stet calls this, to say what the other side has in store for each half.
+internal fn Sync.look_forward_to(
+  edit self,
+  answers: ProofOnly<inboxes.Coming>,
+  values: ProofOnly<Coming>,
+) {
+  @exchange.coming = answers
+  @coming = values
+}

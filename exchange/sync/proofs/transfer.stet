@@ -25,7 +25,7 @@ pub spec fn are_keys_of(keys: [List<u8>], found: Differences) -> Bool {
 
   ascend(keys) and every key: List<u8> {
     keys.has(key)
-      == (found.only_here.has(key) or found.only_there.has(key) or found.different.has(key))
+      == (found.has(:only_here, key) or found.has(:only_there, key) or found.has(:different, key))
   }
 }
 

@@ -1,0 +1,165 @@
+// Laws about a whole sync. This file is only here for its proofs.
+//
+// `play` runs two Syncs against each other, as a caller would, so the laws cover both halves, their
+// encoding and every limit.
+
+import ../../map/fingerprints { batches_are_right }
+import ../../map/range_map { RangeMap }
+import ../differences { Differences, Way }
+import ../exchange as exchanges { Exchange }
+import ../laws as exchange_laws { never_collide, pieces_in }
+import ../link as links { MessageLimit, body_of }
+import ../refusal { Refusal }
+import ../wire { findings_size }
+import ./changes as results { Changes, are_drawn_from, are_made, is_named, settled, value_in }
+import ./role { Role }
+import ./sync as syncs { Sync, topic_for }
+import ./transfer as transfers { Transfer, are_keys_of, values_under }
+import ./values as streams { Coming, are_sendable, stream_of }
+
+part proofs/turns, proofs/outcome
+
+// What a side's map should have under a key after a sync, in the words of README.md.
+pub spec fn outcome(role: Role, mine: [u8]?, theirs: [u8]?) -> [u8]? {
+  match (role, mine, theirs) {
+    (:lead, _, _) | (:merge, _, none) => mine
+    (:follow, _, _) | (:merge, none, _) => theirs
+    (:merge, some(one), some(other)) => if one > other { mine } else { theirs }
+  }
+}
+
+// Runs a sync between two maps that don't change, and then applies each side's changes.
+pub fn bring_into_step(
+  edit first: RangeMap,
+  edit second: RangeMap,
+  first_role: Role,
+  limits: (MessageLimit, MessageLimit),
+  ids: (u64, u64),
+) fails Refusal {
+  // Each map is what its role says, unless two hashes collide.
+  claim terminates
+  claim succeeds
+  claim if batches_are_right() and never_collide((old first).contents(), (old second).contents()) {
+    is_outcome(first, first_role, old first, old second)
+      and is_outcome(second, first_role.partner, old second, old first)
+  }
+
+  (some(mine), some(theirs)) = play(first, second, first_role, limits, ids) else never
+  mine.apply_to(edit first)
+  theirs.apply_to(edit second)
+  proof outcome_is_reached(mine, first_role, old first, old second, first)
+  proof outcome_is_reached(theirs, first_role.partner, old second, old first, second)
+}
+
+pub spec fn is_outcome(after: RangeMap, role: Role, here: RangeMap, there: RangeMap) -> Bool {
+  every key: List<u8> {
+    value_in(after, key) == outcome(role, value_in(here, key), value_in(there, key))
+  }
+}
+
+// Runs a sync between two maps that don't change, and returns each side's changes.
+pub fn play(
+  first: RangeMap,
+  second: RangeMap,
+  first_role: Role,
+  limits: (MessageLimit, MessageLimit),
+  ids: (u64, u64),
+) -> (Changes?, Changes?) fails Refusal {
+  // It comes to an end on both sides, and no message is refused.
+  claim terminates
+  claim never panics except [findings_size]
+  claim succeeds and result.0 is not none and result.1 is not none
+
+  // Each change is just what the other map has under that key, even if hashes collide.
+  claim if succeeds and result is (some(mine), some(theirs)) {
+    are_copied_from(mine, second) and are_copied_from(theirs, first)
+  }
+
+  claim if succeeds and result is (some(mine), some(theirs)) {
+    are_enough(mine, first_role, first, second)
+      and are_enough(theirs, first_role.partner, second, first)
+  }
+
+  (started, opening) = Sync.start(first, first_role, limits.0, ids.0)
+  var starter = started, joiner = Sync.join(first_role.partner, limits.1, ids.1), message = opening
+  proof exchange_laws.opening_is_in_step(
+    starter.exchange,
+    first.contents(),
+    joiner.exchange,
+    second.contents(),
+    message,
+    topic_for(first_role),
+  )
+
+  loop {
+    invariant starter.role == first_role and are_in_step(starter, first, joiner, second, message)
+    decreases (
+      exchanges_left(starter, joiner),
+      exchange_laws.answers_left(starter.exchange, first, joiner.exchange, second),
+      bytes_left(starter, first, joiner, second),
+      pieces_in(message),
+    )
+
+    proof exchange_laws.answers_run_out(
+      starter.exchange.side,
+      first.contents(),
+      joiner.exchange.side,
+      second.contents(),
+    )
+    reply = deliver(message, starter, first, edit joiner, second) else break
+    message = deliver(reply, joiner, second, edit starter, first) else break
+  }
+
+  prove have_finished(starter, first, joiner, second)
+    and have_finished(joiner, second, starter, first)
+  proof changes_are_right(starter, first, joiner, second)
+  proof changes_are_right(joiner, second, starter, first)
+  (copy starter.changes(), copy joiner.changes())
+}
+
+pub spec fn are_copied_from(changes: Changes, there: RangeMap) -> Bool {
+  every change in changes.list { change.value == value_in(there, change.key) }
+}
+
+// Applies some changes twice, and returns the map as it was after the first time.
+pub fn apply_twice(changes: Changes, edit map: RangeMap) -> RangeMap {
+  claim every key: List<u8> { value_in(map, key) == value_in(result, key) }
+
+  changes.apply_to(edit map)
+  once = copy map
+  changes.apply_to(edit map)
+  once
+}
+
+// Passes a message to `receive`. Only the proof looks at its sender.
+fn deliver(
+  message: [u8],
+  _sender: Sync,
+  _theirs: RangeMap,
+  edit receiver: Sync,
+  map: RangeMap,
+) -> List<u8>? fails Refusal {
+  proved require are_in_step(_sender, _theirs, receiver, map, message)
+  claim terminates
+  claim never panics except [findings_size]
+  claim receiver.role == old receiver.role
+  claim succeeds
+    and if result is some(reply) {
+      are_in_step(receiver, map, _sender, _theirs, reply)
+        and has_got_further(_sender, _theirs, old receiver, map, message, receiver, reply)
+    } else {
+      have_finished(receiver, map, _sender, _theirs)
+        and have_finished(_sender, _theirs, receiver, map)
+    }
+
+  receiver.look_forward_to(
+    proof_only(exchange_laws.coming_to(receiver.exchange, _sender.exchange)),
+    proof_only(coming_from(_sender, _theirs)),
+  )
+
+  spec before = receiver
+  proof message_is_expected(_sender, _theirs, before, map, message)
+  reply = receiver.receive(map, message)
+  proof turn_keeps_step(_sender, _theirs, before, map, message, receiver, reply)
+  reply
+}
