@@ -26,6 +26,7 @@ pub fn changes_for(
 
   var list = List<Change>()
   for at, value in take theirs {
+    // The list has the changes that the keys so far call for, and no others.
     invariant are_drawn_from(list, is_merge, map, keys, (old theirs)[..at]) and are_in_order(list)
 
     mine = map.get(keys[at])

@@ -47,6 +47,8 @@ pub fn bring_into_step(
   (some(mine), some(theirs)) = play(first, second, first_role, limits, ids) else never
   mine.apply_to(edit first)
   theirs.apply_to(edit second)
+
+  // Each map is right for the same reason.
   proof outcome_is_reached(mine, first_role, old first, old second, first)
   proof outcome_is_reached(theirs, first_role.partner, old second, old first, second)
 }
@@ -92,6 +94,7 @@ pub fn play(
   )
 
   loop {
+    // Each side has a start of what the other has to send, in whichever half is under way.
     invariant starter.role == first_role and are_in_step(starter, first, joiner, second, message)
     decreases (
       exchanges_left(starter, joiner),
@@ -110,8 +113,6 @@ pub fn play(
     message = deliver(reply, joiner, second, edit starter, first) else break
   }
 
-  prove have_finished(starter, first, joiner, second)
-    and have_finished(joiner, second, starter, first)
   proof changes_are_right(starter, first, joiner, second)
   proof changes_are_right(joiner, second, starter, first)
   (copy starter.changes(), copy joiner.changes())

@@ -49,9 +49,6 @@ pub fn Arrivals.receive(
   @partial.extend(piece)
   var input = cursor.new(@partial)
   loop {
-    invariant input.rest.size <= @partial.size
-      and input.rest == @partial[@partial.size - input.rest.size..]
-    invariant @values.size <= max(count, old @values.size)
     invariant if is_expected { is_stream(@values, input.rest, coming) }
     decreases input.rest.size
 

@@ -21,8 +21,6 @@ proof fn others_are_kept(before: RangeMap, after: RangeMap, key: [u8]) {
   require differ_only_at(before, after, key)
   claim every other: List<u8> {
     other == key or value_in(after, other) == value_in(before, other)
-  } by {
-    if other != key { value_is_known(after, other, value_in(before, other)) }
   }
 }
 

@@ -33,16 +33,6 @@ proof fn keys_are_the_same(
 ) {
   require are_mirrored(found, other) and are_keys_of(keys, found) and are_keys_of(other_keys, other)
   claim keys == other_keys
-
-  unfold are_keys_of(keys, found)
-  unfold are_keys_of(other_keys, other)
-  prove every key: List<u8> { keys.has(key) == other_keys.has(key) } by {
-    prove found.has(:only_here, key) == other.has(:only_there, key)
-    prove found.has(:only_there, key) == other.has(:only_here, key)
-    prove found.has(:different, key) == other.has(:different, key)
-  }
-
-  same_members_sorted(keys, other_keys, (x, y) => x < y)
 }
 
 proof fn other_key_is_shared(

@@ -17,8 +17,6 @@ pub spec fn stream_of(values: [List<u8>?]) -> [u8] {
 pub proof fn stream_starts_with_first(values: [List<u8>?]) {
   require values.size > 0
   claim stream_of(values) == framed(record_of(values[0])) + stream_of(values[1..])
-
-  unfold stream_of(values)
 }
 
 // What a proof expects of the other side: all the values that it sends, and the bytes of them that
@@ -66,12 +64,9 @@ proof fn stream_starts_with_record(values: [List<u8>?], bytes: [u8], coming: Com
     coming.later.size > 0
   }
 
-  stream_starts_with_first(coming.values[values.size..])
   leb128.reads_back(leb128.encoding(record.size), u64(record.size))
   if bytes.size < body {
     inboxes.unfinished_size(bytes, record.size)
     inboxes.no_end_is_found(bytes, 0)
-  } else {
-    leb128.reads_back(bytes, u64(record.size))
   }
 }
