@@ -1,8 +1,9 @@
 # rangemap
 An ordered map that gives a fingerprint for any range of keys in logarithmic time. Two devices with
 nearly the same map can use that to find the keys that are missing or different, in a few small
-messages. Finding one among a million takes 6 messages and 2.8 KB. You carry the messages, and decide
-what to do about the keys. The package does no input or output.
+messages. Finding one among a million takes 6 messages and 2.8 KB. An *exchange* names those keys, and a
+*sync* carries their values too, and brings the maps into step. You carry the messages. The package does
+no input or output.
 
 Add it to a program with `stet add DIR local/rangemap`, where DIR is this folder. demo/main.stet is a
 whole program to start from: `stet build demo/main.stet -o tmp/demo && tmp/demo`. The first
@@ -103,6 +104,105 @@ test "two devices find their differences" {
   entries for each of two maps that give the same fingerprint. So don't rely on a fingerprint or an
   exchange where someone hostile can choose entries.
 
+## A sync
+A sync is an exchange that goes on to carry the values. You drive it in the same way, and all of the above
+about finishing, limits, ids, carriers, stalls, faulty peers and collisions applies to it. A key or a value
+may be far larger than the limit. Each side also gives a role, and either may start.
+
+| Role | Pairs with | What its changes do |
+|-|-|-|
+| `:lead` | `:follow` | It gets none |
+| `:follow` | `:lead` | Make its map a copy of the leader's, so it loses the keys that only it has |
+| `:merge` | `:merge` | Give it every key that either has, with the greater value in byte order. A value is greater than its own prefix. Nothing is removed |
+
+```stet
+import local/rangemap { RangeMap, Sync }
+
+fn new_id() -> u64 { Random.bytes(8).load_le64(0) }
+
+test "a phone follows a laptop" {
+  var phone = RangeMap.new(), laptop = RangeMap.new()
+  phone.put("apple", "red")
+  phone.put("fig", "purple")
+  laptop.put("apple", "green")
+
+  (started, opening) = Sync.start(phone, :follow, 1200, new_id())
+  var on_phone = started, on_laptop = Sync.join(:lead, 1200, new_id()), to_laptop = opening
+  while on_laptop.receive(laptop, to_laptop) is some(to_phone) {
+    to_laptop = on_phone.receive(phone, to_phone) else break
+  }
+
+  changes = try on_phone.changes()
+  expect changes.list.map(change => change.key.utf8_lossy()) == ["apple", "fig"]
+  changes.apply_to(edit phone)
+  expect phone.get("apple") == "green".bytes and not phone.has("fig")
+}
+```
+
+**A sync shows your values to the peer.** A leader, or a side that merges, sends its value for every key
+that differs, so a peer that says its map is empty gets all of yours. Messages aren't encrypted or signed.
+So only sync with a peer that may read the whole map, over a carrier that keeps others out. A follower
+sends no values, but its leader can empty or rewrite its map.
+
+- **The result.** `receive` never alters the map. `changes()` and `differences()` are none until that side
+  has finished. A change has a `key` and a `value`, which is none for a removal. An empty value isn't a
+  removal. `changes.list` is in key order, with no key twice and no change that's needless.
+- **Applying.** `changes.apply_to(edit map)` makes them all, and doing that twice is the same as once. A
+  merge's change is skipped if the map has a greater value by then. To apply them later, keep a copy, or
+  save `bytes.encode(changes)` and read it back with `bytes.try_decode<Changes>`.
+- **The wrong partner.** A joiner refuses the opening of any other pairing of roles as `:mismatched`. That
+  changes nothing, so the right opening can still follow. The starter isn't told, and just gets no reply. A
+  sync and a plain exchange refuse each other's messages as `:damaged`.
+- **Maps may change meanwhile.** The keys that nobody touched still come out exactly right. A touched key
+  gets a whole value that the other map held under it at some time during the sync, or no change. A
+  follower may also remove it, if the leader lacked it at some time.
+
+### Keeping the latest write, and carrying deletions
+Begin each value with a big-endian time, so that a merge's greater value is the later one. Store a deletion
+as a value too, since a key that you remove comes back from the other map.
+
+```stet
+import local/rangemap { RangeMap, Sync }
+
+// After the time comes a 1 and the contents, or a 0 for a deletion.
+fn write(edit map: RangeMap, key: Str, time: u64, contents: Str) {
+  map.put(key, concat([time.be_bytes(), [1], contents]))
+}
+
+fn delete(edit map: RangeMap, key: Str, time: u64) { map.put(key, concat([time.be_bytes(), [0]])) }
+
+fn contents_of(map: RangeMap, key: Str) -> [u8]? {
+  from map
+  stored = try map.get(key)
+  stored[8..].strip_prefix([1])
+}
+
+fn new_id() -> u64 { Random.bytes(8).load_le64(0) }
+
+test "the latest write or deletion wins on both devices" {
+  var phone = RangeMap.new(), laptop = RangeMap.new()
+  write(edit phone, "apple", 100, "red")
+  write(edit laptop, "apple", 300, "green")
+  write(edit laptop, "pear", 100, "green")
+  delete(edit phone, "pear", 200)
+
+  (started, opening) = Sync.start(phone, :merge, 1200, new_id())
+  var on_phone = started, on_laptop = Sync.join(:merge, 1200, new_id()), to_laptop = opening
+  while on_laptop.receive(laptop, to_laptop) is some(to_phone) {
+    to_laptop = on_phone.receive(phone, to_phone) else break
+  }
+
+  (try on_phone.changes()).apply_to(edit phone)
+  (try on_laptop.changes()).apply_to(edit laptop)
+  for map in [phone, laptop] {
+    expect contents_of(map, "apple") == "green".bytes and contents_of(map, "pear") is none
+  }
+}
+```
+
+Clocks differ, so give a write a time that's later than the one it replaces, even if your clock says
+otherwise. Keep a deletion until every device has it.
+
 ## Cost
 A range that doesn't match is split in 16, until it has at most 32 entries and is listed. These figures
 are for a million entries with 14-byte keys and 20-byte values, which take about 160 MB. The times are
@@ -115,13 +215,25 @@ for both sides together, on four cores (test/large.stet).
 | 1,000 | 1.3 MB | 1,160 | 24 | 8 to 15 ms |
 | All | 51 MB | 55,122 | 1,006 | 0.2 to 0.4 s |
 
+A sync costs what its exchange does, and then each value that differs, with 2 more bytes for a short one.
+A value that the maps share isn't sent, and no key is sent again. In a merge both sides send theirs. These
+are for the same maps (test/large_sync.stet).
+
+| Values that differ | Bytes if one leads | Bytes if both merge | Messages of 1,200 bytes | Messages of 64 KiB | Time |
+|-:|-:|-:|-:|-:|-:|
+| 0 | 572 | 572 | 3 | 3 | 0.1 ms |
+| 1 | 2,854 | 2,876 | 8 | 8 | 0.2 ms |
+| 1,000 | 1.3 MB | 1.3 MB | 1,198 | 26 | 9 to 15 ms |
+| All | 74 MB | 96 MB | 92,036 | 1,678 | 0.7 to 1.2 s |
+
 At that size a `get` at a random key takes about 0.1 µs, and a `put`, `remove` or `fingerprint` about
 1 µs. With 10,000 entries they take 0.02 µs and about 0.5 µs (bench/main.stet). bench/sync.stet times
 two devices that keep a file index in step, and bench/odd.stet times tiny maps and unusual keys.
 
 - **Cores.** When `receive` has many ranges to answer, it works on all the cores that are idle. Its
   results are the same on one.
-- **Memory.** A removed entry leaves about 70 bytes with its map, which the next new entry uses.
+- **Memory.** A removed entry leaves about 70 bytes with its map, which the next new entry uses. A sync
+  holds the keys that differ, all the values that it has received, and a copy of the one that it's sending.
 
 ## What's proved
 These are proved of the code that callers get, for keys and values of any size.
@@ -152,26 +264,48 @@ two ids, when each message arrives once and intact
 - Each side reports every difference, unless the maps have different entries with the same fingerprint in
   some range, or under some key.
 
-The last two assume that hashing sixteen fingerprints at once (map/fingerprints.stet) gives what hashing
-them in turn does, which is only tested. All the proofs assume that memory doesn't run out.
+**A sync, with any message from any peer** (exchange/sync/sync.stet, exchange/sync/changes.stet)
+- No message is over its sender's limit. A refused message changes nothing unless it's `:invalid`, which
+  leaves no result. Ending, hanging and panics are as for an exchange.
+- It has no result until it accepts a reply to its whole id, as for an exchange.
+- A follower sends nothing but an exchange's messages and empty ones. A leader gets no changes, and a merge
+  gets no removals.
+- Changes are in key order, with no key twice, and each would alter the map as it was when they were made.
+- `apply_to` makes each change and leaves the other keys alone, and twice is the same as once. A merge's
+  changes never remove a key or lower its value, whatever the map holds by then.
+
+**A whole sync** (exchange/sync/laws.stet), on the same terms as a whole exchange, in any pairing of roles
+- It finishes on both sides, and no message is refused.
+- Each change is exactly what the other map has under that key, even if hashes collide.
+- Once both sides apply their changes, each map is exactly what its role says, unless fingerprints collide
+  as above.
+
+That differences are real and complete, and that maps end up as their roles say, assume that hashing
+sixteen fingerprints at once (map/fingerprints.stet) gives what hashing them in turn does, which is only
+tested. All the proofs assume that memory doesn't run out.
 
 ## What's only tested
 - That no call takes linear time, for 400,000 keys in five orders (test/call_times.sh). That would miss a
   call that was only somewhat slower than logarithmic.
 - The hashes themselves, against values that were worked out separately. The proofs would hold of a poor
   hash, and don't say how hard it is to make a collision.
-- That damaged, repeated and invalid messages are noticed.
+- That damaged, repeated, invalid and mismatched messages are noticed.
 - That left-over messages give a side with a fresh id no result, and that a starter refuses them
-  (tests/leftovers.tests). A checksum has 64 bits, so one could pass by chance, with odds of 2^-64.
-- That callers who follow the advice above finish with the right differences, though messages are lost,
-  late, doubled, damaged or left over from earlier exchanges (tests/carrier.tests).
+  (tests/leftovers.tests, tests/sync_faults.tests). A checksum has 64 bits, so one could pass by chance,
+  with odds of 2^-64.
+- That callers who follow the advice above finish with the right differences and changes, though messages
+  are lost, late, doubled, damaged or left over from earlier exchanges (tests/carrier.tests).
 - That maps may change during an exchange: the keys that weren't touched are still reported exactly.
-- That each list of differences is in order, with no key twice.
-- The number of messages, and that their bytes are the format of exchange/answer.stet and
-  exchange/link.stet. This is its second version, which refuses the first as `:damaged`.
+- That maps may change during a sync: those keys still come out right, and the others only get whole values
+  that the other map held (tests/sync_faults.tests).
+- That each list of differences is in order, with no key twice, and that a sync gives its exchange's.
+- That a value which the maps share isn't sent, and that saved changes read back the same.
+- The number of messages, and that their bytes are the format of exchange/answer.stet,
+  exchange/link.stet and exchange/sync/values.stet. This is its second version, which refuses the first as `:damaged`.
 - That the package gives the same answers and sends the same bytes as plain/, a slow version with proofs
   of its own, which callers don't get (tests/same_as_plain.tests).
-- That it works with a million entries (test/large.stet), and once it's added to a program (test/added.sh).
+- That it works with a million entries (test/large.stet, test/large_sync.stet), and once it's added to a
+  program (test/added.sh, which also runs this page's examples).
   slow/released.sh releases such programs. The gate doesn't run it, so run it after changing a proof.
 
 ## What's checked at run time

@@ -1,8 +1,9 @@
 #!/bin/sh
-# Adds the package to a new program, as a user would, and runs the demo there. Some mistakes only
-# show then, such as an import from the root, which becomes the root of that program.
+# Adds the package to a new program, as a user would, and runs the demo and README.md's examples
+# there. Some mistakes only show then, such as an import from the root, which becomes that program's.
 set -eu
 
+package=$PWD
 work=$(mktemp -d)
 trap 'rm -rf "$work"' EXIT
 
@@ -24,3 +25,9 @@ put photo/031415: cropped
 remove photo/100000
 equal after those changes: true
 END
+
+# Each of README.md's examples is a test.
+awk '/^```$/ { file = "" } file { print > file } /^```stet$/ { file = "src/example" ++count ".tests" }' \
+  "$package/README.md"
+test -s src/example4.tests
+stet test
