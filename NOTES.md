@@ -32,9 +32,9 @@ None.
 - A side's limit covers what it sends. It accepts larger messages from the other side.
 - Until a side has finished, a message from another exchange is refused as `:damaged`, unless the two
   exchanges have been the same up to that message. After that it's `:ended`.
-- A side of an exchange finishes once it has every answer, has nothing to say, and each side has replied to the other's
-  whole id. So equal maps agree in three messages, if the limits allow. If a faulty peer's message also
-  has the start of one more answer, that's ignored, and a whole one is `:invalid`.
+- A side of an exchange finishes once it has every answer, has nothing to say, and each side has replied to
+  the other's whole id. So equal maps agree in three messages, if the limits allow. If a faulty peer's
+  message also has the start of one more answer, that's ignored, and a whole one is `:invalid`.
 - An empty message is `:invalid`, unless its receiver has more to say or finishes on it.
 - A message from another version of the format is refused as `:damaged`.
 - A sync refuses messages as an exchange does. It's an exchange and then the values, so with no differences

@@ -301,9 +301,10 @@ tested. All the proofs assume that memory doesn't run out.
 - That each list of differences is in order, with no key twice, and that a sync gives its exchange's.
 - That a value which the maps share isn't sent, and that saved changes read back the same.
 - The number of messages, and that their bytes are the format of exchange/answer.stet,
-  exchange/link.stet and exchange/sync/values.stet. This is its second version, which refuses the first as `:damaged`.
+  exchange/link.stet and exchange/sync/values.stet. This is its second version, which refuses the first as
+  `:damaged`.
 - That the package gives the same answers and sends the same bytes as plain/, a slow version with proofs
-  of its own, which callers don't get (tests/same_as_plain.tests).
+  of its own for the map and the exchange, which callers don't get (tests/same_as_plain.tests).
 - That it works with a million entries (test/large.stet, test/large_sync.stet), and once it's added to a
   program (test/added.sh, which also runs this page's examples).
   slow/released.sh releases such programs. The gate doesn't run it, so run it after changing a proof.
