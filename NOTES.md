@@ -7,19 +7,23 @@ None.
 1. The map gives back what I last put under a key, and keeps its keys in order.
 2. Two ranges with the same entries have the same fingerprint, however each map was built.
 3. A fingerprint, a lookup or a change takes logarithmic time, whatever order the keys came in.
-4. Every difference that I'm told of is real.
+4. Every difference that I'm told of is real, even if I ask before the end.
 5. I'm told of every difference, unless two hashes collide.
 6. No message is larger than my limit, however long my keys and values are.
 7. An undisturbed exchange between two maps that don't change always finishes, on both sides, whatever
    the ids.
 8. If I use a fresh id, no message from an earlier exchange can make me miss a difference or report a
-   false one. I never get a result, from an exchange or a sync, from messages that were all made before I
-   began. Where my device can get messages meant for another, a fresh id is one that's new to all of them.
+   false one. I never get a result, or any differences or changes so far, from messages that were all made
+   before I began. Where my device can get messages meant for another, a fresh id is one that's new to all
+   of them.
 9. After an undisturbed sync between two maps that don't change, both sides have finished. Once both apply
    their changes, each map is exactly what its role says, unless two hashes collide.
 10. A sync never gives me a value that the other map didn't hold, whole, under that key.
 11. Whatever its peer sends, a follower sends no values, a leader gets no changes, and a merge never
     removes a key or lowers its value.
+12. Asking what has been found so far alters no map, no message and no result.
+13. If nothing else changes the maps, I can apply my changes so far at any point, and then finish this sync
+    or a new one. Once both sides apply the rest, the maps are just as after one unbroken sync.
 
 ## Other rules
 - A fingerprint depends on its entries alone, with no secret. It needn't resist someone hostile.
@@ -44,6 +48,14 @@ None.
 - In a merge, both sides send their value for a key whose values differ.
 - A value is read from the map, whole, when its turn comes to be sent. If the key has gone by then, a
   follower removes it, and a merge leaves it alone.
-- Whether a change is needless is judged by the map that's passed to the call in which its side finishes.
+- Whether a final change is needless is judged by the map that's passed to the call in which its side
+  finishes. After that, the changes so far are those of the final ones that the map still needs, so one
+  that was left out doesn't come back.
 - A follower's change is applied even if the caller has changed that key since.
 - Any byte after a peer's last value is `:invalid`, as is a value from a follower.
+- A side has no differences so far until it accepts a reply to its whole id, since what it heard before that
+  may be left over (rule 8). So a joiner has none after just the opening.
+- A long run of keys that only the peer has is listed as it arrives, about 4 KB at a time. If a faulty peer
+  puts an impossible key in it, that key and the rest aren't listed, and the run's last message is `:invalid`.
+- A follower's removal is among its changes so far once the leader's values have got as far as that key, and
+  not when the key is first listed as only here.
