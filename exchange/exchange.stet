@@ -146,6 +146,17 @@ pub fn Exchange.differences(self) -> read Differences? {
   if @stage == :finished { @side.found } else { none }
 }
 
+// Returns a copy of the differences that have been found, which are all of them once this side has
+// finished. There are none after an invalid message.
+pub fn Exchange.differences_so_far(self) -> Differences {
+  // Until its id is answered, all that this side has heard may be left over from another exchange.
+  if @stage == :broken or not @link.own_id.is_answered { return Differences {} }
+
+  var found = copy @side.found
+  found.sort()
+  found
+}
+
 internal fn Exchange.has_nothing_to_say(self) -> Bool {
   @link.has_sent_id() and @side.has_nothing_to_say()
 }

@@ -46,6 +46,21 @@ test "an invalid message ends the exchange, with no result" {
   expect exchange.differences() is none
 }
 
+test "an invalid message takes away the differences so far" {
+  map = counting_map(3)
+  var exchange = Exchange.join(16, id: 1), peer = Link.new(100, id: 1), outbox = Outbox.new()
+  outbox.queue(bytes.encode(Answer.listing([])))
+  for _ in 0..2 {
+    _ = peer.receive(try exchange.receive(map, peer.send(edit outbox)))
+  }
+
+  expect exchange.differences_so_far() == Differences { only_here: [[0], [1], [2]] }
+
+  outbox.queue("not an answer")
+  expect exchange.receive(map, peer.send(edit outbox)) fails :invalid
+  expect exchange.differences_so_far() == Differences {}
+}
+
 test "asking for more is invalid when there is no more" {
   map = counting_map(3)
   var exchange = Exchange.join(100, id: 1), nothing = Outbox.new()

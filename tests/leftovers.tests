@@ -46,7 +46,9 @@ fn Pair.replay(edit self, side: Int, messages: [Message]) {
   }
 }
 
-fn Pair.has_no_result(self) -> Bool { @sides.all(side => side.differences() is none) }
+fn Pair.has_found_nothing(self) -> Bool {
+  @sides.all(side => side.differences() is none and side.differences_so_far().size() == 0)
+}
 
 fn Pair.both_found(self, found: Differences) -> Bool {
   @sides.all(side => side.differences() == found)
@@ -58,7 +60,7 @@ test "a starter refuses an old reply, and then finds what has changed since" {
 
   var pair = Pair([red, green], ids: (2, 2))
   expect pair.sides[0].receive(red, earlier[0][0]) fails :damaged
-  expect pair.has_no_result()
+  expect pair.has_found_nothing()
   _ = pair.finish()
   expect pair.both_found(Differences { different: ["apple".bytes] })
 }
@@ -69,7 +71,16 @@ test "a joiner doesn't finish on an old opening" {
 
   var pair = Pair([green, red], ids: (2, 2))
   pair.replay(1, earlier[1])
-  expect pair.has_no_result()
+  expect pair.has_found_nothing()
+}
+
+test "a joiner doesn't list the differences that an old opening shows" {
+  (red, green) = (holding("apple", "red"), holding("apple", "green"))
+  old_opening = Pair([green, red], ids: (1, 1)).opening
+
+  var pair = Pair([red, red], ids: (2, 2))
+  expect pair.sides[1].receive(red, old_opening) is not none
+  expect pair.has_found_nothing()
 }
 
 test "old messages don't bring back a difference that has been mended" {
@@ -78,7 +89,7 @@ test "old messages don't bring back a difference that has been mended" {
 
   var second = Pair([red, red], ids: (2, 2))
   for side in 0..2 { second.replay(side, earlier[side]) }
-  expect second.has_no_result()
+  expect second.has_found_nothing()
 
   var third = Pair([red, red], ids: (3, 3))
   _ = third.finish()
@@ -92,7 +103,7 @@ test "old messages give no result at the least limit, though the ids differ in j
   id: u64 = each(2, 257, (1 << 56) + 1)
   var pair = Pair([empty, holding("pear", "green")], ids: (id, id), limits: (9, 9))
   for side in 0..2 { pair.replay(side, earlier[side]) }
-  expect pair.has_no_result()
+  expect pair.has_found_nothing()
 }
 
 test "an opening in the first version of the format is refused, and does no harm" {
@@ -136,12 +147,12 @@ test "a side with a fresh id gets no result from what its device received before
   earlier = received_in(Pair(maps.build(), ids, limits))
   var pair = Pair(maps.build(), (ids.0 ^ (1 << bit), ids.1 ^ (1 << bit)), limits)
   for side in 0..2 { pair.replay(side, earlier[side]) }
-  expect pair.has_no_result()
+  expect pair.has_found_nothing()
 
   // The two devices may also swap roles. Each then has the id that the other had.
   var swapped = Pair(maps.build(), ids, limits)
   for side in 0..2 { swapped.replay(side, earlier[1 - side]) }
-  expect swapped.has_no_result()
+  expect swapped.has_found_nothing()
 }
 
 test "each byte of an id counts, at each limit that cuts an id or the first answer short" {
@@ -152,7 +163,7 @@ test "each byte of an id counts, at each limit that cuts an id or the first answ
     id: u64 = 1 << (8 * byte)
     var pair = Pair(maps, ids: (id, id), limits)
     for side in 0..2 { pair.replay(side, earlier[side]) }
-    expect pair.has_no_result()
+    expect pair.has_found_nothing()
   }
 }
 

@@ -135,6 +135,12 @@ pub fn Sync.changes(self) -> read Changes? {
   if @transfer is some(transfer) { transfer.changes() } else { none }
 }
 
+// Returns a copy of the differences that have been found, as `Exchange.differences_so_far` does.
+pub fn Sync.differences_so_far(self) -> Differences {
+  if @transfer is some(transfer) and transfer.is_broken() { return Differences {} }
+  @exchange.differences_so_far()
+}
+
 // To either half, the opening of another pairing just looks damaged.
 inline fn Sync.explained(self, refusal: Refusal, message: [u8]) -> Refusal {
   if refusal == :damaged and @is_joiner and opens_another(message, @role.partner) {

@@ -42,9 +42,11 @@ fn outbox_with(sent: [Value]) -> Outbox {
 }
 
 fn Trial.expect_invalid(edit self, outbox: Outbox) {
+  expect @sync.differences_so_far().size() == 3
   expect @send(outbox) fails :invalid
   expect @send(Outbox.new()) fails :ended
   expect @sync.changes() is none and @sync.differences() is none
+  expect @sync.differences_so_far() == Differences {}
 }
 
 test "a leader refuses a value from its follower" {

@@ -99,6 +99,8 @@ pub fn Transfer.changes(self) -> read Changes? {
   if @stage is :finished(changes) { changes } else { none }
 }
 
+pub fn Transfer.is_broken(self) -> Bool { @stage is :broken }
+
 inline fn Transfer.hear(edit self, piece: [u8], coming: ProofOnly<Coming>) fails Refusal {
   // An empty message asks for more. Two sides could trade any others forever.
   if piece.is_empty() and @has_nothing_to_say() { fail :invalid }

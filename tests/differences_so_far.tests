@@ -1,0 +1,106 @@
+// What a side has found before its exchange is over.
+
+import random
+import rangemap { Differences, Exchange, MessageLimit, RangeMap }
+import ./helpers { Model, drifted, map_of, plain_differences }
+
+// The side that starts is at 0, and the one that joins is at 1.
+type Pair { maps: [RangeMap; 2], sides: [Exchange; 2], in_flight: List<u8>?, accepted: Int = 0 }
+
+fn Pair.new(models: [Model; 2], limits: (MessageLimit, MessageLimit) = (1200, 1200)) -> Pair {
+  maps = [map_of(models[0]), map_of(models[1])]
+  (starter, opening) = Exchange.start(maps[0], limits.0, id: 1)
+  Pair { maps, sides: [starter, Exchange.join(limits.1, id: 1)], in_flight: opening }
+}
+
+// Delivers the next message, and returns the side that accepted it, or none if there are no more.
+fn Pair.step(edit self) -> Int? {
+  message = try @in_flight.take()
+  @accepted += 1
+  turn = @accepted % 2
+  @in_flight = @sides[turn].receive(@maps[turn], message)
+  turn
+}
+
+fn lists_of(found: Differences) -> [List<List<u8>>; 3] {
+  [found.only_here, found.only_there, found.different]
+}
+
+// Each of its lists is in order, with no key twice, and only has keys that the other's list has.
+fn is_part_of(found: Differences, whole: Differences) -> Bool {
+  wholes = lists_of(whole)
+  for way, keys in lists_of(found) {
+    listed = Set.of(keys)
+    if keys != wholes[way].filter(key => listed.has(key)) { return false }
+  }
+
+  true
+}
+
+// Runs a whole exchange, and checks what each side has found after each message.
+fn check_growth(models: [Model; 2], limits: (MessageLimit, MessageLimit)) {
+  all = [plain_differences(models[0], models[1]), plain_differences(models[1], models[0])]
+  var pair = Pair(models, limits), listed = [Differences {}, Differences {}]
+  expect pair.sides.all(side => side.differences_so_far() == Differences {})
+  while pair.step() is some(turn) {
+    found = pair.sides[turn].differences_so_far()
+    expect is_part_of(listed[turn], found) and is_part_of(found, all[turn])
+    listed[turn] = found
+  }
+
+  expect listed == all
+}
+
+type Limit = Int where 9 <= it <= 2000
+type Count = Int where 0 <= it <= 600
+
+test "the differences so far are real and in order, stay listed, and end as the result" (
+  seed: u64,
+  size: Count,
+  changes: u8,
+  limits: (Limit, Limit),
+) {
+  (original, changed) = drifted(seed, size, changes / 4)
+  check_growth([original, changed], limits)
+}
+
+test "the differences so far stay listed if the maps change meanwhile" (seed: u64) {
+  (first, second) = drifted(seed, 700, 30)
+  var pair = Pair([first, second], (300, 300)), rng = random.new(~seed)
+  var listed = [Differences {}, Differences {}]
+  while pair.step() is some(turn) {
+    found = pair.sides[turn].differences_so_far()
+    expect is_part_of(listed[turn], found)
+    listed[turn] = found
+
+    key = "{rng.below(1500)}"
+    edit map = pair.maps[rng.below(2)]
+    if rng.below(2) == 0 { map.put(key, "newer") } else { map.remove(key) }
+  }
+
+  for side in 0..2 { expect pair.sides[side].differences() == listed[side] }
+}
+
+fn file(number: Int) -> List<u8> { "file/{number.zero_pad(6)}".into_bytes() }
+
+test "both sides have many of 1,000 differences halfway through" {
+  set_time_limit(120s)
+  var models = [Model(), Model()]
+  for number in 0..100_000 {
+    models[0][file(number)] = "v1".bytes
+    models[1][file(number)] = if number % 100 == 0 { "v2".bytes } else { "v1".bytes }
+  }
+
+  all = Differences { different: List.filled_by(1000, at => file(100 * at)) }
+  var pair = Pair(models)
+  for _ in 0..600 { _ = try pair.step() }
+  for side in pair.sides {
+    found = side.differences_so_far()
+    expect side.differences() is none and found.size() >= 400 and is_part_of(found, all)
+  }
+
+  while pair.step() is not none {}
+  for side in pair.sides {
+    expect side.differences_so_far() == all and side.differences() == all
+  }
+}
