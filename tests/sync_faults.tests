@@ -49,7 +49,7 @@ test "an earlier sync's messages don't give a follower an old value" {
   models[1 - on_phone]["apple".bytes] = "yellow".bytes
   var replayed = Pair(models, role, ids: (2, 2))
   replayed.replay(on_phone, earlier.received_by(on_phone))
-  expect replayed.has_no_result(on_phone)
+  expect replayed.has_no_result(on_phone) and replayed.has_nothing_so_far(on_phone)
 
   var next = Pair(models, role, ids: (3, 3))
   next.finish()
@@ -75,7 +75,7 @@ test "a side with a fresh id gets no result from what its device received in an 
   var pair = Pair(models, role, limits, (ids.0 ^ (1 << bit), ids.1 ^ (1 << bit)))
   for side in 0..2 {
     pair.replay(side, earlier.received_by(side))
-    expect pair.has_no_result(side)
+    expect pair.has_no_result(side) and pair.has_nothing_so_far(side)
   }
 }
 

@@ -1,4 +1,4 @@
-import rangemap { Change, KeyRange, MessageLimit, RangeMap, Refusal, Role, Sync }
+import rangemap { Change, Changes, KeyRange, MessageLimit, RangeMap, Refusal, Role, Sync }
 import ./helpers { Model, map_of, plain_differences }
 
 pub type Message = List<u8>
@@ -94,6 +94,14 @@ pub fn Pair.step(edit self) {
   }
 }
 
+// Goes on until this many messages have been accepted, counting both directions.
+pub fn Pair.run_to(edit self, count: Int) {
+  while @sent.size <= count {
+    expect not @is_over
+    @step()
+  }
+}
+
 pub fn Pair.finish(edit self) {
   while not @is_over { @step() }
 }
@@ -110,6 +118,14 @@ pub fn Pair.has_no_result(self, side: Int) -> Bool {
 
 pub fn Pair.changes(self, side: Int) -> List<Change> {
   @sides[side].changes()?.list else panic("this side has finished")
+}
+
+pub fn Pair.so_far(self, side: Int) -> Changes { @sides[side].changes_so_far(@maps[side]) }
+
+pub fn Pair.apply_so_far(edit self, side: Int) { @so_far(side).apply_to(edit @maps[side]) }
+
+pub fn Pair.has_nothing_so_far(self, side: Int) -> Bool {
+  @so_far(side).list.is_empty() and @sides[side].differences_so_far().size() == 0
 }
 
 pub fn Pair.apply(edit self) {

@@ -8,7 +8,8 @@ part proofs/changes
 // A key and its new value, which is none for a removal.
 pub data Change { key: List<u8>, value: List<u8>? }
 
-// A sync's result. It owns its bytes, so it can be saved, and applied later.
+// A sync's result, or as much as it has so far. It owns its bytes, so it can be saved, and applied
+// later.
 pub type Changes { pub readonly is_merge: Bool, pub readonly list: List<Change> }
   claim every at in 1..@list.size { @list[at - 1].key < @list[at].key }
 
@@ -35,6 +36,32 @@ pub fn changes_for(
   }
 
   Changes { is_merge, list }
+}
+
+// Does what `changes_for` does, but leaves the values where they are, and only copies those that
+// the map needs. `theirs` may stop short of the last key.
+pub fn copied_changes_for(
+  is_merge: Bool,
+  map: RangeMap,
+  keys: [List<u8>],
+  theirs: [List<u8>?],
+) -> Changes {
+  proved require ascend(keys) and theirs.size <= keys.size
+
+  var list = List<Change>()
+  for at, value in theirs {
+    if replaces(value, map.get(keys[at]), is_merge) { list.push(Change { key: keys[at], value }) }
+  }
+
+  Changes { is_merge, list }
+}
+
+pub fn no_changes(is_merge: Bool) -> Changes { Changes { is_merge, list: [] } }
+
+// Returns those of the changes that would still alter the map.
+internal fn Changes.needed_by(self, map: RangeMap) -> Changes {
+  list = @list.filter(change => replaces(change.value, map.get(change.key), @is_merge))
+  Changes { is_merge: @is_merge, list }
 }
 
 // Makes the changes, except a merge's that the map has overtaken. A second call does nothing.

@@ -141,6 +141,13 @@ pub fn Sync.differences_so_far(self) -> Differences {
   @exchange.differences_so_far()
 }
 
+// Returns a copy of the changes whose values have arrived whole, leaving out any that the map
+// doesn't need as it is now. They can be applied at once. There are none after an invalid message.
+pub fn Sync.changes_so_far(self, map: RangeMap) -> Changes {
+  transfer = @transfer else return results.no_changes(@role == :merge)
+  transfer.changes_so_far(map)
+}
+
 // To either half, the opening of another pairing just looks damaged.
 inline fn Sync.explained(self, refusal: Refusal, message: [u8]) -> Refusal {
   if refusal == :damaged and @is_joiner and opens_another(message, @role.partner) {

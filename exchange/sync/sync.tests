@@ -46,7 +46,7 @@ fn Trial.expect_invalid(edit self, outbox: Outbox) {
   expect @send(outbox) fails :invalid
   expect @send(Outbox.new()) fails :ended
   expect @sync.changes() is none and @sync.differences() is none
-  expect @sync.differences_so_far() == Differences {}
+  expect @sync.differences_so_far() == Differences {} and @sync.changes_so_far(@map).list.is_empty()
 }
 
 test "a leader refuses a value from its follower" {
@@ -57,6 +57,13 @@ test "a leader refuses a value from its follower" {
 test "more values than keys are invalid, and leave no result" {
   var trial = Trial(each(Role.follow, Role.merge))
   trial.expect_invalid(outbox_with([none, none, none, none]))
+}
+
+test "an invalid message takes away the changes so far" {
+  var trial = Trial(each(Role.follow, Role.merge))
+  _ = trial.send(outbox_with([some(copy "z".bytes)]))
+  expect trial.sync.changes_so_far(trial.map).list.size == 1
+  trial.expect_invalid(outbox_with([none, none, none]))
 }
 
 test "asking for more values is invalid when there are no more" {

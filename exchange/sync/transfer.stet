@@ -99,6 +99,14 @@ pub fn Transfer.changes(self) -> read Changes? {
   if @stage is :finished(changes) { changes } else { none }
 }
 
+pub fn Transfer.changes_so_far(self, map: RangeMap) -> Changes {
+  match @stage {
+    :running => results.copied_changes_for(@role == :merge, map, @keys, @arrivals.values)
+    :finished(changes) => changes.needed_by(map)
+    :broken => results.no_changes(@role == :merge)
+  }
+}
+
 pub fn Transfer.is_broken(self) -> Bool { @stage is :broken }
 
 inline fn Transfer.hear(edit self, piece: [u8], coming: ProofOnly<Coming>) fails Refusal {

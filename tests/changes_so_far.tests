@@ -1,0 +1,123 @@
+// What a side has been sent before its sync is over.
+
+import bytes
+import rangemap { Changes, Differences, Role }
+import sha256
+import ./helpers { Model }
+import ./sync_helpers { Message, Pair, model_with, put, removal }
+
+fn file(number: Int) -> List<u8> { "file/{number.zero_pad(6)}".into_bytes() }
+
+test "a follower keeps what a broken sync brought, and a new one only fetches the rest" {
+  (keys, value) = (List.filled_by(1000, file), List.filled(1000, u8('a')))
+  leader = Map.of(keys, key => (copy key, copy value))
+  var broken = Pair([Model(), leader], :follow)
+  broken.run_to(1000)
+  expect broken.has_no_result(0)
+  expect broken.sides[0].differences_so_far() == Differences { only_there: keys }
+  expect broken.so_far(0).list == keys[..581].map(key => put(key, value))
+  expect broken.so_far(1).list.is_empty()
+  broken.apply_so_far(0)
+
+  var next = Pair(broken.models(), :follow, ids: (2, 2))
+  next.finish()
+  expect next.changes(0) == keys[581..].map(key => put(key, value)) and next.bytes_sent() < 450_000
+}
+
+fn film(letter: Str) -> Text { letter.repeat(100_000) }
+
+// The film takes up most of the messages.
+fn following() -> Pair {
+  leader = model_with([("apple", "red"), ("film", film("a")), ("pear", "green")])
+  Pair([model_with([("bee", "x"), ("zoo", "old")]), leader], :follow)
+}
+
+fn merging() -> Pair {
+  phone = model_with([("apple", "red"), ("fig", ""), ("film", film("p")), ("kiwi", "a")])
+  laptop = model_with([("apple", "green"), ("bean", "white"), ("film", film("l")), ("kiwi", "ab")])
+  Pair([phone, laptop], :merge)
+}
+
+test "changes so far stop at a value that's on its way, can be saved, and end as the result" {
+  var pair = following()
+  pair.run_to(20)
+  early = [put("apple", "red"), removal("bee")]
+  expect pair.so_far(0).list == early
+  expect bytes.try_decode<Changes>(bytes.encode(pair.so_far(0))) == pair.so_far(0)
+
+  pair.finish()
+  expect pair.changes(0)
+    == early[..] + [put("film", film("a")), put("pear", "green"), removal("zoo")]
+  expect pair.sides[0].changes() == pair.so_far(0)
+}
+
+test "two that merge can apply their changes so far, and carry on" {
+  var pair = merging()
+  pair.run_to(20)
+  expect pair.so_far(0).list == [put("bean", "white")]
+  expect pair.so_far(1).list == [put("apple", "red"), put("fig", "")]
+
+  for side in 0..2 { pair.apply_so_far(side) }
+  pair.finish()
+  expect pair.changes(0) == [put("kiwi", "ab")] and pair.changes(1) == [put("film", film("p"))]
+}
+
+test "a merge's change so far gives way to a greater value" {
+  var pair = merging()
+  pair.run_to(20)
+  taken = pair.so_far(0)
+  pair.maps[0].put("bean", "yellow")
+  taken.apply_to(edit pair.maps[0])
+  expect pair.maps[0].get("bean") == "yellow".bytes and pair.so_far(0).list.is_empty()
+}
+
+test "changes so far are judged by the map as it is, before and after the end" {
+  var pair = following()
+  pair.run_to(20)
+  pair.apply_so_far(0)
+  expect pair.so_far(0).list.is_empty()
+  pair.maps[0].put("bee", "y")
+  expect pair.so_far(0).list == [removal("bee")]
+
+  pair.finish()
+  pair.maps[0].put("film", film("a"))
+  pair.maps[0].remove("zoo")
+  expect pair.so_far(0).list == [removal("bee"), put("pear", "green")]
+  expect pair.changes(0).size == 4
+}
+
+test "a new side has nothing so far, and asking alters no message and no result" {
+  var asked = following(), unasked = following()
+  expect asked.has_nothing_so_far(0) and asked.has_nothing_so_far(1)
+  while not asked.is_over {
+    asked.step()
+    for side in 0..2 {
+      _ = (asked.so_far(side), asked.sides[side].differences_so_far())
+    }
+  }
+
+  unasked.finish()
+  expect asked.sent == unasked.sent and asked.models() == unasked.models()
+  for side in 0..2 { expect asked.changes(side) == unasked.changes(side) }
+}
+
+// Returns a message that has the right checksum to follow `previous`.
+fn following_on(previous: [u8], body: [u8]) -> Message {
+  concat([body, sha256.sha256(concat([previous.last_items(8), body]))[..8]])
+}
+
+test "what a side has so far outlasts any refused message but an invalid one" {
+  var pair = following()
+  pair.run_to(20)
+  before = (pair.so_far(0), pair.sides[0].differences_so_far())
+  expect before.0.list.size == 2 and before.1.size() == 5
+
+  twentieth = copy pair.sent[19]
+  expect pair.refusal_of(0, twentieth[..twentieth.size - 1]) == :damaged
+  expect pair.refusal_of(0, twentieth) == :repeated
+  expect (pair.so_far(0), pair.sides[0].differences_so_far()) == before
+
+  // An empty message asks for values, which a follower doesn't have to send.
+  expect pair.refusal_of(0, following_on(pair.latest(), [])) == :invalid
+  expect pair.has_nothing_so_far(0)
+}
