@@ -1,9 +1,10 @@
 // What a side has been sent before its sync is over.
 
 import bytes
+import random
 import rangemap { Changes, Differences, Role }
 import sha256
-import ./helpers { Model }
+import ./helpers { Model, drifted }
 import ./sync_helpers { Message, Pair, model_with, put, removal }
 
 fn file(number: Int) -> List<u8> { "file/{number.zero_pad(6)}".into_bytes() }
@@ -120,4 +121,58 @@ test "what a side has so far outlasts any refused message but an invalid one" {
   // An empty message asks for values, which a follower doesn't have to send.
   expect pair.refusal_of(0, following_on(pair.latest(), [])) == :invalid
   expect pair.has_nothing_so_far(0)
+}
+
+// A side whose first value is long falls behind, and is sent values before it has read its own.
+fn lopsided(seed: u64, changes: Int) -> [Model; 2] {
+  (first, second) = drifted(seed, 40, changes)
+  var models = [first, second], rng = random.new(~seed)
+  for edit model in models {
+    for key in ["", "3", "5"] {
+      if rng.below(2) == 0 { model[key.bytes] = rng.bytes(rng.below(400)) }
+    }
+  }
+
+  models
+}
+
+type SmallLimit = Int where 9 <= it <= 100
+
+test "applying changes so far, and going on with this sync or a new one, gives the same maps" (
+  seed: u64,
+  changes: u8,
+  role: Role,
+  limits: (SmallLimit, SmallLimit),
+) {
+  models = lopsided(seed, changes / 4)
+  var unbroken = Pair(models, role, limits)
+  unbroken.finish()
+  unbroken.check_results(models, role)
+
+  var pair = Pair(models, role, limits), rng = random.new(seed), attempts: u64 = 1
+  while not pair.is_over {
+    pair.step()
+    if rng.below(3) == 0 { pair.apply_so_far(rng.below(2)) }
+    if attempts < 4 and rng.below(unbroken.sent.size) == 0 {
+      attempts += 1
+      pair.apply_so_far(rng.below(2))
+      pair = Pair(pair.models(), role, limits, (attempts, attempts))
+    }
+  }
+
+  pair.apply()
+  expect pair.models() == unbroken.models()
+}
+
+test "a side that merges may apply a value before it has sent its own under that key" {
+  phone = model_with([("film", film("p")), ("kiwi", "a"), ("plum", "z")])
+  laptop = model_with([("kiwi", "ab"), ("pear", "green"), ("plum", "blue")])
+  var pair = Pair([phone, laptop], :merge)
+  pair.run_to(20)
+  expect pair.so_far(0).list == [put("kiwi", "ab"), put("pear", "green")]
+
+  pair.apply_so_far(0)
+  pair.finish()
+  expect pair.changes(0).is_empty()
+    and pair.changes(1) == [put("film", film("p")), put("plum", "z")]
 }
