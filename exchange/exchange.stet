@@ -151,10 +151,7 @@ pub fn Exchange.differences(self) -> read Differences? {
 pub fn Exchange.differences_so_far(self) -> Differences {
   // Until its id is answered, all that this side has heard may be left over from another exchange.
   if @stage == :broken or not @link.own_id.is_answered { return Differences {} }
-
-  var found = copy @side.found
-  found.sort()
-  found
+  @side.found_so_far(@inbox.early_keys)
 }
 
 internal fn Exchange.has_nothing_to_say(self) -> Bool {

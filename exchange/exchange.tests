@@ -61,6 +61,28 @@ test "an invalid message takes away the differences so far" {
   expect exchange.differences_so_far() == Differences {}
 }
 
+test "an impossible key in long findings is never listed, and those before it stay listed" {
+  possible = List.filled_by(2000, number => "key/{number.zero_pad(4)}".into_bytes())
+  var keys = copy possible, map = RangeMap.new()
+  map.put("key/0999, mine", "")
+  keys[1000] = each("key/0005", "key/0999", "key/0999, mine").bytes
+
+  (started, opening) = Exchange.start(map, 100, id: 1)
+  var exchange = started, peer = Link.new(1200, id: 1), outbox = Outbox.new(), listed = 0
+  _ = peer.receive(opening)
+  outbox.queue(bytes.encode(Answer.findings(Differences { only_here: keys })))
+  while outbox.size() > peer.room() {
+    _ = peer.receive(try exchange.receive(map, peer.send(edit outbox)))
+    found = exchange.differences_so_far()
+    expect found.size() >= listed and found == Differences { only_there: possible[..found.size()] }
+    listed = found.size()
+  }
+
+  expect listed == 1000
+  expect exchange.receive(map, peer.send(edit outbox)) fails :invalid
+  expect exchange.differences_so_far() == Differences {}
+}
+
 test "asking for more is invalid when there is no more" {
   map = counting_map(3)
   var exchange = Exchange.join(100, id: 1), nothing = Outbox.new()

@@ -17,7 +17,7 @@ pub type Inbox {
   partial: List<u8> = [],  // The start of a record whose end hasn't arrived.
 
   // Findings can have every key of a map, so their keys are taken out of `partial` as they arrive.
-  early_keys: List<List<u8>> = [],
+  pub readonly early_keys: List<List<u8>> = [],
 }
 
 pub fn Inbox.new() -> Inbox { Inbox {} }

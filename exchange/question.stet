@@ -122,6 +122,19 @@ pub fn Question.accepts(self, answer: Heard) -> Bool {
   }
 }
 
+// Returns how many of these keys, from the first, could begin an answer's list of those that only
+// the other side has. `accepts` can't check them until the whole answer has arrived.
+pub fn Question.count_possible(self, keys: [List<u8>]) -> Size {
+  claim result <= keys.size
+
+  :listing(listing) = @description else return 0
+  for at, key in keys {
+    if has_key(listing, key) or not are_in_order(keys[max(at - 1, 0)..at + 1], @range) { return at }
+  }
+
+  keys.size
+}
+
 // Returns whether the other side could have found these by comparing its map with a listing.
 fn fit(found: Differences, range: Span, listing: [HeardEntry]) -> Bool {
   claim result == are_findings(found, range.bounds(), mentions_in(listing))

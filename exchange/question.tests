@@ -78,3 +78,13 @@ test "findings have to agree with what was listed" {
 
   expect not accepts(asked.question(), :findings(impossible))
 }
+
+test "findings that are still arriving are believed up to their first impossible key" {
+  asked = asked_by(listing_of([2, 6]), KeyRange.between([1], [9]))
+  expect asked.question().count_possible([[1], [5], [7]]) == 3
+  expect asked.question().count_possible([[1], [5], [each(4, 5, 6, 9)], [8]]) == 2
+  expect asked.question().count_possible([[0], [5]]) == 0
+
+  split = asked_by(split_at(counting_from(10)), KeyRange.all())
+  expect split.question().count_possible([[1]]) == 0
+}

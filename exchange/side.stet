@@ -278,6 +278,21 @@ fn Side.write_keys(edit self) {
   @outbox.extend(piece)
 }
 
+// One answer can have every key of a map, so this includes the findings that are on their way, in
+// either direction. `arriving` has the first keys of the answer to the first open question.
+pub fn Side.found_so_far(self, arriving: [List<u8>]) -> Differences {
+  proved require @is_sound()
+
+  var found = copy @found
+  if @unfinished is some(leaving) { found.append(leaving) }
+  if @open.first() is some(asked) {
+    found.append(Differences { only_there: arriving[..asked.question().count_possible(arriving)] })
+  }
+
+  found.sort()
+  found
+}
+
 pub fn Side.sort_findings(edit self) {
   proved require @is_sound()
   claim @is_sound()

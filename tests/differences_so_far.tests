@@ -104,3 +104,21 @@ test "both sides have many of 1,000 differences halfway through" {
     expect side.differences_so_far() == all and side.differences() == all
   }
 }
+
+test "a new device's differences fill in, though they're all in one answer" {
+  all = List.filled_by(10_000, file)
+  var pair = Pair([Model(), Map.of(all, key => (copy key, List<u8>()))])
+  for _ in 0..100 { _ = try pair.step() }
+  expect pair.sides.all(side => side.differences() is none)
+
+  found = pair.sides[0].differences_so_far()
+  expect found.size() >= 4500 and found == Differences { only_there: all[..found.size()] }
+  expect pair.sides[1].differences_so_far() == Differences { only_here: all }
+}
+
+test "long answers fill in among others, whichever side starts" {
+  var few = Model(), many = Model()
+  for number in 0..each(1, 40) { few[file(700 * number)] = "v2".bytes }
+  for number in 1..2500 { many[file(number)] = "v1".bytes }
+  check_growth(each([few, many], [many, few]), each((1200, 1200), (5000, 700)))
+}
