@@ -2,7 +2,7 @@
 // talk to a device that runs an earlier release with the same version of the format.
 
 import random
-import rangemap { Exchange, KeyRange, MessageLimit, RangeMap, Role, Sync }
+import rangemap { Changes, Exchange, KeyRange, MessageLimit, RangeMap, Role, Sync }
 import sha256
 import ../plain/plain
 import ./sync_helpers { partner_of }
@@ -141,6 +141,39 @@ test "an exchange sends the plain one's messages" (
   }
 }
 
+test "a side lists each difference by the time that both of the plain one's sides have it" (
+  seed: u64,
+  style: Style,
+  changes: (u8, u8),
+  limits: (Limit, Limit),
+) {
+  var twins = [Twins {}, Twins {}], rng = random.new(seed)
+  twins[0].change(changes.0, style, edit rng)
+  twins[1] = twins[0]
+  twins[rng.below(2)].change(changes.1 / 4, style, edit rng)
+
+  (starter, opening) = Exchange.start(twins[0].map, limits.0, id: 1)
+  plain_starter = plain.Exchange.start(twins[0].plain, limits.0, id: 1).0
+  var sides = [starter, Exchange.join(limits.1, id: 1)], in_flight = some(opening), turn = 1
+  var plain_sides = [plain_starter, plain.Exchange.join(limits.1, id: 1)]
+  while in_flight is some(message) {
+    _ = plain_sides[turn].receive(twins[turn].plain, message)
+    in_flight = sides[turn].receive(twins[turn].map, message)
+
+    found = sides[turn].differences_so_far()
+    mine = plain_sides[turn].differences_so_far()
+    theirs = plain_sides[1 - turn].differences_so_far()
+    expect has_shared(found.only_here, mine.only_here, theirs.only_there)
+    expect has_shared(found.only_there, mine.only_there, theirs.only_here)
+    expect has_shared(found.different, mine.different, theirs.different)
+    turn = 1 - turn
+  }
+}
+
+fn has_shared(keys: [List<u8>], one: [List<u8>], other: [List<u8>]) -> Bool {
+  Set.of(keys).has_all(Set.of(one).intersection(Set.of(other)))
+}
+
 test "an exchange between large maps sends the plain one's messages" {
   set_time_limit(300s)
   style = each(Style.all)
@@ -200,7 +233,11 @@ fn plain_role(role: Role) -> plain.Role {
   plain.Role.from_name(role.name) else panic("the two versions have the same roles")
 }
 
-test "a sync sends the plain one's messages, and gives its changes" (
+fn pairs_in(changes: Changes) -> List<(List<u8>, List<u8>?)> {
+  changes.list.map(change => (copy change.key, copy change.value))
+}
+
+test "a sync sends the plain one's messages, and gives its changes at the same turns" (
   seed: u64,
   style: Style,
   role: Role,
@@ -224,9 +261,8 @@ test "a sync sends the plain one's messages, and gives its changes" (
     expected = plain_sides[turn].receive(twins[turn].plain, message)
     in_flight = sides[turn].receive(twins[turn].map, message)
     expect in_flight == expected
-    expect sides[turn].changes()
-        .map(found => found.list.map(change => (copy change.key, copy change.value)))
-      == plain_sides[turn].changes
+    expect sides[turn].changes().map(pairs_in) == plain_sides[turn].changes
+    expect pairs_in(sides[turn].changes_so_far(twins[turn].map)) == plain_sides[turn].changes_so_far
     turn = 1 - turn
   }
 }

@@ -78,6 +78,14 @@ pub fn Exchange.differences(self) -> read Differences? {
   if @stage == :finished { @found } else { none }
 }
 
+// It works out its answers sooner than the package does, and only lists those that are whole.
+pub fn Exchange.differences_so_far(self) -> Differences {
+  var found = Differences {}
+  if @stage != :broken and @link.is_own_id_answered() { found = @found }
+  found.sort()
+  found
+}
+
 // Returns whether this side has nothing to say, and nothing to wait for.
 fn Exchange.is_idle(self) -> Bool {
   @open.is_empty() and @link.backlog() == 0 and @link.are_ids_answered()

@@ -39,8 +39,10 @@ pub fn Link.new(limit: MessageLimit, id: u64, topic: u8 = 0) -> Link {
   Link { limit, unsent: Deque.of(copy id.le_bytes()[..]), latest }
 }
 
+pub fn Link.is_own_id_answered(self) -> Bool { @sent_and_answered >= id_size }
+
 pub fn Link.are_ids_answered(self) -> Bool {
-  @sent_and_answered >= id_size and @received_and_answered >= id_size
+  @is_own_id_answered() and @received_and_answered >= id_size
 }
 
 pub fn Link.backlog(self) -> Size { @unsent.size }

@@ -18,7 +18,7 @@ pub type Sync {
   exchange: Exchange,
   link: Link? = none,                  // It takes this over from the exchange.
   awaited: Deque<List<u8>> = Deque(),  // The keys whose values have yet to arrive.
-  wanted: List<Change> = [],
+  pub readonly changes_so_far: List<Change> = [],
   pub readonly changes: List<Change>? = none,
 }
 
@@ -45,7 +45,7 @@ pub fn Sync.receive(edit self, map: RangeMap, message: [u8]) -> List<u8>? fails 
 
   edit link = @link else return reply
   if reply is none and (link.backlog() > 0 or not @awaited.is_empty()) { reply = link.send() }
-  if link.backlog() == 0 and @awaited.is_empty() { @changes = @wanted }
+  if link.backlog() == 0 and @awaited.is_empty() { @changes = @changes_so_far }
   reply
 }
 
@@ -67,5 +67,5 @@ fn Sync.hear(edit self, map: RangeMap, record: [u8]) fails Refusal {
   theirs = record.strip_prefix([1])
   is_greater = theirs is some(value)
     and if map.get(key) is some(mine) { value > mine } else { true }
-  if @role == :follow or is_greater { @wanted.push((key, theirs)) }
+  if @role == :follow or is_greater { @changes_so_far.push((key, theirs)) }
 }
