@@ -84,4 +84,6 @@ fn check(first: RangeMap, second: RangeMap, limit: MessageLimit, expected: Diffe
   if starter.differences() != expected or joiner.differences() != expected.mirrored() {
     panic("the wrong differences were found")
   }
+
+  if starter.differences_so_far() != expected { panic("the differences so far aren't the result") }
 }

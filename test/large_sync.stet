@@ -25,6 +25,7 @@ fn main() {
 
   check(RangeMap.new(), original, :follow, 65_536, size)
   check(original, RangeMap.new(), :follow, 65_536, size)
+  for role in [Role.follow, Role.merge] { check_broken(original, role) }
 
   var film = RangeMap.new()
   film.put(List.filled(10_000_000, u8('k')), List.filled(100_000_000, u8('v')))
@@ -58,4 +59,32 @@ fn check(first: RangeMap, second: RangeMap, role: Role, limit: MessageLimit, cou
   if map.fingerprint(KeyRange.all()) != second.fingerprint(KeyRange.all()) {
     panic("the maps are out of step")
   }
+}
+
+// A new device's first sync breaks off late, and it keeps what it has been sent.
+fn check_broken(full: RangeMap, role: Role) {
+  var map = RangeMap.new()
+  (started, opening) = Sync.start(map, role, 65_536, id: 2)
+  var starter = started, joiner = Sync.join(role.partner, 65_536, id: 2), message = opening
+  for round in 1..=550 {
+    reply = joiner.receive(full, message) else panic("the sync ended early")
+    message = starter.receive(map, reply) else panic("the sync ended early")
+    if round % 110 == 0 { keep_so_far(starter, edit map) }
+  }
+
+  if map.size() < size * 9 / 10 { panic("too little was kept") }
+  check(map, full, role, 65_536, size - map.size())
+}
+
+fn keep_so_far(sync: Sync, edit map: RangeMap) {
+  start = Clock.monotonic()
+  found = sync.differences_so_far()
+  middle = Clock.monotonic()
+  changes = sync.changes_so_far(map)
+  Console.print(
+    "so far, {found.size()} differences in {middle - start}, and "
+      + "{changes.list.size} changes in {Clock.monotonic() - middle}"
+  )
+  if found.size() == 0 { panic("no differences have been listed") }
+  changes.apply_to(edit map)
 }
