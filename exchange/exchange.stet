@@ -35,6 +35,7 @@ pub fn Exchange.start(map: RangeMap, limit: MessageLimit, id: u64) -> (Exchange,
   claim result.0.differences() is none and result.0.link.id == id.le_bytes()
   claim result.0.link.sent == body_of(result.1)
   claim result.0.has_started(map.contents(), result.1, :exchange)
+  claim not result.0.trusts_findings()
 
   start_on(:exchange, map, limit, id)
 }
@@ -64,6 +65,7 @@ pub fn Exchange.join(limit: MessageLimit, id: u64) -> Exchange {
   claim result.differences() is none and result.link.id == id.le_bytes()
   claim result.link.sent.size == 0
   claim result.has_joined(:exchange)
+  claim not result.trusts_findings()
 
   join_on(:exchange, limit, id)
 }
@@ -99,6 +101,13 @@ pub fn Exchange.receive(edit self, map: RangeMap, message: [u8]) -> List<u8>? fa
   claim if (old self).differences() is none and @differences() is not none {
     @link.id[..].is_prefix_of(old @link.sent) and (old @link).is_next(message)
   }
+
+  // The same goes for its differences so far, which an invalid message takes away.
+  claim if not (old self).trusts_findings() and @trusts_findings() {
+    @link.id[..].is_prefix_of(old @link.sent) and (old @link).is_next(message)
+  }
+
+  claim if fails :invalid { not @trusts_findings() }
 
   claim if succeeds and @differences() is not none { @is_idle() }
   claim never fails :mismatched
@@ -149,9 +158,22 @@ pub fn Exchange.differences(self) -> read Differences? {
 // Returns a copy of the differences that have been found, which are all of them once this side has
 // finished. There are none after an invalid message.
 pub fn Exchange.differences_so_far(self) -> Differences {
-  // Until its id is answered, all that this side has heard may be left over from another exchange.
-  if @stage == :broken or not @link.own_id.is_answered { return Differences {} }
-  @side.found_so_far(@inbox.early_keys)
+  claim terminates
+  claim never panics
+  claim @trusts_findings() or result.size() == 0
+  claim if @differences() is some(all) {
+    result == all
+  } else {
+    @side.has_found(result, @inbox.early_keys)
+  }
+
+  if @differences() is some(all) { return all }
+  if @trusts_findings() { @side.found_so_far(@inbox.early_keys) } else { Differences {} }
+}
+
+// Until its id is answered, all that this side has heard may be left over from another exchange.
+internal fn Exchange.trusts_findings(self) -> Bool {
+  @stage == :finished or (@stage == :running and @link.own_id.is_answered)
 }
 
 internal fn Exchange.has_nothing_to_say(self) -> Bool {

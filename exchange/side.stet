@@ -282,6 +282,7 @@ fn Side.write_keys(edit self) {
 // either direction. `arriving` has the first keys of the answer to the first open question.
 pub fn Side.found_so_far(self, arriving: [List<u8>]) -> Differences {
   proved require @is_sound()
+  claim @has_found(result, arriving)
 
   var found = copy @found
   if @unfinished is some(leaving) { found.append(leaving) }

@@ -61,6 +61,19 @@ spec fn Side.has_right_findings(self) -> Bool {
   }
 }
 
+// Each of these is in an answer that it has begun or heard, or is among the keys that are arriving.
+pub spec fn Side.has_found(self, found: Differences, arriving: [List<u8>]) -> Bool {
+  every way: Way {
+    every key: List<u8> {
+      if found.has(way, key) {
+        reports(@said, way, key)
+          or reports(@heard, way.mirrored(), key)
+          or (way == :only_there and arriving.has(key))
+      }
+    }
+  }
+}
+
 // All that it has said, or is ready to, is true of a map with these entries.
 pub spec fn Side.is_truthful(self, row: [Entry]) -> Bool {
   (every note in @said { note.is_true_of(row) })

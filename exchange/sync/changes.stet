@@ -47,10 +47,15 @@ pub fn copied_changes_for(
   theirs: [List<u8>?],
 ) -> Changes {
   proved require ascend(keys) and theirs.size <= keys.size
+  claim result.is_merge == is_merge and are_drawn_from(result.list, is_merge, map, keys, theirs)
 
   var list = List<Change>()
   for at, value in theirs {
-    if replaces(value, map.get(keys[at]), is_merge) { list.push(Change { key: keys[at], value }) }
+    invariant are_drawn_from(list, is_merge, map, keys, theirs[..at]) and are_in_order(list)
+
+    mine = map.get(keys[at])
+    proof value_is_known(map, keys[at], mine)
+    if replaces(value, mine, is_merge) { list.push(Change { key: keys[at], value }) }
   }
 
   Changes { is_merge, list }
@@ -60,7 +65,22 @@ pub fn no_changes(is_merge: Bool) -> Changes { Changes { is_merge, list: [] } }
 
 // Returns those of the changes that would still alter the map.
 internal fn Changes.needed_by(self, map: RangeMap) -> Changes {
-  list = @list.filter(change => replaces(change.value, map.get(change.key), @is_merge))
+  claim result.is_merge == @is_merge and are_needed(result.list, @is_merge, map)
+  claim every change in result.list { @list.has(change) }
+  claim if are_needed(@list, @is_merge, map) { result.list == @list }
+
+  proof neighbors_give_order(@list)
+  var list = List<Change>()
+  for at, change in @list {
+    invariant are_needed(list, @is_merge, map) and are_in_order(list)
+    invariant every kept in list { @list[..at].has(kept) }
+    invariant if are_needed(@list, @is_merge, map) { list == @list[..at] }
+
+    mine = map.get(change.key)
+    proof value_is_known(map, change.key, mine)
+    if replaces(change.value, mine, @is_merge) { list.push(change) }
+  }
+
   Changes { is_merge: @is_merge, list }
 }
 

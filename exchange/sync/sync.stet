@@ -38,6 +38,7 @@ pub fn Sync.start(map: RangeMap, role: Role, limit: MessageLimit, id: u64) -> (S
   claim result.0.transfer is none and result.0.exchange.link.id == id.le_bytes()
   claim result.0.exchange.link.sent == body_of(result.1)
   claim result.0.exchange.has_started(map.contents(), result.1, topic_for(role))
+  claim not result.0.trusts_findings()
 
   (exchange, opening) = exchanges.start_on(topic_for(role), map, limit, id)
   (Sync { role, is_joiner: false, exchange }, opening)
@@ -49,6 +50,7 @@ pub fn Sync.join(role: Role, limit: MessageLimit, id: u64) -> Sync {
   claim result.transfer is none and result.exchange.link.id == id.le_bytes()
   claim result.exchange.link.sent.size == 0
   claim result.exchange.has_joined(topic_for(role.partner))
+  claim not result.trusts_findings()
 
   Sync { role, is_joiner: true, exchange: exchanges.join_on(topic_for(role.partner), limit, id) }
 }
@@ -76,6 +78,14 @@ pub fn Sync.receive(edit self, map: RangeMap, message: [u8]) -> List<u8>? fails 
     @exchange.link.id[..].is_prefix_of(old @exchange.link.sent)
       and (old @exchange.link).is_next(message)
   }
+
+  // The same goes for what it has so far, which an invalid message takes away.
+  claim if not (old self).trusts_findings() and @trusts_findings() {
+    @exchange.link.id[..].is_prefix_of(old @exchange.link.sent)
+      and (old @exchange.link).is_next(message)
+  }
+
+  claim if fails :invalid { not @trusts_findings() }
 
   claim @exchange.link.id == old @exchange.link.id
   claim if succeeds {
@@ -137,6 +147,11 @@ pub fn Sync.changes(self) -> read Changes? {
 
 // Returns a copy of the differences that have been found, as `Exchange.differences_so_far` does.
 pub fn Sync.differences_so_far(self) -> Differences {
+  claim terminates
+  claim never panics
+  claim @trusts_findings() or result.size() == 0
+  claim if @differences() is some(all) { result == all }
+
   if @transfer is some(transfer) and transfer.is_broken() { return Differences {} }
   @exchange.differences_so_far()
 }
@@ -144,6 +159,19 @@ pub fn Sync.differences_so_far(self) -> Differences {
 // Returns a copy of the changes whose values have arrived whole, leaving out any that the map
 // doesn't need as it is now. They can be applied at once. There are none after an invalid message.
 pub fn Sync.changes_so_far(self, map: RangeMap) -> Changes {
+  claim terminates
+  claim never panics
+  claim suit(result, @role) and are_needed(result.list, @role == :merge, map)
+  claim @trusts_findings() or result.list.size == 0
+  claim if @transfer is some(transfer) {
+    transfer.has_been_sent(result)
+  } else {
+    result.list.size == 0
+  }
+
+  // `receive` claims that its final changes are needed, so this holds until the map changes.
+  claim if @changes() is some(all) and are_needed(all.list, @role == :merge, map) { result == all }
+
   transfer = @transfer else return results.no_changes(@role == :merge)
   transfer.changes_so_far(map)
 }

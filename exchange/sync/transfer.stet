@@ -74,7 +74,7 @@ pub fn Transfer.receive(
 ) -> List<u8>? fails Refusal {
   claim @role == old @role and @keys == old @keys and @link.limit == old @link.limit
   claim if succeeds { @may_give(map, result) }
-  claim if fails :invalid { @changes() is none } else if fails { identical(self, old self) }
+  claim if fails :invalid { @is_broken() } else if fails { identical(self, old self) }
   claim if fails :invalid or (succeeds and result is none) { @has_ended() }
   claim if (old self).has_ended() { fails :ended }
   claim if (old self).expects(message, coming) {
@@ -100,6 +100,10 @@ pub fn Transfer.changes(self) -> read Changes? {
 }
 
 pub fn Transfer.changes_so_far(self, map: RangeMap) -> Changes {
+  claim suit(result, @role) and are_needed(result.list, result.is_merge, map)
+  claim @has_been_sent(result)
+  claim if @changes() is some(all) and are_needed(all.list, all.is_merge, map) { result == all }
+
   match @stage {
     :running => results.copied_changes_for(@role == :merge, map, @keys, @arrivals.values)
     :finished(changes) => changes.needed_by(map)

@@ -6,6 +6,11 @@ spec fn Sync.has_ended(self) -> Bool {
   if @transfer is some(transfer) { transfer.has_ended() } else { @exchange.has_ended() }
 }
 
+// Otherwise it has no differences or changes so far.
+spec fn Sync.trusts_findings(self) -> Bool {
+  if @transfer is some(transfer) { not transfer.is_broken() } else { @exchange.trusts_findings() }
+}
+
 // Until its transfer begins, its exchange's link has a note of all that it has sent.
 spec fn Sync.has_noted(self, before: Sync, reply: [u8]?) -> Bool {
   @transfer is not none

@@ -43,6 +43,19 @@ pub spec fn Transfer.has_only_needed_changes(self, map: RangeMap) -> Bool {
   if @stage is :finished(changes) { are_needed(changes.list, changes.is_merge, map) }
 }
 
+// Each of them is a value that has arrived whole, under its own key.
+pub spec fn Transfer.has_been_sent(self, changes: Changes) -> Bool {
+  every change in changes.list {
+    match @stage {
+      :running => any at in 0..@arrivals.values.size {
+        @keys.get(at) == change.key and change.value == @arrivals.values[at]
+      }
+      :finished(all) => all.list.has(change)
+      :broken => false
+    }
+  }
+}
+
 pub spec fn Transfer.has_ended(self) -> Bool {
   @stage is not :running and @link.has_received_latest()
 }
