@@ -19,7 +19,7 @@ import ./said as meaning {
 import ./side as sides { Side, opening_if }
 import ./wire { findings_size, stream_of, streams_join }
 
-part proofs/turns, proofs/talk
+part proofs/turns, proofs/talk, proofs/so_far
 
 // Runs an exchange between two maps that don't change, and returns what each side finds.
 pub fn play(
@@ -65,6 +65,42 @@ pub fn play(
   proof findings_are_right(starter.side, first, joiner.side, second)
   proof findings_are_right(joiner.side, second, starter.side, first)
   (copy starter.differences(), copy joiner.differences())
+}
+
+// Runs an exchange between two maps that don't change, but stops after `count` messages, and
+// returns each side's differences so far.
+pub fn play_until(
+  count: Size,
+  first: RangeMap,
+  second: RangeMap,
+  limits: (MessageLimit, MessageLimit),
+  ids: (u64, u64),
+) -> (Differences, Differences) fails Refusal {
+  claim succeeds
+  claim if succeeds and batches_are_right() {
+    result.0.are_real(first, second) and result.1.are_real(second, first)
+  }
+
+  (started, opening) = Exchange.start(first, limits.0, ids.0)
+  var starter = started, joiner = Exchange.join(limits.1, ids.1), message = opening
+  proof opening_is_in_step(starter, first.contents(), joiner, second.contents(), message, :exchange)
+  var left = count
+  loop {
+    invariant are_in_step(starter, first.contents(), joiner, second.contents(), message)
+
+    proof both_are_well_informed(starter, first.contents(), joiner, second.contents(), message)
+    if left == 0 { break }
+    reply = deliver(message, starter, first, edit joiner, second) else break
+    proof both_are_well_informed(joiner, second.contents(), starter, first.contents(), reply)
+    if left == 1 { break }
+    message = deliver(reply, joiner, second, edit starter, first) else break
+    left -= 2
+  }
+
+  (mine, theirs) = (starter.differences_so_far(), joiner.differences_so_far())
+  proof found_so_far_are_real(mine, starter, first, joiner, second)
+  proof found_so_far_are_real(theirs, joiner, second, starter, first)
+  (mine, theirs)
 }
 
 // Passes a message to `receive`. Only the proof looks at its sender.

@@ -156,6 +156,13 @@ pub proof fn more_is_coming(
   }
 }
 
+pub proof fn early_keys_are_coming(inbox: Inbox, piece: [u8], coming: Coming) {
+  require inbox.awaits(piece, coming)
+  claim every key in inbox.early_keys {
+    coming.notes.size > 0 and coming.notes[0].said is :findings(found) and found.only_here.has(key)
+  }
+}
+
 // Answers are only still to come if bytes are.
 pub proof fn waits_for_bytes(inbox: Inbox, coming: Coming) {
   require inbox.is_waiting_for(coming)
