@@ -17,7 +17,7 @@ import ./sync as syncs { Sync, topic_for }
 import ./transfer as transfers { Transfer, are_keys_of, values_under }
 import ./values as streams { Coming, are_sendable, stream_of }
 
-part proofs/turns, proofs/outcome
+part proofs/turns, proofs/outcome, proofs/so_far
 
 // What a side's map should have under a key after a sync, in the words of README.md.
 pub spec fn outcome(role: Role, mine: [u8]?, theirs: [u8]?) -> [u8]? {
@@ -120,6 +120,104 @@ pub fn play(
 
 pub spec fn are_copied_from(changes: Changes, there: RangeMap) -> Bool {
   every change in changes.list { change.value == value_in(there, change.key) }
+}
+
+// Drops a sync after `count` messages, has either side or both keep their changes so far, and then
+// runs a new one. Returns the maps as they were in between.
+pub fn break_and_start_again(
+  count: Size,
+  keeps: (Bool, Bool),
+  edit first: RangeMap,
+  edit second: RangeMap,
+  first_role: Role,
+  limits: (MessageLimit, MessageLimit),
+  ids: [(u64, u64); 2],
+) -> (RangeMap, RangeMap) fails Refusal {
+  // Each map is what one unbroken sync would have left, unless two hashes collide.
+  claim terminates
+  claim succeeds
+  claim if succeeds
+      and batches_are_right()
+      and never_collide(result.0.contents(), result.1.contents()) {
+    is_outcome(first, first_role, old first, old second)
+      and is_outcome(second, first_role.partner, old second, old first)
+  }
+
+  (mine, theirs) = play_until(count, first, second, first_role, limits, ids[0])
+  if keeps.0 { mine.changes.apply_to(edit first) }
+  if keeps.1 { theirs.changes.apply_to(edit second) }
+  proof kept_changes_lead_on(mine.changes, first_role, old first, old second, first)
+  proof kept_changes_lead_on(theirs.changes, first_role.partner, old second, old first, second)
+  proof outcome_is_kept(first_role, old first, old second, first, second)
+  proof outcome_is_kept(first_role.partner, old second, old first, second, first)
+  between = (copy first, copy second)
+  bring_into_step(edit first, edit second, first_role, limits, ids[1])
+  between
+}
+
+// What a side has so far.
+pub data Progress { differences: Differences, changes: Changes }
+
+// Runs a sync between two maps that don't change, but stops after `count` messages.
+pub fn play_until(
+  count: Size,
+  first: RangeMap,
+  second: RangeMap,
+  first_role: Role,
+  limits: (MessageLimit, MessageLimit),
+  ids: (u64, u64),
+) -> (Progress, Progress) fails Refusal {
+  claim terminates
+  claim succeeds
+    and result.0.is_right(first_role, first, second)
+    and result.1.is_right(first_role.partner, second, first)
+
+  (started, opening) = Sync.start(first, first_role, limits.0, ids.0)
+  var starter = started, joiner = Sync.join(first_role.partner, limits.1, ids.1), message = opening
+  proof exchange_laws.opening_is_in_step(
+    starter.exchange,
+    first.contents(),
+    joiner.exchange,
+    second.contents(),
+    message,
+    topic_for(first_role),
+  )
+
+  var left = count
+  loop {
+    invariant starter.role == first_role and are_in_step(starter, first, joiner, second, message)
+    decreases left
+
+    proof both_are_well_informed(starter, first, joiner, second, message)
+    if left == 0 { break }
+    reply = deliver(message, starter, first, edit joiner, second) else break
+    proof both_are_well_informed(joiner, second, starter, first, reply)
+    if left == 1 { break }
+    message = deliver(reply, joiner, second, edit starter, first) else break
+    left -= 2
+  }
+
+  (progress_of(starter, first, joiner, second), progress_of(joiner, second, starter, first))
+}
+
+// Each difference is real, and each change is just what the other map has under that key.
+pub spec fn Progress.is_right(self, role: Role, here: RangeMap, there: RangeMap) -> Bool {
+  are_copied_from(@changes, there)
+    and transfers.suit(@changes, role)
+    and if batches_are_right() { @differences.are_real(here, there) }
+}
+
+// Only the proof looks at the other side.
+fn progress_of(one: Sync, here: RangeMap, _other: Sync, _there: RangeMap) -> Progress {
+  proved require is_well_informed(one, here, _other, _there)
+  claim terminates
+  claim result.is_right(one.role, here, _there)
+
+  differences = one.differences_so_far()
+  proof exchange_laws.found_so_far_are_real(
+    differences, one.exchange, here, _other.exchange, _there,
+  )
+  Progress { differences, changes: one.changes_so_far(here) }
 }
 
 // Applies some changes twice, and returns the map as it was after the first time.

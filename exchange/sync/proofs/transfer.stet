@@ -56,6 +56,17 @@ pub spec fn Transfer.has_been_sent(self, changes: Changes) -> Bool {
   }
 }
 
+// All that it has been sent is what this map has under those keys.
+pub spec fn Transfer.has_only_values_of(self, there: RangeMap) -> Bool {
+  match @stage {
+    :running => every at, value in @arrivals.values {
+      @keys.get(at) is some(key) and value == value_in(there, key)
+    }
+    :finished(all) => every change in all.list { change.value == value_in(there, change.key) }
+    :broken => true
+  }
+}
+
 pub spec fn Transfer.has_ended(self) -> Bool {
   @stage is not :running and @link.has_received_latest()
 }
