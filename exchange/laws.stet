@@ -86,6 +86,7 @@ pub fn play_until(
   proof opening_is_in_step(starter, first.contents(), joiner, second.contents(), message, :exchange)
   var left = count
   loop {
+    // The two sides are in step, as in `play`, wherever it stops.
     invariant are_in_step(starter, first.contents(), joiner, second.contents(), message)
 
     proof both_are_well_informed(starter, first.contents(), joiner, second.contents(), message)

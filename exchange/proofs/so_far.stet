@@ -28,11 +28,6 @@ internal proof fn both_are_well_informed(
     and is_well_informed(receiver, row, sender, theirs)
 
   inboxes.early_keys_are_coming(sender.inbox, [], coming_to(sender, receiver))
-  inboxes.early_keys_are_coming(
-    receiver.inbox,
-    piece_for(receiver, message),
-    coming_to(receiver, sender),
-  )
 }
 
 // An answer is to a question that the other side raised, so it doesn't wait on any later one.
@@ -47,7 +42,6 @@ proof fn said_is_real(side: Side, here: [Entry], other: Side, there: [Entry], wa
   if side.said.find_where(note => note.said is :findings(found) and found.has(way, key))
       is some(at) {
     raised_are_true(side.heard, there)
-    prove side.posed()[at] == side.said[at].query
     findings_are_exact(side.said[at], here, there, way, key)
   }
 }

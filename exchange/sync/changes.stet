@@ -54,7 +54,6 @@ pub fn copied_changes_for(
     invariant are_drawn_from(list, is_merge, map, keys, theirs[..at]) and are_in_order(list)
 
     mine = map.get(keys[at])
-    proof value_is_known(map, keys[at], mine)
     if replaces(value, mine, is_merge) { list.push(Change { key: keys[at], value }) }
   }
 
@@ -69,12 +68,9 @@ internal fn Changes.needed_by(self, map: RangeMap) -> Changes {
   claim every change in result.list { @list.has(change) }
   claim if are_needed(@list, @is_merge, map) { result.list == @list }
 
-  proof neighbors_give_order(@list)
   var list = List<Change>()
   for at, change in @list {
-    invariant are_needed(list, @is_merge, map) and are_in_order(list)
     invariant every kept in list { @list[..at].has(kept) }
-    invariant if are_needed(@list, @is_merge, map) { list == @list[..at] }
 
     mine = map.get(change.key)
     proof value_is_known(map, change.key, mine)

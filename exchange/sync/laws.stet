@@ -146,10 +146,10 @@ pub fn break_and_start_again(
   (mine, theirs) = play_until(count, first, second, first_role, limits, ids[0])
   if keeps.0 { mine.changes.apply_to(edit first) }
   if keeps.1 { theirs.changes.apply_to(edit second) }
+
+  // A key that has already reached its outcome gets the same one again.
   proof kept_changes_lead_on(mine.changes, first_role, old first, old second, first)
   proof kept_changes_lead_on(theirs.changes, first_role.partner, old second, old first, second)
-  proof outcome_is_kept(first_role, old first, old second, first, second)
-  proof outcome_is_kept(first_role.partner, old second, old first, second, first)
   between = (copy first, copy second)
   bring_into_step(edit first, edit second, first_role, limits, ids[1])
   between

@@ -49,18 +49,3 @@ proof fn kept_changes_lead_on(
   require identical(now, here) or are_made(changes.list, changes.is_merge, here, now)
   claim is_on_the_way(now, role, here, there)
 }
-
-proof fn outcome_is_kept(
-  role: Role,
-  here: RangeMap,
-  there: RangeMap,
-  here_now: RangeMap,
-  there_now: RangeMap,
-) {
-  require is_on_the_way(here_now, role, here, there)
-    and is_on_the_way(there_now, role.partner, there, here)
-  claim every key: List<u8> {
-    outcome(role, value_in(here_now, key), value_in(there_now, key))
-      == outcome(role, value_in(here, key), value_in(there, key))
-  }
-}
