@@ -69,11 +69,15 @@ test "two devices find their differences" {
 
 - **Finishing.** `differences()` is none until that side has finished. Always send a reply, even if you
   have the differences by then. Both sides get all the keys, and values are never sent.
+- **Before that,** `differences_so_far()` returns a copy of the same three lists, which fill in as the
+  exchange goes on and end as the result. Each is in key order, and a key that has been listed stays listed.
+  They're empty at first, and again after an invalid message.
 - **The limit** can be anything from 9 bytes up, however long the keys are. A smaller one just takes
   more messages.
 - **The id** is any 64-bit number that this device hasn't given to `start` or `join` before, such as a
   random number or a stored counter. The two devices needn't know each other's, and they may be equal.
-  With a fresh id, messages that are left over from an earlier exchange never give you a result.
+  With a fresh id, messages that are left over from an earlier exchange never give you a result, or
+  anything so far.
   - **A reused id loses that protection:** you can get the earlier exchange's result, with no warning.
     So save a counter before you use it, and don't let a restart or a restored backup set it back.
   - If a device can get messages that were meant for another, as on a broadcast channel, its id has to be
@@ -157,6 +161,51 @@ sends no values, but its leader can empty or rewrite its map.
   gets a whole value that the other map held under it at some time during the sync, or no change. A
   follower may also remove it, if the leader lacked it at some time.
 
+### Keeping the work of a broken sync
+`changes_so_far(map)` returns the changes whose values have arrived whole, leaving out any that the map
+doesn't need as it is now. Read, save or apply them as you would the final ones, and then carry on with the
+same sync, or drop it and begin another with a new id. That one only fetches what's still missing.
+
+```stet
+import local/rangemap { RangeMap, Sync }
+
+fn new_id() -> u64 { Random.bytes(8).load_le64(0) }
+
+// The connection drops after `round_trips`. Returns whether the phone had finished by then.
+fn fetch(edit phone: RangeMap, laptop: RangeMap, round_trips: Int) -> Bool {
+  (started, opening) = Sync.start(phone, :follow, 1200, new_id())
+  var on_phone = started, on_laptop = Sync.join(:lead, 1200, new_id()), to_laptop = opening
+  for _ in 0..round_trips {
+    to_phone = on_laptop.receive(laptop, to_laptop) else break
+    to_laptop = on_phone.receive(phone, to_phone) else break
+  }
+
+  on_phone.changes_so_far(phone).apply_to(edit phone)
+  on_phone.changes() is not none
+}
+
+test "a second sync picks up where a broken one left off" {
+  var phone = RangeMap.new(), laptop = RangeMap.new()
+  for number in 0..1000 { laptop.put("file/{number.zero_pad(6)}", "a".repeat(1000)) }
+
+  expect not fetch(edit phone, laptop, round_trips: 500)
+  expect phone.size() == 581
+
+  expect fetch(edit phone, laptop, round_trips: 500)
+  expect phone.size() == 1000
+}
+```
+
+- **What's there.** Values come in key order, once all the keys that differ have been found. Until then a
+  sync has only `differences_so_far()`, as an exchange does, and a new sync has to find those again. A value
+  that was cut off starts again too. A leader has no changes so far.
+- **When to ask.** Each call goes through all that has arrived, even what you've applied. So in a large sync,
+  ask every few seconds and when the connection drops, and not after every message.
+- **Refusals.** After an invalid message a side has nothing so far, though what you've applied stays in your
+  map. Any other refusal changes nothing.
+- **In a merge,** a value that you apply before your own has been sent under that key is sent back in its
+  place. That can cost bytes, but the maps end up the same.
+
 ### Keeping the latest write, and carrying deletions
 Begin each value with a big-endian time, so that a merge's greater value is the later one. Store a deletion
 as a value too, since a key that you remove comes back from the other map.
@@ -230,6 +279,8 @@ At that size a `get` at a random key takes about 0.1 µs, and a `put`, `remove` 
 1 µs. With 10,000 entries they take 0.02 µs and about 0.5 µs (bench/main.stet). bench/sync.stet times
 two devices that keep a file index in step, and bench/odd.stet times tiny maps and unusual keys.
 
+- **Asking what's there so far** takes about 25 ms for a million differences, and about 0.2 s for a million
+  values that have arrived (test/large_sync.stet). It costs nothing if you never ask.
 - **Cores.** When `receive` has many ranges to answer, it works on all the cores that are idle. Its
   results are the same on one.
 - **Memory.** A removed entry leaves about 70 bytes with its map, which the next new entry uses. A sync
@@ -252,25 +303,30 @@ These are proved of the code that callers get, for keys and values of any size.
   short of the limit if there's nothing more to say.
 - The first 8 bytes that a side sends, apart from checksums, are its id. It has no differences until it
   accepts a message that's checksummed as the reply to one that it sent with or after the last of those.
-  That a left-over message fails that checksum is only tested.
-- A refused message changes nothing unless it's `:invalid`, which leaves no partial result.
+  Nor has it any differences so far. That a left-over message fails that checksum is only tested.
+- A refused message changes nothing unless it's `:invalid`, which leaves no result and no differences so far.
+- Once a side has finished, its differences so far are its result. Asking never hangs or panics.
 - Once `receive` has returned none or failed with `:invalid`, every message fails with `:ended`.
 - No message makes `receive` hang, or panic, short of a reply of 2^56 bytes.
 
 **A whole exchange** (exchange/laws.stet), between two maps that don't change, with any two limits and any
 two ids, when each message arrives once and intact
 - It finishes on both sides, and no message is refused.
-- Every difference that either side reports is real.
+- Every difference that either side reports is real, and so is each of its differences so far, after any
+  message.
 - Each side reports every difference, unless the maps have different entries with the same fingerprint in
   some range, or under some key.
 
 **A sync, with any message from any peer** (exchange/sync/sync.stet, exchange/sync/changes.stet)
 - No message is over its sender's limit. A refused message changes nothing unless it's `:invalid`, which
-  leaves no result. Ending, hanging and panics are as for an exchange.
-- It has no result until it accepts a reply to its whole id, as for an exchange.
+  leaves no result and nothing so far. Ending, hanging and panics are as for an exchange.
+- It has no result, and nothing so far, until it accepts a reply to its whole id, as for an exchange.
 - A follower sends nothing but an exchange's messages and empty ones. A leader gets no changes, and a merge
   gets no removals.
 - Changes are in key order, with no key twice, and each would alter the map as it was when they were made.
+- The changes so far are in key order too, and each would alter the map that's passed. A leader has none,
+  and a merge has no removals. Once a side has finished, its differences so far are its final ones, and so
+  are its changes so far if the map still needs them all. Asking never hangs or panics.
 - `apply_to` makes each change and leaves the other keys alone, and twice is the same as once. A merge's
   changes never remove a key or lower its value, whatever the map holds by then.
 
@@ -279,6 +335,10 @@ two ids, when each message arrives once and intact
 - Each change is exactly what the other map has under that key, even if hashes collide.
 - Once both sides apply their changes, each map is exactly what its role says, unless fingerprints collide
   as above.
+- After any message, each of the differences so far is real, and each of the changes so far is exactly what
+  the other map has under that key.
+- If it's dropped after any message, either side or both may apply their changes so far. A new sync then
+  leaves the maps as one unbroken sync would have, unless fingerprints collide in the new one.
 
 That differences are real and complete, and that maps end up as their roles say, assume that hashing
 sixteen fingerprints at once (map/fingerprints.stet) gives what hashing them in turn does, which is only
@@ -299,6 +359,11 @@ tested. All the proofs assume that memory doesn't run out.
 - That maps may change during a sync: those keys still come out right, and the others only get whole values
   that the other map held (tests/sync_faults.tests).
 - That each list of differences is in order, with no key twice, and that a sync gives its exchange's.
+- That the differences so far fill in, stay listed, and are in order with no key twice
+  (tests/differences_so_far.tests), and that a change is there as soon as its value is
+  (tests/same_as_plain.tests).
+- That applying the changes so far and then carrying on with the same sync gives the maps of an unbroken one
+  (tests/changes_so_far.tests).
 - That a value which the maps share isn't sent, and that saved changes read back the same.
 - The number of messages, and that their bytes are the format of exchange/answer.stet,
   exchange/link.stet and exchange/sync/values.stet. This is its second version, which refuses the first as
