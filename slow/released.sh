@@ -11,7 +11,7 @@ cd "$program"
 mkdir src
 cp "$package/package.stet" .
 stet add "$package" local/rangemap
-for source in demo/main.stet bench/main.stet bench/odd.stet bench/call_times.stet; do
+for source in demo/main.stet bench/main.stet bench/odd.stet bench/call_times.stet test/large_sync.stet; do
   sed 's|^import rangemap|import local/rangemap|' "$package/$source" > src/main.stet
   stet release src/main.stet
 done
