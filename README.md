@@ -298,51 +298,51 @@ These are proved of the code that callers get, for keys and values of any size.
 - Reading it never panics, given a position that's in it. A lookup, a fingerprint or a change comes to
   an end.
 
-**Any message, from any peer** (exchange/exchange.stet, exchange/link.stet)
-- No message is over its sender's limit. Each is the front of what's waiting to be sent, and is only
-  short of the limit if there's nothing more to say.
-- The first 8 bytes that a side sends, apart from checksums, are its id. It has no differences until it
-  accepts a message that's checksummed as the reply to one that it sent with or after the last of those.
-  Nor has it any differences so far. That a left-over message fails that checksum is only tested.
-- A refused message changes nothing unless it's `:invalid`, which leaves no result and no differences so far.
-- Once a side has finished, its differences so far are its result. Asking never hangs or panics.
+**An exchange or a sync, whatever the peer sends** (exchange/exchange.stet, exchange/link.stet,
+exchange/sync/sync.stet)
+- No message is over its sender's limit. An exchange fills each one, unless it has nothing more to say.
+- A side sends its id first. It has no result, and nothing so far, until it has sent the whole id and then
+  accepted a message whose checksum marks it as the reply. That a left-over message fails that checksum is only
+  tested.
+- A refused message changes nothing unless it's `:invalid`, which leaves no result and nothing so far.
 - Once `receive` has returned none or failed with `:invalid`, every message fails with `:ended`.
-- No message makes `receive` hang, or panic, short of a reply of 2^56 bytes.
+- Once a side has finished, its differences so far are its final ones.
+- No message makes `receive` hang, or panic, short of a reply of 2^56 bytes. Asking what's there so far never
+  hangs or panics.
 
-**A whole exchange** (exchange/laws.stet), between two maps that don't change, with any two limits and any
-two ids, when each message arrives once and intact
-- It finishes on both sides, and no message is refused.
-- Every difference that either side reports is real, and so is each of its differences so far, after any
-  message.
-- Each side reports every difference, unless the maps have different entries with the same fingerprint in
-  some range, or under some key.
-
-**A sync, with any message from any peer** (exchange/sync/sync.stet, exchange/sync/changes.stet)
-- No message is over its sender's limit. A refused message changes nothing unless it's `:invalid`, which
-  leaves no result and nothing so far. Ending, hanging and panics are as for an exchange.
-- It has no result, and nothing so far, until it accepts a reply to its whole id, as for an exchange.
+**A sync's changes, whatever the peer sends** (exchange/sync/sync.stet, exchange/sync/changes.stet)
 - A follower sends nothing but an exchange's messages and empty ones. A leader gets no changes, and a merge
-  gets no removals.
-- Changes are in key order, with no key twice, and each would alter the map as it was when they were made.
-- The changes so far are in key order too, and each would alter the map that's passed. A leader has none,
-  and a merge has no removals. Once a side has finished, its differences so far are its final ones, and so
-  are its changes so far if the map still needs them all. Asking never hangs or panics.
-- `apply_to` makes each change and leaves the other keys alone, and twice is the same as once. A merge's
+  gets no removals, either so far or at the end.
+- Changes are in key order, with no key twice. Each final change would alter the map as it was when its side
+  finished, and each change so far would alter the map that you pass.
+- Once a side has finished, its changes so far are its final ones, if the map still needs them all.
+- `apply_to` makes each change and leaves the other keys alone, and twice is the same as once. But a merge's
   changes never remove a key or lower its value, whatever the map holds by then.
 
-**A whole sync** (exchange/sync/laws.stet), on the same terms as a whole exchange, in any pairing of roles
+**An undisturbed exchange** (exchange/laws.stet), with any two limits and any two ids. Undisturbed means that
+both sides run this package, neither map changes, and each message arrives once and intact.
 - It finishes on both sides, and no message is refused.
-- Each change is exactly what the other map has under that key, even if hashes collide.
-- Once both sides apply their changes, each map is exactly what its role says, unless fingerprints collide
-  as above.
-- After any message, each of the differences so far is real, and each of the changes so far is exactly what
-  the other map has under that key.
-- If it's dropped after any message, either side or both may apply their changes so far. A new sync then
-  leaves the maps as one unbroken sync would have, unless fingerprints collide in the new one.
+- Every difference that either side reports is real, whether at the end or so far.
+- By the end, each side reports every difference, unless fingerprints collide.
 
-That differences are real and complete, and that maps end up as their roles say, assume that hashing
-sixteen fingerprints at once (map/fingerprints.stet) gives what hashing them in turn does, which is only
-tested. All the proofs assume that memory doesn't run out.
+**An undisturbed sync** (exchange/sync/laws.stet), in any pairing of roles
+- It finishes on both sides, and no message is refused.
+- Each change is exactly what the other map has under that key, whether at the end or so far, and even if
+  fingerprints collide. Each of the differences so far is real.
+- Once both sides apply their changes, each map is exactly what its role says, unless fingerprints collide.
+- You can drop it after any message, and apply the changes so far on either side or both. A new sync then
+  leaves the maps as one unbroken sync would have, unless fingerprints collide. Applying them and carrying on
+  with the *same* sync is only tested.
+
+**What those proofs leave out**
+- Before a side finishes, they say that what it has so far is right, but not that it has anything. That a broken
+  sync leaves you work to keep is only tested.
+- Fingerprints *collide* if the two maps have different entries with the same fingerprint, in some range or under
+  some key. Someone who can choose entries can make that happen (see Collisions, above).
+- That differences are real and complete, and that maps end up as their roles say, assume that hashing
+  sixteen fingerprints at once (map/fingerprints.stet) gives what hashing them in turn does, which is only
+  tested.
+- All the proofs assume that memory doesn't run out.
 
 ## What's only tested
 - That no call takes linear time, for 400,000 keys in five orders (test/call_times.sh). That would miss a
