@@ -400,3 +400,119 @@ fn check_rounds(rounds: Rounds, limits: (Limit, Limit), is_large: Bool, id_byte:
     _ = series.check_next([first, second], Int(round.is_swapped), replays, fates)
   }
 }
+
+fn each_role() -> Role? { each(none, some(Role.follow), some(Role.merge)) }
+
+// A phone that starts and a laptop that joins, whose apples differ.
+fn phone_and_laptop(phone: Habits, laptop: Habits) -> [Device; 2] {
+  [
+    Device(map_of(apple("red")), phone, is_starter: true),
+    Device(map_of(apple("green")), laptop, is_starter: false),
+  ]
+}
+
+// Returns whether both of those have a result, and checks any that they have.
+fn have_results(devices: [Device; 2]) -> Bool {
+  models = [apple("red"), apple("green")]
+  for at, device in devices {
+    if device.found is some(found) {
+      expect found == expected_outcome(device.habits, models[at], models[1 - at])
+    }
+  }
+
+  devices.all(device => device.found is not none)
+}
+
+// The first messages are lost, and every later one arrives after both devices have timed out.
+fn check_slow_carrier(resends: Int, lost: Size, max_timeouts: Size) {
+  habits = Habits { limit: 1200, max_resends: resends, role: each_role() }
+  var devices = phone_and_laptop(habits, habits.of_partner()), timeouts = 0
+  var carrier = Carrier {
+    fates: List.filled(lost, Fate.lost) + List.filled(100 * max_timeouts, Fate.late),
+  }
+
+  carrier.send(1, devices[0].last_sent)
+  while not have_results(devices) {
+    if carrier.on_the_way.pop_front() is some((receiver, message)) {
+      carrier.send(1 - receiver, devices[receiver].on_message(message))
+    } else {
+      timeouts += 1
+      expect timeouts <= max_timeouts
+      carrier.time_out(edit devices)
+    }
+  }
+
+  expect carrier.sent <= carrier.fates.size
+}
+
+test "both devices finish though some messages are lost, and all the rest are late" {
+  check_slow_carrier(resends: 3, lost: each(0..=20), max_timeouts: 200)
+}
+
+test "so do devices that allow more resends, and all but run out of them" {
+  resends = each(10, 100)
+  check_slow_carrier(resends, lost: resends - each(0, 1), max_timeouts: 2000)
+}
+
+data Delivery { due: Duration, receiver: Int, message: List<u8> }
+
+// Two devices with timers of their own, which start again when they send a message.
+type Timeline {
+  devices: [Device; 2],
+  waits: [Duration; 2],
+  delay: Duration,
+  losses_end: Duration,  // Every message that arrives before this is lost.
+  now: Duration = 0s,
+  alarms: [Duration; 2] = [0s, 0s],
+  on_the_way: List<Delivery> = [],
+}
+
+// Goes on until both devices have their results, which they must by the deadline.
+fn Timeline.finish_by(edit self, deadline: Duration) {
+  @alarms = @waits
+  @send(0, copy @devices[0].last_sent)
+  while not have_results(@devices) {
+    @step()
+    expect @now <= deadline
+  }
+}
+
+fn Timeline.step(edit self) {
+  side = if @alarms[0] <= @alarms[1] { 0 } else { 1 }
+  if @on_the_way.find_min_by(delivery => delivery.due) is some(next)
+      and @on_the_way[next].due < @alarms[side] {
+    @deliver(@on_the_way.remove(next))
+  } else {
+    @now = @alarms[side]
+    @alarms[side] = @now + @waits[side]
+    @send(side, @devices[side].on_timeout())
+  }
+}
+
+fn Timeline.deliver(edit self, delivery: Delivery) {
+  @now = delivery.due
+  side = delivery.receiver
+  reply = @devices[side].on_message(delivery.message)
+  if reply is not none { @alarms[side] = @now + @waits[side] }
+  @send(side, reply)
+}
+
+fn Timeline.send(edit self, sender: Int, take reply: List<u8>?) {
+  message = reply else return
+  due = @now + @delay
+  if due >= @losses_end {
+    @on_the_way.push(Delivery { due, receiver: 1 - sender, message })
+  }
+}
+
+test "devices whose timers are nearly equal finish, whenever the joiner comes online" {
+  habits = Habits { limit: 1200, max_resends, role: :follow }
+  var timeline = Timeline {
+    devices: phone_and_laptop(habits, habits.of_partner()),
+    waits: each([1s, 980ms], [980ms, 1s]),
+    delay: 600ms,
+    losses_end: 100ms * each(0..=40),
+  }
+
+  timeline.finish_by(1m)
+}
