@@ -24,6 +24,8 @@ None.
 12. Asking what has been found so far alters no map, no message and no result.
 13. If nothing else changes the maps, I can apply my changes so far at any point, and then finish this sync
     or a new one. Once both sides apply the rest, the maps are just as after one unbroken sync.
+14. Once the carrier stops losing messages, and keeps within README.md's limit, devices that follow its advice
+    finish with the right result. Only a joiner whose tries all fail may miss a result that the starter gets.
 
 ## Other rules
 - A fingerprint depends on its entries alone, with no secret. It needn't resist someone hostile.

@@ -90,14 +90,21 @@ test "two devices find their differences" {
     would keep trying, and send that message again if you get `:repeated`.
 - **A stall.** A starter whose limit is 64 or more refuses a left-over message as `:damaged`, and carries
   on. But a joiner can't tell an old opening from a new one, so it may accept one, and then refuse the real
-  messages. So may either side at a smaller limit. To get out, each device counts its timeouts since it last
-  accepted a message, and both allow the same number of tries. `Device` shows this too:
-  - A starter that runs out of tries before it has finished drops its exchange, calls `start` with a new
-    id, and sends the new opening.
+  messages. So may either side at a smaller limit. To get out, each device allows a number of resends, which is
+  at least 1, and counts its timeouts since it last accepted a message. It runs out at the first timeout beyond
+  that number. The two devices' numbers and timeouts needn't be equal, or in step. `Device` shows this too:
+  - A starter that runs out before it has finished drops its exchange, calls `start` with a new id, and sends
+    the new opening. **Each time, it adds the number that it began with,** so it allows 3 resends, then 6, then
+    9, until it has a result.
   - A joiner that runs out drops its exchange, and calls `join` with a new id. It does so even if it has
-    finished, keeping its result, since the starter may have to try again.
-  - Allow enough tries for your carrier. If they all fail, a joiner may give up an exchange that the
-    starter finishes, and then has no result until the next one.
+    finished, keeping its result, since the starter may have to try again. **Its number never grows.** If the
+    two kept pace, it could always be busy with the opening that the starter had just dropped.
+  - **A round trip has to take less than the joiner's resends times its timeout.** With 3 resends and a
+    timeout of 1 s, that's under 3 s for a message to arrive, be answered, and the reply to come back. Once the
+    carrier stops losing messages, and brings every copy of one that promptly, both devices finish. On a slower
+    one they may never, so give the joiner enough for your slowest.
+  - If all of a joiner's tries fail, it may give up an exchange that the starter finishes, and then has no
+    result until the next one.
 - **A faulty peer.** A message that breaks the protocol fails with `:invalid`, and the exchange has no
   result. After that, or once `receive` has returned none, every message fails with `:ended`.
 - **Trust.** Messages aren't encrypted or signed. A peer learns keys and can test guesses at values, and
@@ -354,7 +361,8 @@ both sides run this package, neither map changes, and each message arrives once 
   (tests/leftovers.tests, tests/sync_faults.tests). A checksum has 64 bits, so one could pass by chance,
   with odds of 2^-64.
 - That callers who follow the advice above finish with the right differences and changes, though messages
-  are lost, late, doubled, damaged or left over from earlier exchanges (tests/carrier.tests).
+  are lost, late, doubled, damaged or left over from earlier exchanges, and their timers differ
+  (tests/carrier.tests).
 - That maps may change during an exchange: the keys that weren't touched are still reported exactly.
 - That maps may change during a sync: those keys still come out right, and the others only get whole values
   that the other map held (tests/sync_faults.tests).

@@ -60,10 +60,12 @@ type Device {
   is_starter: Bool,
   last_sent: List<u8>? = none,
   timeouts: Int = 0,  // These are counted from the last message that it accepted.
+  restarts: Int = 0,
   found: Outcome? = none,
 }
 
-// Each of a device's ids is `id_step` more than the one before. With a role, it syncs.
+// A device begins by allowing `max_resends`, and each of its ids is `id_step` more than the one
+// before. With a role, it syncs.
 data Habits { limit: MessageLimit, max_resends: Int, id_step: u64 = 1, role: Role? = none }
 
 fn Habits.of_partner(self) -> Habits { Habits { ..self, role: @role.map(partner_of) } }
@@ -95,11 +97,17 @@ fn Device.on_timeout(edit self) -> List<u8>? {
 
   // A joiner that has finished joins again too, in case the starter has given up.
   @timeouts += 1
-  if @timeouts > @habits.max_resends {
-    self = Device { ..Device(@map, @habits, @is_starter, last_id: @id), found: @found }
+  if @timeouts > @resends_allowed() {
+    next = Device(@map, @habits, @is_starter, last_id: @id)
+    self = Device { ..next, restarts: @restarts + 1, found: @found }
   }
 
   if @is_waiting() { @last_sent } else { none }
+}
+
+// Only a starter grows more patient, so that in the end it outlasts a joiner's stall.
+fn Device.resends_allowed(self) -> Int {
+  @habits.max_resends * if @is_starter { 1 + @restarts } else { 1 }
 }
 
 fn Device.is_waiting(self) -> Bool { @last_sent is not none and not @has_finished() }
@@ -301,7 +309,8 @@ fn Series.check_next(
     } else if devices[starter].has_finished() and not devices[1 - starter].is_waiting() {
       break
     } else {
-      timeouts += 1
+      // The resends that a starter has added for itself aren't counted.
+      if devices[starter].timeouts <= max_resends { timeouts += 1 }
       expect timeouts <= max_timeouts
       carrier.time_out(edit devices)
     }
