@@ -1,0 +1,50 @@
+// Several maps that sync over one connection, between callers who do what README.md says.
+
+import rangemap { Change, MessageLimit, RangeMap, Role, Sync }
+import ./helpers { Model, map_of }
+import ./sync_helpers { Message, model_with, partner_of, put }
+
+// One end of the connection, which has a sync for each of its maps.
+type End { maps: List<RangeMap>, syncs: List<Sync> }
+
+// Returns it with its openings.
+fn End.start(models: [Model], role: Role, limit: MessageLimit) -> (End, List<Message>) {
+  var end = End { maps: models.map(map_of), syncs: [] }, openings = List<Message>()
+  for at, map in end.maps {
+    (sync, opening) = Sync.start(map, role, limit, id: u64(at))
+    end.syncs.push(sync)
+    openings.push(opening)
+  }
+
+  (end, openings)
+}
+
+fn End.join(models: [Model], role: Role, limit: MessageLimit) -> End {
+  syncs = List.filled_by(models.size, at => Sync.join(role, limit, id: u64(at)))
+  End { maps: models.map(map_of), syncs }
+}
+
+fn End.receive(edit self, message: [u8]) -> Message? {
+  for at, map in @maps {
+    return @syncs[at].receive(map, message) catch _ { continue }
+  }
+
+  none
+}
+
+fn End.changes(self) -> List<List<Change>?> { @syncs.map(sync => copy sync.changes()?.list) }
+
+test "photos and contacts stay apart, whichever opening arrives first" {
+  beach = ("beach.jpg", "sand")
+  contacts = model_with([("ann", "555")])
+  (started, openings) =
+    End.start([model_with([beach, ("hill.jpg", "grass")]), contacts], :lead, 1200)
+  var laptop = started, phone = End.join([model_with([beach]), contacts], :follow, 1200)
+  var to_phone = each(openings, openings.reversed())
+  while not to_phone.is_empty() {
+    to_laptop = to_phone.filter_map(message => phone.receive(message))
+    to_phone = to_laptop.filter_map(message => laptop.receive(message))
+  }
+
+  expect phone.changes() == [some([put("hill.jpg", "grass")]), some([])]
+}
