@@ -1,8 +1,9 @@
 // Several maps that sync over one connection, between callers who do what README.md says.
 
+import random
 import rangemap { Change, MessageLimit, RangeMap, Role, Sync }
-import ./helpers { Model, map_of }
-import ./sync_helpers { Message, model_with, partner_of, put }
+import ./helpers { Model, drifted, map_of }
+import ./sync_helpers { Message, model_with, partner_of, plain_changes, put }
 
 // One end of the connection, which has a sync for each of its maps.
 type End { maps: List<RangeMap>, syncs: List<Sync> }
@@ -47,4 +48,34 @@ test "photos and contacts stay apart, whichever opening arrives first" {
   }
 
   expect phone.changes() == [some([put("hill.jpg", "grass")]), some([])]
+}
+
+type MapCount = Int where 1 <= it <= 4
+type SmallLimit = Int where 9 <= it <= 100
+
+test "each map gets its own changes, however its messages are doubled and mixed with others'" (
+  seed: u64,
+  count: MapCount,
+  role: Role,
+  limits: (SmallLimit, SmallLimit),
+) {
+  var rng = random.new(seed)
+  pairs = List.filled_by(count, _ => drifted(u64(rng.below(3)), rng.below(40), rng.below(5)))
+  (started, openings) = End.start(pairs.map(pair => copy pair.0), role, limits.0)
+  var ends = [started, End.join(pairs.map(pair => copy pair.1), partner_of(role), limits.1)]
+  var on_the_way = openings.map(opening => (1, copy opening))
+  while not on_the_way.is_empty() {
+    at = rng.below(on_the_way.size)
+    (receiver, message) = if rng.below(4) == 0 {
+      copy on_the_way[at]
+    } else {
+      on_the_way.remove(at)
+    }
+
+    if ends[receiver].receive(message) is some(reply) { on_the_way.push((1 - receiver, reply)) }
+  }
+
+  expect ends[0].changes() == pairs.map(pair => some(plain_changes(role, pair.0, pair.1)))
+  expect ends[1].changes()
+    == pairs.map(pair => some(plain_changes(partner_of(role), pair.1, pair.0)))
 }
