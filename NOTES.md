@@ -26,6 +26,8 @@ None.
     or a new one. Once both sides apply the rest, the maps are just as after one unbroken sync.
 14. Once the carrier stops losing messages, and keeps within README.md's limit, devices that follow its advice
     finish with the right result. Only a joiner whose tries all fail may miss a result that the starter gets.
+15. If I keep each map's messages apart, as README.md shows, a map only gets changes from its own counterpart.
+    The package can't tell which map a message is for.
 
 ## Other rules
 - A fingerprint depends on its entries alone, with no secret. It needn't resist someone hostile.

@@ -105,6 +105,8 @@ test "two devices find their differences" {
     one they may never, so give the joiner enough for your slowest.
   - If all of a joiner's tries fail, it may give up an exchange that the starter finishes, and then has no
     result until the next one.
+- **More than one map.** Nothing in a message says which map it's for, so you have to keep each map's messages
+  apart, or you can lose data. See "Several maps on one connection", below.
 - **A faulty peer.** A message that breaks the protocol fails with `:invalid`, and the exchange has no
   result. After that, or once `receive` has returned none, every message fails with `:ended`.
 - **Trust.** Messages aren't encrypted or signed. A peer learns keys and can test guesses at values, and
@@ -167,6 +169,76 @@ sends no values, but its leader can empty or rewrite its map.
 - **Maps may change meanwhile.** The keys that nobody touched still come out exactly right. A touched key
   gets a whole value that the other map held under it at some time during the sync, or no change. A
   follower may also remove it, if the leader lacked it at some time.
+
+### Several maps on one connection
+**You have to keep each map's messages apart,** in an exchange or a sync. A joiner accepts an opening that was
+meant for any map, whatever the ids, and both sides then finish with no warning. An exchange lists differences
+from the wrong map. A follower's changes remove its own entries and put the other map's in their place, and a
+merge mixes the two maps on both devices.
+
+So never offer a message to each sync until one accepts it, or go by the order in which openings arrive. Give
+each map a connection of its own, or put a label in front of every message, in both directions.
+
+```stet
+import local/rangemap { RangeMap, Sync }
+
+// Both devices have to use the same labels.
+const photos: u8 = 0
+const contacts: u8 = 1
+
+// The connection carries 1,200 bytes at a time, and the label takes one.
+const limit = 1199
+
+data Channel { map: RangeMap, sync: Sync }
+type Channels = Map<u8, Channel>
+
+fn labeled(label: u8, message: [u8]) -> List<u8> { concat([[label], message]) }
+
+// Returns the packet to send.
+fn lead(edit channels: Channels, label: u8, take map: RangeMap) -> List<u8> {
+  (sync, opening) = Sync.start(map, :lead, limit, new_id())
+  channels[label] = Channel { map, sync }
+  labeled(label, opening)
+}
+
+fn follow(edit channels: Channels, label: u8, take map: RangeMap) {
+  channels[label] = Channel { map, sync: Sync.join(:follow, limit, new_id()) }
+}
+
+// Gives a packet to the one sync that its label names, and returns any packet to send back.
+// It fails if that sync refuses the message.
+fn route(edit channels: Channels, packet: [u8]) -> List<u8>? {
+  label = try packet.first()
+  edit channel = channels.get(label) else return none
+  labeled(label, try channel.sync.receive(channel.map, packet[1..]))
+}
+
+fn new_id() -> u64 { Random.bytes(8).load_le64(0) }
+
+test "photos and contacts stay apart, whichever opening arrives first" {
+  var album = RangeMap.new(), people = RangeMap.new(), phone = Channels(), laptop = Channels()
+  album.put("beach.jpg", "sand")
+  people.put("ann", "555")
+  follow(edit phone, photos, album)
+  follow(edit phone, contacts, people)
+
+  album.put("hill.jpg", "grass")
+  var to_phone = List<List<u8>>()
+  to_phone.push(lead(edit laptop, photos, album))
+  to_phone.push(lead(edit laptop, contacts, people))
+  if each(false, true) { to_phone.reverse() }
+  while not to_phone.is_empty() {
+    to_laptop = to_phone.filter_map(packet => route(edit phone, packet))
+    to_phone = to_laptop.filter_map(packet => route(edit laptop, packet))
+  }
+
+  [change] = (try phone[photos].sync.changes()).list else panic("there's one change")
+  expect change.key == "hill.jpg".bytes and change.value == "grass".bytes
+  expect (try phone[contacts].sync.changes()).list.is_empty()
+}
+```
+
+On an unreliable carrier, each map's sync has its own resends and timeouts.
 
 ### Keeping the work of a broken sync
 `changes_so_far(map)` returns the changes whose values have arrived whole, leaving out any that the map
@@ -363,6 +435,7 @@ both sides run this package, neither map changes, and each message arrives once 
 - That callers who follow the advice above finish with the right differences and changes, though messages
   are lost, late, doubled, damaged or left over from earlier exchanges, and their timers differ
   (tests/carrier.tests).
+- That labels keep several maps' syncs apart on one connection (tests/shared_connection.tests).
 - That maps may change during an exchange: the keys that weren't touched are still reported exactly.
 - That maps may change during a sync: those keys still come out right, and the others only get whole values
   that the other map held (tests/sync_faults.tests).

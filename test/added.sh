@@ -29,5 +29,5 @@ END
 # Each of README.md's examples is a test.
 awk '/^```$/ { file = "" } file { print > file } /^```stet$/ { file = "src/example" ++count ".tests" }' \
   "$package/README.md"
-test -s src/example5.tests
+test -s src/example6.tests
 stet test

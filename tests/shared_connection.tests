@@ -5,7 +5,7 @@ import rangemap { Change, MessageLimit, RangeMap, Role, Sync }
 import ./helpers { Model, drifted, map_of }
 import ./sync_helpers { Message, model_with, partner_of, plain_changes, put }
 
-// One end of the connection, which has a sync for each of its maps.
+// One end of the connection, which has a sync for each of its maps. A map's position is its label.
 type End { maps: List<RangeMap>, syncs: List<Sync> }
 
 // Returns it with its openings.
@@ -14,7 +14,7 @@ fn End.start(models: [Model], role: Role, limit: MessageLimit) -> (End, List<Mes
   for at, map in end.maps {
     (sync, opening) = Sync.start(map, role, limit, id: u64(at))
     end.syncs.push(sync)
-    openings.push(opening)
+    openings.push(labeled(u8(at), opening))
   }
 
   (end, openings)
@@ -25,12 +25,13 @@ fn End.join(models: [Model], role: Role, limit: MessageLimit) -> End {
   End { maps: models.map(map_of), syncs }
 }
 
-fn End.receive(edit self, message: [u8]) -> Message? {
-  for at, map in @maps {
-    return @syncs[at].receive(map, message) catch _ { continue }
-  }
+fn labeled(label: u8, message: [u8]) -> Message { concat([[label], message]) }
 
-  none
+fn End.receive(edit self, packet: [u8]) -> Message? {
+  label = try packet.first()
+  edit sync = @syncs.get(label) else return none
+  reply = sync.receive(@maps[label], packet[1..]) catch _ { return none }
+  labeled(label, try reply)
 }
 
 fn End.changes(self) -> List<List<Change>?> { @syncs.map(sync => copy sync.changes()?.list) }
