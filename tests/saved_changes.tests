@@ -1,0 +1,62 @@
+// Changes that are saved and read back as README.md recommends.
+
+import bytes
+import codec
+import rangemap { Changes, Role }
+import ./helpers { Model }
+import ./sync_helpers { Pair, model_with, put, removal }
+
+fn save(changes: Changes) -> List<u8> { bytes.encode(changes) }
+
+fn read_back(saved: [u8]) -> Changes? { bytes.try_decode<Changes>(saved) }
+
+fn changes_from(models: [Model; 2], role: Role) -> Changes {
+  var pair = Pair(models, role)
+  pair.finish()
+  copy pair.sides[0].changes() else panic("the sync has finished")
+}
+
+fn phone_changes(role: Role) -> Changes {
+  phone = model_with([("apple", "red"), ("fig", "purple"), ("fog", "grey")])
+  changes_from([phone, model_with([("apple", "green"), ("fog", "grey")])], role)
+}
+
+// They have to read back, but not with any one byte altered or added, or if they're cut short.
+fn check_saved(changes: Changes) {
+  saved = save(changes)
+  expect read_back(saved) == changes
+  for at in 0..=saved.size {
+    for byte in u8(0)..=255 {
+      expect read_back(concat([saved[..at], [byte], saved[at..]])) is none
+      if at < saved.size and byte != saved[at] {
+        expect read_back(concat([saved[..at], [byte], saved[at + 1..]])) is none
+      }
+    }
+
+    if at < saved.size { expect read_back(saved[..at]) is none }
+  }
+}
+
+test "a follower's saved changes read back, unless they're damaged" {
+  changes = phone_changes(:follow)
+  expect changes.list == [put("apple", "green"), removal("fig")] and not changes.is_merge
+  check_saved(changes)
+}
+
+test "so do a merge's, which are still a merge's" {
+  changes = changes_from([Model(), model_with([("apple", "red"), ("fig", "")])], :merge)
+  expect changes.list == [put("apple", "red"), put("fig", "")]
+  expect read_back(save(changes))?.is_merge == true
+  check_saved(changes)
+}
+
+test "so does an empty list" {
+  changes = phone_changes(each(Role.lead, Role.merge))
+  expect changes.list.is_empty()
+  check_saved(changes)
+}
+
+test "changes that were saved by bytes.encode still read back by bytes.try_decode" {
+  saved = try codec.from_hex("82ea457a5400a202949179a045677265656e456170706c65e043666967")
+  expect bytes.try_decode<Changes>(saved) == phone_changes(:follow)
+}
