@@ -3,7 +3,7 @@
 import bytes
 import codec
 import rangemap { Changes, Role }
-import ./helpers { Model }
+import ./helpers { Model, Word, model_of }
 import ./sync_helpers { Pair, model_with, put, removal }
 
 fn save(changes: Changes) -> List<u8> { bytes.encode(changes) }
@@ -59,4 +59,43 @@ test "so does an empty list" {
 test "changes that were saved by bytes.encode still read back by bytes.try_decode" {
   saved = try codec.from_hex("82ea457a5400a202949179a045677265656e456170706c65e043666967")
   expect bytes.try_decode<Changes>(saved) == phone_changes(:follow)
+}
+
+type Pairs = List<(Word, Word)>
+
+// A save that's torn has the start of one copy and the end of an older one.
+type Damage = flipped(u8) | replaced(u8, List<u8>) | torn
+
+fn Damage.done_at(self, at: Size, saved: [u8], older: [u8]) -> List<u8> {
+  (start, rest) = (saved[..at], saved[at..])
+  match self {
+    :flipped(bits) =>
+      concat([start, rest.first_items(1).map(byte => byte ^ bits), rest[min(1, rest.size)..]])
+    :replaced(count, others) => concat([start, others, rest[min(count, rest.size)..]])
+    :torn => concat([start, older[min(start.size, older.size)..]])
+  }
+}
+
+test "saved changes, final or so far, read back as they were or not at all, whatever the damage" (
+  phone: Pairs,
+  laptop: Pairs,
+  role: Role,
+  damages: List<(Size, Damage)>,
+) {
+  var pair = Pair([model_of(phone), model_of(laptop)], role, (40, 40)), older = List<u8>()
+  while not pair.is_over {
+    pair.step()
+    changes = pair.sides[0].changes() else pair.so_far(0)
+    saved = save(changes)
+    if saved == older { continue }
+    expect read_back(saved) == changes
+
+    var damaged = copy saved
+    for (at, damage) in damages {
+      damaged = damage.done_at(at % (damaged.size + 1), damaged, older)
+      expect damaged == saved or damaged == older or read_back(damaged) is none
+    }
+
+    older = saved
+  }
 }
