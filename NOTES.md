@@ -28,6 +28,7 @@ None.
     finish with the right result. Only a joiner whose tries all fail may miss a result that the starter gets.
 15. If I keep each map's messages apart, as README.md shows, a map only gets changes from its own counterpart.
     The package can't tell which map a message is for.
+16. Changes that I save in the recommended way read back exactly as they were, or are refused.
 
 ## Other rules
 - A fingerprint depends on its entries alone, with no secret. It needn't resist someone hostile.

@@ -161,8 +161,12 @@ sends no values, but its leader can empty or rewrite its map.
   has finished. A change has a `key` and a `value`, which is none for a removal. An empty value isn't a
   removal. `changes.list` is in key order, with no key twice and no change that's needless.
 - **Applying.** `changes.apply_to(edit map)` makes them all, and doing that twice is the same as once. A
-  merge's change is skipped if the map has a greater value by then. To apply them later, keep a copy, or
-  save `bytes.encode(changes)` and read it back with `bytes.try_decode<Changes>`.
+  merge's change is skipped if the map has a greater value by then. To apply them later, keep a copy, or save them.
+- **Saving.** Save `changes.to_checked_bytes()`, and read that back with `Changes.from_checked_bytes(saved)`.
+  It returns none if the bytes were altered, cut short or added to, except by a chance of about 2^-64. Run a
+  new sync then. Its checksum has no secret, so it doesn't resist someone hostile.
+  - Changes that were saved by `bytes.encode` still read back by `bytes.try_decode<Changes>`, and only by that.
+    But they have no checksum, so a damaged copy can remove the wrong key, or store a wrong value.
 - **The wrong partner.** A joiner refuses the opening of any other pairing of roles as `:mismatched`. That
   changes nothing, so the right opening can still follow. The starter isn't told, and just gets no reply. A
   sync and a plain exchange refuse each other's messages as `:damaged`.
@@ -397,6 +401,8 @@ exchange/sync/sync.stet)
 - Once a side has finished, its changes so far are its final ones, if the map still needs them all.
 - `apply_to` makes each change and leaves the other keys alone, and twice is the same as once. But a merge's
   changes never remove a key or lower its value, whatever the map holds by then.
+- What `to_checked_bytes` gives reads back as the same changes, and nothing reads back unless its checksum
+  matches. That damage spoils the checksum is only tested.
 
 **An undisturbed exchange** (exchange/laws.stet), with any two limits and any two ids. Undisturbed means that
 both sides run this package, neither map changes, and each message arrives once and intact.
@@ -445,7 +451,9 @@ both sides run this package, neither map changes, and each message arrives once 
   (tests/same_as_plain.tests).
 - That applying the changes so far and then carrying on with the same sync gives the maps of an unbroken one
   (tests/changes_so_far.tests).
-- That a value which the maps share isn't sent, and that saved changes read back the same.
+- That a value which the maps share isn't sent.
+- That damaged saved changes are refused, and that those saved by `bytes.encode` still read back
+  (tests/saved_changes.tests).
 - The number of messages, and that their bytes are the format of exchange/answer.stet,
   exchange/link.stet and exchange/sync/values.stet. This is its second version, which refuses the first as
   `:damaged`.

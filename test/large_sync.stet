@@ -1,7 +1,7 @@
 // Runs syncs between maps of a million entries, and of one huge entry, checks the maps afterward,
 // and prints their cost.
 
-import rangemap { KeyRange, MessageLimit, RangeMap, Role, Sync }
+import rangemap { Changes, KeyRange, MessageLimit, RangeMap, Role, Sync }
 
 const size = 1_000_000
 
@@ -55,7 +55,8 @@ fn check(first: RangeMap, second: RangeMap, role: Role, limit: MessageLimit, cou
   }
 
   var map = copy first
-  changes.apply_to(edit map)
+  saved = Changes.from_checked_bytes(changes.to_checked_bytes()) else panic("they didn't read back")
+  saved.apply_to(edit map)
   if map.fingerprint(KeyRange.all()) != second.fingerprint(KeyRange.all()) {
     panic("the maps are out of step")
   }

@@ -6,10 +6,6 @@ import rangemap { Changes, Role }
 import ./helpers { Model, Word, model_of }
 import ./sync_helpers { Pair, model_with, put, removal }
 
-fn save(changes: Changes) -> List<u8> { bytes.encode(changes) }
-
-fn read_back(saved: [u8]) -> Changes? { bytes.try_decode<Changes>(saved) }
-
 fn changes_from(models: [Model; 2], role: Role) -> Changes {
   var pair = Pair(models, role)
   pair.finish()
@@ -23,17 +19,17 @@ fn phone_changes(role: Role) -> Changes {
 
 // They have to read back, but not with any one byte altered or added, or if they're cut short.
 fn check_saved(changes: Changes) {
-  saved = save(changes)
-  expect read_back(saved) == changes
+  saved = changes.to_checked_bytes()
+  expect Changes.from_checked_bytes(saved) == changes
   for at in 0..=saved.size {
     for byte in u8(0)..=255 {
-      expect read_back(concat([saved[..at], [byte], saved[at..]])) is none
+      expect Changes.from_checked_bytes(concat([saved[..at], [byte], saved[at..]])) is none
       if at < saved.size and byte != saved[at] {
-        expect read_back(concat([saved[..at], [byte], saved[at + 1..]])) is none
+        expect Changes.from_checked_bytes(concat([saved[..at], [byte], saved[at + 1..]])) is none
       }
     }
 
-    if at < saved.size { expect read_back(saved[..at]) is none }
+    if at < saved.size { expect Changes.from_checked_bytes(saved[..at]) is none }
   }
 }
 
@@ -46,7 +42,7 @@ test "a follower's saved changes read back, unless they're damaged" {
 test "so do a merge's, which are still a merge's" {
   changes = changes_from([Model(), model_with([("apple", "red"), ("fig", "")])], :merge)
   expect changes.list == [put("apple", "red"), put("fig", "")]
-  expect read_back(save(changes))?.is_merge == true
+  expect Changes.from_checked_bytes(changes.to_checked_bytes())?.is_merge == true
   check_saved(changes)
 }
 
@@ -56,9 +52,17 @@ test "so does an empty list" {
   check_saved(changes)
 }
 
+const encoded = "82ea457a5400a202949179a045677265656e456170706c65e043666967"
+
 test "changes that were saved by bytes.encode still read back by bytes.try_decode" {
-  saved = try codec.from_hex("82ea457a5400a202949179a045677265656e456170706c65e043666967")
+  saved = try codec.from_hex(encoded)
   expect bytes.try_decode<Changes>(saved) == phone_changes(:follow)
+  expect Changes.from_checked_bytes(saved) is none
+}
+
+// If this fails, changes that callers have saved won't read back.
+test "checked bytes are the start of a SHA-256, and then what bytes.encode gives" {
+  expect codec.hex(phone_changes(:follow).to_checked_bytes()) == "ceb9b055604cf193" + encoded
 }
 
 type Pairs = List<(Word, Word)>
@@ -86,14 +90,14 @@ test "saved changes, final or so far, read back as they were or not at all, what
   while not pair.is_over {
     pair.step()
     changes = pair.sides[0].changes() else pair.so_far(0)
-    saved = save(changes)
+    saved = changes.to_checked_bytes()
     if saved == older { continue }
-    expect read_back(saved) == changes
+    expect Changes.from_checked_bytes(saved) == changes
 
     var damaged = copy saved
     for (at, damage) in damages {
       damaged = damage.done_at(at % (damaged.size + 1), damaged, older)
-      expect damaged == saved or damaged == older or read_back(damaged) is none
+      expect damaged == saved or damaged == older or Changes.from_checked_bytes(damaged) is none
     }
 
     older = saved

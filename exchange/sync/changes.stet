@@ -1,6 +1,7 @@
 // What a sync says has to be done to a map.
 
 import bytes { Bytes }
+import sha256
 import ../../map/range_map { RangeMap, differ_only_at }
 
 part proofs/changes
@@ -14,6 +15,29 @@ pub type Changes { pub readonly is_merge: Bool, pub readonly list: List<Change> 
   claim every at in 1..@list.size { @list[at - 1].key < @list[at].key }
 
 pub Changes is Bytes
+
+const checksum_size = 8
+
+// Returns bytes to save, which `from_checked_bytes` reads back. They're a checksum, and then what
+// `bytes.encode` gives. If it came last, a copy that was cut short could pass for the latter.
+pub fn Changes.to_checked_bytes(self) -> List<u8> {
+  var saved = List.filled(checksum_size, u8(0))
+  bytes.encode_to(self, edit saved)
+  saved.store_le64(0, checksum(saved[checksum_size..]))
+  saved
+}
+
+// Returns the changes that `to_checked_bytes` was given, or none if its bytes have been damaged.
+pub fn Changes.from_checked_bytes(saved: [u8]) -> Changes? {
+  claim if result is not none { saved.le64(0) == checksum(saved[checksum_size..]) }
+
+  expected = try saved.le64(0)
+  encoded = saved[checksum_size..]
+  if checksum(encoded) != expected { return none }
+  bytes.try_decode<Changes>(encoded)
+}
+
+fn checksum(encoded: [u8]) -> u64 { sha256.sha256(encoded).load_le64(0) }
 
 // `theirs` has what the other map had under each key, or for a leader, nothing.
 pub fn changes_for(

@@ -230,6 +230,11 @@ pub fn apply_twice(changes: Changes, edit map: RangeMap) -> RangeMap {
   once
 }
 
+// Changes that are saved in the recommended way, and aren't damaged, come back as they were.
+pub proof fn saved_changes_read_back(changes: Changes) {
+  claim Changes.from_checked_bytes(changes.to_checked_bytes()) == changes
+}
+
 // Passes a message to `receive`. Only the proof looks at its sender.
 fn deliver(
   message: [u8],
