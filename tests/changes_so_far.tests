@@ -5,7 +5,7 @@ import random
 import rangemap { Changes, Differences, Role }
 import sha256
 import ./helpers { Model, drifted }
-import ./sync_helpers { Message, Pair, model_with, put, removal }
+import ./sync_helpers { Message, Pair, model_with, plain_outcome, put, removal }
 
 fn file(number: Int) -> List<u8> { "file/{number.zero_pad(6)}".into_bytes() }
 
@@ -175,4 +175,46 @@ test "a side that merges may apply a value before it has sent its own under that
   pair.finish()
   expect pair.changes(0).is_empty()
     and pair.changes(1) == [put("film", film("p")), put("plum", "z")]
+}
+
+fn Pair.sent_by(self, side: Int) -> List<Message> {
+  List.filled_by((@sent.size + 1 - side) / 2, at => copy @sent[2 * at + side])
+}
+
+fn long_film() -> Model { model_with([("a film", "p".repeat(1_000_000))]) }
+
+fn files_with(value: Str) -> Model {
+  Map.of_pairs(List.filled_by(20_000, number => (file(number), copy value.bytes)))
+}
+
+// The phone applies its changes so far after every 100th message that it gets.
+fn merged_eagerly(phone: Model, laptop: Model, max_messages: Int, max_bytes: Int) -> Pair {
+  var pair = Pair([phone, laptop], :merge, (1200, 65_536)), delivered = 0
+  while not pair.is_over {
+    pair.step()
+    delivered += 1
+    if delivered % 200 == 0 { pair.apply_so_far(0) }
+    expect pair.sent.size <= max_messages
+  }
+
+  expect pair.sent_by(0).sum(message => message.size) < max_bytes
+  pair.apply()
+  merged = plain_outcome(:merge, phone, laptop)
+  expect merged.size == 20_001 and pair.models() == [merged, merged]
+  pair
+}
+
+test "a side that keeps its changes while it sends a long value doesn't send them back" {
+  set_time_limit(120s)
+  _ = merged_eagerly(long_film(), files_with("l".repeat(1000)), 1800, 1_100_000)
+}
+
+test "nor those that replaced values of its own, though it still sends one that's greater" {
+  set_time_limit(120s)
+  var phone = long_film()
+  for key, value in files_with("a") { phone[key] = value }
+  phone[file(10_000)] = "z".bytes
+
+  pair = merged_eagerly(phone, files_with("l".repeat(1000)), 2600, 1_600_000)
+  expect pair.changes(1) == [put("a film", "p".repeat(1_000_000)), put(file(10_000), "z")]
 }
