@@ -218,3 +218,37 @@ test "nor those that replaced values of its own, though it still sends one that'
   pair = merged_eagerly(phone, files_with("l".repeat(1000)), 2600, 1_600_000)
   expect pair.changes(1) == [put("a film", "p".repeat(1_000_000)), put(file(10_000), "z")]
 }
+
+// No two of its values are alike, and each is long enough to be picked out of a stream. Some are
+// far longer, so that either side may fall behind.
+fn model_of_unique_values(edit rng: random.Rng) -> Model {
+  var model = Model()
+  for _ in 0..rng.below(20) {
+    model[file(rng.below(20))] = rng.bytes(if rng.below(5) == 0 { 500 } else { 16 })
+  }
+
+  model
+}
+
+test "a merge gives the right maps and sends no value back, whenever either side applies changes" (
+  seed: u64,
+  limits: (SmallLimit, SmallLimit),
+  steps_between: u8,
+) {
+  var rng = random.new(seed)
+  models = [model_of_unique_values(edit rng), model_of_unique_values(edit rng)]
+  var pair = Pair(models, :merge, limits)
+  while not pair.is_over {
+    pair.step()
+    if rng.below(1 + steps_between % 8) == 0 { pair.apply_so_far(rng.below(2)) }
+  }
+
+  for side in 0..2 {
+    stream = pair.sent_by(side).flat_map(message => copy message[..message.size - 8])
+    expect not models[1 - side].any((_, value) => stream.contains(value))
+  }
+
+  pair.apply()
+  merged = plain_outcome(:merge, models[0], models[1])
+  expect pair.models() == [merged, merged]
+}
