@@ -29,6 +29,8 @@ None.
 15. If I keep each map's messages apart, as README.md shows, a map only gets changes from its own counterpart.
     The package can't tell which map a message is for.
 16. Changes that I save in the recommended way read back exactly as they were, or are refused.
+17. A side never sends its peer a value that it has received from that peer, under the same key, in the same
+    sync. So applying my changes so far never makes a merge send a value back.
 
 ## Other rules
 - A fingerprint depends on its entries alone, with no secret. It needn't resist someone hostile.
@@ -50,7 +52,8 @@ None.
   it takes the same number of messages and bytes.
 - A joiner that hasn't ended refuses another pairing's opening as `:mismatched`, even after it has accepted
   the right one. A starter refuses any opening as `:damaged`.
-- In a merge, both sides send their value for a key whose values differ.
+- In a merge, both sides send their value for a key whose values differ. A side whose map has the very value
+  that it was sent spends one byte on that key, as if it had none (rule 17).
 - A value is read from the map, whole, when its turn comes to be sent. If the key has gone by then, a
   follower removes it, and a merge leaves it alone.
 - Whether a final change is needless is judged by the map that's passed to the call in which its side

@@ -286,8 +286,8 @@ test "a second sync picks up where a broken one left off" {
   ask every few seconds and when the connection drops, and not after every message.
 - **Refusals.** After an invalid message a side has nothing so far, though what you've applied stays in your
   map. Any other refusal changes nothing.
-- **In a merge,** a value that you apply before your own has been sent under that key is sent back in its
-  place. That can cost bytes, but the maps end up the same.
+- **In a merge,** a side never sends back a value that it has received under that key in the same sync. So
+  applying early takes no more bytes, and the maps end up the same.
 
 ### Keeping the latest write, and carrying deletions
 Begin each value with a big-endian time, so that a merge's greater value is the later one. Store a deletion

@@ -177,6 +177,16 @@ test "a side that merges may apply a value before it has sent its own under that
     and pair.changes(1) == [put("film", film("p")), put("plum", "z")]
 }
 
+test "it still sends a value that it has written since, or that it was sent under another key" {
+  phone = model_with([("film", film("p")), ("kiwi", "a"), ("lime", "ab")])
+  var pair = Pair([phone, model_with([("kiwi", "ab"), ("pear", "green")])], :merge)
+  pair.run_to(20)
+  pair.apply_so_far(0)
+  pair.maps[0].put("pear", "greener")
+  pair.finish()
+  expect pair.changes(1) == [put("film", film("p")), put("lime", "ab"), put("pear", "greener")]
+}
+
 fn Pair.sent_by(self, side: Int) -> List<Message> {
   List.filled_by((@sent.size + 1 - side) / 2, at => copy @sent[2 * at + side])
 }

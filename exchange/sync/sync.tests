@@ -89,6 +89,13 @@ test "whatever values it's sent, a merge removes no key and lowers no value" (se
   }
 }
 
+test "a value isn't sent back, however the map came by it, even in reply to its own message" {
+  var trial = Trial(:merge)
+  trial.map.put("c", "x")
+  reply = try trial.send(outbox_with([none, some(copy "x".bytes), some(copy "x".bytes)]))
+  expect reply[..reply.size - 8] == [2, 1, 'm', 2, 1, 'm', 0]
+}
+
 // If this fails, a device with an earlier release won't understand this one, so undo the change or
 // raise link's `format_version`.
 test "a sync's format hasn't changed" {

@@ -141,12 +141,22 @@ fn Transfer.fill(edit self, map: RangeMap) {
     invariant @is_sound() and @unsent(map) == (old self).unsent(map)
     decreases @keys.size - @values_written
 
-    value = map.get(@keys[@values_written])
-    proof results.value_is_known(map, @keys[@values_written], value)
+    value = @value_to_send(map, @values_written)
     proof streams.stream_starts_with_first(@values_in(map)[@values_written..])
     put_value(edit @outbox, value)
     @values_written += 1
   }
+}
+
+// The map may have taken the other side's value by now. That side has no need of it, so it's told
+// that there's none, which leaves its key alone.
+inline fn Transfer.value_to_send(self, map: RangeMap, at: Size) -> [u8]? {
+  from map
+  proved require at < @keys.size
+
+  value = map.get(@keys[at])
+  proof results.value_is_known(map, @keys[at], value)
+  if at < @arrivals.values.size and @arrivals.values[at] == value { none } else { value }
 }
 
 inline fn Transfer.finish_if_idle(edit self, map: RangeMap) {
