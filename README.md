@@ -396,6 +396,8 @@ exchange/sync/sync.stet)
 **A sync's changes, whatever the peer sends** (exchange/sync/sync.stet, exchange/sync/changes.stet)
 - A follower sends nothing but an exchange's messages and empty ones. A leader gets no changes, and a merge
   gets no removals, either so far or at the end.
+- A side never sends back a value that an earlier message of the sync brought under the same key, however its
+  map changes. One that it had begun to send by then is still finished.
 - Changes are in key order, with no key twice. Each final change would alter the map as it was when its side
   finished, and each change so far would alter the map that you pass.
 - Once a side has finished, its changes so far are its final ones, if the map still needs them all.

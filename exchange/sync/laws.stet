@@ -14,8 +14,8 @@ import ../wire { findings_size }
 import ./changes as results { Changes, are_drawn_from, are_made, is_named, settled, value_in }
 import ./role { Role }
 import ./sync as syncs { Sync, topic_for }
-import ./transfer as transfers { Transfer, are_keys_of, values_under }
-import ./values as streams { Coming, are_sendable, stream_of }
+import ./transfer as transfers { Transfer, are_keys_of }
+import ./values as streams { Coming }
 
 part proofs/turns, proofs/outcome, proofs/so_far
 
@@ -99,7 +99,8 @@ pub fn play(
     decreases (
       exchanges_left(starter, joiner),
       exchange_laws.answers_left(starter.exchange, first, joiner.exchange, second),
-      bytes_left(starter, first, joiner, second),
+      values_left(starter, joiner),
+      bytes_left(starter, joiner),
       pieces_in(message),
     )
 
@@ -250,7 +251,7 @@ fn deliver(
   claim succeeds
     and if result is some(reply) {
       are_in_step(receiver, map, _sender, _theirs, reply)
-        and has_got_further(_sender, _theirs, old receiver, map, message, receiver, reply)
+        and has_got_further(_sender, old receiver, message, receiver, reply)
     } else {
       have_finished(receiver, map, _sender, _theirs)
         and have_finished(_sender, _theirs, receiver, map)
@@ -258,7 +259,7 @@ fn deliver(
 
   receiver.look_forward_to(
     proof_only(exchange_laws.coming_to(receiver.exchange, _sender.exchange)),
-    proof_only(coming_from(_sender, _theirs)),
+    proof_only(coming_from(_sender)),
   )
 
   spec before = receiver

@@ -99,6 +99,11 @@ pub fn Sync.receive(edit self, map: RangeMap, message: [u8]) -> List<u8>? fails 
     links.is_empty(reply) or @exchange.link.sent == old @exchange.link.sent + body_of(reply)
   }
 
+  // It never sends back a value that an earlier message brought under the same key.
+  claim if succeeds and old @transfer is some(earlier) {
+    @transfer is some(transfer) and transfer.sends_nothing_back(earlier, result)
+  }
+
   // Each change would alter the map as it is when this side finishes.
   claim if succeeds and @changes() is some(changes) {
     are_needed(changes.list, @role == :merge, map)

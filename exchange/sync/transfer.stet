@@ -10,7 +10,7 @@ import ../outbox { Outbox }
 import ../refusal { Refusal }
 import ./changes as results { Changes, are_drawn_from, are_needed, ascend, changes_for, value_in }
 import ./role { Role }
-import ./values as streams { Arrivals, Coming, are_sendable, put_value, stream_of }
+import ./values as streams { Arrivals, Coming, Value, are_sendable, put_value, stream_of }
 
 part proofs/transfer
 
@@ -22,6 +22,7 @@ pub type Transfer {
   outbox: Outbox = Outbox.new(),
   arrivals: Arrivals = Arrivals.new(),
   stage: Stage = :running,
+  pub readonly written: ProofOnly<List<Value>> = proof_only([]),
 }
   claim @is_sound()
 
@@ -47,7 +48,7 @@ pub fn Transfer.start(
 // Begins the side that sent the exchange's last message.
 pub fn Transfer.join(map: RangeMap, role: Role, link: Link, found: Differences) -> Transfer {
   proved require link.has_sent_id()
-  claim result.has_begun(map, role, link, found) and result.has_joined(map, link)
+  claim result.has_begun(map, role, link, found) and result.has_joined(link)
   claim result.has_only_needed_changes(map)
 
   var transfer = Transfer { role, link, keys: keys_in(found) }
@@ -77,8 +78,12 @@ pub fn Transfer.receive(
   claim if fails :invalid { @is_broken() } else if fails { identical(self, old self) }
   claim if fails :invalid or (succeeds and result is none) { @has_ended() }
   claim if (old self).has_ended() { fails :ended }
+  claim if succeeds { @sends_nothing_back(old self, result) }
   claim if (old self).expects(message, coming) {
-    succeeds and @is_waiting_for(map, coming) and @has_replied(old self, map, message, result)
+    succeeds
+      and @is_waiting_for(map, coming)
+      and @has_replied(old self, message, result)
+      and @has_read(map, old @written.size, coming.values)
   }
 
   if @stage is not :running {
@@ -123,7 +128,8 @@ inline fn Transfer.hear(edit self, piece: [u8], coming: ProofOnly<Coming>) fails
 fn Transfer.take_turn(edit self, map: RangeMap) -> List<u8>? {
   proved require @stage is :running
   claim @role == old @role and @keys == old @keys and @link.limit == old @link.limit
-  claim @may_give(map, result) and @has_spoken(old self, map, result)
+  claim @may_give(map, result) and @has_spoken(old self, result)
+  claim @has_written(map, old @written.size, old @arrivals.values)
   claim @has_kept(old @arrivals, map)
 
   @fill(map)
@@ -134,17 +140,22 @@ fn Transfer.take_turn(edit self, map: RangeMap) -> List<u8>? {
 
 // A value is only read when a message has room for its start, so the map is never copied whole.
 fn Transfer.fill(edit self, map: RangeMap) {
-  claim @unsent(map) == (old self).unsent(map)
+  claim @coming().goes_on_from((old self).coming(), [])
+  claim @has_written(map, old @written.size, @arrivals.values)
   claim @outbox.size() >= @link.room() or @values_written == @values_to_send()
 
   while @outbox.size() < @link.room() and @values_written < @values_to_send() {
-    invariant @is_sound() and @unsent(map) == (old self).unsent(map)
+    invariant @is_sound() and @coming().goes_on_from((old self).coming(), [])
+    invariant @has_written(map, old @written.size, @arrivals.values)
     decreases @keys.size - @values_written
 
     value = @value_to_send(map, @values_written)
-    proof streams.stream_starts_with_first(@values_in(map)[@values_written..])
+    spec added = @written[old @written.size..]
+    proof streams.stream_grows(added, value)
     put_value(edit @outbox, value)
+    @written = proof_only(@written + [value])
     @values_written += 1
+    prove @written[old @written.size..] == added + [value]
   }
 }
 

@@ -42,13 +42,14 @@ pub fn Arrivals.receive(
   count: Size,
   coming: ProofOnly<Coming> = no_expectation(),
 ) fails Refusal {
-  spec is_expected = (old self).awaits(piece, coming) and count == coming.values.size
-  claim @values.size <= max(count, old @values.size)
+  spec is_expected = (old self).awaits(piece, coming) and coming.values.size <= count
+  claim @values.size <= max(count, old @values.size) and (old @values).is_prefix_of(@values)
   claim if is_expected { succeeds and @is_waiting_for(coming) }
 
   @partial.extend(piece)
   var input = cursor.new(@partial)
   loop {
+    invariant (old @values).is_prefix_of(@values)
     invariant if is_expected { is_stream(@values, input.rest, coming) }
     decreases input.rest.size
 

@@ -39,7 +39,8 @@ internal spec fn Sync.has_answered(
       and @transfer is some(transfer)
       and transfer.keys == earlier.keys
       and transfer.is_waiting_for(map, before.coming)
-      and transfer.has_replied(earlier, map, message, reply)
+      and transfer.has_replied(earlier, message, reply)
+      and transfer.has_read(map, earlier.written.size, before.coming.values)
   } else {
     @exchange.has_taken(before.exchange)
       and (@has_gone_on(before, map, message, reply) or @has_started(before, map, message, reply))
@@ -77,7 +78,7 @@ internal spec fn Sync.has_started(
 internal spec fn Sync.is_comparing(self, map: RangeMap) -> Bool {
   if @transfer is some(transfer) {
     transfer.has_begun(map, @role, @exchange.link, @exchange.side.found)
-      and transfer.has_joined(map, @exchange.link)
+      and transfer.has_joined(@exchange.link)
   }
 }
 

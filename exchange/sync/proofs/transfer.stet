@@ -5,7 +5,8 @@ part of transfer
 spec fn Transfer.is_sound(self) -> Bool {
   ascend(@keys)
     and @link.has_sent_id()
-    and @values_written <= @values_to_send()
+    and @written.size == @values_written <= @values_to_send()
+    and are_sendable(@written)
     and @arrivals.values.size <= @values_to_get()
     and (@role != :follow or @outbox.size() == 0)
     and if @stage is :finished(changes) { suit(changes, @role) }
@@ -56,11 +57,12 @@ pub spec fn Transfer.has_been_sent(self, changes: Changes) -> Bool {
   }
 }
 
-// All that it has been sent is what this map has under those keys.
+// All that it has been sent is what this map has under those keys, or in a merge, may be none.
 pub spec fn Transfer.has_only_values_of(self, there: RangeMap) -> Bool {
   match @stage {
     :running => every at, value in @arrivals.values {
-      @keys.get(at) is some(key) and value == value_in(there, key)
+      @keys.get(at) is some(key)
+        and (value == value_in(there, key) or (@role == :merge and value is none))
     }
     :finished(all) => every change in all.list { change.value == value_in(there, change.key) }
     :broken => true
@@ -71,49 +73,66 @@ pub spec fn Transfer.has_ended(self) -> Bool {
   @stage is not :running and @link.has_received_latest()
 }
 
-// All the values that it sends, if its map doesn't change.
-pub spec fn Transfer.values_in(self, map: RangeMap) -> [List<u8>?] {
-  if @role.sends_values { values_under(@keys, map) } else { [] }
+// Its values from `start` on are the map's, but for none in place of each that it had heard.
+spec fn Transfer.has_written(self, map: RangeMap, start: Int, heard: [List<u8>?]) -> Bool {
+  0 <= start <= @written.size <= @keys.size and every at in start..@written.size {
+    value = value_in(map, @keys[at])
+    @written[at] == if at < heard.size and heard[at] == value { none } else { value }
+  }
 }
 
-pub spec fn values_under(keys: [List<u8>], map: RangeMap) -> [List<u8>?] {
-  opaque
-
-  claim result.size == keys.size
-    and every at in 0..keys.size { result[at] == value_in(map, keys[at]) }
-
-  keys.map(key => value_in(map, key))
+// Its values from `start` on are the map's, though it may have left out any that the other side has
+// written too.
+pub spec fn Transfer.has_read(self, map: RangeMap, start: Int, theirs: [List<u8>?]) -> Bool {
+  0 <= start <= @written.size <= @keys.size and every at in start..@written.size {
+    value = value_in(map, @keys[at])
+    @written[at] == value or (@written[at] is none and at < theirs.size and theirs[at] == value)
+  }
 }
 
-// The rest of its stream.
-pub spec fn Transfer.unsent(self, map: RangeMap) -> [u8] {
-  values = @values_in(map)
-  @outbox.waiting() + stream_of(values[min(@values_written, values.size)..])
+// The reply goes on with its stream, and no value that it has added had arrived under the same key.
+pub spec fn Transfer.sends_nothing_back(self, before: Transfer, reply: [u8]?) -> Bool {
+  @has_sent(before.coming(), reply)
+    and every at in before.written.size..min(@written.size, before.arrivals.values.size) {
+      @written[at] is none or @written[at] != before.arrivals.values[at]
+    }
 }
 
 // What the other side should expect of it.
-pub spec fn Transfer.coming(self, map: RangeMap) -> Coming {
-  Coming { values: @values_in(map), later: @unsent(map) }
+pub spec fn Transfer.coming(self) -> Coming {
+  Coming { values: @written, later: @outbox.waiting() }
 }
+
+pub spec fn Transfer.values_left(self) -> Int { @values_to_send() - @written.size }
 
 // The message is the next, and what it carries is the start of what's coming.
 pub spec fn Transfer.expects(self, message: [u8], coming: Coming) -> Bool {
   @stage is :running
     and @link.is_next(message)
     and @link.their_id.bytes_left == 0
-    and coming.values.size == @values_to_get()
+    and coming.values.size <= @values_to_get()
     and @arrivals.awaits(body_of(message), coming)
     and not (links.is_empty(message) and @has_nothing_to_say())
 }
 
 // It has all that has been sent, and has finished if there's no more in either direction.
 pub spec fn Transfer.is_waiting_for(self, map: RangeMap, coming: Coming) -> Bool {
-  is_over = coming.later.size == 0 and @unsent(map).size == 0
+  is_over = coming.is_over(@values_to_get()) and @has_nothing_to_say()
   match @stage {
     :running => not is_over and @arrivals.is_waiting_for(coming)
     :finished(changes) =>
       is_over and are_drawn_from(changes.list, changes.is_merge, map, @keys, coming.values)
     :broken => false
+  }
+}
+
+pub proof fn next_piece_is_awaited(one: Transfer, before: Coming, piece: [u8], other: Transfer) {
+  claim if one.arrivals.awaits([], before) and other.coming().goes_on_from(before, piece) {
+    one.arrivals.awaits(piece, other.coming())
+  }
+
+  if one.arrivals.awaits([], before) and other.coming().goes_on_from(before, piece) {
+    streams.next_piece_is_awaited(one.arrivals, before, piece, other.coming())
   }
 }
 
@@ -127,32 +146,26 @@ spec fn Transfer.has_kept(self, arrivals: Arrivals, map: RangeMap) -> Bool {
   }
 }
 
-// It has sent the front of a stream, and only sends an empty message if there's no more of that.
-pub spec fn Transfer.has_sent(self, stream: [u8], map: RangeMap, reply: [u8]?) -> Bool {
+// It has sent the next piece of its stream, which is only empty if there's no more of that.
+pub spec fn Transfer.has_sent(self, before: Coming, reply: [u8]?) -> Bool {
   if reply is some(sent) {
-    body_of(sent) + @unsent(map) == stream
+    @coming().goes_on_from(before, body_of(sent))
       and @link.is_after(sent)
-      and links.is_empty(sent) == (stream.size == 0)
+      and links.is_empty(sent) == before.is_over(@values_to_send())
   } else {
-    stream.size == 0 and @changes() is not none
+    @coming() == before and before.is_over(@values_to_send()) and @changes() is not none
   }
 }
 
-spec fn Transfer.has_spoken(self, before: Transfer, map: RangeMap, reply: [u8]?) -> Bool {
-  @has_sent(before.unsent(map), map, reply)
+spec fn Transfer.has_spoken(self, before: Transfer, reply: [u8]?) -> Bool {
+  @has_sent(before.coming(), reply)
     and (reply is none) == before.is_idle()
     and @link.their_id.bytes_left == before.link.their_id.bytes_left
     and if reply is some(sent) { before.link.is_next(sent) } else { identical(@link, before.link) }
 }
 
-pub spec fn Transfer.has_replied(
-  self,
-  before: Transfer,
-  map: RangeMap,
-  message: [u8],
-  reply: [u8]?,
-) -> Bool {
-  @has_sent(before.unsent(map), map, reply)
+pub spec fn Transfer.has_replied(self, before: Transfer, message: [u8], reply: [u8]?) -> Bool {
+  @has_sent(before.coming(), reply)
     and @link.their_id.bytes_left == 0
     and if reply is some(sent) {
       links.follows(sent, message) and not (links.is_empty(sent) and @changes() is not none)
@@ -174,11 +187,12 @@ pub spec fn Transfer.has_begun(
 }
 
 pub spec fn Transfer.has_started(self, map: RangeMap, link: Link, reply: [u8]?) -> Bool {
-  @has_sent(stream_of(@values_in(map)), map, reply)
+  @has_sent(Coming {}, reply)
+    and @has_read(map, 0, [])
     and (reply is none) == (@keys.size == 0)
     and if reply is some(sent) { link.is_next(sent) } else { identical(@link, link) }
 }
 
-pub spec fn Transfer.has_joined(self, map: RangeMap, link: Link) -> Bool {
-  identical(@link, link) and @unsent(map) == stream_of(@values_in(map))
+pub spec fn Transfer.has_joined(self, link: Link) -> Bool {
+  identical(@link, link) and @coming() == Coming {}
 }

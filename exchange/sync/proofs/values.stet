@@ -14,14 +14,45 @@ pub spec fn stream_of(values: [List<u8>?]) -> [u8] {
   if values.size == 0 { [] } else { framed(record_of(values[0])) + stream_of(values[1..]) }
 }
 
-pub proof fn stream_starts_with_first(values: [List<u8>?]) {
-  require values.size > 0
-  claim stream_of(values) == framed(record_of(values[0])) + stream_of(values[1..])
+proof fn streams_join(first: [List<u8>?], second: [List<u8>?]) {
+  claim stream_of(first + second) == stream_of(first) + stream_of(second)
+  decreases first.size
+
+  if first.size > 0 {
+    streams_join(first[1..], second)
+    prove (first + second)[1..] == first[1..] + second
+  }
 }
 
-// What a proof expects of the other side: all the values that it sends, and the bytes of them that
-// it hasn't sent yet.
+pub proof fn stream_grows(values: [List<u8>?], value: List<u8>?) {
+  claim stream_of(values + [value]) == stream_of(values) + framed(record_of(value))
+
+  streams_join(values, [value])
+}
+
+// What a proof expects of the other side: the values that it has written so far, and the bytes of
+// them that it hasn't sent yet.
 pub spec data Coming { values: List<List<u8>?> = [], later: List<u8> = [] }
+
+// That side has sent the whole of a stream of `count` values.
+pub spec fn Coming.is_over(self, count: Int) -> Bool { @values.size == count and @later.size == 0 }
+
+// That side may have written more values since, and has sent this piece.
+pub spec fn Coming.goes_on_from(self, before: Coming, piece: [u8]) -> Bool {
+  before.values.is_prefix_of(@values)
+    and piece + @later == before.later + stream_of(@values[before.values.size..])
+}
+
+pub proof fn next_piece_is_awaited(arrivals: Arrivals, before: Coming, piece: [u8], after: Coming) {
+  require arrivals.awaits([], before) and after.goes_on_from(before, piece)
+  require are_sendable(after.values)
+  claim arrivals.awaits(piece, after)
+
+  spec (unheard, added) =
+    (before.values[arrivals.values.size..], after.values[before.values.size..])
+  streams_join(unheard, added)
+  prove after.values[arrivals.values.size..] == unheard + added
+}
 
 pub spec fn are_sendable(values: [List<u8>?]) -> Bool {
   every value in values { record_of(value).size <= 1 << 56 }
