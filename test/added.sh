@@ -30,4 +30,32 @@ END
 awk '/^```$/ { file = "" } file { print > file } /^```stet$/ { file = "src/example" ++count ".tests" }' \
   "$package/README.md"
 test -s src/example6.tests
+
+# The example of keeping the latest write also has to cope with values that it didn't write.
+cat >> "$(grep -l '^fn contents_of' src/example*.tests)" <<'END'
+
+test "a merge may bring values that aren't in the example's form, which have no contents" {
+  var phone = RangeMap.new(), laptop = RangeMap.new()
+  laptop.put("apple", "red")
+  laptop.put("fig", "")
+  laptop.put("kiwi", "12345678")
+  write(edit laptop, "lime", 100, "")
+  write(edit laptop, "pear", 100, "green")
+  delete(edit laptop, "plum", 100)
+
+  (started, opening) = Sync.start(phone, :merge, 1200, new_id())
+  var on_phone = started, on_laptop = Sync.join(:merge, 1200, new_id()), to_laptop = opening
+  while on_laptop.receive(laptop, to_laptop) is some(to_phone) {
+    to_laptop = on_phone.receive(phone, to_phone) else break
+  }
+
+  (try on_phone.changes()).apply_to(edit phone)
+  for key in ["apple", "fig", "kiwi", "plum"] {
+    expect phone.has(key) and contents_of(phone, key) is none
+  }
+
+  expect contents_of(phone, "lime") == "".bytes and contents_of(phone, "pear") == "green".bytes
+}
+END
+
 stet test
