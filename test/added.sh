@@ -56,6 +56,30 @@ test "a merge may bring values that aren't in the example's form, which have no 
 
   expect contents_of(phone, "lime") == "".bytes and contents_of(phone, "pear") == "green".bytes
 }
+
+test "any value can be read, and only has contents if it's a time, a 1 and those" (value: List<u8>) {
+  var map = RangeMap.new()
+  map.put("key", value)
+  if contents_of(map, "key") is some(contents) {
+    expect value == concat([value[..8], [1], contents])
+  }
+}
+
+test "any write reads back" (time: u64, contents: Text) {
+  var map = RangeMap.new()
+  write(edit map, "key", time, contents)
+  expect contents_of(map, "key") == contents.bytes
+}
+END
+
+# The example of several maps is the only other one that reads a peer's bytes for itself.
+cat >> "$(grep -l '^fn route' src/example*.tests)" <<'END'
+
+test "any packet that isn't a labeled message is dropped or refused" (packet: List<u8>) {
+  var phone = Channels()
+  follow(edit phone, photos, RangeMap.new())
+  expect (route(edit phone, packet) catch :damaged { none }) is none
+}
 END
 
 stet test
