@@ -303,10 +303,12 @@ fn write(edit map: RangeMap, key: Str, time: u64, contents: Str) {
 
 fn delete(edit map: RangeMap, key: Str, time: u64) { map.put(key, concat([time.be_bytes(), [0]])) }
 
+// A merge can bring any bytes, and a value that isn't in that form has no contents.
 fn contents_of(map: RangeMap, key: Str) -> [u8]? {
   from map
   stored = try map.get(key)
-  stored[8..].strip_prefix([1])
+  after_time = try stored.slice(8, stored.size)
+  after_time.strip_prefix([1])
 }
 
 fn new_id() -> u64 { Random.bytes(8).load_le64(0) }
@@ -333,7 +335,8 @@ test "the latest write or deletion wins on both devices" {
 ```
 
 Clocks differ, so give a write a time that's later than the one it replaces, even if your clock says
-otherwise. Keep a deletion until every device has it.
+otherwise. Keep a deletion until every device has it. Have every device write in this form, since a merge
+only compares bytes: a bare "red" is greater than any value that begins with a likely time.
 
 ## Cost
 A range that doesn't match is split in 16, until it has at most 32 entries and is listed. These figures
