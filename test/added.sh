@@ -57,12 +57,14 @@ test "a merge may bring values that aren't in the example's form, which have no 
   expect contents_of(phone, "lime") == "".bytes and contents_of(phone, "pear") == "green".bytes
 }
 
-test "any value can be read, and only has contents if it's a time, a 1 and those" (value: List<u8>) {
+type Short = List<u8> where it.size <= 8
+
+test "only a whole time and a 1 are followed by contents" (start: Short, mark: u8, rest: List<u8>) {
   var map = RangeMap.new()
-  map.put("key", value)
-  if contents_of(map, "key") is some(contents) {
-    expect value == concat([value[..8], [1], contents])
-  }
+  map.put("short", start)
+  map.put("long", concat([start, List.filled(8 - start.size, u8(0)), [mark], rest]))
+  expect contents_of(map, "short") is none
+  expect contents_of(map, "long") == if mark == 1 { some(rest) } else { none }
 }
 
 test "any write reads back" (time: u64, contents: Text) {
