@@ -22,6 +22,8 @@ pub type Transfer {
   outbox: Outbox = Outbox.new(),
   arrivals: Arrivals = Arrivals.new(),
   stage: Stage = :running,
+
+  // The values that it has put in its outbox.
   pub readonly written: ProofOnly<List<Value>> = proof_only([]),
 }
   claim @is_sound()
@@ -145,17 +147,16 @@ fn Transfer.fill(edit self, map: RangeMap) {
   claim @outbox.size() >= @link.room() or @values_written == @values_to_send()
 
   while @outbox.size() < @link.room() and @values_written < @values_to_send() {
+    // The outbox has gained just the values that have been added to `written`.
     invariant @is_sound() and @coming().goes_on_from((old self).coming(), [])
     invariant @has_written(map, old @written.size, @arrivals.values)
     decreases @keys.size - @values_written
 
     value = @value_to_send(map, @values_written)
-    spec added = @written[old @written.size..]
-    proof streams.stream_grows(added, value)
+    proof streams.stream_grows(@written[old @written.size..], value)
     put_value(edit @outbox, value)
     @written = proof_only(@written + [value])
     @values_written += 1
-    prove @written[old @written.size..] == added + [value]
   }
 }
 
@@ -166,7 +167,6 @@ inline fn Transfer.value_to_send(self, map: RangeMap, at: Size) -> [u8]? {
   proved require at < @keys.size
 
   value = map.get(@keys[at])
-  proof results.value_is_known(map, @keys[at], value)
   if at < @arrivals.values.size and @arrivals.values[at] == value { none } else { value }
 }
 

@@ -49,7 +49,6 @@ pub fn Arrivals.receive(
   @partial.extend(piece)
   var input = cursor.new(@partial)
   loop {
-    invariant (old @values).is_prefix_of(@values)
     invariant if is_expected { is_stream(@values, input.rest, coming) }
     decreases input.rest.size
 

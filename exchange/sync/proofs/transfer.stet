@@ -130,10 +130,6 @@ pub proof fn next_piece_is_awaited(one: Transfer, before: Coming, piece: [u8], o
   claim if one.arrivals.awaits([], before) and other.coming().goes_on_from(before, piece) {
     one.arrivals.awaits(piece, other.coming())
   }
-
-  if one.arrivals.awaits([], before) and other.coming().goes_on_from(before, piece) {
-    streams.next_piece_is_awaited(one.arrivals, before, piece, other.coming())
-  }
 }
 
 // It still has these values, or if it has finished, has drawn its changes from them.

@@ -14,20 +14,8 @@ pub spec fn stream_of(values: [List<u8>?]) -> [u8] {
   if values.size == 0 { [] } else { framed(record_of(values[0])) + stream_of(values[1..]) }
 }
 
-proof fn streams_join(first: [List<u8>?], second: [List<u8>?]) {
-  claim stream_of(first + second) == stream_of(first) + stream_of(second)
-  decreases first.size
-
-  if first.size > 0 {
-    streams_join(first[1..], second)
-    prove (first + second)[1..] == first[1..] + second
-  }
-}
-
 pub proof fn stream_grows(values: [List<u8>?], value: List<u8>?) {
   claim stream_of(values + [value]) == stream_of(values) + framed(record_of(value))
-
-  streams_join(values, [value])
 }
 
 // What a proof expects of the other side: the values that it has written so far, and the bytes of
@@ -41,17 +29,6 @@ pub spec fn Coming.is_over(self, count: Int) -> Bool { @values.size == count and
 pub spec fn Coming.goes_on_from(self, before: Coming, piece: [u8]) -> Bool {
   before.values.is_prefix_of(@values)
     and piece + @later == before.later + stream_of(@values[before.values.size..])
-}
-
-pub proof fn next_piece_is_awaited(arrivals: Arrivals, before: Coming, piece: [u8], after: Coming) {
-  require arrivals.awaits([], before) and after.goes_on_from(before, piece)
-  require are_sendable(after.values)
-  claim arrivals.awaits(piece, after)
-
-  spec (unheard, added) =
-    (before.values[arrivals.values.size..], after.values[before.values.size..])
-  streams_join(unheard, added)
-  prove after.values[arrivals.values.size..] == unheard + added
 }
 
 pub spec fn are_sendable(values: [List<u8>?]) -> Bool {
