@@ -53,12 +53,14 @@ None.
 - A joiner that hasn't ended refuses another pairing's opening as `:mismatched`, even after it has accepted
   the right one. A starter refuses any opening as `:damaged`.
 - In a merge, both sides send their value for a key whose values differ. A side whose map has the very value
-  that it was sent spends one byte on that key, as if it had none (rule 17).
+  that it was sent spends one byte on that key, as if it had none (rule 17). But it finishes a value that it
+  had begun to send before the same one arrived, which can happen if both maps gain it during the sync.
 - A value is read from the map, whole, when its turn comes to be sent. If the key has gone by then, a
   follower removes it, and a merge leaves it alone.
 - Whether a final change is needless is judged by the map that's passed to the call in which its side
   finishes. After that, the changes so far are those of the final ones that the map still needs, so one
   that was left out doesn't come back.
+- `Changes.from_checked_bytes` refuses what `bytes.encode` saved, since it can't tell that from damage.
 - A follower's change is applied even if the caller has changed that key since.
 - Any byte after a peer's last value is `:invalid`, as is a value from a follower.
 - A side has no differences so far until it accepts a reply to its whole id, since what it heard before that

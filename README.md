@@ -161,10 +161,11 @@ sends no values, but its leader can empty or rewrite its map.
   has finished. A change has a `key` and a `value`, which is none for a removal. An empty value isn't a
   removal. `changes.list` is in key order, with no key twice and no change that's needless.
 - **Applying.** `changes.apply_to(edit map)` makes them all, and doing that twice is the same as once. A
-  merge's change is skipped if the map has a greater value by then. To apply them later, keep a copy, or save them.
-- **Saving.** Save `changes.to_checked_bytes()`, and read that back with `Changes.from_checked_bytes(saved)`.
-  It returns none if the bytes were altered, cut short or added to, except by a chance of about 2^-64. Run a
-  new sync then. Its checksum has no secret, so it doesn't resist someone hostile.
+  merge's change is skipped if the map has a greater value by then.
+- **Saving.** To apply them later, keep a copy, or save `changes.to_checked_bytes()` and read it back with
+  `Changes.from_checked_bytes(saved)`. That returns none if the bytes were altered, cut short or added to,
+  except by a chance of about 2^-64, and you then need a new sync. Its checksum has no secret, so it doesn't
+  resist someone hostile.
   - Changes that were saved by `bytes.encode` still read back by `bytes.try_decode<Changes>`, and only by that.
     But they have no checksum, so a damaged copy can remove the wrong key, or store a wrong value.
 - **The wrong partner.** A joiner refuses the opening of any other pairing of roles as `:mismatched`. That
@@ -180,7 +181,7 @@ meant for any map, whatever the ids, and both sides then finish with no warning.
 from the wrong map. A follower's changes remove its own entries and put the other map's in their place, and a
 merge mixes the two maps on both devices.
 
-So never offer a message to each sync until one accepts it, or go by the order in which openings arrive. Give
+So don't offer a message to each sync until one accepts it, and don't rely on the order of the openings. Give
 each map a connection of its own, or put a label in front of every message, in both directions.
 
 ```stet
@@ -454,8 +455,8 @@ both sides run this package, neither map changes, and each message arrives once 
 - That the differences so far fill in, stay listed, and are in order with no key twice
   (tests/differences_so_far.tests), and that a change is there as soon as its value is
   (tests/same_as_plain.tests).
-- That applying the changes so far and then carrying on with the same sync gives the maps of an unbroken one
-  (tests/changes_so_far.tests).
+- That applying the changes so far and then carrying on with the same sync gives the maps of an unbroken one,
+  at about its cost (tests/changes_so_far.tests).
 - That a value which the maps share isn't sent.
 - That damaged saved changes are refused, and that those saved by `bytes.encode` still read back
   (tests/saved_changes.tests).
