@@ -37,7 +37,7 @@ test "a fingerprint depends only on the entries in its range" {
 | `rank(key)`, `positions(range)`, `entry_at(position)` | Go from keys to positions, and back |
 
 A range is `KeyRange.all()`, `at_least(start)`, `less_than(end)` or `between(start, end)`, and doesn't
-include its end.
+include its end. You can borrow an entry from its map, or keep a copy of one.
 
 ## An exchange
 One side starts and the other joins, each with the most bytes that it may put in a message, and an id.
@@ -68,10 +68,12 @@ test "two devices find their differences" {
 ```
 
 - **Finishing.** `differences()` is none until that side has finished. Always send a reply, even if you
-  have the differences by then. Both sides get all the keys, and values are never sent.
+  have the differences by then. Both sides get all the keys, and values are never sent. Each list is in key
+  order, and no key is reported twice.
 - **Before that,** `differences_so_far()` returns a copy of the same three lists, which fill in as the
   exchange goes on and end as the result. Each is in key order, and a key that has been listed stays listed.
-  They're empty at first, and again after an invalid message.
+  They're empty until this side accepts a reply to its whole id, so a joiner has none after just the opening.
+  They're empty again after an invalid message.
 - **The limit** can be anything from 9 bytes up, however long the keys are. A smaller one just takes
   more messages.
 - **The id** is any 64-bit number that this device hasn't given to `start` or `join` before, such as a
@@ -112,7 +114,9 @@ test "two devices find their differences" {
 - **Trust.** Messages aren't encrypted or signed. A peer learns keys and can test guesses at values, and
   it can lie about its own map, or claim one without end. So limit the total that you accept from a
   stranger.
-- **Collisions.** Fingerprints are made from sums of SHA-256 hashes. A chance collision has odds of about
+  - A 21-byte opening can cost a joiner that has a million entries 40 MB. So also limit how many exchanges
+    strangers have open.
+- **Collisions.** Fingerprints are sums of SHA-256 hashes, with no secret. A chance collision has odds of about
   2^-128 for each comparison, but a deliberate one is cheap. In under a minute, someone can find 512
   entries for each of two maps that give the same fingerprint. So don't rely on a fingerprint or an
   exchange where someone hostile can choose entries.
@@ -174,6 +178,8 @@ sends no values, but its leader can empty or rewrite its map.
 - **Maps may change meanwhile.** The keys that nobody touched still come out exactly right. A touched key
   gets a whole value that the other map held under it at some time during the sync, or no change. A
   follower may also remove it, if the leader lacked it at some time.
+- **A renamed entry can go missing for a while.** If the leader renames an entry during a sync, or a follower
+  applies its changes so far, the follower can have neither name until a sync brings the new one.
 
 ### Several maps on one connection
 **You have to keep each map's messages apart,** in an exchange or a sync. A joiner accepts an opening that was
@@ -461,7 +467,7 @@ both sides run this package, neither map changes, and each message arrives once 
 - That damaged saved changes are refused, and that those saved by `bytes.encode` still read back
   (tests/saved_changes.tests).
 - The number of messages, and that their bytes are the format of exchange/answer.stet,
-  exchange/link.stet and exchange/sync/values.stet. This is its second version, which refuses the first as
+  exchange/link.stet and exchange/sync/values.stet. This is its second version, which refuses any other as
   `:damaged`.
 - That the package gives the same answers and sends the same bytes as plain/, a slow version with proofs
   of its own for the map and the exchange, which callers don't get (tests/same_as_plain.tests).
