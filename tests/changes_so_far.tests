@@ -5,7 +5,7 @@ import random
 import rangemap { Changes, Differences, Role }
 import sha256
 import ./helpers { Model, drifted }
-import ./sync_helpers { Message, Pair, model_with, plain_outcome, put, removal }
+import ./sync_helpers { Message, Pair, film, model_with, plain_outcome, put, removal }
 
 fn file(number: Int) -> List<u8> { "file/{number.zero_pad(6)}".into_bytes() }
 
@@ -24,8 +24,6 @@ test "a follower keeps what a broken sync brought, and a new one only fetches th
   next.finish()
   expect next.changes(0) == keys[581..].map(key => put(key, value)) and next.bytes_sent() < 450_000
 }
-
-fn film(letter: Str) -> Text { letter.repeat(100_000) }
 
 // The film takes up most of the messages.
 fn following() -> Pair {
@@ -85,6 +83,28 @@ test "changes so far are judged by the map as it is, before and after the end" {
   pair.maps[0].remove("zoo")
   expect pair.so_far(0).list == [removal("bee"), put("pear", "green")]
   expect pair.changes(0).size == 4
+}
+
+test "a change that was applied early doesn't come back if it's undone after the end" {
+  var pair = Pair([Model(), model_with([("apple", "red"), ("film", film("a"))])], :follow)
+  pair.run_to(20)
+  pair.apply_so_far(0)
+  pair.finish()
+  expect pair.maps[0].remove("apple") == "red".bytes
+  expect pair.changes(0) == [put("film", film("a"))] and pair.so_far(0).list == pair.changes(0)
+}
+
+test "changes so far can remove a renamed entry before its new name has arrived" {
+  models = [model_with([("a/film", film("a"))]), model_with([("z/film", film("a"))])]
+  var broken = Pair(models, :follow)
+  broken.run_to(20)
+  expect broken.so_far(0).list == [removal("a/film")]
+  broken.apply_so_far(0)
+  expect broken.maps[0].size() == 0
+
+  var next = Pair(broken.models(), :follow, ids: (2, 2))
+  next.finish()
+  expect next.changes(0) == [put("z/film", film("a"))]
 }
 
 test "a new side has nothing so far, and asking alters no message and no result" {

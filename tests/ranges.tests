@@ -1,3 +1,4 @@
+import codec
 import random
 import rangemap { KeyRange, RangeMap }
 import ./helpers { Word, map_of, model_of, spell }
@@ -17,6 +18,21 @@ test "a range is like a map of just its entries" (
   expect map.fingerprint(range) == map_of(model).fingerprint(KeyRange.all())
   expect map.entries(range).map(entry => copy entry.key) == model.keys().sorted()
   expect map.entries(range).all(entry => model.get(entry.key) == entry.value)
+}
+
+test "an empty range has no entries, and the fingerprint of an empty map, wherever it is" {
+  var map = RangeMap.new()
+  for (key, value) in [("apple", "red"), ("fig", ""), ("pear", "green")] { map.put(key, value) }
+
+  (range, position) = each(
+    (KeyRange.between("pear", "apple"), 2),
+    (KeyRange.between("fig", "fig"), 1),
+    (KeyRange.less_than(""), 0),
+  )
+
+  expect map.count(range) == 0 and map.entries(range).count() == 0
+  expect codec.hex(map.fingerprint(range)) == "2c34ce1df23b838c5abf2a7f6437cca3"
+  expect map.positions(range) == (position, position)
 }
 
 test "a map's history doesn't show in its fingerprints" (seed: u64, start: u8, end: u8) {

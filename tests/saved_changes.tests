@@ -3,7 +3,7 @@
 import bytes
 import codec
 import rangemap { Changes, Role }
-import ./helpers { Model, Word, model_of }
+import ./helpers { Model, Word, map_of, model_of }
 import ./sync_helpers { Pair, model_with, put, removal }
 
 fn changes_from(models: [Model; 2], role: Role) -> Changes {
@@ -63,6 +63,27 @@ test "changes that were saved by bytes.encode still read back by bytes.try_decod
 // If this fails, changes that callers have saved won't read back.
 test "checked bytes are the start of a SHA-256, and then what bytes.encode gives" {
   expect codec.hex(phone_changes(:follow).to_checked_bytes()) == "ceb9b055604cf193" + encoded
+}
+
+test "a merge's checked bytes and a leader's haven't changed either" {
+  (role, saved) = each(
+    (Role.merge, "2797678bfe49b05882ea457a5401a202949179a043726564456170706c654043666967"),
+    (Role.lead, "3ab31ad5d98ce45882ea457a540060"),
+  )
+
+  changes = changes_from([Model(), model_with([("apple", "red"), ("fig", "")])], role)
+  expect codec.hex(changes.to_checked_bytes()) == saved
+  expect Changes.from_checked_bytes(try codec.from_hex(saved)) == changes
+}
+
+test "a follower's saved changes overwrite what a later sync has brought" {
+  saved = changes_from([Model(), model_with([("apple", "red")])], :follow).to_checked_bytes()
+  var map = map_of(Model())
+  changes_from([Model(), model_with([("apple", "yellow")])], :follow).apply_to(edit map)
+  expect map.get("apple") == "yellow".bytes
+
+  (try Changes.from_checked_bytes(saved)).apply_to(edit map)
+  expect map.get("apple") == "red".bytes
 }
 
 type Pairs = List<(Word, Word)>

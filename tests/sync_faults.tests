@@ -4,7 +4,7 @@ import random
 import rangemap { Change, Role }
 import ./helpers { Model, drifted }
 import ./sync_helpers {
-  Message, Pair, laptop, model_with, partner_of, phone, plain_changes, put, removal,
+  Message, Pair, film, laptop, model_with, partner_of, phone, plain_changes, put, removal,
 }
 
 test "repeated, stale, echoed and damaged messages don't disturb a sync" (seed: u64, role: Role) {
@@ -101,6 +101,20 @@ test "a long value that's replaced or removed on its way arrives whole, or not a
 
   pair.finish()
   expect pair.changes(on_leader).is_empty() and allowed.has(pair.changes(1 - on_leader))
+}
+
+test "if a key has gone when its value's turn comes, a follower removes it and a merge doesn't" {
+  role = each(Role.follow, Role.merge)
+  theirs = model_with([("film", film("a")), ("pear", "green")])
+  var pair = Pair([model_with([("pear", "brown")]), theirs], role)
+  pair.run_to(20)
+  pair.maps[1].remove("pear")
+  pair.finish()
+  if role == :follow {
+    expect pair.changes(0) == [put("film", film("a")), removal("pear")]
+  } else {
+    expect pair.changes(0) == [put("film", film("a"))] and pair.changes(1) == [put("pear", "brown")]
+  }
 }
 
 test "a change that its map has made for itself by the end is left out" {

@@ -15,6 +15,9 @@ pub fn laptop() -> Model {
   model_with([("apple", "green"), ("kiwi", "ab"), ("pear", "green"), ("plum", "blue")])
 }
 
+// A value that takes many messages.
+pub fn film(letter: Str) -> Text { letter.repeat(100_000) }
+
 pub fn contents_of(map: RangeMap) -> Model {
   Map.of_pairs(map.entries(KeyRange.all()).map(entry => (copy entry.key, copy entry.value)))
 }
