@@ -2,47 +2,12 @@
 // README.md says.
 
 import random
-import rangemap { Change, Differences, Exchange, MessageLimit, RangeMap, Role, Sync }
+import rangemap { Exchange, MessageLimit, RangeMap, Role }
 import sha256
-import ./helpers { Model, check_exchange, drifted, map_of, plain_differences }
-import ./sync_helpers { check_sync, partner_of, plain_changes }
-
-// A caller drives either in the same way.
-type Session = exchange(Exchange) | sync(Sync)
-
-data Outcome { differences: Differences, changes: List<Change> = [] }
-
-fn Session.start(map: RangeMap, habits: Habits, id: u64) -> (Session, List<u8>) {
-  if habits.role is some(role) {
-    (sync, opening) = Sync.start(map, role, habits.limit, id)
-    (:sync(sync), opening)
-  } else {
-    (exchange, opening) = Exchange.start(map, habits.limit, id)
-    (:exchange(exchange), opening)
-  }
-}
-
-fn Session.join(habits: Habits, id: u64) -> Session {
-  role = habits.role else return :exchange(Exchange.join(habits.limit, id))
-  :sync(Sync.join(role, habits.limit, id))
-}
-
-fn Session.receive(edit self, map: RangeMap, message: [u8]) -> List<u8>? {
-  match edit self {
-    :exchange(exchange) => exchange.receive(map, message)
-    :sync(sync) => sync.receive(map, message)
-  }
-}
-
-fn Session.outcome(self) -> Outcome? {
-  match self {
-    :exchange(exchange) => Outcome { differences: try exchange.differences() }
-    :sync(sync) => Outcome {
-      differences: try sync.differences(),
-      changes: try sync.changes()?.list,
-    }
-  }
-}
+import ./helpers { Model, drifted, map_of, plain_differences }
+import ./pair { check_exchange, check_sync }
+import ./session { Outcome, Session }
+import ./sync_helpers { partner_of, plain_changes }
 
 fn expected_outcome(habits: Habits, here: Model, there: Model) -> Outcome {
   Outcome {
@@ -74,10 +39,10 @@ fn Habits.of_partner(self) -> Habits { Habits { ..self, role: @role.map(partner_
 fn Device.new(take map: RangeMap, habits: Habits, is_starter: Bool, last_id: u64 = 0) -> Device {
   id = last_id + habits.id_step
   if is_starter {
-    (session, opening) = Session.start(map, habits, id)
+    (session, opening) = Session.start(map, habits.role, habits.limit, id)
     Device { map, session, id, habits, is_starter, last_sent: opening }
   } else {
-    Device { map, session: Session.join(habits, id), id, habits, is_starter }
+    Device { map, session: Session.join(habits.role, habits.limit, id), id, habits, is_starter }
   }
 }
 
@@ -156,7 +121,7 @@ fn check_carrier(changes: Int, fates: [Fate], role: Role? = none) {
   undisturbed = if role is some(starter) {
     check_sync([first, second], starter, (limit, limit))
   } else {
-    check_exchange(first, second, limit, limit)
+    check_exchange([first, second], (limit, limit))
   }
 
   max_sent = undisturbed.size + max_cost_of_fault * fates.count(fate => fate != :delivered)
@@ -186,7 +151,7 @@ fn check_carrier(changes: Int, fates: [Fate], role: Role? = none) {
 
 test "an exchange finishes on both sides if its last message is lost" {
   (first, second) = drifted(1, 200, 0)
-  expect check_exchange(first, second, limit, limit).size == 4
+  expect check_exchange([first, second], (limit, limit)).size == 4
   check_carrier(0, [:delivered, :delivered, :delivered, :lost])
 }
 

@@ -5,7 +5,8 @@ import random
 import rangemap { Changes, Differences, Role }
 import sha256
 import ./helpers { Model, drifted }
-import ./sync_helpers { Message, Pair, film, model_with, plain_outcome, put, removal }
+import ./pair { Message, Pair }
+import ./sync_helpers { film, model_with, plain_outcome, put, removal }
 
 fn file(number: Int) -> List<u8> { "file/{number.zero_pad(6)}".into_bytes() }
 
@@ -22,7 +23,7 @@ test "a follower keeps what a broken sync brought, and a new one only fetches th
 
   var next = Pair(broken.models(), :follow, ids: (2, 2))
   next.finish()
-  expect next.changes(0) == keys[581..].map(key => put(key, value)) and next.bytes_sent() < 450_000
+  expect next.changes(0) == keys[581..].map(key => put(key, value)) and next.sizes().sum() < 450_000
 }
 
 // The film takes up most of the messages.
@@ -47,7 +48,7 @@ test "changes so far stop at a value that's on its way, can be saved, and end as
   pair.finish()
   expect pair.changes(0)
     == early[..] + [put("film", film("a")), put("pear", "green"), removal("zoo")]
-  expect pair.sides[0].changes() == pair.so_far(0)
+  expect pair.sync(0).changes() == pair.so_far(0)
 }
 
 test "two that merge can apply their changes so far, and carry on" {
@@ -109,7 +110,7 @@ test "changes so far can remove a renamed entry before its new name has arrived"
 
 test "a new side has nothing so far, and asking alters no message and no result" {
   var asked = following(), unasked = following()
-  expect asked.has_nothing_so_far(0) and asked.has_nothing_so_far(1)
+  expect asked.has_nothing(0) and asked.has_nothing(1)
   while not asked.is_over {
     asked.step()
     for side in 0..2 {
@@ -140,7 +141,7 @@ test "what a side has so far outlasts any refused message but an invalid one" {
 
   // An empty message asks for values, which a follower doesn't have to send.
   expect pair.refusal_of(0, following_on(pair.latest(), [])) == :invalid
-  expect pair.has_nothing_so_far(0)
+  expect pair.has_nothing(0)
 }
 
 // A side whose first value is long falls behind, and is sent values before it has read its own.
@@ -205,10 +206,6 @@ test "it still sends a value that it has written since, or that it was sent unde
   pair.maps[0].put("pear", "greener")
   pair.finish()
   expect pair.changes(1) == [put("film", film("p")), put("lime", "ab"), put("pear", "greener")]
-}
-
-fn Pair.sent_by(self, side: Int) -> List<Message> {
-  List.filled_by((@sent.size + 1 - side) / 2, at => copy @sent[2 * at + side])
 }
 
 fn long_film() -> Model { model_with([("a film", "p".repeat(1_000_000))]) }

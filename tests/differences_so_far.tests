@@ -1,26 +1,9 @@
 // What a side has found before its exchange is over.
 
 import random
-import rangemap { Differences, Exchange, MessageLimit, RangeMap }
-import ./helpers { Model, drifted, map_of, plain_differences }
-
-// The side that starts is at 0, and the one that joins is at 1.
-type Pair { maps: [RangeMap; 2], sides: [Exchange; 2], in_flight: List<u8>?, accepted: Int = 0 }
-
-fn Pair.new(models: [Model; 2], limits: (MessageLimit, MessageLimit) = (1200, 1200)) -> Pair {
-  maps = [map_of(models[0]), map_of(models[1])]
-  (starter, opening) = Exchange.start(maps[0], limits.0, id: 1)
-  Pair { maps, sides: [starter, Exchange.join(limits.1, id: 1)], in_flight: opening }
-}
-
-// Delivers the next message, and returns the side that accepted it, or none if there are no more.
-fn Pair.step(edit self) -> Int? {
-  message = try @in_flight.take()
-  @accepted += 1
-  turn = @accepted % 2
-  @in_flight = @sides[turn].receive(@maps[turn], message)
-  turn
-}
+import rangemap { Differences, MessageLimit }
+import ./helpers { Model, drifted, plain_differences }
+import ./pair { Pair }
 
 fn lists_of(found: Differences) -> [List<List<u8>>; 3] {
   [found.only_here, found.only_there, found.different]
@@ -40,9 +23,10 @@ fn is_part_of(found: Differences, whole: Differences) -> Bool {
 // Runs a whole exchange, and checks what each side has found after each message.
 fn check_growth(models: [Model; 2], limits: (MessageLimit, MessageLimit)) {
   all = [plain_differences(models[0], models[1]), plain_differences(models[1], models[0])]
-  var pair = Pair(models, limits), listed = [Differences {}, Differences {}]
+  var pair = Pair(models, none, limits), listed = [Differences {}, Differences {}]
   expect pair.sides.all(side => side.differences_so_far() == Differences {})
-  while pair.step() is some(turn) {
+  while not pair.is_over {
+    turn = pair.step()
     found = pair.sides[turn].differences_so_far()
     expect is_part_of(listed[turn], found) and is_part_of(found, all[turn])
     listed[turn] = found
@@ -66,9 +50,10 @@ test "the differences so far are real and in order, stay listed, and end as the 
 
 test "the differences so far stay listed if the maps change meanwhile" (seed: u64) {
   (first, second) = drifted(seed, 700, 30)
-  var pair = Pair([first, second], (300, 300)), rng = random.new(~seed)
+  var pair = Pair([first, second], limits: (300, 300)), rng = random.new(~seed)
   var listed = [Differences {}, Differences {}]
-  while pair.step() is some(turn) {
+  while not pair.is_over {
+    turn = pair.step()
     found = pair.sides[turn].differences_so_far()
     expect is_part_of(listed[turn], found)
     listed[turn] = found
@@ -93,13 +78,13 @@ test "both sides have many of 1,000 differences halfway through" {
 
   all = Differences { different: List.filled_by(1000, at => file(100 * at)) }
   var pair = Pair(models)
-  for _ in 0..600 { _ = try pair.step() }
+  pair.run_to(600)
   for side in pair.sides {
     found = side.differences_so_far()
     expect side.differences() is none and found.size() >= 400 and is_part_of(found, all)
   }
 
-  while pair.step() is not none {}
+  pair.finish()
   for side in pair.sides {
     expect side.differences_so_far() == all and side.differences() == all
   }
@@ -108,7 +93,7 @@ test "both sides have many of 1,000 differences halfway through" {
 test "a new device's differences fill in, though they're all in one answer" {
   all = List.filled_by(10_000, file)
   var pair = Pair([Model(), Map.of(all, key => (copy key, List<u8>()))])
-  for _ in 0..100 { _ = try pair.step() }
+  pair.run_to(100)
   expect pair.sides.all(side => side.differences() is none)
 
   found = pair.sides[0].differences_so_far()

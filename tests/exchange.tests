@@ -1,4 +1,5 @@
-import ./helpers { Model, Word, check_exchange, drifted, model_of }
+import ./helpers { Model, Word, drifted, model_of }
+import ./pair { check_exchange }
 
 const no_limit = Int.max_value()
 
@@ -13,7 +14,7 @@ test "maps with odd keys" (
   limits: (Limit, Limit),
   ids: (u64, u64),
 ) {
-  _ = check_exchange(model_of(common + first), model_of(common + second), limits.0, limits.1, ids)
+  _ = check_exchange([model_of(common + first), model_of(common + second)], limits, ids)
 }
 
 test "maps that have drifted apart" (
@@ -23,14 +24,14 @@ test "maps that have drifted apart" (
   limits: (Limit, Limit),
 ) {
   (original, changed) = drifted(seed, size, changes)
-  _ = check_exchange(original, changed, limits.0, limits.1)
+  _ = check_exchange([original, changed], limits)
 }
 
 test "maps whose sizes are where listing gives way to splitting" {
   first = drifted(1, each(0, 1, 32, 33, 512, 513), 0).0
   second = drifted(1, each(0, 1, 32, 33, 512, 513), 0).0
   limit = each(20, no_limit)
-  _ = check_exchange(first, second, limit, limit)
+  _ = check_exchange([first, second], (limit, limit))
 }
 
 test "maps with no key in common" {
@@ -42,7 +43,7 @@ test "maps with no key in common" {
     if is_first { first[key.bytes] = [] } else { second[key.bytes] = [] }
   }
 
-  _ = check_exchange(first, second, 300, 300)
+  _ = check_exchange([first, second], (300, 300))
 }
 
 test "keys that are far longer than a message, and each start with the one before" {
@@ -52,19 +53,19 @@ test "keys that are far longer than a message, and each start with the one befor
   var second = copy first
   second[List.filled(1040, u8(0))] = [1]
   second[List.filled(20_000, u8(255))] = []
-  _ = check_exchange(first, second, 9, 64)
+  _ = check_exchange([first, second], (9, 64))
 }
 
 test "values are never sent" {
   var first = Model(), second = Model()
   first["film".bytes] = List.filled(100_000, u8(1))
   second["film".bytes] = List.filled(100_000, u8(2))
-  expect check_exchange(first, second, no_limit, no_limit).sum() < 100
+  expect check_exchange([first, second], (no_limit, no_limit)).sum() < 100
 }
 
 test "equal maps agree in three messages" {
   (original, same) = drifted(1, 5000, 0)
-  sizes = check_exchange(original, same, 1200, 1200)
+  sizes = check_exchange([original, same])
   expect sizes.size == 3 and sizes.sum() < 500
 }
 
@@ -72,7 +73,7 @@ test "one difference among 20,000 entries takes five messages and under 2 KB" {
   original = drifted(1, 20_000, 0).0
   var changed = copy original
   changed["7778".bytes] = "new".bytes
-  sizes = check_exchange(original, changed, 1200, 1200)
+  sizes = check_exchange([original, changed])
   expect sizes.size == 5 and sizes.sum() < 2000
 }
 
@@ -84,12 +85,12 @@ fn thousand_files() -> Model {
 
 test "ids may be equal, and may be the least or the greatest number" {
   ids: (u64, u64) = each((0, 0), (u64.max_value(), 7))
-  expect check_exchange(thousand_files(), thousand_files(), 1200, 1200, ids).size <= 3
+  expect check_exchange([thousand_files(), thousand_files()], ids: ids).size <= 3
 }
 
 test "one side may send its id a byte at a time, and the other all at once" {
   var changed = thousand_files()
   changed["file/000500".bytes] = "v2".bytes
   limits = each((9, 65_536), (65_536, 9))
-  _ = check_exchange(thousand_files(), changed, limits.0, limits.1)
+  _ = check_exchange([thousand_files(), changed], limits)
 }

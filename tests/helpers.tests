@@ -1,5 +1,5 @@
 import random
-import rangemap { Differences, Exchange, MessageLimit, RangeMap }
+import rangemap { Differences, RangeMap }
 
 // Short keys from three bytes often repeat, or start with one another. They include the empty key.
 pub table Letter | byte: u8 {
@@ -50,32 +50,4 @@ pub fn drifted(seed: u64, size: Int, changes: Int) -> (Model, Model) {
   }
 
   (original, changed)
-}
-
-// Runs a whole exchange, checks its messages' sizes and both sides' results, and returns the sizes.
-pub fn check_exchange(
-  first: Model,
-  second: Model,
-  first_limit: MessageLimit,
-  second_limit: MessageLimit,
-  ids: (u64, u64) = (1, 1),
-) -> List<Int> {
-  maps = [map_of(first), map_of(second)]
-  (starter, opening) = Exchange.start(maps[0], first_limit, ids.0)
-  var sides = [starter, Exchange.join(second_limit, ids.1)]
-  var in_flight = some(opening)
-  var sizes = List<Int>()
-  while in_flight is some(message) {
-    sender = sizes.size % 2
-    expect message.size <= if sender == 0 { first_limit } else { second_limit }
-    sizes.push(message.size)
-
-    receiver = 1 - sender
-    expect sides[receiver].differences() is none
-    in_flight = sides[receiver].receive(maps[receiver], message)
-  }
-
-  expect sides[0].differences() == plain_differences(first, second)
-  expect sides[1].differences() == plain_differences(second, first)
-  sizes
 }

@@ -4,12 +4,13 @@ import bytes
 import codec
 import rangemap { Changes, Role }
 import ./helpers { Model, Word, map_of, model_of }
-import ./sync_helpers { Pair, model_with, put, removal }
+import ./pair { Pair }
+import ./sync_helpers { model_with, put, removal }
 
 fn changes_from(models: [Model; 2], role: Role) -> Changes {
   var pair = Pair(models, role)
   pair.finish()
-  copy pair.sides[0].changes() else panic("the sync has finished")
+  copy pair.sync(0).changes() else panic("the sync has finished")
 }
 
 fn phone_changes(role: Role) -> Changes {
@@ -110,7 +111,7 @@ test "saved changes, final or so far, read back as they were or not at all, what
   var pair = Pair([model_of(phone), model_of(laptop)], role, (40, 40)), older = List<u8>()
   while not pair.is_over {
     pair.step()
-    changes = pair.sides[0].changes() else pair.so_far(0)
+    changes = pair.sync(0).changes() else pair.so_far(0)
     saved = changes.to_checked_bytes()
     if saved == older { continue }
     expect Changes.from_checked_bytes(saved) == changes

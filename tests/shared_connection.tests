@@ -3,7 +3,8 @@
 import random
 import rangemap { Change, MessageLimit, RangeMap, Role, Sync }
 import ./helpers { Model, drifted, map_of }
-import ./sync_helpers { Message, model_with, partner_of, plain_changes, put }
+import ./pair { Message }
+import ./sync_helpers { model_with, partner_of, plain_changes, put }
 
 // One end of the connection, which has a sync for each of its maps. A map's position is its label.
 type End { maps: List<RangeMap>, syncs: List<Sync> }

@@ -2,8 +2,9 @@
 
 import bytes
 import rangemap { Changes, Role }
-import ./helpers { Model, Word, check_exchange, drifted, map_of, model_of }
-import ./sync_helpers { Pair, check_sync, laptop, model_with, phone, put, removal }
+import ./helpers { Model, Word, drifted, map_of, model_of }
+import ./pair { Pair, check_exchange, check_sync }
+import ./sync_helpers { laptop, model_with, phone, put, removal }
 
 test "two that merge both get every key, with the greater value" {
   on_phone = each(0, 1)
@@ -63,7 +64,7 @@ test "a merge's change is skipped if the map has a greater value by the time it'
 test "changes can be saved, and applied once their sync has gone" {
   var pair = Pair([phone(), laptop()], :merge)
   pair.finish()
-  saved = bytes.encode(try pair.sides[0].changes())
+  saved = bytes.encode(try pair.sync(0).changes())
 
   var map = map_of(phone())
   map.put("kiwi", "b")
@@ -148,5 +149,5 @@ test "a sync of equal maps costs what their exchange does" {
   same = files(each(0, 1, 100), 20)
   limit = each(9, 1200)
   expect check_sync([same, same], each(Role.all), (limit, limit))
-    == check_exchange(same, same, limit, limit)
+    == check_exchange([same, same], (limit, limit))
 }

@@ -3,39 +3,14 @@
 import random
 import rangemap { Change, Role }
 import ./helpers { Model, drifted }
-import ./sync_helpers {
-  Message, Pair, film, laptop, model_with, partner_of, phone, plain_changes, put, removal,
-}
+import ./pair { Pair }
+import ./sync_helpers { film, laptop, model_with, partner_of, phone, plain_changes, put, removal }
 
 test "repeated, stale, echoed and damaged messages don't disturb a sync" (seed: u64, role: Role) {
   (first, second) = drifted(seed, 60, 30)
-  var pair = Pair([first, second], role, (40, 40)), rng = random.new(seed)
-  while not pair.is_over {
-    (turn, message) = (pair.receiver(), pair.latest())
-    var damaged = copy message
-    damaged[rng.below(damaged.size)] ^= u8(1 + rng.below(255))
-    expect pair.refusal_of(turn, damaged) == :damaged
-    _ = pair.refusal_of(1 - turn, message)
-    if pair.sent.size > 1 {
-      _ = pair.refusal_of(turn, copy pair.sent[rng.below(pair.sent.size - 1)])
-    }
-
-    pair.step()
-    expect pair.refusal_of(turn, message) == if pair.is_over { :ended } else { :repeated }
-  }
-
-  for message in copy pair.sent { expect pair.refusal_of(pair.receiver(), message) == :ended }
+  var pair = Pair([first, second], role, (40, 40))
+  pair.finish_despite_faults(seed)
   pair.check_results([first, second], role)
-}
-
-fn Pair.replay(edit self, side: Int, messages: [Message]) {
-  for message in messages {
-    _ = @sides[side].receive(@maps[side], message) catch _ { continue }
-  }
-}
-
-fn Pair.received_by(self, side: Int) -> List<Message> {
-  List.filled_by((@sent.size + side) / 2, at => copy @sent[2 * at + 1 - side])
 }
 
 test "an earlier sync's messages don't give a follower an old value" {
@@ -49,7 +24,7 @@ test "an earlier sync's messages don't give a follower an old value" {
   models[1 - on_phone]["apple".bytes] = "yellow".bytes
   var replayed = Pair(models, role, ids: (2, 2))
   replayed.replay(on_phone, earlier.received_by(on_phone))
-  expect replayed.has_no_result(on_phone) and replayed.has_nothing_so_far(on_phone)
+  expect replayed.has_nothing(on_phone)
 
   var next = Pair(models, role, ids: (3, 3))
   next.finish()
@@ -75,7 +50,7 @@ test "a side with a fresh id gets no result from what its device received in an 
   var pair = Pair(models, role, limits, (ids.0 ^ (1 << bit), ids.1 ^ (1 << bit)))
   for side in 0..2 {
     pair.replay(side, earlier.received_by(side))
-    expect pair.has_no_result(side) and pair.has_nothing_so_far(side)
+    expect pair.has_nothing(side)
   }
 }
 

@@ -1,7 +1,8 @@
 // Messages that belong to another pairing of roles, or to a plain exchange.
 
 import rangemap { Exchange, Refusal, Role, Sync }
-import ./sync_helpers { Pair, laptop, phone }
+import ./pair { Pair }
+import ./sync_helpers { laptop, phone }
 
 test "a joiner refuses every other pairing's opening, and then completes the right one" {
   (role, limit) = (each(Role.all), each(9, 10, 16, 17, 1200))
@@ -35,14 +36,13 @@ test "in the middle of a sync, only a joiner calls another pairing's opening mis
 
 test "a sync and a plain exchange refuse each other's messages, though their ids are the same" {
   (role, limit) = (each(Role.all), each(9, 1200))
-  var pair = Pair([phone(), laptop()], role, (limit, limit))
-  (starter, opening) = Exchange.start(pair.maps[0], limit, id: 1)
-  var sides = [starter, Exchange.join(limit, id: 1)], in_flight = some(opening)
-  while in_flight is some(message) {
-    turn = pair.receiver()
-    expect sides[turn].receive(pair.maps[turn], pair.latest()) fails :damaged
-    expect pair.refusal_of(turn, message) == :damaged
-    in_flight = sides[turn].receive(pair.maps[turn], message)
-    pair.step()
+  var sync = Pair([phone(), laptop()], role, (limit, limit))
+  var exchange = Pair([phone(), laptop()], none, (limit, limit))
+  while not exchange.is_over {
+    turn = sync.receiver()
+    expect exchange.refusal_of(turn, sync.latest()) == :damaged
+    expect sync.refusal_of(turn, exchange.latest()) == :damaged
+    exchange.step()
+    sync.step()
   }
 }
