@@ -2,7 +2,7 @@
 
 import bytes
 import codec
-import sha256
+import ../tests/forgery { before_opening, forged }
 import ./answer { Answer, Listing, part_count }
 import ./outbox { Outbox }
 import ./question { Asked }
@@ -26,8 +26,7 @@ fn first_message(records: [List<u8>]) -> List<u8> {
 }
 
 fn first_message_of(piece: [u8]) -> List<u8> {
-  body = concat([u64(1).le_bytes(), piece])
-  concat([body, sha256.sha256(concat([u64(2).le_bytes(), body]))[..8]])
+  forged(before_opening, concat([u64(1).le_bytes(), piece]))
 }
 
 test "an invalid message ends the exchange, with no result" {

@@ -3,11 +3,11 @@
 
 import random
 import rangemap { Exchange, MessageLimit, RangeMap, Role }
-import sha256
+import ./forgery { forged }
 import ./helpers { Model, drifted, map_of, plain_differences }
 import ./pair { check_exchange, check_sync }
 import ./session { Outcome, Session }
-import ./sync_helpers { partner_of, plain_changes }
+import ./sync_helpers { apple, partner_of, plain_changes }
 
 fn expected_outcome(habits: Habits, here: Model, there: Model) -> Outcome {
   Outcome {
@@ -162,8 +162,7 @@ test "a message that arrives twice doesn't double the rest of the exchange" {
 test "a side that has met an invalid message never asks its caller to send again" {
   map = map_of(drifted(1, 300, 0).0)
   (started, opening) = Exchange.start(map, 1200, id: 1)
-  piece = concat([u64(1).le_bytes(), [1, 0]])
-  invalid = concat([piece, sha256.sha256(concat([opening.last_items(8), piece]))[..8]])
+  invalid = forged(opening, concat([u64(1).le_bytes(), [1, 0]]))
 
   var side = started
   expect side.receive(map, invalid) fails :invalid
@@ -297,8 +296,6 @@ fn Series.replayed(self, replays: [Replay], at: Int) -> List<(Int, List<u8>)> {
     .flat_map(replay => copy @earlier[replay.exchange % @earlier.size].first_items(replay.count))
 }
 
-fn apple(color: Str) -> Model { Map.of_pairs([(copy "apple".bytes, copy color.bytes)]) }
-
 const all_of_the_first = Replay { at: 0, exchange: 0, count: 1000 }
 
 test "a joiner that has accepted an old opening gets out of its stall" {
@@ -325,11 +322,11 @@ test "a starter that gives up on a joiner that has finished gets a result from i
   expect series.check_next([first, second], fates: fates + [:lost]) == max_resends + 1
 }
 
-table Limit | bytes: MessageLimit {
-  least     | 9
-  small     | 13
-  roomy     | 64
-  usual     | 1200
+table SampleLimit | bytes: MessageLimit {
+  least           | 9
+  small           | 13
+  roomy           | 64
+  usual           | 1200
 }
 
 type Early = Int where 0 <= it <= 20
@@ -346,7 +343,7 @@ type Rounds = List<Round> where 2 <= it.size <= 4
 
 test "exchanges in a row are right, though each one's messages arrive during the later ones" (
   rounds: Rounds,
-  limits: (Limit, Limit),
+  limits: (SampleLimit, SampleLimit),
   is_large: Bool,
   id_byte: u8,
 ) {
@@ -355,7 +352,7 @@ test "exchanges in a row are right, though each one's messages arrive during the
 
 test "syncs in a row are right, though each one's messages arrive during the later ones" (
   rounds: Rounds,
-  limits: (Limit, Limit),
+  limits: (SampleLimit, SampleLimit),
   is_large: Bool,
   id_byte: u8,
   role: Role,
@@ -363,7 +360,13 @@ test "syncs in a row are right, though each one's messages arrive during the lat
   check_rounds(rounds, limits, is_large, id_byte, role)
 }
 
-fn check_rounds(rounds: Rounds, limits: (Limit, Limit), is_large: Bool, id_byte: u8, role: Role?) {
+fn check_rounds(
+  rounds: Rounds,
+  limits: (SampleLimit, SampleLimit),
+  is_large: Bool,
+  id_byte: u8,
+  role: Role?,
+) {
   max_faults = each(max_resends, 40)  // With the lower, both sides have to get every result.
   var series =
     Series((limits.0.bytes, limits.1.bytes), id_step: 1 << (8 * (id_byte % 8)), role: role)
@@ -504,7 +507,7 @@ test "devices whose timers are nearly equal finish, whenever the joiner comes on
 type Seconds = Int where 1 <= it <= 4
 type Resends = Int where 1 <= it <= 4
 
-data Settings { wait: Seconds, resends: Resends, limit: Limit }
+data Settings { wait: Seconds, resends: Resends, limit: SampleLimit }
 
 fn Settings.habits(self, role: Role?, id_step: u64) -> Habits {
   Habits { limit: @limit.bytes, max_resends: @resends, id_step, role }

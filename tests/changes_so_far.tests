@@ -3,12 +3,10 @@
 import bytes
 import random
 import rangemap { Changes, Differences, Role }
-import sha256
-import ./helpers { Model, drifted }
-import ./pair { Message, Pair }
+import ./forgery { forged, without_checksum }
+import ./helpers { Model, SmallLimit, drifted, file }
+import ./pair { Pair }
 import ./sync_helpers { film, model_with, plain_outcome, put, removal }
-
-fn file(number: Int) -> List<u8> { "file/{number.zero_pad(6)}".into_bytes() }
 
 test "a follower keeps what a broken sync brought, and a new one only fetches the rest" {
   (keys, value) = (List.filled_by(1000, file), List.filled(1000, u8('a')))
@@ -123,11 +121,6 @@ test "a new side has nothing so far, and asking alters no message and no result"
   for side in 0..2 { expect asked.changes(side) == unasked.changes(side) }
 }
 
-// Returns a message that has the right checksum to follow `previous`.
-fn following_on(previous: [u8], body: [u8]) -> Message {
-  concat([body, sha256.sha256(concat([previous.last_items(8), body]))[..8]])
-}
-
 test "what a side has so far outlasts any refused message but an invalid one" {
   var pair = following()
   pair.run_to(20)
@@ -140,7 +133,7 @@ test "what a side has so far outlasts any refused message but an invalid one" {
   expect (pair.so_far(0), pair.sides[0].differences_so_far()) == before
 
   // An empty message asks for values, which a follower doesn't have to send.
-  expect pair.refusal_of(0, following_on(pair.latest(), [])) == :invalid
+  expect pair.refusal_of(0, forged(pair.latest(), [])) == :invalid
   expect pair.has_nothing(0)
 }
 
@@ -156,8 +149,6 @@ fn lopsided(seed: u64, changes: Int) -> [Model; 2] {
 
   models
 }
-
-type SmallLimit = Int where 9 <= it <= 100
 
 test "applying changes so far, and going on with this sync or a new one, gives the same maps" (
   seed: u64,
@@ -271,7 +262,7 @@ test "a merge gives the right maps and sends no value back, whenever either side
   }
 
   for side in 0..2 {
-    stream = pair.sent_by(side).flat_map(message => copy message[..message.size - 8])
+    stream = pair.sent_by(side).flat_map(message => copy without_checksum(message))
     expect not models[1 - side].any((_, value) => stream.contains(value))
   }
 

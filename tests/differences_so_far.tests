@@ -2,7 +2,7 @@
 
 import random
 import rangemap { Differences, MessageLimit }
-import ./helpers { Model, drifted, plain_differences }
+import ./helpers { Count, Limit, Model, drifted, file, plain_differences }
 import ./pair { Pair }
 
 fn lists_of(found: Differences) -> [List<List<u8>>; 3] {
@@ -35,9 +35,6 @@ fn check_growth(models: [Model; 2], limits: (MessageLimit, MessageLimit)) {
   expect listed == all
 }
 
-type Limit = Int where 9 <= it <= 2000
-type Count = Int where 0 <= it <= 600
-
 test "the differences so far are real and in order, stay listed, and end as the result" (
   seed: u64,
   size: Count,
@@ -65,8 +62,6 @@ test "the differences so far stay listed if the maps change meanwhile" (seed: u6
 
   for side in 0..2 { expect pair.sides[side].differences() == listed[side] }
 }
-
-fn file(number: Int) -> List<u8> { "file/{number.zero_pad(6)}".into_bytes() }
 
 test "both sides have many of 1,000 differences halfway through" {
   set_time_limit(120s)

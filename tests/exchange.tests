@@ -1,16 +1,14 @@
-import ./helpers { Model, Word, drifted, model_of }
+import ./helpers { Limit, Model, WordPairs, drifted, file, model_of }
 import ./pair { check_exchange }
 
 const no_limit = Int.max_value()
 
-type Pairs = List<(Word, Word)>
-type Limit = Int where 9 <= it <= 2000
-type Count = Int where 0 <= it <= 1200
+type LargeCount = Int where 0 <= it <= 1200
 
 test "maps with odd keys" (
-  common: Pairs,
-  first: Pairs,
-  second: Pairs,
+  common: WordPairs,
+  first: WordPairs,
+  second: WordPairs,
   limits: (Limit, Limit),
   ids: (u64, u64),
 ) {
@@ -19,8 +17,8 @@ test "maps with odd keys" (
 
 test "maps that have drifted apart" (
   seed: u64,
-  size: Count,
-  changes: Count,
+  size: LargeCount,
+  changes: LargeCount,
   limits: (Limit, Limit),
 ) {
   (original, changed) = drifted(seed, size, changes)
@@ -79,7 +77,7 @@ test "one difference among 20,000 entries takes five messages and under 2 KB" {
 
 fn thousand_files() -> Model {
   var files = Model()
-  for number in 0..1000 { files["file/{number.zero_pad(6)}".bytes] = "v1".bytes }
+  for number in 0..1000 { files[file(number)] = "v1".bytes }
   files
 }
 

@@ -1,5 +1,16 @@
+// Inputs that many tests draw, and the plain versions of a map and an exchange.
+
 import random
 import rangemap { Differences, RangeMap }
+
+pub type Limit = Int where 9 <= it <= 2000
+pub type SmallLimit = Int where 9 <= it <= 100
+pub type Count = Int where 0 <= it <= 600
+
+// One of the bits of an id.
+pub type Bit = Int where 0 <= it < 64
+
+pub fn file(number: Int) -> List<u8> { "file/{number.zero_pad(6)}".into_bytes() }
 
 // Short keys from three bytes often repeat, or start with one another. They include the empty key.
 pub table Letter | byte: u8 {
@@ -9,6 +20,7 @@ pub table Letter | byte: u8 {
 }
 
 pub type Word = List<Letter> where it.size <= 4
+pub type WordPairs = List<(Word, Word)>
 
 pub fn spell(word: Word) -> List<u8> { word.map(letter => letter.byte) }
 

@@ -2,11 +2,9 @@
 
 import codec
 import rangemap { Differences }
-import ./helpers { Model, drifted }
+import ./helpers { Bit, Model, SmallLimit, drifted }
 import ./pair { Message, Pair }
-import ./sync_helpers { model_with }
-
-fn apple(color: Str) -> Model { model_with([("apple", color)]) }
+import ./sync_helpers { apple, model_with }
 
 // Runs an exchange undisturbed, and returns the messages that each side received.
 fn received_in(take pair: Pair) -> [List<Message>; 2] {
@@ -99,9 +97,6 @@ fn Maps.build(self) -> [Model; 2] {
   (first, second) = drifted(@seed, @size.entries, if @is_equal { 0 } else { 3 })
   [first, second]
 }
-
-type SmallLimit = Int where 9 <= it <= 100
-type Bit = Int where 0 <= it < 64
 
 // The hardest case is a device whose map and limit are as they were, and whose id nearly is.
 test "a side with a fresh id gets no result from what its device received before" (

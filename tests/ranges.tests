@@ -1,13 +1,9 @@
 import codec
 import random
 import rangemap { KeyRange, RangeMap }
-import ./helpers { Word, map_of, model_of, spell }
+import ./helpers { Word, WordPairs, map_of, model_of, spell }
 
-test "a range is like a map of just its entries" (
-  pairs: List<(Word, Word)>,
-  start: Word,
-  end: Word?,
-) {
+test "a range is like a map of just its entries" (pairs: WordPairs, start: Word, end: Word?) {
   var model = model_of(pairs)
   map = map_of(model)
   range = KeyRange { start: spell(start), end: end.map(word => spell(word)) }

@@ -3,8 +3,8 @@
 
 import random
 import rangemap { Changes, Exchange, KeyRange, MessageLimit, RangeMap, Role, Sync }
-import sha256
 import ../plain/plain
+import ./forgery { before_opening, forged, without_checksum }
 import ./sync_helpers { partner_of }
 
 type Twins { map: RangeMap = RangeMap.new(), plain: plain.RangeMap = plain.RangeMap.new() }
@@ -70,10 +70,10 @@ fn Twins.check_reads(self, style: Style, edit rng: random.Rng) {
   expect at == @plain.size()
 }
 
-type Count = Int where 0 <= it <= 1500
-type Limit = Int where 9 <= it <= 3000
+type ChangeCount = Int where 0 <= it <= 1500
+type WideLimit = Int where 9 <= it <= 3000
 
-test "a map gives the plain one's answers" (seed: u64, style: Style, changes: Count) {
+test "a map gives the plain one's answers" (seed: u64, style: Style, changes: ChangeCount) {
   var twins = Twins {}, rng = random.new(seed)
   twins.change(changes, style, edit rng)
   twins.check_reads(style, edit rng)
@@ -126,8 +126,8 @@ fn check_messages(
 test "an exchange sends the plain one's messages" (
   seed: u64,
   style: Style,
-  changes: (Count, Count),
-  limits: (Limit, Limit),
+  changes: (ChangeCount, ChangeCount),
+  limits: (WideLimit, WideLimit),
   ids: (u64, u64),
 ) {
   var first = Twins {}, rng = random.new(seed)
@@ -145,7 +145,7 @@ test "a side lists each difference by the time that both of the plain one's side
   seed: u64,
   style: Style,
   changes: (u8, u8),
-  limits: (Limit, Limit),
+  limits: (WideLimit, WideLimit),
 ) {
   var twins = [Twins {}, Twins {}], rng = random.new(seed)
   twins[0].change(changes.0, style, edit rng)
@@ -188,12 +188,12 @@ test "an exchange between large maps sends the plain one's messages" {
 
 // Changes a byte of a message that follows `previous`, and gives it the right checksum again.
 fn tampered(message: [u8], previous: [u8], edit rng: random.Rng) -> List<u8> {
-  var piece = copy message[..message.size - 8]
+  var piece = copy without_checksum(message)
   if not piece.is_empty() {
     piece[rng.below(piece.size)] +%= [u8(1), 255, 32, 128][rng.below(4)]
   }
 
-  concat([piece, sha256.sha256(concat([previous.last_items(8), piece]))[..8]])
+  forged(previous, piece)
 }
 
 test "a faulty message gets the plain one's reply or refusal" (seed: u64, style: Style, size: u8) {
@@ -208,7 +208,7 @@ test "a faulty message gets the plain one's reply or refusal" (seed: u64, style:
     plain.Exchange.start(twins[0].plain, 4000, id: 1).0,
     plain.Exchange.join(4000, id: 1),
   ]
-  var previous = copy u64(2).le_bytes()[..]
+  var previous = copy before_opening[..]
   while in_flight is some(message) {
     for _ in 0..5 {
       faulty = tampered(message, previous, edit rng)
@@ -242,7 +242,7 @@ test "a sync sends the plain one's messages, and gives its changes at the same t
   style: Style,
   role: Role,
   changes: (u8, u8),
-  limits: (Limit, Limit),
+  limits: (WideLimit, WideLimit),
 ) {
   var twins = [Twins {}, Twins {}], rng = random.new(seed)
   twins[0].change(changes.0, style, edit rng)

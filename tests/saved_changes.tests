@@ -3,9 +3,9 @@
 import bytes
 import codec
 import rangemap { Changes, Role }
-import ./helpers { Model, Word, map_of, model_of }
+import ./helpers { Model, WordPairs, map_of, model_of }
 import ./pair { Pair }
-import ./sync_helpers { model_with, put, removal }
+import ./sync_helpers { apple, model_with, put, removal }
 
 fn changes_from(models: [Model; 2], role: Role) -> Changes {
   var pair = Pair(models, role)
@@ -78,16 +78,14 @@ test "a merge's checked bytes and a leader's haven't changed either" {
 }
 
 test "a follower's saved changes overwrite what a later sync has brought" {
-  saved = changes_from([Model(), model_with([("apple", "red")])], :follow).to_checked_bytes()
+  saved = changes_from([Model(), apple("red")], :follow).to_checked_bytes()
   var map = map_of(Model())
-  changes_from([Model(), model_with([("apple", "yellow")])], :follow).apply_to(edit map)
+  changes_from([Model(), apple("yellow")], :follow).apply_to(edit map)
   expect map.get("apple") == "yellow".bytes
 
   (try Changes.from_checked_bytes(saved)).apply_to(edit map)
   expect map.get("apple") == "red".bytes
 }
-
-type Pairs = List<(Word, Word)>
 
 // A save that's torn has the start of one copy and the end of an older one.
 type Damage = flipped(u8) | replaced(u8, List<u8>) | torn
@@ -103,8 +101,8 @@ fn Damage.done_at(self, at: Size, saved: [u8], older: [u8]) -> List<u8> {
 }
 
 test "saved changes, final or so far, read back as they were or not at all, whatever the damage" (
-  phone: Pairs,
-  laptop: Pairs,
+  phone: WordPairs,
+  laptop: WordPairs,
   role: Role,
   damages: List<(Size, Damage)>,
 ) {

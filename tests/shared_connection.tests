@@ -2,7 +2,7 @@
 
 import random
 import rangemap { Change, MessageLimit, RangeMap, Role, Sync }
-import ./helpers { Model, drifted, map_of }
+import ./helpers { Model, SmallLimit, drifted, map_of }
 import ./pair { Message }
 import ./sync_helpers { model_with, partner_of, plain_changes, put }
 
@@ -53,7 +53,6 @@ test "photos and contacts stay apart, whichever opening arrives first" {
 }
 
 type MapCount = Int where 1 <= it <= 4
-type SmallLimit = Int where 9 <= it <= 100
 
 test "each map gets its own changes, however its messages are doubled and mixed with others'" (
   seed: u64,

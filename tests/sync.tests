@@ -2,7 +2,7 @@
 
 import bytes
 import rangemap { Changes, Role }
-import ./helpers { Model, Word, drifted, map_of, model_of }
+import ./helpers { Count, Limit, Model, WordPairs, drifted, file, map_of, model_of }
 import ./pair { Pair, check_exchange, check_sync }
 import ./sync_helpers { laptop, model_with, phone, put, removal }
 
@@ -72,14 +72,10 @@ test "changes can be saved, and applied once their sync has gone" {
   expect map.get("kiwi") == "b".bytes and map.get("pear") == "green".bytes
 }
 
-type Pairs = List<(Word, Word)>
-type Limit = Int where 9 <= it <= 2000
-type Count = Int where 0 <= it <= 600
-
 test "a sync of maps with odd keys and values" (
-  common: Pairs,
-  first: Pairs,
-  second: Pairs,
+  common: WordPairs,
+  first: WordPairs,
+  second: WordPairs,
   role: Role,
   limits: (Limit, Limit),
   ids: (u64, u64),
@@ -119,7 +115,7 @@ test "the values may end anywhere in a message, and the two limits may be far ap
 fn files(count: Int, value_size: Int) -> Model {
   var model = Model()
   for number in 0..count {
-    model["file/{number.zero_pad(6)}".bytes] = List.filled(value_size, u8(number % 251))
+    model[file(number)] = List.filled(value_size, u8(number % 251))
   }
 
   model

@@ -2,7 +2,7 @@
 
 import random
 import rangemap { Change, Role }
-import ./helpers { Model, drifted }
+import ./helpers { Bit, Model, SmallLimit, drifted }
 import ./pair { Pair }
 import ./sync_helpers { film, laptop, model_with, partner_of, phone, plain_changes, put, removal }
 
@@ -31,9 +31,6 @@ test "an earlier sync's messages don't give a follower an old value" {
   expect next.changes(on_phone)
     == [put("apple", "yellow"), removal("fig"), put("kiwi", "ab"), put("pear", "green")]
 }
-
-type SmallLimit = Int where 9 <= it <= 100
-type Bit = Int where 0 <= it < 64
 
 // The hardest case is a device whose map, role and limit are as they were, and whose id nearly is.
 test "a side with a fresh id gets no result from what its device received in an earlier sync" (

@@ -1,9 +1,13 @@
+// The maps that many tests sync, and the plain version of a sync.
+
 import rangemap { Change, KeyRange, RangeMap, Role }
 import ./helpers { Model }
 
 pub fn model_with(pairs: [(Str, Str)]) -> Model {
   Map.of(pairs, ((key, value)) => (copy key.bytes, copy value.bytes))
 }
+
+pub fn apple(color: Str) -> Model { model_with([("apple", color)]) }
 
 pub fn phone() -> Model {
   model_with([("apple", "red"), ("fig", ""), ("kiwi", "a"), ("plum", "blue")])

@@ -1,8 +1,5 @@
 import ../../map/key_range { KeyRange }
-
-fn put(key: Str, value: Str) -> Change { Change { key: key.bytes, value: value.bytes } }
-
-fn removal(key: Str) -> Change { Change { key: key.bytes, value: none } }
+import ../../tests/sync_helpers { put, removal }
 
 fn text_of(map: RangeMap) -> Text {
   map.entries(KeyRange.all())
