@@ -2,9 +2,10 @@
 // talk to a device that runs an earlier release with the same version of the format.
 
 import random
-import rangemap { Changes, Exchange, KeyRange, MessageLimit, RangeMap, Role, Sync }
+import rangemap { Changes, KeyRange, MessageLimit, RangeMap, Role }
 import ../plain/plain
 import ./forgery { before_opening, forged, without_checksum }
+import ./pair { Pair }
 import ./sync_helpers { partner_of }
 
 type Twins { map: RangeMap = RangeMap.new(), plain: plain.RangeMap = plain.RangeMap.new() }
@@ -42,6 +43,12 @@ fn Twins.change(edit self, count: Int, style: Style, edit rng: random.Rng) {
   }
 }
 
+fn Twins.random(count: Int, style: Style, edit rng: random.Rng) -> Twins {
+  var twins = Twins {}
+  twins.change(count, style, edit rng)
+  twins
+}
+
 fn Twins.check_reads(self, style: Style, edit rng: random.Rng) {
   expect @map.size() == @plain.size()
   for _ in 0..30 {
@@ -74,9 +81,8 @@ type ChangeCount = Int where 0 <= it <= 1500
 type WideLimit = Int where 9 <= it <= 3000
 
 test "a map gives the plain one's answers" (seed: u64, style: Style, changes: ChangeCount) {
-  var twins = Twins {}, rng = random.new(seed)
-  twins.change(changes, style, edit rng)
-  twins.check_reads(style, edit rng)
+  var rng = random.new(seed)
+  Twins.random(changes, style, edit rng).check_reads(style, edit rng)
 }
 
 test "a large map gives the plain one's answers as it grows and is emptied" {
@@ -98,28 +104,83 @@ test "a large map gives the plain one's answers as it grows and is emptied" {
   }
 }
 
+// Returns two sides' twins. Both have had the first number of changes, and then `changed` has had
+// the second.
+fn drifted_twins(
+  counts: (Int, Int),
+  changed: Int,
+  style: Style,
+  edit rng: random.Rng,
+) -> [Twins; 2] {
+  common = Twins.random(counts.0, style, edit rng)
+  var twins = [common, common]
+  twins[changed].change(counts.1, style, edit rng)
+  twins
+}
+
+type PlainSession = exchange(plain.Exchange) | sync(plain.Sync)
+
+fn PlainSession.receive(edit self, map: plain.RangeMap, message: [u8]) -> List<u8>? {
+  match edit self {
+    :exchange(exchange) => exchange.receive(map, message)
+    :sync(sync) => sync.receive(map, message)
+  }
+}
+
+fn plain_role(role: Role) -> plain.Role {
+  plain.Role.from_name(role.name) else panic("the two versions have the same roles")
+}
+
+// A Pair, with the plain version's two sides beside it. Every message has to be the same in both.
+type TwinPair { pair: Pair, plain_maps: [plain.RangeMap; 2], plain_sides: [PlainSession; 2] }
+
+fn TwinPair.new(
+  twins: [Twins; 2],
+  role: Role?,
+  limits: (MessageLimit, MessageLimit),
+  ids: (u64, u64) = (1, 1),
+) -> TwinPair {
+  pair = Pair.of_maps([twins[0].map, twins[1].map], role, limits, ids)
+  plain_sides: [PlainSession; 2] = if role is some(first) {
+    (starter, opening) = plain.Sync.start(twins[0].plain, plain_role(first), limits.0, ids.0)
+    expect pair.latest() == opening
+    [:sync(starter), :sync(plain.Sync.join(plain_role(partner_of(first)), limits.1, ids.1))]
+  } else {
+    (starter, opening) = plain.Exchange.start(twins[0].plain, limits.0, ids.0)
+    expect pair.latest() == opening
+    [:exchange(starter), :exchange(plain.Exchange.join(limits.1, ids.1))]
+  }
+
+  TwinPair { pair, plain_maps: [twins[0].plain, twins[1].plain], plain_sides }
+}
+
+// Delivers the latest message in both versions, and returns the side that accepted it.
+fn TwinPair.step(edit self) -> ignorable Int {
+  turn = @pair.receiver()
+  expected = @plain_sides[turn].receive(@plain_maps[turn], @pair.latest())
+  @pair.step()
+  expect expected == if @pair.is_over { none } else { some(@pair.latest()) }
+  turn
+}
+
+fn TwinPair.plain_exchange(self, side: Int) -> read plain.Exchange {
+  :exchange(exchange) = @plain_sides[side] else panic("the pair has no roles")
+  exchange
+}
+
 fn check_messages(
-  first: Twins,
-  second: Twins,
+  twins: [Twins; 2],
   limits: (MessageLimit, MessageLimit),
   ids: (u64, u64) = (1, 1),
 ) {
-  (starter, opening) = Exchange.start(first.map, limits.0, ids.0)
-  (plain_starter, plain_opening) = plain.Exchange.start(first.plain, limits.0, ids.0)
-  expect opening == plain_opening
-
-  var sides = [starter, Exchange.join(limits.1, ids.1)], in_flight = some(opening), turn = 1
-  var plain_sides = [plain_starter, plain.Exchange.join(limits.1, ids.1)]
-  while in_flight is some(message) {
-    read_from = if turn == 0 { first } else { second }
-    expected = plain_sides[turn].receive(read_from.plain, message)
-    in_flight = sides[turn].receive(read_from.map, message)
-    expect in_flight == expected
-    expect sides[turn].differences()
+  var both = TwinPair(twins, none, limits, ids)
+  while not both.pair.is_over {
+    turn = both.step()
+    expect both.pair.sides[turn].differences()
         .map(found => [found.only_here, found.only_there, found.different])
-      == plain_sides[turn].differences()
+      == both.plain_exchange(turn)
+        .differences()
         .map(found => [found.only_here, found.only_there, found.different])
-    turn = 1 - turn
   }
 }
 
@@ -130,15 +191,9 @@ test "an exchange sends the plain one's messages" (
   limits: (WideLimit, WideLimit),
   ids: (u64, u64),
 ) {
-  var first = Twins {}, rng = random.new(seed)
-  first.change(changes.0, style, edit rng)
-  var second = copy first
-  second.change(changes.1 / 4, style, edit rng)
-  if seed % 2 == 0 {
-    check_messages(first, second, limits, ids)
-  } else {
-    check_messages(second, first, limits, ids)
-  }
+  var rng = random.new(seed)
+  twins = drifted_twins((changes.0, changes.1 / 4), rng.below(2), style, edit rng)
+  check_messages(twins, limits, ids)
 }
 
 test "a side lists each difference by the time that both of the plain one's sides have it" (
@@ -147,26 +202,17 @@ test "a side lists each difference by the time that both of the plain one's side
   changes: (u8, u8),
   limits: (WideLimit, WideLimit),
 ) {
-  var twins = [Twins {}, Twins {}], rng = random.new(seed)
-  twins[0].change(changes.0, style, edit rng)
-  twins[1] = twins[0]
-  twins[rng.below(2)].change(changes.1 / 4, style, edit rng)
-
-  (starter, opening) = Exchange.start(twins[0].map, limits.0, id: 1)
-  plain_starter = plain.Exchange.start(twins[0].plain, limits.0, id: 1).0
-  var sides = [starter, Exchange.join(limits.1, id: 1)], in_flight = some(opening), turn = 1
-  var plain_sides = [plain_starter, plain.Exchange.join(limits.1, id: 1)]
-  while in_flight is some(message) {
-    _ = plain_sides[turn].receive(twins[turn].plain, message)
-    in_flight = sides[turn].receive(twins[turn].map, message)
-
-    found = sides[turn].differences_so_far()
-    mine = plain_sides[turn].differences_so_far()
-    theirs = plain_sides[1 - turn].differences_so_far()
+  var rng = random.new(seed)
+  twins = drifted_twins((changes.0, changes.1 / 4), rng.below(2), style, edit rng)
+  var both = TwinPair(twins, none, limits)
+  while not both.pair.is_over {
+    turn = both.step()
+    found = both.pair.sides[turn].differences_so_far()
+    mine = both.plain_exchange(turn).differences_so_far()
+    theirs = both.plain_exchange(1 - turn).differences_so_far()
     expect has_shared(found.only_here, mine.only_here, theirs.only_there)
     expect has_shared(found.only_there, mine.only_there, theirs.only_here)
     expect has_shared(found.different, mine.different, theirs.different)
-    turn = 1 - turn
   }
 }
 
@@ -177,13 +223,11 @@ fn has_shared(keys: [List<u8>], one: [List<u8>], other: [List<u8>]) -> Bool {
 test "an exchange between large maps sends the plain one's messages" {
   set_time_limit(300s)
   style = each(Style.all)
-  var first = Twins {}, rng = random.new(2)
-  first.change(12_000, style, edit rng)
-  var second = copy first
-  second.change(150, style, edit rng)
-  check_messages(first, second, (1200, 65_536))
-  check_messages(Twins {}, second, (65_536, 1200))
-  check_messages(first, Twins {}, (65_536, 1200))
+  var rng = random.new(2)
+  twins = drifted_twins((12_000, 150), 1, style, edit rng)
+  check_messages(twins, (1200, 65_536))
+  check_messages([Twins {}, twins[1]], (65_536, 1200))
+  check_messages([twins[0], Twins {}], (65_536, 1200))
 }
 
 // Changes a byte of a message that follows `previous`, and gives it the right checksum again.
@@ -197,22 +241,15 @@ fn tampered(message: [u8], previous: [u8], edit rng: random.Rng) -> List<u8> {
 }
 
 test "a faulty message gets the plain one's reply or refusal" (seed: u64, style: Style, size: u8) {
-  var twins = [Twins {}, Twins {}], rng = random.new(seed)
-  twins[0].change(size, style, edit rng)
-  if seed % 4 > 0 { twins[1] = twins[0] }
-  twins[1].change(10, style, edit rng)
+  var rng = random.new(seed), twins = drifted_twins((size, 10), 1, style, edit rng)
+  if seed % 4 == 0 { twins[1] = Twins.random(10, style, edit rng) }
 
-  (starter, opening) = Exchange.start(twins[0].map, 4000, id: 1)
-  var sides = [starter, Exchange.join(4000, id: 1)], in_flight = some(opening), turn = 1
-  var plain_sides = [
-    plain.Exchange.start(twins[0].plain, 4000, id: 1).0,
-    plain.Exchange.join(4000, id: 1),
-  ]
-  var previous = copy before_opening[..]
-  while in_flight is some(message) {
+  var both = TwinPair(twins, none, (4000, 4000)), previous = copy before_opening[..]
+  while not both.pair.is_over {
+    (turn, message) = (both.pair.receiver(), both.pair.latest())
     for _ in 0..5 {
       faulty = tampered(message, previous, edit rng)
-      var side = copy sides[turn], plain_side = copy plain_sides[turn]
+      var side = copy both.pair.sides[turn], plain_side = copy both.plain_sides[turn]
       expected = plain_side.receive(twins[turn].plain, faulty) catch refusal {
         expect refusal == :invalid
         expect side.receive(twins[turn].map, faulty) fails :invalid
@@ -222,15 +259,9 @@ test "a faulty message gets the plain one's reply or refusal" (seed: u64, style:
       expect side.receive(twins[turn].map, faulty) == expected
     }
 
-    _ = plain_sides[turn].receive(twins[turn].plain, message)
+    both.step()
     previous = message
-    in_flight = sides[turn].receive(twins[turn].map, previous)
-    turn = 1 - turn
   }
-}
-
-fn plain_role(role: Role) -> plain.Role {
-  plain.Role.from_name(role.name) else panic("the two versions have the same roles")
 }
 
 fn pairs_in(changes: Changes) -> List<(List<u8>, List<u8>?)> {
@@ -244,25 +275,13 @@ test "a sync sends the plain one's messages, and gives its changes at the same t
   changes: (u8, u8),
   limits: (WideLimit, WideLimit),
 ) {
-  var twins = [Twins {}, Twins {}], rng = random.new(seed)
-  twins[0].change(changes.0, style, edit rng)
-  twins[1] = twins[0]
-  twins[rng.below(2)].change(changes.1 / 4, style, edit rng)
-
-  (starter, opening) = Sync.start(twins[0].map, role, limits.0, id: 1)
-  (plain_starter, plain_opening) =
-    plain.Sync.start(twins[0].plain, plain_role(role), limits.0, id: 1)
-  expect opening == plain_opening
-
-  var sides = [starter, Sync.join(partner_of(role), limits.1, id: 2)]
-  var plain_sides = [plain_starter, plain.Sync.join(plain_role(partner_of(role)), limits.1, id: 2)]
-  var in_flight = some(opening), turn = 1
-  while in_flight is some(message) {
-    expected = plain_sides[turn].receive(twins[turn].plain, message)
-    in_flight = sides[turn].receive(twins[turn].map, message)
-    expect in_flight == expected
-    expect sides[turn].changes().map(pairs_in) == plain_sides[turn].changes
-    expect pairs_in(sides[turn].changes_so_far(twins[turn].map)) == plain_sides[turn].changes_so_far
-    turn = 1 - turn
+  var rng = random.new(seed)
+  twins = drifted_twins((changes.0, changes.1 / 4), rng.below(2), style, edit rng)
+  var both = TwinPair(twins, role, limits, ids: (1, 2))
+  while not both.pair.is_over {
+    turn = both.step()
+    :sync(expected) = both.plain_sides[turn] else panic("the pair has roles")
+    expect both.pair.sync(turn).changes().map(pairs_in) == expected.changes
+    expect pairs_in(both.pair.so_far(turn)) == expected.changes_so_far
   }
 }
