@@ -85,7 +85,7 @@ test "two devices find their differences" {
   - If a device can get messages that were meant for another, as on a broadcast channel, its id has to be
     new to all of them. Use random ones there.
 - **An unreliable carrier.** `receive` fails with `:damaged` or `:repeated` and changes nothing, so you
-  can carry on. `Device` in tests/carrier.tests shows how:
+  can carry on. `Device` in tests/device.tests shows how:
   - Until you have the differences, ignore both, and send your last message again if no reply comes in
     time. Answering repeats as well would double every later message.
   - After that, your last message may still be lost. So keep listening for as long as the other side
@@ -452,7 +452,7 @@ both sides run this package, neither map changes, and each message arrives once 
   with odds of 2^-64.
 - That callers who follow the advice above finish with the right differences and changes, though messages
   are lost, late, doubled, damaged or left over from earlier exchanges, and their timers differ
-  (tests/carrier.tests).
+  (tests/carrier.tests, tests/series.tests, tests/timeline.tests).
 - That labels keep several maps' syncs apart on one connection (tests/shared_connection.tests).
 - That maps may change during an exchange: the keys that weren't touched are still reported exactly.
 - That maps may change during a sync: those keys still come out right, and the others only get whole values

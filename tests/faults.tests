@@ -1,7 +1,9 @@
 // Exchanges whose messages are mishandled, or whose maps change under them.
 
 import random
-import ./helpers { drifted, plain_differences }
+import rangemap { Exchange }
+import ./forgery { forged }
+import ./helpers { drifted, map_of, plain_differences }
 import ./pair { Pair }
 
 test "repeated, stale, echoed and damaged messages don't disturb an exchange" (seed: u64) {
@@ -10,6 +12,29 @@ test "repeated, stale, echoed and damaged messages don't disturb an exchange" (s
   pair.finish_despite_faults(seed)
   pair.check_differences([first, second])
   expect pair.refusal_of(0, copy pair.sent[0]) == :ended
+}
+
+test "a side that has met an invalid message never asks its caller to send again" {
+  map = map_of(drifted(1, 300, 0).0)
+  (started, opening) = Exchange.start(map, 1200, id: 1)
+  invalid = forged(opening, concat([u64(1).le_bytes(), [1, 0]]))
+
+  var side = started
+  expect side.receive(map, invalid) fails :invalid
+  expect side.receive(map, invalid) fails :ended
+}
+
+test "a side that had the last message never asks its caller to send again" {
+  map = map_of(drifted(1, 300, 0).0)
+  (started, opening) = Exchange.start(map, 1200, id: 1)
+  var starter = started, joiner = Exchange.join(1200, id: 1)
+  reply = try joiner.receive(map, opening)
+  last = try starter.receive(map, reply)
+  expect joiner.receive(map, last) is none
+
+  // If each of these were `:repeated`, the two would send them back and forth forever.
+  expect starter.receive(map, reply) fails :repeated
+  expect joiner.receive(map, last) fails :ended
 }
 
 test "if the maps change meanwhile, the keys that were left alone are reported exactly" (
