@@ -4,7 +4,7 @@
 import rangemap { Role }
 import ./device { Device, Habits }
 import ./device_helpers {
-  each_role, expected_outcome, have_results, phone_and_laptop, partner_habits,
+  each_role, expected_outcome, have_results, partner_habits, phone_and_laptop,
 }
 import ./helpers { drifted, map_of }
 import ./pair { check_exchange, check_sync }

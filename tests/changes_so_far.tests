@@ -36,17 +36,28 @@ fn merging() -> Pair {
   Pair([phone, laptop], :merge)
 }
 
-test "changes so far stop at a value that's on its way, can be saved, and end as the result" {
+test "changes so far stop at a value that's on its way, and end as the result" {
   var pair = following()
   pair.run_to(20)
   early = [put("apple", "red"), removal("bee")]
   expect pair.so_far(0).list == early
-  expect bytes.try_decode<Changes>(bytes.encode(pair.so_far(0))) == pair.so_far(0)
 
   pair.finish()
   expect pair.changes(0)
     == early[..] + [put("film", film("a")), put("pear", "green"), removal("zoo")]
   expect pair.sync(0).changes() == pair.so_far(0)
+}
+
+test "changes so far can be saved as checked bytes" {
+  var pair = following()
+  pair.run_to(20)
+  expect Changes.from_checked_bytes(pair.so_far(0).to_checked_bytes()) == pair.so_far(0)
+}
+
+test "changes so far can still be saved in the old way, by bytes.encode" {
+  var pair = following()
+  pair.run_to(20)
+  expect bytes.try_decode<Changes>(bytes.encode(pair.so_far(0))) == pair.so_far(0)
 }
 
 test "two that merge can apply their changes so far, and carry on" {

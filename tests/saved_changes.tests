@@ -1,11 +1,11 @@
-// Changes that are saved and read back as README.md recommends.
+// Changes that are saved and read back as README.md recommends, or in the old way.
 
 import bytes
 import codec
 import rangemap { Changes, Role }
 import ./helpers { Model, WordPairs, map_of, model_of }
 import ./pair { Pair }
-import ./sync_helpers { apple, model_with, put, removal }
+import ./sync_helpers { apple, laptop, model_with, phone, put, removal }
 
 fn changes_from(models: [Model; 2], role: Role) -> Changes {
   var pair = Pair(models, role)
@@ -14,8 +14,8 @@ fn changes_from(models: [Model; 2], role: Role) -> Changes {
 }
 
 fn phone_changes(role: Role) -> Changes {
-  phone = model_with([("apple", "red"), ("fig", "purple"), ("fog", "grey")])
-  changes_from([phone, model_with([("apple", "green"), ("fog", "grey")])], role)
+  mine = model_with([("apple", "red"), ("fig", "purple"), ("fog", "grey")])
+  changes_from([mine, model_with([("apple", "green"), ("fog", "grey")])], role)
 }
 
 // They have to read back, but not with any one byte altered or added, or if they're cut short.
@@ -51,6 +51,24 @@ test "so does an empty list" {
   changes = phone_changes(each(Role.lead, Role.merge))
   expect changes.list.is_empty()
   check_saved(changes)
+}
+
+// They're the phone's from a merge with the laptop, and its map has overtaken one of them since.
+fn check_applied_later(changes: Changes) {
+  var map = map_of(phone())
+  map.put("kiwi", "b")
+  changes.apply_to(edit map)
+  expect map.get("kiwi") == "b".bytes and map.get("pear") == "green".bytes
+}
+
+test "changes that were saved as checked bytes can be applied once their sync has gone" {
+  saved = changes_from([phone(), laptop()], :merge).to_checked_bytes()
+  check_applied_later(try Changes.from_checked_bytes(saved))
+}
+
+test "changes that were saved in the old way, by bytes.encode, can still be applied later" {
+  saved = bytes.encode(changes_from([phone(), laptop()], :merge))
+  check_applied_later(try bytes.try_decode<Changes>(saved))
 }
 
 const encoded = "82ea457a5400a202949179a045677265656e456170706c65e043666967"
@@ -101,12 +119,12 @@ fn Damage.done_at(self, at: Size, saved: [u8], older: [u8]) -> List<u8> {
 }
 
 test "saved changes, final or so far, read back as they were or not at all, whatever the damage" (
-  phone: WordPairs,
-  laptop: WordPairs,
+  first: WordPairs,
+  second: WordPairs,
   role: Role,
   damages: List<(Size, Damage)>,
 ) {
-  var pair = Pair([model_of(phone), model_of(laptop)], role, (40, 40)), older = List<u8>()
+  var pair = Pair([model_of(first), model_of(second)], role, (40, 40)), older = List<u8>()
   while not pair.is_over {
     pair.step()
     changes = pair.sync(0).changes() else pair.so_far(0)

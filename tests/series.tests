@@ -4,7 +4,7 @@
 import rangemap { MessageLimit, Role }
 import ./carrier { Carrier, Fate, Faults }
 import ./device { Device, Habits }
-import ./device_helpers { SampleLimit, each_role, expected_outcome, usual_resends, partner_habits }
+import ./device_helpers { SampleLimit, each_role, expected_outcome, partner_habits, usual_resends }
 import ./helpers { Model, drifted, map_of }
 import ./sync_helpers { apple }
 

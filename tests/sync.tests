@@ -1,8 +1,7 @@
 // Undisturbed syncs between maps that don't change.
 
-import bytes
-import rangemap { Changes, Role }
-import ./helpers { Count, Limit, Model, WordPairs, drifted, file, map_of, model_of }
+import rangemap { Role }
+import ./helpers { Count, Limit, Model, WordPairs, drifted, file, model_of }
 import ./pair { Pair, check_exchange, check_sync }
 import ./sync_helpers { laptop, model_with, phone, put, removal }
 
@@ -59,17 +58,6 @@ test "a merge's change is skipped if the map has a greater value by the time it'
   var second = Pair(pair.models(), :merge, ids: (2, 2))
   second.finish()
   expect second.changes(0).is_empty() and second.changes(1) == [put("kiwi", "b")]
-}
-
-test "changes can be saved, and applied once their sync has gone" {
-  var pair = Pair([phone(), laptop()], :merge)
-  pair.finish()
-  saved = bytes.encode(try pair.sync(0).changes())
-
-  var map = map_of(phone())
-  map.put("kiwi", "b")
-  (try bytes.try_decode<Changes>(saved)).apply_to(edit map)
-  expect map.get("kiwi") == "b".bytes and map.get("pear") == "green".bytes
 }
 
 test "a sync of maps with odd keys and values" (

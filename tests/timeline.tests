@@ -4,7 +4,7 @@ import random
 import rangemap { Role }
 import ./device { Device, Habits }
 import ./device_helpers {
-  SampleLimit, have_results, phone_and_laptop, usual_resends, partner_habits,
+  SampleLimit, have_results, partner_habits, phone_and_laptop, usual_resends,
 }
 
 data Delivery { due: Duration, receiver: Int, message: List<u8> }

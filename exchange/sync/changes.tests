@@ -37,12 +37,12 @@ test "in a merge, bytes are unsigned, and the first that differs counts for more
   expect not replaces(theirs: [u8(127), 255], mine: [u8(128)], is_merge: true)
 }
 
-test "saved changes read back the same, with an empty value still not a removal" {
+test "encoded changes read back the same, with an empty value still not a removal" {
   changes = changes_to_fruit(is_merge: each(true, false))
   expect bytes.try_decode<Changes>(bytes.encode(changes)) == changes
 }
 
-test "saved changes that are out of order aren't read back" {
+test "encoded changes that are out of order aren't read back" {
   var saved = bytes.encode(Changes { is_merge: false, list: [removal("apple"), removal("fig")] })
   saved[try saved.find_bytes("apple")] = 'z'
   expect bytes.try_decode<Changes>(saved) is none
