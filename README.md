@@ -469,8 +469,8 @@ both sides run this package, neither map changes, and each message arrives once 
 - The number of messages, and that their bytes are the format of exchange/answer.stet,
   exchange/link.stet and exchange/sync/values.stet. This is its second version, which refuses any other as
   `:damaged`.
-- That the package gives the same answers and sends the same bytes as plain/, a slow version with proofs
-  of its own for the map and the exchange, which callers don't get (tests/same_as_plain.tests).
+- That the package gives the same answers and sends the same bytes as plain/, a slow version
+  which callers don't get (tests/same_as_plain.tests).
 - That it works with a million entries (test/large.stet, test/large_sync.stet), and once it's added to a
   program (test/added.sh, which also runs this page's examples).
   slow/released.sh releases such programs. The gate doesn't run it, so run it after changing a proof.

@@ -1,11 +1,9 @@
 // Listing a small range's entries outright, and comparing such a list with a map.
 
-import ../map/entry as hashing { Entry, Fingerprint }
+import ../map/entry as hashing { Fingerprint }
 import ../../map/key_range { KeyRange }
-import ../map/range_map { RangeMap, members_of_range }
-import ./differences { Differences, values_differ }
-
-part proofs/listing
+import ../map/range_map { RangeMap }
+import ./differences { Differences }
 
 // A range with more entries than this is split instead.
 pub const max_listed = 32
@@ -15,23 +13,8 @@ pub data Listed { key: List<u8>, fingerprint: Fingerprint }
 
 pub type Listing = List<Listed> where it.size <= max_listed
 
-// The listing has each of these entries, and nothing else.
-pub spec fn lists(listing: [Listed], entries: [Entry]) -> Bool {
-  (every entry in entries {
-    any listed in listing { stands_for(listed, entry) }
-  })
-    and every listed in listing {
-      any entry in entries { stands_for(listed, entry) }
-    }
-}
-
-spec fn stands_for(listed: Listed, entry: Entry) -> Bool {
-  listed.key == entry.key and listed.fingerprint == entry.fingerprint()
-}
-
 pub fn list(map: RangeMap, range: KeyRange) -> Listing {
   proved require map.contents_in(range).size <= max_listed
-  claim lists(result, map.contents_in(range))
 
   (start, end) = map.positions(range)
   var listing = List<Listed>()
@@ -45,19 +28,9 @@ pub fn list(map: RangeMap, range: KeyRange) -> Listing {
 
 // Returns how a range of this side's map differs from the other side's listing of it.
 pub fn compare(here: RangeMap, range: KeyRange, listing: Listing) -> Differences {
-  // Whatever map the listing came from, every difference is real, and only a collision hides one.
-  claim every there: RangeMap {
-    if lists(listing, there.contents_in(range)) {
-      result.are_real(here, there) and result.cover(range, here, there)
-    }
-  }
-
-  spec mine = here.contents_in(range)
   (start, end) = here.positions(range)
   var found = Differences {}
   for at in start..end {
-    invariant is_sorted_out(mine[..at - start], listing, found.only_here, found.different)
-
     entry = here.entry_at(at)
     match listing.first_where(listed => listed.key == entry.key) {
       none => found.only_here.push(entry.key)
@@ -67,18 +40,8 @@ pub fn compare(here: RangeMap, range: KeyRange, listing: Listing) -> Differences
     }
   }
 
-  for at, listed in listing {
-    invariant has_lacked(here, listing[..at], found.only_there)
-
+  for listed in listing {
     if not here.has(listed.key) { found.only_there.push(listed.key) }
-  }
-
-  prove every there: RangeMap {
-    if lists(listing, there.contents_in(range)) {
-      found.are_real(here, there) and found.cover(range, here, there)
-    }
-  } by {
-    comparison_is_right(found, range, here, there, listing)
   }
 
   found

@@ -6,7 +6,7 @@ import ../map/entry as hashing { Fingerprint }
 import ../../map/key_range { KeyRange }
 import ../map/range_map { RangeMap }
 import ./differences { Differences }
-import ./listing as listings { Listing, compare, list, lists, max_listed }
+import ./listing as listings { Listing, compare, list, max_listed }
 import ./split as splits { Split, divides, part_count, part_of }
 
 // "This is what I have in the range. What do you have?"

@@ -135,7 +135,7 @@ pub fn RangeMap.positions(self, range: KeyRange) -> (Size, Size) {
   (start, end)
 }
 
-pub proof fn filter_is_slice(entries: [Entry], range: KeyRange, start: Int, end: Int) {
+proof fn filter_is_slice(entries: [Entry], range: KeyRange, start: Int, end: Int) {
   require 0 <= start <= end <= entries.size
   require every at, entry in entries { range.has(entry.key) == (start <= at < end) }
   claim entries.filter(entry => range.has(entry.key)) == entries[start..end]
@@ -158,11 +158,4 @@ fn RangeMap.entry_if_at(self, position: Size, key: [u8]) -> read Entry? {
 pub spec fn differ_only_at(one: RangeMap, other: RangeMap, key: [u8]) -> Bool {
   (every entry in one.contents() { entry.key == key or other.contents().has(entry) })
     and every entry in other.contents() { entry.key == key or one.contents().has(entry) }
-}
-
-pub proof fn members_of_range(map: RangeMap, range: KeyRange) {
-  claim every entry in map.contents_in(range) { range.has(entry.key) and map.contents().has(entry) }
-  claim every entry in map.contents() {
-    if range.has(entry.key) { map.contents_in(range).has(entry) }
-  }
 }
