@@ -114,15 +114,6 @@ pub fn RangeMap.fingerprint(self, range: KeyRange) -> Fingerprint {
   fingerprint(end - start, tree.sum_before(@root, end).minus(tree.sum_before(@root, start)))
 }
 
-// Returns an iterator over the entries in a range, in the order of their keys.
-pub fn RangeMap.entries(self, range: KeyRange) -> tree.Entries {
-  from self
-  claim result.remaining() == @contents_in(range)
-
-  (start, end) = @positions(range)
-  tree.entries(@root, start, end)
-}
-
 // Returns the position of a range's first entry, and the position after its last.
 pub fn RangeMap.positions(self, range: KeyRange) -> (Size, Size) {
   claim result.0 <= result.1 <= @contents().size

@@ -98,18 +98,11 @@ pub fn rank(tree: Tree, key: [u8]) -> Size {
   claim every at, entry in row(tree) { (at < result) == (entry.key < key) }
 
   node = tree else return 0
-  prefetch_key(node.left)
-  prefetch_key(node.right)
   if node.entry.key < key {
     count(node.left) + 1 + rank(node.right, key)
   } else {
     rank(node.left, key)
   }
-}
-
-// A search of a large tree mostly waits for memory, so it fetches the next key a step ahead.
-inline fn prefetch_key(tree: Tree) {
-  if tree is some(node) { node.entry.key.prefetch(0) }
 }
 
 // Returns the sum of the hashes of the entries before position `end`.
@@ -124,55 +117,6 @@ pub fn sum_before(tree: Tree, end: Int) -> Hash {
   proof sum_is_right(node.left)
   proof total_of_joined(row(node.left) + [node.entry], row(node.right)[..end - middle - 1])
   sum(node.left).plus(node.entry.hash).plus(sum_before(node.right, end - middle - 1))
-}
-
-// An iterator over some of a map's entries. `path` has the nodes whose own entry and right side are
-// still to come, with the nearest last.
-pub type Entries { path: List<read Node>, wanted: Size }
-  claim every node in @path { is_sound(node.right) }
-
-spec fn still_to_come(path: [read Node]) -> [Entry] {
-  node = path.last() else return []
-  [node.entry] + row(node.right) + still_to_come(path[..path.size - 1])
-}
-
-pub spec fn Entries.remaining(self) -> [Entry] { still_to_come(@path).first_items(@wanted) }
-
-pub fn entries(tree: Tree, start: Size, end: Size) -> Entries {
-  proved require is_sound(tree) and start <= end <= count(tree)
-  claim result.remaining() == row(tree)[start..end]
-
-  var path = List<read Node>()
-  descend(edit path, tree, start)
-  Entries { path, wanted: end - start }
-}
-
-pub Entries is Iterator {
-  fn next(edit self) -> read Entry? {
-    claim (old self).remaining() == if result is some(entry) { [entry] + @remaining() } else { [] }
-
-    if @wanted == 0 { return none }
-    node = try @path.pop()
-    @wanted -= 1
-    descend(edit @path, node.right, 0)
-    node.entry
-  }
-}
-
-// Extends a path down to the entry at `at`.
-fn descend(edit path: List<read Node>, tree: Tree, at: Int) {
-  from tree
-
-  proved require is_sound(tree) and 0 <= at <= count(tree)
-  proved require every node in path { is_sound(node.right) }
-  claim every node in path { is_sound(node.right) }
-  claim still_to_come(path) == row(tree)[at..] + still_to_come(old path)
-
-  node = tree else return
-  middle = count(node.left)
-  if at > middle { return descend(edit path, node.right, at - middle - 1) }
-  path.push(node.value)
-  descend(edit path, node.left, at)
 }
 
 pub fn insert(edit tree: Tree, at: Int, take entry: Entry) {
