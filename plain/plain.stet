@@ -1,11 +1,13 @@
-// The plain version of the package, which the tests compare it with. It's slow, and no caller gets
-// it. Don't share code between the two, or one slip would change both.
+// The slow model of the package, which tests/same_as_plain.tests compares it with. No caller gets
+// it. It imports nothing from the package, since one slip would then change both.
 
 import ./exchange/exchange
 import ./exchange/sync
+import ./map/key_range
 import ./map/range_map
 
 pub type RangeMap = range_map.RangeMap
+pub type KeyRange = key_range.KeyRange
 pub type Exchange = exchange.Exchange
 pub type Sync = sync.Sync
 pub type Role = sync.Role

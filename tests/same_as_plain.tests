@@ -61,8 +61,9 @@ fn Twins.check_reads(self, style: Style, edit rng: random.Rng) {
       end: if rng.below(5) > 0 { any_key(style, edit rng) } else { none },
     }
 
-    expect @map.positions(range) == @plain.positions(range)
-    expect @map.fingerprint(range) == @plain.fingerprint(range)
+    plain_range = plain.KeyRange { start: range.start, end: range.end }
+    expect @map.positions(range) == @plain.positions(plain_range)
+    expect @map.fingerprint(range) == @plain.fingerprint(plain_range)
   }
 
   range = KeyRange.at_least(any_key(style, edit rng))

@@ -5,7 +5,7 @@ import ../map/range_map { RangeMap }
 import ./differences { Differences }
 import ./link as links { Link, MessageLimit }
 import ./question as questions { Answer, Question }
-import ../../exchange/refusal { Refusal }
+import ./refusal { Refusal }
 
 // One side calls `start`, and the other `join`. They then take turns: each passes the message that
 // it gets to `receive`, and sends back what that returns, until there's nothing to send.

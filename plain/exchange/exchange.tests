@@ -1,7 +1,7 @@
 // A faulty peer, whose messages have the right checksums.
 
 import codec
-import ../../map/key_range { KeyRange }
+import ../map/key_range { KeyRange }
 import ./listing { Listing }
 import ./split as splits { Split }
 

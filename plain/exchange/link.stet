@@ -8,7 +8,7 @@
 
 import cursor
 import sha256
-import ../../exchange/refusal { Refusal }
+import ./refusal { Refusal }
 
 const checksum_size = 8
 const id_size = 8

@@ -1,7 +1,7 @@
 // Listing a small range's entries outright, and comparing such a list with a map.
 
 import ../map/entry as hashing { Fingerprint }
-import ../../map/key_range { KeyRange }
+import ../map/key_range { KeyRange }
 import ../map/range_map { RangeMap }
 import ./differences { Differences }
 

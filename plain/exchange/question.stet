@@ -3,7 +3,7 @@
 
 import bytes { Bytes }
 import ../map/entry as hashing { Fingerprint }
-import ../../map/key_range { KeyRange }
+import ../map/key_range { KeyRange }
 import ../map/range_map { RangeMap }
 import ./differences { Differences }
 import ./listing as listings { Listing, compare, list, max_listed }

@@ -1,7 +1,7 @@
 // Splitting a large range into parts, each with its fingerprint.
 
 import ../map/entry as hashing { Fingerprint }
-import ../../map/key_range { KeyRange }
+import ../map/key_range { KeyRange }
 import ../map/range_map { RangeMap }
 
 // More parts would save messages, and fewer would save bytes.

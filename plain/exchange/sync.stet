@@ -4,7 +4,7 @@
 import ../map/range_map { RangeMap }
 import ./exchange { Exchange }
 import ./link as links { Link, MessageLimit }
-import ../../exchange/refusal { Refusal }
+import ./refusal { Refusal }
 
 // The topic of a sync that this role starts, and of one that it joins.
 pub table Role | starts: u8 | joins: u8 {

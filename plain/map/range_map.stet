@@ -1,7 +1,7 @@
 // The ordered map.
 
 import ./entry { Entry, Fingerprint, fingerprint, is_ascending, total, total_of_joined }
-import ../../map/key_range { KeyRange }
+import ./key_range { KeyRange }
 import ./tree { Tree }
 
 // A map from bytes to bytes, with its keys in byte order.

@@ -1,0 +1,3 @@
+// Why a message was refused.
+
+pub type Refusal = repeated | damaged | invalid | ended
