@@ -9,6 +9,7 @@ import ./link as links { IdProgress, Link, MessageLimit, Topic, body_of }
 import ./refusal { Refusal }
 import ./said as meaning { queries_of }
 import ./side as sides { Side }
+import ./stage { Stage }
 import ./wire { Heard, findings_size, spells }
 
 // One side calls `start`, and the other `join`. They then take turns: each passes the message that
@@ -23,8 +24,6 @@ pub type Exchange {
   internal coming: ProofOnly<Coming> = proof_only(Coming {}),
 }
   claim @side.is_sound()
-
-internal type Stage = running | finished | broken
 
 // Begins an exchange, and returns it with the first message to send. `id` can be any number that
 // this device hasn't given to `start` or `join` before. It keeps old messages from giving a result.
@@ -129,12 +128,7 @@ pub fn Exchange.receive(edit self, map: RangeMap, message: [u8]) -> List<u8>? fa
     @has_replied(old self, map.contents(), message, result)
   }
 
-  if @stage != :running {
-    fail if @link.is_repeat(message) { :repeated } else { :ended }
-  }
-
-  piece = @link.receive(message)
-    else fail if @link.is_repeat(message) { :repeated } else { :damaged }
+  piece = @stage.admit(edit @link, message)
   @hear(tree_of(map), message, piece) catch _ {
     @stage = :broken
     fail :invalid
@@ -274,9 +268,7 @@ spec fn Exchange.is_new(self) -> Bool {
   @stage == :running and @side.heard.size == 0 and identical(@inbox, Inbox.new())
 }
 
-internal spec fn Exchange.has_ended(self) -> Bool {
-  @stage != :running and @link.has_received_latest()
-}
+internal spec fn Exchange.has_ended(self) -> Bool { @stage.has_ended(@link) }
 
 // The message is the next, and what it carries is the start of what's coming.
 internal spec fn Exchange.expects(self, message: [u8]) -> Bool {

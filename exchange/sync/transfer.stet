@@ -8,6 +8,7 @@ import ../differences { Differences }
 import ../link as links { Link, body_of }
 import ../outbox { Outbox }
 import ../refusal { Refusal }
+import ../stage { Stage }
 import ./changes as results { Changes, are_drawn_from, are_needed, ascend, changes_for, value_in }
 import ./role { Role }
 import ./values as streams { Arrivals, Coming, Value, are_sendable, put_value, stream_of }
@@ -22,13 +23,12 @@ pub type Transfer {
   outbox: Outbox = Outbox.new(),
   arrivals: Arrivals = Arrivals.new(),
   stage: Stage = :running,
+  final_changes: Changes = results.no_changes(false),  // These are set as it finishes.
 
   // The values that it has put in its outbox.
   pub readonly written: ProofOnly<List<Value>> = proof_only([]),
 }
   claim @is_sound()
-
-type Stage = running | finished(Changes) | broken
 
 // Begins the side that got the exchange's last message, and returns its reply to that. There's none
 // if no key differs.
@@ -88,12 +88,7 @@ pub fn Transfer.receive(
       and @has_read(map, old @written.size, coming.values)
   }
 
-  if @stage is not :running {
-    fail if @link.is_repeat(message) { :repeated } else { :ended }
-  }
-
-  piece = @link.receive(message)
-    else fail if @link.is_repeat(message) { :repeated } else { :damaged }
+  piece = @stage.admit(edit @link, message)
   @hear(piece, coming) catch _ {
     @stage = :broken
     fail :invalid
@@ -103,7 +98,7 @@ pub fn Transfer.receive(
 }
 
 pub fn Transfer.changes(self) -> read Changes? {
-  if @stage is :finished(changes) { changes } else { none }
+  if @stage == :finished { @final_changes } else { none }
 }
 
 pub fn Transfer.changes_so_far(self, map: RangeMap) -> Changes {
@@ -113,7 +108,7 @@ pub fn Transfer.changes_so_far(self, map: RangeMap) -> Changes {
 
   match @stage {
     :running => results.copied_changes_for(@role == :merge, map, @keys, @arrivals.values)
-    :finished(changes) => changes.needed_by(map)
+    :finished => @final_changes.needed_by(map)
     :broken => results.no_changes(@role == :merge)
   }
 }
@@ -172,7 +167,8 @@ inline fn Transfer.value_to_send(self, map: RangeMap, at: Size) -> [u8]? {
 
 inline fn Transfer.finish_if_idle(edit self, map: RangeMap) {
   if @is_idle() {
-    @stage = :finished(changes_for(@role == :merge, map, @keys, @arrivals.take_values()))
+    @final_changes = changes_for(@role == :merge, map, @keys, @arrivals.take_values())
+    @stage = :finished
   }
 }
 

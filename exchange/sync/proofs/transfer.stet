@@ -9,7 +9,7 @@ spec fn Transfer.is_sound(self) -> Bool {
     and are_sendable(@written)
     and @arrivals.values.size <= @values_to_get()
     and (@role != :follow or @outbox.size() == 0)
-    and if @stage is :finished(changes) { suit(changes, @role) }
+    and if @stage == :finished { suit(@final_changes, @role) }
 }
 
 // A leader gets no changes, and a side that merges gets no removals.
@@ -41,7 +41,7 @@ pub spec fn Transfer.may_give(self, map: RangeMap, reply: [u8]?) -> Bool {
 }
 
 pub spec fn Transfer.has_only_needed_changes(self, map: RangeMap) -> Bool {
-  if @stage is :finished(changes) { are_needed(changes.list, changes.is_merge, map) }
+  if @changes() is some(changes) { are_needed(changes.list, changes.is_merge, map) }
 }
 
 // Each of them is a value that has arrived whole, under its own key.
@@ -51,7 +51,7 @@ pub spec fn Transfer.has_been_sent(self, changes: Changes) -> Bool {
       :running => any at in 0..@arrivals.values.size {
         @keys.get(at) == change.key and change.value == @arrivals.values[at]
       }
-      :finished(all) => all.list.has(change)
+      :finished => @final_changes.list.has(change)
       :broken => false
     }
   }
@@ -64,14 +64,12 @@ pub spec fn Transfer.has_only_values_of(self, there: RangeMap) -> Bool {
       @keys.get(at) is some(key)
         and (value == value_in(there, key) or (@role == :merge and value is none))
     }
-    :finished(all) => every change in all.list { change.value == value_in(there, change.key) }
+    :finished => every change in @final_changes.list { change.value == value_in(there, change.key) }
     :broken => true
   }
 }
 
-pub spec fn Transfer.has_ended(self) -> Bool {
-  @stage is not :running and @link.has_received_latest()
-}
+pub spec fn Transfer.has_ended(self) -> Bool { @stage.has_ended(@link) }
 
 // Its values from `start` on are the map's, but for none in place of each that it had heard.
 spec fn Transfer.has_written(self, map: RangeMap, start: Int, heard: [List<u8>?]) -> Bool {
@@ -120,10 +118,13 @@ pub spec fn Transfer.is_waiting_for(self, map: RangeMap, coming: Coming) -> Bool
   is_over = coming.is_over(@values_to_get()) and @has_nothing_to_say()
   match @stage {
     :running => not is_over and @arrivals.is_waiting_for(coming)
-    :finished(changes) =>
-      is_over and are_drawn_from(changes.list, changes.is_merge, map, @keys, coming.values)
+    :finished => is_over and @has_drawn_from(map, coming.values)
     :broken => false
   }
+}
+
+spec fn Transfer.has_drawn_from(self, map: RangeMap, values: [List<u8>?]) -> Bool {
+  are_drawn_from(@final_changes.list, @final_changes.is_merge, map, @keys, values)
 }
 
 pub proof fn next_piece_is_awaited(one: Transfer, before: Coming, piece: [u8], other: Transfer) {
@@ -135,8 +136,7 @@ pub proof fn next_piece_is_awaited(one: Transfer, before: Coming, piece: [u8], o
 // It still has these values, or if it has finished, has drawn its changes from them.
 spec fn Transfer.has_kept(self, arrivals: Arrivals, map: RangeMap) -> Bool {
   if @has_nothing_to_say() and arrivals.values.size == @values_to_get() {
-    @stage is :finished(changes)
-      and are_drawn_from(changes.list, changes.is_merge, map, @keys, arrivals.values)
+    @stage == :finished and @has_drawn_from(map, arrivals.values)
   } else {
     @stage is :running and identical(@arrivals, arrivals)
   }
