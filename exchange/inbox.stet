@@ -1,11 +1,12 @@
 // Puts the other side's records together from the pieces of its stream.
 
-import cursor { Cursor }
+import cursor
 import leb128
+import ./records { begins_with, framed, next_record }
 import ./refusal { Refusal }
 import ./said as meaning { Note, Said }
 import ./wire {
-  Heard, are_sendable, first_list, framed, spelling, spells, stream_of, streams_join, without_first,
+  Heard, are_sendable, first_list, spelling, spells, stream_of, streams_join, without_first,
 }
 
 part proofs/inbox
@@ -40,8 +41,11 @@ pub inline fn Inbox.receive(
     decreases input.rest.size
 
     expected: ProofOnly<Said> = proof_only(coming.after(count).next(@early_keys))
-    record =
-      next_record(edit input, proof_only(@early_keys), proof_only(coming.after(count))) else break
+    proof if is_expected {
+      next_answer_comes_first(input.rest, @early_keys, coming.after(count))
+    }
+
+    record = next_record(edit input, proof_only(spelling(expected))) else break
     prove if is_expected {
       count < coming.notes.size
         and coming.after(count).after(1) == coming.after(count + 1)
@@ -67,39 +71,6 @@ pub inline fn Inbox.receive(
   @keep_last(input.rest.size, proof_only(coming.after(count)))
 }
 
-// Returns the next record, or none if it hasn't all arrived.
-inline fn next_record(
-  edit input: Cursor,
-  early_keys: ProofOnly<List<List<u8>>>,
-  coming: ProofOnly<Coming>,
-) -> [u8]? fails Refusal {
-  from input
-  claim input.rest.size <= old input.rest.size
-    and input.rest == (old input.rest)[old input.rest.size - input.rest.size..]
-  claim if succeeds { (result is none) == (input.rest.size == old input.rest.size) }
-  claim if is_stream(old input.rest, early_keys, coming) {
-    succeeds
-      and if result is some(record) {
-        coming.can_restore(early_keys)
-          and spells(record, coming.next(early_keys))
-          and is_stream(input.rest, [], coming.after(1))
-      } else {
-        is_unfinished(input.rest, early_keys, coming)
-      }
-  }
-
-  proof if is_stream(input.rest, early_keys, coming) {
-    stream_starts_with_record(input.rest, early_keys, coming)
-  }
-
-  proof unfold Cursor.length_prefixed
-  if input.is_at_end() { return none }
-  input.length_prefixed() catch error {
-    if error.kind == :truncated { return none }
-    fail :invalid
-  }
-}
-
 // Forgets the records that have been read, which leaves `size` bytes.
 fn Inbox.keep_last(edit self, size: Size, coming: ProofOnly<Coming>) {
   spec rest = (old @partial)[old @partial.size - size..]
@@ -119,7 +90,11 @@ fn Inbox.shed_keys(edit self, coming: ProofOnly<Coming>) {
   claim if is_expected { @is_waiting_for(coming) }
 
   spec before = self
-  proof if is_expected { stream_starts_with_record(@partial, @early_keys, coming) }
+  proof if is_expected {
+    next_answer_comes_first(@partial, @early_keys, coming)
+    records.size_reads_back(@partial, spelling(coming.next(@early_keys)))
+  }
+
   var body = 0
   size = Size.of(leb128.read(@partial, edit body) else return) else return
   if size <= @partial.size - body { return }  // It's finished.

@@ -2,7 +2,7 @@
 // has the next piece of that stream. So no key is too long for any limit.
 
 import leb128
-import ./wire { framed }
+import ./records { framed }
 
 pub type Outbox {
   stream: List<u8> = [],

@@ -10,13 +10,14 @@ import ./answer { PartNumber, part_count }
 import ./differences { Differences, Way }
 import ./outbox { Outbox, copies_of }
 import ./question { Asked }
+import ./records { framed }
 import ./refusal { Refusal }
 import ./rules { Reply, Told, are_described, is_asked_by }
 import ./said as meaning {
   Note, Query, bounds_of, queries_of, raised, raised_by, raised_join, reports,
 }
 import ./wire {
-  Heard, are_sendable, findings_tail, framed, spelling, spells, stream_of, streams_join, strings_of,
+  Heard, are_sendable, findings_tail, spelling, spells, stream_of, streams_join, strings_of,
 }
 
 part proofs/side

@@ -2,10 +2,10 @@
 // `stet doc BYTES.binary` describes the format.
 
 import bytes
-import leb128
 import ../map/entry { Fingerprint }
 import ./answer { Answer, max_listed, part_count }
 import ./differences { Differences }
+import ./records { framed }
 import ./said as meaning { Mention, Note, Parts, Said }
 
 part proofs/wire

@@ -55,56 +55,18 @@ proof fn plain_stream(bytes: [u8], coming: Coming) {
   claim is_stream(bytes, [], coming)
 }
 
-// A number that's cut short has no byte that ends it.
-internal proof fn unfinished_size(bytes: [u8], size: Int) {
-  require size >= 0
-    and bytes.is_prefix_of(leb128.encoding(size))
-    and bytes.size < leb128.encoding(size).size
-  claim every byte in bytes { byte >= 128 }
-  decreases size
-
-  if bytes.size > 0 { unfinished_size(bytes[1..], size / 128) }
-}
-
-internal proof fn no_end_is_found(bytes: [u8], at: Int) {
-  require every byte in bytes { byte >= 128 }
-  claim leb128.end(bytes, at) == 0
-  decreases max(10 - at, 0)
-
-  if 0 <= at < 10 { no_end_is_found(bytes, at + 1) }
-}
-
-proof fn stream_starts_with_record(bytes: [u8], early_keys: [List<u8>], coming: Coming) {
+proof fn next_answer_comes_first(bytes: [u8], early_keys: [List<u8>], coming: Coming) {
   require is_stream(bytes, early_keys, coming)
 
   spec record = spelling(coming.next(early_keys))
-  spec body = leb128.encoding(record.size).size
-  claim is_unfinished(bytes, early_keys, coming) == (bytes.size < body + record.size)
+  spec size = framed(record).size
+  claim begins_with(bytes, record)
+  claim is_unfinished(bytes, early_keys, coming) == (bytes.size < size)
   claim bytes.size == 0
     or (coming.can_restore(early_keys) and wire.is_valid(coming.next(early_keys)))
-  claim if bytes.size < body {
-    leb128.end(bytes, 0) == 0 and bytes.size < 10
-  } else {
-    leb128.end(bytes, 0) == body and leb128.first(bytes) == record.size
-  }
+  claim if bytes.size >= size { is_stream(bytes[size..], [], coming.after(1)) }
 
-  claim if body <= bytes.size < body + record.size { bytes[body..].is_prefix_of(record) }
-  claim if bytes.size >= body + record.size {
-    bytes[body..body + record.size] == record
-      and is_stream(bytes[body + record.size..], [], coming.after(1))
-  }
-
-  if coming.notes.size > 0 {
-    leb128.reads_back(leb128.encoding(record.size), u64(record.size))
-    if bytes.size < body {
-      unfinished_size(bytes, record.size)
-      no_end_is_found(bytes, 0)
-    }
-
-    if bytes.size >= body + record.size {
-      plain_stream(bytes[body + record.size..], coming.after(1))
-    }
-  }
+  if coming.notes.size > 0 and bytes.size >= size { plain_stream(bytes[size..], coming.after(1)) }
 }
 
 proof fn shedding_keeps_stream(

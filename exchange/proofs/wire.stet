@@ -6,8 +6,6 @@ part of wire
 pub spec fn spells(record: [u8], said: Said) -> Bool { is_valid(said) and record == spelling(said) }
 
 // A record as it is in a stream, after its size.
-pub spec fn framed(record: [u8]) -> [u8] { leb128.encoding(record.size) + record }
-
 pub spec fn stream_of(notes: [Note]) -> [u8] {
   opaque
 

@@ -2,12 +2,10 @@
 // key, and is otherwise a 1 and then the value. They name no key, since both sides have the same
 // list of those.
 
-import cursor { Cursor }
-import leb128
-import ../inbox as inboxes
+import cursor
 import ../outbox { Outbox }
+import ../records { begins_with, framed, next_record }
 import ../refusal { Refusal }
-import ../wire { framed }
 
 part proofs/values
 
@@ -48,19 +46,13 @@ pub fn Arrivals.receive(
 
   @partial.extend(piece)
   var input = cursor.new(@partial)
-  loop {
+  while not input.is_at_end() {
     invariant if is_expected { is_stream(@values, input.rest, coming) }
     decreases input.rest.size
 
-    if input.is_at_end() { break }
     if @values.size >= count { fail :invalid }
-    proof if is_expected { stream_starts_with_record(@values, input.rest, coming) }
-    proof unfold Cursor.length_prefixed
-    record = input.length_prefixed() catch error {
-      if error.kind == :truncated { break }
-      fail :invalid
-    }
-
+    proof if is_expected { next_value_comes_first(@values, input.rest, coming) }
+    record = next_record(edit input, proof_only(coming.record_at(@values.size))) else break
     @values.push(read_value(record))
   }
 

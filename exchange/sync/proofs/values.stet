@@ -22,6 +22,8 @@ pub proof fn stream_grows(values: [List<u8>?], value: List<u8>?) {
 // them that it hasn't sent yet.
 pub spec data Coming { values: List<List<u8>?> = [], later: List<u8> = [] }
 
+spec fn Coming.record_at(self, at: Int) -> [u8] { record_of(@values.get(at) else none) }
+
 // That side has sent the whole of a stream of `count` values.
 pub spec fn Coming.is_over(self, count: Int) -> Bool { @values.size == count and @later.size == 0 }
 
@@ -54,27 +56,15 @@ pub spec fn Arrivals.is_waiting_for(self, coming: Coming) -> Bool {
 
 pub spec fn Arrivals.is_new(self) -> Bool { @values.size == 0 and @partial.size == 0 }
 
-proof fn stream_starts_with_record(values: [List<u8>?], bytes: [u8], coming: Coming) {
+proof fn next_value_comes_first(values: [List<u8>?], bytes: [u8], coming: Coming) {
   require is_stream(values, bytes, coming) and values.size < coming.values.size
 
-  spec record = record_of(coming.values[values.size])
-  spec body = leb128.encoding(record.size).size
-  claim if bytes.size < body {
-    leb128.end(bytes, 0) == 0 and bytes.size < 10
-  } else {
-    leb128.end(bytes, 0) == body and leb128.first(bytes) == record.size
-  }
-
-  claim if bytes.size >= body + record.size {
-    bytes[body..body + record.size] == record
-      and is_stream(values + [coming.values[values.size]], bytes[body + record.size..], coming)
+  spec record = coming.record_at(values.size)
+  spec size = framed(record).size
+  claim begins_with(bytes, record)
+  claim if bytes.size >= size {
+    is_stream(values + [coming.values[values.size]], bytes[size..], coming)
   } else {
     coming.later.size > 0
-  }
-
-  leb128.reads_back(leb128.encoding(record.size), u64(record.size))
-  if bytes.size < body {
-    inboxes.unfinished_size(bytes, record.size)
-    inboxes.no_end_is_found(bytes, 0)
   }
 }
