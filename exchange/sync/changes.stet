@@ -54,16 +54,15 @@ pub fn changes_for(
     // The list has the changes that the keys so far call for, and no others.
     invariant are_drawn_from(list, is_merge, map, keys, (old theirs)[..at]) and are_in_order(list)
 
-    mine = map.get(keys[at])
-    proof value_is_known(map, keys[at], mine)
-    if replaces(value, mine, is_merge) { list.push(Change { key: keys[at], value }) }
+    if would_alter(map, keys[at], value, is_merge) { list.push(Change { key: keys[at], value }) }
   }
 
   Changes { is_merge, list }
 }
 
-// Does what `changes_for` does, but leaves the values where they are, and only copies those that
-// the map needs. `theirs` may stop short of the last key.
+// Does what `changes_for` does, but leaves the values where they are. `theirs` may stop short of
+// the last key. The two loops are apart for speed: that one copies no value, and this one only
+// copies those that the map needs.
 pub fn copied_changes_for(
   is_merge: Bool,
   map: RangeMap,
@@ -77,8 +76,7 @@ pub fn copied_changes_for(
   for at, value in theirs {
     invariant are_drawn_from(list, is_merge, map, keys, theirs[..at]) and are_in_order(list)
 
-    mine = map.get(keys[at])
-    if replaces(value, mine, is_merge) { list.push(Change { key: keys[at], value }) }
+    if would_alter(map, keys[at], value, is_merge) { list.push(Change { key: keys[at], value }) }
   }
 
   Changes { is_merge, list }
@@ -92,15 +90,7 @@ internal fn Changes.needed_by(self, map: RangeMap) -> Changes {
   claim every change in result.list { @list.has(change) }
   claim if are_needed(@list, @is_merge, map) { result.list == @list }
 
-  var list = List<Change>()
-  for at, change in @list {
-    invariant every kept in list { @list[..at].has(kept) }
-
-    mine = map.get(change.key)
-    proof value_is_known(map, change.key, mine)
-    if replaces(change.value, mine, @is_merge) { list.push(change) }
-  }
-
+  list = @list.filter(change => would_alter(map, change.key, change.value, @is_merge))
   Changes { is_merge: @is_merge, list }
 }
 
@@ -120,14 +110,21 @@ pub fn Changes.apply_to(self, edit map: RangeMap) {
   for at, change in @list {
     invariant are_made(@list[..at], @is_merge, old map, map)
 
-    mine = map.get(change.key)
-    proof value_is_known(map, change.key, mine)
-    if not replaces(change.value, mine, @is_merge) { continue }
+    if not would_alter(map, change.key, change.value, @is_merge) { continue }
     spec before = map
     if change.value is some(value) { map.put(change.key, value) } else { map.remove(change.key) }
     proof value_is_known(map, change.key, change.value)
     proof others_are_kept(before, map, change.key)
   }
+}
+
+inline fn would_alter(map: RangeMap, key: [u8], theirs: [u8]?, is_merge: Bool) -> Bool {
+  spec held = value_in(map, key)
+  claim result == (settled(is_merge, held, theirs) != held)
+
+  mine = map.get(key)
+  proof value_is_known(map, key, mine)
+  replaces(theirs, mine, is_merge)
 }
 
 // Returns whether what the other map has under a key should take the place of what this one has.
