@@ -12,6 +12,8 @@ import ./side as sides { Side }
 import ./stage { Stage }
 import ./wire { Heard, findings_size, spells }
 
+part proofs/exchange
+
 // One side calls `start`, and the other `join`. They then take turns: each passes the message that
 // it gets to `receive`, and sends back what that returns, until there's nothing to send.
 pub type Exchange {
@@ -20,7 +22,8 @@ pub type Exchange {
   internal readonly inbox: Inbox = Inbox.new(),
   internal readonly stage: Stage = :running,
 
-  // Only laws.stet sets this, to say what the other side has in store.
+  // What the other side has in store. Only the laws set this: an exchange's in laws.stet, and a
+  // sync's by `Sync.look_forward_to`.
   internal coming: ProofOnly<Coming> = proof_only(Coming {}),
 }
   claim @side.is_sound()
@@ -90,42 +93,29 @@ pub fn Exchange.receive(edit self, map: RangeMap, message: [u8]) -> List<u8>? fa
   claim if succeeds and result is some(reply) { reply.size == @limit() or @has_nothing_to_say() }
 
   // Only an invalid message does any harm, and it never leaves a partial result.
-  claim if fails :invalid { @differences() is none } else if fails { identical(self, old self) }
+  claim if fails :invalid { @differences() is none and not @trusts_findings() }
+  claim if fails and not fails :invalid { identical(self, old self) }
 
   // Once it has taken a message without replying, it never asks for anything to be sent again.
   claim if fails :invalid or (succeeds and result is none) { @has_ended() }
   claim if (old self).has_ended() { fails :ended }
 
-  // It has no result until a message answers one that it sent with or after the end of its id.
-  claim if (old self).differences() is none and @differences() is not none {
-    @link.id[..].is_prefix_of(old @link.sent) and (old @link).is_next(message)
-  }
-
-  // The same goes for its differences so far, which an invalid message takes away.
-  claim if not (old self).trusts_findings() and @trusts_findings() {
-    @link.id[..].is_prefix_of(old @link.sent) and (old @link).is_next(message)
-  }
-
-  claim if fails :invalid { not @trusts_findings() }
-
-  claim if succeeds and @differences() is not none { @is_idle() }
-  claim never fails :mismatched
-
-  claim @link.id == old @link.id
-  claim if succeeds and result is some(reply) {
-    @link.sent == old @link.sent + body_of(reply) and @link.is_after(reply)
-  } else {
-    @link.sent == old @link.sent
+  // It has no result, and no differences so far, until a message replies to its whole id.
+  claim if ((old self).differences() is none and @differences() is not none)
+      or (not (old self).trusts_findings() and @trusts_findings()) {
+    (old @link).is_reply_to_id(message)
   }
 
   // No message makes it panic or hang, though a reply of 2^56 bytes would panic.
   claim terminates
   claim never panics except [findings_size]
+  claim never fails :mismatched
 
-  // The next message from a peer that keeps to the rules is accepted. laws.stet builds on these.
-  claim if (old self).expects(message) { succeeds and @has_taken(old self) }
-  claim if (old self).expects(message) and succeeds {
-    @has_replied(old self, map.contents(), message, result)
+  // This one is only for the proofs of the laws and of a sync.
+  claim if succeeds {
+    @has_accepted(old self, map.contents(), message, result)
+  } else {
+    @has_refused(old self, message)
   }
 
   piece = @stage.admit(edit @link, message)
@@ -169,6 +159,8 @@ pub fn Exchange.differences_so_far(self) -> Differences {
 internal fn Exchange.trusts_findings(self) -> Bool {
   @stage == :finished or (@stage == :running and @link.own_id.is_answered)
 }
+
+internal spec fn Exchange.has_ended(self) -> Bool { @stage.has_ended(@link) }
 
 internal fn Exchange.has_nothing_to_say(self) -> Bool {
   @link.has_sent_id() and @side.has_nothing_to_say()
@@ -241,84 +233,4 @@ fn send(edit link: Link, edit side: Side) -> List<u8> {
   claim result.size == link.limit or (old side).outbox.size() < (old link).room()
 
   link.send(edit side.outbox)
-}
-
-internal spec fn Exchange.has_started(self, row: [Entry], message: [u8], topic: Topic) -> Bool {
-  @is_new()
-    and @side.is_starter
-    and @side.is_truthful(row)
-    and @side.outbox.gone == (IdProgress {}).piece_of(message)
-    and @link.own_id == (IdProgress {}).after(message)
-    and @link.their_id == IdProgress {}
-    and not links.is_empty(message)
-    and links.is_first(message, topic)
-    and @link.is_after(message)
-    and not @side.open.is_empty()
-}
-
-internal spec fn Exchange.has_joined(self, topic: Topic) -> Bool {
-  @is_new()
-    and not @side.is_starter
-    and @side.said.size == 0
-    and @side.has_nothing_to_say()
-    and @link.is_new(topic)
-}
-
-spec fn Exchange.is_new(self) -> Bool {
-  @stage == :running and @side.heard.size == 0 and identical(@inbox, Inbox.new())
-}
-
-internal spec fn Exchange.has_ended(self) -> Bool { @stage.has_ended(@link) }
-
-// The message is the next, and what it carries is the start of what's coming.
-internal spec fn Exchange.expects(self, message: [u8]) -> Bool {
-  @stage == :running
-    and @link.is_next(message)
-    and @expects_piece(@link.their_id.piece_of(message))
-    and if links.is_empty(message) and @has_nothing_to_say() {
-      @side.open.is_empty() and @link.their_id.is_answered
-    }
-}
-
-spec fn Exchange.expects_piece(self, piece: [u8]) -> Bool {
-  @inbox.awaits(piece, @coming) and @side.may_hear(@coming.notes)
-}
-
-// It has heard each answer that has arrived whole, in order.
-internal spec fn Exchange.has_taken(self, before: Exchange) -> Bool {
-  count = @side.heard.size - before.side.heard.size
-  0 <= count <= before.coming.notes.size
-    and @side.heard == before.side.heard + before.coming.notes[..count]
-    and @inbox.is_waiting_for(before.coming.after(count))
-}
-
-internal spec fn Exchange.has_replied(
-  self,
-  before: Exchange,
-  row: [Entry],
-  message: [u8],
-  reply: [u8]?,
-) -> Bool {
-  own_id = before.link.own_id.after_reply()
-  their_id = before.link.their_id.after(message)
-  before.side.said.is_prefix_of(@side.said)
-    and @side.is_starter == before.side.is_starter
-    and (not before.side.is_truthful(row) or @side.is_truthful(row))
-    and @stage == (if @is_idle() { :finished } else { :running })
-    and if reply is some(sent) {
-      @side.outbox.gone == before.side.outbox.gone + own_id.piece_of(sent)
-        and @link.own_id == own_id.after(sent)
-        and @link.their_id == their_id.after_reply()
-        and links.follows(sent, message)
-        and @link.is_after(sent)
-        and if links.is_empty(sent) {
-          @has_nothing_to_say() and not (@is_idle() and their_id.is_answered)
-        }
-    } else {
-      @side.outbox.gone == before.side.outbox.gone
-        and @is_idle()
-        and @link.is_after(message)
-        and @link.own_id == own_id
-        and @link.their_id == their_id
-    }
 }

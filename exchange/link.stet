@@ -83,6 +83,11 @@ pub spec fn Link.is_next(self, message: [u8]) -> Bool {
   checksum_in(message) == checksum(@latest, body_of(message))
 }
 
+// It has sent its whole id, and this is the next message, so that can't be left over.
+pub spec fn Link.is_reply_to_id(self, message: [u8]) -> Bool {
+  @id[..].is_prefix_of(@sent) and @is_next(message)
+}
+
 pub spec fn Link.is_after(self, message: [u8]) -> Bool { checksum_in(message) == @latest }
 
 pub spec fn Link.is_new(self, topic: Topic) -> Bool {

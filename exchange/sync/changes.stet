@@ -61,8 +61,8 @@ pub fn changes_for(
 }
 
 // Does what `changes_for` does, but leaves the values where they are. `theirs` may stop short of
-// the last key. The two loops are apart for speed: that one copies no value, and this one only
-// copies those that the map needs.
+// the last key. The two loops stay apart for speed and memory: that one copies no value, and this
+// one only copies those that the map needs.
 pub fn copied_changes_for(
   is_merge: Bool,
   map: RangeMap,

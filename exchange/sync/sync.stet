@@ -67,31 +67,17 @@ pub fn Sync.receive(edit self, map: RangeMap, message: [u8]) -> List<u8>? fails 
   }
 
   // Only an invalid message does any harm, and it never leaves a partial result.
-  claim if fails :invalid { @changes() is none } else if fails { identical(self, old self) }
+  claim if fails :invalid { @changes() is none and not @trusts_findings() }
+  claim if fails and not fails :invalid { identical(self, old self) }
 
   // Once it has taken a message without replying, it never asks for anything to be sent again.
   claim if fails :invalid or (succeeds and result is none) { @has_ended() }
   claim if (old self).has_ended() { fails :ended }
 
-  // It has no transfer, and so no result, until a message answers its whole id.
-  claim if old @transfer is none and @transfer is not none {
-    @exchange.link.id[..].is_prefix_of(old @exchange.link.sent)
-      and (old @exchange.link).is_next(message)
-  }
-
-  // The same goes for what it has so far, which an invalid message takes away.
-  claim if not (old self).trusts_findings() and @trusts_findings() {
-    @exchange.link.id[..].is_prefix_of(old @exchange.link.sent)
-      and (old @exchange.link).is_next(message)
-  }
-
-  claim if fails :invalid { not @trusts_findings() }
-
-  claim @exchange.link.id == old @exchange.link.id
-  claim if succeeds {
-    @has_noted(old self, result)
-  } else {
-    @exchange.link.sent == old @exchange.link.sent
+  // It has no transfer, so no result, and nothing so far, until a message replies to its whole id.
+  claim if (old @transfer is none and @transfer is not none)
+      or (not (old self).trusts_findings() and @trusts_findings()) {
+    (old @exchange.link).is_reply_to_id(message)
   }
 
   // A follower sends nothing but its exchange's messages, and empty ones.
@@ -113,9 +99,11 @@ pub fn Sync.receive(edit self, map: RangeMap, message: [u8]) -> List<u8>? fails 
   claim terminates
   claim never panics except [findings_size]
 
-  // The next message from a peer that keeps to the rules is accepted. laws.stet builds on this.
-  claim if (old self).expects(message) {
-    succeeds and @has_answered(old self, map, message, result)
+  // This one is only for the proofs of the laws.
+  claim if succeeds {
+    @has_accepted(old self, map, message, result)
+  } else {
+    @has_refused(old self, message)
   }
 
   if edit @transfer is some(transfer) {
@@ -179,6 +167,15 @@ pub fn Sync.changes_so_far(self, map: RangeMap) -> Changes {
 
   transfer = @transfer else return results.no_changes(@role == :merge)
   transfer.changes_so_far(map)
+}
+
+spec fn Sync.has_ended(self) -> Bool {
+  if @transfer is some(transfer) { transfer.has_ended() } else { @exchange.has_ended() }
+}
+
+// Otherwise it has no differences or changes so far.
+spec fn Sync.trusts_findings(self) -> Bool {
+  if @transfer is some(transfer) { not transfer.is_broken() } else { @exchange.trusts_findings() }
 }
 
 // To either half, the opening of another pairing just looks damaged.

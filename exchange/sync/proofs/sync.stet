@@ -2,13 +2,24 @@
 
 part of sync
 
-spec fn Sync.has_ended(self) -> Bool {
-  if @transfer is some(transfer) { transfer.has_ended() } else { @exchange.has_ended() }
+// Its link has a note of the reply, and a message that keeps to the rules has had its effect.
+internal spec fn Sync.has_accepted(
+  self,
+  before: Sync,
+  map: RangeMap,
+  message: [u8],
+  reply: [u8]?,
+) -> Bool {
+  @exchange.link.id == before.exchange.link.id
+    and @has_noted(before, reply)
+    and if before.expects(message) { @has_answered(before, map, message, reply) }
 }
 
-// Otherwise it has no differences or changes so far.
-spec fn Sync.trusts_findings(self) -> Bool {
-  if @transfer is some(transfer) { not transfer.is_broken() } else { @exchange.trusts_findings() }
+// It has sent nothing, and the message wasn't the next from a peer that keeps to the rules.
+internal spec fn Sync.has_refused(self, before: Sync, message: [u8]) -> Bool {
+  @exchange.link.id == before.exchange.link.id
+    and @exchange.link.sent == before.exchange.link.sent
+    and not before.expects(message)
 }
 
 // Until its transfer begins, its exchange's link has a note of all that it has sent.
