@@ -4,7 +4,7 @@ import ../map/entry { Entry }
 import ../map/range_map { RangeMap, tree_of }
 import ../map/tree as trees { Tree }
 import ./differences { Differences }
-import ./inbox as inboxes { Coming, Inbox }
+import ./inbox as inboxes { ComingAnswers, Inbox }
 import ./link as links { IdProgress, Link, MessageLimit, Topic, body_of }
 import ./refusal { Refusal }
 import ./said as meaning { queries_of }
@@ -24,7 +24,7 @@ pub type Exchange {
 
   // What the other side has in store. Only the laws set this: an exchange's in laws.stet, and a
   // sync's by `Sync.look_forward_to`.
-  internal coming: ProofOnly<Coming> = proof_only(Coming {}),
+  internal coming: ProofOnly<ComingAnswers> = proof_only(ComingAnswers {}),
 }
   claim @side.is_sound()
 

@@ -28,7 +28,7 @@ pub fn Inbox.new() -> Inbox { Inbox {} }
 pub inline fn Inbox.receive(
   edit self,
   piece: [u8],
-  coming: ProofOnly<Coming>,
+  coming: ProofOnly<ComingAnswers>,
   hear: fn(Int, take Heard, [u8]) fails Refusal,
 ) fails Refusal {
   spec is_expected = @awaits(piece, coming)
@@ -72,7 +72,7 @@ pub inline fn Inbox.receive(
 }
 
 // Forgets the records that have been read, which leaves `size` bytes.
-fn Inbox.keep_last(edit self, size: Size, coming: ProofOnly<Coming>) {
+fn Inbox.keep_last(edit self, size: Size, coming: ProofOnly<ComingAnswers>) {
   spec rest = (old @partial)[old @partial.size - size..]
   require size <= @partial.size
   claim if is_stream(rest, old @early_keys, coming)
@@ -85,7 +85,7 @@ fn Inbox.keep_last(edit self, size: Size, coming: ProofOnly<Coming>) {
 }
 
 // Leaves `partial` as it would be if its record had never had the keys that it has so far.
-fn Inbox.shed_keys(edit self, coming: ProofOnly<Coming>) {
+fn Inbox.shed_keys(edit self, coming: ProofOnly<ComingAnswers>) {
   spec is_expected = (old self).is_waiting_for(coming) and old @partial.size > 0
   claim if is_expected { @is_waiting_for(coming) }
 
@@ -113,7 +113,7 @@ fn Inbox.shed_keys(edit self, coming: ProofOnly<Coming>) {
 fn restored(
   take answer: Heard,
   edit early_keys: List<List<u8>>,
-  coming: ProofOnly<Coming>,
+  coming: ProofOnly<ComingAnswers>,
 ) -> Heard {
   claim if answer is :findings(_) { result is :findings(_) } else { result.said() == answer.said() }
   claim if coming.can_restore(old early_keys) and answer.said() == coming.next(old early_keys) {

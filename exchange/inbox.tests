@@ -5,7 +5,7 @@ import ./differences { Differences }
 // Returns the findings that a stream has, when it arrives in pieces of a size.
 fn findings_in(stream: [u8], piece_size: Int) -> List<Differences> {
   var inbox = Inbox.new(), heard = List<Differences>()
-  coming: ProofOnly<Coming> = proof_only(Coming {})
+  coming: ProofOnly<ComingAnswers> = proof_only(ComingAnswers {})
   for piece in stream.chunks(piece_size) {
     inbox.receive(piece, coming, (_, take answer, _) => {
       if take answer is :findings(found) { heard.push(found) }

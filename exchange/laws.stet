@@ -9,7 +9,7 @@ import ../map/range_map { RangeMap }
 import ./answer as answers { part_count }
 import ./differences { Differences, Way }
 import ./exchange as exchanges { Exchange }
-import ./inbox as inboxes { Coming }
+import ./inbox as inboxes { ComingAnswers }
 import ./link as links { Link, MessageLimit, Topic, body_of }
 import ./refusal { Refusal }
 import ./said as meaning {

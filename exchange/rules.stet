@@ -312,8 +312,8 @@ fn listing_of(tree: Tree, start: Size, end: Size) -> (List<u8>, ProofOnly<Said>)
   (record, proof_only(:listing(listing)))
 }
 
-// A range's entries and a listing, as they're merged.
-type Merge {
+// A range's entries and a listing, as their keys are matched up.
+type Matching {
   found: Differences = Differences {},
   next: Size = 0,  // The first of the listing's keys that hasn't been passed.
 
@@ -333,35 +333,35 @@ fn compare(tree: Tree, range: Span, listing: [HeardEntry]) -> Differences {
   (start, end) = tree.totals_around(range.start, range.end)
   mine: ProofOnly<List<Entry>> = proof_only(tree.row()[start.count..end.count])
   proof framed_entries(tree, start, end, range.bounds())
-  var merge = Merge {}
+  var matching = Matching {}
   tree.each_entry(start.count, end.count, (position, key, hash) => {
-    invariant merge.has_met(mine, position - start.count, theirs)
+    invariant matching.has_met(mine, position - start.count, theirs)
 
-    merge.meet(key, hash, listing, mine, position - start.count)
+    matching.meet(key, hash, listing, mine, position - start.count)
   })
 
-  merge.pass_rest(listing, mine)
-  spec merged = merge
-  fingerprints = fingerprints_of(merge.totals[..merge.count])
-  var found = take merge.found
+  matching.pass_rest(listing, mine)
+  spec matched = matching
+  fingerprints = fingerprints_of(matching.totals[..matching.count])
+  var found = take matching.found
   for at, fingerprint in fingerprints {
-    invariant found.only_here == merged.found.only_here
-      and found.only_there == merged.found.only_there
-    invariant merged.has_compared(found.different, fingerprints[..at], theirs)
+    invariant found.only_here == matched.found.only_here
+      and found.only_there == matched.found.only_there
+    invariant matched.has_compared(found.different, fingerprints[..at], theirs)
 
-    listed = listing[merge.listed_at[at]]
+    listed = listing[matching.listed_at[at]]
     spec earlier = found.different
     if fingerprint[..] != listed.fingerprint { found.different.push(listed.key) }
-    proof one_more_is_compared(merged, mine, theirs, fingerprints, at, earlier, found.different)
+    proof one_more_is_compared(matched, mine, theirs, fingerprints, at, earlier, found.different)
   }
 
-  prove fingerprints[..merged.count] == fingerprints
-  proof merge_is_comparison(merged, found, fingerprints, range.bounds(), mine, theirs)
+  prove fingerprints[..matched.count] == fingerprints
+  proof matching_is_comparison(matched, found, fingerprints, range.bounds(), mine, theirs)
   found
 }
 
 // Takes the next of this side's entries, which is `mine[_at]`.
-inline fn Merge.meet(
+inline fn Matching.meet(
   edit self,
   key: [u8],
   hash: Hash,
@@ -370,7 +370,7 @@ inline fn Merge.meet(
   _at: Int,
 ) {
   spec theirs = mentions_in(listing)
-  spec is_next = can_merge(mine, theirs)
+  spec is_next = can_match(mine, theirs)
     and (old self).has_met(mine, _at, theirs)
     and is_entry(mine, _at, key, hash)
   claim if is_next { @has_met(mine, _at + 1, theirs) }
@@ -405,9 +405,9 @@ inline fn Merge.meet(
   proof if is_next { own_key_is_met(before, self, mine, _at, theirs) }
 }
 
-inline fn Merge.pass_rest(edit self, listing: [HeardEntry], mine: ProofOnly<List<Entry>>) {
+inline fn Matching.pass_rest(edit self, listing: [HeardEntry], mine: ProofOnly<List<Entry>>) {
   spec theirs = mentions_in(listing)
-  proved require can_merge(mine, theirs) and @has_met(mine, mine.size, theirs)
+  proved require can_match(mine, theirs) and @has_met(mine, mine.size, theirs)
   claim @has_met(mine, mine.size, theirs) and @next == listing.size
 
   while @next < listing.size {

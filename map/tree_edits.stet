@@ -3,7 +3,7 @@
 part of tree
 
 // A put or a remove, as it goes down the tree and back.
-type Change {
+type TreeEdit {
   key: [u8],
   short: ShortKey,
   tag: Tag,
@@ -23,7 +23,7 @@ pub simd fn Tree.put(edit self, key: [u8], value: [u8]) -> List<u8>? {
   claim agree_but_for((old self).row(), @row(), key)
 
   spec before = self
-  var change = Change { key, tag: @store.prepare(key), short: ShortKey.new(key) }
+  var change = TreeEdit { key, tag: @store.prepare(key), short: ShortKey.new(key) }
 
   // Keys that come in order need no search.
   if @appended is some(id) {
@@ -53,7 +53,7 @@ pub simd fn Tree.put(edit self, key: [u8], value: [u8]) -> List<u8>? {
 
 // Each wait for memory is given something to overlap with: the hash here, and copying the entry's
 // bytes in `put_here`.
-simd fn Node.put_below(edit self, value: [u8], edit change: Change, edit store: Store) {
+simd fn Node.put_below(edit self, value: [u8], edit change: TreeEdit, edit store: Store) {
   proved require @can_take(change, store) and @children is not none
   claim @has_made(change, old self) and change.splice.moves(old store, store)
   claim @has_put(change, value, old self)
@@ -88,7 +88,7 @@ inline fn Node.absorb(
   edit self,
   slot: Int,
   count: Int,
-  edit change: Change,
+  edit change: TreeEdit,
   before: ProofOnly<Node>,
 ) {
   proved require is_sound(before) and before.routes_to(change.key, slot)
@@ -110,7 +110,7 @@ inline fn Node.absorb(
   proof change_is_absorbed(before, changed, self, slot, inner, change.key)
 }
 
-inline fn Node.fetch_and_route(self, change: Change, store: Store) -> Int {
+inline fn Node.fetch_and_route(self, change: TreeEdit, store: Store) -> Int {
   proved require @can_take(change, store) and @children is not none
   claim @routes_to(change.key, result)
 
@@ -118,7 +118,13 @@ inline fn Node.fetch_and_route(self, change: Change, store: Store) -> Int {
   @route(@index.search(change.short), change.key, store)
 }
 
-simd fn Node.put_here(edit self, value: [u8], hash: Hash, edit change: Change, edit store: Store) {
+simd fn Node.put_here(
+  edit self,
+  value: [u8],
+  hash: Hash,
+  edit change: TreeEdit,
+  edit store: Store,
+) {
   proved require @can_take(change, store) and @children is none
   proved require hash == hash_entry(change.key, value)
   claim @has_made(change, old self) and change.splice.moves(old store, store)
@@ -192,7 +198,7 @@ pub simd fn Tree.remove(edit self, key: [u8]) -> List<u8>? {
   claim agree_but_for((old self).row(), @row(), key)
 
   spec before = self
-  var change = Change { key, tag: @store.prepare(key), short: ShortKey.new(key) }
+  var change = TreeEdit { key, tag: @store.prepare(key), short: ShortKey.new(key) }
   @appended = none
   @root.remove(edit change, edit @store)
   proof store_follows_splice(change.splice, key, before.root.row, @root.row, before.store, @store)
@@ -206,7 +212,7 @@ pub simd fn Tree.remove(edit self, key: [u8]) -> List<u8>? {
   change.previous
 }
 
-simd fn Node.remove(edit self, edit change: Change, edit store: Store) {
+simd fn Node.remove(edit self, edit change: TreeEdit, edit store: Store) {
   proved require @can_take(change, store) and (@children is none or @index.count >= 2)
   claim @has_made(change, old self) and change.splice.moves(old store, store)
   claim @has_removed(change, old self)
@@ -225,7 +231,7 @@ simd fn Node.remove(edit self, edit change: Change, edit store: Store) {
   }
 }
 
-inline fn Node.remove_here(edit self, edit change: Change, edit store: Store) {
+inline fn Node.remove_here(edit self, edit change: TreeEdit, edit store: Store) {
   proved require @can_take(change, store) and @children is none
   claim @has_made(change, old self) and change.splice.moves(old store, store)
   claim @has_removed(change, old self)
@@ -239,7 +245,7 @@ inline fn Node.remove_here(edit self, edit change: Change, edit store: Store) {
   proof slot_starts_splice(self, change.splice, change.key, is_match)
 }
 
-inline fn Node.remove_slot(edit self, slot: Slot, edit change: Change, edit store: Store) {
+inline fn Node.remove_slot(edit self, slot: Slot, edit change: TreeEdit, edit store: Store) {
   proved require @can_take(change, store)
     and @children is none
     and @is_slot_of(change.key, slot, true)

@@ -4,23 +4,23 @@ part of inbox
 
 // What a proof expects of the other side: the answers that it has begun to write and that haven't
 // been heard, and the bytes of those that it hasn't sent.
-pub spec data Coming { notes: List<Note> = [], later: List<u8> = [] }
+pub spec data ComingAnswers { notes: List<Note> = [], later: List<u8> = [] }
 
-pub spec fn Coming.after(self, count: Int) -> Coming {
-  Coming { ..self, notes: @notes[min(max(count, 0), @notes.size)..] }
+pub spec fn ComingAnswers.after(self, count: Int) -> ComingAnswers {
+  ComingAnswers { ..self, notes: @notes[min(max(count, 0), @notes.size)..] }
 }
 
 // The next answer, without the keys that have been taken out of it.
-spec fn Coming.next(self, early_keys: [List<u8>]) -> Said {
+spec fn ComingAnswers.next(self, early_keys: [List<u8>]) -> Said {
   if @notes.size == 0 { :same } else { without_first(@notes[0].said, early_keys.size) }
 }
 
-spec fn Coming.can_restore(self, early_keys: [List<u8>]) -> Bool {
+spec fn ComingAnswers.can_restore(self, early_keys: [List<u8>]) -> Bool {
   @notes.size > 0 and early_keys.is_prefix_of(first_list(@notes[0].said))
 }
 
 // These bytes, and those that come later, spell the answers that are coming.
-spec fn is_stream(bytes: [u8], early_keys: [List<u8>], coming: Coming) -> Bool {
+spec fn is_stream(bytes: [u8], early_keys: [List<u8>], coming: ComingAnswers) -> Bool {
   opaque
 
   if coming.notes.size == 0 {
@@ -34,28 +34,28 @@ spec fn is_stream(bytes: [u8], early_keys: [List<u8>], coming: Coming) -> Bool {
     and bytes + coming.later == framed(record) + stream_of(coming.notes[1..])
 }
 
-spec fn is_unfinished(bytes: [u8], early_keys: [List<u8>], coming: Coming) -> Bool {
+spec fn is_unfinished(bytes: [u8], early_keys: [List<u8>], coming: ComingAnswers) -> Bool {
   opaque
 
   coming.notes.size == 0 or bytes.size < framed(spelling(coming.next(early_keys))).size
 }
 
 // With this piece, it has all of the stream but the bytes that come later.
-pub spec fn Inbox.awaits(self, piece: [u8], coming: Coming) -> Bool {
+pub spec fn Inbox.awaits(self, piece: [u8], coming: ComingAnswers) -> Bool {
   is_stream(@partial + piece, @early_keys, coming)
 }
 
 // It has all but the bytes that come later, and has passed on every answer that's whole.
-pub spec fn Inbox.is_waiting_for(self, coming: Coming) -> Bool {
+pub spec fn Inbox.is_waiting_for(self, coming: ComingAnswers) -> Bool {
   is_stream(@partial, @early_keys, coming) and is_unfinished(@partial, @early_keys, coming)
 }
 
-proof fn plain_stream(bytes: [u8], coming: Coming) {
+proof fn plain_stream(bytes: [u8], coming: ComingAnswers) {
   require are_sendable(coming.notes) and bytes + coming.later == stream_of(coming.notes)
   claim is_stream(bytes, [], coming)
 }
 
-proof fn next_answer_comes_first(bytes: [u8], early_keys: [List<u8>], coming: Coming) {
+proof fn next_answer_comes_first(bytes: [u8], early_keys: [List<u8>], coming: ComingAnswers) {
   require is_stream(bytes, early_keys, coming)
 
   spec record = spelling(coming.next(early_keys))
@@ -72,7 +72,7 @@ proof fn next_answer_comes_first(bytes: [u8], early_keys: [List<u8>], coming: Co
 proof fn shedding_keeps_stream(
   before: Inbox,
   after: Inbox,
-  coming: Coming,
+  coming: ComingAnswers,
   start: [u8],
   used: Int,
 ) {
@@ -96,15 +96,15 @@ proof fn shedding_keeps_stream(
   prove coming.next(after.early_keys) == without_first(expected, count)
 }
 
-pub proof fn new_inbox_waits() { claim Inbox.new().is_waiting_for(Coming {}) }
+pub proof fn new_inbox_waits() { claim Inbox.new().is_waiting_for(ComingAnswers {}) }
 
 // The other side has begun more answers, and has then sent a piece.
 pub proof fn more_is_coming(
   inbox: Inbox,
-  before: Coming,
+  before: ComingAnswers,
   more: [Note],
   piece: [u8],
-  after: Coming,
+  after: ComingAnswers,
 ) {
   require inbox.is_waiting_for(before) and are_sendable(more)
   require after.notes == before.notes + more
@@ -118,7 +118,7 @@ pub proof fn more_is_coming(
   }
 }
 
-pub proof fn early_keys_are_coming(inbox: Inbox, piece: [u8], coming: Coming) {
+pub proof fn early_keys_are_coming(inbox: Inbox, piece: [u8], coming: ComingAnswers) {
   require inbox.awaits(piece, coming)
   claim every key in inbox.early_keys {
     coming.notes.size > 0 and coming.notes[0].said is :findings(found) and found.only_here.has(key)
@@ -126,7 +126,7 @@ pub proof fn early_keys_are_coming(inbox: Inbox, piece: [u8], coming: Coming) {
 }
 
 // Answers are only still to come if bytes are.
-pub proof fn waits_for_bytes(inbox: Inbox, coming: Coming) {
+pub proof fn waits_for_bytes(inbox: Inbox, coming: ComingAnswers) {
   require inbox.is_waiting_for(coming)
   claim (coming.notes.size == 0) == (coming.later.size == 0)
 }

@@ -179,7 +179,7 @@ proof fn listing_describes(
   framed_entries(tree, start, end, range)
 }
 
-spec fn can_merge(mine: [Entry], theirs: [Mention]) -> Bool {
+spec fn can_match(mine: [Entry], theirs: [Mention]) -> Bool {
   is_ascending(mine) and theirs.size <= max_listed and are_ascending(keys_of(theirs))
 }
 
@@ -194,7 +194,7 @@ spec fn are_ascending(keys: [List<u8>]) -> Bool {
 }
 
 // It has sorted out the first `done` of this side's entries, and the first `next` of the listing's.
-spec fn Merge.has_met(self, mine: [Entry], done: Int, theirs: [Mention]) -> Bool {
+spec fn Matching.has_met(self, mine: [Entry], done: Int, theirs: [Mention]) -> Bool {
   opaque
 
   claim if result {
@@ -230,7 +230,7 @@ spec fn has_their_keys(keys: [List<u8>], mine: [Entry], theirs: [Mention], next:
     and every at in 0..next { is_held(mine, theirs[at].key) or keys.has(theirs[at].key) }
 }
 
-spec fn Merge.has_shared_keys(self, mine: [Entry], theirs: [Mention]) -> Bool {
+spec fn Matching.has_shared_keys(self, mine: [Entry], theirs: [Mention]) -> Bool {
   @count <= @next <= min(theirs.size, max_listed)
     and (every j in 0..@count {
       0 <= @listed_at[j] < @next
@@ -249,8 +249,14 @@ spec fn is_total_for(total: Total, key: [u8], mine: [Entry]) -> Bool {
   is_held(mine, key) and every entry in mine { entry.key != key or is_total_of(total, [entry]) }
 }
 
-proof fn own_key_is_met(before: Merge, after: Merge, mine: [Entry], done: Int, theirs: [Mention]) {
-  require can_merge(mine, theirs) and before.has_met(mine, done, theirs) and 0 <= done < mine.size
+proof fn own_key_is_met(
+  before: Matching,
+  after: Matching,
+  mine: [Entry],
+  done: Int,
+  theirs: [Mention],
+) {
+  require can_match(mine, theirs) and before.has_met(mine, done, theirs) and 0 <= done < mine.size
   require before.next == theirs.size or mine[done].key < theirs[before.next].key
   require after.found.only_here == before.found.only_here + [mine[done].key]
   require after.found.only_there == before.found.only_there
@@ -263,13 +269,13 @@ proof fn own_key_is_met(before: Merge, after: Merge, mine: [Entry], done: Int, t
 }
 
 proof fn their_key_is_passed(
-  before: Merge,
-  after: Merge,
+  before: Matching,
+  after: Matching,
   mine: [Entry],
   done: Int,
   theirs: [Mention],
 ) {
-  require can_merge(mine, theirs)
+  require can_match(mine, theirs)
     and before.has_met(mine, done, theirs)
     and before.next < theirs.size
   require done == mine.size or (0 <= done < mine.size and theirs[before.next].key < mine[done].key)
@@ -284,13 +290,13 @@ proof fn their_key_is_passed(
 }
 
 proof fn shared_key_is_met(
-  before: Merge,
-  after: Merge,
+  before: Matching,
+  after: Matching,
   mine: [Entry],
   done: Int,
   theirs: [Mention],
 ) {
-  require can_merge(mine, theirs)
+  require can_match(mine, theirs)
     and before.has_met(mine, done, theirs)
     and before.next < theirs.size
   require 0 <= done < mine.size and theirs[before.next].key == mine[done].key
@@ -310,7 +316,7 @@ proof fn shared_key_is_met(
 }
 
 // Of the first few keys that both sides have, these are the ones whose fingerprints differ.
-spec fn Merge.has_compared(
+spec fn Matching.has_compared(
   self,
   different: [List<u8>],
   fingerprints: [Fingerprint],
@@ -332,7 +338,7 @@ spec fn Merge.has_compared(
 }
 
 proof fn one_more_is_compared(
-  merge: Merge,
+  matching: Matching,
   mine: [Entry],
   theirs: [Mention],
   fingerprints: [Fingerprint],
@@ -340,46 +346,47 @@ proof fn one_more_is_compared(
   before: [List<u8>],
   after: [List<u8>],
 ) {
-  require can_merge(mine, theirs)
-    and merge.has_met(mine, mine.size, theirs)
-    and 0 <= at < merge.count == fingerprints.size
-  require merge.has_compared(before, fingerprints[..at], theirs)
+  require can_match(mine, theirs)
+    and matching.has_met(mine, mine.size, theirs)
+    and 0 <= at < matching.count == fingerprints.size
+  require matching.has_compared(before, fingerprints[..at], theirs)
 
-  spec mention = theirs[merge.listed_at[at]]
+  spec mention = theirs[matching.listed_at[at]]
 
   require after
     == if fingerprints[at] != mention.fingerprint { before + [mention.key] } else { before }
 
-  claim merge.has_compared(after, fingerprints[..at + 1], theirs)
+  claim matching.has_compared(after, fingerprints[..at + 1], theirs)
 
   prove every j in 0..theirs.size {
     every i in 0..j { theirs[i].key < theirs[j].key }
   }
 }
 
-proof fn merge_is_comparison(
-  merge: Merge,
+proof fn matching_is_comparison(
+  matching: Matching,
   found: Differences,
   fingerprints: [Fingerprint],
   range: Bounds,
   mine: [Entry],
   theirs: [Mention],
 ) {
-  require can_merge(mine, theirs)
-    and merge.has_met(mine, mine.size, theirs)
-    and merge.next == theirs.size
-  require found.only_here == merge.found.only_here and found.only_there == merge.found.only_there
-  require fingerprints.size == merge.count
-    and merge.has_compared(found.different, fingerprints, theirs)
+  require can_match(mine, theirs)
+    and matching.has_met(mine, mine.size, theirs)
+    and matching.next == theirs.size
+  require found.only_here == matching.found.only_here
+    and found.only_there == matching.found.only_there
+  require fingerprints.size == matching.count
+    and matching.has_compared(found.different, fingerprints, theirs)
   require if batches_are_right() {
-    every at in 0..merge.count { fingerprints[at] == merge.totals[at].fingerprint() }
+    every at in 0..matching.count { fingerprints[at] == matching.totals[at].fingerprint() }
   }
 
   require range.has_in_order(keys_of(theirs)) and every entry in mine { range.has(entry.key) }
   claim is_comparison(found, mine, theirs) and are_findings(found, range, theirs)
 
-  unfold merge.has_met(mine, mine.size, theirs)
-  unfold merge.has_compared(found.different, fingerprints, theirs)
+  unfold matching.has_met(mine, mine.size, theirs)
+  unfold matching.has_compared(found.different, fingerprints, theirs)
   prove every mention in theirs { range.has(mention.key) }
   prove every entry in mine {
     every at in 0..theirs.size {

@@ -2,8 +2,10 @@
 
 part of laws
 
-internal spec fn coming_to(listener: Exchange, speaker: Exchange) -> Coming {
-  Coming { notes: speaker.side.said, later: speaker.side.unsent() }.after(listener.side.heard.size)
+internal spec fn coming_to(listener: Exchange, speaker: Exchange) -> ComingAnswers {
+  ComingAnswers { notes: speaker.side.said, later: speaker.side.unsent() }.after(
+    listener.side.heard.size
+  )
 }
 
 spec fn has_all_sent(listener: Exchange, speaker: Exchange) -> Bool {
@@ -143,7 +145,7 @@ internal proof fn opening_is_in_step(
 
   inboxes.more_is_coming(
     joiner.inbox,
-    Coming {},
+    ComingAnswers {},
     starter.side.said,
     piece_for(joiner, message),
     coming_to(joiner, starter),

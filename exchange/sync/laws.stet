@@ -15,7 +15,7 @@ import ./changes as results { Changes, are_drawn_from, are_made, is_named, settl
 import ./role { Role }
 import ./sync as syncs { Sync, topic_for }
 import ./transfer as transfers { Transfer, are_keys_of }
-import ./values as streams { Coming }
+import ./values as streams { ComingValues }
 
 part proofs/turns, proofs/outcome, proofs/so_far
 

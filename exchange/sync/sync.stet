@@ -4,14 +4,14 @@
 import ../../map/range_map { RangeMap }
 import ../differences { Differences }
 import ../exchange as exchanges { Exchange }
-import ../inbox as inboxes
+import ../inbox { ComingAnswers }
 import ../link as links { MessageLimit, Topic, body_of }
 import ../refusal { Refusal }
 import ../wire { findings_size }
 import ./changes as results { Changes, are_needed }
 import ./role as roles { Role }
 import ./transfer as transfers { Transfer, suit }
-import ./values { Coming }
+import ./values { ComingValues }
 
 part proofs/sync
 
@@ -23,7 +23,7 @@ pub type Sync {
   internal readonly transfer: Transfer? = none,  // This begins as the exchange finishes.
 
   // What a proof expects of the other side's transfer.
-  internal readonly coming: ProofOnly<Coming> = proof_only(Coming {}),
+  internal readonly coming: ProofOnly<ComingValues> = proof_only(ComingValues {}),
 }
   claim (@transfer is none) == (@exchange.differences() is none)
   claim if @transfer is some(transfer) {

@@ -11,7 +11,7 @@ import ../refusal { Refusal }
 import ../stage { Stage }
 import ./changes as results { Changes, are_drawn_from, are_needed, ascend, changes_for, value_in }
 import ./role { Role }
-import ./values as streams { Arrivals, Coming, Value, are_sendable, put_value, stream_of }
+import ./values as streams { Arrivals, ComingValues, Value, are_sendable, put_value, stream_of }
 
 part proofs/transfer
 
@@ -73,7 +73,7 @@ pub fn Transfer.receive(
   edit self,
   map: RangeMap,
   message: [u8],
-  coming: ProofOnly<Coming>,
+  coming: ProofOnly<ComingValues>,
 ) -> List<u8>? fails Refusal {
   claim @role == old @role and @keys == old @keys and @link.limit == old @link.limit
   claim if succeeds { @may_give(map, result) }
@@ -115,7 +115,7 @@ pub fn Transfer.changes_so_far(self, map: RangeMap) -> Changes {
 
 pub fn Transfer.is_broken(self) -> Bool { @stage is :broken }
 
-inline fn Transfer.hear(edit self, piece: [u8], coming: ProofOnly<Coming>) fails Refusal {
+inline fn Transfer.hear(edit self, piece: [u8], coming: ProofOnly<ComingValues>) fails Refusal {
   // An empty message asks for more. Two sides could trade any others forever.
   if piece.is_empty() and @has_nothing_to_say() { fail :invalid }
   @arrivals.receive(piece, @values_to_get(), coming)

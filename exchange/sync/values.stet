@@ -38,7 +38,7 @@ pub fn Arrivals.receive(
   edit self,
   piece: [u8],
   count: Size,
-  coming: ProofOnly<Coming> = no_expectation(),
+  coming: ProofOnly<ComingValues> = no_expectation(),
 ) fails Refusal {
   spec is_expected = (old self).awaits(piece, coming) and coming.values.size <= count
   claim @values.size <= max(count, old @values.size) and (old @values).is_prefix_of(@values)
@@ -59,7 +59,7 @@ pub fn Arrivals.receive(
   @partial.remove_range(0, @partial.size - input.rest.size)
 }
 
-fn no_expectation() -> ProofOnly<Coming> { proof_only(Coming {}) }
+fn no_expectation() -> ProofOnly<ComingValues> { proof_only(ComingValues {}) }
 
 pub fn Arrivals.take_values(edit self) -> List<Value> { @values.take() }
 

@@ -68,7 +68,7 @@ spec fn Splice.took(self, previous: [u8]?) -> Bool {
 }
 
 // A change that hasn't been made yet belongs in this node.
-spec fn Node.can_take(self, change: Change, store: Store) -> Bool {
+spec fn Node.can_take(self, change: TreeEdit, store: Store) -> Bool {
   is_settled(self)
     and has_all(store, @row)
     and @reaches(change.key)
@@ -82,7 +82,7 @@ spec fn is_past_end(row: [Item], key: [u8], shared: Int) -> Bool {
   row.size > 0 and precedes(row[row.size - 1].entry.key, key, shared) and shared < key.size
 }
 
-spec fn Node.has_made(self, change: Change, before: Node) -> Bool {
+spec fn Node.has_made(self, change: TreeEdit, before: Node) -> Bool {
   is_sound(self)
     and @has_fit_children()
     and @starts_like(before)
@@ -91,7 +91,7 @@ spec fn Node.has_made(self, change: Change, before: Node) -> Bool {
     and change.added == change.splice.added()
 }
 
-spec fn Node.has_put(self, change: Change, value: [u8], before: Node) -> Bool {
+spec fn Node.has_put(self, change: TreeEdit, value: [u8], before: Node) -> Bool {
   change.splice.given.size == 1
     and change.splice.given[0].entry.value == value
     and before.index.count <= @index.count <= before.index.count + Int(change.previous is none)
@@ -100,7 +100,7 @@ spec fn Node.has_put(self, change: Change, value: [u8], before: Node) -> Bool {
     }
 }
 
-spec fn Node.has_removed(self, change: Change, before: Node) -> Bool {
+spec fn Node.has_removed(self, change: TreeEdit, before: Node) -> Bool {
   change.splice.given.size == 0
     and before.index.count - Int(change.previous is not none) <= @index.count <= before.index.count
 }
@@ -268,7 +268,7 @@ proof fn last_child_is_route(node: Node, key: [u8], shared: Int) {
   key_index.precedes_in_order(node.row[node.row.size - 1].entry.key, key, shared)
 }
 
-proof fn child_can_take(node: Node, slot: Int, change: Change, store: Store) {
+proof fn child_can_take(node: Node, slot: Int, change: TreeEdit, store: Store) {
   require node.can_take(change, store)
     and node.children is not none
     and node.routes_to(change.key, slot)

@@ -96,8 +96,8 @@ internal spec fn Sync.is_comparing(self, map: RangeMap) -> Bool {
 // Only laws.stet calls this, to say what the other side has in store for each half.
 internal fn Sync.look_forward_to(
   edit self,
-  answers: ProofOnly<inboxes.Coming>,
-  values: ProofOnly<Coming>,
+  answers: ProofOnly<ComingAnswers>,
+  values: ProofOnly<ComingValues>,
 ) {
   @exchange.coming = answers
   @coming = values

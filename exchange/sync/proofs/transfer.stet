@@ -97,14 +97,14 @@ pub spec fn Transfer.sends_nothing_back(self, before: Transfer, reply: [u8]?) ->
 }
 
 // What the other side should expect of it.
-pub spec fn Transfer.coming(self) -> Coming {
-  Coming { values: @written, later: @outbox.waiting() }
+pub spec fn Transfer.coming(self) -> ComingValues {
+  ComingValues { values: @written, later: @outbox.waiting() }
 }
 
 pub spec fn Transfer.values_left(self) -> Int { @values_to_send() - @written.size }
 
 // The message is the next, and what it carries is the start of what's coming.
-pub spec fn Transfer.expects(self, message: [u8], coming: Coming) -> Bool {
+pub spec fn Transfer.expects(self, message: [u8], coming: ComingValues) -> Bool {
   @stage is :running
     and @link.is_next(message)
     and @link.their_id.bytes_left == 0
@@ -114,7 +114,7 @@ pub spec fn Transfer.expects(self, message: [u8], coming: Coming) -> Bool {
 }
 
 // It has all that has been sent, and has finished if there's no more in either direction.
-pub spec fn Transfer.is_waiting_for(self, map: RangeMap, coming: Coming) -> Bool {
+pub spec fn Transfer.is_waiting_for(self, map: RangeMap, coming: ComingValues) -> Bool {
   is_over = coming.is_over(@values_to_get()) and @has_nothing_to_say()
   match @stage {
     :running => not is_over and @arrivals.is_waiting_for(coming)
@@ -127,7 +127,12 @@ spec fn Transfer.has_drawn_from(self, map: RangeMap, values: [List<u8>?]) -> Boo
   are_drawn_from(@final_changes.list, @final_changes.is_merge, map, @keys, values)
 }
 
-pub proof fn next_piece_is_awaited(one: Transfer, before: Coming, piece: [u8], other: Transfer) {
+pub proof fn next_piece_is_awaited(
+  one: Transfer,
+  before: ComingValues,
+  piece: [u8],
+  other: Transfer,
+) {
   claim if one.arrivals.awaits([], before) and other.coming().goes_on_from(before, piece) {
     one.arrivals.awaits(piece, other.coming())
   }
@@ -143,7 +148,7 @@ spec fn Transfer.has_kept(self, arrivals: Arrivals, map: RangeMap) -> Bool {
 }
 
 // It has sent the next piece of its stream, which is only empty if there's no more of that.
-pub spec fn Transfer.has_sent(self, before: Coming, reply: [u8]?) -> Bool {
+pub spec fn Transfer.has_sent(self, before: ComingValues, reply: [u8]?) -> Bool {
   if reply is some(sent) {
     @coming().goes_on_from(before, body_of(sent))
       and @link.is_after(sent)
@@ -183,12 +188,12 @@ pub spec fn Transfer.has_begun(
 }
 
 pub spec fn Transfer.has_started(self, map: RangeMap, link: Link, reply: [u8]?) -> Bool {
-  @has_sent(Coming {}, reply)
+  @has_sent(ComingValues {}, reply)
     and @has_read(map, 0, [])
     and (reply is none) == (@keys.size == 0)
     and if reply is some(sent) { link.is_next(sent) } else { identical(@link, link) }
 }
 
 pub spec fn Transfer.has_joined(self, link: Link) -> Bool {
-  identical(@link, link) and @coming() == Coming {}
+  identical(@link, link) and @coming() == ComingValues {}
 }

@@ -2,8 +2,8 @@
 
 part of laws
 
-spec fn coming_from(speaker: Sync) -> Coming {
-  if speaker.transfer is some(transfer) { transfer.coming() } else { Coming {} }
+spec fn coming_from(speaker: Sync) -> ComingValues {
+  if speaker.transfer is some(transfer) { transfer.coming() } else { ComingValues {} }
 }
 
 // A message is on its way from one side to the other, and nothing else is.
