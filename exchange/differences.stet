@@ -9,6 +9,13 @@ pub data Differences {
   different: List<List<u8>> = [],   // Both have the key, with different values.
 }
 
+// The keys are in order, and none is there twice.
+pub spec fn are_ascending(keys: [List<u8>]) -> Bool {
+  every j in 0..keys.size {
+    every i in 0..j { keys[i] < keys[j] }
+  }
+}
+
 internal spec type Way = only_here | only_there | different
 
 internal spec fn Way.mirrored(self) -> Way {

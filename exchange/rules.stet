@@ -6,7 +6,7 @@ import ../map/fingerprints { batches_are_right, fingerprint_each }
 import ../map/key_range { KeyRange }
 import ../map/tree as trees { Tree, hash_of }
 import ./answer { PartNumber, max_listed, part_count }
-import ./differences { Differences }
+import ./differences { Differences, are_ascending }
 import ./question { Asked, Span }
 import ./said as meaning {
   Bounds, Mention, Note, Parts, Query, Said, are_findings, bounds_of, describes, fingerprint_of,

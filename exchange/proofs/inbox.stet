@@ -96,8 +96,6 @@ proof fn shedding_keeps_stream(
   prove coming.next(after.early_keys) == without_first(expected, count)
 }
 
-pub proof fn new_inbox_waits() { claim Inbox.new().is_waiting_for(ComingAnswers {}) }
-
 // The other side has begun more answers, and has then sent a piece.
 pub proof fn more_is_coming(
   inbox: Inbox,
@@ -123,10 +121,4 @@ pub proof fn early_keys_are_coming(inbox: Inbox, piece: [u8], coming: ComingAnsw
   claim every key in inbox.early_keys {
     coming.notes.size > 0 and coming.notes[0].said is :findings(found) and found.only_here.has(key)
   }
-}
-
-// Answers are only still to come if bytes are.
-pub proof fn waits_for_bytes(inbox: Inbox, coming: ComingAnswers) {
-  require inbox.is_waiting_for(coming)
-  claim (coming.notes.size == 0) == (coming.later.size == 0)
 }

@@ -187,12 +187,6 @@ spec fn is_entry(entries: [Entry], at: Int, key: [u8], hash: Hash) -> Bool {
   0 <= at < entries.size and key == entries[at].key and hash == hash_of(entries[at])
 }
 
-spec fn are_ascending(keys: [List<u8>]) -> Bool {
-  every j in 0..keys.size {
-    every i in 0..j { keys[i] < keys[j] }
-  }
-}
-
 // It has sorted out the first `done` of this side's entries, and the first `next` of the listing's.
 spec fn Matching.has_met(self, mine: [Entry], done: Int, theirs: [Mention]) -> Bool {
   opaque

@@ -3,6 +3,7 @@
 import bytes { Bytes }
 import sha256
 import ../../map/range_map { RangeMap, differ_only_at }
+import ../differences { are_ascending }
 
 part proofs/changes
 
@@ -46,7 +47,7 @@ pub fn changes_for(
   keys: [List<u8>],
   take theirs: List<List<u8>?>,
 ) -> Changes {
-  proved require ascend(keys) and theirs.size <= keys.size
+  proved require are_ascending(keys) and theirs.size <= keys.size
   claim result.is_merge == is_merge and are_drawn_from(result.list, is_merge, map, keys, old theirs)
 
   var list = List<Change>()
@@ -69,7 +70,7 @@ pub fn copied_changes_for(
   keys: [List<u8>],
   theirs: [List<u8>?],
 ) -> Changes {
-  proved require ascend(keys) and theirs.size <= keys.size
+  proved require are_ascending(keys) and theirs.size <= keys.size
   claim result.is_merge == is_merge and are_drawn_from(result.list, is_merge, map, keys, theirs)
 
   var list = List<Change>()

@@ -4,12 +4,12 @@
 // of the keys. The two sides go on taking turns, on the link that the exchange used.
 
 import ../../map/range_map { RangeMap }
-import ../differences { Differences }
+import ../differences { Differences, are_ascending }
 import ../link as links { Link, body_of }
 import ../outbox { Outbox }
 import ../refusal { Refusal }
 import ../stage { Stage }
-import ./changes as results { Changes, are_drawn_from, are_needed, ascend, changes_for, value_in }
+import ./changes as results { Changes, are_drawn_from, are_needed, changes_for, value_in }
 import ./role { Role }
 import ./values as streams { Arrivals, ComingValues, Value, are_sendable, put_value, stream_of }
 

@@ -95,12 +95,6 @@ proof fn way_goes_on(tree: Tree, key: [u8], node: Node, before: Total, slot: Int
   sum_before_slot(tree, node, before.count, slot)
 }
 
-pub proof fn rank_divides_row(tree: Tree, key: [u8], position: Int) {
-  require tree.is_rank(key, position)
-  claim 0 <= position <= tree.row().size
-  claim every at, entry in tree.row() { (at < position) == (entry.key < key) }
-}
-
 pub proof fn ranks_ascend(tree: Tree, low: [u8], first: Int, high: [u8], last: Int) {
   require tree.is_rank(low, first) and tree.is_rank(high, last) and low <= high
   claim first <= last

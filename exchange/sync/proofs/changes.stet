@@ -79,12 +79,6 @@ pub spec fn are_drawn_from(
     }
 }
 
-pub spec fn ascend(keys: [List<u8>]) -> Bool {
-  every j in 0..keys.size {
-    every i in 0..j { keys[i] < keys[j] }
-  }
-}
-
 proof fn neighbors_give_order(list: [Change]) {
   require every at in 1..list.size { list[at - 1].key < list[at].key }
   claim are_in_order(list)

@@ -3,7 +3,7 @@
 part of transfer
 
 spec fn Transfer.is_sound(self) -> Bool {
-  ascend(@keys)
+  are_ascending(@keys)
     and @link.has_sent_id()
     and @written.size == @values_written <= @values_to_send()
     and are_sendable(@written)
@@ -22,9 +22,9 @@ pub spec fn suit(changes: Changes, role: Role) -> Bool {
 pub spec fn are_keys_of(keys: [List<u8>], found: Differences) -> Bool {
   opaque
 
-  claim if result { ascend(keys) }
+  claim if result { are_ascending(keys) }
 
-  ascend(keys) and every key: List<u8> {
+  are_ascending(keys) and every key: List<u8> {
     keys.has(key)
       == (found.has(:only_here, key) or found.has(:only_there, key) or found.has(:different, key))
   }

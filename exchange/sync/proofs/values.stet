@@ -56,8 +56,6 @@ pub spec fn Arrivals.is_waiting_for(self, coming: ComingValues) -> Bool {
   @awaits([], coming) and (coming.later.size == 0) == (@values.size == coming.values.size)
 }
 
-pub spec fn Arrivals.is_new(self) -> Bool { @values.size == 0 and @partial.size == 0 }
-
 proof fn next_value_comes_first(values: [List<u8>?], bytes: [u8], coming: ComingValues) {
   require is_stream(values, bytes, coming) and values.size < coming.values.size
 
