@@ -91,7 +91,6 @@ fn Inbox.shed_keys(edit self, coming: ProofOnly<ComingAnswers>) {
 
   spec before = self
   proof if is_expected {
-    next_answer_comes_first(@partial, @early_keys, coming)
     records.size_reads_back(@partial, spelling(coming.next(@early_keys)))
   }
 

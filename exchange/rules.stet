@@ -411,8 +411,6 @@ inline fn Matching.pass_rest(edit self, listing: [HeardEntry], mine: ProofOnly<L
   claim @has_met(mine, mine.size, theirs) and @next == listing.size
 
   while @next < listing.size {
-    invariant @has_met(mine, mine.size, theirs)
-
     @found.only_there.push(listing[@next].key)
     @next += 1
   }

@@ -176,6 +176,7 @@ fn Side.work_out_replies(edit self, tree: Tree) {
   spec before = self
   var batch = List<Told>()
   while batch.size < batch_size and @told.pop_front() is some(told) {
+    // No description is lost, or taken out of turn.
     invariant identical(batch + @told.items(), before.told.items())
     decreases batch_size - batch.size
 

@@ -318,7 +318,6 @@ fn Reader.split(edit self, expected: ProofOnly<Parts>) -> HeardSplit? {
   var split = HeardSplit { cuts: [nothing; part_count - 1], fingerprints: [nothing; part_count] }
   for number in 0..part_count {
     invariant old @rest == strings_of(split.fingerprints[..number]) + @rest
-    invariant every at in 0..number { split.fingerprints[at].size == 16 }
     invariant if is_expected {
       split.fingerprints[..number] == expected.fingerprints[..number]
     }

@@ -217,7 +217,6 @@ inline fn KeyIndex.skip_less(self, slot: Slot, matched: IndexedSize, byte: u8) -
   next = masks.first_set_bit(stops)
   proof bits_of_stops(sharing_fewer, sharing_as_many, byte_not_less, @count, slot)
 
-  prove has_bit(stops, @count) and next <= @count
   (next, ((sharing_as_many & byte_equal & (end - 1)) >> next) & 1 == 1)
 }
 

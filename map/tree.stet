@@ -242,6 +242,7 @@ simd fn Tree.search_for(self, key: [u8]) -> read Entry? {
   spec var start = 0
   proof root_is_inside(self)
   while node.children is some(children) {
+    // If the tree has the key, it's below this node.
     invariant @has_node(node, start) and @leads_to(key, node, start)
     decreases node.height()
 

@@ -17,7 +17,6 @@ pub simd fn Tree.totals_before<n>(self, keys: [[u8]; n]) -> [Total; n] {
   }
 
   for at in 1..n {
-    invariant shared[0] == 0
     invariant every done in 1..at {
       precedes(indexed(keys[done - 1]), indexed(keys[done]), shared[done])
     }

@@ -15,6 +15,7 @@ pub proof fn size_reads_back(bytes: [u8], record: [u8]) {
   claim if body <= bytes.size < body + record.size { bytes[body..].is_prefix_of(record) }
   claim if bytes.size >= body + record.size { bytes[body..body + record.size] == record }
 
+  // A size that has arrived whole reads back, and one that hasn't has no end.
   leb128.reads_back(leb128.encoding(record.size), u64(record.size))
   if bytes.size < body {
     unfinished_size(bytes, record.size)

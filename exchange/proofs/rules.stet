@@ -351,10 +351,6 @@ proof fn one_more_is_compared(
     == if fingerprints[at] != mention.fingerprint { before + [mention.key] } else { before }
 
   claim matching.has_compared(after, fingerprints[..at + 1], theirs)
-
-  prove every j in 0..theirs.size {
-    every i in 0..j { theirs[i].key < theirs[j].key }
-  }
 }
 
 proof fn matching_is_comparison(

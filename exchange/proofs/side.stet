@@ -215,10 +215,7 @@ proof fn first_is_answered(before: [Asked], after: [Asked]) {
   claim are_sound(after) and asked_in(before).size > 0 and asked_in(after) == asked_in(before)[1..]
 
   first_asked_asks(before)
-  if before[0].is_split and before[0].answered < part_count - 1 {
-    first_asked_asks(after)
-    prove after[0].queries() == before[0].queries()[1..]
-  }
+  if before[0].is_split and before[0].answered < part_count - 1 { first_asked_asks(after) }
 }
 
 proof fn reports_join(front: [Note], back: [Note]) {

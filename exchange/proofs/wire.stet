@@ -213,9 +213,6 @@ proof fn next_mention_is_read(listing: [Mention], at: Int, bytes: [u8], rest: [u
   claim string_in(rest) == listing[at].key and string_of(listing[at].key).size <= rest.size
   claim string_in(rest[string_of(listing[at].key).size..]) == listing[at].fingerprint
 
-  prove mentions_of(listing) == mentions_of(listing[..at + 1]) + mentions_of(listing[at + 1..])
-
-  one_more_mention(listing, at)
   string_is_read(listing[at].key, rest)
 }
 
@@ -263,7 +260,6 @@ proof fn next_key_is_expected(said: Said, at: Int, key: [u8]) {
 
   claim key == all[at] and strings_of(all[..at + 1]) == strings_of(all[..at]) + string_of(key)
 
-  one_more_string(all, at)
   string_is_read(key, spelling(said)[start..])
   string_is_read(all[at], spelling(said)[start..])
 }

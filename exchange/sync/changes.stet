@@ -75,8 +75,6 @@ pub fn copied_changes_for(
 
   var list = List<Change>()
   for at, value in theirs {
-    invariant are_drawn_from(list, is_merge, map, keys, theirs[..at]) and are_in_order(list)
-
     if would_alter(map, keys[at], value, is_merge) { list.push(Change { key: keys[at], value }) }
   }
 
@@ -124,7 +122,6 @@ inline fn would_alter(map: RangeMap, key: [u8], theirs: [u8]?, is_merge: Bool) -
   claim result == (settled(is_merge, held, theirs) != held)
 
   mine = map.get(key)
-  proof value_is_known(map, key, mine)
   replaces(theirs, mine, is_merge)
 }
 

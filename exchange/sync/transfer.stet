@@ -144,6 +144,8 @@ fn Transfer.fill(edit self, map: RangeMap) {
   while @outbox.size() < @link.room() and @values_written < @values_to_send() {
     // The outbox has gained just the values that have been added to `written`.
     invariant @is_sound() and @coming().goes_on_from((old self).coming(), [])
+
+    // Each of those is what the map has, unless the other side has sent it.
     invariant @has_written(map, old @written.size, @arrivals.values)
     decreases @keys.size - @values_written
 

@@ -151,7 +151,6 @@ proof fn offsets_ascend(index: KeyIndex) {
     suffixes <= index.offset(slot) <= suffixes + max_indexed * slot
       and 0 <= index.offset(index.count) - index.offset(slot) <= max_indexed * (index.count - slot)
   } by {
-    two_slots_ascend(index, 0, slot)
     two_slots_ascend(index, slot, index.count)
   }
 
@@ -326,13 +325,8 @@ proof fn insertion_is_sound(before: KeyIndex, after: KeyIndex, place: Place, key
 
   offsets_ascend(before)
   front_is_kept(before, after, slot)
-  if slot < before.count {
-    slot_is_stored(before, slot)
+  if slot < before.count { slot_is_stored(before, slot) }
 
-    prove after.stores(slot + 1)
-  }
-
-  prove after.stores(slot)
   prove every k in slot + 2..after.count { after.stores(k) } by {
     move_keeps_key(before, k - 1, after, k)
   }
@@ -367,7 +361,6 @@ proof fn removal_is_sound(before: KeyIndex, after: KeyIndex, slot: Slot, start: 
   if slot < after.count {
     key = before.keys[slot]
     next = before.keys[slot + 1]
-    slot_is_stored(before, slot + 1)
     precedes_in_order(key, next, next_shared)
     precedes_by_least(before.key_before(slot), key, next, before.shared(slot), next_shared)
   }

@@ -179,7 +179,6 @@ proof fn child_is_given_up(before: Node, after: Node, slot: Int, right: Node) {
 
   if before.children is some(was) and after.children is some(now) {
     size = after.index.count
-    left = was.nodes[slot]
     prove before.has_outline()
     prove every k in 0..=size {
       after.start_of(k) == before.start_of(if k <= slot { k } else { k + 1 })
@@ -197,7 +196,6 @@ proof fn child_is_given_up(before: Node, after: Node, slot: Int, right: Node) {
 
     child_is_sound(before, slot)
     child_is_sound(before, slot + 1)
-    parts_join(before.row, before.start_of(slot), left.row, right.row)
   }
 }
 
@@ -212,9 +210,7 @@ proof fn cut_falls_between(node: Node, slot: Int, next: Node, cut: [u8]) {
     left = children.nodes[slot]
     middle = node.start_of(slot) + left.row.size
     prove node.row[middle - 1].entry.key < cut <= node.row[middle].entry.key
-    prove is_rank(node.row, cut, middle) by { unfold ascends(node.row) }
-    keys_ascend(node)
-    prove node.key_of(slot) < cut
+    prove is_rank(node.row, cut, middle)
   }
 }
 
@@ -294,8 +290,6 @@ proof fn piece_is_whole(piece: Node, node: Node, first: Int) {
 
   prove piece.has_right_index()
   if piece.children is some(children) {
-    prove every k in 0..size { is_rank(piece.row, piece.key_of(k), piece.start_of(k)) }
-
     prove piece.has_right_cuts()
     prove every k in 0..size {
       is_sound(children.nodes[k])
