@@ -26,10 +26,22 @@ remove photo/100000
 equal after those changes: true
 END
 
-# Each of README.md's examples is a test.
-awk '/^```$/ { file = "" } file { print > file } /^```stet$/ { file = "src/example" ++count ".tests" }' \
-  "$package/README.md"
+# README.md's first example is a program, and it shows what that prints. The rest become tests.
+awk '
+  /^```$/ { file = "" }
+  file { print > file }
+  /^```stet$/ { file = ++count == 1 ? "src/main.stet" : "src/example" count ".tests" }
+  /^```text$/ { file = "shown.txt" }
+' "$package/README.md"
 test -s src/example6.tests
+
+stet run src/main.stet > printed.txt
+diff shown.txt printed.txt
+
+# They use the first one's new_id.
+for example in $(grep -l 'new_id()' src/example*.tests); do
+  { echo; grep '^fn new_id' src/main.stet; } >> "$example"
+done
 
 # The tests in tests/readme/ go at the end of the example that defines a function.
 add_tests() {

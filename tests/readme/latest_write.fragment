@@ -1,5 +1,30 @@
-// README.md's example of keeping the latest write has to cope with values that it didn't write.
-// These tests call that example's own code, so test/added.sh adds them to it and runs them there.
+// Tests of README.md's example of keeping the latest write.
+// They call that example's own code, so test/added.sh adds them to it and runs them there.
+
+fn merge(edit phone: RangeMap, edit laptop: RangeMap) {
+  (started, opening) = rangemap.Sync.start(phone, :merge, 1200, id: 1)
+  var on_phone = started, on_laptop = rangemap.Sync.join(:merge, 1200, id: 1)
+  var to_laptop = opening
+  while on_laptop.receive(laptop, to_laptop) is some(to_phone) {
+    to_laptop = on_phone.receive(phone, to_phone) else break
+  }
+
+  (on_phone.changes() else panic("the phone has finished")).apply_to(edit phone)
+  (on_laptop.changes() else panic("the laptop has finished")).apply_to(edit laptop)
+}
+
+test "the latest write or deletion wins on both devices" {
+  var phone = RangeMap.new(), laptop = RangeMap.new()
+  write(edit phone, "apple", 100, "red")
+  write(edit laptop, "apple", 300, "green")
+  write(edit laptop, "pear", 100, "green")
+  delete(edit phone, "pear", 200)
+
+  merge(edit phone, edit laptop)
+  for map in [phone, laptop] {
+    expect contents_of(map, "apple") == "green".bytes and contents_of(map, "pear") is none
+  }
+}
 
 test "a merge may bring values that aren't in the example's form, which have no contents" {
   var phone = RangeMap.new(), laptop = RangeMap.new()
@@ -10,13 +35,7 @@ test "a merge may bring values that aren't in the example's form, which have no 
   write(edit laptop, "pear", 100, "green")
   delete(edit laptop, "plum", 100)
 
-  (started, opening) = Sync.start(phone, :merge, 1200, new_id())
-  var on_phone = started, on_laptop = Sync.join(:merge, 1200, new_id()), to_laptop = opening
-  while on_laptop.receive(laptop, to_laptop) is some(to_phone) {
-    to_laptop = on_phone.receive(phone, to_phone) else break
-  }
-
-  (try on_phone.changes()).apply_to(edit phone)
+  merge(edit phone, edit laptop)
   for key in ["apple", "fig", "kiwi", "plum"] {
     expect phone.has(key) and contents_of(phone, key) is none
   }
