@@ -361,7 +361,6 @@ proof fn removal_is_sound(before: KeyIndex, after: KeyIndex, slot: Slot, start: 
   if slot < after.count {
     key = before.keys[slot]
     next = before.keys[slot + 1]
-    precedes_in_order(key, next, next_shared)
     precedes_by_least(before.key_before(slot), key, next, before.shared(slot), next_shared)
   }
 
